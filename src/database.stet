@@ -20,5 +20,18 @@ pub Migrations is db.Schema {
           delivery_hours int[] not null)
         """,
     ),
+    db.step(
+      "create_account",
+      """
+        create table account (
+          id bigserial primary key,
+          name text not null,
+          role text not null,
+          store_id bigint references store,
+          token_hash bytea unique,
+          constraint only_clerks_have_a_store check ((role = 'clerk') = (store_id is not null)));
+        insert into account (name, role) values ('admin', 'manager')
+        """,
+    ),
   ]
 }

@@ -10,10 +10,12 @@ import server/config
 import server/db { Db, Tx }
 import server/http
 import ./access { Role }
+import ./accounts
 import ./database
 import ./stores
 
 fn add_routes(edit router: http.Router<Text>) {
+  accounts.add_routes(edit router)
   stores.add_routes(edit router)
   router.health("/healthz", () => true)
 }

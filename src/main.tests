@@ -46,3 +46,62 @@ test "a store needs a name, and delivery hours in order" {
     }
   })
 }
+
+fn add_store(name: Str) -> Int { admin().post("/stores", store_body(name)).int_at("id") }
+
+test "later deliveries can move, but not the one that starts the day" {
+  with_server(() => {
+    (store, _) = (add_store("Ueno"), add_store("Kanda"))
+    expect admin().put("/stores/{store}", store_body("Ueno East", "[6,15]")).status() == 200
+    expect admin().put("/stores/{store}", store_body("Ueno", "[7,15]")).text_at("code")
+      == "day_is_fixed"
+    expect admin().put("/stores/{store}", store_body("Kanda")).status() == 409
+    expect admin().get("/stores/{store}").body
+      == `{"id":1,"name":"Ueno East","delivery_hours":[6,15]}`
+  })
+}
+
+// ## Accounts
+
+fn add_clerk(name: Str, store: Int) -> TestClient {
+  body = json.object().put("name", name).put("role", "clerk").put("store_id", store).finish()
+  id = admin().post("/accounts", body).int_at("id")
+  with_token(name, admin().post("/accounts/{id}/token", "").text_at("token"))
+}
+
+test "only managers hand out tokens, and a token ends when it's replaced or revoked" {
+  with_server(() => {
+    store = add_store("Ueno")
+    (aoi, ren) = (add_clerk("aoi", store), add_clerk("ren", store))
+    expect aoi.get("/stores").status() == 200 and ren.get("/stores").status() == 200
+    expect aoi.post("/accounts/2/token", "").status() == 403
+    expect admin().post("/accounts/2/token", "").status() == 201
+    expect admin().delete("/accounts/3/token").status() == 204
+    expect aoi.get("/stores").status() == 401 and ren.get("/stores").status() == 401
+    expect admin().get("/accounts").json_at("items.1")
+      == `{"id":2,"name":"aoi","role":"clerk","store_id":1}`
+  })
+}
+
+test "a clerk belongs to one store, and a manager to none" {
+  with_server(() => {
+    _ = add_store("Ueno")
+    expect admin().post("/accounts", `{"name":"a","role":"clerk"}`).status() == 400
+    expect admin().post("/accounts", `{"name":"a","role":"clerk","store_id":9}`).status() == 404
+    expect admin().post("/accounts", `{"name":"a","role":"manager","store_id":1}`).status() == 400
+    expect admin().post("/accounts", `{"name":"a","role":"manager"}`).int_at("id") == 2
+    manager = with_token("a", admin().post("/accounts/2/token", "").text_at("token"))
+    expect manager.post("/stores", store_body("Kanda")).status() == 201
+  })
+}
+
+test "a clerk sees only their own store" {
+  with_server(() => {
+    (ueno, kanda) = (add_store("Ueno"), add_store("Kanda"))
+    aoi = add_clerk("aoi", kanda)
+    expect admin().get("/stores").int_at("items.size") == 2
+    expect aoi.get("/stores").json_at("items") == "[{aoi.get("/stores/{kanda}").body}]"
+    expect aoi.get("/stores/{ueno}").status() == 404
+    expect aoi.put("/stores/{kanda}", store_body("Mine")).status() == 403
+  })
+}
