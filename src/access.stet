@@ -78,3 +78,19 @@ pub fn visible_stores(user: MaybeStaff<Text>) -> sql.Rows<Stores> {
   account_id = user.caller.id.to_int() else panic("sign_in names an account by its number")
   stores.where("id in (select store_id from {Accounts.rows()} where account.id = {account_id})")
 }
+
+pub type Items {}
+
+Items is tables.Shared {
+  name = "item"
+  fixed = ["store_id"]
+}
+
+pub Items is row_ids.Table {
+  Key = Int
+  fn column() -> row_ids.Column { Items.whole().ids_in("id") }
+}
+
+pub fn items(at: AtStore) -> sql.Writable<Items, sql.Everyone> {
+  Items.rows().restrict_to("store_id = {at.store.id}")
+}

@@ -33,5 +33,23 @@ pub Migrations is db.Schema {
         insert into account (name, role) values ('admin', 'manager')
         """,
     ),
+    db.step(
+      "create_item",
+      """
+        create table item (
+          id bigserial primary key,
+          store_id bigint not null references store,
+          name text not null,
+          price int not null,
+          cost int not null,
+          pack_size int not null,
+          shelf_capacity int not null,
+          shelf_life_hours int not null,
+          unique (store_id, id),
+          unique (store_id, name),
+          constraint sells_at_cost_or_more check (cost between 0 and price),
+          constraint a_pack_fits check (pack_size between 1 and shelf_capacity))
+        """,
+    ),
   ]
 }

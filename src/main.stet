@@ -12,11 +12,13 @@ import server/http
 import ./access { Role }
 import ./accounts
 import ./database
+import ./items
 import ./stores
 
 fn add_routes(edit router: http.Router<Text>) {
   accounts.add_routes(edit router)
   stores.add_routes(edit router)
+  items.add_routes(edit router)
   router.health("/healthz", () => true)
 }
 

@@ -2,6 +2,7 @@
 // clock starts on Monday 2027-03-01, just after 18:00 in Japan.
 import json
 import keys { FakeKeys }
+import sql
 import server/db { Schema }
 import server/scenarios { TestClient, anonymous, as_user }
 import server/test_db
@@ -103,5 +104,64 @@ test "a clerk sees only their own store" {
     expect aoi.get("/stores").json_at("items") == "[{aoi.get("/stores/{kanda}").body}]"
     expect aoi.get("/stores/{ueno}").status() == 404
     expect aoi.put("/stores/{kanda}", store_body("Mine")).status() == 403
+  })
+}
+
+// ## Items
+
+fn item_body(name: Str, price: Int = 150, pack_size: Int = 4, shelf_capacity: Int = 40) -> Text {
+  json.object()
+    .put("name", name)
+    .put("price", price)
+    .put("cost", 100)
+    .put("pack_size", pack_size)
+    .put("shelf_capacity", shelf_capacity)
+    .put("shelf_life_hours", 24)
+    .finish()
+}
+
+// Returns the item's path.
+fn add_item(client: TestClient, store: Int, name: Str) -> Text {
+  "/stores/{store}/items/{client.post("/stores/{store}/items", item_body(name)).int_at("id")}"
+}
+
+test "a clerk adds and changes their store's items" {
+  with_server(() => {
+    (ueno, kanda) = (add_store("Ueno"), add_store("Kanda"))
+    aoi = add_clerk("aoi", ueno)
+    (salmon, _) = (add_item(aoi, ueno, "Salmon"), add_item(admin(), kanda, "Salmon"))
+    expect aoi.post("/stores/{ueno}/items", item_body("Salmon")).text_at("code") == "name_taken"
+    expect aoi.put(salmon, item_body("Salmon", price: 160)).status() == 200
+    expect aoi.get(salmon).int_at("price") == 160
+    expect aoi.get("/stores/{ueno}/items").int_at("items.size") == 1
+    expect aoi.get("/stores/{ueno}/items/2").status() == 404
+  })
+}
+
+test "an item's pack fits its shelf, and its price covers its cost" {
+  with_server(() => {
+    salmon = add_item(admin(), add_store("Ueno"), "Salmon")
+    for body in [
+      item_body("Plum", price: 99),
+      item_body("Plum", price: 100_001),
+      item_body("Plum", pack_size: 0),
+      item_body("Plum", pack_size: 41),
+    ] {
+      expect admin().post("/stores/1/items", body).status() == 400
+      expect admin().put(salmon, body).status() == 400
+    }
+  })
+}
+
+const a_full_store: Sql = """
+  insert into store (name, delivery_hours) values ('Ueno', array[6]);
+  insert into item (store_id, name, price, cost, pack_size, shelf_capacity, shelf_life_hours)
+  select 1, 'item ' || n, 1, 1, 1, 1, 1 from generate_series(1, 9999) n
+  """
+
+test "a store's items have a quota" {
+  test_db.run(main, database.Migrations.steps, inserts: [a_full_store], () => {
+    expect admin().post("/stores/1/items", item_body("Salmon")).status() == 201
+    expect admin().post("/stores/1/items", item_body("Plum")).text_at("code") == "too_many_items"
   })
 }

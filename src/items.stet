@@ -1,0 +1,89 @@
+// The routes for the items that a store sells.
+import error
+import json { Json }
+import sql { Row }
+import server/db { Page, Tx }
+import server/http { Created }
+import server/row
+import server/row_ids { Id }
+import server/verbs { Verbs }
+import ./access { AtStore, Items }
+import ./sheet { Price, max_units }
+import ./stores { Name, Paging }
+
+pub fn add_routes(edit router: http.Router<Text>) {
+  router.change("POST /stores/:store/items", add_item)
+  router.query("GET /stores/:store/items", list_items)
+  router.query("GET /stores/:store/items/:item", show_item)
+  router.change("PUT /stores/:store/items/:item", change_item)
+}
+
+const max_items_per_store = 10_000
+
+pub type Count = Int where 1 <= it <= max_units
+pub type ShelfLife = Int where 1 <= it <= 168
+
+// `price` is what a customer pays for one unit, and `cost` is what the store does, both in yen.
+data ItemDetails is Json, Row {
+  name: Name,
+  price: Price,
+  cost: Price,
+  pack_size: Count,
+  shelf_capacity: Count,
+  shelf_life_hours: ShelfLife,
+}
+
+fn ItemDetails.check(self) {
+  if @cost > @price {
+    fail error.bad_request("The cost can't be more than the price.")
+  }
+
+  if @pack_size > @shelf_capacity { fail error.bad_request("One pack has to fit the shelf.") }
+}
+
+pub data Item is Json, Row {
+  id: Id<Items>,
+  name: Text,
+  price: Price,
+  cost: Price,
+  pack_size: Count,
+  shelf_capacity: Count,
+  shelf_life_hours: ShelfLife,
+}
+
+pub fn find(at: AtStore, edit tx: Tx, id: Int) -> Item {
+  error.found(tx.find<Item>(access.items(at), id))
+}
+
+fn add_item(at: AtStore, edit tx: Tx, new: ItemDetails) -> Created<Item> {
+  new.check()
+  items = access.items(at)
+  if row.required(tx.one<Int>("select count(*) from {items}")) >= max_items_per_store {
+    fail error.conflict("A store can have {max_items_per_store} items.", code: "too_many_items")
+  }
+
+  Created(
+    tx.execute_one<Item>("""
+      insert into {items} (store_id, name, price, cost, pack_size, shelf_capacity, shelf_life_hours)
+      values ({at.store.id}, {new.name}, {new.price}, {new.cost}, {new.pack_size},
+        {new.shelf_capacity}, {new.shelf_life_hours})
+      on conflict (store_id, name) do nothing returning *
+      """)
+      else fail error.conflict("Another item has that name.", code: "name_taken")
+  )
+}
+
+fn list_items(at: AtStore, edit tx: Tx, paging: Paging) -> Page<Item> {
+  tx.page<Item>(access.items(at), "id", paging.page())
+}
+
+fn show_item(at: AtStore, edit tx: Tx, item: Int) -> Item { find(at, edit tx, item) }
+
+fn change_item(at: AtStore, edit tx: Tx, item: Int, new: ItemDetails) -> Item {
+  new.check()
+  before = find(at, edit tx, item)
+  ItemDetails { name, price, cost, pack_size, shelf_capacity, shelf_life_hours } = new
+  after = Item { id: before.id, name, price, cost, pack_size, shelf_capacity, shelf_life_hours }
+  tx.save(access.items(at), before, after)
+  after
+}
