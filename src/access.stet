@@ -94,3 +94,14 @@ pub Items is row_ids.Table {
 pub fn items(at: AtStore) -> sql.Writable<Items, sql.Everyone> {
   Items.rows().restrict_to("store_id = {at.store.id}")
 }
+
+pub type Sheets {}
+
+Sheets is tables.Shared {
+  name = "sheet"
+  fixed = ["store_id", "item_id", "day"]
+}
+
+pub fn sheets(at: AtStore) -> sql.Writable<Sheets, sql.Everyone> {
+  Sheets.rows().restrict_to("store_id = {at.store.id}")
+}

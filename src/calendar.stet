@@ -1,6 +1,7 @@
 // A store's time. Its day starts with its first delivery and lasts 24 hours, so the small hours
 // belong to the evening's delivery.
-import time
+import time { Date }
+import ./sheet { Slot, hours_in_day }
 
 pub const max_deliveries = 6
 
@@ -9,4 +10,24 @@ pub type Schedule = List<time.Hour> where is_schedule(it), "must be 1 to 6 hours
 
 pub fn is_schedule(hours: [time.Hour]) -> Bool {
   1 <= hours.size <= max_deliveries and every at in 1..hours.size { hours[at - 1] < hours[at] }
+}
+
+// Japan has one time zone, and no daylight saving.
+const ahead_of_utc = 9h
+
+// A store's day, named by the date on which it starts.
+pub type Day = Date where 2000 <= it.year <= 2999, "must be in the years 2000 to 2999"
+
+pub fn clock_hour(schedule: Schedule, slot: Slot) -> time.Hour {
+  (schedule[0] + slot) % hours_in_day
+}
+
+pub fn slot_of(schedule: Schedule, hour: time.Hour) -> Slot {
+  claim clock_hour(schedule, result) == hour
+
+  (hour - schedule[0]).floor_mod(hours_in_day)
+}
+
+pub fn has_begun(schedule: Schedule, day: Day, slot: Slot, now: Moment) -> Bool {
+  day.start_of_day() + 1h * (schedule[0] + slot) - ahead_of_utc <= now
 }

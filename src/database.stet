@@ -1,6 +1,17 @@
 // The tables.
 import server/db
+import server/db_rules
 import server/idempotency_sql
+
+// A sheet opens with what the one before it left, and leaves what the one after it opens with.
+const stock_carries_over: Literal = """
+  new.opening = coalesce(
+    (select remaining from sheet where item_id = new.item_id and day < new.day
+      order by day desc limit 1), 0)
+  and new.remaining = coalesce(
+    (select opening from sheet where item_id = new.item_id and day > new.day
+      order by day limit 1), new.remaining)
+  """
 
 pub type Migrations {}
 
@@ -51,5 +62,34 @@ pub Migrations is db.Schema {
           constraint a_pack_fits check (pack_size between 1 and shelf_capacity))
         """,
     ),
+    // Each array has 24 hours, from the store's first delivery. A price is the one on that day.
+    db.step(
+      "create_sheet",
+      """
+        create function total(units int[]) returns bigint language sql immutable
+          return (select sum(each_hour) from unnest(units) each_hour);
+        create table sheet (
+          store_id bigint not null,
+          item_id bigint not null,
+          day date not null,
+          price int not null,
+          cost int not null,
+          opening bigint not null check (opening >= 0),
+          delivered int[] not null,
+          sold int[] not null,
+          discounted int[] not null,
+          discount_yen int[] not null,
+          discarded int[] not null,
+          remaining bigint not null check (remaining >= 0),
+          is_closed boolean not null,
+          primary key (item_id, day),
+          foreign key (store_id, item_id) references item (store_id, id),
+          constraint units_balance
+            check (opening + total(delivered) = total(sold) + total(discarded) + remaining));
+        create index sheet_by_store on sheet (store_id, day)
+        """,
+    ),
+    db_rules.on_insert("stock_carries_on_insert", "sheet", stock_carries_over),
+    db_rules.on_update("stock_carries_on_update", "sheet", stock_carries_over),
   ]
 }

@@ -4,7 +4,7 @@ import json
 import keys { FakeKeys }
 import sql
 import server/db { Schema }
-import server/scenarios { TestClient, anonymous, as_user }
+import server/scenarios { Reply, TestClient, anonymous, as_user }
 import server/test_db
 
 with scenarios
@@ -163,5 +163,93 @@ test "a store's items have a quota" {
   test_db.run(main, database.Migrations.steps, inserts: [a_full_store], () => {
     expect admin().post("/stores/1/items", item_body("Salmon")).status() == 201
     expect admin().post("/stores/1/items", item_body("Plum")).text_at("code") == "too_many_items"
+  })
+}
+
+// ## Recording
+
+// Runs a scene with a clerk of store 1, and the path of its only item.
+fn with_salmon(scene: fn(TestClient, Str)) {
+  with_server(() => {
+    aoi = add_clerk("aoi", add_store("Ueno"))
+    scene(aoi, add_item(aoi, 1, "Salmon"))
+  })
+}
+
+fn enter(clerk: TestClient, item: Str, day: Str, entries: Str) -> Reply {
+  clerk.patch("{item}/days/{day}", "\{\"hours\":[{entries}]}")
+}
+
+test "a day shows its totals, and when the shelf was empty" {
+  with_salmon((aoi, salmon) => {
+    _ = enter(
+      aoi,
+      salmon,
+      "2027-02-01",
+      `{"hour":6,"delivered":8,"sold":8},{"hour":11,"delivered":8}`,
+    )
+    _ = enter(aoi, salmon, "2027-02-01", `{"hour":2,"sold":3,"discounted":2,"discount_yen":60}`)
+    _ = enter(aoi, salmon, "2027-02-01", `{"hour":2,"discarded":4}`)
+    day = aoi.get("{salmon}/days/2027-02-01")
+    expect ["delivered", "sold", "discarded", "remaining"].map(name => day.int_at(name))
+      == [16, 11, 4, 1]
+    expect [0, 1, 4, 5].map(slot => day.text_at("hours.{slot}.shelf"))
+      == ["ran_out", "empty", "empty", "stocked"]
+    expect day.json_at("hours.20")
+      == `{"hour":2,"delivered":0,"sold":3,"discounted":2,"discount_yen":60,"discarded":4,"remaining":1,"shelf":"stocked"}`
+    expect aoi.get("{salmon}/days/2027-02-02").status() == 404
+  })
+}
+
+test "a refused request saves none of its entries" {
+  with_salmon((aoi, salmon) => {
+    before = enter(aoi, salmon, "2027-03-01", `{"hour":6,"delivered":4,"sold":1}`)
+    expect before.int_at("hours.size") == 13
+    for (entry, code) in [
+      (`{"hour":8,"sold":2,"discarded":1}`, "overdrawn"),
+      (`{"hour":6,"discounted":2}`, "discount_too_large"),
+      (`{"hour":6,"discounted":1,"discount_yen":151}`, "discount_too_large"),
+      (`{"hour":19,"sold":1}`, "too_early"),
+    ] {
+      expect enter(aoi, salmon, "2027-03-01", `{"hour":7,"sold":1},` + entry).text_at("code")
+        == code
+    }
+
+    for entry in [
+      `{"hour":7}`,
+      `{"hour":24}`,
+      `{"hour":8,"sold":-1}`,
+      `{"hour":8,"delivered":1000}`,
+    ] {
+      expect enter(aoi, salmon, "2027-03-01", `{"hour":7,"sold":1},` + entry).status() == 400
+    }
+
+    expect aoi.get("{salmon}/days/2027-03-01").body == before.body
+    expect enter(aoi, salmon, "2027-03-02", "").text_at("code") == "too_early"
+    expect enter(aoi, salmon, "0000-01-01", "").status() == 404
+  })
+}
+
+test "a correction carries on to later days, unless it leaves one short" {
+  with_salmon((aoi, salmon) => {
+    _ = enter(aoi, salmon, "2027-02-01", `{"hour":6,"delivered":8}`)
+    _ = enter(aoi, salmon, "2027-02-04", "")
+    _ = enter(aoi, salmon, "2027-02-05", `{"hour":6,"sold":5},{"hour":11,"delivered":4}`)
+    expect enter(aoi, salmon, "2027-02-03", `{"hour":9,"sold":4}`).text_at("code")
+      == "later_day_overdrawn"
+    expect enter(aoi, salmon, "2027-02-03", `{"hour":9,"sold":3}`).int_at("opening") == 8
+    last = aoi.get("{salmon}/days/2027-02-05")
+    expect (last.int_at("opening"), last.int_at("remaining")) == (5, 4)
+  })
+}
+
+test "a day keeps its prices when the item's change, until they're corrected" {
+  with_salmon((aoi, salmon) => {
+    _ = enter(aoi, salmon, "2027-02-01", "")
+    _ = aoi.put(salmon, item_body("Salmon", price: 180))
+    expect enter(aoi, salmon, "2027-02-01", "").int_at("price") == 150
+    expect enter(aoi, salmon, "2027-02-02", "").int_at("price") == 180
+    expect aoi.patch("{salmon}/days/2027-02-01", `{"price":140}`).int_at("price") == 140
+    expect aoi.patch("{salmon}/days/2027-02-01", `{"cost":141}`).status() == 400
   })
 }

@@ -1,5 +1,6 @@
 // One item's record for one day: what came, what went, and so what was on the shelf in each hour.
 // Within an hour the delivery comes first, then the sales, and the discards last.
+import json { Json }
 
 pub const hours_in_day = 24
 pub const max_units = 999
@@ -29,6 +30,7 @@ pub const blank_hours: Hours = [Hour {}; hours_in_day]
 
 // Whether a customer could have bought one more. Only a `stocked` hour's sales show its demand.
 pub type Shelf = stocked | ran_out | empty
+pub Shelf is Json
 
 // More was sold or discarded by the end of this hour than there had been.
 pub data Overdrawn { slot: Slot }

@@ -1,0 +1,12 @@
+fn at(text: Str) -> Moment { time.parse(text) else panic("that's a time") }
+
+const monday: Day = Date { year: 2027, month: 3, day: 1 }
+
+test "the small hours belong to the day before, by Japan's clock" {
+  schedule: Schedule = [6, 11, 17]
+  expect slot_of(schedule, 6) == 0 and slot_of(schedule, 5) == 23
+  expect has_begun(schedule, monday, 0, at("2027-03-01T06:00:00+09:00"))
+  expect not has_begun(schedule, monday, 0, at("2027-03-01T05:59:59+09:00"))
+  expect has_begun(schedule, monday, 23, at("2027-03-02T05:00:00+09:00"))
+  expect not has_begun(schedule, monday, 23, at("2027-03-02T04:59:59+09:00"))
+}

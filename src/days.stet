@@ -1,0 +1,149 @@
+// The routes by which clerks record an item's day.
+import error
+import json { Json }
+import time
+import server/db { Tx }
+import server/http
+import server/verbs { Verbs }
+import ./access { AtStore }
+import ./calendar { Day, Schedule }
+import ./items
+import ./ledger
+import ./record { Record }
+import ./sheet { Discount, Hour, Price, Sheet, Shelf, Units, hours_in_day }
+
+// An entry sets an hour's totals and doesn't add to them, so a repeat needs no key.
+pub fn add_routes(edit router: http.Router<Text>) {
+  router.query("GET /stores/:store/items/:item/days/:day", show_day)
+  router.change("PATCH /stores/:store/items/:item/days/:day", record_day, key: :ignored)
+}
+
+// ## Showing a day
+
+data HourView is Json {
+  hour: time.Hour,
+  delivered: Int,
+  sold: Int,
+  discounted: Int,
+  discount_yen: Int,
+  discarded: Int,
+  remaining: Int,
+  shelf: Shelf,
+}
+
+data DayView is Json {
+  day: Day,
+  price: Price,
+  cost: Price,
+  opening: Int,
+  delivered: Int,
+  sold: Int,
+  discarded: Int,
+  remaining: Int,
+  hours: List<HourView>,
+}
+
+// Hours that haven't begun are left out, since nothing is known of their shelf.
+fn view(schedule: Schedule, record: Record) -> DayView {
+  (balanced, now) = (record.sheet, Clock.now())
+  var hours = List<HourView>()
+  for slot, hour in balanced.hours {
+    if not calendar.has_begun(schedule, record.day, slot, now) { break }
+    hours.push(HourView {
+      hour: calendar.clock_hour(schedule, slot),
+      delivered: hour.delivered,
+      sold: hour.sold,
+      discounted: hour.discounted,
+      discount_yen: hour.discount_yen,
+      discarded: hour.discarded,
+      remaining: balanced.stock[slot + 1],
+      shelf: balanced.shelf(slot),
+    })
+  }
+
+  DayView {
+    day: record.day,
+    price: record.price,
+    cost: record.cost,
+    opening: balanced.opening(),
+    delivered: balanced.hours.sum(hour => hour.delivered),
+    sold: balanced.hours.sum(hour => hour.sold),
+    discarded: balanced.hours.sum(hour => hour.discarded),
+    remaining: balanced.remaining(),
+    hours,
+  }
+}
+
+fn show_day(at: AtStore, edit tx: Tx, item: Int, day: Day) -> DayView {
+  stocked = items.find(at, edit tx, item)
+  view(at.store.delivery_hours, error.found(ledger.find(at, edit tx, stocked, day)))
+}
+
+// ## Recording
+
+// Whatever is left out stays as it was.
+data Entry is Json {
+  hour: time.Hour,
+  delivered: Units? = none,
+  sold: Units? = none,
+  discounted: Units? = none,
+  discount_yen: Discount? = none,
+  discarded: Units? = none,
+}
+
+fn Entry.applied_to(self, hour: Hour) -> Hour {
+  Hour {
+    delivered: @delivered else hour.delivered,
+    sold: @sold else hour.sold,
+    discounted: @discounted else hour.discounted,
+    discount_yen: @discount_yen else hour.discount_yen,
+    discarded: @discarded else hour.discarded,
+  }
+}
+
+data Changes is Json { hours: List<Entry> = [], price: Price? = none, cost: Price? = none }
+
+fn Changes.applied_to(self, before: Record, schedule: Schedule, now: Moment) -> Record {
+  (price, cost) = (@price else before.price, @cost else before.cost)
+  if cost > price {
+    fail error.bad_request("The cost can't be more than the price.")
+  }
+
+  var hours = before.sheet.hours, listed = Set<Int>()
+  for entry in @hours {
+    if listed.has(entry.hour) { fail error.bad_request("Hour {entry.hour} is listed twice.") }
+    listed.add(entry.hour)
+    slot = calendar.slot_of(schedule, entry.hour)
+    if not calendar.has_begun(schedule, before.day, slot, now) { fail too_early() }
+    hours[slot] = entry.applied_to(hours[slot])
+  }
+
+  for slot, hour in hours {
+    if hour.discounted > hour.sold or hour.discount_yen > hour.discounted * price {
+      fail error.conflict(
+        "Hour {calendar.clock_hour(schedule, slot)} has more discounted than was sold.",
+        code: "discount_too_large",
+      )
+    }
+  }
+
+  balanced = Sheet(before.sheet.opening(), hours) catch e {
+    fail error.conflict(
+      "More is sold and discarded by hour {calendar.clock_hour(schedule, e.slot)} than there was.",
+      code: "overdrawn",
+    )
+  }
+
+  Record { ..before, price, cost, sheet: balanced }
+}
+
+fn too_early() -> error.Error { error.conflict("That hour hasn't begun.", code: "too_early") }
+
+fn record_day(at: AtStore, edit tx: Tx, item: Int, day: Day, changes: Changes) -> DayView {
+  (stocked, schedule, now) = (items.find(at, edit tx, item), at.store.delivery_hours, Clock.now())
+  if not calendar.has_begun(schedule, day, 0, now) { fail too_early() }
+  before = ledger.find_or_blank(at, edit tx, stocked, day)
+  after = changes.applied_to(before, schedule, now)
+  ledger.save(at, edit tx, stocked, before, after)
+  view(schedule, after)
+}

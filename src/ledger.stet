@@ -1,0 +1,101 @@
+// Loads and saves sheets. An item's sheets form a chain, in which each opens with what the one
+// before it left.
+import error
+import sql { Row }
+import server/db { Tx }
+import ./access { AtStore }
+import ./calendar { Day }
+import ./items { Item }
+import ./record { Record }
+import ./sheet { Discount, Hour, Overdrawn, Price, Sheet, Stock, Units, blank_hours, hours_in_day }
+
+data SheetRow is Row {
+  day: Day,
+  price: Price,
+  cost: Price,
+  is_closed: Bool,
+  opening: Stock,
+  delivered: [Units; hours_in_day],
+  sold: [Units; hours_in_day],
+  discounted: [Units; hours_in_day],
+  discount_yen: [Discount; hours_in_day],
+  discarded: [Units; hours_in_day],
+}
+
+fn SheetRow.record(self) -> Record {
+  var hours = blank_hours
+  for slot in 0..hours_in_day {
+    hours[slot] = Hour {
+      delivered: @delivered[slot],
+      sold: @sold[slot],
+      discounted: @discounted[slot],
+      discount_yen: @discount_yen[slot],
+      discarded: @discarded[slot],
+    }
+  }
+
+  balanced = Sheet(@opening, hours) catch _ { panic("only sheets that balance are saved") }
+  Record { day: @day, price: @price, cost: @cost, is_closed: @is_closed, sheet: balanced }
+}
+
+fn sheets_of(at: AtStore, item: Item) -> sql.Rows<access.Sheets> {
+  access.sheets(at).read_only().where("item_id = {item.id}")
+}
+
+pub fn find(at: AtStore, edit tx: Tx, item: Item, day: Day) -> Record? {
+  tx.one<SheetRow>("select * from {sheets_of(at, item)} where day = {day}").map(row => row.record())
+}
+
+// A day that has no sheet yet starts with the stock that was last left, and the item's prices.
+pub fn find_or_blank(at: AtStore, edit tx: Tx, item: Item, day: Day) -> Record {
+  if find(at, edit tx, item, day) is some(found) { return found }
+
+  last_left = tx.one<Stock>(
+    "select remaining from {sheets_of(at, item)} where day < {day} order by day desc limit 1"
+  )
+
+  blank = Sheet(last_left else 0, blank_hours) catch _ { panic("a blank sheet takes nothing") }
+  Record { day, price: item.price, cost: item.cost, is_closed: false, sheet: blank }
+}
+
+// Saves a day, and passes any change in what it leaves on to the days after it.
+pub fn save(at: AtStore, edit tx: Tx, item: Item, before: Record, after: Record) {
+  change = after.sheet.remaining() - before.sheet.remaining()
+  if change != 0 { carry_forward(at, edit tx, item, after.day, change) }
+
+  hours = after.sheet.hours
+  tx.execute("""
+    insert into {access.sheets(at)} (store_id, item_id, day, price, cost, is_closed, opening,
+      delivered, sold, discounted, discount_yen, discarded, remaining)
+    values ({at.store.id}, {item.id}, {after.day}, {after.price}, {after.cost}, {after.is_closed},
+      {after.sheet.opening()},
+      {hours.map(hour => hour.delivered)}::int[],
+      {hours.map(hour => hour.sold)}::int[],
+      {hours.map(hour => hour.discounted)}::int[],
+      {hours.map(hour => hour.discount_yen)}::int[],
+      {hours.map(hour => hour.discarded)}::int[],
+      {after.sheet.remaining()})
+    on conflict (item_id, day) do update set price = excluded.price, cost = excluded.cost,
+      is_closed = excluded.is_closed, delivered = excluded.delivered, sold = excluded.sold,
+      discounted = excluded.discounted, discount_yen = excluded.discount_yen,
+      discarded = excluded.discarded, remaining = excluded.remaining
+    """)
+}
+
+fn carry_forward(at: AtStore, edit tx: Tx, item: Item, day: Day, change: Int) {
+  for row in tx.all<SheetRow>(
+    "select * from {sheets_of(at, item)} where day > {day} order by day"
+  ) {
+    if row.record().sheet.stock.any(units => units + change < 0) {
+      fail error.conflict(
+        "That leaves too few units for {row.day.year}-{row.day.month}-{row.day.day}.",
+        code: "later_day_overdrawn",
+      )
+    }
+  }
+
+  tx.execute("""
+    update {access.sheets(at)} set opening = opening + {change}, remaining = remaining + {change}
+    where item_id = {item.id} and day > {day}
+    """)
+}
