@@ -10,12 +10,14 @@ import ./calendar { Day, Schedule }
 import ./items
 import ./ledger
 import ./record { Record }
-import ./sheet { Discount, Hour, Price, Sheet, Shelf, Units, hours_in_day }
+import ./sheet { Discount, Hour, Price, Sheet, Shelf, Stock, Units, hours_in_day }
 
 // An entry sets an hour's totals and doesn't add to them, so a repeat needs no key.
 pub fn add_routes(edit router: http.Router<Text>) {
   router.query("GET /stores/:store/items/:item/days/:day", show_day)
   router.change("PATCH /stores/:store/items/:item/days/:day", record_day, key: :ignored)
+  router.change("PUT /stores/:store/items/:item/days/:day/count", close_day, key: :ignored)
+  router.change("DELETE /stores/:store/items/:item/days/:day/count", reopen_day, key: :ignored)
 }
 
 // ## Showing a day
@@ -33,6 +35,7 @@ data HourView is Json {
 
 data DayView is Json {
   day: Day,
+  is_closed: Bool,
   price: Price,
   cost: Price,
   opening: Int,
@@ -63,6 +66,7 @@ fn view(schedule: Schedule, record: Record) -> DayView {
 
   DayView {
     day: record.day,
+    is_closed: record.is_closed,
     price: record.price,
     cost: record.cost,
     opening: balanced.opening(),
@@ -143,7 +147,42 @@ fn record_day(at: AtStore, edit tx: Tx, item: Int, day: Day, changes: Changes) -
   (stocked, schedule, now) = (items.find(at, edit tx, item), at.store.delivery_hours, Clock.now())
   if not calendar.has_begun(schedule, day, 0, now) { fail too_early() }
   before = ledger.find_or_blank(at, edit tx, stocked, day)
+  if before.is_closed {
+    fail error.conflict("Reopen the day to change it.", code: "day_closed")
+  }
+
   after = changes.applied_to(before, schedule, now)
   ledger.save(at, edit tx, stocked, before, after)
   view(schedule, after)
+}
+
+// ## Closing
+// An hour with no sales looks just like one whose sales haven't been entered. So reports only use a
+// day once a clerk has counted the shelf, and the count agrees with the sheet.
+
+data ShelfCount is Json { remaining: Stock }
+
+fn close_day(at: AtStore, edit tx: Tx, item: Int, day: Day, count: ShelfCount) -> DayView {
+  (stocked, schedule) = (items.find(at, edit tx, item), at.store.delivery_hours)
+  if not calendar.has_begun(schedule, day, hours_in_day - 1, Clock.now()) {
+    fail error.conflict("The day's last hour hasn't begun.", code: "too_early")
+  }
+
+  before = ledger.find_or_blank(at, edit tx, stocked, day)
+  if count.remaining != before.sheet.remaining() {
+    fail error.conflict(
+      "The records leave {before.sheet.remaining()} units, and {count.remaining} were counted.",
+      code: "count_differs",
+    )
+  }
+
+  after = Record { ..before, is_closed: true }
+  ledger.save(at, edit tx, stocked, before, after)
+  view(schedule, after)
+}
+
+fn reopen_day(at: AtStore, edit tx: Tx, item: Int, day: Day) {
+  stocked = items.find(at, edit tx, item)
+  before = error.found(ledger.find(at, edit tx, stocked, day))
+  ledger.save(at, edit tx, stocked, before, Record { ..before, is_closed: false })
 }

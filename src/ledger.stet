@@ -58,7 +58,8 @@ pub fn find_or_blank(at: AtStore, edit tx: Tx, item: Item, day: Day) -> Record {
   Record { day, price: item.price, cost: item.cost, is_closed: false, sheet: blank }
 }
 
-// Saves a day, and passes any change in what it leaves on to the days after it.
+// Saves a day, and passes any change in what it leaves on to the days after it. It fails if
+// one of those would be left short, or has been closed with a count.
 pub fn save(at: AtStore, edit tx: Tx, item: Item, before: Record, after: Record) {
   change = after.sheet.remaining() - before.sheet.remaining()
   if change != 0 { carry_forward(at, edit tx, item, after.day, change) }
@@ -86,6 +87,13 @@ fn carry_forward(at: AtStore, edit tx: Tx, item: Item, day: Day, change: Int) {
   for row in tx.all<SheetRow>(
     "select * from {sheets_of(at, item)} where day > {day} order by day"
   ) {
+    if row.is_closed {
+      fail error.conflict(
+        "That changes the stock that was counted on {row.day.year}-{row.day.month}-{row.day.day}.",
+        code: "later_day_closed",
+      )
+    }
+
     if row.record().sheet.stock.any(units => units + change < 0) {
       fail error.conflict(
         "That leaves too few units for {row.day.year}-{row.day.month}-{row.day.day}.",

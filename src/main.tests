@@ -4,7 +4,7 @@ import json
 import keys { FakeKeys }
 import sql
 import server/db { Schema }
-import server/scenarios { Reply, TestClient, anonymous, as_user }
+import server/scenarios { Reply, TestClient, anonymous, as_user, wait }
 import server/test_db
 
 with scenarios
@@ -251,5 +251,41 @@ test "a day keeps its prices when the item's change, until they're corrected" {
     expect enter(aoi, salmon, "2027-02-02", "").int_at("price") == 180
     expect aoi.patch("{salmon}/days/2027-02-01", `{"price":140}`).int_at("price") == 140
     expect aoi.patch("{salmon}/days/2027-02-01", `{"cost":141}`).status() == 400
+  })
+}
+
+// ## Closing
+
+fn close(clerk: TestClient, item: Str, day: Str, remaining: Int) -> Reply {
+  clerk.put("{item}/days/{day}/count", json.object().put("remaining", remaining).finish())
+}
+
+test "a day closes only when its count agrees, and then can't change until it's reopened" {
+  with_salmon((aoi, salmon) => {
+    _ = enter(aoi, salmon, "2027-02-01", `{"hour":6,"delivered":8,"sold":5}`)
+    expect close(aoi, salmon, "2027-02-01", 2).text_at("code") == "count_differs"
+    expect close(aoi, salmon, "2027-02-01", 3).json_at("is_closed") == "true"
+    expect enter(aoi, salmon, "2027-02-01", `{"hour":7,"sold":1}`).text_at("code") == "day_closed"
+    expect aoi.delete("{salmon}/days/2027-02-01/count").status() == 204
+    expect enter(aoi, salmon, "2027-02-01", `{"hour":7,"sold":1}`).int_at("remaining") == 2
+  })
+}
+
+test "an earlier day can be corrected only in ways that keep a later count true" {
+  with_salmon((aoi, salmon) => {
+    _ = enter(aoi, salmon, "2027-02-01", `{"hour":6,"delivered":8,"sold":5}`)
+    expect close(aoi, salmon, "2027-02-02", 3).status() == 200
+    expect enter(aoi, salmon, "2027-02-01", `{"hour":6,"sold":4}`).text_at("code")
+      == "later_day_closed"
+    expect enter(aoi, salmon, "2027-02-01", `{"hour":6,"sold":4,"discarded":1}`).status() == 200
+  })
+}
+
+test "today can be closed from five tomorrow morning" {
+  with_salmon((aoi, salmon) => {
+    wait(10h + 55m)
+    expect close(aoi, salmon, "2027-03-01", 0).text_at("code") == "too_early"
+    wait(5m)
+    expect close(aoi, salmon, "2027-03-01", 0).status() == 200
   })
 }
