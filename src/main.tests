@@ -3,8 +3,9 @@
 import json
 import keys { FakeKeys }
 import sql
+import tasks
 import server/db { Schema }
-import server/scenarios { Reply, TestClient, anonymous, as_user, wait }
+import server/scenarios { Reply, TestClient, anonymous, as_user, becomes_true, wait }
 import server/test_db
 
 with scenarios
@@ -287,5 +288,117 @@ test "today can be closed from five tomorrow morning" {
     expect close(aoi, salmon, "2027-03-01", 0).text_at("code") == "too_early"
     wait(5m)
     expect close(aoi, salmon, "2027-03-01", 0).status() == 200
+  })
+}
+
+// ## The ledger under stress
+
+test "clerks who record at once lose nothing, and can't both take the last unit" {
+  with_salmon((aoi, salmon) => {
+    clerks = [aoi, add_clerk("ren", 1), add_clerk("mio", 1)]
+    delivered = tasks.map_index(3, i => {
+      enter(clerks[i], salmon, "2027-02-01", "\{\"hour\":{6 + i},\"delivered\":1}").status()
+    })
+
+    expect delivered == [200, 200, 200]
+    sold = tasks.map_index(3, i => {
+      enter(clerks[i], salmon, "2027-02-0{2 + i}", `{"hour":9,"sold":2}`).status()
+    })
+
+    expect sold.sorted() == [200, 409, 409]
+    expect enter(aoi, salmon, "2027-02-09", "").int_at("remaining") == 1
+  })
+}
+
+test "an entry that's retried after any fault counts once, on its day and the next" {
+  set_time_limit(5m)
+  with_salmon((aoi, salmon) => {
+    _ = enter(aoi, salmon, "2027-02-02", "")
+    _ = simulate(() => enter(aoi, salmon, "2027-02-01", `{"hour":6,"delivered":8}`))
+    expect becomes_true(5m, () => {
+      enter(aoi, salmon, "2027-02-01", `{"hour":6,"delivered":8}`).end is :status(200)
+    })
+
+    expect aoi.get("{salmon}/days/2027-02-02").int_at("remaining") == 8
+  })
+}
+
+test "the database itself refuses sheets that don't balance or don't join up" {
+  with_salmon((aoi, salmon) => {
+    _ = enter(aoi, salmon, "2027-02-01", `{"hour":6,"delivered":8}`)
+    _ = enter(aoi, salmon, "2027-02-02", "")
+    with db.Pool = db.new_pool(), db.Db = test_db.of_scene() {
+      expect db.execute("update sheet set sold[1] = 1") fails _
+      expect db.execute(
+        "update sheet set sold[1] = 1, remaining = 7 where day = '2027-02-01'"
+      ) fails _
+      expect db.execute(
+        "update sheet set opening = 7, remaining = 7 where day = '2027-02-02'"
+      ) fails _
+      _ = db.execute("update sheet set sold[1] = 1, remaining = 7 where day = '2027-02-02'")
+    }
+  })
+}
+
+type Few = Int where 0 <= it <= 3
+type Third = Int where 0 <= it <= 2
+
+type Action =
+  | set(day: Third, hour: Third, delivered: Few, sold: Few)
+  | count(day: Third, units: Few)
+  | reopen(day: Third)
+
+type Actions = List<Action> where it.size <= 12
+
+// Three days of three hours, as one run of changes to the stock.
+data Model {
+  changes: [Int; 9] = [0; 9],
+  counts: [Int?; 3] = [none; 3],
+  exists: [Bool; 3] = [false; 3],
+}
+
+fn Model.left_after(self, day: Int) -> Int { @changes[..3 * day + 3].sum() }
+
+fn Model.is_sound(self) -> Bool {
+  (every done in 0..=9 { @changes[..done].sum() >= 0 })
+    and every day in 0..3 { @counts[day] is none or @counts[day] == @left_after(day) }
+}
+
+test "the server agrees with a plain run of stock changes" (actions: Actions) {
+  set_time_limit(5m)
+  with_salmon((aoi, salmon) => {
+    var model = Model {}
+    for action in actions {
+      var next = copy model
+      (reply, is_allowed) = match action {
+        :set(day, hour, delivered, sold) => {
+          next.changes[3 * day + hour] = delivered - sold
+          next.exists[day] = true
+          entry = json.object()
+            .put("hour", [6, 23, 5][hour])
+            .put("delivered", delivered)
+            .put("sold", sold)
+          (enter(aoi, salmon, "2027-02-0{day + 1}", entry.finish()), model.counts[day] is none)
+        }
+        :count(day, units) => {
+          next.counts[day] = units
+          next.exists[day] = true
+          (close(aoi, salmon, "2027-02-0{day + 1}", units), true)
+        }
+        :reopen(day) => {
+          next.counts[day] = none
+          (aoi.delete("{salmon}/days/2027-02-0{day + 1}/count"), model.exists[day])
+        }
+      }
+
+      expect reply.status() < 500 and (reply.status() < 300) == (is_allowed and next.is_sound())
+      if reply.status() < 300 { model = next }
+    }
+
+    for day in 0..3 {
+      shown = aoi.get("{salmon}/days/2027-02-0{day + 1}")
+      expect (shown.status() == 200) == model.exists[day]
+      if model.exists[day] { expect shown.int_at("remaining") == model.left_after(day) }
+    }
   })
 }
