@@ -1,0 +1,82 @@
+// How an item's sales spread over a day, learned from similar days that never sold out.
+import time
+import ./calendar { Day }
+import ./record { Record }
+import ./sheet { hours_in_day }
+
+// How far before or after a day another can be, and still be similar.
+pub const reach_in_days = 28
+
+// From the closest to the loosest. One day alone is a noisy guide, so it's the last resort.
+pub table Likeness | least_days: Int {
+  same_weekday     | 2
+  same_kind_of_day | 2
+  any_day          | 1
+}
+
+pub fn is_similar(day: Day, other: Day, likeness: Likeness) -> Bool {
+  time.days_between(day, other).abs() <= reach_in_days
+    and calendar_matches(day.weekday(), other.weekday(), likeness)
+}
+
+// Takes weekdays, from 1 for Monday. The two kinds of day are working days and weekends.
+pub fn calendar_matches(weekday: Int, other: Int, likeness: Likeness) -> Bool {
+  match likeness {
+    :same_weekday => weekday == other
+    :same_kind_of_day => (weekday >= 6) == (other >= 6)
+    :any_day => true
+  }
+}
+
+// The only source of a Pattern.
+pub type StockedDays { pub readonly records: List<Record> }
+  // No day with a sellout is among them, and nor is one that may be incomplete.
+  claim every record in @records { record.is_closed and record.sheet.always_had_stock() }
+
+pub fn StockedDays.among(history: [Record]) -> StockedDays {
+  claim result.records
+    == history.filter(record => record.is_closed and record.sheet.always_had_stock())
+
+  StockedDays {
+    records: history.filter(record => record.is_closed and not record.sheet.has_sellout()),
+  }
+}
+
+// `sold` has each hour's sales, added up over `days` days.
+pub type Pattern {
+  pub readonly likeness: Likeness,
+  pub readonly days: Int,
+  pub readonly sold: [Int; hours_in_day],
+}
+  claim @days >= 1 and @sold.sum() >= 1 and every units in @sold { units >= 0 }
+
+// The pattern is just the sales of the similar days that had stock.
+pub spec fn StockedDays.give(self, day: Day, pattern: Pattern) -> Bool {
+  similar = @records.filter(record => is_similar(day, record.day, pattern.likeness))
+  pattern.days == similar.size and every slot in 0..hours_in_day {
+    pattern.sold[slot] == similar.sum(record => record.sheet.hours[slot].sold)
+  }
+}
+
+// Returns none if there are too few such days, or they sold nothing and so have no shape.
+fn StockedDays.pattern_by(self, day: Day, likeness: Likeness) -> Pattern? {
+  claim if result is some(pattern) { @give(day, pattern) }
+
+  similar = @records.filter(record => is_similar(day, record.day, likeness))
+  days = similar.size
+  var sold = [0; hours_in_day]
+  for slot in 0..hours_in_day {
+    sold[slot] = similar.sum(record => record.sheet.hours[slot].sold)
+  }
+
+  if days < likeness.least_days or sold.sum() < 1 { return none }
+  Pattern { likeness, days, sold }
+}
+
+pub fn StockedDays.pattern_for(self, day: Day) -> Pattern? {
+  claim if result is some(pattern) { @give(day, pattern) }
+
+  @pattern_by(day, :same_weekday)
+    else @pattern_by(day, :same_kind_of_day)
+    else @pattern_by(day, :any_day)
+}

@@ -1,0 +1,20 @@
+// Days for the tests of the estimates and the reports.
+import time { Date }
+import ./calendar { Day }
+import ./record { Record }
+import ./sheet { Hour, Sheet, Units, blank_hours }
+
+// A day counted from Monday 2027-02-01, which is day 0.
+pub fn day_at(number: Int) -> Day {
+  Date { year: 2027, month: 2, day: 1 }.plus_days(number) else panic("that's a date")
+}
+
+// A closed day with one delivery, whose first hours have these sales. What's left is discarded in
+// the last hour. A unit sells for 150 yen, and costs 100.
+pub fn closed_day(number: Int, delivered: Units, sales: [Int]) -> Record {
+  var hours = blank_hours
+  for slot, sold in sales { hours[slot] = Hour { sold } }
+  hours[0].delivered = delivered
+  hours[23].discarded = delivered - sales.sum()
+  Record { day: day_at(number), price: 150, cost: 100, is_closed: true, sheet: Sheet(0, hours) }
+}
