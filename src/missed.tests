@@ -1,0 +1,53 @@
+import ./samples { closed_day }
+
+// Two Mondays that sold this in their first hours, and never ran out.
+fn mondays(sales: [Int]) -> List<Record> { [closed_day(-7, 999, sales), closed_day(7, 999, sales)] }
+
+fn estimated(record: Record, history: [Record]) -> Estimate {
+  estimate(record, StockedDays.among(history)) else panic("there's something to go on")
+}
+
+test "a usual day misses the usual sales of its empty hours" {
+  found = estimated(closed_day(0, 7, [4, 3]), mondays([4, 6, 10, 0]))
+  expect found.basis == :same_weekday
+  expect found.missed[..4] == [0, 300, 1000, 1]
+}
+
+test "a busy day misses more, and a slow one less" {
+  history = mondays([10, 2, 8])
+
+  // 8 × (20 + 5) / (10 + 5)
+  expect estimated(closed_day(0, 21, [20, 1]), history).missed[2] == 1334
+  expect estimated(closed_day(0, 5, [4, 1]), history).missed[2] == 480  // 8 × (4 + 5) / (10 + 5)
+}
+
+test "an hour that ran out after more than its usual sales missed nothing" {
+  expect estimated(closed_day(0, 9, [9]), mondays([4, 6])).missed[..2] == [0, 600]
+}
+
+test "a day that was empty throughout misses a whole usual day" {
+  expect estimated(closed_day(0, 0, []), mondays([4, 6, 10])).missed[..3] == [400, 600, 1000]
+}
+
+test "with no pattern, the day's own rate fills its empty hours" {
+  found = estimated(closed_day(0, 6, [3, 2, 1]), [closed_day(7, 9, [9])])
+  expect found.basis == :own_rate
+  expect found.missed[..4] == [0, 0, 100, 200] and found.missed[23] == 200
+}
+
+test "with no pattern and no stock, the answer is unknown and not zero" {
+  expect estimate(closed_day(0, 0, []), StockedDays.among([])) is none
+}
+
+type Sales = List<u8> where 1 <= it.size <= 3
+
+test "adding a day that sold out changes no other day's estimate" (
+  usual: Sales,
+  other: Sales,
+  number: i8,
+) {
+  (history, today) = (mondays(usual.map(units => Int(units))), closed_day(0, 3, [2, 1]))
+  sales = other.map(units => Int(units))
+  sellout = closed_day(Int(number) % 29, sales.sum(), sales)
+  expect estimated(today, history + [sellout]) == estimated(today, history)
+}
