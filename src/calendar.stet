@@ -31,3 +31,18 @@ pub fn slot_of(schedule: Schedule, hour: time.Hour) -> Slot {
 pub fn has_begun(schedule: Schedule, day: Day, slot: Slot, now: Moment) -> Bool {
   day.start_of_day() + 1h * (schedule[0] + slot) - ahead_of_utc <= now
 }
+
+// The hours from one delivery until the next, or until the day ends.
+pub data Window { from: Slot, until: Int } where from < until <= hours_in_day
+
+pub fn windows(schedule: Schedule) -> List<Window> {
+  // They follow one another, and cover the day.
+  claim result.size == schedule.size and result[0].from == 0
+  claim result[result.size - 1].until == hours_in_day
+  claim every at in 1..result.size { result[at].from == result[at - 1].until }
+
+  List.filled_by(schedule.size, at => {
+    next = if at + 1 < schedule.size { schedule[at + 1] } else { schedule[0] + hours_in_day }
+    Window { from: schedule[at] - schedule[0], until: next - schedule[0] }
+  })
+}

@@ -10,3 +10,9 @@ test "the small hours belong to the day before, by Japan's clock" {
   expect has_begun(schedule, monday, 23, at("2027-03-02T05:00:00+09:00"))
   expect not has_begun(schedule, monday, 23, at("2027-03-02T04:59:59+09:00"))
 }
+
+test "each delivery's window lasts until the next" {
+  expect windows([6, 11, 17]).map(window => (window.from, window.until))
+    == [(0, 5), (5, 11), (11, 24)]
+  expect windows([23]) == [Window { from: 0, until: 24 }]
+}

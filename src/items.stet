@@ -8,7 +8,8 @@ import server/row
 import server/row_ids { Id }
 import server/verbs { Verbs }
 import ./access { AtStore, Items }
-import ./sheet { Price, max_units }
+import ./orders { Count, ShelfLife }
+import ./sheet { Price }
 import ./stores { Name, Paging }
 
 pub fn add_routes(edit router: http.Router<Text>) {
@@ -19,9 +20,6 @@ pub fn add_routes(edit router: http.Router<Text>) {
 }
 
 const max_items_per_store = 10_000
-
-pub type Count = Int where 1 <= it <= max_units
-pub type ShelfLife = Int where 1 <= it <= 168
 
 // `price` is what a customer pays for one unit, and `cost` is what the store does, both in yen.
 data ItemDetails is Json, Row {
