@@ -1,5 +1,6 @@
 // A store's time. Its day starts with its first delivery and lasts 24 hours, so the small hours
 // belong to the evening's delivery.
+import json { Json }
 import time { Date }
 import ./sheet { Slot, hours_in_day }
 
@@ -46,3 +47,13 @@ pub fn windows(schedule: Schedule) -> List<Window> {
     Window { from: schedule[at] - schedule[0], until: next - schedule[0] }
   })
 }
+
+pub const whole_day = Window { from: 0, until: hours_in_day }
+
+pub type Weekday = monday | tuesday | wednesday | thursday | friday | saturday | sunday
+pub Weekday is Json
+
+// The days that a report covers, including both ends.
+pub data Period { from: Day, to: Day }
+
+pub fn Period.has(self, day: Day) -> Bool { @from <= day <= @to }

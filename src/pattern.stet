@@ -1,4 +1,5 @@
 // How an item's sales spread over a day, learned from similar days that never sold out.
+import json { Json }
 import time
 import ./calendar { Day }
 import ./record { Record }
@@ -13,6 +14,8 @@ pub table Likeness | least_days: Int {
   same_kind_of_day | 2
   any_day          | 1
 }
+
+pub Likeness is Json
 
 pub fn is_similar(day: Day, other: Day, likeness: Likeness) -> Bool {
   time.days_between(day, other).abs() <= reach_in_days

@@ -1,0 +1,45 @@
+import ./calendar { whole_day }
+import ./samples { closed_day, day_at }
+
+fn total(history: [Record], window: Window = whole_day) -> Figures {
+  var figures = Figures {}
+  for day in assess(history, Period { from: day_at(0), to: day_at(6) }) { figures.add(day, window) }
+  figures
+}
+
+test "waste is counted at cost, and a missed sale at its margin" {
+  history = [closed_day(0, 4, [4]), closed_day(1, 30, [4, 6])]
+  expect total(history) == Figures {
+    days: 2,
+    sellout_days: 1,
+    empty_hours: 23,
+    delivered: 34,
+    sold: 14,
+    discarded: 20,
+    missed: 6.22,
+    sales_yen: 2100,
+    missed_sales_yen: 933,
+    waste_yen: 2000,
+    missed_margin_yen: 311,
+    loss_yen: 2311,
+  }
+}
+
+test "a day outside the period shapes the estimate, but isn't counted, and nor is an open one" {
+  open = Record { ..closed_day(1, 30, []), is_closed: false }
+  figures = total([closed_day(-1, 30, [4, 6]), closed_day(0, 4, [4]), open, closed_day(7, 1, [1])])
+  expect (figures.days, figures.discarded, figures.missed) == (1, 0, 6.22)
+}
+
+test "a window has only its own hours' sellouts" {
+  history = [closed_day(0, 6, [3, 2, 1])]
+  early = total(history, Window { from: 0, until: 2 })
+  expect (early.sold, early.sellout_days, early.rough_days, early.missed) == (5, 0, 0, 0)
+  late = total(history, Window { from: 2, until: 4 })
+  expect (late.sold, late.sellout_days, late.rough_days, late.missed) == (1, 1, 1, 3)
+}
+
+test "a day that can't be estimated is counted as such" {
+  expect total([closed_day(0, 0, [])])
+    == Figures { days: 1, sellout_days: 1, unestimated_days: 1, empty_hours: 24 }
+}
