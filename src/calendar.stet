@@ -57,3 +57,17 @@ pub Weekday is Json
 pub data Period { from: Day, to: Day }
 
 pub fn Period.has(self, day: Day) -> Bool { @from <= day <= @to }
+
+pub const max_period_days = 92
+const usual_period_days = 28
+
+pub fn yesterday(now: Moment) -> Date { time.date(now + ahead_of_utc - 24h) }
+
+// A period is four weeks unless it says otherwise. Returns none if it's backward or too long.
+pub fn period(from: Day?, to: Date) -> Period? {
+  claim if result is some(found) { found.from <= found.to and found.to == to }
+
+  first = from else try Day.of(try to.plus_days(1 - usual_period_days))
+  if to < first or time.days_between(first, to) >= max_period_days { return none }
+  Period { from: first, to: try Day.of(to) }
+}

@@ -16,3 +16,8 @@ test "each delivery's window lasts until the next" {
     == [(0, 5), (5, 11), (11, 24)]
   expect windows([23]) == [Window { from: 0, until: 24 }]
 }
+
+test "yesterday ends at midnight in Japan" {
+  expect yesterday(at("2027-03-02T23:59:59+09:00")) == monday
+  expect yesterday(at("2027-03-02T00:00:00+09:00")) == monday
+}

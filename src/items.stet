@@ -8,7 +8,7 @@ import server/row
 import server/row_ids { Id }
 import server/verbs { Verbs }
 import ./access { AtStore, Items }
-import ./orders { Count, ShelfLife }
+import ./orders { Count, ShelfLife, Terms }
 import ./sheet { Price }
 import ./stores { Name, Paging }
 
@@ -47,6 +47,11 @@ pub data Item is Json, Row {
   pack_size: Count,
   shelf_capacity: Count,
   shelf_life_hours: ShelfLife,
+}
+
+pub fn Item.terms(self) -> Terms {
+  Item { price, cost, pack_size, shelf_capacity, shelf_life_hours, .. } = self
+  Terms { price, cost, pack_size, shelf_capacity, shelf_life_hours }
 }
 
 pub fn find(at: AtStore, edit tx: Tx, id: Int) -> Item {

@@ -4,8 +4,9 @@ import error
 import sql { Row }
 import server/db { Tx }
 import ./access { AtStore }
-import ./calendar { Day }
+import ./calendar { Day, Period }
 import ./items { Item }
+import ./pattern { reach_in_days }
 import ./record { Record }
 import ./sheet { Discount, Hour, Overdrawn, Price, Sheet, Stock, Units, blank_hours, hours_in_day }
 
@@ -106,4 +107,21 @@ fn carry_forward(at: AtStore, edit tx: Tx, item: Item, day: Day, change: Int) {
     update {access.sheets(at)} set opening = opening + {change}, remaining = remaining + {change}
     where item_id = {item.id} and day > {day}
     """)
+}
+
+// The items that have a sheet in the period, so that those no longer sold drop out of reports.
+pub fn items_recorded_in(at: AtStore, period: Period) -> sql.Rows<access.Items> {
+  access.items(at).read_only().where("""
+    id in (select item_id from {access.sheets(at)} where sheet.day between {period.from} and {period.to})
+    """)
+}
+
+// An item's days in the period, and those around it that may be similar to one of them.
+pub fn history(at: AtStore, edit tx: Tx, item: Item, period: Period) -> List<Record> {
+  tx.all<SheetRow>("""
+    select * from {sheets_of(at, item)}
+    where day between {period.from}::date - {reach_in_days}::int and {period.to}::date + {reach_in_days}::int
+    order by day
+    """)
+    .map(row => row.record())
 }

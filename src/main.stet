@@ -14,6 +14,7 @@ import ./accounts
 import ./database
 import ./days
 import ./items
+import ./reports
 import ./stores
 
 fn add_routes(edit router: http.Router<Text>) {
@@ -21,6 +22,7 @@ fn add_routes(edit router: http.Router<Text>) {
   stores.add_routes(edit router)
   items.add_routes(edit router)
   days.add_routes(edit router)
+  reports.add_routes(edit router)
   router.health("/healthz", () => true)
 }
 

@@ -402,3 +402,90 @@ test "the server agrees with a plain run of stock changes" (actions: Actions) {
     }
   })
 }
+
+// ## The clerk's table
+
+// Twelve sell at noon, with two of them marked down, and four are discarded at night.
+fn record_stocked_day(clerk: TestClient, item: Str, day: Str) {
+  _ = enter(clerk, item, day, """
+    \{"hour":6,"delivered":20},\{"hour":7,"sold":4},
+    \{"hour":12,"sold":12,"discounted":2,"discount_yen":50},\{"hour":5,"discarded":4}
+    """)
+
+  expect close(clerk, item, day, 0).status() == 200
+}
+
+// It's as busy in the morning, but has only four left at noon.
+fn record_sellout(clerk: TestClient, item: Str, day: Str) {
+  _ = enter(clerk, item, day, `{"hour":6,"delivered":8},{"hour":7,"sold":4},{"hour":12,"sold":4}`)
+  expect close(clerk, item, day, 0).status() == 200
+}
+
+test "the table has waste, missed sales and an order for each weekday and delivery" {
+  with_salmon((aoi, salmon) => {
+    for day in ["2027-02-01", "2027-02-08"] { record_stocked_day(aoi, salmon, day) }
+    record_sellout(aoi, salmon, "2027-02-15")
+    _ = enter(aoi, salmon, "2027-02-22", `{"hour":6,"delivered":20}`)
+
+    shown = aoi.get("/stores/1/table")
+    expect (shown.text_at("from"), shown.text_at("to")) == ("2027-02-01", "2027-02-28")
+    expect (shown.int_at("items.0.rows.size"), shown.int_at("items.0.open_days")) == (21, 1)
+
+    // `on_shelf` is the rest of a spare pack, which covers the evenings and is sold before it
+    // expires.
+    expect shown.json_at("items.0.rows.1")
+      == [
+        `{"weekday":"monday","delivery":2,"hour":11,"figures":{"days":3,"sellout_days":1,`,
+        `"rough_days":0,"unestimated_days":0,"empty_hours":4,"delivered":0,"sold":28,"discounted":4,`,
+        `"discarded":0,"missed":8.04,"sales_yen":4100,"missed_sales_yen":1206.00,"waste_yen":0,`,
+        `"discount_yen":100,"missed_margin_yen":402.00,"loss_yen":502.00},`,
+        `"suggested":{"packs":3,"units":12,"on_shelf":3},"suggested_from":"same_weekday"}`,
+      ].join("")
+
+    expect shown.int_at("items.0.rows.2.figures.waste_yen") == 800
+    expect [0, 1, 2].map(row => shown.int_at("items.0.rows.{row}.suggested.units")) == [4, 12, 0]
+  })
+}
+
+test "a day's missed sales are the same whatever period it's shown in" {
+  with_salmon((aoi, salmon) => {
+    record_stocked_day(aoi, salmon, "2027-01-04")
+    record_sellout(aoi, salmon, "2027-02-01")
+    record_sellout(aoi, add_item(aoi, 1, "Plum"), "2027-01-04")
+    record_stocked_day(aoi, "/stores/1/items/2", "2027-02-01")
+    for query in [
+      "item=1&from=2027-02-01&to=2027-02-01", "item=2&from=2027-01-04&to=2027-01-04",
+      "item=1&from=2027-01-01",
+    ] {
+      expect aoi.get("/stores/1/table?{query}").json_at("items.0.rows.1.figures.missed") == "8.04"
+    }
+  })
+}
+
+test "the table can be narrowed and paged, and leaves out items with nothing recorded" {
+  with_salmon((aoi, _) => {
+    for name in ["Plum", "Tuna"] { record_sellout(aoi, add_item(aoi, 1, name), "2027-02-02") }
+    first = aoi.get("/stores/1/table?weekday=tuesday&limit=1")
+    expect (first.text_at("items.0.name"), first.int_at("items.0.rows.size")) == ("Plum", 3)
+    expect first.text_at("items.0.rows.0.weekday") == "tuesday"
+    expect aoi.get("/stores/1/table?after={first.text_at("next")}").text_at("items.0.name")
+      == "Tuna"
+    expect aoi.get("/stores/1/table?from=2027-02-03").int_at("items.size") == 0
+  })
+}
+
+test "a period runs forward, for 92 days at most" {
+  with_salmon((aoi, _) => {
+    for query in [
+      "from=2027-01-01&to=2027-04-02", "to=2999-12-31", "from=2000-01-01&to=2000-01-01",
+    ] {
+      expect aoi.get("/stores/1/table?{query}").status() == 200
+    }
+
+    for query in [
+      "from=2027-01-01&to=2027-04-03", "from=2027-03-01", "to=2000-01-01", "to=9999-12-31",
+    ] {
+      expect aoi.get("/stores/1/table?{query}").status() == 400
+    }
+  })
+}

@@ -1,0 +1,61 @@
+// The routes for the clerk's table.
+import error
+import json { Json }
+import server/db { Tx }
+import server/http
+import server/row_ids { Id }
+import server/verbs { Verbs }
+import ./access { AtStore, Items }
+import ./calendar { Day, Period, Weekday, max_period_days }
+import ./figures
+import ./items { Item }
+import ./ledger
+import ./stores { Paging }
+import ./weekly { Line }
+
+pub fn add_routes(edit router: http.Router<Text>) {
+  router.with(http.Options { time_limit: 60s }, group => {
+    group.query("GET /stores/:store/table", show_table)
+  })
+}
+
+fn period_of(from: Day?, to: Day?) -> Period {
+  calendar.period(from, to else calendar.yesterday(Clock.now())) else fail error.bad_request(
+    "A period has to be 1 to {max_period_days} days, in the year 2000 or later."
+  )
+}
+
+// ## The clerk's table
+
+data TableQuery is http.Query {
+  from: Day? = none,
+  to: Day? = none,
+  item: Int? = none,
+  weekday: Weekday? = none,
+}
+
+// `open_days` have been started but not closed, and so aren't in `rows`.
+data ItemTable is Json { id: Id<Items>, name: Text, open_days: Int, rows: List<Line> }
+data Table is Json { from: Day, to: Day, items: List<ItemTable>, next: Text? }
+
+fn show_table(at: AtStore, edit tx: Tx, query: TableQuery, paging: Paging) -> Table {
+  period = period_of(query.from, query.to)
+  var wanted = ledger.items_recorded_in(at, period)
+  if query.item is some(id) { wanted = wanted.where("id = {id}") }
+  page = tx.page<Item>(wanted, "id", paging.page())
+
+  var tables = List<ItemTable>()
+  for item in page.items {
+    history = ledger.history(at, edit tx, item, period)
+    var rows = weekly.lines(item.terms(), at.store.delivery_hours, figures.assess(history, period))
+    if query.weekday is some(weekday) { rows.retain(row => row.weekday == weekday) }
+    tables.push(ItemTable {
+      id: item.id,
+      name: item.name,
+      open_days: figures.count_open(history, period),
+      rows,
+    })
+  }
+
+  Table { from: period.from, to: period.to, items: tables, next: page.next }
+}
