@@ -489,3 +489,23 @@ test "a period runs forward, for 92 days at most" {
     }
   })
 }
+
+test "the table prints as text, and marks figures that are rough or incomplete" {
+  with_salmon((aoi, salmon) => {
+    record_sellout(aoi, salmon, "2027-02-01")
+    _ = close(aoi, salmon, "2027-02-08", 0)
+    _ = enter(aoi, salmon, "2027-02-09", "")
+    expect aoi.get("/stores/1/table.txt?weekday=monday").body == """
+      2027-02-01 to 2027-02-28
+      Figures are averages for one day, from each delivery until the next.
+      ~ is rough, as no similar day had stock. + leaves out days that can't be estimated.
+
+      Salmon (1 day not closed, and left out)
+      weekday  delivery  days  delivered  sold  discarded   missed  loss yen  order
+      monday      06:00     2       4.00  2.00       0.00    0.00+        0+  4 (1 pack)
+      monday      11:00     2       0.00  2.00       0.00   ~4.60+     ~230+  8 (2 packs)
+      monday      17:00     2       0.00  0.00       0.00  ~14.95+     ~748+  16 (4 packs)
+
+      """
+  })
+}

@@ -10,12 +10,14 @@ import ./calendar { Day, Period, Weekday, max_period_days }
 import ./figures
 import ./items { Item }
 import ./ledger
+import ./printed
 import ./stores { Paging }
 import ./weekly { Line }
 
 pub fn add_routes(edit router: http.Router<Text>) {
   router.with(http.Options { time_limit: 60s }, group => {
     group.query("GET /stores/:store/table", show_table)
+    group.query("GET /stores/:store/table.txt", print_table)
   })
 }
 
@@ -58,4 +60,18 @@ fn show_table(at: AtStore, edit tx: Tx, query: TableQuery, paging: Paging) -> Ta
   }
 
   Table { from: period.from, to: period.to, items: tables, next: page.next }
+}
+
+fn print_table(at: AtStore, edit tx: Tx, query: TableQuery, paging: Paging) -> http.Response {
+  shown = show_table(at, edit tx, query, paging)
+  var text = "{shown.from} to {shown.to}\n{printed.legend}\n"
+  for item in shown.items {
+    text.add("\n{printed.item_table(item.name, item.open_days, item.rows)}")
+  }
+
+  if shown.next is some(next) {
+    text.add("\nFor more items, add after={next} to the query.\n")
+  }
+
+  http.text(200, text)
 }
