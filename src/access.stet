@@ -54,6 +54,8 @@ pub AtStore is verbs.Caller<Text> {
   }
 }
 
+pub fn visit(_: Staff<Text>, store: Store) -> AtStore { AtStore { store } }
+
 // ## Tables
 
 pub type Accounts {}

@@ -11,6 +11,7 @@ import server/db { Db, Tx }
 import server/http
 import ./access { Role }
 import ./accounts
+import ./comparison
 import ./database
 import ./days
 import ./items
@@ -23,6 +24,7 @@ fn add_routes(edit router: http.Router<Text>) {
   items.add_routes(edit router)
   days.add_routes(edit router)
   reports.add_routes(edit router)
+  comparison.add_routes(edit router)
   router.health("/healthz", () => true)
 }
 

@@ -4,6 +4,7 @@ import json
 import keys { FakeKeys }
 import sql
 import tasks
+import server/access_test { Customer }
 import server/db { Schema }
 import server/scenarios { Reply, TestClient, anonymous, as_user, becomes_true, wait }
 import server/test_db
@@ -508,4 +509,84 @@ test "the table prints as text, and marks figures that are rough or incomplete" 
 
       """
   })
+}
+
+// ## The manager's comparison
+
+test "stores are compared with the worst first, and only by managers" {
+  with_salmon((aoi, salmon) => {
+    record_stocked_day(aoi, salmon, "2027-02-01")
+    record_sellout(aoi, salmon, "2027-02-08")
+    _ = enter(aoi, salmon, "2027-02-09", "")
+
+    (_, kanda, meguro) = (add_store("Closed"), add_store("Kanda"), add_store("Meguro"))
+    for name in ["Plum", "Tuna"] {
+      record_stocked_day(admin(), add_item(admin(), kanda, name), "2027-02-01")
+    }
+
+    unsold = add_item(admin(), meguro, "Plum")
+    _ = enter(admin(), unsold, "2027-02-01", `{"hour":6,"delivered":4},{"hour":5,"discarded":4}`)
+    _ = close(admin(), unsold, "2027-02-01", 0)
+
+    shown = admin().get("/comparison")
+    expect [0, 1, 2, 3].map(at => shown.text_at("stores.{at}.name"))
+      == ["Meguro", "Ueno", "Kanda", "Closed"]
+    expect [0, 1, 2, 3].map(at => shown.json_at("stores.{at}.loss_percent"))
+      == ["null", "24.18", "19.15", "null"]
+
+    // Ueno sold 24 for 3,550 yen, discarded 4, gave 50 yen off, and missed 8.17.
+    expect ["figures.loss_yen", "waste_percent", "missed_percent", "open_days"].map(
+      name => shown.json_at("stores.1.{name}")
+    ) == ["858.50", "14.29", "25.40", "1"]
+    expect shown.int_at("stores.2.figures.waste_yen") == 800
+
+    expect admin().get("/comparison?store=1&store=3&store=3").int_at("stores.size") == 2
+    expect admin().get("/comparison?store=1&store=9").status() == 404
+    expect aoi.get("/comparison").status() == 403
+  })
+}
+
+// ## Every route
+
+// A day has no text in it, so the search below can't tell whose it is.
+test "a clerk can't reach another store's days by either store's path" {
+  with_salmon((aoi, salmon) => {
+    record_sellout(aoi, salmon, "2027-02-01")
+    ren = add_clerk("ren", add_store("Kanda"))
+    for path in [copy salmon, "/stores/2/items/1"] {
+      expect ren.get("{path}/days/2027-02-01").status() == 404
+      expect enter(ren, path, "2027-02-02", "").status() == 404
+      expect close(ren, path, "2027-02-02", 0).status() == 404
+      expect ren.delete("{path}/days/2027-02-01/count").status() == 404
+    }
+
+    expect ren.get("/stores/2/table?item=1").int_at("items.size") == 0
+  })
+}
+
+fn set_up_store(name: Str) -> Customer {
+  store = add_store(name)
+  clerk = add_clerk(name, store)
+  _ = admin().post("/accounts", json.object().put("name", "boss").put("role", "manager").finish())
+  for food in ["salmon", "plum"] {
+    item = add_item(clerk, store, "{name}'s {food}")
+    record_stocked_day(clerk, item, "2027-02-01")
+    _ = enter(clerk, item, "2027-02-02", `{"hour":6,"delivered":4}`)
+  }
+
+  for list in ["/stores/{store}/items", "/stores/{store}/table"] {
+    _ = clerk.get("{list}?after={clerk.get("{list}?limit=1").text_at("next")}")
+  }
+
+  Customer {
+    people: [clerk],
+    staff: [admin()],
+    staff_only: ["/accounts/*", "POST /stores", "PUT /stores/:store", "/comparison"],
+  }
+}
+
+// This finds each route by itself, and fails if a clerk can see or change another store's data.
+test "each route keeps stores apart" {
+  set_time_limit(5m)
+  access_test.run(with_server, set_up_store)
 }

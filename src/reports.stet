@@ -21,7 +21,7 @@ pub fn add_routes(edit router: http.Router<Text>) {
   })
 }
 
-fn period_of(from: Day?, to: Day?) -> Period {
+pub fn period_of(from: Day?, to: Day?) -> Period {
   calendar.period(from, to else calendar.yesterday(Clock.now())) else fail error.bad_request(
     "A period has to be 1 to {max_period_days} days, in the year 2000 or later."
   )
