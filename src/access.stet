@@ -74,6 +74,10 @@ pub Stores is row_ids.Table {
 
 pub fn all_stores(_: Staff<Text>) -> sql.Writable<Stores, sql.Everyone> { Stores.rows() }
 
+pub fn lock_store(at: AtStore, edit tx: Tx) {
+  _ = error.found(tx.find_for_update<Store>(Stores.rows(), at.store.id))
+}
+
 pub fn visible_stores(user: MaybeStaff<Text>) -> sql.Rows<Stores> {
   stores = Stores.rows().read_only()
   if user.staff is not none { return stores }

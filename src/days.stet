@@ -79,8 +79,8 @@ fn view(schedule: Schedule, record: Record) -> DayView {
 }
 
 fn show_day(at: AtStore, edit tx: Tx, item: Int, day: Day) -> DayView {
-  stocked = items.find(at, edit tx, item)
-  view(at.store.delivery_hours, error.found(ledger.find(at, edit tx, stocked, day)))
+  shown = items.find(at, edit tx, item)
+  view(at.store.delivery_hours, error.found(ledger.find(at, edit tx, shown, day)))
 }
 
 // ## Recording
@@ -144,15 +144,15 @@ fn Changes.applied_to(self, before: Record, schedule: Schedule, now: Moment) -> 
 fn too_early() -> error.Error { error.conflict("That hour hasn't begun.", code: "too_early") }
 
 fn record_day(at: AtStore, edit tx: Tx, item: Int, day: Day, changes: Changes) -> DayView {
-  (stocked, schedule, now) = (items.find(at, edit tx, item), at.store.delivery_hours, Clock.now())
+  (locked, schedule, now) = (items.lock(at, edit tx, item), at.store.delivery_hours, Clock.now())
   if not calendar.has_begun(schedule, day, 0, now) { fail too_early() }
-  before = ledger.find_or_blank(at, edit tx, stocked, day)
+  before = ledger.find_or_blank(at, edit tx, locked, day)
   if before.is_closed {
     fail error.conflict("Reopen the day to change it.", code: "day_closed")
   }
 
   after = changes.applied_to(before, schedule, now)
-  ledger.save(at, edit tx, stocked, before, after)
+  ledger.save(at, edit tx, locked, before, after)
   view(schedule, after)
 }
 
@@ -163,12 +163,12 @@ fn record_day(at: AtStore, edit tx: Tx, item: Int, day: Day, changes: Changes) -
 data ShelfCount is Json { remaining: Stock }
 
 fn close_day(at: AtStore, edit tx: Tx, item: Int, day: Day, count: ShelfCount) -> DayView {
-  (stocked, schedule) = (items.find(at, edit tx, item), at.store.delivery_hours)
+  (locked, schedule) = (items.lock(at, edit tx, item), at.store.delivery_hours)
   if not calendar.has_begun(schedule, day, hours_in_day - 1, Clock.now()) {
     fail error.conflict("The day's last hour hasn't begun.", code: "too_early")
   }
 
-  before = ledger.find_or_blank(at, edit tx, stocked, day)
+  before = ledger.find_or_blank(at, edit tx, locked, day)
   if count.remaining != before.sheet.remaining() {
     fail error.conflict(
       "The records leave {before.sheet.remaining()} units, and {count.remaining} were counted.",
@@ -177,12 +177,12 @@ fn close_day(at: AtStore, edit tx: Tx, item: Int, day: Day, count: ShelfCount) -
   }
 
   after = Record { ..before, is_closed: true }
-  ledger.save(at, edit tx, stocked, before, after)
+  ledger.save(at, edit tx, locked, before, after)
   view(schedule, after)
 }
 
 fn reopen_day(at: AtStore, edit tx: Tx, item: Int, day: Day) {
-  stocked = items.find(at, edit tx, item)
-  before = error.found(ledger.find(at, edit tx, stocked, day))
-  ledger.save(at, edit tx, stocked, before, Record { ..before, is_closed: false })
+  locked = items.lock(at, edit tx, item)
+  before = error.found(ledger.find(at, edit tx, locked.item, day))
+  ledger.save(at, edit tx, locked, before, Record { ..before, is_closed: false })
 }

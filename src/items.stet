@@ -58,8 +58,16 @@ pub fn find(at: AtStore, edit tx: Tx, id: Int) -> Item {
   error.found(tx.find<Item>(access.items(at), id))
 }
 
+// An item that no other transaction can change, or record anything for, until this one ends.
+pub check Locked { pub readonly item: Item }
+
+pub fn lock(at: AtStore, edit tx: Tx, id: Int) -> Locked {
+  Locked { item: error.found(tx.find_for_update<Item>(access.items(at), id)) }
+}
+
 fn add_item(at: AtStore, edit tx: Tx, new: ItemDetails) -> Created<Item> {
   new.check()
+  access.lock_store(at, edit tx)
   items = access.items(at)
   if row.required(tx.one<Int>("select count(*) from {items}")) >= max_items_per_store {
     fail error.conflict("A store can have {max_items_per_store} items.", code: "too_many_items")
@@ -84,7 +92,7 @@ fn show_item(at: AtStore, edit tx: Tx, item: Int) -> Item { find(at, edit tx, it
 
 fn change_item(at: AtStore, edit tx: Tx, item: Int, new: ItemDetails) -> Item {
   new.check()
-  before = find(at, edit tx, item)
+  before = lock(at, edit tx, item).item
   ItemDetails { name, price, cost, pack_size, shelf_capacity, shelf_life_hours } = new
   after = Item { id: before.id, name, price, cost, pack_size, shelf_capacity, shelf_life_hours }
   tx.save(access.items(at), before, after)

@@ -5,7 +5,7 @@ import sql { Row }
 import server/db { Tx }
 import ./access { AtStore }
 import ./calendar { Day, Period }
-import ./items { Item }
+import ./items { Item, Locked }
 import ./pattern { reach_in_days }
 import ./record { Record }
 import ./sheet { Discount, Hour, Overdrawn, Price, Sheet, Stock, Units, blank_hours, hours_in_day }
@@ -48,7 +48,8 @@ pub fn find(at: AtStore, edit tx: Tx, item: Item, day: Day) -> Record? {
 }
 
 // A day that has no sheet yet starts with the stock that was last left, and the item's prices.
-pub fn find_or_blank(at: AtStore, edit tx: Tx, item: Item, day: Day) -> Record {
+pub fn find_or_blank(at: AtStore, edit tx: Tx, locked: Locked, day: Day) -> Record {
+  item = locked.item
   if find(at, edit tx, item, day) is some(found) { return found }
 
   last_left = tx.one<Stock>(
@@ -61,7 +62,8 @@ pub fn find_or_blank(at: AtStore, edit tx: Tx, item: Item, day: Day) -> Record {
 
 // Saves a day, and passes any change in what it leaves on to the days after it. It fails if
 // one of those would be left short, or has been closed with a count.
-pub fn save(at: AtStore, edit tx: Tx, item: Item, before: Record, after: Record) {
+pub fn save(at: AtStore, edit tx: Tx, locked: Locked, before: Record, after: Record) {
+  item = locked.item
   change = after.sheet.remaining() - before.sheet.remaining()
   if change != 0 { carry_forward(at, edit tx, item, after.day, change) }
 

@@ -163,7 +163,9 @@ const a_full_store: Sql = """
 
 test "a store's items have a quota" {
   test_db.run(main, database.Migrations.steps, inserts: [a_full_store], () => {
-    expect admin().post("/stores/1/items", item_body("Salmon")).status() == 201
+    statuses =
+      tasks.map_index(2, i => admin().post("/stores/1/items", item_body("New {i}")).status())
+    expect statuses.sorted() == [201, 409]
     expect admin().post("/stores/1/items", item_body("Plum")).text_at("code") == "too_many_items"
   })
 }
