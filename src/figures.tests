@@ -16,19 +16,19 @@ test "waste is counted at cost, and a missed sale at its margin" {
     delivered: 34,
     sold: 14,
     discarded: 20,
-    missed: 6.22,
+    missed: 7.78,
     sales_yen: 2100,
-    missed_sales_yen: 933,
+    missed_sales_yen: 1167,
     waste_yen: 2000,
-    missed_margin_yen: 311,
-    loss_yen: 2311,
+    missed_margin_yen: 389,
+    loss_yen: 2389,
   }
 }
 
 test "a day outside the period shapes the estimate, but isn't counted, and nor is an open one" {
   open = Record { ..closed_day(1, 30, []), is_closed: false }
   figures = total([closed_day(-1, 30, [4, 6]), closed_day(0, 4, [4]), open, closed_day(7, 1, [1])])
-  expect (figures.days, figures.discarded, figures.missed) == (1, 0, 6.22)
+  expect (figures.days, figures.discarded, figures.missed) == (1, 0, 7.78)
 }
 
 test "a window has only its own hours' sellouts" {
@@ -36,7 +36,7 @@ test "a window has only its own hours' sellouts" {
   early = total(history, Window { from: 0, until: 2 })
   expect (early.sold, early.sellout_days, early.rough_days, early.missed) == (5, 0, 0, 0)
   late = total(history, Window { from: 2, until: 4 })
-  expect (late.sold, late.sellout_days, late.rough_days, late.missed) == (1, 1, 1, 3)
+  expect (late.sold, late.sellout_days, late.rough_days, late.missed) == (1, 1, 1, 3.41)
 }
 
 test "a day that can't be estimated is counted as such" {

@@ -440,8 +440,8 @@ test "the table has waste, missed sales and an order for each weekday and delive
       == [
         `{"weekday":"monday","delivery":2,"hour":11,"figures":{"days":3,"sellout_days":1,`,
         `"rough_days":0,"unestimated_days":0,"empty_hours":4,"delivered":0,"sold":28,"discounted":4,`,
-        `"discarded":0,"missed":8.04,"sales_yen":4100,"missed_sales_yen":1206.00,"waste_yen":0,`,
-        `"discount_yen":100,"missed_margin_yen":402.00,"loss_yen":502.00},`,
+        `"discarded":0,"missed":8.46,"sales_yen":4100,"missed_sales_yen":1269.00,"waste_yen":0,`,
+        `"discount_yen":100,"missed_margin_yen":423.00,"loss_yen":523.00},`,
         `"suggested":{"packs":3,"units":12,"on_shelf":3},"suggested_from":"same_weekday"}`,
       ].join("")
 
@@ -460,7 +460,7 @@ test "a day's missed sales are the same whatever period it's shown in" {
       "item=1&from=2027-02-01&to=2027-02-01", "item=2&from=2027-01-04&to=2027-01-04",
       "item=1&from=2027-01-01",
     ] {
-      expect aoi.get("/stores/1/table?{query}").json_at("items.0.rows.1.figures.missed") == "8.04"
+      expect aoi.get("/stores/1/table?{query}").json_at("items.0.rows.1.figures.missed") == "8.46"
     }
   })
 }
@@ -506,7 +506,7 @@ test "the table prints as text, and marks figures that are rough or incomplete" 
       Salmon (1 day not closed, and left out)
       weekday  delivery  days  delivered  sold  discarded   missed  loss yen  order
       monday      06:00     2       4.00  2.00       0.00    0.00+        0+  4 (1 pack)
-      monday      11:00     2       0.00  2.00       0.00   ~4.60+     ~230+  8 (2 packs)
+      monday      11:00     2       0.00  2.00       0.00   ~4.87+     ~244+  8 (2 packs)
       monday      17:00     2       0.00  0.00       0.00  ~14.95+     ~748+  16 (4 packs)
 
       """
@@ -534,12 +534,12 @@ test "stores are compared with the worst first, and only by managers" {
     expect [0, 1, 2, 3].map(at => shown.text_at("stores.{at}.name"))
       == ["Meguro", "Ueno", "Kanda", "Closed"]
     expect [0, 1, 2, 3].map(at => shown.json_at("stores.{at}.loss_percent"))
-      == ["null", "24.18", "19.15", "null"]
+      == ["null", "24.77", "19.15", "null"]
 
-    // Ueno sold 24 for 3,550 yen, discarded 4, gave 50 yen off, and missed 8.17.
+    // Ueno sold 24 for 3,550 yen, discarded 4, gave 50 yen off, and missed 8.59.
     expect ["figures.loss_yen", "waste_percent", "missed_percent", "open_days"].map(
       name => shown.json_at("stores.1.{name}")
-    ) == ["858.50", "14.29", "25.40", "1"]
+    ) == ["879.50", "14.29", "26.36", "1"]
     expect shown.int_at("stores.2.figures.waste_yen") == 800
 
     expect admin().get("/comparison?store=1&store=3&store=3").int_at("stores.size") == 2

@@ -2,7 +2,7 @@
 import json { Json }
 import ./pattern { Likeness, Pattern, StockedDays }
 import ./record { Record }
-import ./sheet { Sheet, Slot, hours_in_day }
+import ./sheet { Sheet, Units, hours_in_day }
 
 // Estimates are counted in hundredths of a unit, so that a quiet night still adds up.
 pub const hundredths = 100
@@ -79,7 +79,7 @@ fn shortfall(day: Sheet, demand: Hourly) -> Hourly {
   for slot in 0..hours_in_day {
     missed[slot] = match day.shelf(slot) {
       :stocked => 0
-      :ran_out => max(demand[slot] - day.hours[slot].sold * hundredths, 0)
+      :ran_out => turned_away(demand[slot], day.hours[slot].sold)
 
       // A few similar days with no sale in this hour don't show that nobody ever comes.
       :empty => max(demand[slot], 1)
@@ -87,6 +87,17 @@ fn shortfall(day: Sheet, demand: Hourly) -> Hourly {
   }
 
   missed
+}
+
+// How many more came in an hour that ran out, in hundredths. It isn't just `demand` less `sold`,
+// since customers come at random, and running out shows that this hour was one of the busier ones.
+// For Poisson arrivals the answer is close to the m for which m × (m + sold + 1 - demand) = demand.
+fn turned_away(demand: Int, sold: Units) -> Int {
+  require demand >= 0
+  claim result >= 0 and result >= demand - sold * hundredths
+
+  gap = (sold + 1) * hundredths - demand
+  ((gap * gap + 4 * demand * hundredths).isqrt() - gap) / 2
 }
 
 // The usual demand in each hour, scaled by how busy this day was while it had stock.

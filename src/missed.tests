@@ -10,7 +10,7 @@ fn estimated(record: Record, history: [Record]) -> Estimate {
 test "a usual day misses the usual sales of its empty hours" {
   found = estimated(closed_day(0, 7, [4, 3]), mondays([4, 6, 10, 0]))
   expect found.basis == :same_weekday
-  expect found.missed[..4] == [0, 300, 1000, 1]
+  expect found.missed[..4] == [0, 364, 1000, 1]
 }
 
 test "a busy day misses more, and a slow one less" {
@@ -21,8 +21,8 @@ test "a busy day misses more, and a slow one less" {
   expect estimated(closed_day(0, 5, [4, 1]), history).missed[2] == 480  // 8 × (4 + 5) / (10 + 5)
 }
 
-test "an hour that ran out after more than its usual sales missed nothing" {
-  expect estimated(closed_day(0, 9, [9]), mondays([4, 6])).missed[..2] == [0, 600]
+test "an hour that ran out after more than its usual sales missed only a little" {
+  expect estimated(closed_day(0, 9, [9]), mondays([4, 6])).missed[..2] == [60, 600]
 }
 
 test "a day that was empty throughout misses a whole usual day" {
@@ -32,7 +32,7 @@ test "a day that was empty throughout misses a whole usual day" {
 test "with no pattern, the day's own rate fills its empty hours" {
   found = estimated(closed_day(0, 6, [3, 2, 1]), [closed_day(7, 9, [9])])
   expect found.basis == :own_rate
-  expect found.missed[..4] == [0, 0, 100, 200] and found.missed[23] == 200
+  expect found.missed[..4] == [0, 0, 141, 200] and found.missed[23] == 200
 }
 
 test "with no pattern and no stock, the answer is unknown and not zero" {
@@ -50,4 +50,18 @@ test "adding a day that sold out changes no other day's estimate" (
   sales = other.map(units => Int(units))
   sellout = closed_day(Int(number) % 29, sales.sum(), sales)
   expect estimated(today, history + [sellout]) == estimated(today, history)
+}
+
+test "those turned away are close to what Poisson arrivals give" {
+  for (demand, sold) in [(1, 1), (2, 1), (4, 4), (4, 9), (12, 4), (10, 10), (30, 5)] {
+    // Each weight is the chance of that many more customers, over the chance of none.
+    var weight = 1.0, weights = 1.0, weighted = 0.0
+    for more in 1..200 {
+      weight *= F64(demand) / F64(sold + more)
+      weights += weight
+      weighted += weight * F64(more)
+    }
+
+    expect (F64(turned_away(demand * 100, sold)) / 100.0 - weighted / weights).abs() < 0.5
+  }
 }

@@ -23,8 +23,8 @@ test "a weekday that keeps selling out is told to order for what it missed" {
   expect week.size == 14
   expect week[..3].map(line => (line.weekday, line.delivery, line.hour))
     == [(:monday, 1, 6), (:monday, 2, 8), (:tuesday, 1, 6)]
-  expect (week[0].figures.sold, week[0].figures.missed, week[1].figures.sold) == (10, 10, 0)
-  expect week[..4].map(line => units(line)) == [10, 10, 10, 10]
+  expect (week[0].figures.sold, week[0].figures.missed, week[1].figures.sold) == (10, 13.58, 0)
+  expect week[..4].map(line => units(line)) == [12, 10, 10, 10]
   expect (week[2].figures.discarded, week[3].figures.discarded) == (0, 10)
 }
 
