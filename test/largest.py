@@ -1,0 +1,63 @@
+#!/usr/bin/env python3
+"""Sends the largest request of each kind. The comparison is of as many stores as the first
+argument says, each with 100 items."""
+import os
+import pathlib
+import subprocess
+import sys
+import time
+
+sys.path.insert(0, str(pathlib.Path(__file__).parent / "support"))
+from server import call, running
+
+STORES = int(sys.argv[1]) if len(sys.argv) > 1 else 3
+PERIOD = "from=2025-07-01&to=2025-09-30"
+
+# Every fourth day has stock throughout, and the others sell out in their second half. The last
+# item has an open sheet for each day of 25 years.
+FILL = f"""
+insert into store (name, delivery_hours)
+  select 'store ' || n, array[0, 4, 8, 12, 16, 20] from generate_series(1, {STORES}) n;
+insert into item (store_id, name, price, cost, pack_size, shelf_capacity, shelf_life_hours)
+  select id, 'item ' || n, 100000, 50000, 1, 999, 168 from store, generate_series(1, 100) n
+  order by id, n;
+insert into sheet
+  select store_id, id, date '2025-06-03' + n, price, cost, 0, came, went, went, went, waste, 0, true
+  from item, generate_series(0, 147) n, lateral (select
+    case when n % 4 = 0 then array_fill(999, array[24])
+      else array_fill(999, array[12]) || array_fill(0, array[12]) end came,
+    case when n % 4 = 0 then array_fill(998, array[24])
+      else array_fill(999, array[12]) || array_fill(0, array[12]) end went,
+    array_fill((n % 4 = 0)::int, array[24]) waste) hours;
+insert into item values (0, 1, 'old', 150, 100, 1, 999, 24);
+insert into sheet
+  select 1, 0, date '2000-01-02' + n, 150, 100, 0, z, z, z, z, z, 0, false
+  from generate_series(0, 9130) n, array_fill(0, array[24]) z;
+analyze store, item, sheet
+"""
+
+
+def timed(what, *request):
+    start = time.monotonic()
+    reply = call(*request)
+    print(f"{what}: {time.monotonic() - start:.1f} s")
+    return reply
+
+
+with running() as server:
+    psql = ["psql", "-q", "-v", "ON_ERROR_STOP=1", os.environ["DATABASE_URL"]]
+    subprocess.run(psql, input=FILL.encode(), check=True)
+
+    table = timed("table", "GET", f"/stores/1/table?{PERIOD}")
+    assert [len(item["rows"]) for item in table["items"]] == [42] * 100
+    assert all(row["suggested"]["units"] == 999 for row in table["items"][0]["rows"])
+    assert timed("text", "GET", f"/stores/1/table.txt?{PERIOD}").count("999 packs") == 4200
+
+    stores = timed("comparison", "GET", f"/comparison?{PERIOD}")["stores"]
+    assert [store["figures"]["days"] for store in stores] == [9200] * STORES
+    sold = sum(row["figures"]["sold"] for item in table["items"] for row in item["rows"])
+    assert stores[0]["figures"]["sold"] == sold
+
+    full_day = dict(hours=[dict(hour=hour, delivered=999) for hour in range(24)])
+    timed("correction", "PATCH", "/stores/1/items/0/days/2000-01-01", full_day)
+    assert call("GET", "/stores/1/items/0/days/2024-12-31")["remaining"] == 24 * 999
