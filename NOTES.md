@@ -17,3 +17,24 @@ SPEC.md is a brief, so these were decided here. The owner may want them otherwis
 5. A day that's only partly recorded never counts as a slow day.
 6. What one clerk records is never lost to another's entry for a different hour or column, and is never counted twice.
 7. A clerk never sees or changes another store's records.
+
+## Other rules
+- Stores are open all 24 hours, and an hour with no entry is one in which nothing happened.
+- An hour can be recorded once it has begun, and a day closed once its last hour has. Days run from the year 2000.
+- A delivery is recorded in the hour that it came, even if that isn't the hour that it was due.
+- A store has 1 to 6 deliveries a day. The first can never move. If the others do, reports regroup past days by the new hours.
+- A day opens with what the last recorded day left, or with nothing. Stock from before the first record is entered as a delivery, and lost or stolen units as discards.
+- A correction carries on to later days. It's refused if it would leave one short, or change a closed day's count.
+- A day keeps the item's price and cost from when it was first recorded. Its PATCH can correct them with `price` and `cost`. Suggestions use the item's current ones.
+- Nothing is deleted. An item drops out of reports when it has no day in the period. Leave a day open if the item wasn't meant to be on sale for all of it.
+- A day has a sellout if any hour began with nothing to sell, or sold all that it had.
+- A pattern comes from two or more days of the same weekday, or else two or more of the same kind (Monday to Friday, or the weekend), or else any day. They may be outside the report's period, so a day's estimate doesn't depend on the period, but can change as the next four weeks are closed.
+- An empty hour misses at least 0.01 of a unit.
+- A day with no stock and no pattern can't be estimated. It's counted in `unestimated_days`, and left out of what's missed and of suggestions. An item with only such days gets no suggestion. `rough_days` counts those that were estimated from their own rate.
+- A row of the table has what happened from its delivery until the next, so a discard appears where it was made, and not under the delivery that brought it.
+- A weekday with no usable day is ordered for by the average of its kind of day, or else of all days. `suggested_from` says which.
+- Of two orders that would lose the same, the smaller is suggested. It assumes that the earlier suggestions were followed, and doesn't look at today's shelf.
+- In the comparison, `days` counts each item's days. A store that lost money and sold nothing is first, and one with neither sales nor loss is last.
+- An item's cost is at most its price, which is at most 100,000 yen. One pack has to fit its shelf, which holds at most 999, and it keeps for at most 168 hours. An hour's delivery, sales and discards are each at most 999 units, and a store has at most 10,000 items.
+- Stores' names are unique, and so are items' within a store.
+- ADMIN_TOKEN always signs in as account 1. To end it, change the setting.
