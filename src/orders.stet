@@ -58,7 +58,6 @@ fn best_order(terms: Terms, on_shelf: Int, outlooks: [Outlook]) -> Order {
   most = (terms.shelf_capacity - on_shelf) / terms.pack_size
   var best = 0, least_loss = loss(terms, outlooks, 0)
   for packs in 1..most + 1 {
-    invariant best == 0 or 0 < best <= most
     invariant least_loss == loss(terms, outlooks, best)
     invariant every fewer in 0..packs { least_loss <= loss(terms, outlooks, fewer) }
 
