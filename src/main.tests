@@ -8,6 +8,7 @@ import server/access_test { Customer }
 import server/db { Schema }
 import server/scenarios { Reply, TestClient, anonymous, as_user, becomes_true, wait }
 import server/test_db
+import ./clerk as model
 
 with scenarios
 
@@ -111,14 +112,20 @@ test "a clerk sees only their own store" {
 
 // ## Items
 
-fn item_body(name: Str, price: Int = 150, pack_size: Int = 4, shelf_capacity: Int = 40) -> Text {
+fn item_body(
+  name: Str,
+  price: Int = 150,
+  pack_size: Int = 4,
+  shelf_capacity: Int = 40,
+  shelf_life_hours: Int = 24,
+) -> Text {
   json.object()
     .put("name", name)
     .put("price", price)
     .put("cost", 100)
     .put("pack_size", pack_size)
     .put("shelf_capacity", shelf_capacity)
-    .put("shelf_life_hours", 24)
+    .put("shelf_life_hours", shelf_life_hours)
     .finish()
 }
 
@@ -510,6 +517,111 @@ test "the table prints as text, and marks figures that are rough or incomplete" 
       monday      17:00     2       0.00  0.00       0.00  ~14.95+     ~748+  16 (4 packs)
 
       """
+  })
+}
+
+test "the example in README.md" {
+  with_salmon((aoi, salmon) => {
+    record_stocked_day(aoi, salmon, "2026-11-02")
+    record_sellout(aoi, salmon, "2026-11-09")
+    expect aoi.get("/stores/1/table.txt?to=2026-11-15&weekday=monday").body.ends_with("""
+      monday      06:00     2      14.00  4.00       0.00    0.00         0  4 (1 pack)
+      monday      11:00     2       0.00  8.00       0.00    4.23       237  12 (3 packs)
+      monday      17:00     2       0.00  0.00       2.00    0.07       203  0 (0 packs)
+
+      """)
+  })
+}
+
+// ## Following the table, week after week
+
+// An item whose days are all alike. `sales` has clock hours, each with the units sold in it.
+data Steady {
+  deliveries: List<Int> = [6],
+  pack: Int,
+  shelf: Int,
+  life: Int,
+  sales: List<(Int, Int)>,
+}
+
+// Records a week with no sellout, in a new store.
+fn record_steady_week(item: Steady) {
+  _ = admin().post("/stores", store_body("Ueno", json.encode(item.deliveries)))
+  _ = admin().post("/stores/1/items", item_body("Salmon", 150, item.pack, item.shelf, item.life))
+  sales = item.sales.map(((hour, sold)) => "\{\"hour\":{hour},\"sold\":{sold}}").join(",")
+  delivery = "\{\"hour\":6,\"delivered\":{item.sales.sum(sale => sale.1) + 1}}"
+  for date in 2..=8 {
+    (path, day) = ("/stores/1/items/1", "2026-11-0{date}")
+    _ = enter(admin(), path, day, [delivery, sales, `{"hour":5,"discarded":1}`].join(","))
+    expect close(admin(), path, day, 0).status() == 200
+  }
+}
+
+// Expects the table's orders to fit however long they're followed, and `on_shelf` to be the most
+// that they leave. Returns each row's units.
+fn follow_table(item: Steady) -> List<Int> {
+  record_steady_week(item)
+  shown = admin().get("/stores/1/table?to=2026-11-08")
+  var arrivals = List<model.Arrival>(), on_shelf = List<Int>(), demand = List.filled(168, 0)
+  for day in 0..7 {
+    for (hour, sold) in item.sales { demand[day * 24 + hour - 6] = sold * 100 }
+    for hour in item.deliveries {
+      order = "items.0.rows.{arrivals.size}.suggested"
+      units = shown.int_at("{order}.units")
+      arrivals.push(model.Arrival { hour: day * 24 + hour - 6, units })
+      on_shelf.push(shown.int_at("{order}.on_shelf"))
+    }
+  }
+
+  found = model.fullest(arrivals, item.life, [demand])
+  for at, arrival in arrivals { expect found[at] + arrival.units <= item.shelf }
+  expect on_shelf == found
+  arrivals.map(arrival => arrival.units)
+}
+
+// The most days running that have an order, counting on from Sunday to Monday.
+fn longest_run(units: List<Int>) -> Int {
+  var run = 0, longest = 0
+  for ordered in units + units {
+    run = if ordered > 0 { run + 1 } else { 0 }
+    longest = max(longest, run)
+  }
+
+  longest
+}
+
+test "Monday's order fits beside what Sunday's left" {
+  with_server(() => {
+    units = follow_table(Steady { pack: 6, shelf: 8, life: 36, sales: [(12, 4)] })
+    expect units.sorted() == [0, 0, 0, 6, 6, 6, 6] and longest_run(units) < 3
+  })
+}
+
+test "stock that builds up over the weekend doesn't overfill the shelf" {
+  with_server(() => {
+    units = follow_table(Steady { pack: 6, shelf: 9, life: 48, sales: [(12, 5)] })
+    expect units.sorted() == [0, 0, 6, 6, 6, 6, 6] and longest_run(units) < 5
+  })
+}
+
+test "stock that builds up over several weeks doesn't overfill the shelf" {
+  with_server(() => {
+    expect follow_table(Steady { pack: 4, shelf: 9, life: 36, sales: [(12, 5)] }).sum() == 32
+  })
+}
+
+test "three deliveries a day fit week after week" {
+  with_server(() => {
+    sales: List<(Int, Int)> = [(7, 3), (12, 4), (18, 3)]
+    units = follow_table(Steady { deliveries: [6, 11, 17], pack: 6, shelf: 8, life: 24, sales })
+    expect units.sum() == 66
+  })
+}
+
+test "a week that already fits keeps its orders" {
+  with_server(() => {
+    units = follow_table(Steady { pack: 4, shelf: 8, life: 36, sales: [(12, 4)] })
+    expect units == [4, 4, 4, 4, 4, 4, 4]
   })
 }
 
