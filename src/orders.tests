@@ -1,3 +1,6 @@
+import random
+import ./clerk
+
 const singles = Terms {
   price: 150,
   cost: 100,
@@ -89,4 +92,81 @@ test "no past week would have overfilled the shelf" (
       expiries.remove_range(0, min(level, expiries.size))
     }
   }
+}
+
+// ## Week after week
+
+// An item in a store. `weeks` has each past week's demand for every hour, in hundredths.
+data Shop { terms: Terms, windows: List<Window>, weeks: List<List<Int>> }
+
+// The shelf holds just a few packs, and a delivery's customers want about one, so that the orders
+// often come close to filling it. Demand is in halves of a unit.
+fn draw_shop(edit rng: random.Rng) -> Shop {
+  pack = rng.between(1, 6)
+  terms = Terms {
+    price: 150,
+    cost: rng.between(0, 120),
+    pack_size: pack,
+    shelf_capacity: rng.between(pack, 3 * pack),
+    shelf_life_hours: rng.between(1, if rng.chance(0.6) { 60 } else { 168 }),
+  }
+
+  schedules: List<calendar.Schedule> = [[6], [6], [0, 23], [6, 11, 17]]
+  windows = calendar.windows(schedules[rng.below(schedules.size)])
+  var weeks = List<List<Int>>()
+  for _ in 0..rng.between(1, 3) {
+    var demand = List.filled(168, 0)
+    for _ in 0..rng.between(7, 14) * windows.size {
+      demand[rng.below(168)] += rng.between(0, 2 * pack) * 50
+    }
+
+    weeks.push(demand)
+  }
+
+  Shop { terms, windows, weeks }
+}
+
+fn Shop.past(self) -> [List<Hourly>; days_in_week] {
+  var past = every_weekday([])
+  for week in @weeks {
+    for day in 0..7 {
+      var demand = steady(0)
+      for slot in 0..24 { demand[slot] = week[day * 24 + slot] }
+      past[day].push(demand)
+    }
+  }
+
+  past
+}
+
+// The most that each delivery ever finds on the shelf, if these packs are ordered every week.
+fn Shop.fullest(self, packs: [Int]) -> List<Int> {
+  arrivals = List.filled_by(packs.size, at => clerk.Arrival {
+    hour: at / @windows.size * 24 + @windows[at % @windows.size].from,
+    units: packs[at] * @terms.pack_size,
+  })
+
+  clerk.fullest(arrivals, @terms.shelf_life_hours, @weeks)
+}
+
+fn Shop.has_room_for(self, packs: [Int]) -> Bool {
+  for at, found in @fullest(packs) {
+    if found + packs[at] * @terms.pack_size > @terms.shelf_capacity { return false }
+  }
+
+  true
+}
+
+test "every delivery fits, however many past weeks come again and in whatever order" (seed: u64) {
+  var rng = random.new(seed)
+  shop = draw_shop(edit rng)
+  week = suggest(shop.terms, shop.windows, shop.past())
+  expect shop.has_room_for(week.map(order => order.packs))
+}
+
+test "on_shelf is the most that the orders ever leave" (seed: u64) {
+  var rng = random.new(seed)
+  shop = draw_shop(edit rng)
+  week = suggest(shop.terms, shop.windows, shop.past())
+  expect week.map(order => order.on_shelf) == shop.fullest(week.map(order => order.packs))
 }
