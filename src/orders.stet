@@ -1,10 +1,12 @@
 // Suggests a week's orders, by replaying past weeks' demand against them. Each delivery in turn
 // gets the number of packs that would have lost the least, in waste and in missed sales. Older
-// units are sold first, so what a delivery wastes doesn't depend on the ones that follow it.
+// units are sold first, so what a delivery wastes doesn't depend on the ones that follow it. That
+// draft is then trimmed, if following it week after week could overfill the shelf.
 import json { Json }
 import ./calendar { Window }
 import ./missed { Hourly, hundredths }
 import ./sheet { Price, hours_in_day, max_units }
+import ./stock { Delivery, Demand, WeekHour, hours_in_week }
 
 pub const days_in_week = 7
 
@@ -19,7 +21,7 @@ pub data Terms {
   shelf_life_hours: ShelfLife,
 }
 
-// `on_shelf` is the most that earlier orders left on the shelf in any replay, when this one came.
+// `on_shelf` is the most that earlier orders can have left on the shelf, when this one comes.
 pub data Order is Json { packs: Int, units: Int, on_shelf: Int }
 
 pub spec fn Order.fits(self, terms: Terms) -> Bool {
@@ -68,7 +70,7 @@ fn best_order(terms: Terms, on_shelf: Int, outlooks: [Outlook]) -> Order {
   Order { packs: best, units: best * terms.pack_size, on_shelf }
 }
 
-// ## A week
+// ## A draft of the week
 
 // One past week, repeated. For each hour it has the demand that no order has met yet, and the stock
 // that orders have on the shelf as the hour starts, both in hundredths.
@@ -78,12 +80,9 @@ data Replay { unmet: List<Int>, held: List<Int> }
 // and the third is where its last units are sold.
 const weeks_in_replay = 3
 
-// A weekday that has fewer past days than the others uses them again.
-fn Replay.new(past: [List<Hourly>; days_in_week], week: Int) -> Replay {
+fn Replay.new(demand: Demand) -> Replay {
   var unmet = List<Int>()
-  for _ in 0..weeks_in_replay {
-    for days in past { unmet.extend(days[week % days.size]) }
-  }
+  for _ in 0..weeks_in_replay { unmet.extend(demand) }
 
   Replay { held: List.filled(unmet.size, 0), unmet }
 }
@@ -120,22 +119,123 @@ fn place_order(edit replays: List<Replay>, terms: Terms, day: Int, window: Windo
   order
 }
 
+// Returns the packs for each delivery of the week.
+fn draft(terms: Terms, windows: [Window], weeks: [Demand]) -> List<Int> {
+  var replays = weeks.map(demand => Replay(demand)), packs = List<Int>()
+  for day in 0..2 * days_in_week {
+    for window in windows {
+      order = place_order(edit replays, terms, day, window)
+      if day >= days_in_week { packs.push(order.packs) }
+    }
+  }
+
+  packs
+}
+
+// ## Week after week
+
+// The orders for these packs, each with the most that it can find on the shelf.
+fn repeated(terms: Terms, hours: [WeekHour], weeks: [Demand], packs: [Int]) -> List<Order> {
+  deliveries = List.filled_by(packs.size, at => Delivery {
+    hour: hours[at],
+    units: packs[at] * terms.pack_size,
+  })
+
+  on_shelf = stock.most_on_shelf(deliveries, terms.shelf_life_hours, weeks)
+  List.filled_by(packs.size, at => Order {
+    packs: packs[at],
+    units: deliveries[at].units,
+    on_shelf: on_shelf[at],
+  })
+}
+
+fn Order.overfills(self, terms: Terms) -> Bool {
+  @packs > 0 and @on_shelf + @units > terms.shelf_capacity
+}
+
+// Keeps `total` of the packs that are `wanted`, as early in the week as they fit. Returns none if
+// no choice of that many fits.
+//
+// It starts with the week's first packs, and moves those that don't fit to later deliveries. A pack
+// that comes later leaves later too, so no move ever makes room where a pack was turned away.
+fn keep(
+  terms: Terms,
+  hours: [WeekHour],
+  weeks: [Demand],
+  wanted: [Int],
+  total: Int,
+) -> List<Order>? {
+  var packs = List<Int>(), unplaced = total
+  for most in wanted {
+    packs.push(min(most, unplaced))
+    unplaced -= min(most, unplaced)
+  }
+
+  while unplaced == 0 {
+    week = repeated(terms, hours, weeks, packs)
+    if not week.any(order => order.overfills(terms)) { return week }
+    for at, order in week {
+      // `on_shelf` still counts the packs that are being moved.
+      room = (terms.shelf_capacity - order.on_shelf).floor_div(terms.pack_size) + unplaced
+      packs[at] = min(min(order.packs + unplaced, wanted[at]), max(room, 0))
+      unplaced += order.packs - packs[at]
+    }
+  }
+
+  none
+}
+
+// Takes the fewest packs off the week that make it fit, as late in the week as they can be.
+fn trim(terms: Terms, hours: [WeekHour], weeks: [Demand], wanted: [Int]) -> List<Order> {
+  // Taking a pack off a week that fits leaves one that fits, so this can search by halves. It tries
+  // all the packs first, as most weeks need no trimming.
+  var best = repeated(terms, hours, weeks, List.filled(wanted.size, 0))
+  var kept = 0, total = wanted.sum(), too_many = total + 1
+  while kept < total {
+    if keep(terms, hours, weeks, wanted, total) is some(week) {
+      (best, kept) = (week, total)
+    } else {
+      too_many = total
+    }
+
+    total = (kept + too_many) / 2
+  }
+
+  best
+}
+
+// ## The suggestion
+
+// A weekday that has fewer past days than the others uses them again.
+fn past_weeks(past: [List<Hourly>; days_in_week]) -> List<Demand> {
+  var count = 0
+  for days in past { count = max(count, days.size) }
+
+  List.filled_by(count, week => {
+    var demand = [0; hours_in_week]
+    for weekday, days in past {
+      for slot, wanted in days[week % days.size] { demand[weekday * hours_in_day + slot] = wanted }
+    }
+
+    demand
+  })
+}
+
+fn delivery_hours(windows: [Window]) -> List<WeekHour> {
+  var hours = List<WeekHour>()
+  for day in 0..days_in_week {
+    for window in windows { hours.push(day * hours_in_day + window.from) }
+  }
+
+  hours
+}
+
 // `past` has the hourly demand of past days, for each weekday from Monday. Returns an order for
 // each of Monday's deliveries, then each of Tuesday's, and so on.
 pub fn suggest(terms: Terms, windows: [Window], past: [List<Hourly>; days_in_week]) -> List<Order> {
   require every days in past { not days.is_empty() }
   claim every order in result { order.fits(terms) }
 
-  var weeks = 0
-  for days in past { weeks = max(weeks, days.size) }
-
-  var replays = List.filled_by(weeks, week => Replay(past, week)), orders = List<Order>()
-  for day in 0..2 * days_in_week {
-    for window in windows {
-      order = place_order(edit replays, terms, day, window)
-      if day >= days_in_week { orders.push(order) }
-    }
-  }
-
-  orders
+  weeks = past_weeks(past)
+  trim(terms, delivery_hours(windows), weeks, draft(terms, windows, weeks))
 }

@@ -170,3 +170,58 @@ test "on_shelf is the most that the orders ever leave" (seed: u64) {
   week = suggest(shop.terms, shop.windows, shop.past())
   expect week.map(order => order.on_shelf) == shop.fullest(week.map(order => order.packs))
 }
+
+// Every way to take `count` packs off the deliveries from `first` on.
+fn without(packs: [Int], count: Int, first: Int = 0) -> List<List<Int>> {
+  if count == 0 { return [copy packs] }
+  var ways = List<List<Int>>()
+  for at in first..packs.size {
+    if packs[at] == 0 { continue }
+    var fewer = copy packs
+    fewer[at] -= 1
+    ways.append(without(fewer, count - 1, at))
+  }
+
+  ways
+}
+
+// Tries taking off no packs, then one, and so on. Of the first that fit, it returns the one with
+// the most on Monday's first delivery, then on the next, and so on.
+fn trimmed_by_search(wanted: [Int], fits: fn([Int]) -> Bool) -> List<Int> {
+  for count in 0..=wanted.sum() {
+    for packs in without(wanted, count).sorted().reversed() {
+      if fits(packs) { return copy packs }
+    }
+  }
+
+  panic("an empty week fits")
+}
+
+test "a draft gives up no more packs than it must, and the latest that will do" (seed: u64) {
+  var rng = random.new(seed)
+  shop = draw_shop(edit rng)
+  wanted = draft(shop.terms, shop.windows, past_weeks(shop.past()))
+  expect suggest(shop.terms, shop.windows, shop.past()).map(order => order.packs)
+    == trimmed_by_search(wanted, packs => shop.has_room_for(packs))
+}
+
+// A draft is seldom more than a pack or two over, so this trims any orders at all. It has one
+// delivery a day, as the search is slow.
+test "a week that's far too large is trimmed by the same rule" (seed: u64) {
+  var rng = random.new(seed)
+  shop = Shop { ..draw_shop(edit rng), windows: calendar.windows([6]) }
+  most = shop.terms.shelf_capacity / shop.terms.pack_size
+  wanted = List.filled_by(7, _ => rng.between(0, most))
+  week = trim(shop.terms, delivery_hours(shop.windows), past_weeks(shop.past()), wanted)
+  expect week.map(order => order.packs)
+    == trimmed_by_search(wanted, packs => shop.has_room_for(packs))
+}
+
+test "a pack comes off the latest delivery that makes room, even if that isn't Sunday's" {
+  terms = Terms { ..singles, pack_size: 6, shelf_capacity: 8, shelf_life_hours: 36 }
+  (hours, weeks) = (delivery_hours(calendar.windows([6])), past_weeks(every_weekday([rush(4)])))
+  expect trim(terms, hours, weeks, [1, 0, 1, 1, 0, 1, 1]).map(order => order.packs)
+    == [1, 0, 1, 1, 0, 1, 0]
+  expect trim(terms, hours, weeks, [1, 1, 1, 0, 0, 0, 1]).map(order => order.packs)
+    == [1, 0, 1, 0, 0, 0, 1]
+}
