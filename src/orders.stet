@@ -31,6 +31,24 @@ pub spec fn Order.fits(self, terms: Terms) -> Bool {
     and (@packs == 0 or @on_shelf + @units <= terms.shelf_capacity)
 }
 
+// If the week's orders come at these hours week after week, and each week has the demand of any of
+// `weeks`, no delivery ever finds more on the shelf than its `on_shelf`.
+spec fn never_understates(week: [Order], terms: Terms, hours: [WeekHour], weeks: [Demand]) -> Bool {
+  week.size == hours.size and any deliveries: [Delivery] {
+    deliveries.size == week.size and every at, delivery in deliveries {
+      delivery.hour == hours[at]
+        and delivery.units == week[at].units
+        and stock.never_holds_more(
+          deliveries,
+          terms.shelf_life_hours,
+          weeks,
+          hours[at],
+          week[at].on_shelf,
+        )
+    }
+  }
+}
+
 // ## One delivery
 
 // The demand that older stock leaves for a delivery in one replay, in hundredths: `due` before the
@@ -136,6 +154,12 @@ fn draft(terms: Terms, windows: [Window], weeks: [Demand]) -> List<Int> {
 
 // The orders for these packs, each with the most that it can find on the shelf.
 fn repeated(terms: Terms, hours: [WeekHour], weeks: [Demand], packs: [Int]) -> List<Order> {
+  require packs.size == hours.size
+  claim never_understates(result, terms, hours, weeks)
+  claim every at, order in result {
+    order.packs == packs[at] and (order.fits(terms) or order.overfills(terms))
+  }
+
   deliveries = List.filled_by(packs.size, at => Delivery {
     hour: hours[at],
     units: packs[at] * terms.pack_size,
@@ -165,6 +189,10 @@ fn keep(
   wanted: [Int],
   total: Int,
 ) -> List<Order>? {
+  claim if result is some(week) {
+    never_understates(week, terms, hours, weeks) and every order in week { order.fits(terms) }
+  }
+
   var packs = List<Int>(), unplaced = total
   for most in wanted {
     packs.push(min(most, unplaced))
@@ -187,6 +215,9 @@ fn keep(
 
 // Takes the fewest packs off the week that make it fit, as late in the week as they can be.
 fn trim(terms: Terms, hours: [WeekHour], weeks: [Demand], wanted: [Int]) -> List<Order> {
+  claim never_understates(result, terms, hours, weeks)
+  claim every order in result { order.fits(terms) }
+
   // Taking a pack off a week that fits leaves one that fits, so this can search by halves. It tries
   // all the packs first, as most weeks need no trimming.
   var best = repeated(terms, hours, weeks, List.filled(wanted.size, 0))
@@ -235,6 +266,7 @@ fn delivery_hours(windows: [Window]) -> List<WeekHour> {
 pub fn suggest(terms: Terms, windows: [Window], past: [List<Hourly>; days_in_week]) -> List<Order> {
   require every days in past { not days.is_empty() }
   claim every order in result { order.fits(terms) }
+  claim never_understates(result, terms, delivery_hours(windows), past_weeks(past))
 
   weeks = past_weeks(past)
   trim(terms, delivery_hours(windows), weeks, draft(terms, windows, weeks))

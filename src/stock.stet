@@ -1,6 +1,8 @@
 // Works out how full a shelf can get when the same deliveries come week after week. The oldest
 // units are the first to be sold and the first to expire, so what's on the shelf is always the
 // newest of what came, and one number describes it. That's in hundredths of a unit, as demand is.
+part proofs/stock
+
 import ./missed { hundredths }
 import ./sheet { Units, hours_in_day }
 
@@ -11,25 +13,109 @@ pub type WeekHour = Int where 0 <= it < hours_in_week
 pub type Demand = [Int; hours_in_week]
 pub data Delivery { hour: WeekHour, units: Units }
 
+// ## What happens on the shelf
+
+spec fn delivered_at(deliveries: [Delivery], hour: Int) -> Int {
+  deliveries.sum(delivery => if delivery.hour == hour { delivery.units * hundredths } else { 0 })
+}
+
+// How long ago a weekly delivery last came, as `hour` ends.
+spec fn age_after(came: Int, hour: Int) -> Int {
+  hour + 1 - came + if came > hour { hours_in_week } else { 0 }
+}
+
+spec fn good_after(deliveries: [Delivery], life: Int, hour: Int) -> Int {
+  deliveries.sum(delivery => if age_after(delivery.hour, hour) < life {
+    delivery.units * hundredths
+  } else {
+    0
+  })
+}
+
+// What's on the shelf after some hours of a week that began with `opening`.
+spec fn held_after(
+  deliveries: [Delivery],
+  life: Int,
+  demand: Demand,
+  opening: Int,
+  hours: Int,
+) -> Int {
+  if not (1 <= hours <= hours_in_week) { return opening }
+  hour = hours - 1
+  on_offer = held_after(deliveries, life, demand, opening, hour) + delivered_at(deliveries, hour)
+  min(max(on_offer - demand[hour], 0), good_after(deliveries, life, hour))
+}
+
+// What a run of weeks leaves on a shelf that began empty.
+spec fn left_by(deliveries: [Delivery], life: Int, run: [Demand]) -> Int {
+  last = run.last() else return 0
+  held_after(deliveries, life, last, left_by(deliveries, life, run[..run.size - 1]), hours_in_week)
+}
+
+// However many of `weeks` come, and in whatever order, the shelf has at most `units` before `hour`.
+pub spec fn never_holds_more(
+  deliveries: [Delivery],
+  life: Int,
+  weeks: [Demand],
+  hour: Int,
+  units: Int,
+) -> Bool {
+  every run: [Demand] {
+    if every week in run { weeks.has(week) } {
+      every demand in weeks {
+        held_after(deliveries, life, demand, left_by(deliveries, life, run), hour)
+          <= units * hundredths
+      }
+    }
+  }
+}
+
+// ## Working it out
+
 // Returns the most that each delivery ever finds on a shelf that starts empty, if each week has the
 // demand of any of `weeks`. It's rounded up to whole units.
 pub fn most_on_shelf(deliveries: [Delivery], life: Int, weeks: [Demand]) -> List<Int> {
   require 1 <= life <= hours_in_week
+  claim result.size == deliveries.size
+  claim every at, delivery in deliveries {
+    result[at] >= 0 and never_holds_more(deliveries, life, weeks, delivery.hour, result[at])
+  }
 
   supply = Supply(deliveries, life)
 
   // No week ends above this unless it began above it, so no mix of weeks does either.
   var fullest_monday = 0
-  for demand in weeks {
+  for done, demand in weeks {
+    invariant 0 <= fullest_monday <= supply.unexpired[hours_in_week - 1]
+    invariant every week in weeks[..done] { supply.stays_under(week, fullest_monday) }
+
     fullest_monday = max(fullest_monday, supply.settles_at(demand))
   }
 
   var most = List.filled(deliveries.size, 0)
-  for demand in weeks {
+  for done, demand in weeks {
+    invariant most.size == deliveries.size
+    invariant every at, delivery in deliveries {
+      most[at] >= 0 and every week in weeks[..done] {
+        supply.after(week, fullest_monday, delivery.hour) <= most[at] * hundredths
+      }
+    }
+
     held = supply.follow(demand, fullest_monday)
+    spec before = most
     for at, delivery in deliveries {
+      invariant most.size == deliveries.size
+        and every other in 0..most.size { most[other] >= before[other] }
+      invariant every other in 0..at { held[deliveries[other].hour] <= most[other] * hundredths }
+
       most[at] = max(most[at], held[delivery.hour].ceil_div(hundredths))
     }
+  }
+
+  prove every at, delivery in deliveries {
+    never_holds_more(deliveries, life, weeks, delivery.hour, most[at])
+  } by {
+    bounds_every_run(supply, deliveries, life, weeks, fullest_monday, delivery.hour, most[at])
   }
 
   most
@@ -40,11 +126,30 @@ pub fn most_on_shelf(deliveries: [Delivery], life: Int, weeks: [Demand]) -> List
 data Supply { arriving: [Int; hours_in_week], unexpired: [Int; hours_in_week] }
 
 fn Supply.new(deliveries: [Delivery], life: Int) -> Supply {
+  require 1 <= life <= hours_in_week
+  claim result.describes(deliveries, life)
+
   var arriving = [0; hours_in_week], unexpired = [0; hours_in_week]
-  for delivery in deliveries {
+  for at, delivery in deliveries {
+    invariant every hour in 0..hours_in_week {
+      arriving[hour] == delivered_at(deliveries[..at], hour)
+    }
+
+    invariant every hour in 0..hours_in_week {
+      unexpired[hour] == good_after(deliveries[..at], life, hour) and unexpired[hour] >= 0
+    }
+
     amount = delivery.units * hundredths
     arriving[delivery.hour] += amount
-    for age in 0..life - 1 { unexpired[(delivery.hour + age) % hours_in_week] += amount }
+    spec before = unexpired
+    for age in 0..life - 1 {
+      invariant every hour in 0..hours_in_week {
+        unexpired[hour]
+          == before[hour] + if age_after(delivery.hour, hour) <= age { amount } else { 0 }
+      }
+
+      unexpired[(delivery.hour + age) % hours_in_week] += amount
+    }
   }
 
   Supply { arriving, unexpired }
@@ -52,8 +157,12 @@ fn Supply.new(deliveries: [Delivery], life: Int) -> Supply {
 
 // Returns what's on the shelf before each hour of a week, and then what the week leaves.
 fn Supply.follow(self, demand: Demand, opening: Int) -> [Int; hours_in_week + 1] {
+  claim every hours in 0..=hours_in_week { result[hours] == @after(demand, opening, hours) }
+
   var held = [opening; hours_in_week + 1]
   for hour in 0..hours_in_week {
+    invariant every hours in 0..=hour { held[hours] == @after(demand, opening, hours) }
+
     unsold = max(held[hour] + @arriving[hour] - demand[hour], 0)
     held[hour + 1] = min(unsold, @unexpired[hour])
   }
@@ -65,6 +174,9 @@ fn Supply.follow(self, demand: Demand, opening: Int) -> [Int; hours_in_week + 1]
 // stock grows until expiry holds it back, and it's then as if nothing had been sold before this
 // week. Otherwise it never grows past what the first week leaves.
 fn Supply.settles_at(self, demand: Demand) -> Int {
+  claim result <= @unexpired[hours_in_week - 1] and @stays_under(demand, result)
+
+  proof settles(self, demand)
   opening = if @arriving.sum() > demand.sum() { @unexpired[hours_in_week - 1] } else { 0 }
   @follow(demand, opening)[hours_in_week]
 }
