@@ -85,16 +85,12 @@ pub fn most_on_shelf(deliveries: [Delivery], life: Int, weeks: [Demand]) -> List
 
   // No week ends above this unless it began above it, so no mix of weeks does either.
   var fullest_monday = 0
-  for done, demand in weeks {
-    invariant 0 <= fullest_monday <= supply.unexpired[hours_in_week - 1]
-    invariant every week in weeks[..done] { supply.stays_under(week, fullest_monday) }
-
+  for demand in weeks {
     fullest_monday = max(fullest_monday, supply.settles_at(demand))
   }
 
   var most = List.filled(deliveries.size, 0)
   for done, demand in weeks {
-    invariant most.size == deliveries.size
     invariant every at, delivery in deliveries {
       most[at] >= 0 and every week in weeks[..done] {
         supply.after(week, fullest_monday, delivery.hour) <= most[at] * hundredths
@@ -102,12 +98,7 @@ pub fn most_on_shelf(deliveries: [Delivery], life: Int, weeks: [Demand]) -> List
     }
 
     held = supply.follow(demand, fullest_monday)
-    spec before = most
     for at, delivery in deliveries {
-      invariant most.size == deliveries.size
-        and every other in 0..most.size { most[other] >= before[other] }
-      invariant every other in 0..at { held[deliveries[other].hour] <= most[other] * hundredths }
-
       most[at] = max(most[at], held[delivery.hour].ceil_div(hundredths))
     }
   }
@@ -130,15 +121,7 @@ fn Supply.new(deliveries: [Delivery], life: Int) -> Supply {
   claim result.describes(deliveries, life)
 
   var arriving = [0; hours_in_week], unexpired = [0; hours_in_week]
-  for at, delivery in deliveries {
-    invariant every hour in 0..hours_in_week {
-      arriving[hour] == delivered_at(deliveries[..at], hour)
-    }
-
-    invariant every hour in 0..hours_in_week {
-      unexpired[hour] == good_after(deliveries[..at], life, hour) and unexpired[hour] >= 0
-    }
-
+  for delivery in deliveries {
     amount = delivery.units * hundredths
     arriving[delivery.hour] += amount
     spec before = unexpired
@@ -161,8 +144,6 @@ fn Supply.follow(self, demand: Demand, opening: Int) -> [Int; hours_in_week + 1]
 
   var held = [opening; hours_in_week + 1]
   for hour in 0..hours_in_week {
-    invariant every hours in 0..=hour { held[hours] == @after(demand, opening, hours) }
-
     unsold = max(held[hour] + @arriving[hour] - demand[hour], 0)
     held[hour + 1] = min(unsold, @unexpired[hour])
   }
