@@ -181,7 +181,8 @@ fn Order.overfills(self, terms: Terms) -> Bool {
 // no choice of that many fits.
 //
 // It starts with the week's first packs, and moves those that don't fit to later deliveries. A pack
-// that comes later leaves later too, so no move ever makes room where a pack was turned away.
+// waits for those ahead of it to leave the shelf, and delaying them can't make that sooner. So no
+// move has to be undone, and if a pack is pushed past Sunday, there was no place for it.
 fn keep(
   terms: Terms,
   hours: [WeekHour],

@@ -36,6 +36,18 @@ insert into sheet
 analyze store, item, sheet
 """
 
+# These take longest to trim. A wide margin fills the shelf whenever there's room, and then one
+# week in 13 sells nothing.
+OVERFILL = """
+update item set cost = 1000, shelf_life_hours = 100 where store_id = 1 and id > 0;
+insert into sheet
+  select 1, id, date '2026-01-05' + n, price, cost, 0, array_fill(sold + 1, array[24]),
+    array_fill(sold, array[24]), z, z, array_fill(1, array[24]), 0, true
+  from item, generate_series(0, 91) n, array_fill(0, array[24]) z,
+    lateral (select case when n < 7 then 0 else 160 end sold) hours
+  where store_id = 1 and id > 0
+"""
+
 
 def timed(what, *request):
     start = time.monotonic()
@@ -61,3 +73,9 @@ with running() as server:
     full_day = dict(hours=[dict(hour=hour, delivered=999) for hour in range(24)])
     timed("correction", "PATCH", "/stores/1/items/0/days/2000-01-01", full_day)
     assert call("GET", "/stores/1/items/0/days/2024-12-31")["remaining"] == 24 * 999
+
+    subprocess.run(psql, input=OVERFILL.encode(), check=True)
+    table = timed("trimmed table", "GET", "/stores/1/table?from=2026-01-05&to=2026-04-06")
+    weeks = [[row["suggested"] for row in item["rows"]] for item in table["items"]]
+    assert [sum(order["units"] for order in week) for week in weeks] == [999] * 100
+    assert all(order["on_shelf"] + order["units"] <= 999 for week in weeks for order in week)
