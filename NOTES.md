@@ -1,25 +1,25 @@
 # Notes
 
 ## Open questions
-SPEC.md is a brief, so these were decided here. The owner may want them otherwise.
+These were decided here. The owner may want them otherwise.
 
-- **Is a discounted sale demand?** It's taken to be, and the yen given up counts as a loss. A store that marks down every evening is therefore told to keep ordering for those buyers.
-- **What is a similar day?** The same item in the same store, within four weeks, on the same weekday if there are enough. Public holidays and weather aren't known.
-- **What if an item sells out every day?** No day may then shape a pattern, so its selling rate is spread evenly over the empty hours, and the figure is marked as rough.
-- **When in its hour does a discard happen?** At the end. Otherwise clearing the shelf just before a delivery would make every day a sellout.
-- **Is there more than one area?** No. Every manager sees every store.
+- **Can the replayed weeks come in any order?** They're taken to, so the orders have to fit even if one week's quiet Sunday is followed by another's quiet Monday, or the slowest week comes for ever. One very slow week in the period can therefore trim a long-lived item for all of them.
+- **Is what a week gives up to fit counted in packs, or in yen?** In packs. Of the ways to take off the fewest, README.md's rule doesn't look for the one that would lose least.
 
 ## Rules that must always hold
 1. Delivered units equal those sold, discarded and remaining, and a shelf never holds less than nothing.
 2. An hour with an empty shelf is never treated as an hour without demand.
 3. A day with a sellout never shapes the hourly pattern.
-4. A suggested order is whole packs that fit the shelf.
+4. Suggested orders are whole packs that fit the shelf, on Monday as on any other day, however many weeks they're followed.
 5. A day that's only partly recorded never counts as a slow day.
 6. What one clerk records is never lost to another's entry for a different hour or column, and is never counted twice.
 7. A clerk never sees or changes another store's records.
+8. The table never says that the shelf will be emptier than its own orders leave it.
 
 ## Other rules
 - Stores are open all 24 hours, and an hour with no entry is one in which nothing happened.
+- There is one area, so every manager sees every store.
+- A discard happens at the end of its hour. Otherwise clearing the shelf just before a delivery would make every day a sellout.
 - An hour can be recorded once it has begun, and a day closed once its last hour has. Days run from the year 2000.
 - A delivery is recorded in the hour that it came, even if that isn't the hour that it was due.
 - A store has 1 to 6 deliveries a day. The first can never move. If the others do, reports regroup past days by the new hours.
@@ -27,13 +27,18 @@ SPEC.md is a brief, so these were decided here. The owner may want them otherwis
 - A correction carries on to later days. It's refused if it would leave one short, or change a closed day's count.
 - A day keeps the item's price and cost from when it was first recorded. Its PATCH can correct them with `price` and `cost`. Suggestions use the item's current ones.
 - Nothing is deleted. An item drops out of reports when it has no day in the period. Leave a day open if the item wasn't meant to be on sale for all of it.
+- Reports use only days that were closed with a matching count.
+- A discounted sale is demand, and the yen given up counts as a loss. A store that marks down every evening is therefore told to keep ordering for those buyers.
 - A day has a sellout if any hour began with nothing to sell, or sold all that it had.
+- A similar day is one of the same item in the same store, within four weeks. Public holidays and weather aren't known.
 - A pattern comes from two or more days of the same weekday, or else two or more of the same kind (Monday to Friday, or the weekend), or else any day. They may be outside the report's period, so a day's estimate doesn't depend on the period, but can change as the next four weeks are closed.
+- If an item sells out every day, no day may shape a pattern, so its selling rate is spread evenly over the empty hours, and the figure is marked as rough.
 - An empty hour misses at least 0.01 of a unit.
 - A day with no stock and no pattern can't be estimated. It's counted in `unestimated_days`, and left out of what's missed and of suggestions. An item with only such days gets no suggestion. `rough_days` counts those that were estimated from their own rate.
 - A row of the table has what happened from its delivery until the next, so a discard appears where it was made, and not under the delivery that brought it.
 - A weekday with no usable day is ordered for by the average of its kind of day, or else of all days. `suggested_from` says which.
-- Of two orders that would lose the same, the smaller is suggested. It assumes that the earlier suggestions were followed, and doesn't look at today's shelf.
+- The first replayed week has each weekday's first usable day in the period, the second its second, and so on. A weekday with fewer days than the others uses them again.
+- Of two orders that would lose the same, the smaller is drafted. A suggestion assumes that the earlier ones were followed from an empty shelf, and doesn't look at today's shelf.
 - In the comparison, `days` counts each item's days. A store that lost money and sold nothing is first, and one with neither sales nor loss is last.
 - An item's cost is at most its price, which is at most 100,000 yen. One pack has to fit its shelf, which holds at most 999, and it keeps for at most 168 hours. An hour's delivery, sales and discards are each at most 999 units, and a store has at most 10,000 items.
 - Stores' names are unique, and so are items' within a store.
