@@ -17,13 +17,29 @@ pub table Likeness | least_days: Int {
 
 pub Likeness is Json
 
+// The rule for similar days, said apart from the code so that one slip can't change both.
+pub spec fn weekdays_are_alike(weekday: Int, other: Int, likeness: Likeness) -> Bool {
+  likeness == :any_day
+    or weekday == other
+    or (likeness == :same_kind_of_day and (max(weekday, other) <= 5 or min(weekday, other) >= 6))
+}
+
+spec fn days_are_alike(day: Day, other: Day, likeness: Likeness) -> Bool {
+  -28 <= time.days_between(day, other) <= 28
+    and weekdays_are_alike(day.weekday(), other.weekday(), likeness)
+}
+
 pub fn is_similar(day: Day, other: Day, likeness: Likeness) -> Bool {
+  claim result == days_are_alike(day, other, likeness)
+
   time.days_between(day, other).abs() <= reach_in_days
     and calendar_matches(day.weekday(), other.weekday(), likeness)
 }
 
 // Takes weekdays, from 1 for Monday. The two kinds of day are working days and weekends.
 pub fn calendar_matches(weekday: Int, other: Int, likeness: Likeness) -> Bool {
+  claim result == weekdays_are_alike(weekday, other, likeness)
+
   match likeness {
     :same_weekday => weekday == other
     :same_kind_of_day => (weekday >= 6) == (other >= 6)
@@ -53,17 +69,56 @@ pub type Pattern {
 }
   claim @days >= 1 and @sold.sum() >= 1 and every units in @sold { units >= 0 }
 
+spec fn StockedDays.like(self, day: Day, likeness: Likeness) -> [Record] {
+  @records.filter(record => days_are_alike(day, record.day, likeness))
+}
+
+// There are enough such days for a pattern, and one of them sold something.
+spec fn StockedDays.suffice(self, day: Day, likeness: Likeness) -> Bool {
+  similar = @like(day, likeness)
+  (similar.size >= 2 or likeness == :any_day) and any record in similar {
+    any slot in 0..hours_in_day { record.sheet.hours[slot].sold > 0 }
+  }
+}
+
+// The days that a pattern has to come from, or none if no days will do.
+pub spec fn StockedDays.closest(self, day: Day) -> Likeness? {
+  if @suffice(day, :same_weekday) { return :same_weekday }
+  if @suffice(day, :same_kind_of_day) { return :same_kind_of_day }
+  if @suffice(day, :any_day) { return :any_day }
+  none
+}
+
 // The pattern is just the sales of the similar days that had stock.
 pub spec fn StockedDays.give(self, day: Day, pattern: Pattern) -> Bool {
-  similar = @records.filter(record => is_similar(day, record.day, pattern.likeness))
+  similar = @like(day, pattern.likeness)
   pattern.days == similar.size and every slot in 0..hours_in_day {
     pattern.sold[slot] == similar.sum(record => record.sheet.hours[slot].sold)
   }
 }
 
+proof fn some_day_sold(days: [Record], sold: [Int]) {
+  require sold.size == hours_in_day
+  require every slot in 0..hours_in_day {
+    sold[slot] == days.sum(record => record.sheet.hours[slot].sold)
+  }
+
+  claim (sold.sum() >= 1) == any record in days {
+    any slot in 0..hours_in_day { record.sheet.hours[slot].sold > 0 }
+  }
+
+  prove every slot in 0..hours_in_day { sold[slot] >= 0 }
+  prove every slot in 0..hours_in_day {
+    (sold[slot] > 0) == any record in days { record.sheet.hours[slot].sold > 0 }
+  }
+
+  prove (sold.sum() >= 1) == any slot in 0..hours_in_day { sold[slot] > 0 }
+}
+
 // Returns none if there are too few such days, or they sold nothing and so have no shape.
 fn StockedDays.pattern_by(self, day: Day, likeness: Likeness) -> Pattern? {
-  claim if result is some(pattern) { @give(day, pattern) }
+  claim (result is not none) == @suffice(day, likeness)
+  claim if result is some(pattern) { pattern.likeness == likeness and @give(day, pattern) }
 
   similar = @records.filter(record => is_similar(day, record.day, likeness))
   days = similar.size
@@ -72,12 +127,20 @@ fn StockedDays.pattern_by(self, day: Day, likeness: Likeness) -> Pattern? {
     sold[slot] = similar.sum(record => record.sheet.hours[slot].sold)
   }
 
+  proof some_day_sold(similar, sold)
   if days < likeness.least_days or sold.sum() < 1 { return none }
   Pattern { likeness, days, sold }
 }
 
 pub fn StockedDays.pattern_for(self, day: Day) -> Pattern? {
+  claim result?.likeness == @closest(day)
   claim if result is some(pattern) { @give(day, pattern) }
+
+  // One day in reach that had stock and sold something is always enough.
+  claim (result is not none) == any record in @records {
+    -28 <= time.days_between(day, record.day) <= 28
+      and any slot in 0..hours_in_day { record.sheet.hours[slot].sold > 0 }
+  }
 
   @pattern_by(day, :same_weekday)
     else @pattern_by(day, :same_kind_of_day)
