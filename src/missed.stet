@@ -2,7 +2,7 @@
 import json { Json }
 import ./pattern { Likeness, Pattern, StockedDays }
 import ./record { Record }
-import ./sheet { Sheet, Units, hours_in_day }
+import ./sheet { Sheet, Slot, Units, hours_in_day }
 
 // Estimates are counted in hundredths of a unit, so that a quiet night still adds up.
 pub const hundredths = 100
@@ -18,8 +18,21 @@ pub data Estimate { basis: Basis, missed: Hourly }
 // Returns none if there's nothing to go on: no pattern, and no stock all day. That isn't a zero.
 pub fn estimate(record: Record, stocked_days: StockedDays) -> Estimate? {
   claim if result is some(found) { is_fair(record.sheet, found.missed) }
-  claim if result is none {
-    every slot in 0..hours_in_day { record.sheet.shelf(slot) == :empty }
+  claim (result is none) == (stocked_days.closest(record.day) is none and record.sheet.was_bare())
+
+  // It rests on the closest pattern, and on the day's own rate only if there's no pattern.
+  claim if result is some(found) {
+    if record.sheet.always_had_stock() {
+      found.basis == :no_sellout
+    } else if stocked_days.pattern_for(record.day) is some(usual) {
+      found.basis.is_named_for(usual.likeness) and every slot in 0..hours_in_day {
+        makes_up(record.sheet, slot, found.missed[slot], scaled_usual(record.sheet, usual, slot))
+      }
+    } else {
+      found.basis == :own_rate and every slot in 0..hours_in_day {
+        makes_up(record.sheet, slot, found.missed[slot], selling_rate(record.sheet))
+      }
+    }
   }
 
   // An empty shelf never makes a day look slow.
@@ -53,6 +66,47 @@ pub spec fn is_fair(day: Sheet, missed: Hourly) -> Bool {
   }
 }
 
+// An empty hour missed all of its demand, and one that ran out missed at least what it didn't sell.
+spec fn makes_up(day: Sheet, slot: Slot, missed: Int, demand: Int) -> Bool {
+  if day.on_offer(slot) == 0 { return missed == max(demand, 1) }
+  day.hours[slot].sold < day.on_offer(slot) or missed >= demand - day.hours[slot].sold * 100
+}
+
+// What the day sold in those of its first hours that had stock to spare, and what's usual in them.
+spec fn sold_in_stock(day: Sheet, hours: Int) -> Int {
+  require 0 <= hours <= hours_in_day
+
+  range_list(0, hours).sum(slot => if day.had_spare(slot) { day.hours[slot].sold } else { 0 })
+}
+
+spec fn usual_in_stock(day: Sheet, usual: Pattern, hours: Int) -> Int {
+  require 0 <= hours <= hours_in_day
+  claim result >= 0
+
+  range_list(0, hours).sum(slot => if day.had_spare(slot) { usual.sold[slot] } else { 0 })
+}
+
+// An hour's usual sales, scaled by how the day went while it had stock. No other hour can make the
+// day look slow.
+spec fn scaled_usual(day: Sheet, usual: Pattern, slot: Slot) -> Int {
+  seen = usual.sold.sum() + 4 * usual.days * sold_in_stock(day, hours_in_day)
+  expected = usual.sold.sum() + 4 * usual_in_stock(day, usual, hours_in_day)
+  (usual.sold[slot] * 100 * seen).ceil_div(usual.days * expected)
+}
+
+// The day's sales are spread over just the hours that had something to sell.
+spec fn selling_rate(day: Sheet) -> Int {
+  hours_on_sale = range_list(0, hours_in_day).count(slot => day.on_offer(slot) != 0)
+  if hours_on_sale == 0 { return 0 }
+  (day.hours.sum(hour => hour.sold) * 100).ceil_div(hours_on_sale)
+}
+
+spec fn Basis.is_named_for(self, likeness: Likeness) -> Bool {
+  (self == :same_weekday) == (likeness == :same_weekday)
+    and (self == :same_kind_of_day) == (likeness == :same_kind_of_day)
+    and (self == :any_day) == (likeness == :any_day)
+}
+
 // The day sold at least as much as usual in each hour that had stock.
 pub spec fn kept_pace(day: Sheet, usual: Pattern) -> Bool {
   every slot in 0..hours_in_day {
@@ -69,11 +123,7 @@ table basis_of(likeness: Likeness) -> Basis {
 // The part of each hour's expected demand that the shelf couldn't meet.
 fn shortfall(day: Sheet, demand: Hourly) -> Hourly {
   claim is_fair(day, result)
-  claim every slot in 0..hours_in_day {
-    if day.shelf(slot) != :stocked {
-      result[slot] + day.hours[slot].sold * hundredths >= demand[slot]
-    }
-  }
+  claim every slot in 0..hours_in_day { makes_up(day, slot, result[slot], demand[slot]) }
 
   var missed = [0; hours_in_day]
   for slot in 0..hours_in_day {
@@ -102,6 +152,7 @@ fn turned_away(demand: Int, sold: Units) -> Int {
 
 // The usual demand in each hour, scaled by how busy this day was while it had stock.
 fn demand_by_pattern(day: Sheet, usual: Pattern) -> Hourly {
+  claim every slot in 0..hours_in_day { result[slot] == scaled_usual(day, usual, slot) }
   claim if kept_pace(day, usual) {
     every slot in 0..hours_in_day { result[slot] * usual.days >= usual.sold[slot] * hundredths }
   }
@@ -110,6 +161,8 @@ fn demand_by_pattern(day: Sheet, usual: Pattern) -> Hourly {
   var seen = usual.sold.sum(), expected = usual.sold.sum()
   for slot in 0..hours_in_day {
     invariant expected >= 1 and (if kept_pace(day, usual) { seen >= expected })
+    invariant seen == usual.sold.sum() + 4 * usual.days * sold_in_stock(day, slot)
+    invariant expected == usual.sold.sum() + 4 * usual_in_stock(day, usual, slot)
 
     if day.shelf(slot) == :stocked {
       seen += 4 * day.hours[slot].sold * usual.days
@@ -119,6 +172,7 @@ fn demand_by_pattern(day: Sheet, usual: Pattern) -> Hourly {
 
   var demand = [0; hours_in_day]
   for slot in 0..hours_in_day {
+    invariant every done in 0..slot { demand[done] == scaled_usual(day, usual, done) }
     invariant if seen >= expected {
       every done in 0..slot { demand[done] * usual.days >= usual.sold[done] * hundredths }
     }
@@ -132,6 +186,7 @@ fn demand_by_pattern(day: Sheet, usual: Pattern) -> Hourly {
 // Returns `units / days * seen / expected` in hundredths, rounded up.
 fn scaled_average(units: Int, days: Int, seen: Int, expected: Int) -> Int {
   require units >= 0, days >= 1, expected >= 1
+  claim result == (units * 100 * seen).ceil_div(days * expected)
   claim if seen >= expected { result * days >= units * hundredths }
 
   (units * hundredths * seen).ceil_div(days * expected)
@@ -139,7 +194,8 @@ fn scaled_average(units: Int, days: Int, seen: Int, expected: Int) -> Int {
 
 // The day's sales for each hour in which it had anything to sell, or none if it never did.
 fn own_rate(day: Sheet) -> Int? {
-  claim (result is none) == every slot in 0..hours_in_day { day.shelf(slot) == :empty }
+  claim (result is none) == day.was_bare()
+  claim if result is some(rate) { rate == selling_rate(day) }
 
   var hours_on_sale = 0
   for slot in 0..hours_in_day {

@@ -86,6 +86,10 @@ pub fn Sheet.shelf(self, slot: Slot) -> Shelf {
   if offered == 0 { :empty } else if @hours[slot].sold == offered { :ran_out } else { :stocked }
 }
 
+pub spec fn Sheet.had_spare(self, slot: Slot) -> Bool { @hours[slot].sold < @on_offer(slot) }
+
+pub spec fn Sheet.was_bare(self) -> Bool { every slot in 0..hours_in_day { @on_offer(slot) == 0 } }
+
 pub spec fn Sheet.always_had_stock(self) -> Bool {
   every slot in 0..hours_in_day { @hours[slot].sold < @on_offer(slot) }
 }
