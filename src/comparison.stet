@@ -44,7 +44,7 @@ fn standing(at: AtStore, edit tx: Tx, period: Period) -> Standing {
   var totals = Figures {}, open_days = 0
   for item in tx.all<Item>("select * from {ledger.items_recorded_in(at, period)}") {
     history = ledger.history(at, edit tx, item, period)
-    for day in figures.assess(history, period) { totals.add(day, calendar.whole_day) }
+    totals.add(figures.assess(history, period), calendar.whole_day)
     open_days += figures.count_open(history, period)
   }
 

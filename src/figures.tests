@@ -3,7 +3,7 @@ import ./samples { closed_day, day_at }
 
 fn total(history: [Record], window: Window = whole_day) -> Figures {
   var figures = Figures {}
-  for day in assess(history, Period { from: day_at(0), to: day_at(6) }) { figures.add(day, window) }
+  figures.add(assess(history, Period { from: day_at(0), to: day_at(6) }), window)
   figures
 }
 

@@ -88,7 +88,9 @@ pub fn Sheet.shelf(self, slot: Slot) -> Shelf {
 
 pub spec fn Sheet.had_spare(self, slot: Slot) -> Bool { @hours[slot].sold < @on_offer(slot) }
 
-pub spec fn Sheet.was_bare(self) -> Bool { every slot in 0..hours_in_day { @on_offer(slot) == 0 } }
+pub spec fn Sheet.was_bare(self) -> Bool {
+  every slot in 0..hours_in_day { @on_offer(slot) == 0 }
+}
 
 pub spec fn Sheet.always_had_stock(self) -> Bool {
   every slot in 0..hours_in_day { @hours[slot].sold < @on_offer(slot) }

@@ -31,12 +31,10 @@ pub fn lines(terms: Terms, schedule: Schedule, days: [Assessed]) -> List<Line> {
   plan = plan_week(terms, windows, days)
   var table_lines = List<Line>()
   for weekday in 0..days_in_week {
+    on_weekday = days.filter(day => day.record.day.weekday() == weekday + 1)
     for at, window in windows {
       var totals = Figures {}
-      for day in days {
-        if day.record.day.weekday() == weekday + 1 { totals.add(day, window) }
-      }
-
+      totals.add(on_weekday, window)
       table_lines.push(Line {
         weekday: Weekday.all[weekday],
         delivery: at + 1,
