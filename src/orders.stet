@@ -239,7 +239,18 @@ fn trim(terms: Terms, hours: [WeekHour], weeks: [Demand], wanted: [Int]) -> List
 // ## The suggestion
 
 // A weekday that has fewer past days than the others uses them again.
-fn past_weeks(past: [List<Hourly>; days_in_week]) -> List<Demand> {
+pub fn past_weeks(past: [List<Hourly>; days_in_week]) -> List<Demand> {
+  require every days in past { not days.is_empty() }
+  claim every weekday in 0..days_in_week { past[weekday].size <= result.size }
+  claim any weekday in 0..days_in_week { past[weekday].size == result.size }
+  claim every number, week in result {
+    every weekday in 0..days_in_week {
+      every slot in 0..hours_in_day {
+        week[weekday * 24 + slot] == past[weekday][number % past[weekday].size][slot]
+      }
+    }
+  }
+
   var count = 0
   for days in past { count = max(count, days.size) }
 
