@@ -42,6 +42,9 @@ pub fn windows(schedule: Schedule) -> List<Window> {
   claim result[result.size - 1].until == hours_in_day
   claim every at in 1..result.size { result[at].from == result[at - 1].until }
 
+  // Each starts when its delivery is due.
+  claim every at, window in result { schedule[0] + window.from == schedule[at] }
+
   List.filled_by(schedule.size, at => {
     next = if at + 1 < schedule.size { schedule[at + 1] } else { schedule[0] + hours_in_day }
     Window { from: schedule[at] - schedule[0], until: next - schedule[0] }
@@ -52,6 +55,19 @@ pub const whole_day = Window { from: 0, until: hours_in_day }
 
 pub type Weekday = monday | tuesday | wednesday | thursday | friday | saturday | sunday
 pub Weekday is Json
+
+// This goes by the names, so a claim that uses it doesn't trust the order of the cases.
+pub spec fn Weekday.days_after_monday(self) -> Int {
+  match self {
+    :monday => 0
+    :tuesday => 1
+    :wednesday => 2
+    :thursday => 3
+    :friday => 4
+    :saturday => 5
+    :sunday => 6
+  }
+}
 
 // The days that a report covers, including both ends.
 pub data Period { from: Day, to: Day }

@@ -33,7 +33,7 @@ pub spec fn Order.fits(self, terms: Terms) -> Bool {
 
 // If the week's orders come at these hours week after week, and each week has the demand of any of
 // `weeks`, no delivery ever finds more on the shelf than its `on_shelf`.
-spec fn never_understates(week: [Order], terms: Terms, hours: [WeekHour], weeks: [Demand]) -> Bool {
+pub spec fn never_understates(week: [Order], terms: Terms, hours: [Int], weeks: [Demand]) -> Bool {
   week.size == hours.size and any deliveries: [Delivery] {
     deliveries.size == week.size and every at, delivery in deliveries {
       delivery.hour == hours[at]
@@ -264,7 +264,12 @@ pub fn past_weeks(past: [List<Hourly>; days_in_week]) -> List<Demand> {
   })
 }
 
-fn delivery_hours(windows: [Window]) -> List<WeekHour> {
+pub fn delivery_hours(windows: [Window]) -> List<WeekHour> {
+  claim result.size == days_in_week * windows.size
+  claim every at, hour in result {
+    hour == at / windows.size * 24 + windows[at % windows.size].from
+  }
+
   var hours = List<WeekHour>()
   for day in 0..days_in_week {
     for window in windows { hours.push(day * hours_in_day + window.from) }
