@@ -49,6 +49,14 @@ pub spec fn never_understates(week: [Order], terms: Terms, hours: [Int], weeks: 
   }
 }
 
+spec fn all_fit(week: [Order], terms: Terms) -> Bool {
+  every order in week { order.fits(terms) }
+}
+
+spec fn never_adds(week: [Order], wanted: [Int]) -> Bool {
+  week.size == wanted.size and every at, order in week { order.packs <= wanted[at] }
+}
+
 // ## One delivery
 
 // The demand that older stock leaves for a delivery in one replay, in hundredths: `due` before the
@@ -139,6 +147,8 @@ fn place_order(edit replays: List<Replay>, terms: Terms, day: Int, window: Windo
 
 // Returns the packs for each delivery of the week.
 fn draft(terms: Terms, windows: [Window], weeks: [Demand]) -> List<Int> {
+  claim result.size == days_in_week * windows.size and every packs in result { packs >= 0 }
+
   var replays = weeks.map(demand => Replay(demand)), packs = List<Int>()
   for day in 0..2 * days_in_week {
     for window in windows {
@@ -190,17 +200,33 @@ fn keep(
   wanted: [Int],
   total: Int,
 ) -> List<Order>? {
+  require wanted.size == hours.size, every packs in wanted { packs >= 0 }
   claim if result is some(week) {
     never_understates(week, terms, hours, weeks) and every order in week { order.fits(terms) }
   }
 
+  claim if result is some(week) { never_adds(week, wanted) }
+  claim if total == wanted.sum() and all_fit(repeated(terms, hours, weeks, wanted), terms) {
+    result is some(week) and week.map(order => order.packs) == wanted
+  }
+
   var packs = List<Int>(), unplaced = total
-  for most in wanted {
+  for done, most in wanted {
+    invariant packs.size == done and every at in 0..done { packs[at] <= wanted[at] }
+    invariant if total == wanted.sum() {
+      packs == wanted[..done] and unplaced == wanted[done..].sum()
+    }
+
     packs.push(min(most, unplaced))
     unplaced -= min(most, unplaced)
   }
 
   while unplaced == 0 {
+    invariant packs.size == wanted.size and every at, most in wanted { packs[at] <= most }
+    invariant if total == wanted.sum() and all_fit(repeated(terms, hours, weeks, wanted), terms) {
+      packs == wanted and unplaced == 0
+    }
+
     week = repeated(terms, hours, weeks, packs)
     if not week.any(order => order.overfills(terms)) { return week }
     for at, order in week {
@@ -216,14 +242,26 @@ fn keep(
 
 // Takes the fewest packs off the week that make it fit, as late in the week as they can be.
 fn trim(terms: Terms, hours: [WeekHour], weeks: [Demand], wanted: [Int]) -> List<Order> {
+  require wanted.size == hours.size, every packs in wanted { packs >= 0 }
   claim never_understates(result, terms, hours, weeks)
   claim every order in result { order.fits(terms) }
+  claim never_adds(result, wanted)
+  claim if all_fit(repeated(terms, hours, weeks, wanted), terms) {
+    result.map(order => order.packs) == wanted
+  }
 
   // Taking a pack off a week that fits leaves one that fits, so this can search by halves. It tries
   // all the packs first, as most weeks need no trimming.
   var best = repeated(terms, hours, weeks, List.filled(wanted.size, 0))
   var kept = 0, total = wanted.sum(), too_many = total + 1
   while kept < total {
+    invariant never_adds(best, wanted)
+    invariant if all_fit(repeated(terms, hours, weeks, wanted), terms) {
+      total == wanted.sum()
+        and too_many == total + 1
+        and (kept < total or best.map(order => order.packs) == wanted)
+    }
+
     if keep(terms, hours, weeks, wanted, total) is some(week) {
       (best, kept) = (week, total)
     } else {
@@ -284,6 +322,13 @@ pub fn suggest(terms: Terms, windows: [Window], past: [List<Hourly>; days_in_wee
   require every days in past { not days.is_empty() }
   claim every order in result { order.fits(terms) }
   claim never_understates(result, terms, delivery_hours(windows), past_weeks(past))
+
+  // Trimming only takes packs off the draft, and takes none off one that fits.
+  spec drafted = draft(terms, windows, past_weeks(past))
+  claim never_adds(result, drafted)
+  claim if all_fit(repeated(terms, delivery_hours(windows), past_weeks(past), drafted), terms) {
+    result.map(order => order.packs) == drafted
+  }
 
   weeks = past_weeks(past)
   trim(terms, delivery_hours(windows), weeks, draft(terms, windows, weeks))
