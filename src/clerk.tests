@@ -23,7 +23,7 @@ pub fn fullest(arrivals: [Arrival], life: Int, weeks: [List<Int>]) -> List<Int> 
           next += 1
         }
 
-        pass_hour(edit shelf, wanted)
+        _ = pass_hour(edit shelf, wanted)
       }
 
       if not seen.has(shelf) {
@@ -36,8 +36,11 @@ pub fn fullest(arrivals: [Arrival], life: Int, weeks: [List<Int>]) -> List<Int> 
   most
 }
 
+// In hundredths of a unit.
+data Lost { missed: Int, expired: Int }
+
 // The oldest units sell first, and expired ones are discarded.
-fn pass_hour(edit shelf: List<Batch>, wanted: Int) {
+fn pass_hour(edit shelf: List<Batch>, wanted: Int) -> Lost {
   var unserved = wanted
   for edit batch in shelf {
     sold = min(batch.left, unserved)
@@ -46,5 +49,56 @@ fn pass_hour(edit shelf: List<Batch>, wanted: Int) {
     batch.hours_to_live -= 1
   }
 
+  expired = shelf.sum(batch => if batch.hours_to_live == 0 { batch.left } else { 0 })
   shelf.retain(batch => batch.left > 0 and batch.hours_to_live > 0)
+  Lost { missed: unserved, expired }
+}
+
+// ## Choosing the orders
+
+pub data Item { margin: Int, cost: Int, pack: Int, capacity: Int, life: Int }
+
+// Keeps a shelf for each of `weeks`, and at each of `hours` tries every order that fits on all of
+// them. It does that for two weeks, and returns the second's packs.
+pub fn draft(item: Item, hours: [Int], weeks: [List<Int>]) -> List<Int> {
+  var shelves = weeks.map(_ => List<Batch>()), chosen = List<Int>()
+  times = hours.map(hour => hour) + hours.map(hour => hour + 168) + [2 * 168]
+  for at in 0..times.size - 1 {
+    (now, next) = (times[at], times[at + 1])
+    var losses = List<Int>()
+    while shelves.all(shelf => item.has_room(shelf, losses.size)) {
+      var lost = 0
+      for week, demand in weeks { lost += item.loss(item.stocked(shelves[week], losses.size), demand, now, next) }
+      losses.push(lost)
+    }
+
+    packs = losses.find(losses.min() else panic("ordering nothing fits")) else panic("it's there")
+    chosen.push(packs)
+    for week, demand in weeks {
+      shelves[week] = item.stocked(shelves[week], packs)
+      for hour in now..next { _ = pass_hour(edit shelves[week], demand[hour % 168]) }
+    }
+  }
+
+  copy chosen[hours.size..]
+}
+
+fn Item.stocked(self, shelf: List<Batch>, packs: Int) -> List<Batch> {
+  shelf + [Batch { hours_to_live: @life, left: packs * @pack * 100 }]
+}
+
+fn Item.has_room(self, shelf: List<Batch>, packs: Int) -> Bool {
+  @stocked(shelf, packs).sum(batch => batch.left) <= @capacity * 100
+}
+
+// What's missed until the next delivery, and all that goes on to expire, in hundredths of a yen.
+fn Item.loss(self, take shelf: List<Batch>, demand: [Int], now: Int, next: Int) -> Int {
+  var lost = 0, hour = now
+  while hour < next or not shelf.is_empty() {
+    Lost { missed, expired } = pass_hour(edit shelf, demand[hour % 168])
+    lost += expired * @cost + if hour < next { missed * @margin } else { 0 }
+    hour += 1
+  }
+
+  lost
 }

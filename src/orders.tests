@@ -139,10 +139,14 @@ fn Shop.past(self) -> [List<Hourly>; days_in_week] {
   past
 }
 
+fn Shop.hour_of(self, delivery: Int) -> Int {
+  delivery / @windows.size * 24 + @windows[delivery % @windows.size].from
+}
+
 // The most that each delivery ever finds on the shelf, if these packs are ordered every week.
 fn Shop.fullest(self, packs: [Int]) -> List<Int> {
   arrivals = List.filled_by(packs.size, at => clerk.Arrival {
-    hour: at / @windows.size * 24 + @windows[at % @windows.size].from,
+    hour: @hour_of(at),
     units: packs[at] * @terms.pack_size,
   })
 
@@ -169,6 +173,23 @@ test "on_shelf is the most that the orders ever leave" (seed: u64) {
   shop = draw_shop(edit rng)
   week = suggest(shop.terms, shop.windows, shop.past())
   expect week.map(order => order.on_shelf) == shop.fullest(week.map(order => order.packs))
+}
+
+test "the draft is what a clerk would choose by trying every order on every past week" (seed: u64) {
+  var rng = random.new(seed)
+  shop = draw_shop(edit rng)
+  Terms { price, cost, pack_size, shelf_capacity, shelf_life_hours } = shop.terms
+  item = clerk.Item {
+    margin: price - cost,
+    cost,
+    pack: pack_size,
+    capacity: shelf_capacity,
+    life: shelf_life_hours,
+  }
+
+  hours = List.filled_by(7 * shop.windows.size, at => shop.hour_of(at))
+  expect draft(shop.terms, shop.windows, past_weeks(shop.past()))
+    == clerk.draft(item, hours, shop.weeks)
 }
 
 // Every way to take `count` packs off the deliveries from `first` on.
