@@ -68,7 +68,10 @@ pub fn draft(item: Item, hours: [Int], weeks: [List<Int>]) -> List<Int> {
     var losses = List<Int>()
     while shelves.all(shelf => item.has_room(shelf, losses.size)) {
       var lost = 0
-      for week, demand in weeks { lost += item.loss(item.stocked(shelves[week], losses.size), demand, now, next) }
+      for week, demand in weeks {
+        lost += item.loss(item.stocked(shelves[week], losses.size), demand, now, next)
+      }
+
       losses.push(lost)
     }
 

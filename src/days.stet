@@ -10,7 +10,7 @@ import ./calendar { Day, Schedule }
 import ./items
 import ./ledger
 import ./record { Record }
-import ./sheet { Discount, Hour, Price, Sheet, Shelf, Stock, Units, hours_in_day }
+import ./sheet { Discount, Hour, Hours, Price, Sheet, Shelf, Stock, Units, hours_in_day }
 
 // An entry sets an hour's totals and doesn't add to them, so a repeat needs no key.
 pub fn add_routes(edit router: http.Router<Text>) {
@@ -107,14 +107,45 @@ fn Entry.applied_to(self, hour: Hour) -> Hour {
 
 data Changes is Json { hours: List<Entry> = [], price: Price? = none, cost: Price? = none }
 
+// Each total that the entry gives is now just that, and each that it leaves out is as it was.
+spec fn Entry.turned(self, was: Hour, now: Hour) -> Bool {
+  now.delivered == (@delivered else was.delivered)
+    and now.sold == (@sold else was.sold)
+    and now.discounted == (@discounted else was.discounted)
+    and now.discount_yen == (@discount_yen else was.discount_yen)
+    and now.discarded == (@discarded else was.discarded)
+}
+
+spec fn turned(entries: [Entry], schedule: Schedule, was: Hours, now: Hours) -> Bool {
+  every slot in 0..hours_in_day {
+    hour = (schedule[0] + slot) % 24
+    (every entry in entries {
+      if entry.hour == hour { entry.turned(was[slot], now[slot]) }
+    }) and (now[slot] == was[slot] or any entry in entries { entry.hour == hour })
+  }
+}
+
 fn Changes.applied_to(self, before: Record, schedule: Schedule, now: Moment) -> Record {
+  claim if succeeds {
+    turned(@hours, schedule, before.sheet.hours, result.sheet.hours)
+  }
+
+  claim if succeeds {
+    result.day == before.day
+      and result.is_closed == before.is_closed
+      and result.sheet.opening() == before.sheet.opening()
+  }
+
   (price, cost) = (@price else before.price, @cost else before.cost)
   if cost > price {
     fail error.bad_request("The cost can't be more than the price.")
   }
 
   var hours = before.sheet.hours, listed = Set<Int>()
-  for entry in @hours {
+  for done, entry in @hours {
+    invariant turned(@hours[..done], schedule, before.sheet.hours, hours)
+    invariant every earlier in @hours[..done] { listed.has(earlier.hour) }
+
     if listed.has(entry.hour) { fail error.bad_request("Hour {entry.hour} is listed twice.") }
     listed.add(entry.hour)
     slot = calendar.slot_of(schedule, entry.hour)
@@ -144,6 +175,13 @@ fn Changes.applied_to(self, before: Record, schedule: Schedule, now: Moment) -> 
 fn too_early() -> error.Error { error.conflict("That hour hasn't begun.", code: "too_early") }
 
 fn record_day(at: AtStore, edit tx: Tx, item: Int, day: Day, changes: Changes) -> DayView {
+  claim before ledger.save(_, _, _, was, saved) {
+    not saved.is_closed
+      and turned(changes.hours, at.store.delivery_hours, was.sheet.hours, saved.sheet.hours)
+  }
+
+  claim if succeeds { ledger.save returned _ }
+
   (locked, schedule, now) = (items.lock(at, edit tx, item), at.store.delivery_hours, Clock.now())
   if not calendar.has_begun(schedule, day, 0, now) { fail too_early() }
   before = ledger.find_or_blank(at, edit tx, locked, day)
@@ -163,6 +201,16 @@ fn record_day(at: AtStore, edit tx: Tx, item: Int, day: Day, changes: Changes) -
 data ShelfCount is Json { remaining: Stock }
 
 fn close_day(at: AtStore, edit tx: Tx, item: Int, day: Day, count: ShelfCount) -> DayView {
+  claim before ledger.save(_, _, _, _, saved) {
+    saved.is_closed
+      and saved.sheet.remaining() == count.remaining
+      and any calendar.has_begun(_, begun_day, slot, _) returned has_begun {
+        has_begun and begun_day == day and slot == 23
+      }
+  }
+
+  claim if succeeds { ledger.save returned _ }
+
   (locked, schedule) = (items.lock(at, edit tx, item), at.store.delivery_hours)
   if not calendar.has_begun(schedule, day, hours_in_day - 1, Clock.now()) {
     fail error.conflict("The day's last hour hasn't begun.", code: "too_early")
@@ -183,6 +231,6 @@ fn close_day(at: AtStore, edit tx: Tx, item: Int, day: Day, count: ShelfCount) -
 
 fn reopen_day(at: AtStore, edit tx: Tx, item: Int, day: Day) {
   locked = items.lock(at, edit tx, item)
-  before = error.found(ledger.find(at, edit tx, locked.item, day))
+  before = error.found(ledger.find_locked(at, edit tx, locked, day))
   ledger.save(at, edit tx, locked, before, Record { ..before, is_closed: false })
 }

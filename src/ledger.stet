@@ -47,10 +47,15 @@ pub fn find(at: AtStore, edit tx: Tx, item: Item, day: Day) -> Record? {
   tx.one<SheetRow>("select * from {sheets_of(at, item)} where day = {day}").map(row => row.record())
 }
 
+// The day can't change before the transaction ends, so it's safe to save over.
+pub fn find_locked(at: AtStore, edit tx: Tx, locked: Locked, day: Day) -> Record? {
+  find(at, edit tx, locked.item, day)
+}
+
 // A day that has no sheet yet starts with the stock that was last left, and the item's prices.
 pub fn find_or_blank(at: AtStore, edit tx: Tx, locked: Locked, day: Day) -> Record {
   item = locked.item
-  if find(at, edit tx, item, day) is some(found) { return found }
+  if find_locked(at, edit tx, locked, day) is some(found) { return found }
 
   last_left = tx.one<Stock>(
     "select remaining from {sheets_of(at, item)} where day < {day} order by day desc limit 1"
@@ -63,6 +68,13 @@ pub fn find_or_blank(at: AtStore, edit tx: Tx, locked: Locked, day: Day) -> Reco
 // Saves a day, and passes any change in what it leaves on to the days after it. It fails if
 // one of those would be left short, or has been closed with a count.
 pub fn save(at: AtStore, edit tx: Tx, locked: Locked, before: Record, after: Record) {
+  proved require after.day == before.day and after.sheet.opening() == before.sheet.opening()
+
+  // A day's figures only change while it's open, and it stays open when they do.
+  proved require if before.is_closed or after.is_closed {
+    after == Record { ..before, is_closed: after.is_closed }
+  }
+
   item = locked.item
   change = after.sheet.remaining() - before.sheet.remaining()
   if change != 0 { carry_forward(at, edit tx, item, after.day, change) }

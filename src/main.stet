@@ -17,6 +17,16 @@ import ./days
 import ./items
 import ./reports
 import ./stores
+import ./ledger
+
+// A day is only saved over what was read of it under its item's lock, in the same transaction. So
+// nobody else's entry can have come in between.
+claim before ledger.save(_, _, locked, was, _) inside db.change {
+  (any ledger.find_locked(_, _, held, _) returned found { held == locked and found == was })
+    or any ledger.find_or_blank(_, _, held, _) returned found { held == locked and found == was }
+}
+
+claim before ledger.find_locked(_, _, locked, _) inside db.change { items.lock returned locked }
 
 fn add_routes(edit router: http.Router<Text>) {
   accounts.add_routes(edit router)
