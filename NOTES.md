@@ -5,6 +5,7 @@ These were decided here. The owner may want them otherwise.
 
 - **Can the replayed weeks come in any order?** They're taken to, so the orders have to fit even if one week's quiet Sunday is followed by another's quiet Monday, or the slowest week comes for ever. One very slow week in the period can therefore trim a long-lived item for all of them.
 - **Is what a week gives up to fit counted in packs, or in yen?** In packs. Of the ways to take off the fewest, README.md's rule doesn't look for the one that would lose least.
+- **May a clerk tell how many items other stores have added?** They can, since all stores' items are numbered in one series, and a new item's id shows the gap. That's taken not to be seeing a record. Hiding it would change the ids that clerks use.
 
 ## Rules that must always hold
 1. Delivered units equal those sold, discarded and remaining, and a shelf never holds less than nothing.

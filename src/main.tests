@@ -677,6 +677,63 @@ test "a clerk can't reach another store's days by either store's path" {
   })
 }
 
+// All that a clerk of store 2 is sent when they try each route on both stores' items and days.
+fn probe_as(ren: TestClient) -> List<Text> {
+  var replies = ["/stores", "/accounts", "/comparison?store=1"].map(path => ren.get(path))
+  for store in ["/stores/1", "/stores/2"] {
+    for rest in ["", "/items", "/items?limit=1", "/table?limit=1", "/table.txt"] {
+      replies.push(ren.get(store + rest))
+    }
+
+    for id in 1..=3 {
+      item = "{store}/items/{id}"
+      replies.append([ren.get(item), ren.get("{store}/table?item={id}")])
+      for day in ["2027-02-01", "2027-02-09"] {
+        replies.append([
+          ren.get("{item}/days/{day}"),
+          ren.delete("{item}/days/{day}/count"),
+          close(ren, item, day, 4),
+          enter(ren, item, day, `{"hour":7,"sold":1}`),
+          enter(ren, item, day, `{"hour":7,"delivered":1,"sold":1}`),
+        ])
+      }
+
+      replies.push(ren.put(item, item_body("Plum")))
+    }
+  }
+
+  var sent = replies.map(reply => "{reply.status()} {reply.body}")
+
+  // All stores' items are numbered in one series, so only the id may differ (NOTES.md).
+  for store in 1..=2 {
+    added = ren.post("/stores/{store}/items", item_body("Tuna"))
+    sent.push("{added.status()} {added.body.cut(',').1 else ""}")
+  }
+
+  sent
+}
+
+// server/two_worlds would make up the requests, but takes many minutes on paths with three inputs.
+test "nothing that a clerk is sent depends on another store's items or days" {
+  var worlds = List<List<Text>>()
+  for has_secrets in [false, true] {
+    with_salmon((aoi, salmon) => {
+      ren = add_clerk("ren", add_store("Kanda"))
+      record_sellout(ren, add_item(ren, 2, "Salmon"), "2027-02-08")
+      if has_secrets {
+        for item in [copy salmon, add_item(aoi, 1, "Plum"), add_item(aoi, 1, "Tuna")] {
+          record_stocked_day(aoi, item, "2027-02-01")
+          expect enter(aoi, item, "2027-02-09", `{"hour":6,"delivered":4}`).status() == 200
+        }
+      }
+
+      worlds.push(probe_as(ren))
+    })
+  }
+
+  for at, reply in worlds[0] { expect reply == worlds[1][at] }
+}
+
 fn set_up_store(name: Str) -> Customer {
   store = add_store(name)
   clerk = add_clerk(name, store)
