@@ -2,6 +2,7 @@
 // clock starts on Monday 2027-03-01, just after 18:00 in Japan.
 import json
 import keys { FakeKeys }
+import random
 import sql
 import tasks
 import server/access_test { Customer }
@@ -9,6 +10,13 @@ import server/db { Schema }
 import server/scenarios { Reply, TestClient, anonymous, as_user, becomes_true, wait }
 import server/test_db
 import ./clerk as model
+import ./record { Record }
+import ./samples
+import ./sheet
+import ./figures
+import ./calendar
+import ./orders
+import ./weekly
 
 with scenarios
 
@@ -656,6 +664,105 @@ test "stores are compared with the worst first, and only by managers" {
     expect admin().get("/comparison?store=1&store=3&store=3").int_at("stores.size") == 2
     expect admin().get("/comparison?store=1&store=9").status() == 404
     expect aoi.get("/comparison").status() == 403
+  })
+}
+
+// ## From the records to the reports
+// The proofs start from a list of days, and end with rows and totals. This checks the code on each
+// side of them: that the right days are saved and loaded, in order, and that the answer is sent.
+
+// A day that starts and ends with an empty shelf. Some sell out, and some never have any stock.
+fn draw_day(edit rng: random.Rng, number: Int) -> Record {
+  var hours = sheet.blank_hours, left = 0
+  (price, has_plenty, is_bare) = (rng.between(100, 200), rng.chance(0.5), rng.chance(0.1))
+  for slot in 0..24 {
+    if is_bare { break }
+    delivered = if slot == 0 and has_plenty { 99 } else if slot % 8 == 0 { rng.below(9) } else { 0 }
+    sold = min(rng.below(4), left + delivered)
+    discounted = rng.between(0, sold)
+    left += delivered - sold
+    discarded = if slot == 23 { left } else { 0 }
+    hours[slot] = sheet.Hour {
+      delivered,
+      sold,
+      discounted,
+      discount_yen: 30 * discounted,
+      discarded,
+    }
+  }
+
+  Record {
+    day: samples.day_at(number),
+    price,
+    cost: rng.between(50, 100),
+    is_closed: rng.chance(0.85),
+    sheet: sheet.Sheet(0, hours),
+  }
+}
+
+fn send_day(clerk: TestClient, item: Str, record: Record) {
+  var entries = List<Text>()
+  for slot, hour in record.sheet.hours {
+    entries.push(
+      json.object()
+        .put("hour", (6 + slot) % 24)
+        .put("delivered", hour.delivered)
+        .put("sold", hour.sold)
+        .put("discounted", hour.discounted)
+        .put("discount_yen", hour.discount_yen)
+        .put("discarded", hour.discarded)
+        .finish()
+    )
+  }
+
+  body = "\{\"price\":{record.price},\"cost\":{record.cost},\"hours\":[{entries.join(",")}]}"
+  expect clerk.patch("{item}/days/{record.day}", body).status() == 200
+  if record.is_closed { expect close(clerk, item, "{record.day}", 0).status() == 200 }
+}
+
+test "both reports are those of the days that were recorded, in whatever order" (seed: u64) {
+  set_time_limit(5m)
+  with_salmon((aoi, salmon) => {
+    var rng = random.new(seed), totals = figures.Figures {}, open_days = 0
+    (from, to) = (samples.day_at(-14), samples.day_at(-1))
+    period = calendar.Period { from, to }
+    for at, item in [copy salmon, add_item(aoi, 1, "Plum")] {
+      terms = orders.Terms {
+        price: rng.between(100, 300),
+        cost: 100,
+        pack_size: rng.between(1, 4),
+        shelf_capacity: rng.between(4, 30),
+        shelf_life_hours: rng.between(4, 48),
+      }
+
+      _ = aoi.put(
+        item,
+        item_body(
+          "Item {at}",
+          terms.price,
+          terms.pack_size,
+          terms.shelf_capacity,
+          terms.shelf_life_hours,
+        ),
+      )
+
+      // The period's first and last days, and days on each side of the edges of their reach.
+      history = [-43, -42, -15, -14, -8, -7, -1, 0, 27].map(number => draw_day(edit rng, number))
+      var shuffled = copy history
+      rng.shuffle(edit shuffled)
+      for record in shuffled { send_day(aoi, item, record) }
+
+      days = figures.assess(history, period)
+      shown = aoi.get("/stores/1/table?from={from}&to={to}")
+      expect shown.json_at("items.{at}.rows") == json.encode(weekly.lines(terms, [6, 11, 17], days))
+      expect shown.int_at("items.{at}.open_days") == figures.count_open(history, period)
+      totals.add(days, calendar.whole_day)
+      open_days += figures.count_open(history, period)
+    }
+
+    compared = admin().get("/comparison?from={from}&to={to}")
+    expect compared.json_at("stores.0.figures") == json.encode(totals)
+    expect compared.int_at("stores.0.open_days") == open_days
   })
 }
 
