@@ -328,6 +328,37 @@ test "clerks who record at once lose nothing, and can't both take the last unit"
   })
 }
 
+test "an entry that races a count is never closed out of it, on its day or a later one" {
+  with_salmon((aoi, salmon) => {
+    (ren, counted_day) = (add_clerk("ren", 1), each("2027-02-01", "2027-02-02"))
+    _ = enter(aoi, salmon, "2027-02-01", `{"hour":6,"delivered":8}`)
+    statuses = simulate(only: [], () => tasks.map_index(2, i => if i == 0 {
+      enter(aoi, salmon, "2027-02-01", `{"hour":7,"sold":3}`).status()
+    } else {
+      close(ren, salmon, counted_day, 8).status()
+    }))
+
+    expect statuses.sorted() == [200, 409]
+    is_counted = statuses[1] == 200
+    expect aoi.get("{salmon}/days/2027-02-01").int_at("remaining") == if is_counted { 8 } else { 5 }
+    expect aoi.get("{salmon}/days/{counted_day}").contains(`"is_closed":true`) == is_counted
+  })
+}
+
+test "clerks who fill in one hour's columns at once keep each other's" {
+  with_salmon((aoi, salmon) => {
+    _ = enter(aoi, salmon, "2027-02-01", `{"hour":6,"delivered":8}`)
+    entries = [`{"hour":7,"delivered":4}`, `{"hour":7,"sold":2}`, `{"hour":7,"discarded":1}`]
+    statuses = simulate(only: [], () => {
+      tasks.map_index(3, i => enter(aoi, salmon, "2027-02-01", entries[i]).status())
+    })
+
+    day = aoi.get("{salmon}/days/2027-02-01")
+    expect statuses == [200, 200, 200]
+    expect ["delivered", "sold", "discarded"].map(name => day.int_at("hours.1.{name}")) == [4, 2, 1]
+  })
+}
+
 test "an entry that's retried after any fault counts once, on its day and the next" {
   set_time_limit(5m)
   with_salmon((aoi, salmon) => {
@@ -354,6 +385,29 @@ test "the database itself refuses sheets that don't balance or don't join up" {
         "update sheet set opening = 7, remaining = 7 where day = '2027-02-02'"
       ) fails _
       _ = db.execute("update sheet set sold[1] = 1, remaining = 7 where day = '2027-02-02'")
+    }
+  })
+}
+
+// Adds a day that opens with some units, and has these delivered in its first hour.
+fn insert_sheet(day: Str, opening: Int, delivered: Int) {
+  _ = db.execute("""
+    insert into sheet select 1, 1, {day}::text::date, 150, 100, {opening}::bigint, {delivered}::int || z[2:], z, z, z, z,
+      {opening + delivered}::bigint, false
+    from array_fill(0, array[24]) z
+    """)
+}
+
+test "the database itself refuses a new sheet that doesn't join the days on each side" {
+  with_salmon((aoi, salmon) => {
+    _ = enter(aoi, salmon, "2027-02-02", `{"hour":6,"delivered":8}`)
+    _ = enter(aoi, salmon, "2027-02-04", "")
+    with db.Pool = db.new_pool(), db.Db = test_db.of_scene() {
+      expect insert_sheet("2027-02-05", 7, 0) fails _
+      expect insert_sheet("2027-02-03", 8, 1) fails _
+      expect insert_sheet("2027-02-01", 0, 1) fails _
+      insert_sheet("2027-02-03", 8, 0)
+      insert_sheet("2027-02-05", 8, 1)
     }
   })
 }
@@ -814,7 +868,8 @@ fn probe_as(ren: TestClient) -> List<Text> {
   // All stores' items are numbered in one series, so only the id may differ (NOTES.md).
   for store in 1..=2 {
     added = ren.post("/stores/{store}/items", item_body("Tuna"))
-    sent.push("{added.status()} {added.body.cut(',').1 else ""}")
+    id = if added.status() == 201 { "\"id\":{added.int_at("id")}," } else { "\"id\":" }
+    sent.push("{added.status()} {added.body.replace(id, "")}")
   }
 
   sent
