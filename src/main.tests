@@ -262,6 +262,22 @@ test "a correction carries on to later days, unless it leaves one short" {
   })
 }
 
+test "a correction leaves earlier days and other items alone" {
+  with_salmon((aoi, salmon) => {
+    plum = add_item(aoi, 1, "Plum")
+    for item in [copy salmon, copy plum] {
+      for day in ["2027-02-01", "2027-02-03"] {
+        _ = enter(aoi, item, day, `{"hour":6,"delivered":2}`)
+      }
+    }
+
+    expect enter(aoi, salmon, "2027-02-02", `{"hour":6,"delivered":8}`).status() == 200
+    for (item, left) in [(copy salmon, [2, 12]), (copy plum, [2, 4])] {
+      expect [1, 3].map(day => aoi.get("{item}/days/2027-02-0{day}").int_at("remaining")) == left
+    }
+  })
+}
+
 test "a day keeps its prices when the item's change, until they're corrected" {
   with_salmon((aoi, salmon) => {
     _ = enter(aoi, salmon, "2027-02-01", "")
@@ -270,6 +286,9 @@ test "a day keeps its prices when the item's change, until they're corrected" {
     expect enter(aoi, salmon, "2027-02-02", "").int_at("price") == 180
     expect aoi.patch("{salmon}/days/2027-02-01", `{"price":140}`).int_at("price") == 140
     expect aoi.patch("{salmon}/days/2027-02-01", `{"cost":141}`).status() == 400
+    expect aoi.patch("{salmon}/days/2027-02-01", `{"cost":90}`).status() == 200
+    saved = aoi.get("{salmon}/days/2027-02-01")
+    expect (saved.int_at("price"), saved.int_at("cost")) == (140, 90)
   })
 }
 
@@ -778,7 +797,7 @@ test "both reports are those of the days that were recorded, in whatever order" 
   set_time_limit(5m)
   with_salmon((aoi, salmon) => {
     var rng = random.new(seed), totals = figures.Figures {}, open_days = 0
-    (from, to) = (samples.day_at(-14), samples.day_at(-1))
+    (from, to) = (samples.day_at(-21), samples.day_at(-1))
     period = calendar.Period { from, to }
     for at, item in [copy salmon, add_item(aoi, 1, "Plum")] {
       terms = orders.Terms {
@@ -800,8 +819,10 @@ test "both reports are those of the days that were recorded, in whatever order" 
         ),
       )
 
-      // The period's first and last days, and days on each side of the edges of their reach.
-      history = [-43, -42, -15, -14, -8, -7, -1, 0, 27].map(number => draw_day(edit rng, number))
+      // Three Mondays and two Tuesdays pair up differently if they're out of order. The other days
+      // are at the edges of the period, and of its reach.
+      numbers = [-50, -49, -22, -21, -20, -14, -13, -7, -1, 0, 27]
+      history = numbers.map(number => draw_day(edit rng, number))
       var shuffled = copy history
       rng.shuffle(edit shuffled)
       for record in shuffled { send_day(aoi, item, record) }
