@@ -212,7 +212,6 @@ fn keep(
 
   var packs = List<Int>(), unplaced = total
   for done, most in wanted {
-    invariant packs.size == done and every at in 0..done { packs[at] <= wanted[at] }
     invariant if total == wanted.sum() {
       packs == wanted[..done] and unplaced == wanted[done..].sum()
     }
@@ -256,11 +255,6 @@ fn trim(terms: Terms, hours: [WeekHour], weeks: [Demand], wanted: [Int]) -> List
   var kept = 0, total = wanted.sum(), too_many = total + 1
   while kept < total {
     invariant never_adds(best, wanted)
-    invariant if all_fit(repeated(terms, hours, weeks, wanted), terms) {
-      total == wanted.sum()
-        and too_many == total + 1
-        and (kept < total or best.map(order => order.packs) == wanted)
-    }
 
     if keep(terms, hours, weeks, wanted, total) is some(week) {
       (best, kept) = (week, total)

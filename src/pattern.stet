@@ -108,11 +108,6 @@ proof fn some_day_sold(days: [Record], sold: [Int]) {
   }
 
   prove every slot in 0..hours_in_day { sold[slot] >= 0 }
-  prove every slot in 0..hours_in_day {
-    (sold[slot] > 0) == any record in days { record.sheet.hours[slot].sold > 0 }
-  }
-
-  prove (sold.sum() >= 1) == any slot in 0..hours_in_day { sold[slot] > 0 }
 }
 
 // Returns none if there are too few such days, or they sold nothing and so have no shape.

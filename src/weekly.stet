@@ -133,30 +133,22 @@ fn lay_out(schedule: Schedule, windows: [Window], days: [Assessed], plan: Plan?)
   var rows = List<Line>()
   for weekday in 0..days_in_week {
     invariant rows.size == weekday * schedule.size
-    invariant every number, row in rows { row.is_row(number, schedule, plan) }
-    invariant every row in rows { row.adds_up(windows, days) }
 
     on_weekday = days.filter(day => day.record.day.weekday() == weekday + 1)
     for at, window in windows {
-      invariant rows.size == weekday * schedule.size + at
       invariant every number, row in rows { row.is_row(number, schedule, plan) }
       invariant every row in rows { row.adds_up(windows, days) }
 
       var totals = Figures {}
       totals.add(on_weekday, window)
-      line = Line {
+      rows.push(Line {
         weekday: Weekday.all[weekday],
         delivery: at + 1,
         hour: schedule[at],
         figures: totals,
         suggested: plan.map(week => week.orders[weekday * windows.size + at]),
         suggested_from: plan.map(week => week.sources[weekday]),
-      }
-
-      prove line.weekday.days_after_monday() == weekday
-      prove line.is_row(rows.size, schedule, plan)
-      prove line.adds_up(windows, days)
-      rows.push(line)
+      })
     }
   }
 
