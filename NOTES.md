@@ -6,6 +6,7 @@ These were decided here. The owner may want them otherwise.
 - **Can the replayed weeks come in any order?** They're taken to, so the orders have to fit even if one week's quiet Sunday is followed by another's quiet Monday, or the slowest week comes for ever. One very slow week in the period can therefore trim a long-lived item for all of them.
 - **Is what a week gives up to fit counted in packs, or in yen?** In packs. Of the ways to take off the fewest, README.md's rule doesn't look for the one that would lose least.
 - **May a clerk tell how many items other stores have added?** They can, since all stores' items are numbered in one series, and a new item's id shows the gap. That's taken not to be seeing a record. Hiding it would change the ids that clerks use.
+- **Where should a store rank if its shelves were empty all period, with no pattern to go on?** Its missed sales are unknown, so it shows no loss and comes last in the comparison, where the best stores are. Only its `unestimated_days` and `empty_hours` give it away.
 
 ## Rules that must always hold
 1. Delivered units equal those sold, discarded and remaining, and a shelf never holds less than nothing.

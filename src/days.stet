@@ -230,6 +230,8 @@ fn close_day(at: AtStore, edit tx: Tx, item: Int, day: Day, count: ShelfCount) -
 }
 
 fn reopen_day(at: AtStore, edit tx: Tx, item: Int, day: Day) {
+  claim before ledger.save(_, _, _, _, saved) { not saved.is_closed }
+
   locked = items.lock(at, edit tx, item)
   before = error.found(ledger.find_locked(at, edit tx, locked, day))
   ledger.save(at, edit tx, locked, before, Record { ..before, is_closed: false })
