@@ -80,6 +80,20 @@ pub proof fn averages_keep_empty_hours(days: [Assessed], weekday: Int, slot: Slo
   }
 
   claim replayed(days, weekday, 0, slot) > 0
+
+  // Without this step, the proof takes a long search.
+  someone_wanted(usable(days, weekday, source_for(days, weekday)), slot)
+}
+
+proof fn someone_wanted(days: [Assessed], slot: Slot) {
+  require every day in days { day.estimate is not none }
+  require any day in days { day.record.sheet.on_offer(slot) == 0 }
+  claim days.sum(day => day.wanted(slot)) > 0
+
+  // Nobody wants less than nothing, so one day's demand is enough.
+  prove every day in days {
+    day.wanted(slot) >= if day.record.sheet.on_offer(slot) == 0 { 1 } else { 0 }
+  }
 }
 
 // ## Working it out
