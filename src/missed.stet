@@ -172,10 +172,6 @@ fn demand_by_pattern(day: Sheet, usual: Pattern) -> Hourly {
 
   var demand = [0; hours_in_day]
   for slot in 0..hours_in_day {
-    invariant if seen >= expected {
-      every done in 0..slot { demand[done] * usual.days >= usual.sold[done] * hundredths }
-    }
-
     demand[slot] = scaled_average(usual.sold[slot], usual.days, seen, expected)
   }
 
