@@ -95,6 +95,26 @@ test "only managers hand out tokens, and a token ends when it's replaced or revo
   })
 }
 
+fn add_manager(name: Str) -> TestClient {
+  body = json.object().put("name", name).put("role", "manager").finish()
+  id = admin().post("/accounts", body).int_at("id")
+  with_token(name, admin().post("/accounts/{id}/token", "").text_at("token"))
+}
+
+test "a manager who's been revoked can't finish a slow request for a new token" {
+  with_server(() => {
+    ken = add_manager("ken")
+    statuses = tasks.map_index(2, i => if i == 0 {
+      ken.with_slow_body(2s).post("/accounts/2/token", "\{    }").status()
+    } else {
+      wait(1s)
+      admin().delete("/accounts/2/token").status()
+    })
+
+    expect statuses == [401, 204]
+  })
+}
+
 test "a clerk belongs to one store, and a manager to none" {
   with_server(() => {
     _ = add_store("Ueno")
