@@ -9,3 +9,7 @@ limits src/main.stet
   only src/access may use server/tables
   only src/ledger may use src/access.sheets
   nobody may use db.unchecked
+
+  // The library's callers were only checked when the request began. Those in src/access are
+  // checked in its transaction.
+  only src/access may use http.Staff.admit, http.MaybeStaff.admit, http.SignedIn.admit

@@ -937,6 +937,55 @@ test "nothing that a clerk is sent depends on another store's items or days" {
   for at, reply in worlds[0] { expect reply == worlds[1][at] }
 }
 
+// Each route that saves something, with a body that it accepts in the scene below.
+fn every_write() -> List<(Text, Text, Text)> {
+  [
+    ("POST", "/accounts", `{"name":"Mio","role":"manager"}`),
+    ("POST", "/accounts/2/token", "\{  }"),
+    ("POST", "/accounts/3/token", "\{  }"),
+    ("DELETE", "/accounts/2/token", "\{  }"),
+    ("POST", "/stores", store_body("Kanda")),
+    ("PUT", "/stores/1", store_body("Kanda")),
+    ("POST", "/stores/1/items", item_body("Plum")),
+    ("PUT", "/stores/1/items/1", item_body("Plum")),
+    ("PATCH", "/stores/1/items/1/days/2027-02-02", `{"hours":[]}`),
+    ("PUT", "/stores/1/items/1/days/2027-02-02/count", `{"remaining":0}`),
+    ("DELETE", "/stores/1/items/1/days/2027-02-01/count", "\{  }"),
+  ]
+}
+
+test "a write that's still arriving is refused if its token is revoked or replaced, and only then" {
+  set_time_limit(5m)
+  with_salmon((aoi, salmon) => {
+    record_sellout(aoi, salmon, "2027-02-01")
+    ken = add_manager("ken")
+    (method, path, body) = every_write()[each(0..every_write().size)]
+    meanwhile = each("DELETE", "POST", "GET")
+    statuses = tasks.map_index(2, i => if i == 0 {
+      ken.with_slow_body(2s).call(method, path, body).status()
+    } else {
+      wait(1s)
+      admin().call(meanwhile, "/accounts/3/token", "").status()
+    })
+
+    expect if meanwhile == "GET" { statuses[0] < 300 } else { statuses[0] == 401 }
+  })
+}
+
+test "a token that's revoked as it replaces itself stays revoked" {
+  with_server(() => {
+    ken = add_manager("ken")
+    replies = simulate(only: [], () => tasks.map_index(2, i => if i == 0 {
+      ken.post("/accounts/2/token", "")
+    } else {
+      admin().delete("/accounts/2/token")
+    }))
+
+    expect replies[1].status() == 204
+    expect test_db.rows("select id from account where token_hash is not null").is_empty()
+  })
+}
+
 fn set_up_store(name: Str) -> Customer {
   store = add_store(name)
   clerk = add_clerk(name, store)
