@@ -44,4 +44,5 @@ These were decided here. The owner may want them otherwise.
 - In the comparison, `days` counts each item's days. A store that lost money and sold nothing is first, and one with neither sales nor loss is last.
 - An item's cost is at most its price, which is at most 100,000 yen. One pack has to fit its shelf, which holds at most 999, and it keeps for at most 168 hours. An hour's delivery, sales and discards are each at most 999 units, and a store has at most 10,000 items.
 - Stores' names are unique, and so are items' within a store.
+- Once a token is revoked or replaced, a request that was still arriving with it is refused. One that was already at work may finish, unless it's for a new token.
 - ADMIN_TOKEN always signs in as account 1. To end it, change the setting.

@@ -21,24 +21,67 @@ pub Role is Json
 pub Role is Row
 
 // A migration adds this account, which is a manager's.
-const admin_id: Str = "1"
+const admin_id = 1
+
+// Who a request came from, and by which token. The admin's is a setting, and has no hash.
+pub type Login { account_id: Int, token_hash: [u8; 32]? }
 
 data TokenOwner is Row { id: Int, role: Role }
 
-// The admin's token is a setting. Every other is stored, as its hash.
-pub fn sign_in(request: http.SignInRequest, admin_token: keys.Key) -> auth.SignIn<Text> {
+pub fn sign_in(request: http.SignInRequest, admin_token: keys.Key) -> auth.SignIn<Login> {
   proof = auth.verify_key("ADMIN_TOKEN", request.bearer(), admin_token) catch e {
     return auth.key_unavailable(e)
   }
 
   if proof is not none {
-    return auth.by_proof_lookup(proof, _ => :found(copy admin_id, Int(Role.manager)))
+    return auth.by_proof_lookup_with_id(
+      proof,
+      _ => :found(Login { account_id: admin_id, token_hash: none }, Int(Role.manager)),
+      login => "{login.account_id}",
+    )
   }
 
-  auth.by_hash(request.bearer(), hash => {
-    owner = Accounts.whole().find_by_token<TokenOwner>("token_hash", hash) else return :unknown
-    :found("{owner.id}", Int(owner.role))
-  })
+  auth.by_hash_with_id(
+    request.bearer(),
+    hash => {
+      owner = Accounts.whole().find_by_token<TokenOwner>("token_hash", hash) else return :unknown
+      :found(Login { account_id: owner.id, token_hash: hash }, Int(owner.role))
+    },
+    login => "{login.account_id}",
+  )
+}
+
+// A token can end while a request's body is arriving, so each caller below checks it again.
+fn Login.confirm(self, edit tx: Tx) {
+  hash = @token_hash else return
+  if tx.one<Int>("select id from {Accounts.rows()} where token_hash = {hash}") is none {
+    fail error.new(401, code: "token_ended")
+  }
+}
+
+pub check Manager { login: Login }
+
+pub Manager is verbs.Caller<Login> {
+  checks = ["has a token"]
+
+  fn admit(take by: Staff<Login>, _: (), edit tx: Tx) -> Manager {
+    by.id.confirm(edit tx)
+    Manager { login: by.id }
+  }
+}
+
+// A clerk or a manager.
+pub check Employee { account_id: Int, is_manager: Bool }
+
+pub Employee is verbs.Caller<Login> {
+  checks = ["has a token"]
+
+  fn admit(take by: MaybeStaff<Login>, _: (), edit tx: Tx) -> Employee { employee(by, edit tx) }
+}
+
+fn employee(by: MaybeStaff<Login>, edit tx: Tx) -> Employee {
+  by.caller.id.confirm(edit tx)
+  Employee { account_id: by.caller.id.account_id, is_manager: by.staff is not none }
 }
 
 // A manager, or a clerk of the store in the path. To another store's clerk, it doesn't exist.
@@ -46,22 +89,29 @@ pub check AtStore { pub readonly store: Store }
 
 data StorePath { store: Int }
 
-pub AtStore is verbs.Caller<Text> {
-  checks = ["works at the store"]
+pub AtStore is verbs.Caller<Login> {
+  checks = ["has a token", "works at the store"]
 
-  fn admit(take by: MaybeStaff<Text>, given: StorePath, edit tx: Tx) -> AtStore {
-    AtStore { store: error.found(tx.find<Store>(visible_stores(by), given.store)) }
+  fn admit(take by: MaybeStaff<Login>, given: StorePath, edit tx: Tx) -> AtStore {
+    stores = visible_stores(employee(by, edit tx))
+    AtStore { store: error.found(tx.find<Store>(stores, given.store)) }
   }
 }
 
-pub fn visit(_: Staff<Text>, store: Store) -> AtStore { AtStore { store } }
+pub fn visit(_: Manager, store: Store) -> AtStore { AtStore { store } }
 
 // ## Tables
 
 pub type Accounts {}
 Accounts is tables.Shared { name = "account" }
 
-pub fn all_accounts(_: Staff<Text>) -> sql.Writable<Accounts, sql.Everyone> { Accounts.rows() }
+pub fn all_accounts(_: Manager) -> sql.Writable<Accounts, sql.Everyone> { Accounts.rows() }
+
+// The wait for the lock may be a wait for the manager's own revocation, so it checks them after.
+pub fn lock_account(manager: Manager, edit tx: Tx, id: Int) {
+  _ = error.found(tx.find_for_update<TokenOwner>(Accounts.rows(), id))
+  manager.login.confirm(edit tx)
+}
 
 pub type Stores {}
 pub data Store is Json, Row { id: Id<Stores>, name: Text, delivery_hours: Schedule }
@@ -72,17 +122,18 @@ pub Stores is row_ids.Table {
   fn column() -> row_ids.Column { Stores.whole().ids_in("id") }
 }
 
-pub fn all_stores(_: Staff<Text>) -> sql.Writable<Stores, sql.Everyone> { Stores.rows() }
+pub fn all_stores(_: Manager) -> sql.Writable<Stores, sql.Everyone> { Stores.rows() }
 
 pub fn lock_store(at: AtStore, edit tx: Tx) {
   _ = error.found(tx.find_for_update<Store>(Stores.rows(), at.store.id))
 }
 
-pub fn visible_stores(user: MaybeStaff<Text>) -> sql.Rows<Stores> {
+pub fn visible_stores(user: Employee) -> sql.Rows<Stores> {
   stores = Stores.rows().read_only()
-  if user.staff is not none { return stores }
-  account_id = user.caller.id.to_int() else panic("sign_in names an account by its number")
-  stores.where("id in (select store_id from {Accounts.rows()} where account.id = {account_id})")
+  if user.is_manager { return stores }
+  stores.where(
+    "id in (select store_id from {Accounts.rows()} where account.id = {user.account_id})"
+  )
 }
 
 pub type Items {}

@@ -4,15 +4,15 @@ import json { Json }
 import sql { Row }
 import server/auth
 import server/db { Page, Tx }
-import server/http { Created, Staff }
+import server/http { Created }
 import server/row
 import server/verbs { Verbs }
-import ./access { Role, Store }
+import ./access { Login, Manager, Role, Store }
 import ./stores { Name, Paging }
 
-pub fn add_routes(edit router: http.Router<Text>) {
+pub fn add_routes(edit router: http.Router<Login>) {
   router.change("POST /accounts", add_account)
-  router.read("GET /accounts", list_accounts)
+  router.query("GET /accounts", list_accounts)
 
   // A token is never stored, so a retry can't be sent the same one. It gets a new one.
   router.change("POST /accounts/:id/token", replace_token, key: :ignored)
@@ -22,7 +22,7 @@ pub fn add_routes(edit router: http.Router<Text>) {
 data NewAccount is Json { name: Name, role: Role, store_id: Int? = none }
 data Added is Json, Row { id: Int }
 
-fn add_account(manager: Staff<Text>, edit tx: Tx, new: NewAccount) -> Created<Added> {
+fn add_account(manager: Manager, edit tx: Tx, new: NewAccount) -> Created<Added> {
   if (new.role == :clerk) != (new.store_id is not none) {
     fail error.bad_request("A clerk needs a store_id, and a manager has none.")
   }
@@ -39,12 +39,13 @@ fn add_account(manager: Staff<Text>, edit tx: Tx, new: NewAccount) -> Created<Ad
 
 data Account is Json, Row { id: Int, name: Text, role: Role, store_id: Int? }
 
-fn list_accounts(manager: Staff<Text>, paging: Paging) -> Page<Account> {
-  db.page<Account>(access.all_accounts(manager), "id", paging.page())
+fn list_accounts(manager: Manager, edit tx: Tx, paging: Paging) -> Page<Account> {
+  tx.page<Account>(access.all_accounts(manager), "id", paging.page())
 }
 
 // The account's last token stops working.
-fn replace_token(manager: Staff<Text>, edit tx: Tx, id: Int) -> http.Response {
+fn replace_token(manager: Manager, edit tx: Tx, id: Int) -> http.Response {
+  access.lock_account(manager, edit tx, id)
   token = auth.new_token()
   tx.must_change(
     "update {access.all_accounts(manager)} set token_hash = {token.hash} where id = {id}"
@@ -52,6 +53,6 @@ fn replace_token(manager: Staff<Text>, edit tx: Tx, id: Int) -> http.Response {
   http.json_with_token(201, "token", token)
 }
 
-fn revoke_token(manager: Staff<Text>, edit tx: Tx, id: Int) {
+fn revoke_token(manager: Manager, edit tx: Tx, id: Int) {
   tx.must_change("update {access.all_accounts(manager)} set token_hash = null where id = {id}")
 }

@@ -2,10 +2,10 @@
 import error
 import json { Json }
 import server/db { Tx }
-import server/http { Staff }
+import server/http
 import server/row_ids { Id }
 import server/verbs { Verbs }
-import ./access { AtStore, Store, Stores }
+import ./access { AtStore, Login, Manager, Store, Stores }
 import ./calendar { Day, Period }
 import ./figures { Figures }
 import ./items { Item }
@@ -13,7 +13,7 @@ import ./ledger
 import ./missed { hundredths }
 import ./reports
 
-pub fn add_routes(edit router: http.Router<Text>) {
+pub fn add_routes(edit router: http.Router<Login>) {
   router.with(http.Options { time_limit: 120s }, group => group.query("GET /comparison", compare))
 }
 
@@ -69,7 +69,7 @@ data Wanted is http.Query { from: Day? = none, to: Day? = none, store: List<Int>
 data Comparison is Json { from: Day, to: Day, stores: List<Standing> }
 
 // Lists the stores that are named, or else all of them, with the worst first.
-fn compare(manager: Staff<Text>, edit tx: Tx, wanted: Wanted) -> Comparison {
+fn compare(manager: Manager, edit tx: Tx, wanted: Wanted) -> Comparison {
   period = reports.period_of(wanted.from, wanted.to)
   var rows = access.all_stores(manager).read_only()
   if not wanted.store.is_empty() { rows = rows.where("id = any({wanted.store})") }

@@ -5,7 +5,7 @@ import time
 import server/db { Tx }
 import server/http
 import server/verbs { Verbs }
-import ./access { AtStore }
+import ./access { AtStore, Login }
 import ./calendar { Day, Schedule }
 import ./items
 import ./ledger
@@ -13,7 +13,7 @@ import ./record { Record }
 import ./sheet { Discount, Hour, Hours, Price, Sheet, Shelf, Stock, Units, hours_in_day }
 
 // An entry sets an hour's totals and doesn't add to them, so a repeat needs no key.
-pub fn add_routes(edit router: http.Router<Text>) {
+pub fn add_routes(edit router: http.Router<Login>) {
   router.query("GET /stores/:store/items/:item/days/:day", show_day)
   router.change("PATCH /stores/:store/items/:item/days/:day", record_day, key: :ignored)
   router.change("PUT /stores/:store/items/:item/days/:day/count", close_day, key: :ignored)

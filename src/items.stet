@@ -7,12 +7,12 @@ import server/http { Created }
 import server/row
 import server/row_ids { Id }
 import server/verbs { Verbs }
-import ./access { AtStore, Items }
+import ./access { AtStore, Items, Login }
 import ./orders { Count, ShelfLife, Terms }
 import ./sheet { Price }
 import ./stores { Name, Paging }
 
-pub fn add_routes(edit router: http.Router<Text>) {
+pub fn add_routes(edit router: http.Router<Login>) {
   router.change("POST /stores/:store/items", add_item)
   router.query("GET /stores/:store/items", list_items)
   router.query("GET /stores/:store/items/:item", show_item)

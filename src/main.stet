@@ -9,7 +9,7 @@ import system
 import server/config
 import server/db { Db, Tx }
 import server/http
-import ./access { Role }
+import ./access { Login, Role }
 import ./accounts
 import ./comparison
 import ./database
@@ -28,7 +28,7 @@ claim before ledger.save(_, _, locked, was, _) inside db.change {
 
 claim before ledger.find_locked(_, _, locked, _) inside db.change { items.lock returned locked }
 
-fn add_routes(edit router: http.Router<Text>) {
+fn add_routes(edit router: http.Router<Login>) {
   accounts.add_routes(edit router)
   stores.add_routes(edit router)
   items.add_routes(edit router)

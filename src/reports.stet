@@ -5,7 +5,7 @@ import server/db { Tx }
 import server/http
 import server/row_ids { Id }
 import server/verbs { Verbs }
-import ./access { AtStore, Items }
+import ./access { AtStore, Items, Login }
 import ./calendar { Day, Period, Weekday, max_period_days }
 import ./figures
 import ./items { Item }
@@ -14,7 +14,7 @@ import ./printed
 import ./stores { Paging }
 import ./weekly { Line }
 
-pub fn add_routes(edit router: http.Router<Text>) {
+pub fn add_routes(edit router: http.Router<Login>) {
   router.with(http.Options { time_limit: 60s }, group => {
     group.query("GET /stores/:store/table", show_table)
     group.query("GET /stores/:store/table.txt", print_table)

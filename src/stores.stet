@@ -2,15 +2,15 @@
 import error
 import json { Json }
 import server/db { Page, Tx }
-import server/http { Created, MaybeStaff, Staff }
+import server/http { Created }
 import server/owned
 import server/verbs { Verbs }
-import ./access { AtStore, Store }
+import ./access { AtStore, Employee, Login, Manager, Store }
 import ./calendar { Schedule }
 
-pub fn add_routes(edit router: http.Router<Text>) {
+pub fn add_routes(edit router: http.Router<Login>) {
   router.change("POST /stores", add_store)
-  router.read("GET /stores", list_stores)
+  router.query("GET /stores", list_stores)
   router.query("GET /stores/:store", show_store)
   router.change("PUT /stores/:store", change_store)
 }
@@ -23,7 +23,7 @@ pub type Name = Text
 
 data StoreDetails is Json { name: Name, delivery_hours: Schedule }
 
-fn add_store(manager: Staff<Text>, edit tx: Tx, new: StoreDetails) -> Created<Store> {
+fn add_store(manager: Manager, edit tx: Tx, new: StoreDetails) -> Created<Store> {
   Created(
     tx.execute_one<Store>("""
       insert into {access.all_stores(manager)} (name, delivery_hours)
@@ -34,13 +34,13 @@ fn add_store(manager: Staff<Text>, edit tx: Tx, new: StoreDetails) -> Created<St
   )
 }
 
-fn list_stores(user: MaybeStaff<Text>, paging: Paging) -> Page<Store> {
-  db.page<Store>(access.visible_stores(user), "id", paging.page())
+fn list_stores(user: Employee, edit tx: Tx, paging: Paging) -> Page<Store> {
+  tx.page<Store>(access.visible_stores(user), "id", paging.page())
 }
 
 fn show_store(at: AtStore, edit _tx: Tx) -> Store { at.store }
 
-fn change_store(manager: Staff<Text>, edit tx: Tx, store: Int, new: StoreDetails) -> Store {
+fn change_store(manager: Manager, edit tx: Tx, store: Int, new: StoreDetails) -> Store {
   stores = access.all_stores(manager)
   before = error.found(tx.find<Store>(stores, store))
 
