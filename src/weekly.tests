@@ -1,3 +1,4 @@
+import ./clerk
 import ./record { Record }
 import ./samples { closed_day, day_at }
 
@@ -38,4 +39,41 @@ test "a weekday with no days borrows the average of its kind, or else of all" {
 test "unknown demand gives no suggestion, and not a suggestion of nothing" {
   expect lines_of([]).all(line => line.suggested is none)
   expect lines_of([closed_day(0, 0, [])]).all(line => line.suggested is none)
+}
+
+// ## Following the table through the weeks that it was made from
+
+// Expects the orders to fit, and `on_shelf` to be high enough, if the calendar weeks of `history`
+// come again. On a day that isn't there, customers buy all that there is.
+fn follow_through(history: [Record], terms: Terms, schedule: Schedule) {
+  days = figures.assess(history, calendar.Period { from: day_at(0), to: day_at(34) })
+  var weeks = List.filled(5, List.filled(168, 999_00))
+  for day in days {
+    number = time.days_between(day_at(0), day.record.day)
+    for slot, hour in day.record.sheet.hours {
+      weeks[number / 7][number % 7 * 24 + slot] = hour.sold * 100
+    }
+  }
+
+  rows = lines(terms, schedule, days)
+  week = rows.map(row => row.suggested else panic("some day's demand is known"))
+  arrivals = List.filled_by(rows.size, at => clerk.Arrival {
+    hour: at / schedule.size * 24 + rows[at].hour - schedule[0],
+    units: week[at].units,
+  })
+
+  for at, found in clerk.fullest(arrivals, terms.shelf_life_hours, weeks) {
+    expect found + week[at].units <= terms.shelf_capacity
+    expect found <= week[at].on_shelf
+  }
+}
+
+test "two slow days running fit the shelf, when the period starts on the second one's weekday" {
+  // Four weeks from a Thursday. Saturdays are busy, and one Wednesday and Thursday sold nothing.
+  history = List.filled_by(28, at => {
+    number = at + 3
+    closed_day(number, 30, [if number is 9 | 10 { 0 } else if number % 7 == 5 { 20 } else { 5 }])
+  })
+
+  follow_through(history, Terms { ..singles, shelf_capacity: 12, shelf_life_hours: 72 }, [6])
 }
