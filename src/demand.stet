@@ -1,4 +1,6 @@
 // Turns an item's closed days into the demand that its orders are replayed against.
+import time
+import ./calendar { Day }
 import ./figures { Assessed }
 import ./missed { Hourly }
 import ./orders { days_in_week }
@@ -69,6 +71,32 @@ pub proof fn every_day_is_replayed(weeks: [Demand], days: [Assessed], day: Asses
   if own.find(day) is some(turn) {
     prove turn % turns_of(days, weekday) == turn and turn < weeks.size
     prove every slot in 0..hours_in_day { weeks[turn][weekday * 24 + slot] == day.wanted(slot) }
+  }
+}
+
+spec fn has_no_date_twice(days: [Assessed]) -> Bool {
+  every day in days {
+    every other in days { day == other or time.days_between(day.record.day, other.record.day) != 0 }
+  }
+}
+
+// They fall between the same Monday and Sunday.
+spec fn share_a_week(day: Day, other: Day) -> Bool {
+  time.days_between(day, other) == other.weekday() - day.weekday()
+}
+
+// The days of one calendar week are replayed together. So orders that fit the replayed weeks also
+// fit the weeks as they really came.
+pub proof fn every_week_is_replayed(weeks: [Demand], days: [Assessed], day: Assessed) {
+  require are_replays(weeks, days), has_no_date_twice(days), days.has(day)
+  claim any week in weeks {
+    every other in days {
+      if other.estimate is not none and share_a_week(day.record.day, other.record.day) {
+        every slot in 0..hours_in_day {
+          week[(other.record.day.weekday() - 1) * 24 + slot] == other.wanted(slot)
+        }
+      }
+    }
   }
 }
 

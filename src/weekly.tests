@@ -1,3 +1,4 @@
+import random
 import ./clerk
 import ./record { Record }
 import ./samples { closed_day, day_at }
@@ -76,4 +77,29 @@ test "two slow days running fit the shelf, when the period starts on the second 
   })
 
   follow_through(history, Terms { ..singles, shelf_capacity: 12, shelf_life_hours: 72 }, [6])
+}
+
+// Busy days clear the shelf, and slow ones come in runs. Some days are never closed.
+test "the orders fit each recorded week, wherever the period starts and whatever it lacks" (
+  seed: u64,
+) {
+  var rng = random.new(seed), history = List<Record>(), is_slow = false
+  first = rng.below(7)
+  for number in first..first + rng.between(1, 28) {
+    is_slow = rng.chance(if is_slow { 0.6 } else { 0.1 })
+    sold = if number % 7 == 5 { 40 } else if is_slow { 0 } else { rng.between(4, 6) }
+    history.push(Record {
+      ..closed_day(number, 99, [sold]),
+      is_closed: number == first or rng.chance(0.9),
+    })
+  }
+
+  terms = Terms {
+    ..singles,
+    pack_size: rng.between(1, 4),
+    shelf_capacity: rng.between(6, 16),
+    shelf_life_hours: rng.between(24, 120),
+  }
+
+  follow_through(history, terms, if rng.chance(0.5) { [6] } else { [6, 17] })
 }
