@@ -39,7 +39,7 @@ These were decided here. The owner may want them otherwise.
 - A day with no stock and no pattern can't be estimated. It's counted in `unestimated_days`, and left out of what's missed and of suggestions. An item with only such days gets no suggestion. `rough_days` counts those that were estimated from their own rate.
 - A row of the table has what happened from its delivery until the next, so a discard appears where it was made, and not under the delivery that brought it.
 - A weekday with no usable day is ordered for by the average of its kind of day, or else of all days. `suggested_from` says which.
-- The first replayed week has each weekday's first usable day in the period, the second its second, and so on. A weekday with fewer days than the others uses them again.
+- A replayed week is a calendar week, from Monday. The part weeks at the ends of a period make up one week, and a weekday with no usable day in a week uses one of its others again.
 - Of two orders that would lose the same, the smaller is drafted. A suggestion assumes that the earlier ones were followed from an empty shelf, and doesn't look at today's shelf.
 - In the comparison, `days` counts each item's days. A store that lost money and sold nothing is first, and one with neither sales nor loss is last.
 - An item's cost is at most its price, which is at most 100,000 yen. One pack has to fit its shelf, which holds at most 999, and it keeps for at most 168 hours. An hour's delivery, sales and discards are each at most 999 units, and a store has at most 10,000 items.

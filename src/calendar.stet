@@ -69,6 +69,13 @@ pub spec fn Weekday.days_after_monday(self) -> Int {
   }
 }
 
+// From the calendar week that has `since` to the one that has `to`. A week starts on Monday.
+pub fn weeks_between(since: Day, to: Day) -> Int {
+  claim result * 7 == time.days_between(since, to) + since.weekday() - to.weekday()
+
+  (time.days_between(since, to) + since.weekday() - to.weekday()) / 7
+}
+
 // The days that a report covers, including both ends.
 pub data Period { from: Day, to: Day }
 

@@ -24,40 +24,60 @@ pub spec fn source_for(days: [Assessed], weekday: Int) -> Likeness {
   if usable(days, weekday, :same_kind_of_day).size > 0 { :same_kind_of_day } else { :any_day }
 }
 
-// A weekday's own days are replayed one by one. If it has none, one average stands in for them.
-spec fn turns_of(days: [Assessed], weekday: Int) -> Int {
-  max(usable(days, weekday, :same_weekday).size, 1)
+// `count` weeks are just enough to hold each weekday's days, with the gaps between them.
+spec fn fill(days: [Assessed], count: Int) -> Bool {
+  count >= 1
+    and (every day in days {
+      every other in days { weeks_to_hold(day, other) <= count }
+    })
+    and any day in days {
+      any other in days { weeks_to_hold(day, other) == count }
+    }
 }
 
-spec fn replayed(days: [Assessed], weekday: Int, turn: Int, slot: Slot) -> Int {
-  if usable(days, weekday, :same_weekday).get(turn) is some(day) { return day.wanted(slot) }
+// Calendar weeks are dealt out to the replayed ones in turn. So the two part weeks at the ends of a
+// period make up one whole week.
+spec fn turn_of(day: Assessed, days: [Assessed], count: Int) -> Int {
+  require count >= 1, days.size > 0
+
+  calendar.weeks_between(days[0].record.day, day.record.day).floor_mod(count)
+}
+
+// A weekday that has no day in this week uses one of its others again. If it has none at all, an
+// average stands in for them.
+spec fn replayed(days: [Assessed], count: Int, turn: Int, weekday: Int, slot: Slot) -> Int {
+  require 0 <= turn < count
+
+  own = usable(days, weekday, :same_weekday)
+  if own.size > 0 {
+    at = own.find_where(day => turn_of(day, days, count) == turn) else (turn % own.size)
+    return own[at].wanted(slot)
+  }
+
   similar = usable(days, weekday, source_for(days, weekday))
   similar.sum(day => day.wanted(slot)).ceil_div(max(similar.size, 1))
 }
 
-spec fn are_turns(demands: [Hourly], days: [Assessed], weekday: Int) -> Bool {
-  demands.size == turns_of(days, weekday) and every turn, demand in demands {
-    every slot in 0..hours_in_day { demand[slot] == replayed(days, weekday, turn, slot) }
+spec fn are_turns(demands: [Hourly], days: [Assessed], count: Int, weekday: Int) -> Bool {
+  demands.size == count and every turn, demand in demands {
+    every slot in 0..hours_in_day { demand[slot] == replayed(days, count, turn, weekday, slot) }
   }
 }
 
-// There are as many weeks as it takes to give every day its turn.
 pub spec fn are_replays(weeks: [Demand], days: [Assessed]) -> Bool {
-  (any weekday in 0..days_in_week { turns_of(days, weekday) == weeks.size })
-    and (every weekday in 0..days_in_week { turns_of(days, weekday) <= weeks.size })
-    and every number, week in weeks {
-      every weekday in 0..days_in_week {
-        every slot in 0..hours_in_day {
-          week[weekday * 24 + slot]
-            == replayed(days, weekday, number % turns_of(days, weekday), slot)
-        }
+  fill(days, weeks.size) and every turn, week in weeks {
+    every weekday in 0..days_in_week {
+      every slot in 0..hours_in_day {
+        week[weekday * 24 + slot] == replayed(days, weeks.size, turn, weekday, slot)
       }
     }
+  }
 }
 
 // No day is left out, and its empty hours come back as hours with demand.
 pub proof fn every_day_is_replayed(weeks: [Demand], days: [Assessed], day: Assessed) {
-  require are_replays(weeks, days), days.has(day), day.estimate is not none
+  require are_replays(weeks, days), has_no_date_twice(days)
+  require days.has(day), day.estimate is not none
   claim any week in weeks {
     every slot in 0..hours_in_day {
       wanted = week[(day.record.day.weekday() - 1) * 24 + slot]
@@ -65,18 +85,53 @@ pub proof fn every_day_is_replayed(weeks: [Demand], days: [Assessed], day: Asses
     }
   }
 
-  weekday = day.record.day.weekday() - 1
-  own = usable(days, weekday, :same_weekday)
-  prove own.has(day)
-  if own.find(day) is some(turn) {
-    prove turn % turns_of(days, weekday) == turn and turn < weeks.size
-    prove every slot in 0..hours_in_day { weeks[turn][weekday * 24 + slot] == day.wanted(slot) }
+  comes_in_its_turn(weeks, days, day)
+}
+
+proof fn comes_in_its_turn(weeks: [Demand], days: [Assessed], day: Assessed) {
+  require are_replays(weeks, days), has_no_date_twice(days)
+  require days.has(day), day.estimate is not none
+  claim every slot in 0..hours_in_day {
+    weeks[turn_of(day, days, weeks.size)][(day.record.day.weekday() - 1) * 24 + slot]
+      == day.wanted(slot)
   }
+
+  (count, weekday) = (weeks.size, day.record.day.weekday() - 1)
+  (own, turn) = (usable(days, weekday, :same_weekday), turn_of(day, days, count))
+  prove own.has(day)
+  if own.find_where(other => turn_of(other, days, count) == turn) is some(at) {
+    prove days.has(own[at])
+    turns_differ(days, count, day, own[at])
+    prove every slot in 0..hours_in_day {
+      replayed(days, count, turn, weekday, slot) == day.wanted(slot)
+    }
+  }
+}
+
+proof fn turns_differ(days: [Assessed], count: Int, day: Assessed, other: Assessed) {
+  require count >= 1, days.size > 0
+  require 1 <= max(weeks_to_hold(day, other), weeks_to_hold(other, day)) <= count
+  require turn_of(day, days, count) == turn_of(other, days, count)
+  claim time.days_between(day.record.day, other.record.day) == 0
+
+  first = days[0].record.day
+  same_remainder(
+    calendar.weeks_between(first, day.record.day),
+    calendar.weeks_between(first, other.record.day),
+    count,
+  )
+}
+
+proof fn same_remainder(a: Int, b: Int, count: Int) {
+  require -count < a - b < count, a.floor_mod(count) == b.floor_mod(count)
+  claim a == b
 }
 
 spec fn has_no_date_twice(days: [Assessed]) -> Bool {
   every day in days {
-    every other in days { day == other or time.days_between(day.record.day, other.record.day) != 0 }
+    every other in days {
+      day == other or time.days_between(day.record.day, other.record.day) != 0
+    }
   }
 }
 
@@ -98,16 +153,38 @@ pub proof fn every_week_is_replayed(weeks: [Demand], days: [Assessed], day: Asse
       }
     }
   }
+
+  turn = turn_of(day, days, weeks.size)
+  prove every other in days {
+    if other.estimate is not none and share_a_week(day.record.day, other.record.day) {
+      every slot in 0..hours_in_day {
+        weeks[turn][(other.record.day.weekday() - 1) * 24 + slot] == other.wanted(slot)
+      }
+    }
+  } by {
+    if other.estimate is not none and share_a_week(day.record.day, other.record.day) {
+      prove calendar.weeks_between(days[0].record.day, other.record.day)
+        == calendar.weeks_between(days[0].record.day, day.record.day)
+      comes_in_its_turn(weeks, days, other)
+    }
+  }
 }
 
-// Nor does an average round an empty hour's demand away.
-pub proof fn averages_keep_empty_hours(days: [Assessed], weekday: Int, slot: Slot) {
+// An average doesn't round an empty hour's demand away.
+pub proof fn averages_keep_empty_hours(
+  days: [Assessed],
+  count: Int,
+  turn: Int,
+  weekday: Int,
+  slot: Slot,
+) {
+  require 0 <= turn < count
   require source_for(days, weekday) != :same_weekday
   require any day in usable(days, weekday, source_for(days, weekday)) {
     day.record.sheet.on_offer(slot) == 0
   }
 
-  claim replayed(days, weekday, 0, slot) > 0
+  claim replayed(days, count, turn, weekday, slot) > 0
 
   // Without this step, the proof takes a long search.
   someone_wanted(usable(days, weekday, source_for(days, weekday)), slot)
@@ -126,7 +203,7 @@ proof fn someone_wanted(days: [Assessed], slot: Slot) {
 
 // ## Working it out
 
-// For each weekday, its days' demand, and which days those are.
+// For each weekday, its demand in each replayed week, and which days that comes from.
 pub data Past { demands: [List<Hourly>; days_in_week], sources: List<Likeness> }
 
 // Returns none if no day's demand is known.
@@ -135,19 +212,21 @@ pub fn Past.of(days: [Assessed]) -> Past? {
   claim if result is some(past) {
     past.sources.size == days_in_week and every weekday in 0..days_in_week {
       past.sources[weekday] == source_for(days, weekday)
-        and are_turns(past.demands[weekday], days, weekday)
+        and past.demands[weekday].size == past.demands[0].size
     }
   }
 
   claim if result is some(past) { are_replays(orders.past_weeks(past.demands), days) }
 
+  count = count_weeks(days)
   var past = Past { demands: [[], [], [], [], [], [], []], sources: [] }
   for weekday in 0..days_in_week {
     invariant past.sources.size == weekday and every done in 0..weekday {
-      past.sources[done] == source_for(days, done) and are_turns(past.demands[done], days, done)
+      past.sources[done] == source_for(days, done)
+        and are_turns(past.demands[done], days, count, done)
     }
 
-    (likeness, demands) = try past_demand(days, weekday)
+    (likeness, demands) = try past_demand(days, count, weekday)
     past.demands[weekday] = demands
     past.sources.push(likeness)
   }
@@ -155,21 +234,78 @@ pub fn Past.of(days: [Assessed]) -> Past? {
   past
 }
 
-// The demand on each past day of a weekday. If there are none, the average of the most similar
-// days stands in for them.
-fn past_demand(days: [Assessed], weekday: Int) -> (Likeness, List<Hourly>)? {
+// The weeks from one usable day to another of its weekday, counting both. It's 0 for other days.
+fn weeks_to_hold(day: Assessed, other: Assessed) -> Int {
+  if day.estimate is none or other.estimate is none { return 0 }
+  if day.record.day.weekday() != other.record.day.weekday() { return 0 }
+  calendar.weeks_between(day.record.day, other.record.day) + 1
+}
+
+fn count_weeks(days: [Assessed]) -> Int {
+  claim result >= 1
+  claim if any day in days { day.estimate is not none } { fill(days, result) }
+
+  var count = 1
+  for day in days {
+    for other in days { count = max(count, weeks_to_hold(day, other)) }
+  }
+
+  count
+}
+
+// A weekday's demand in each of `count` weeks. If it has no days, the average of the most similar
+// ones stands in for them.
+fn past_demand(days: [Assessed], count: Int, weekday: Int) -> (Likeness, List<Hourly>)? {
+  require count >= 1
   claim (result is none) == every day in days { day.estimate is none }
   claim if result is some((likeness, demands)) {
-    likeness == source_for(days, weekday) and are_turns(demands, days, weekday)
+    likeness == source_for(days, weekday) and are_turns(demands, days, count, weekday)
   }
 
   for likeness in Likeness.all {
     demands = demands_like(days, weekday, likeness)
     if demands.is_empty() { continue }
-    return (likeness, if likeness == :same_weekday { demands } else { [average(demands)] })
+    if likeness == :same_weekday { return (likeness, dealt_out(days, count, weekday)) }
+    return (likeness, List.filled(count, average(demands)))
   }
 
   none
+}
+
+// Puts each of a weekday's own days in the week that it belongs to.
+fn dealt_out(days: [Assessed], count: Int, weekday: Int) -> List<Hourly> {
+  require count >= 1
+  proved require usable(days, weekday, :same_weekday).size > 0
+  claim are_turns(result, days, count, weekday)
+
+  own = days.filter(day => day.estimate is not none and day.record.day.weekday() == weekday + 1)
+  prove own == usable(days, weekday, :same_weekday)
+  turns =
+    own.map(day => calendar.weeks_between(days[0].record.day, day.record.day).floor_mod(count))
+  var demands = List<Hourly>()
+  for turn in 0..count {
+    invariant demands.size == turn and every done, demand in demands {
+      every slot in 0..hours_in_day { demand[slot] == replayed(days, count, done, weekday, slot) }
+    }
+
+    prove every number, day in own { turns[number] == turn_of(day, days, count) }
+    spec found = own.find_where(day => turn_of(day, days, count) == turn)
+    prove if found is some(first) {
+      turns[first] == turn and every earlier in 0..first { turns[earlier] != turn }
+    } else {
+      every other in turns { other != turn }
+    }
+
+    prove turns.find(turn) == found
+    at = turns.find(turn) else (turn % own.size)
+    prove every slot in 0..hours_in_day {
+      replayed(days, count, turn, weekday, slot) == own[at].wanted(slot)
+    }
+
+    demands.push(own[at].demand() else panic("it has an estimate"))
+  }
+
+  demands
 }
 
 fn demands_like(days: [Assessed], weekday: Int, likeness: Likeness) -> List<Hourly> {

@@ -18,3 +18,9 @@ test "a weekday with fewer days than the others uses them again" {
   history = [0, 1, 7, 8, 14].map(number => closed_day(number, 30, [number + 1]))
   expect weeks_of(history).map(week => (week[0], week[24])) == [(100, 200), (800, 900), (1500, 200)]
 }
+
+test "the part weeks at the ends of a period make up one week, so each day comes once" {
+  history = List.filled_by(14, at => closed_day(at + 3, 30, [at + 3]))
+  expect weeks_of(history).map(week => List.filled_by(7, weekday => week[weekday * 24] / 100))
+    == [[14, 15, 16, 3, 4, 5, 6], [7, 8, 9, 10, 11, 12, 13]]
+}

@@ -270,26 +270,20 @@ fn trim(terms: Terms, hours: [WeekHour], weeks: [Demand], wanted: [Int]) -> List
 
 // ## The suggestion
 
-// A weekday that has fewer past days than the others uses them again.
+// Each week has one of each weekday's past days, taken in order.
 pub fn past_weeks(past: [List<Hourly>; days_in_week]) -> List<Demand> {
-  require every days in past { not days.is_empty() }
-  claim every weekday in 0..days_in_week { past[weekday].size <= result.size }
-  claim any weekday in 0..days_in_week { past[weekday].size == result.size }
+  require every days in past { days.size == past[0].size }
+  claim result.size == past[0].size
   claim every number, week in result {
     every weekday in 0..days_in_week {
-      every slot in 0..hours_in_day {
-        week[weekday * 24 + slot] == past[weekday][number % past[weekday].size][slot]
-      }
+      every slot in 0..hours_in_day { week[weekday * 24 + slot] == past[weekday][number][slot] }
     }
   }
 
-  var count = 0
-  for days in past { count = max(count, days.size) }
-
-  List.filled_by(count, week => {
+  List.filled_by(past[0].size, week => {
     var demand = [0; hours_in_week]
     for weekday, days in past {
-      for slot, wanted in days[week % days.size] { demand[weekday * hours_in_day + slot] = wanted }
+      for slot, wanted in days[week] { demand[weekday * hours_in_day + slot] = wanted }
     }
 
     demand
@@ -313,7 +307,7 @@ pub fn delivery_hours(windows: [Window]) -> List<WeekHour> {
 // `past` has the hourly demand of past days, for each weekday from Monday. Returns an order for
 // each of Monday's deliveries, then each of Tuesday's, and so on.
 pub fn suggest(terms: Terms, windows: [Window], past: [List<Hourly>; days_in_week]) -> List<Order> {
-  require every days in past { not days.is_empty() }
+  require every days in past { days.size == past[0].size }
   claim every order in result { order.fits(terms) }
   claim never_understates(result, terms, delivery_hours(windows), past_weeks(past))
 
