@@ -60,6 +60,21 @@ test "nothing is ordered for demand that comes after the units expire, or for no
   expect units_for(Terms { ..singles, cost: 0 }, [6], [steady(0)]).sum() == 0
 }
 
+test "a slow seller is ordered if a pack pays for itself, even though not by the next delivery" {
+  // Five sell in a day. A pack of six wastes 100 yen, and an empty shelf misses 250.
+  var day = steady(0)
+  (day[2], day[6], day[13]) = (200, 200, 100)
+  terms = Terms { ..singles, pack_size: 6, shelf_capacity: 40 }
+  units = units_for(terms, [6, 11, 17], [day])
+  expect units == List.filled_by(21, at => if at % 3 == 0 { 6 } else { 0 })
+}
+
+test "an item that keeps isn't ordered week after week for its busiest week" {
+  // It sells 70 in an average week, and any more than that must expire in the end.
+  terms = Terms { ..singles, cost: 130, shelf_life_hours: 168 }
+  expect units_for(terms, [6], [rush(8), rush(12), rush(10)]).sum() <= 70
+}
+
 type Level = Int where 0 <= it <= 4
 type Levels = List<Level> where 1 <= it.size <= 3
 type Small = Int where 1 <= it <= 60
