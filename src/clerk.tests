@@ -105,3 +105,28 @@ fn Item.loss(self, take shelf: List<Batch>, demand: [Int], now: Int, next: Int) 
 
   lost
 }
+
+// ## What the orders lose
+
+// Follows the arrivals through each of `weeks` in turn, and round again until a round ends as it
+// began. Returns what that round lost, in hundredths of a yen.
+pub fn Item.loses(self, arrivals: [Arrival], weeks: [List<Int>]) -> Int {
+  var shelf = List<Batch>()
+  loop {
+    var began = copy shelf, lost = 0
+    for demand in weeks {
+      var next = 0
+      for hour, wanted in demand {
+        if arrivals.get(next) is some(arrival) and arrival.hour == hour {
+          shelf.push(Batch { hours_to_live: @life, left: arrival.units * 100 })
+          next += 1
+        }
+
+        Lost { missed, expired } = pass_hour(edit shelf, wanted)
+        lost += expired * @cost + missed * @margin
+      }
+    }
+
+    if shelf == began { return lost }
+  }
+}

@@ -158,14 +158,27 @@ fn Shop.hour_of(self, delivery: Int) -> Int {
   delivery / @windows.size * 24 + @windows[delivery % @windows.size].from
 }
 
-// The most that each delivery ever finds on the shelf, if these packs are ordered every week.
-fn Shop.fullest(self, packs: [Int]) -> List<Int> {
-  arrivals = List.filled_by(packs.size, at => clerk.Arrival {
+fn Shop.arrivals(self, packs: [Int]) -> List<clerk.Arrival> {
+  List.filled_by(packs.size, at => clerk.Arrival {
     hour: @hour_of(at),
     units: packs[at] * @terms.pack_size,
   })
+}
 
-  clerk.fullest(arrivals, @terms.shelf_life_hours, @weeks)
+fn Shop.item(self) -> clerk.Item {
+  Terms { price, cost, pack_size, shelf_capacity, shelf_life_hours } = @terms
+  clerk.Item {
+    margin: price - cost,
+    cost,
+    pack: pack_size,
+    capacity: shelf_capacity,
+    life: shelf_life_hours,
+  }
+}
+
+// The most that each delivery ever finds on the shelf, if these packs are ordered every week.
+fn Shop.fullest(self, packs: [Int]) -> List<Int> {
+  clerk.fullest(@arrivals(packs), @terms.shelf_life_hours, @weeks)
 }
 
 fn Shop.has_room_for(self, packs: [Int]) -> Bool {
@@ -193,18 +206,9 @@ test "on_shelf is the most that the orders ever leave" (seed: u64) {
 test "the draft is what a clerk would choose by trying every order on every past week" (seed: u64) {
   var rng = random.new(seed)
   shop = draw_shop(edit rng)
-  Terms { price, cost, pack_size, shelf_capacity, shelf_life_hours } = shop.terms
-  item = clerk.Item {
-    margin: price - cost,
-    cost,
-    pack: pack_size,
-    capacity: shelf_capacity,
-    life: shelf_life_hours,
-  }
-
   hours = List.filled_by(7 * shop.windows.size, at => shop.hour_of(at))
   expect draft(shop.terms, shop.windows, past_weeks(shop.past()))
-    == clerk.draft(item, hours, shop.weeks)
+    == clerk.draft(shop.item(), hours, shop.weeks)
 }
 
 // Every way to take `count` packs off the deliveries from `first` on.
@@ -260,4 +264,42 @@ test "a pack comes off the latest delivery that makes room, even if that isn't S
     == [1, 0, 1, 1, 0, 1, 0]
   expect trim(terms, hours, weeks, [1, 1, 1, 0, 0, 0, 1]).map(order => order.packs)
     == [1, 0, 1, 0, 0, 0, 1]
+}
+
+// ## What the whole week loses
+
+fn Shop.loses(self, packs: [Int]) -> Int { @item().loses(@arrivals(packs), @weeks) }
+
+fn Shop.suggested(self) -> List<Int> {
+  suggest(@terms, @windows, @past()).map(order => order.packs)
+}
+
+// Half of these have room to spare and a thin margin, so that it's easy to order too much.
+fn draw_any_shop(edit rng: random.Rng) -> Shop {
+  var shop = draw_shop(edit rng)
+  if rng.chance(0.5) {
+    shop.terms.shelf_capacity *= 5
+    shop.terms.cost = rng.between(130, 150)
+  }
+
+  shop
+}
+
+test "no pack that would fit and lose less is left out of the week" (seed: u64) {
+  var rng = random.new(seed)
+  shop = draw_any_shop(edit rng)
+  packs = shop.suggested()
+  lost = shop.loses(packs)
+  for at in 0..packs.size {
+    var more = copy packs
+    more[at] += 1
+    expect shop.loses(more) >= lost or not shop.has_room_for(more)
+  }
+}
+
+test "following the week never loses more than ordering nothing" (seed: u64) {
+  var rng = random.new(seed)
+  shop = draw_any_shop(edit rng)
+  packs = shop.suggested()
+  expect shop.loses(packs) <= shop.loses(packs.map(_ => 0))
 }
