@@ -542,18 +542,20 @@ test "the table has waste, missed sales and an order for each weekday and delive
     expect (shown.text_at("from"), shown.text_at("to")) == ("2027-02-01", "2027-02-28")
     expect (shown.int_at("items.0.rows.size"), shown.int_at("items.0.open_days")) == (21, 1)
 
-    // `on_shelf` is what's ordered to cover the evenings, after weeks in which nobody came then.
     expect shown.json_at("items.0.rows.1")
       == [
         `{"weekday":"monday","delivery":2,"hour":11,"figures":{"days":3,"sellout_days":1,`,
         `"rough_days":0,"unestimated_days":0,"empty_hours":4,"delivered":0,"sold":28,"discounted":4,`,
         `"discarded":0,"missed":8.46,"sales_yen":4100,"missed_sales_yen":1269.00,"waste_yen":0,`,
         `"discount_yen":100,"missed_margin_yen":423.00,"loss_yen":523.00},`,
-        `"suggested":{"packs":3,"units":12,"on_shelf":7},"suggested_from":"same_weekday"}`,
+        `"suggested":{"packs":3,"units":12,"on_shelf":0},"suggested_from":"same_weekday"}`,
       ].join("")
 
     expect shown.int_at("items.0.rows.2.figures.waste_yen") == 800
     expect [0, 1, 2].map(row => shown.int_at("items.0.rows.{row}.suggested.units")) == [4, 12, 0]
+
+    // A 29th pack would only be for the few hundredths that one sellout missed, and be wasted.
+    expect List.filled_by(21, row => shown.int_at("items.0.rows.{row}.suggested.packs")).sum() == 28
   })
 }
 

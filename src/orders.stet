@@ -1,7 +1,8 @@
 // Suggests a week's orders, by replaying past weeks' demand against them. Each delivery in turn
 // gets the number of packs that would have lost the least, in waste and in missed sales. Older
 // units are sold first, so what a delivery wastes doesn't depend on the ones that follow it. That
-// draft is then trimmed, if following it week after week could overfill the shelf.
+// draft is then followed week after week. It gives up the packs that lose money, is trimmed if it
+// could overfill the shelf, and gains any that would pay and fit.
 import json { Json }
 import ./calendar { Window }
 import ./missed { Hourly, hundredths }
@@ -162,6 +163,10 @@ fn draft(terms: Terms, windows: [Window], weeks: [Demand]) -> List<Int> {
 
 // ## Week after week
 
+fn deliveries_of(terms: Terms, hours: [WeekHour], packs: [Int]) -> List<Delivery> {
+  List.filled_by(packs.size, at => Delivery { hour: hours[at], units: packs[at] * terms.pack_size })
+}
+
 // The orders for these packs, each with the most that it can find on the shelf.
 fn repeated(terms: Terms, hours: [WeekHour], weeks: [Demand], packs: [Int]) -> List<Order> {
   require packs.size == hours.size
@@ -170,11 +175,7 @@ fn repeated(terms: Terms, hours: [WeekHour], weeks: [Demand], packs: [Int]) -> L
     order.packs == packs[at] and (order.fits(terms) or order.overfills(terms))
   }
 
-  deliveries = List.filled_by(packs.size, at => Delivery {
-    hour: hours[at],
-    units: packs[at] * terms.pack_size,
-  })
-
+  deliveries = deliveries_of(terms, hours, packs)
   on_shelf = stock.most_on_shelf(deliveries, terms.shelf_life_hours, weeks)
   List.filled_by(packs.size, at => Order {
     packs: packs[at],
@@ -268,6 +269,90 @@ fn trim(terms: Terms, hours: [WeekHour], weeks: [Demand], wanted: [Int]) -> List
   best
 }
 
+// ## What each pack is worth
+// The draft can't see a surplus that takes weeks to expire, or a pack that only pays for itself
+// over several deliveries' hours. These weigh a pack against the whole week. A pack earns no more
+// for having others beside it, so one pass over the deliveries is enough.
+
+// Sales less costs over one round of the weeks, in hundredths of a yen. The more that is, the less
+// is lost.
+fn earnings(terms: Terms, hours: [WeekHour], weeks: [Demand], packs: [Int]) -> Int {
+  sold = stock.sold_in_a_round(deliveries_of(terms, hours, packs), terms.shelf_life_hours, weeks)
+  sold * terms.price - packs.sum() * terms.pack_size * hundredths * weeks.size * terms.cost
+}
+
+fn changed(packs: [Int], at: Int, by: Int) -> List<Int> {
+  var other = copy packs
+  other[at] += by
+  other
+}
+
+fn last_pack_earns(terms: Terms, hours: [WeekHour], weeks: [Demand], packs: [Int], at: Int) -> Int {
+  earnings(terms, hours, weeks, packs) - earnings(terms, hours, weeks, changed(packs, at, -1))
+}
+
+// Counts the numbers from 1 to `limit` that pass, given that those come before any that don't. It
+// tries 1 first, as there are usually none.
+fn count_passing(limit: Int, passes: fn(Count) -> Bool) -> Int {
+  claim result == 0 or 1 <= result <= limit
+
+  var passed = 0, failed = limit + 1, next = 1
+  while passed < next < failed {
+    if passes(next) { passed = next } else { failed = next }
+    next = (passed + failed) / 2
+  }
+
+  passed
+}
+
+// Takes off the packs that lose money, from the end of the week back.
+fn thin(terms: Terms, hours: [WeekHour], weeks: [Demand], drafted: [Int]) -> List<Int> {
+  require every packs in drafted { packs >= 0 }
+  claim result.size == drafted.size and every at, packs in result { 0 <= packs <= drafted[at] }
+
+  var packs = copy drafted
+  for at in reverse 0..packs.size {
+    losing = count_passing(packs[at], fewer => {
+      last_pack_earns(terms, hours, weeks, changed(packs, at, 1 - fewer), at) < 0
+    })
+
+    packs[at] -= losing
+  }
+
+  packs
+}
+
+// Adds the packs that would earn something and still fit, from the start of the week on.
+fn top_up(terms: Terms, hours: [WeekHour], weeks: [Demand], trimmed: [Order]) -> List<Order> {
+  proved require never_understates(trimmed, terms, hours, weeks) and all_fit(trimmed, terms)
+  claim never_understates(result, terms, hours, weeks) and all_fit(result, terms)
+  claim every at, order in result { order.packs >= trimmed[at].packs }
+
+  var week = copy trimmed
+  for at in 0..week.size {
+    invariant never_understates(week, terms, hours, weeks) and all_fit(week, terms)
+    invariant every delivery, order in week { order.packs >= trimmed[delivery].packs }
+
+    packs = week.map(order => order.packs)
+    room = (terms.shelf_capacity - week[at].on_shelf) / terms.pack_size - packs[at]
+
+    // Each number that passes is higher than the last, so `week` ends up with the most.
+    _ = count_passing(room, more => {
+      invariant never_understates(week, terms, hours, weeks) and all_fit(week, terms)
+      invariant every delivery, order in week { order.packs >= trimmed[delivery].packs }
+
+      tried = changed(packs, at, more)
+      if last_pack_earns(terms, hours, weeks, tried, at) <= 0 { return false }
+      fuller = repeated(terms, hours, weeks, tried)
+      if fuller.any(order => order.overfills(terms)) { return false }
+      week = fuller
+      true
+    })
+  }
+
+  week
+}
+
 // ## The suggestion
 
 // Each week has one of each weekday's past days, taken in order.
@@ -311,13 +396,14 @@ pub fn suggest(terms: Terms, windows: [Window], past: [List<Hourly>; days_in_wee
   claim every order in result { order.fits(terms) }
   claim never_understates(result, terms, delivery_hours(windows), past_weeks(past))
 
-  // Trimming only takes packs off the draft, and takes none off one that fits.
-  spec drafted = draft(terms, windows, past_weeks(past))
-  claim never_adds(result, drafted)
-  claim if all_fit(repeated(terms, delivery_hours(windows), past_weeks(past), drafted), terms) {
-    result.map(order => order.packs) == drafted
+  // A thinned draft that fits keeps all of its packs.
+  spec thinned =
+    thin(terms, delivery_hours(windows), past_weeks(past), draft(terms, windows, past_weeks(past)))
+  claim if all_fit(repeated(terms, delivery_hours(windows), past_weeks(past), thinned), terms) {
+    every at, order in result { order.packs >= thinned[at] }
   }
 
-  weeks = past_weeks(past)
-  trim(terms, delivery_hours(windows), weeks, draft(terms, windows, weeks))
+  (hours, weeks) = (delivery_hours(windows), past_weeks(past))
+  wanted = thin(terms, hours, weeks, draft(terms, windows, weeks))
+  top_up(terms, hours, weeks, trim(terms, hours, weeks, wanted))
 }

@@ -240,8 +240,9 @@ fn trimmed_by_search(wanted: [Int], fits: fn([Int]) -> Bool) -> List<Int> {
 test "a draft gives up no more packs than it must, and the latest that will do" (seed: u64) {
   var rng = random.new(seed)
   shop = draw_shop(edit rng)
-  wanted = draft(shop.terms, shop.windows, past_weeks(shop.past()))
-  expect suggest(shop.terms, shop.windows, shop.past()).map(order => order.packs)
+  weeks = past_weeks(shop.past())
+  wanted = draft(shop.terms, shop.windows, weeks)
+  expect trim(shop.terms, delivery_hours(shop.windows), weeks, wanted).map(order => order.packs)
     == trimmed_by_search(wanted, packs => shop.has_room_for(packs))
 }
 
@@ -302,4 +303,35 @@ test "following the week never loses more than ordering nothing" (seed: u64) {
   shop = draw_any_shop(edit rng)
   packs = shop.suggested()
   expect shop.loses(packs) <= shop.loses(packs.map(_ => 0))
+}
+
+test "a draft gives up the packs that lose money, one at a time from the end of the week" (
+  seed: u64,
+) {
+  var rng = random.new(seed)
+  shop = draw_any_shop(edit rng)
+  weeks = past_weeks(shop.past())
+  drafted = draft(shop.terms, shop.windows, weeks)
+  var packs = copy drafted
+  for at in reverse 0..packs.size {
+    while packs[at] > 0 and shop.loses(changed(packs, at, -1)) < shop.loses(packs) {
+      packs[at] -= 1
+    }
+  }
+
+  expect thin(shop.terms, delivery_hours(shop.windows), weeks, drafted) == packs
+}
+
+test "a pack is only added if it lowers the week's loss" (seed: u64) {
+  var rng = random.new(seed)
+  shop = draw_any_shop(edit rng)
+  (hours, weeks) = (delivery_hours(shop.windows), past_weeks(shop.past()))
+  trimmed = trim(shop.terms, hours, weeks, draft(shop.terms, shop.windows, weeks))
+  var packs = trimmed.map(order => order.packs)
+  for at, order in top_up(shop.terms, hours, weeks, trimmed) {
+    while packs[at] < order.packs {
+      expect shop.loses(changed(packs, at, 1)) < shop.loses(packs)
+      packs[at] += 1
+    }
+  }
 }

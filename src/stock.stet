@@ -112,6 +112,26 @@ pub fn most_on_shelf(deliveries: [Delivery], life: Int, weeks: [Demand]) -> List
   most
 }
 
+// Returns what's sold over all of `weeks`, in hundredths, if they keep coming round in turn. As in
+// `settles_at`, one round from the right start leaves what every later round would.
+pub fn sold_in_a_round(deliveries: [Delivery], life: Int, weeks: [Demand]) -> Int {
+  require 1 <= life <= hours_in_week
+
+  supply = Supply(deliveries, life)
+  has_surplus = supply.arriving.sum() * weeks.size > weeks.sum(demand => demand.sum())
+  var opening = if has_surplus { supply.unexpired[hours_in_week - 1] } else { 0 }
+  for demand in weeks { opening = supply.follow(demand, opening)[hours_in_week] }
+
+  var sold = 0
+  for demand in weeks {
+    held = supply.follow(demand, opening)
+    for hour, wanted in demand { sold += min(held[hour] + supply.arriving[hour], wanted) }
+    opening = held[hours_in_week]
+  }
+
+  sold
+}
+
 // For each hour, what comes as it starts, and how much of all that has come is still good as it
 // ends.
 data Supply { arriving: [Int; hours_in_week], unexpired: [Int; hours_in_week] }
