@@ -762,6 +762,14 @@ test "stores are compared with the worst first, and only by managers" {
   })
 }
 
+test "a store whose shelves were empty all period isn't ranked with the best" {
+  with_salmon((aoi, salmon) => {
+    record_stocked_day(aoi, salmon, "2027-02-01")
+    _ = close(admin(), add_item(admin(), add_store("Bare"), "Plum"), "2027-02-01", 0)
+    expect admin().get("/comparison").text_at("stores.0.name") == "Bare"
+  })
+}
+
 // ## From the records to the reports
 // The proofs start from a list of days, and end with rows and totals. This checks the code on each
 // side of them: that the right days are saved and loaded, in order, and that the answer is sent.
