@@ -770,6 +770,22 @@ test "a store whose shelves were empty all period isn't ranked with the best" {
   })
 }
 
+// Whatever is or isn't known of what it lost in yen, it turned every customer away.
+test "a store that had an empty shelf and sold nothing ranks above one that sold" {
+  with_salmon((aoi, salmon) => {
+    _ = enter(aoi, salmon, "2027-02-01", `{"hour":6,"delivered":999,"sold":1,"discarded":998}`)
+    expect close(aoi, salmon, "2027-02-01", 0).status() == 200
+
+    plum = add_item(admin(), add_store("Bare"), "Plum")
+    (price, has_pattern, came_late) = (each(100, 150), each(false, true), each(0, 4))
+    _ = admin().put(plum, item_body("Plum", price))
+    if has_pattern { record_stocked_day(admin(), plum, "2027-01-25") }
+    _ = enter(admin(), plum, "2027-02-01", "\{\"hour\":5,\"delivered\":{came_late}}")
+    expect close(admin(), plum, "2027-02-01", came_late).status() == 200
+    expect admin().get("/comparison").text_at("stores.0.name") == "Bare"
+  })
+}
+
 // ## From the records to the reports
 // The proofs start from a list of days, and end with rows and totals. This checks the code on each
 // side of them: that the right days are saved and loaded, in order, and that the answer is sent.
