@@ -7,7 +7,7 @@ These were decided here. The owner may want them otherwise.
 - **Can the replayed weeks come in any order?** They're taken to, so the orders have to fit even if one week's quiet Sunday is followed by another's quiet Monday, or the slowest week comes for ever. One very slow week in the period can therefore trim a long-lived item for all of them.
 - **Is what a week gives up to fit counted in packs, or in yen?** In packs. Of the ways to take off the fewest, README.md's rule doesn't look for the one that would lose least.
 - **May a clerk tell how many items other stores have added?** They can, since all stores' items are numbered in one series, and a new item's id shows the gap. That's taken not to be seeing a record. Hiding it would change the ids that clerks use.
-- **Where should a store rank if its shelves were empty all period, with no pattern to go on?** Its missed sales are unknown, so it shows no loss and comes last in the comparison, where the best stores are. Only its `unestimated_days` and `empty_hours` give it away.
+- **Where should a store rank if some of its days can't be estimated?** By the loss that's known. An item that was never on the shelf, with no pattern to go on, adds nothing to `loss_percent` or `missed_percent`, so such a store can rank better than it should. Only `unestimated_days` and `empty_hours` give it away. The same goes for bad days that are left open, and `open_days`.
 
 ## Rules that must always hold
 1. Delivered units equal those sold, discarded and remaining, and a shelf never holds less than nothing.
@@ -42,7 +42,7 @@ These were decided here. The owner may want them otherwise.
 - A weekday with no usable day is ordered for by the average of its kind of day, or else of all days. `suggested_from` says which.
 - A replayed week is a calendar week, from Monday. The part weeks at the ends of a period make up one week, and a weekday with no usable day in a week uses one of its others again.
 - Of two orders that would lose the same, the smaller is drafted. A suggestion assumes that the earlier ones were followed from an empty shelf, and doesn't look at today's shelf.
-- In the comparison, `days` counts each item's days. A store that lost money and sold nothing is first, and one with neither sales nor loss is last.
+- In the comparison, `days` counts each item's days. A store that sold nothing is first if it lost money or had an empty shelf, and otherwise last.
 - An item's cost is at most its price, which is at most 100,000 yen. One pack has to fit its shelf, which holds at most 999, and it keeps for at most 168 hours. An hour's delivery, sales and discards are each at most 999 units, and a store has at most 10,000 items.
 - Stores' names are unique, and so are items' within a store.
 - Once a token is revoked or replaced, a request that was still arriving with it is refused. One that was already at work may finish, unless it's for a new token.

@@ -59,10 +59,11 @@ fn standing(at: AtStore, edit tx: Tx, period: Period) -> Standing {
   }
 }
 
-// A store that lost money and sold nothing is the worst, and one with nothing to show comes last.
+// A store that sold nothing is the worst if it lost money or had an empty shelf, whose loss may be
+// unknown. One with nothing to show comes last.
 fn Standing.badness(self) -> Int {
   if @loss_percent is some(share) { return share.units }
-  if @figures.loss_yen > 0 { Int.max_value() } else { -1 }
+  if @figures.loss_yen > 0 or @figures.empty_hours > 0 { Int.max_value() } else { -1 }
 }
 
 data Wanted is http.Query { from: Day? = none, to: Day? = none, store: List<Int> = [] }
