@@ -34,6 +34,8 @@ data Standing {
 Standing is Json { writes_null = true }
 
 fn percent(part: Int, whole: Int) -> Percent? {
+  claim never panics
+
   if whole == 0 { return none }
   Percent.units(
     part.mul_div(100_00, whole, :half_up) else panic("a store's totals are far below this")
