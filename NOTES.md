@@ -42,7 +42,7 @@ These were decided here. The owner may want them otherwise.
 - A weekday with no usable day is ordered for by the average of its kind of day, or else of all days. `suggested_from` says which.
 - A replayed week is a calendar week, from Monday. The part weeks at the ends of a period make up one week, and a weekday with no usable day in a week uses one of its others again.
 - Of two orders that would lose the same, the smaller is drafted. A suggestion assumes that the earlier ones were followed from an empty shelf, and doesn't look at today's shelf.
-- In the comparison, `days` counts each item's days. A store that sold nothing is first if it lost money or had an empty shelf, and otherwise last.
+- In the comparison, `days` counts each item's days. A store that sold nothing is first if it lost money or had an empty shelf, and otherwise last. A loss too many times the sales to show as a percent is null, and ranks first too.
 - An item's cost is at most its price, which is at most 100,000 yen. One pack has to fit its shelf, which holds at most 999, and it keeps for at most 168 hours. An hour's delivery, sales and discards are each at most 999 units, and a store has at most 10,000 items.
 - Stores' names are unique, and so are items' within a store.
 - Once a token is revoked or replaced, a request that was still arriving with it is refused. One that was already at work may finish, unless it's for a new token.

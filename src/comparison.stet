@@ -20,7 +20,7 @@ pub fn add_routes(edit router: http.Router<Login>) {
 type Percent = Decimal(2)
 
 // A day in `figures` and `open_days` is one item's day. A percent is none if it's a share of
-// nothing.
+// nothing, or of so little that it's too large to hold.
 data Standing {
   id: Id<Stores>,
   name: Text,
@@ -37,9 +37,7 @@ fn percent(part: Int, whole: Int) -> Percent? {
   claim never panics
 
   if whole == 0 { return none }
-  Percent.units(
-    part.mul_div(100_00, whole, :half_up) else panic("a store's totals are far below this")
-  )
+  Percent.units(try part.mul_div(100_00, whole, :half_up))
 }
 
 fn standing(at: AtStore, edit tx: Tx, period: Period) -> Standing {
