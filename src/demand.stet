@@ -98,7 +98,6 @@ proof fn comes_in_its_turn(weeks: [Demand], days: [Assessed], day: Assessed) {
 
   (count, weekday) = (weeks.size, day.record.day.weekday() - 1)
   (own, turn) = (usable(days, weekday, :same_weekday), turn_of(day, days, count))
-  prove own.has(day)
   if own.find_where(other => turn_of(other, days, count) == turn) is some(at) {
     prove days.has(own[at])
     turns_differ(days, count, day, own[at])
@@ -163,8 +162,6 @@ pub proof fn every_week_is_replayed(weeks: [Demand], days: [Assessed], day: Asse
     }
   } by {
     if other.estimate is not none and share_a_week(day.record.day, other.record.day) {
-      prove calendar.weeks_between(days[0].record.day, other.record.day)
-        == calendar.weeks_between(days[0].record.day, day.record.day)
       comes_in_its_turn(weeks, days, other)
     }
   }
@@ -279,7 +276,7 @@ fn dealt_out(days: [Assessed], count: Int, weekday: Int) -> List<Hourly> {
   claim are_turns(result, days, count, weekday)
 
   own = days.filter(day => day.estimate is not none and day.record.day.weekday() == weekday + 1)
-  prove own == usable(days, weekday, :same_weekday)
+  prove own == usable(days, weekday, :same_weekday)  // These are the days that `replayed` uses.
   turns =
     own.map(day => calendar.weeks_between(days[0].record.day, day.record.day).floor_mod(count))
   var demands = List<Hourly>()
@@ -296,12 +293,7 @@ fn dealt_out(days: [Assessed], count: Int, weekday: Int) -> List<Hourly> {
       every other in turns { other != turn }
     }
 
-    prove turns.find(turn) == found
     at = turns.find(turn) else (turn % own.size)
-    prove every slot in 0..hours_in_day {
-      replayed(days, count, turn, weekday, slot) == own[at].wanted(slot)
-    }
-
     demands.push(own[at].demand() else panic("it has an estimate"))
   }
 

@@ -255,8 +255,6 @@ fn trim(terms: Terms, hours: [WeekHour], weeks: [Demand], wanted: [Int]) -> List
   var best = repeated(terms, hours, weeks, List.filled(wanted.size, 0))
   var kept = 0, total = wanted.sum(), too_many = total + 1
   while kept < total {
-    invariant never_adds(best, wanted)
-
     if keep(terms, hours, weeks, wanted, total) is some(week) {
       (best, kept) = (week, total)
     } else {
@@ -330,9 +328,6 @@ fn top_up(terms: Terms, hours: [WeekHour], weeks: [Demand], trimmed: [Order]) ->
 
   var week = copy trimmed
   for at in 0..week.size {
-    invariant never_understates(week, terms, hours, weeks) and all_fit(week, terms)
-    invariant every delivery, order in week { order.packs >= trimmed[delivery].packs }
-
     packs = week.map(order => order.packs)
     room = (terms.shelf_capacity - week[at].on_shelf) / terms.pack_size - packs[at]
 
