@@ -4,9 +4,10 @@
 These were decided here. The owner may want them otherwise.
 
 - **May a draft that fits be changed because it loses money?** It is. The ticket about overfilling asked that a week that fits keep its orders, which is taken to be about trimming. Left alone, a draft can order nothing of a slow seller, or lose more than ordering nothing. Only one pack at a time is weighed, so moving a pack may still lose less.
-- **Can the replayed weeks come in any order?** They're taken to, so the orders have to fit even if one week's quiet Sunday is followed by another's quiet Monday, or the slowest week comes for ever. One very slow week in the period can therefore trim a long-lived item for all of them.
+- **Can the replayed weeks come in any order?** They're taken to, so the orders have to fit even if one week's quiet Sunday is followed by another's quiet Monday, or the slowest week comes for ever. One very slow week in the period can therefore trim a long-lived item for all of them. An item that sells 8 a day, keeps for 72 hours and has a shelf for 12 gets 24 a week and not 56, after one week in four with no sales.
 - **Is what a week gives up to fit counted in packs, or in yen?** In packs. Of the ways to take off the fewest, README.md's rule doesn't look for the one that would lose least.
 - **May a clerk tell how many items other stores have added?** They can, since all stores' items are numbered in one series, and a new item's id shows the gap. That's taken not to be seeing a record. Hiding it would change the ids that clerks use.
+- **Should one account be limited in how many reports it runs at once?** It isn't. Fifteen of the slowest tables at once made another store's entry wait about 8 s. A limit would turn some requests away with 429.
 - **Where should a store rank if some of its days can't be estimated?** By the loss that's known. An item that was never on the shelf, with no pattern to go on, adds nothing to `loss_percent` or `missed_percent`, so such a store can rank better than it should. Only `unestimated_days` and `empty_hours` give it away. The same goes for bad days that are left open, and `open_days`.
 
 ## Rules that must always hold
