@@ -786,6 +786,64 @@ test "a store that had an empty shelf and sold nothing ranks above one that sold
   })
 }
 
+// ## Bare days
+// This rice ball keeps for 18 hours. Its shelf is empty every night, so it has no pattern.
+
+// Returns its path in a new store.
+fn add_rice_ball(store_name: Str, deliveries: Str = "[6]") -> Text {
+  store = admin().post("/stores", store_body(store_name, deliveries)).int_at("id")
+  body = item_body("Salmon", pack_size: 2, shelf_life_hours: 18)
+  "/stores/{store}/items/{admin().post("/stores/{store}/items", body).int_at("id")}"
+}
+
+// Eighteen sell, and the rest are discarded at night.
+fn usual_day(delivered: Int = 20) -> Text {
+  """
+    \{"hour":6,"delivered":{delivered}},\{"hour":7,"sold":9},\{"hour":12,"sold":9},
+    \{"hour":23,"discarded":{delivered - 18}}
+    """
+}
+
+const bare_day: Str = ""
+
+// Each date is a month and a day in 2026.
+fn record_days(item: Str, dates: [Str], entries: Str) {
+  for date in dates {
+    expect enter(admin(), item, "2026-{date}", entries).status() == 200
+    expect close(admin(), item, "2026-{date}", 0).status() == 200
+  }
+}
+
+fn report(path: Str, from: Str, to: Str) -> Reply {
+  admin().get("{path}?from=2026-{from}&to=2026-{to}")
+}
+
+test "a store that's bare three days in four ranks worse than one that's stocked" {
+  with_server(() => {
+    (a, b, c) = (add_rice_ball("A"), add_rice_ball("B"), add_rice_ball("C"))
+    record_days(a, ["11-02"], usual_day())
+    record_days(a, ["11-03", "11-04", "11-05"], bare_day)
+    record_days(b, ["11-02", "11-03", "11-04", "11-05"], usual_day(delivered: 21))
+    record_days(c, ["11-02", "11-03", "11-04", "11-05"], bare_day)
+
+    compared = report("/comparison", "11-02", "11-05")
+    expect [0, 1, 2].map(at => compared.text_at("stores.{at}.name")) == ["C", "A", "B"]
+    expect [0, 1, 2].map(at => compared.json_at("stores.{at}.loss_percent"))
+      == ["null", "118.52", "22.22"]
+    expect ["missed", "loss_yen", "empty_hours", "rough_days", "unestimated_days"].map(
+      name => compared.json_at("stores.1.figures.{name}")
+    ) == ["60.00", "3200.00", "78", "4", "0"]
+    expect compared.int_at("stores.0.figures.unestimated_days") == 4
+
+    shown = report("/stores/1/table", "11-02", "11-05")
+    for row in 0..7 {
+      expect shown.int_at("items.0.rows.{row}.suggested.units") == 18
+    }
+
+    expect shown.text_at("items.0.rows.1.suggested_from") == "same_kind_of_day"
+  })
+}
+
 // ## From the records to the reports
 // The proofs start from a list of days, and end with rows and totals. This checks the code on each
 // side of them: that the right days are saved and loaded, in order, and that the answer is sent.
