@@ -1,5 +1,6 @@
 // Adds up waste and missed sales, in units and in yen.
 import json { Json }
+import time
 import ./calendar { Period, Window }
 import ./missed { Estimate, Hourly, hundredths }
 import ./pattern { StockedDays }
@@ -21,6 +22,20 @@ pub fn assess(history: [Record], period: Period) -> List<Assessed> {
     == history.filter(record => record.is_closed and period.from <= record.day <= period.to)
   claim every day in result {
     day.estimate == missed.estimate(day.record, StockedDays.among(history))
+  }
+
+  // Every empty hour shows missed sales, if the item was on the shelf on any closed day within four
+  // weeks.
+  claim every day in result {
+    if any other in history {
+      other.is_closed
+        and -28 <= time.days_between(day.record.day, other.day) <= 28
+        and any slot in 0..hours_in_day { other.sheet.on_offer(slot) > 0 }
+    } {
+      day.estimate is some(found) and every slot in 0..hours_in_day {
+        if day.record.sheet.on_offer(slot) == 0 { found.missed[slot] > 0 }
+      }
+    }
   }
 
   stocked_days = StockedDays.among(history)
