@@ -19,6 +19,7 @@ These were decided here. The owner may want them otherwise.
 6. What one clerk records is never lost to another's entry for a different hour or column, and is never counted twice.
 7. A clerk never sees or changes another store's records.
 8. The table never says that the shelf will be emptier than its own orders leave it.
+9. A day with nothing on the shelf always shows missed sales, if the item was on that shelf on any closed day within four weeks of it.
 
 ## Other rules
 - Stores are open all 24 hours, and an hour with no entry is one in which nothing happened.
@@ -38,7 +39,9 @@ These were decided here. The owner may want them otherwise.
 - A pattern comes from two or more days of the same weekday, or else two or more of the same kind (Monday to Friday, or the weekend), or else any day. They may be outside the report's period, so a day's estimate doesn't depend on the period, but can change as the next four weeks are closed.
 - If an item sells out every day, no day may shape a pattern, so its selling rate is spread evenly over the empty hours, and the figure is marked as rough.
 - An empty hour misses at least 0.01 of a unit.
-- A day with no stock and no pattern can't be estimated. It's counted in `unestimated_days`, and left out of what's missed and of suggestions. An item with only such days gets no suggestion. `rough_days` counts those that were estimated from their own rate.
+- `rough_days` counts the days that were estimated with no pattern, from their own rate or from the nearby days' sales.
+- Every closed day is usable for suggestions, except a bare one that has no pattern. An item with no usable day in the period gets no suggestion.
+- The text table rounds its averages to the nearest hundredth. So a row that missed a few hundredths over many days can print 0.00, where the JSON has its total.
 - A row of the table has what happened from its delivery until the next, so a discard appears where it was made, and not under the delivery that brought it.
 - A weekday with no usable day is ordered for by the average of its kind of day, or else of all days. `suggested_from` says which.
 - A replayed week is a calendar week, from Monday. The part weeks at the ends of a period make up one week, and a weekday with no usable day in a week uses one of its others again.

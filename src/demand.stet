@@ -14,7 +14,7 @@ import ./stock { Demand }
 // The days that are like a weekday, and whose demand is known.
 spec fn usable(days: [Assessed], weekday: Int, likeness: Likeness) -> [Assessed] {
   days.filter(
-    day => day.estimate is not none
+    day => day.guides_orders()
       and pattern.weekdays_are_alike(weekday + 1, day.record.day.weekday(), likeness)
   )
 }
@@ -74,10 +74,10 @@ pub spec fn are_replays(weeks: [Demand], days: [Assessed]) -> Bool {
   }
 }
 
-// No day is left out, and its empty hours come back as hours with demand.
+// No usable day is left out, and its empty hours come back as hours with demand.
 pub proof fn every_day_is_replayed(weeks: [Demand], days: [Assessed], day: Assessed) {
   require are_replays(weeks, days), has_no_date_twice(days)
-  require days.has(day), day.estimate is not none
+  require days.has(day), day.guides_orders()
   claim any week in weeks {
     every slot in 0..hours_in_day {
       wanted = week[(day.record.day.weekday() - 1) * 24 + slot]
@@ -90,7 +90,7 @@ pub proof fn every_day_is_replayed(weeks: [Demand], days: [Assessed], day: Asses
 
 proof fn comes_in_its_turn(weeks: [Demand], days: [Assessed], day: Assessed) {
   require are_replays(weeks, days), has_no_date_twice(days)
-  require days.has(day), day.estimate is not none
+  require days.has(day), day.guides_orders()
   claim every slot in 0..hours_in_day {
     weeks[turn_of(day, days, weeks.size)][(day.record.day.weekday() - 1) * 24 + slot]
       == day.wanted(slot)
@@ -145,7 +145,7 @@ pub proof fn every_week_is_replayed(weeks: [Demand], days: [Assessed], day: Asse
   require are_replays(weeks, days), has_no_date_twice(days), days.has(day)
   claim any week in weeks {
     every other in days {
-      if other.estimate is not none and share_a_week(day.record.day, other.record.day) {
+      if other.guides_orders() and share_a_week(day.record.day, other.record.day) {
         every slot in 0..hours_in_day {
           week[(other.record.day.weekday() - 1) * 24 + slot] == other.wanted(slot)
         }
@@ -155,13 +155,13 @@ pub proof fn every_week_is_replayed(weeks: [Demand], days: [Assessed], day: Asse
 
   turn = turn_of(day, days, weeks.size)
   prove every other in days {
-    if other.estimate is not none and share_a_week(day.record.day, other.record.day) {
+    if other.guides_orders() and share_a_week(day.record.day, other.record.day) {
       every slot in 0..hours_in_day {
         weeks[turn][(other.record.day.weekday() - 1) * 24 + slot] == other.wanted(slot)
       }
     }
   } by {
-    if other.estimate is not none and share_a_week(day.record.day, other.record.day) {
+    if other.guides_orders() and share_a_week(day.record.day, other.record.day) {
       comes_in_its_turn(weeks, days, other)
     }
   }
@@ -188,7 +188,7 @@ pub proof fn averages_keep_empty_hours(
 }
 
 proof fn someone_wanted(days: [Assessed], slot: Slot) {
-  require every day in days { day.estimate is not none }
+  require every day in days { day.guides_orders() }
   require any day in days { day.record.sheet.on_offer(slot) == 0 }
   claim days.sum(day => day.wanted(slot)) > 0
 
@@ -205,7 +205,7 @@ pub data Past { demands: [List<Hourly>; days_in_week], sources: List<Likeness> }
 
 // Returns none if no day's demand is known.
 pub fn Past.of(days: [Assessed]) -> Past? {
-  claim (result is none) == every day in days { day.estimate is none }
+  claim (result is none) == every day in days { not day.guides_orders() }
   claim if result is some(past) {
     past.sources.size == days_in_week and every weekday in 0..days_in_week {
       past.sources[weekday] == source_for(days, weekday)
@@ -233,14 +233,14 @@ pub fn Past.of(days: [Assessed]) -> Past? {
 
 // The weeks from one usable day to another of its weekday, counting both. It's 0 for other days.
 fn weeks_to_hold(day: Assessed, other: Assessed) -> Int {
-  if day.estimate is none or other.estimate is none { return 0 }
+  if not day.guides_orders() or not other.guides_orders() { return 0 }
   if day.record.day.weekday() != other.record.day.weekday() { return 0 }
   calendar.weeks_between(day.record.day, other.record.day) + 1
 }
 
 fn count_weeks(days: [Assessed]) -> Int {
   claim result >= 1
-  claim if any day in days { day.estimate is not none } { fill(days, result) }
+  claim if any day in days { day.guides_orders() } { fill(days, result) }
 
   var count = 1
   for day in days {
@@ -254,7 +254,7 @@ fn count_weeks(days: [Assessed]) -> Int {
 // ones stands in for them.
 fn past_demand(days: [Assessed], count: Int, weekday: Int) -> (Likeness, List<Hourly>)? {
   require count >= 1
-  claim (result is none) == every day in days { day.estimate is none }
+  claim (result is none) == every day in days { not day.guides_orders() }
   claim if result is some((likeness, demands)) {
     likeness == source_for(days, weekday) and are_turns(demands, days, count, weekday)
   }
@@ -275,7 +275,7 @@ fn dealt_out(days: [Assessed], count: Int, weekday: Int) -> List<Hourly> {
   proved require usable(days, weekday, :same_weekday).size > 0
   claim are_turns(result, days, count, weekday)
 
-  own = days.filter(day => day.estimate is not none and day.record.day.weekday() == weekday + 1)
+  own = days.filter(day => day.guides_orders() and day.record.day.weekday() == weekday + 1)
   prove own == usable(days, weekday, :same_weekday)  // These are the days that `replayed` uses.
   turns =
     own.map(day => calendar.weeks_between(days[0].record.day, day.record.day).floor_mod(count))
@@ -294,7 +294,7 @@ fn dealt_out(days: [Assessed], count: Int, weekday: Int) -> List<Hourly> {
     }
 
     at = turns.find(turn) else (turn % own.size)
-    demands.push(own[at].demand() else panic("it has an estimate"))
+    demands.push(own[at].demand() else panic("it guides the orders"))
   }
 
   demands

@@ -21,7 +21,7 @@ pub fn assess(history: [Record], period: Period) -> List<Assessed> {
   claim result.map(day => day.record)
     == history.filter(record => record.is_closed and period.from <= record.day <= period.to)
   claim every day in result {
-    day.estimate == missed.estimate(day.record, StockedDays.among(history))
+    day.estimate == missed.estimate(day.record, StockedDays.among(history), history)
   }
 
   // Every empty hour shows missed sales, if the item was on the shelf on any closed day within four
@@ -38,10 +38,17 @@ pub fn assess(history: [Record], period: Period) -> List<Assessed> {
     }
   }
 
+  // The days that are left out of suggestions are just the bare ones that have no pattern.
+  claim every day in result {
+    day.guides_orders()
+      == (not day.record.sheet.was_bare()
+        or StockedDays.among(history).closest(day.record.day) is not none)
+  }
+
   stocked_days = StockedDays.among(history)
   history
     .filter(record => record.is_closed and period.has(record.day))
-    .map(record => Assessed { record, estimate: missed.estimate(record, stocked_days) })
+    .map(record => Assessed { record, estimate: missed.estimate(record, stocked_days, history) })
 }
 
 pub fn count_open(history: [Record], period: Period) -> Int {
@@ -57,12 +64,18 @@ pub spec fn Assessed.wanted(self, slot: Slot) -> Int {
     + if @estimate is some(found) { found.missed[slot] } else { 0 }
 }
 
+// A bare day's rough estimate is only other days' sales, so it tells the orders nothing new.
+pub fn Assessed.guides_orders(self) -> Bool {
+  @estimate is some(found) and found.basis != :nearby_rate
+}
+
 pub fn Assessed.demand(self) -> Hourly? {
-  claim (result is none) == (@estimate is none)
+  claim (result is not none) == @guides_orders()
   claim if result is some(wanted) {
     every slot in 0..hours_in_day { wanted[slot] == @wanted(slot) }
   }
 
+  if not @guides_orders() { return none }
   var wanted = (try @estimate).missed
   for slot in 0..hours_in_day { wanted[slot] += @record.sheet.hours[slot].sold * hundredths }
   wanted
@@ -113,8 +126,9 @@ spec fn Assessed.missed(self, window: Window) -> Int {
 pub spec fn Figures.grew_by(self, before: Figures, days: [Assessed], window: Window) -> Bool {
   @days - before.days == days.size
     and @sellout_days - before.sellout_days == days.count(day => day.sold_out(window))
-    and @rough_days - before.rough_days
-      == days.count(day => day.sold_out(window) and day.estimate?.basis == :own_rate)
+    and @rough_days - before.rough_days == days.count(
+      day => day.sold_out(window) and day.estimate?.basis is some(:own_rate | :nearby_rate)
+    )
     and @unestimated_days - before.unestimated_days == days.count(day => day.estimate is none)
     and @empty_hours - before.empty_hours == days.sum(day => day.empty_hours(window))
     and @delivered - before.delivered == days.sum(day => day.total(window, hour => hour.delivered))
@@ -218,7 +232,7 @@ fn Figures.add_sellout(edit self, day: Assessed, window: Window) {
     return
   }
 
-  if found.basis == :own_rate { @rough_days += 1 }
+  if found.basis is :own_rate | :nearby_rate { @rough_days += 1 }
   units = Estimated.units(found.missed[window.from..window.until].sum())
   @missed += units
   @missed_sales_yen += units * day.record.price

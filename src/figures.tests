@@ -39,6 +39,20 @@ test "a window has only its own hours' sellouts" {
   expect (late.sold, late.sellout_days, late.rough_days, late.missed) == (1, 1, 1, 3.41)
 }
 
+test "a bare day's rough estimate is counted at its own price and cost" {
+  bare = Record { ..closed_day(0, 0, []), price: 200, cost: 120 }
+  expect total([closed_day(-1, 18, [18]), bare]) == Figures {
+    days: 1,
+    sellout_days: 1,
+    rough_days: 1,
+    empty_hours: 24,
+    missed: 18,
+    missed_sales_yen: 3600,
+    missed_margin_yen: 1440,
+    loss_yen: 1440,
+  }
+}
+
 test "a day that can't be estimated is counted as such" {
   expect total([closed_day(0, 0, [])])
     == Figures { days: 1, sellout_days: 1, unestimated_days: 1, empty_hours: 24 }

@@ -613,12 +613,23 @@ test "the table prints as text, and marks figures that are rough or incomplete" 
       ~ is rough, as no similar day had stock. + leaves out days that can't be estimated.
 
       Salmon (1 day not closed, and left out)
+      weekday  delivery  days  delivered  sold  discarded  missed  loss yen  order
+      monday      06:00     2       4.00  2.00       0.00   ~0.85       ~43  4 (1 pack)
+      monday      11:00     2       0.00  2.00       0.00   ~3.46      ~173  8 (2 packs)
+      monday      17:00     2       0.00  0.00       0.00   ~9.69      ~484  16 (4 packs)
+
+      """
+
+    // This bare day is five weeks from any that had stock.
+    _ = close(aoi, salmon, "2026-12-28", 0)
+    shown = aoi.get("/stores/1/table.txt?weekday=monday&from=2026-12-28&to=2027-02-01")
+    expect shown.body.ends_with("""
       weekday  delivery  days  delivered  sold  discarded   missed  loss yen  order
       monday      06:00     2       4.00  2.00       0.00    0.00+        0+  4 (1 pack)
       monday      11:00     2       0.00  2.00       0.00   ~4.87+     ~244+  8 (2 packs)
       monday      17:00     2       0.00  0.00       0.00  ~14.95+     ~748+  16 (4 packs)
 
-      """
+      """)
   })
 }
 
@@ -841,6 +852,101 @@ test "a store that's bare three days in four ranks worse than one that's stocked
     }
 
     expect shown.text_at("items.0.rows.1.suggested_from") == "same_kind_of_day"
+  })
+}
+
+// What store 1 missed on one day, and its rough and unestimated days.
+fn missed_on(date: Str) -> List<Text> {
+  compared = report("/comparison", date, date)
+  ["missed", "rough_days", "unestimated_days"].map(
+    name => compared.json_at("stores.0.figures.{name}")
+  )
+}
+
+test "a bare day misses the average of days outside the period, and gives no suggestion" {
+  with_server(() => {
+    item = add_rice_ball("Ueno")
+    record_days(item, ["11-02"], usual_day())
+    record_days(item, ["11-03"], `{"hour":6,"delivered":6},{"hour":7,"sold":6}`)
+    record_days(item, ["11-04"], bare_day)
+
+    shown = report("/stores/1/table", "11-04", "11-04")
+    expect shown.json_at("items.0.rows.2.figures.missed") == "12.00"
+    expect shown.json_at("items.0.rows.2.figures.loss_yen") == "600.00"
+    for row in 0..7 {
+      expect shown.json_at("items.0.rows.{row}.suggested") == "null"
+    }
+
+    expect ["11-02", "11-03", "11-04"].map(date => missed_on(date)[0]) == ["6.00", "66.64", "12.00"]
+  })
+}
+
+test "a bare day's missed sales are spread evenly over its deliveries' hours, and marked as rough" {
+  with_server(() => {
+    item = add_rice_ball("Ueno", "[6,11,17]")
+    record_days(item, ["11-02"], bare_day)
+    record_days(
+      item,
+      ["11-03"],
+      `{"hour":6,"delivered":12},{"hour":12,"sold":10},{"hour":23,"discarded":2}`,
+    )
+
+    shown = report("/stores/1/table", "11-02", "11-02")
+    text = report("/stores/1/table.txt", "11-02", "11-02").body
+    for row, units in ["2.10", "2.52", "5.46"] {
+      expect shown.json_at("items.0.rows.{row}.figures.missed") == units
+      expect text.contains(" ~{units} ")
+    }
+  })
+}
+
+test "a bare day is unestimated once the item has been off the shelf for over four weeks" {
+  with_server(() => {
+    item = add_rice_ball("Ueno")
+    record_days(item, ["11-02"], usual_day())
+    record_days(item, ["11-30", "12-01"], bare_day)
+    expect missed_on("11-30") == ["18.00", "1", "0"]
+    expect missed_on("12-01") == ["0.00", "0", "1"]
+  })
+}
+
+test "a bare day is only estimated from another once that's closed" {
+  with_server(() => {
+    item = add_rice_ball("Ueno")
+    _ = enter(admin(), item, "2026-11-02", usual_day())
+    record_days(item, ["11-03"], bare_day)
+    expect missed_on("11-03") == ["0.00", "0", "1"]
+
+    _ = close(admin(), item, "2026-11-02", 0)
+    expect missed_on("11-03") == ["18.00", "1", "0"]
+  })
+}
+
+test "a bare day misses something even if the days near it sold nothing" {
+  with_server(() => {
+    item = add_rice_ball("Ueno")
+    record_days(item, ["11-02"], `{"hour":6,"delivered":2},{"hour":23,"discarded":2}`)
+    record_days(item, ["11-03"], bare_day)
+    expect missed_on("11-03") == ["0.24", "1", "0"]
+  })
+}
+
+test "a bare day that has a pattern isn't rough, and gives a suggestion" {
+  with_server(() => {
+    item = add_rice_ball("Ueno")
+    record_days(item, ["11-02"], usual_day())
+    record_days(
+      item,
+      ["11-03"],
+      `{"hour":6,"delivered":12},{"hour":12,"sold":10},{"hour":5,"discarded":2}`,
+    )
+    record_days(item, ["11-04"], bare_day)
+    expect missed_on("11-04") == ["10.23", "0", "0"]
+
+    shown = report("/stores/1/table", "11-04", "11-04")
+    for row in 0..7 {
+      expect shown.int_at("items.0.rows.{row}.suggested.units") == 10
+    }
   })
 }
 

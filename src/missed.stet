@@ -1,5 +1,7 @@
 // Estimates the sales that an empty shelf lost.
 import json { Json }
+import time
+import ./calendar { Day }
 import ./pattern { Likeness, Pattern, StockedDays }
 import ./record { Record }
 import ./sheet { Sheet, Slot, Units, hours_in_day }
@@ -9,18 +11,23 @@ pub const hundredths = 100
 
 pub type Hourly = [Int; hours_in_day]
 
-// What an estimate rests on. `own_rate` is rough, since it knows nothing of the time of day.
-pub type Basis = no_sellout | same_weekday | same_kind_of_day | any_day | own_rate
+// What an estimate rests on. The two rates are rough, since they know nothing of the time of day.
+pub type Basis = no_sellout | same_weekday | same_kind_of_day | any_day | own_rate | nearby_rate
 pub Basis is Json
 
 pub data Estimate { basis: Basis, missed: Hourly }
 
-// Returns none if there's nothing to go on: no pattern, and no stock all day. That isn't a zero.
-pub fn estimate(record: Record, stocked_days: StockedDays) -> Estimate? {
+// Returns none if there's nothing to go on: no pattern, and no stock on this day or on any closed
+// one near it in `history`. That isn't a zero.
+pub fn estimate(record: Record, stocked_days: StockedDays, history: [Record]) -> Estimate? {
   claim if result is some(found) { is_fair(record.sheet, found.missed) }
-  claim (result is none) == (stocked_days.closest(record.day) is none and record.sheet.was_bare())
+  claim (result is none)
+    == (stocked_days.closest(record.day) is none
+      and record.sheet.was_bare()
+      and on_sale_near(record.day, history).size == 0)
 
-  // It rests on the closest pattern, and on the day's own rate only if there's no pattern.
+  // It rests on the closest pattern. With no pattern, it rests on the day's own rate, or on that of
+  // the nearby days if it was bare.
   claim if result is some(found) {
     if record.sheet.always_had_stock() {
       found.basis == :no_sellout
@@ -28,11 +35,22 @@ pub fn estimate(record: Record, stocked_days: StockedDays) -> Estimate? {
       found.basis.is_named_for(usual.likeness) and every slot in 0..hours_in_day {
         makes_up(record.sheet, slot, found.missed[slot], scaled_usual(record.sheet, usual, slot))
       }
+    } else if record.sheet.was_bare() {
+      found.basis == :nearby_rate and every slot in 0..hours_in_day {
+        is_even_share(found.missed[slot], on_sale_near(record.day, history))
+      }
     } else {
       found.basis == :own_rate and every slot in 0..hours_in_day {
         makes_up(record.sheet, slot, found.missed[slot], selling_rate(record.sheet))
       }
     }
+  }
+
+  // Only a bare day that has no pattern goes by the nearby days, and it never goes by anything
+  // else.
+  claim if result is some(found) {
+    (found.basis == :nearby_rate)
+      == (record.sheet.was_bare() and stocked_days.closest(record.day) is none)
   }
 
   // An empty shelf never makes a day look slow.
@@ -53,8 +71,12 @@ pub fn estimate(record: Record, stocked_days: StockedDays) -> Estimate? {
     return Estimate { basis: basis_of(usual.likeness), missed }
   }
 
-  rate = try own_rate(record.sheet)
-  Estimate { basis: :own_rate, missed: shortfall(record.sheet, [rate; hours_in_day]) }
+  if own_rate(record.sheet) is some(rate) {
+    return Estimate { basis: :own_rate, missed: shortfall(record.sheet, [rate; hours_in_day]) }
+  }
+
+  rate = try nearby_rate(record.day, history)
+  Estimate { basis: :nearby_rate, missed: shortfall(record.sheet, [rate; hours_in_day]) }
 }
 
 // Every hour with an empty shelf missed something, and no hour with stock to spare did.
@@ -99,6 +121,23 @@ spec fn selling_rate(day: Sheet) -> Int {
   hours_on_sale = range_list(0, hours_in_day).count(slot => day.on_offer(slot) != 0)
   if hours_on_sale == 0 { return 0 }
   (day.hours.sum(hour => hour.sold) * 100).ceil_div(hours_on_sale)
+}
+
+// The closed days within four weeks that weren't bare.
+spec fn on_sale_near(day: Day, history: [Record]) -> [Record] {
+  history.filter(
+    other => other.is_closed
+      and -28 <= time.days_between(day, other.day) <= 28
+      and not other.sheet.was_bare()
+  )
+}
+
+// `share` is the fewest hundredths an hour that cover what these days sold, and is at least one.
+spec fn is_even_share(share: Int, days: [Record]) -> Bool {
+  sold = days.sum(day => day.sheet.hours.sum(hour => hour.sold))
+  share >= 1
+    and share * 24 * days.size >= sold * 100
+    and (share == 1 or (share - 1) * 24 * days.size < sold * 100)
 }
 
 spec fn Basis.is_named_for(self, likeness: Likeness) -> Bool {
@@ -199,4 +238,22 @@ fn own_rate(day: Sheet) -> Int? {
 
   if hours_on_sale == 0 { return none }
   (day.hours.sum(hour => hour.sold) * hundredths).ceil_div(hours_on_sale)
+}
+
+// The average sales in an hour of the closed days near this one that had any stock, or none if
+// there are no such days. They may have sold out, so they give no shape to the day.
+fn nearby_rate(day: Day, history: [Record]) -> Int? {
+  claim (result is none) == (on_sale_near(day, history).size == 0)
+  claim if result is some(rate) { is_even_share(max(rate, 1), on_sale_near(day, history)) }
+
+  nearby = history.filter(
+    other => other.is_closed
+      and pattern.is_similar(day, other.day, :any_day)
+      and other.sheet.has_any_stock()
+  )
+
+  prove nearby == on_sale_near(day, history)
+  if nearby.is_empty() { return none }
+  sold = nearby.sum(other => other.sheet.hours.sum(hour => hour.sold))
+  (sold * hundredths).ceil_div(nearby.size * hours_in_day)
 }

@@ -4,7 +4,7 @@ import ./samples { closed_day }
 fn mondays(sales: [Int]) -> List<Record> { [closed_day(-7, 999, sales), closed_day(7, 999, sales)] }
 
 fn estimated(record: Record, history: [Record]) -> Estimate {
-  estimate(record, StockedDays.among(history)) else panic("there's something to go on")
+  estimate(record, StockedDays.among(history), history) else panic("there's something to go on")
 }
 
 test "a usual day misses the usual sales of its empty hours" {
@@ -36,7 +36,21 @@ test "with no pattern, the day's own rate fills its empty hours" {
 }
 
 test "with no pattern and no stock, the answer is unknown and not zero" {
-  expect estimate(closed_day(0, 0, []), StockedDays.among([])) is none
+  expect estimate(closed_day(0, 0, []), StockedDays.among([]), []) is none
+}
+
+test "a bare day with no pattern goes by the closed days within four weeks that weren't bare" {
+  counted = [closed_day(28, 18, [18]), closed_day(-28, 7, [0, 7])]
+  left_out = [
+    closed_day(-29, 99, [99]),
+    closed_day(29, 99, [99]),
+    closed_day(1, 0, []),
+    Record { ..closed_day(2, 99, [99]), is_closed: false },
+  ]
+
+  // 25 / 48, rounded up
+  expect estimated(closed_day(0, 0, []), left_out[..] + counted)
+    == Estimate { basis: :nearby_rate, missed: [53; 24] }
 }
 
 type Sales = List<u8> where 1 <= it.size <= 3

@@ -96,6 +96,16 @@ pub spec fn Sheet.always_had_stock(self) -> Bool {
   every slot in 0..hours_in_day { @hours[slot].sold < @on_offer(slot) }
 }
 
+pub fn Sheet.has_any_stock(self) -> Bool {
+  claim result == not @was_bare()
+
+  for slot in 0..hours_in_day {
+    if @shelf(slot) != :empty { return true }
+  }
+
+  false
+}
+
 pub fn Sheet.has_sellout(self) -> Bool {
   claim result == not @always_had_stock()
 

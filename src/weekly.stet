@@ -75,7 +75,7 @@ pub fn lines(terms: Terms, schedule: Schedule, days: [Assessed]) -> List<Line> {
   claim every line in result { line.adds_up(calendar.windows(schedule), days) }
 
   // One day whose demand is known is enough for every row to have an order.
-  claim if any day in days { day.estimate is not none } {
+  claim if any day in days { day.guides_orders() } {
     can_be_followed(result, terms, schedule, days) and every line in result {
       line.suggested is some(order)
         and order.fits(terms)

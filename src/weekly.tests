@@ -42,6 +42,18 @@ test "unknown demand gives no suggestion, and not a suggestion of nothing" {
   expect lines_of([closed_day(0, 0, [])]).all(line => line.suggested is none)
 }
 
+test "closing the gaps between sellouts as bare days changes no suggestion" (seed: u64) {
+  var rng = random.new(seed), history = List<Record>()
+  for number in 0..rng.between(2, 28) {
+    sold = if number == 0 or rng.chance(0.4) { rng.between(1, 30) } else { 0 }
+    history.push(closed_day(number, sold, [0, 0, 0, sold]))
+  }
+
+  with_gaps = lines_of(history.filter(record => record.sheet.has_any_stock()))
+  expect lines_of(history).map(line => (line.suggested, line.suggested_from))
+    == with_gaps.map(line => (line.suggested, line.suggested_from))
+}
+
 // ## Following the table through the weeks that it was made from
 
 // Expects the orders to fit, and `on_shelf` to be high enough, if the calendar weeks of `history`
