@@ -1,14 +1,7 @@
 # Notes
 
 ## Open questions
-These were decided here. The owner may want them otherwise.
-
-- **May a draft that fits be changed because it loses money?** It is. The ticket about overfilling asked that a week that fits keep its orders, which is taken to be about trimming. Left alone, a draft can order nothing of a slow seller, or lose more than ordering nothing. Only one pack at a time is weighed, so moving a pack may still lose less.
-- **Can the replayed weeks come in any order?** They're taken to, so the orders have to fit even if one week's quiet Sunday is followed by another's quiet Monday, or the slowest week comes for ever. One very slow week in the period can therefore trim a long-lived item for all of them. An item that sells 8 a day, keeps for 72 hours and has a shelf for 12 gets 24 a week and not 56, after one week in four with no sales.
-- **Is what a week gives up to fit counted in packs, or in yen?** In packs. Of the ways to take off the fewest, README.md's rule doesn't look for the one that would lose least.
-- **May a clerk tell how many items other stores have added?** They can, since all stores' items are numbered in one series, and a new item's id shows the gap. That's taken not to be seeing a record. Hiding it would change the ids that clerks use.
-- **Should one account be limited in how many reports it runs at once?** It isn't. Fifteen of the slowest tables at once made another store's entry wait about 8 s. A limit would turn some requests away with 429.
-- **Where should a store rank if some of its days can't be estimated?** By the loss that's known. An item that was never on the shelf, with no pattern to go on, adds nothing to `loss_percent` or `missed_percent`, so such a store can rank better than it should. Only `unestimated_days` and `empty_hours` give it away. The same goes for bad days that are left open, and `open_days`.
+None.
 
 ## Rules that must always hold
 1. Delivered units equal those sold, discarded and remaining, and a shelf never holds less than nothing.
@@ -46,8 +39,14 @@ These were decided here. The owner may want them otherwise.
 - A weekday with no usable day is ordered for by the average of its kind of day, or else of all days. `suggested_from` says which.
 - A replayed week is a calendar week, from Monday. The part weeks at the ends of a period make up one week, and a weekday with no usable day in a week uses one of its others again.
 - Of two orders that would lose the same, the smaller is drafted. A suggestion assumes that the earlier ones were followed from an empty shelf, and doesn't look at today's shelf.
+- A week that fits may still be changed because it loses money. Only one pack at a time is weighed, so moving a pack may lose less still.
+- Replayed weeks may come in any order, so the orders have to fit even if one week's quiet Sunday is followed by another's quiet Monday, or the slowest week comes for ever.
+- What a week gives up to fit is counted in packs, and not in yen.
+- A store ranks by the loss that's known. Its open days stay out of the ranking.
 - In the comparison, `days` counts each item's days. A store that sold nothing is first if it lost money or had an empty shelf, and otherwise last. A loss too many times the sales to show as a percent is null, and ranks first too.
 - An item's cost is at most its price, which is at most 100,000 yen. One pack has to fit its shelf, which holds at most 999, and it keeps for at most 168 hours. An hour's delivery, sales and discards are each at most 999 units, and a store has at most 10,000 items.
 - Stores' names are unique, and so are items' within a store.
+- All stores' items are numbered in one series, so a new item's id shows how many the others have added. That isn't seeing their records.
+- An account may run any number of reports at once, though many slow ones can make other stores wait.
 - Once a token is revoked or replaced, a request that was still arriving with it is refused. One that was already at work may finish, unless it's for a new token.
 - ADMIN_TOKEN always signs in as account 1. To end it, change the setting.

@@ -738,6 +738,40 @@ test "a week that already fits keeps its orders" {
   })
 }
 
+test "a holiday week cuts a long-lived item's orders, until it's kept out in README.md's ways" {
+  with_server(() => {
+    _ = admin().post("/stores", store_body("Ueno", "[6]"))
+    _ = admin().post(
+      "/stores/1/items",
+      item_body("Salmon", pack_size: 4, shelf_capacity: 12, shelf_life_hours: 72),
+    )
+    item = "/stores/1/items/1"
+    for number in 0..28 {
+      (day, sold) = ("{samples.day_at(number)}", if 7 <= number < 14 { 0 } else { 8 })
+      _ = enter(admin(), item, day, """
+        \{"hour":6,"delivered":9},\{"hour":12,"sold":{sold}},\{"hour":5,"discarded":{9 - sold}}
+        """)
+
+      expect close(admin(), item, day, 0).status() == 200
+    }
+
+    expect units_a_week(from: "2027-02-01") == 24
+    expect units_a_week(from: "2027-02-15") == 56
+
+    for number in 7..14 {
+      _ = admin().delete("{item}/days/{samples.day_at(number)}/count")
+    }
+
+    expect units_a_week(from: "2027-02-01") == 56
+    expect admin().get("/comparison").int_at("stores.0.open_days") == 7
+  })
+}
+
+fn units_a_week(from: Str) -> Int {
+  shown = admin().get("/stores/1/table?from={from}")
+  List.filled_by(7, row => shown.int_at("items.0.rows.{row}.suggested.units")).sum()
+}
+
 // ## The manager's comparison
 
 test "stores are compared with the worst first, and only by managers" {
