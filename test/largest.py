@@ -48,6 +48,15 @@ insert into sheet
   where store_id = 1 and id > 0
 """
 
+# Every other day is bare, and the rest sell out in each hour, so there's no pattern.
+HALF_BARE = """
+insert into sheet
+  select store_id, id, date '2024-06-03' + n, price, cost, 0, sold, sold, z, z, z, 0, true
+  from item, generate_series(0, 147) n, array_fill(0, array[24]) z,
+    array_fill(n % 2 * 999, array[24]) sold
+  where id > 0
+"""
+
 
 def timed(what, *request):
     start = time.monotonic()
@@ -79,3 +88,11 @@ with running() as server:
     weeks = [[row["suggested"] for row in item["rows"]] for item in table["items"]]
     assert [sum(order["units"] for order in week) for week in weeks] == [999] * 100
     assert all(order["on_shelf"] + order["units"] <= 999 for week in weeks for order in week)
+
+    subprocess.run(psql, input=HALF_BARE.encode(), check=True)
+    period = "from=2024-07-01&to=2024-09-30"
+    table = timed("half-bare table", "GET", f"/stores/{STORES}/table?{period}")
+    assert sum(row["figures"]["rough_days"] for row in table["items"][-1]["rows"]) == 92 * 6
+    stores = timed("half-bare comparison", "GET", f"/comparison?{period}")["stores"]
+    assert [store["figures"]["rough_days"] for store in stores] == [9200] * STORES
+    assert all(store["missed_percent"] >= 50 for store in stores)
