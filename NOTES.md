@@ -1,7 +1,8 @@
 # Notes
 
 ## Open questions
-None.
+- **Which delivery does an order belong to once the store's hours have moved?** For now it still comes at its own hour, and belongs to the delivery whose hours include that one. That delivery's row adds up its orders, and units recorded in those hours stand in for them all. The row is `overfull` by what's on the shelf at the row's hour, so suggestions leave room then too. To move an order, withdraw it at its old hour and place it again.
+- **Whose is a truck that comes after the next delivery is due?** For now its units are that next delivery's, and stand in for that one's order, since a record doesn't name its truck. If the sheet starts before the late truck's own hours are over, its order is still expected too, until the clerk withdraws it.
 
 ## Rules that must always hold
 1. Delivered units equal those sold, discarded and remaining, and a shelf never holds less than nothing.
@@ -13,6 +14,10 @@ None.
 7. A clerk never sees or changes another store's records.
 8. The table never says that the shelf will be emptier than its own orders leave it.
 9. A day with nothing on the shelf always shows missed sales, if the item was on that shelf on any closed day within four weeks of it.
+10. The order sheet's suggestions are whole packs that fit the shelf in every replay, and never take room that a placed order needs.
+11. Placing just what the order sheet suggests changes none of its units or `on_shelf` figures, and makes nothing overfull.
+12. An order and its recorded delivery are never both counted.
+13. Placed orders change no day's record, table or comparison.
 
 ## Other rules
 - Stores are open all 24 hours, and an hour with no entry is one in which nothing happened.
@@ -24,8 +29,8 @@ None.
 - A day opens with what the last recorded day left, or with nothing. Stock from before the first record is entered as a delivery, and lost or stolen units as discards.
 - A correction carries on to later days. It's refused if it would leave one short, or change a closed day's count.
 - A day keeps the item's price and cost from when it was first recorded. Its PATCH can correct them with `price` and `cost`. Suggestions use the item's current ones.
-- Nothing is deleted. An item drops out of reports when it has no day in the period. Leave a day open if the item wasn't meant to be on sale for all of it.
-- Reports use only days that were closed with a matching count.
+- Nothing is deleted. An item drops out of the table and the comparison when it has no day in the period, but stays on the order sheet. Leave a day open if the item wasn't meant to be on sale for all of it.
+- Reports use only days that were closed with a matching count. The order sheet also reads open days, for their deliveries and the stock at `through`, but never for demand.
 - A discounted sale is demand, and the yen given up counts as a loss. A store that marks down every evening is therefore told to keep ordering for those buyers.
 - A day has a sellout if any hour began with nothing to sell, or sold all that it had.
 - A similar day is one of the same item in the same store, within four weeks. Public holidays and weather aren't known.
@@ -38,10 +43,16 @@ None.
 - A row of the table has what happened from its delivery until the next, so a discard appears where it was made, and not under the delivery that brought it.
 - A weekday with no usable day is ordered for by the average of its kind of day, or else of all days. `suggested_from` says which.
 - A replayed week is a calendar week, from Monday. The part weeks at the ends of a period make up one week, and a weekday with no usable day in a week uses one of its others again.
-- Of two orders that would lose the same, the smaller is drafted. A suggestion assumes that the earlier ones were followed from an empty shelf, and doesn't look at today's shelf.
+- Of two orders that would lose the same, the smaller is drafted. A suggestion in the table assumes that the earlier ones were followed from an empty shelf, and doesn't look at today's shelf.
 - A week that fits may still be changed because it loses money. Only one pack at a time is weighed, so moving a pack may lose less still.
-- Replayed weeks may come in any order, so the orders have to fit even if one week's quiet Sunday is followed by another's quiet Monday, or the slowest week comes for ever.
+- Replayed weeks may come in any order, so the table's orders have to fit even if one week's quiet Sunday is followed by another's quiet Monday, or the slowest week comes for ever.
 - What a week gives up to fit is counted in packs, and not in yen.
+- An order can be placed for any day that isn't closed, past or future. It can be withdrawn even if its day is closed, or its hour is no longer a delivery's.
+- `through` is an hour on the clock, so with a first delivery at 6, `through=5` is the whole day. It's taken at the clerk's word, even if that hour hasn't ended.
+- An overdue order's life runs from the sheet's start. Every unit has the item's current shelf life.
+- Whether a suggestion makes a later delivery overfill the shelf, or overfill it further, is judged in each replay by itself. An order for no packs needs no room.
+- A suggestion counts later orders, but not later suggestions. So placing a later one first can change an earlier one that isn't placed yet.
+- On the order sheet, `packs` is null unless the row is `suggested`, and `overfull` is false unless it's `placed`. With no start, `stock`, `expired` and `unordered` are null. With no start or no usable day, so is every `on_shelf`, and `overfull` where it depends on that.
 - A store ranks by the loss that's known. Its open days stay out of the ranking.
 - In the comparison, `days` counts each item's days. A store that sold nothing is first if it lost money or had an empty shelf, and otherwise last. A loss too many times the sales to show as a percent is null, and ranks first too.
 - An item's cost is at most its price, which is at most 100,000 yen. One pack has to fit its shelf, which holds at most 999, and it keeps for at most 168 hours. An hour's delivery, sales and discards are each at most 999 units, and a store has at most 10,000 items.
