@@ -162,3 +162,14 @@ Sheets is tables.Shared {
 pub fn sheets(at: AtStore) -> sql.Writable<Sheets, sql.Everyone> {
   Sheets.rows().restrict_to("store_id = {at.store.id}")
 }
+
+pub type PlacedOrders {}
+
+PlacedOrders is tables.Shared {
+  name = "placed_order"
+  fixed = ["store_id", "item_id", "day", "hour"]
+}
+
+pub fn placed_orders(at: AtStore) -> sql.Writable<PlacedOrders, sql.Everyone> {
+  PlacedOrders.rows().restrict_to("store_id = {at.store.id}")
+}

@@ -91,5 +91,19 @@ pub Migrations is db.Schema {
     ),
     db_rules.on_insert("stock_carries_on_insert", "sheet", stock_carries_over),
     db_rules.on_update("stock_carries_on_update", "sheet", stock_carries_over),
+    // An order has a clock hour and units, so it doesn't change with its store or its item.
+    db.step(
+      "create_placed_order",
+      """
+        create table placed_order (
+          store_id bigint not null,
+          item_id bigint not null,
+          day date not null,
+          hour int not null check (hour between 0 and 23),
+          units int not null check (units >= 0),
+          primary key (item_id, day, hour),
+          foreign key (store_id, item_id) references item (store_id, id))
+        """,
+    ),
   ]
 }

@@ -15,6 +15,7 @@ import ./comparison
 import ./database
 import ./days
 import ./items
+import ./placed
 import ./reports
 import ./stores
 import ./ledger
@@ -33,6 +34,7 @@ fn add_routes(edit router: http.Router<Login>) {
   stores.add_routes(edit router)
   items.add_routes(edit router)
   days.add_routes(edit router)
+  placed.add_routes(edit router)
   reports.add_routes(edit router)
   comparison.add_routes(edit router)
   router.health("/healthz", () => true)

@@ -984,6 +984,117 @@ test "a bare day that has a pattern isn't rough, and gives a suggestion" {
   })
 }
 
+// ## Placed orders
+// A date here is a day of November 2026.
+
+fn november(date: Int) -> Text { "2026-11-{date.zero_pad(2)}" }
+
+const first_item: Str = "/stores/1/items/1"
+
+fn record_monday(clerk: TestClient, date: Int, morning: Int) {
+  _ = enter(clerk, first_item, november(date), """
+    \{"hour":6,"delivered":{morning + 4}},\{"hour":7,"sold":{morning}},\{"hour":11,"delivered":12},
+    \{"hour":12,"sold":8},\{"hour":18,"sold":6},\{"hour":5,"discarded":2}
+    """)
+
+  expect close(clerk, first_item, november(date), 0).status() == 200
+}
+
+fn change_terms(clerk: TestClient, pack: Int = 4, shelf: Int = 20, life: Int = 24) {
+  expect clerk.put(first_item, item_body("Salmon", 150, pack, shelf, life)).status() == 200
+}
+
+// Runs a scene with a clerk whose only item has a shelf for 20, and one closed day, the 2nd.
+fn with_a_monday(scene: fn(TestClient)) {
+  with_salmon((aoi, _) => {
+    change_terms(aoi)
+    record_monday(aoi, 2, morning: 4)
+    scene(aoi)
+  })
+}
+
+fn put_order(clerk: TestClient, date: Int, hour: Int, packs: Int) -> Reply {
+  clerk.put("{first_item}/orders/{november(date)}/{hour}", "\{\"packs\":{packs}}")
+}
+
+fn withdraw(clerk: TestClient, date: Int, hour: Int) {
+  expect clerk.delete("{first_item}/orders/{november(date)}/{hour}").status() == 204
+}
+
+fn place_day(clerk: TestClient, date: Int, packs: [Int; 3]) {
+  for at, hour in [6, 11, 17] {
+    expect put_order(clerk, date, hour, packs[at]).status() == 200
+  }
+}
+
+const usual_packs = [1, 2, 2]
+
+fn saved_units() -> List<Int> {
+  with db.Pool = db.new_pool(), db.Db = test_db.of_scene() {
+    db.all<Int>("select units from placed_order order by item_id, day, hour")
+  }
+}
+
+test "an order is placed, replaced and withdrawn, and leaves the others alone" {
+  with_a_monday(aoi => {
+    _ = aoi.put("{add_item(aoi, 1, "Plum")}/orders/2026-11-03/11", `{"packs":10}`)
+    place_day(aoi, 3, usual_packs)
+    expect put_order(aoi, 4, 11, 5).body == `{"day":"2026-11-04","hour":11,"packs":5,"units":20}`
+    expect put_order(aoi, 3, 17, 0).status() == 200
+    for _ in 0..2 { withdraw(aoi, 3, 11) }
+    expect saved_units() == [4, 0, 20, 40]
+  })
+}
+
+test "an order needs a delivery's hour, packs that fit the shelf, and a day that isn't closed" {
+  with_a_monday(aoi => {
+    for hour in [7, 24, -1] { expect put_order(aoi, 3, hour, 1).status() == 400 }
+    for packs in [6, -1, Int.max_value()] { expect put_order(aoi, 3, 6, packs).status() == 400 }
+    refused = put_order(aoi, 2, 6, 1)
+    expect refused.status() == 409 and refused.text_at("code") == "day_closed"
+    expect saved_units().is_empty()
+
+    _ = aoi.delete("{first_item}/days/2026-11-02/count")
+    expect put_order(aoi, 2, 6, 1).status() == 200
+  })
+}
+
+test "an order can be withdrawn after its day has closed and its delivery has moved" {
+  with_a_monday(aoi => {
+    place_day(aoi, 3, usual_packs)
+    expect close(aoi, first_item, november(3), 0).status() == 200
+    expect admin().put("/stores/1", store_body("Ueno", "[6,15]")).status() == 200
+    withdraw(aoi, 3, 11)
+    expect saved_units() == [4, 8]
+  })
+}
+
+test "orders change no day's record, table or comparison" {
+  with_a_monday(aoi => {
+    paths: List<Text> = [
+      "{first_item}/days/2026-11-02",
+      "/stores/1/table?to=2026-11-03",
+      "/comparison?to=2026-11-03",
+    ]
+
+    before = paths.map(path => admin().get(path).body)
+    for _ in 0..2 { place_day(aoi, 3, usual_packs) }
+    expect paths.map(path => admin().get(path).body) == before
+    expect aoi.get("{first_item}/days/2026-11-03").status() == 404
+  })
+}
+
+test "clerks who order at once leave one order for each delivery" {
+  with_a_monday(aoi => {
+    statuses = simulate(only: [], () => {
+      tasks.map_index(3, i => put_order(aoi, 3, [6, 6, 11][i], i + 1).status())
+    })
+
+    expect statuses == [200, 200, 200]
+    expect saved_units() is [4 | 8, 12]
+  })
+}
+
 // ## From the records to the reports
 // The proofs start from a list of days, and end with rows and totals. This checks the code on each
 // side of them: that the right days are saved and loaded, in order, and that the answer is sent.
@@ -1088,7 +1199,7 @@ test "both reports are those of the days that were recorded, in whatever order" 
 // ## Every route
 
 // A day has no text in it, so the search below can't tell whose it is.
-test "a clerk can't reach another store's days by either store's path" {
+test "a clerk can't reach another store's days or orders by either store's path" {
   with_salmon((aoi, salmon) => {
     record_sellout(aoi, salmon, "2027-02-01")
     ren = add_clerk("ren", add_store("Kanda"))
@@ -1097,6 +1208,8 @@ test "a clerk can't reach another store's days by either store's path" {
       expect enter(ren, path, "2027-02-02", "").status() == 404
       expect close(ren, path, "2027-02-02", 0).status() == 404
       expect ren.delete("{path}/days/2027-02-01/count").status() == 404
+      expect ren.put("{path}/orders/2027-02-02/6", `{"packs":1}`).status() == 404
+      expect ren.delete("{path}/orders/2027-02-02/6").status() == 404
     }
 
     expect ren.get("/stores/2/table?item=1").int_at("items.size") == 0
@@ -1117,6 +1230,8 @@ fn probe_as(ren: TestClient) -> List<Text> {
       for day in ["2027-02-01", "2027-02-09"] {
         replies.append([
           ren.get("{item}/days/{day}"),
+          ren.put("{item}/orders/{day}/6", `{"packs":1}`),
+          ren.delete("{item}/orders/{day}/6"),
           ren.delete("{item}/days/{day}/count"),
           close(ren, item, day, 4),
           enter(ren, item, day, `{"hour":7,"sold":1}`),
@@ -1151,6 +1266,7 @@ test "nothing that a clerk is sent depends on another store's items or days" {
         for item in [copy salmon, add_item(aoi, 1, "Plum"), add_item(aoi, 1, "Tuna")] {
           record_stocked_day(aoi, item, "2027-02-01")
           expect enter(aoi, item, "2027-02-09", `{"hour":6,"delivered":4}`).status() == 200
+          expect aoi.put("{item}/orders/2027-02-09/11", `{"packs":1}`).status() == 200
         }
       }
 
@@ -1175,6 +1291,8 @@ fn every_write() -> List<(Text, Text, Text)> {
     ("PATCH", "/stores/1/items/1/days/2027-02-02", `{"hours":[]}`),
     ("PUT", "/stores/1/items/1/days/2027-02-02/count", `{"remaining":0}`),
     ("DELETE", "/stores/1/items/1/days/2027-02-01/count", "\{  }"),
+    ("PUT", "/stores/1/items/1/orders/2027-02-02/6", `{"packs":1}`),
+    ("DELETE", "/stores/1/items/1/orders/2027-02-02/6", "\{  }"),
   ]
 }
 
@@ -1218,6 +1336,7 @@ fn set_up_store(name: Str) -> Customer {
     item = add_item(clerk, store, "{name}'s {food}")
     record_stocked_day(clerk, item, "2027-02-01")
     _ = enter(clerk, item, "2027-02-02", `{"hour":6,"delivered":4}`)
+    _ = clerk.put("{item}/orders/2027-02-02/11", `{"packs":1}`)
   }
 
   for list in ["/stores/{store}/items", "/stores/{store}/table"] {
