@@ -130,11 +130,18 @@ pub fn items_recorded_in(at: AtStore, period: Period) -> sql.Rows<access.Items> 
     """)
 }
 
-// An item's days in the period, and those around it that may be similar to one of them.
-pub fn history(at: AtStore, edit tx: Tx, item: Item, period: Period) -> List<Record> {
+// An item's days in the period, and for `reach` days on each side. By default, those are the ones
+// that may be similar to one of the period's.
+pub fn history(
+  at: AtStore,
+  edit tx: Tx,
+  item: Item,
+  period: Period,
+  reach: Int = reach_in_days,
+) -> List<Record> {
   tx.all<SheetRow>("""
     select * from {sheets_of(at, item)}
-    where day between {period.from}::date - {reach_in_days}::int and {period.to}::date + {reach_in_days}::int
+    where day between {period.from}::date - {reach}::int and {period.to}::date + {reach}::int
     order by day
     """)
     .map(row => row.record())

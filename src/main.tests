@@ -1095,6 +1095,87 @@ test "clerks who order at once leave one order for each delivery" {
   })
 }
 
+// ## The order sheet
+
+fn sheet_for(clerk: TestClient, date: Int, query: Str = "") -> Reply {
+  clerk.get("/stores/1/order-sheet?day={november(date)}&{query}")
+}
+
+fn only(date: Int) -> Text { "from={november(date)}&to={november(date)}" }
+
+// The first item's `stock`, `expired` and `unordered`.
+fn counts(shown: Reply) -> Text {
+  ["stock", "expired", "unordered"].map(name => shown.json_at("items.0.{name}")).join(" ")
+}
+
+fn enter_tuesday(clerk: TestClient, entries: Str) {
+  expect enter(clerk, first_item, november(3), entries).status() == 200
+}
+
+const slow_tuesday: Str = """
+  \{"hour":6,"delivered":4},\{"hour":11,"delivered":8},\{"hour":17,"delivered":8},
+  \{"hour":7,"sold":4},\{"hour":12,"sold":2},\{"hour":18,"sold":2}
+  """
+
+test "an item starts at its latest closed day among the seven before" {
+  with_a_monday(aoi => {
+    expect [2, 3, 4, 9, 10].map(date => counts(sheet_for(aoi, date)))
+      == ["null null null", "0 0 0", "0 0 3", "0 0 18", "null null null"]
+
+    enter_tuesday(aoi, slow_tuesday)
+    expect close(aoi, first_item, november(3), 12).status() == 200
+    expect [3, 4, 10].map(date => counts(sheet_for(aoi, date))) == ["0 0 0", "12 0 0", "12 0 18"]
+  })
+}
+
+test "`through` moves the start only if the day before has an open record" {
+  with_a_monday(aoi => {
+    expect counts(sheet_for(aoi, 4, "through=22")) == "0 0 3"
+
+    enter_tuesday(aoi, `{"hour":6,"delivered":8},{"hour":16,"sold":1},{"hour":5,"sold":2}`)
+    expect [15, 16, 4, 5].map(hour => counts(sheet_for(aoi, 4, "through={hour}")))
+      == ["8 0 2", "7 0 1", "7 0 1", "5 5 0"]
+    expect counts(sheet_for(aoi, 5, "through=15")) == "0 0 5"
+
+    expect close(aoi, first_item, november(3), 5).status() == 200
+    expect counts(sheet_for(aoi, 4, "through=15")) == "5 5 0"
+  })
+}
+
+test "stock that keeps for a week is dated by deliveries from two weeks before the sheet's day" {
+  with_a_monday(aoi => {
+    change_terms(aoi, life: 168)
+    enter_tuesday(aoi, `{"hour":6,"delivered":3},{"hour":7,"delivered":5}`)
+    expect close(aoi, first_item, november(9), 8).status() == 200
+    expect counts(sheet_for(aoi, 16)) == "8 3 18"
+  })
+}
+
+test "the sheet needs a day, an hour of the clock and a period that runs forward" {
+  with_a_monday(aoi => {
+    shown = sheet_for(aoi, 3)
+    expect (shown.text_at("from"), shown.text_at("to")) == ("2026-10-06", "2026-11-02")
+    expect aoi.get("/stores/1/order-sheet").status() == 400
+    expect sheet_for(aoi, 3, "through=24").status() == 400
+    expect sheet_for(aoi, 3, "from=2026-11-03").status() == 400
+    expect aoi.get("/stores/1/order-sheet?day=2000-01-01").status() == 400
+    expect aoi.get("/stores/1/order-sheet?day=2999-12-31").status() == 200
+  })
+}
+
+test "the sheet can be narrowed and paged, and has items with nothing recorded" {
+  with_a_monday(aoi => {
+    _ = aoi.put("{add_item(aoi, 1, "Plum")}/orders/2026-11-03/6", `{"packs":1}`)
+    first = sheet_for(aoi, 4, "limit=1")
+    expect first.int_at("items.size") == 1 and counts(first) == "0 0 3"
+    for query in ["after={first.text_at("next")}", "item=2"] {
+      plum = sheet_for(aoi, 3, query)
+      expect plum.text_at("items.0.name") == "Plum"
+      expect [0, 1].map(at => plum.text_at("items.0.rows.{at}.status")) == ["placed", "unknown"]
+    }
+  })
+}
+
 // ## From the records to the reports
 // The proofs start from a list of days, and end with rows and totals. This checks the code on each
 // side of them: that the right days are saved and loaded, in order, and that the answer is sent.
@@ -1213,6 +1294,8 @@ test "a clerk can't reach another store's days or orders by either store's path"
     }
 
     expect ren.get("/stores/2/table?item=1").int_at("items.size") == 0
+    expect ren.get("/stores/2/order-sheet?day=2027-02-02&item=1").int_at("items.size") == 0
+    expect ren.get("/stores/1/order-sheet?day=2027-02-02").status() == 404
   })
 }
 
@@ -1220,7 +1303,9 @@ test "a clerk can't reach another store's days or orders by either store's path"
 fn probe_as(ren: TestClient) -> List<Text> {
   var replies = ["/stores", "/accounts", "/comparison?store=1"].map(path => ren.get(path))
   for store in ["/stores/1", "/stores/2"] {
-    for rest in ["", "/items", "/items?limit=1", "/table?limit=1", "/table.txt"] {
+    for rest in [
+      "", "/items", "/items?limit=1", "/table?limit=1", "/table.txt", "/order-sheet?day=2027-02-09",
+    ] {
       replies.push(ren.get(store + rest))
     }
 
@@ -1339,8 +1424,9 @@ fn set_up_store(name: Str) -> Customer {
     _ = clerk.put("{item}/orders/2027-02-02/11", `{"packs":1}`)
   }
 
-  for list in ["/stores/{store}/items", "/stores/{store}/table"] {
-    _ = clerk.get("{list}?after={clerk.get("{list}?limit=1").text_at("next")}")
+  for rest in ["items?", "table?", "order-sheet?day=2027-02-02&"] {
+    list = "/stores/{store}/{rest}"
+    _ = clerk.get("{list}after={clerk.get("{list}limit=1").text_at("next")}")
   }
 
   Customer {

@@ -6,8 +6,9 @@ import server/db { Tx }
 import server/http
 import server/verbs { Verbs }
 import ./access { AtStore, Login }
+import ./book { PlacedOrder }
 import ./calendar { Day }
-import ./items
+import ./items { Item }
 import ./ledger
 import ./sheet { Units }
 
@@ -51,5 +52,13 @@ fn withdraw(at: AtStore, edit tx: Tx, item: Int, day: Day, hour: Int) {
   tx.execute("""
     delete from {access.placed_orders(at)}
     where item_id = {locked.item.id} and day = {day} and hour = {hour}
+    """)
+}
+
+// An item's orders for a day, and for `reach` days on each side.
+pub fn around(at: AtStore, edit tx: Tx, item: Item, day: Day, reach: Int) -> List<PlacedOrder> {
+  tx.all<PlacedOrder>("""
+    select day, hour, units from {access.placed_orders(at)}
+    where item_id = {item.id} and day between {day}::date - {reach}::int and {day}::date + {reach}::int
     """)
 }

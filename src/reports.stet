@@ -1,15 +1,20 @@
-// The routes for the clerk's table.
+// The routes for the clerk's table and order sheet.
 import error
+import format
 import json { Json }
+import time
 import server/db { Tx }
 import server/http
 import server/row_ids { Id }
 import server/verbs { Verbs }
 import ./access { AtStore, Items, Login }
+import ./book { Book, Start }
 import ./calendar { Day, Period, Weekday, max_period_days }
 import ./figures
 import ./items { Item }
 import ./ledger
+import ./order_sheet { Entry }
+import ./placed
 import ./printed
 import ./stores { Paging }
 import ./weekly { Line }
@@ -18,11 +23,16 @@ pub fn add_routes(edit router: http.Router<Login>) {
   router.with(http.Options { time_limit: 60s }, group => {
     group.query("GET /stores/:store/table", show_table)
     group.query("GET /stores/:store/table.txt", print_table)
+    group.query("GET /stores/:store/order-sheet", show_order_sheet)
   })
 }
 
 pub fn period_of(from: Day?, to: Day?) -> Period {
-  calendar.period(from, to else calendar.yesterday(Clock.now())) else fail error.bad_request(
+  period_ending(from, to else calendar.yesterday(Clock.now()))
+}
+
+fn period_ending(from: Day?, to: time.Date) -> Period {
+  calendar.period(from, to) else fail error.bad_request(
     "A period has to be 1 to {max_period_days} days, in the year 2000 or later."
   )
 }
@@ -74,4 +84,37 @@ fn print_table(at: AtStore, edit tx: Tx, query: TableQuery, paging: Paging) -> h
   }
 
   http.text(200, text)
+}
+
+// ## The order sheet
+
+data SheetQuery is http.Query {
+  day: Day,
+  through: time.Hour? = none,
+  from: Day? = none,
+  to: Day? = none,
+  item: Int? = none,
+}
+
+data SheetItem { id: Id<Items>, name: Text, entry: format.Flat<Entry> }
+data OrderSheet is Json { day: Day, from: Day, to: Day, items: List<SheetItem>, next: Text? }
+
+fn show_order_sheet(at: AtStore, edit tx: Tx, query: SheetQuery, paging: Paging) -> OrderSheet {
+  (day, schedule) = (query.day, at.store.delivery_hours)
+  day_before = day.plus_days(-1) else panic("there are dates before the year 2000")
+  period = period_ending(query.from, query.to else day_before)
+  through = query.through.map(hour => calendar.slot_of(schedule, hour))
+  var wanted = access.items(at).read_only()
+  if query.item is some(id) { wanted = wanted.where("id = {id}") }
+  page = tx.page<Item>(wanted, "id", paging.page())
+
+  var listed = List<SheetItem>()
+  for item in page.items {
+    nearby = ledger.history(at, edit tx, item, Period { from: day, to: day }, book.days_before)
+    booked = Book(schedule, day, nearby, placed.around(at, edit tx, item, day, book.days_before))
+    entry = order_sheet.entry(item.terms(), schedule, booked, Start.find(day, through, nearby))
+    listed.push(SheetItem { id: item.id, name: item.name, entry: format.Flat(entry) })
+  }
+
+  OrderSheet { day, from: period.from, to: period.to, items: listed, next: page.next }
 }

@@ -1,0 +1,122 @@
+// What's known of an item around the day that's being ordered for: where its shelf was last known,
+// and which deliveries have been recorded or ordered.
+import sql { Row }
+import time
+import ./calendar { Day, Schedule }
+import ./record { Record }
+import ./sheet { Slot, Stock, Units, hours_in_day }
+
+// ## Hours
+// They're counted from two weeks before the order's day. The start is at most a week before that
+// day, and its stock can be good for a week.
+
+pub const days_before = 14
+const days_after = 7
+const days_to_find_start = 7
+
+pub const order_day_begins = days_before * hours_in_day
+pub const hours_in_book = (days_before + 1 + days_after) * hours_in_day
+
+fn hour_of(order_day: Day, day: Day, slot: Slot) -> Int {
+  order_day_begins + time.days_between(order_day, day) * hours_in_day + slot
+}
+
+// A delivery's hours, from when it's due until the next one is.
+pub data Span { from: Int, until: Int } where 0 <= from < until <= hours_in_book
+
+// ## The start
+
+// `stock` is what was on the shelf as `hour` began.
+pub data Start { hour: Int, stock: Stock } where 0 <= hour <= order_day_begins
+
+// `through` is the last hour of the day before that's known to be fully recorded.
+pub fn Start.find(day: Day, through: Slot?, records: [Record]) -> Start? {
+  if through is some(slot) {
+    for record in records {
+      if time.days_between(record.day, day) == 1 and not record.is_closed {
+        return Start {
+          hour: hour_of(day, record.day, slot) + 1,
+          stock: record.sheet.stock[slot + 1],
+        }
+      }
+    }
+  }
+
+  for ago in 1..=days_to_find_start {
+    for record in records {
+      if time.days_between(record.day, day) == ago and record.is_closed {
+        return Start {
+          hour: hour_of(day, record.day, 0) + hours_in_day,
+          stock: record.sheet.remaining(),
+        }
+      }
+    }
+  }
+
+  none
+}
+
+// ## Deliveries
+
+pub data PlacedOrder is Row { day: Day, hour: time.Hour, units: Units }
+
+pub type Book {
+  pub readonly deliveries: List<Span>,
+  pub readonly recorded: [Units; hours_in_book],
+  pub readonly ordered: [Units?; hours_in_book],
+}
+
+// Records and orders outside the book's hours are left out.
+pub fn Book.new(schedule: Schedule, day: Day, records: [Record], orders: [PlacedOrder]) -> Book {
+  var recorded: [Units; hours_in_book] = [0; hours_in_book]
+  for record in records {
+    for slot, entry in record.sheet.hours {
+      hour = hour_of(day, record.day, slot)
+      if 0 <= hour < hours_in_book { recorded[hour] = entry.delivered }
+    }
+  }
+
+  var ordered: [Units?; hours_in_book] = [none; hours_in_book]
+  for order in orders {
+    hour = hour_of(day, order.day, calendar.slot_of(schedule, order.hour))
+    if 0 <= hour < hours_in_book { ordered[hour] = order.units }
+  }
+
+  var deliveries = List<Span>()
+  for number in 0..hours_in_book / hours_in_day { deliveries.append(spans(schedule, number)) }
+
+  Book { deliveries, recorded, ordered }
+}
+
+// The deliveries of one of the book's days.
+pub fn spans(schedule: Schedule, number: Int) -> List<Span> {
+  begins = number * hours_in_day
+  calendar.windows(schedule)
+    .map(window => Span { from: begins + window.from, until: begins + window.until })
+}
+
+pub type Source = delivered(Int) | placed(Int) | unordered
+
+// A delivery only has several orders if the store's hours have moved.
+pub fn Book.source(self, span: Span) -> Source {
+  delivered = @recorded[span.from..span.until].sum(units => Int(units))
+  if delivered > 0 { return :delivered(delivered) }
+
+  orders = @ordered[span.from..span.until]
+  if orders.all(order => order is none) { return :unordered }
+  :placed(orders.sum(order => Int(order else 0)))
+}
+
+pub fn Book.count_unordered(self, start: Start) -> Int {
+  @deliveries.count(
+    span => start.hour < span.until <= order_day_begins and @source(span) == :unordered
+  )
+}
+
+// The stock is the units that came last, so any beyond those that can still be good have expired.
+pub fn Book.count_expired(self, start: Start, life: Int) -> Int {
+  require life >= 1
+
+  good = @recorded[max(start.hour + 1 - life, 0)..start.hour].sum(units => Int(units))
+  max(start.stock - good, 0)
+}
