@@ -5,6 +5,7 @@ import time
 import ./calendar { Day, Schedule }
 import ./record { Record }
 import ./sheet { Slot, Stock, Units, hours_in_day }
+import ./stock { hours_in_week }
 
 // ## Hours
 // They're counted from two weeks before the order's day. The start is at most a week before that
@@ -119,4 +120,27 @@ pub fn Book.count_expired(self, start: Start, life: Int) -> Int {
 
   good = @recorded[max(start.hour + 1 - life, 0)..start.hour].sum(units => Int(units))
   max(start.stock - good, 0)
+}
+
+// ## What's coming
+
+// By then, the book's last delivery has expired.
+pub const hours_followed = hours_in_book + hours_in_week
+
+// `arriving` has the units that come in each hour. `promised` has each delivery's ordered units at
+// the hour when it's due, which is when they come unless the store's hours have moved.
+pub data Supply { arriving: [Int; hours_followed], promised: [Int; hours_followed] }
+
+pub fn Book.supply(self, start: Start) -> Supply {
+  var arriving = [0; hours_followed], promised = [0; hours_followed]
+  for hour, units in @recorded { arriving[hour] = units }
+
+  for span in @deliveries {
+    if span.until <= start.hour { continue }
+    :placed(units) = @source(span) else continue
+    promised[span.from] = units
+    for hour in span.from..span.until { arriving[max(hour, start.hour)] += @ordered[hour] else 0 }
+  }
+
+  Supply { arriving, promised }
 }

@@ -1176,6 +1176,51 @@ test "the sheet can be narrowed and paged, and has items with nothing recorded" 
   })
 }
 
+// The first item's rows, as units with `on_shelf` in brackets, and any status but `suggested`.
+fn rows(shown: Reply) -> Text {
+  List
+    .filled_by(shown.int_at("items.0.rows.size"), at => {
+      row = "items.0.rows.{at}"
+      var text = "{shown.json_at("{row}.units")} ({shown.json_at("{row}.on_shelf")})"
+      status = shown.text_at("{row}.status")
+      if status != "suggested" { text.add(" {status}") }
+      if shown.json_at("{row}.overfull") == "true" { text.add(" overfull") }
+      text
+    })
+    .join(", ")
+}
+
+test "a recorded delivery comes in place of its order, and sales after the start are ignored" {
+  with_a_monday(aoi => {
+    place_day(aoi, 3, [3, 4, 0])
+    expect rows(sheet_for(aoi, 3)) == "12 (0) placed, 16 (8) placed overfull, 0 (16) placed"
+
+    enter_tuesday(aoi, `{"hour":6,"delivered":5,"sold":5},{"hour":10,"delivered":3}`)
+    expect rows(sheet_for(aoi, 3)) == "8 (0) delivered, 16 (4) placed, 0 (12) placed"
+  })
+}
+
+test "an order keeps its hour when the store's deliveries move" {
+  with_a_monday(aoi => {
+    place_day(aoi, 3, [0, 3, 2])
+    expect admin().put("/stores/1", store_body("Ueno", "[6,15]")).status() == 200
+
+    // The twelve still come at 11, too late for the four who come at 7.
+    expect rows(sheet_for(aoi, 3)) == "12 (0) placed, 8 (4) placed"
+  })
+}
+
+test "with no start or no usable day, the rows have only what's known without a replay" {
+  with_a_monday(aoi => {
+    (date, query) = each((10, ""), (3, "to=2026-11-01"))
+    place_day(aoi, date, [0, 1, 5])
+    change_terms(aoi, shelf: 19)
+    shown = sheet_for(aoi, date, query)
+    expect rows(shown) == "0 (null) placed, 4 (null) placed, 20 (null) placed overfull"
+    expect [0, 1].map(at => shown.json_at("items.0.rows.{at}.overfull")) == ["false", "null"]
+  })
+}
+
 // ## From the records to the reports
 // The proofs start from a list of days, and end with rows and totals. This checks the code on each
 // side of them: that the right days are saved and loaded, in order, and that the answer is sent.

@@ -112,7 +112,9 @@ fn show_order_sheet(at: AtStore, edit tx: Tx, query: SheetQuery, paging: Paging)
   for item in page.items {
     nearby = ledger.history(at, edit tx, item, Period { from: day, to: day }, book.days_before)
     booked = Book(schedule, day, nearby, placed.around(at, edit tx, item, day, book.days_before))
-    entry = order_sheet.entry(item.terms(), schedule, booked, Start.find(day, through, nearby))
+    start = Start.find(day, through, nearby)
+    days = figures.assess(ledger.history(at, edit tx, item, period), period)
+    entry = order_sheet.entry(item.terms(), schedule, day, booked, start, days)
     listed.push(SheetItem { id: item.id, name: item.name, entry: format.Flat(entry) })
   }
 
