@@ -96,6 +96,11 @@ pub fn spans(schedule: Schedule, number: Int) -> List<Span> {
     .map(window => Span { from: begins + window.from, until: begins + window.until })
 }
 
+pub fn Book.with_order(take self, span: Span, units: Units) -> Book {
+  @ordered[span.from] = units
+  self
+}
+
 pub type Source = delivered(Int) | placed(Int) | unordered
 
 // A delivery only has several orders if the store's hours have moved.

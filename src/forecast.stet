@@ -1,7 +1,7 @@
-// Follows an item's shelf from the order sheet's start, through each replayed week. As in
-// stock.stet, the shelf always has the newest of what came, so one number describes it, in
-// hundredths of a unit.
-import ./book { Start, Supply, hours_followed }
+// Follows an item's shelf from the order sheet's start through each replayed week, and chooses the
+// orders that lose least. As in stock.stet, the shelf always has the newest of what came, so one
+// number describes it, in hundredths of a unit.
+import ./book { Book, Span, Start, Supply, hours_followed }
 import ./calendar { Day }
 import ./demand { Past }
 import ./figures { Assessed }
@@ -45,4 +45,64 @@ pub fn Forecast.on_shelf(self, supply: Supply, hour: Int) -> Int {
   for week in @weeks { most = max(most, @follow(supply, week)[hour]) }
 
   most.ceil_div(hundredths)
+}
+
+// ## Suggesting
+
+// How far what's coming in an hour would overfill a shelf that has `held`.
+fn Forecast.excess(self, supply: Supply, hour: Int, held: Int) -> Int {
+  needed = max(supply.arriving[hour], supply.promised[hour])
+  if needed == 0 { 0 } else { max(held + (needed - @terms.shelf_capacity) * hundredths, 0) }
+}
+
+fn Forecast.overfills_more(self, supply: Supply, than: Supply) -> Bool {
+  for week in @weeks {
+    (held, was_held) = (@follow(supply, week), @follow(than, week))
+    for hour in @start.hour..hours_followed {
+      if @excess(supply, hour, held[hour]) > @excess(than, hour, was_held[hour]) { return true }
+    }
+  }
+
+  false
+}
+
+// The cost of all that ever expires, and the margin that's missed in the span's hours. It's for all
+// the replays together, in hundredths of a yen.
+fn Forecast.loss(self, supply: Supply, span: Span) -> Int {
+  var expired = 0, unserved = 0
+  for week in @weeks {
+    held = @follow(supply, week)
+    for hour in span.from..hours_followed {
+      spare = held[hour] + supply.arriving[hour] * hundredths - @wanted(week, hour)
+      expired += max(spare, 0) - held[hour + 1]
+      if hour < span.until { unserved += max(-spare, 0) }
+    }
+  }
+
+  expired * @terms.cost + unserved * (@terms.price - @terms.cost)
+}
+
+// A pack never sells better than the one before it, or fits where that one didn't. So the packs
+// that are worth adding all come before those that aren't.
+fn Forecast.best_packs(self, booked: Book, span: Span) -> Int {
+  before = booked.supply(@start)
+  orders.count_passing(@terms.shelf_capacity / @terms.pack_size, packs => {
+    tried = booked.with_order(span, packs * @terms.pack_size).supply(@start)
+    if @overfills_more(tried, before) { return false }
+    one_fewer = booked.with_order(span, (packs - 1) * @terms.pack_size).supply(@start)
+    @loss(tried, span) < @loss(one_fewer, span)
+  })
+}
+
+// Returns the book as it would be if each of these deliveries in turn got the best order, unless it
+// already has an order or a record.
+pub fn Forecast.fill(self, booked: Book, spans: [Span]) -> Book {
+  var filled = copy booked
+  for span in spans {
+    if booked.source(span) == :unordered {
+      filled = filled.with_order(span, @best_packs(filled, span) * @terms.pack_size)
+    }
+  }
+
+  filled
 }

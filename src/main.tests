@@ -1221,6 +1221,127 @@ test "with no start or no usable day, the rows have only what's known without a 
   })
 }
 
+const from_empty: Str = "4 (0), 8 (0), 8 (0)"
+
+test "the sheet suggests each delivery's packs, if the item has a start and a usable day" {
+  with_a_monday(aoi => {
+    expect sheet_for(aoi, 3).json_at("items.0")
+      == [
+        `{"id":1,"name":"Salmon","stock":0,"expired":0,"unordered":0,"rows":[`,
+        `{"hour":6,"status":"suggested","packs":1,"units":4,"on_shelf":0,"overfull":false},`,
+        `{"hour":11,"status":"suggested","packs":2,"units":8,"on_shelf":0,"overfull":false},`,
+        `{"hour":17,"status":"suggested","packs":2,"units":8,"on_shelf":0,"overfull":false}]}`,
+      ].join("")
+    expect rows(sheet_for(aoi, 9)) == from_empty
+
+    unknown = "null (null) unknown, null (null) unknown, null (null) unknown"
+    expect rows(sheet_for(aoi, 10)) == unknown
+    expect summary(sheet_for(aoi, 3, only(1))) == "0 0 0: {unknown}"
+  })
+}
+
+fn summary(shown: Reply) -> Text { "{counts(shown)}: {rows(shown)}" }
+
+test "suggestions allow for the day before's orders, as they're placed, replaced and withdrawn" {
+  with_a_monday(aoi => {
+    expect summary(sheet_for(aoi, 4)) == "0 0 3: {from_empty}"
+    for _ in 0..2 { place_day(aoi, 3, usual_packs) }
+    expect summary(sheet_for(aoi, 4)) == "0 0 0: 4 (2), 8 (2), 4 (2)"
+    _ = put_order(aoi, 3, 17, 0)
+    expect summary(sheet_for(aoi, 4)) == "0 0 0: {from_empty}"
+    withdraw(aoi, 3, 17)
+    expect summary(sheet_for(aoi, 4)) == "0 0 1: {from_empty}"
+  })
+}
+
+test "after a slow day the sheet orders less, and placing that changes no figure" {
+  with_a_monday(aoi => {
+    place_day(aoi, 3, usual_packs)
+    enter_tuesday(aoi, slow_tuesday)
+    expect summary(sheet_for(aoi, 4, "through=22")) == "12 0 0: 0 (12), 0 (8), 8 (0)"
+    expect summary(sheet_for(aoi, 4)) == "0 0 0: 4 (2), 8 (2), 4 (2)"
+    place_day(aoi, 4, [0, 0, 2])
+    expect rows(sheet_for(aoi, 4, "through=22")) == "0 (12) placed, 0 (8) placed, 8 (0) placed"
+  })
+}
+
+test "expired stock neither sells nor takes room" {
+  with_a_monday(aoi => {
+    change_terms(aoi, life: 18)
+    enter_tuesday(aoi, `{"hour":6,"delivered":8},{"hour":17,"delivered":8},{"hour":7,"sold":4}`)
+    expect close(aoi, first_item, november(3), 12).status() == 200
+    expect summary(sheet_for(aoi, 4, only(2))) == "12 4 0: 0 (8), 8 (0), 8 (0)"
+  })
+}
+
+test "a suggestion leaves room for a later order, whose units outlast a change of pack size" {
+  with_a_monday(aoi => {
+    change_terms(aoi, life: 72)
+    expect rows(sheet_for(aoi, 3)) == from_empty
+    _ = put_order(aoi, 4, 6, 5)
+    expect rows(sheet_for(aoi, 3)) == "4 (0), 8 (0), 4 (0)"
+
+    withdraw(aoi, 4, 6)
+    _ = (put_order(aoi, 3, 6, 3), put_order(aoi, 3, 11, 4))
+    for pack in [4, 2] {
+      change_terms(aoi, pack, life: 72)
+      expect rows(sheet_for(aoi, 3)) == "12 (0) placed, 16 (8) placed overfull, 0 (16)"
+    }
+  })
+}
+
+test "a late truck's order comes at the start, until its delivery is recorded" {
+  with_a_monday(aoi => {
+    place_day(aoi, 3, usual_packs)
+    enter_tuesday(aoi, `{"hour":6,"delivered":4},{"hour":7,"sold":4}`)
+    enter_tuesday(aoi, `{"hour":11,"delivered":8},{"hour":12,"sold":8}`)
+    expect summary(sheet_for(aoi, 4, "through=18")) == "0 0 0: 0 (8), 4 (4), 8 (0)"
+    expect summary(sheet_for(aoi, 4, "through=5")) == "0 0 0: {from_empty}"
+    enter_tuesday(aoi, `{"hour":19,"delivered":4}`)
+    expect summary(sheet_for(aoi, 4, "through=19")) == "4 0 0: 0 (4), 8 (0), 8 (0)"
+  })
+}
+
+test "the sheet orders for what a day missed too" {
+  with_a_monday(aoi => {
+    enter_tuesday(aoi, `{"hour":6,"delivered":4},{"hour":7,"sold":4}`)
+    expect close(aoi, first_item, november(3), 0).status() == 200
+    expect rows(sheet_for(aoi, 4, only(3))) == "8 (0), 8 (3), 4 (3)"
+  })
+}
+
+test "a suggestion loses least over all the replays" {
+  with_a_monday(aoi => {
+    record_monday(aoi, 9, morning: 8)
+    expect rows(sheet_for(aoi, 16)) == "8 (0), 8 (4), 8 (4)"
+    change_terms(aoi, life: 5)
+    expect rows(sheet_for(aoi, 16)) == "4 (0), 8 (0), 4 (0)"
+  })
+}
+
+test "orders count up to seven days after the sheet's day" {
+  with_a_monday(aoi => {
+    change_terms(aoi, shelf: 200, life: 168)
+
+    // This lasts just until the 10th, so what the 3rd leaves over is still there then.
+    _ = put_order(aoi, 4, 6, 27)
+    _ = put_order(aoi, 10, 6, 50)
+    expect rows(sheet_for(aoi, 3)) == "4 (0), 8 (0), 4 (0)"
+    _ = (put_order(aoi, 10, 6, 5), put_order(aoi, 11, 6, 50))
+    expect rows(sheet_for(aoi, 3)) == from_empty
+  })
+}
+
+test "a suggestion doesn't make the row of an order overfull after its delivery has moved" {
+  with_a_monday(aoi => {
+    change_terms(aoi, pack: 10)
+    _ = put_order(aoi, 3, 17, 2)
+    expect rows(sheet_for(aoi, 3)) == "10 (0), 0 (6), 20 (0) placed"
+    expect admin().put("/stores/1", store_body("Ueno", "[6,11]")).status() == 200
+    expect rows(sheet_for(aoi, 3)) == "0 (0), 20 (0) placed"
+  })
+}
+
 // ## From the records to the reports
 // The proofs start from a list of days, and end with rows and totals. This checks the code on each
 // side of them: that the right days are saved and loaded, in order, and that the answer is sent.

@@ -8,12 +8,13 @@ import ./figures { Assessed }
 import ./forecast { Forecast }
 import ./orders { Terms }
 
-pub type Status = delivered | placed | unknown
+pub type Status = delivered | placed | suggested | unknown
 
 // A figure is none if it can't be worked out.
 pub data Row {
   hour: time.Hour,
   status: Status,
+  packs: Int? = none,
   units: Int?,
   on_shelf: Int?,
   overfull: Bool? = false,
@@ -34,10 +35,7 @@ pub fn entry(
 ) -> Entry {
   spans = book.spans(schedule, book.days_before)
   rows = if start is some(known) and Forecast.of(terms, day, known, days) is some(ahead) {
-    supply = booked.supply(known)
-    List.filled_by(spans.size, at => {
-      row(terms, schedule[at], booked.source(spans[at]), ahead.on_shelf(supply, spans[at].from))
-    })
+    suggested_rows(ahead, schedule, booked)
   } else {
     List.filled_by(spans.size, at => row(terms, schedule[at], booked.source(spans[at]), none))
   }
@@ -48,6 +46,22 @@ pub fn entry(
     unordered: start.map(known => booked.count_unordered(known)),
     rows,
   }
+}
+
+// These are the rows that there would be once the suggestions were placed, except for their status.
+fn suggested_rows(ahead: Forecast, schedule: Schedule, booked: Book) -> List<Row> {
+  spans = book.spans(schedule, book.days_before)
+  filled = ahead.fill(booked, spans)
+  supply = filled.supply(ahead.start)
+  List.filled_by(spans.size, at => {
+    (hour, source) = (schedule[at], filled.source(spans[at]))
+    on_shelf = ahead.on_shelf(supply, spans[at].from)
+    if booked.source(spans[at]) == :unordered and source is :placed(units) {
+      Row { hour, status: :suggested, packs: units / ahead.terms.pack_size, units, on_shelf }
+    } else {
+      row(ahead.terms, hour, source, on_shelf)
+    }
+  })
 }
 
 fn row(terms: Terms, hour: time.Hour, source: Source, on_shelf: Int?) -> Row {

@@ -291,7 +291,7 @@ fn last_pack_earns(terms: Terms, hours: [WeekHour], weeks: [Demand], packs: [Int
 
 // Counts the numbers from 1 to `limit` that pass, given that those come before any that don't. It
 // tries 1 first, as there are usually none.
-fn count_passing(limit: Int, passes: fn(Count) -> Bool) -> Int {
+pub fn count_passing(limit: Int, passes: fn(Count) -> Bool) -> Int {
   claim result == 0 or 1 <= result <= limit
 
   var passed = 0, failed = limit + 1, next = 1
