@@ -1,0 +1,183 @@
+// A slow model of the order sheet. It follows each delivery's units until they're sold or expire,
+// and tries every number of packs. Hours count from the first delivery of the sheet's day.
+import time
+import ./book { PlacedOrder }
+import ./calendar { Day, Schedule }
+import ./order_sheet { Entry, Row }
+import ./orders { Terms }
+import ./record { Record }
+import ./stock { Demand }
+
+// `records` are in order, and `through` counts from its day's first delivery.
+pub data Night {
+  terms: Terms,
+  schedule: Schedule,
+  day: Day,
+  through: Int?,
+  records: List<Record>,
+  orders: List<PlacedOrder>,
+}
+
+data Truck { hour: Int, units: Int }
+
+fn Night.begins(self, day: Day) -> Int { 24 * time.days_between(@day, day) }
+
+// Returns the hour and the stock.
+fn Night.start(self) -> (Int, Int)? {
+  var latest: (Int, Int)? = none
+  for record in @records {
+    begins = @begins(record.day)
+    if record.is_closed and -7 * 24 <= begins < 0 {
+      latest = (begins + 24, record.sheet.remaining())
+    } else if begins == -24 and @through is some(slot) {
+      latest = (begins + slot + 1, record.sheet.stock[slot + 1])
+    }
+  }
+
+  latest
+}
+
+fn Night.recorded(self, from: Int, until: Int) -> List<Truck> {
+  var trucks = List<Truck>()
+  for record in @records {
+    for slot, entry in record.sheet.hours {
+      truck = Truck { hour: @begins(record.day) + slot, units: entry.delivered }
+      if truck.units > 0 and from <= truck.hour < until { trucks.push(truck) }
+    }
+  }
+
+  trucks
+}
+
+fn Night.ordered(self, from: Int, until: Int) -> List<Truck> {
+  @orders
+    .map(order => Truck { hour: @begins(order.day) + order.hour - @schedule[0], units: order.units })
+    .filter(truck => from <= truck.hour < until)
+}
+
+// The sheet's first delivery is number 0.
+fn Night.due(self, number: Int) -> Int {
+  24 * number.floor_div(@schedule.size) + @schedule[number.floor_mod(@schedule.size)] - @schedule[0]
+}
+
+// ## One replay
+// Amounts are in hundredths of a unit.
+
+data Batch { expires: Int, left: Int }
+
+// `needs` has the room that each truck needs when it comes, and each placed row when it's due.
+data Plan { start: Int, shelf: List<Batch> = [], trucks: List<Truck> = [], needs: List<Truck> = [] }
+
+// `found` and `missed` have each hour from the start.
+data Run { found: List<Int> = [], missed: List<Int> = [], expired: Int = 0 }
+
+fn Night.run(self, plan: Plan, week: Demand) -> Run {
+  var shelf = copy plan.shelf, run = Run {}
+  for hour in plan.start..16 * 24 {
+    run.found.push(shelf.sum(batch => batch.left))
+    for truck in plan.trucks {
+      if truck.hour != hour { continue }
+      shelf.push(Batch { expires: hour + @terms.shelf_life_hours, left: truck.units * 100 })
+    }
+
+    var wanted = week[(24 * (@day.weekday() - 1) + hour).floor_mod(168)]
+    for edit batch in shelf {
+      sold = min(batch.left, wanted)
+      batch.left -= sold
+      wanted -= sold
+      if batch.expires == hour + 1 { run.expired += replace(edit batch.left, 0) }
+    }
+
+    run.missed.push(wanted)
+    shelf.retain(batch => batch.left > 0)
+  }
+
+  run
+}
+
+// ## The sheet
+
+fn Night.plan(self, start: Int, remaining: Int) -> Plan {
+  var plan = Plan { start }, undated = remaining
+  for truck in @recorded(Int.min_value(), start).reversed() {
+    (units, expires) = (min(truck.units, undated), truck.hour + @terms.shelf_life_hours)
+    undated -= units
+    if expires > start { plan.shelf.insert(0, Batch { expires, left: units * 100 }) }
+  }
+
+  for number in -7 * @schedule.size..8 * @schedule.size {
+    (due, next) = (@due(number), @due(number + 1))
+    if not @recorded(due, next).is_empty() {
+      plan.trucks.append(@recorded(max(due, start), next))
+    } else if next > start {
+      ordered = @ordered(due, next)
+      plan.trucks.append(ordered.map(truck => Truck { ..truck, hour: max(truck.hour, start) }))
+      plan.needs.push(Truck { hour: due, units: ordered.sum(truck => truck.units) })
+    }
+  }
+
+  plan.needs.extend(plan.trucks)
+  plan
+}
+
+// Returns none if the truck would take room that a later one needs.
+fn Night.loss(self, plan: Plan, weeks: [Demand], truck: Truck, next: Int) -> Int? {
+  tried = Plan { ..copy plan, trucks: plan.trucks + [truck] }
+  var lost = 0
+  for week in weeks {
+    (before, after) = (@run(plan, week), @run(tried, week))
+    for later in plan.needs {
+      if later.hour <= truck.hour or later.units == 0 { continue }
+      found = after.found[later.hour - plan.start]
+      overfills = found + later.units * 100 > @terms.shelf_capacity * 100
+      if overfills and found > before.found[later.hour - plan.start] { return none }
+    }
+
+    missed = after.missed[truck.hour - plan.start..next - plan.start].sum()
+    lost += after.expired * @terms.cost + missed * (@terms.price - @terms.cost)
+  }
+
+  lost
+}
+
+fn Night.best_packs(self, plan: Plan, weeks: [Demand], number: Int, on_shelf: Int) -> Int {
+  var choices = List<(Int, Int)>()
+  for packs in 0..=max(@terms.shelf_capacity - on_shelf, 0) / @terms.pack_size {
+    truck = Truck { hour: @due(number), units: packs * @terms.pack_size }
+    if @loss(plan, weeks, truck, @due(number + 1)) is some(lost) { choices.push((lost, packs)) }
+  }
+
+  (choices.min() else panic("ordering nothing takes no room")).1
+}
+
+// Returns none if there's no start.
+pub fn Night.entry(self, weeks: [Demand]) -> Entry? {
+  (start, remaining) = try @start()
+  var plan = @plan(start, remaining), rows = List<Row>(), unordered = 0
+  for number in -7 * @schedule.size..@schedule.size {
+    (due, next) = (@due(number), @due(number + 1))
+    (recorded, ordered) = (@recorded(due, next), @ordered(due, next))
+    if number < 0 {
+      if next > start and recorded.is_empty() and ordered.is_empty() { unordered += 1 }
+      continue
+    }
+
+    found = weeks.map(week => @run(plan, week).found[due - start].ceil_div(100))
+    (hour, on_shelf) = (@schedule[number], found.max() else panic("there's a replay"))
+    if not recorded.is_empty() {
+      rows.push(Row { hour, status: :delivered, units: recorded.sum(truck => truck.units), on_shelf })
+    } else if not ordered.is_empty() {
+      units = ordered.sum(truck => truck.units)
+      overfull = units > 0 and on_shelf + units > @terms.shelf_capacity
+      rows.push(Row { hour, status: :placed, units, on_shelf, overfull })
+    } else {
+      packs = @best_packs(plan, weeks, number, on_shelf)
+      units = packs * @terms.pack_size
+      plan.trucks.push(Truck { hour: due, units })
+      rows.push(Row { hour, status: :suggested, packs, units, on_shelf })
+    }
+  }
+
+  expired = remaining - plan.shelf.sum(batch => batch.left) / 100
+  Entry { stock: remaining, expired, unordered, rows }
+}

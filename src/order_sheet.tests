@@ -1,0 +1,102 @@
+import random
+import ./book { PlacedOrder }
+import ./demand { Past }
+import ./night_clerk { Night }
+import ./record { Record }
+import ./samples
+import ./sheet
+
+// Days on both sides of day `number`, past each end of the book. Some are missing and some open,
+// trucks come at any hour, and stock is left to expire. The first is always usable.
+fn draw_records(edit rng: random.Rng, number: Int) -> List<Record> {
+  var records: List<Record> = [samples.closed_day(number - 18, 9, [2, 0, 3])], left = 0
+  (trucks, customers) = (0.3 * rng.float(), rng.float())
+  for offset in -17..=9 {
+    if not rng.chance(if offset < 0 { 0.8 } else { 0.15 }) { continue }
+    opening = left
+    var hours = sheet.blank_hours
+    for slot in 0..24 {
+      delivered = if rng.chance(trucks) { rng.below(12) } else { 0 }
+      sold = if rng.chance(customers) { min(rng.below(4), left + delivered) } else { 0 }
+      discarded = if rng.chance(0.02) { left + delivered - sold } else { 0 }
+      left += delivered - sold - discarded
+      hours[slot] = sheet.Hour { delivered, sold, discarded }
+    }
+
+    (day, is_closed) = (samples.day_at(number + offset), rng.chance(0.5))
+    records.push(Record {
+      day,
+      price: 150,
+      cost: 100,
+      is_closed,
+      sheet: sheet.Sheet(opening, hours),
+    })
+  }
+
+  records
+}
+
+const schedules: List<Schedule> = [[6], [6, 11, 17], [0, 1, 23], [2, 5, 9, 13, 18, 22]]
+
+// Some orders are from before the store's hours or the item's packs changed.
+fn draw_night(edit rng: random.Rng) -> Night {
+  (number, schedule) = (rng.below(7), schedules[rng.below(schedules.size)])
+  terms = Terms {
+    price: 150,
+    cost: 30 * rng.between(0, 5),
+    pack_size: rng.between(1, 5),
+    shelf_capacity: rng.between(5, 24),
+    shelf_life_hours: rng.between(1, if rng.chance(0.5) { 30 } else { 168 }),
+  }
+
+  (usual, moved) = (0.7 * rng.float(), if rng.chance(0.3) { 0.05 } else { 0.0 })
+  var placed = List<PlacedOrder>()
+  for offset in -9..=9 {
+    for hour in schedule[0]..24 {
+      if not rng.chance(if schedule.has(hour) { usual } else { moved }) { continue }
+      units = if rng.chance(0.2) { 0 } else { rng.below(terms.shelf_capacity + 2) }
+      placed.push(PlacedOrder { day: samples.day_at(number + offset), hour, units })
+    }
+  }
+
+  rng.shuffle(edit placed)
+  through = if rng.chance(0.6) { some(rng.below(24)) } else { none }
+  records = draw_records(edit rng, number)
+  Night { terms, schedule, day: samples.day_at(number), through, records, orders: placed }
+}
+
+fn days_of(night: Night) -> List<Assessed> {
+  figures.assess(night.records, calendar.Period { from: night.records[0].day, to: night.day })
+}
+
+fn entry_for(night: Night) -> Entry {
+  booked = Book(night.schedule, night.day, night.records, night.orders)
+  start = Start.find(night.day, night.through, night.records)
+  entry(night.terms, night.schedule, night.day, booked, start, days_of(night))
+}
+
+test "it agrees with following each delivery's units and trying every order" (seed: u64) {
+  var rng = random.new(seed)
+  night = draw_night(edit rng)
+  past = Past.of(days_of(night)) else panic("the first day is usable")
+  shown = entry_for(night)
+  if night.entry(orders.past_weeks(past.demands)) is some(expected) {
+    expect shown == expected
+  } else {
+    expect shown.stock is none and shown.rows.all(shown_row => shown_row.status != :suggested)
+  }
+}
+
+test "placing the suggestions in turn changes nothing but their status" (seed: u64) {
+  var rng = random.new(seed)
+  var night = draw_night(edit rng)
+  var expected = entry_for(night)
+  for at in 0..expected.rows.size {
+    was = expected.rows[at]
+    if was.status != :suggested { continue }
+    units = was.units else panic("a suggestion has units")
+    night.orders.push(PlacedOrder { day: night.day, hour: was.hour, units })
+    expected.rows[at] = Row { ..was, status: :placed, packs: none, overfull: false }
+    expect entry_for(night) == expected
+  }
+}
