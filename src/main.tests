@@ -1342,6 +1342,28 @@ test "a suggestion doesn't make the row of an order overfull after its delivery 
   })
 }
 
+test "the sheet prints a line for each item, with its warnings" {
+  with_a_monday(aoi => {
+    _ = add_item(aoi, 1, "Plum\nrice")
+    change_terms(aoi, life: 18)
+    enter_tuesday(aoi, `{"hour":6,"delivered":8},{"hour":16,"delivered":8},{"hour":7,"sold":4}`)
+    _ = enter(aoi, first_item, november(4), `{"hour":6,"delivered":4}`)
+    _ = put_order(aoi, 4, 11, 5)
+
+    path = "/stores/1/order-sheet.txt?day=2026-11-04&through=23"
+    expect aoi.get(path).body == """
+      Orders for 2026-11-04, by the demand of 2026-10-07 to 2026-11-03
+
+      item       stock  06:00        11:00      17:00                  warnings
+      Salmon        12  delivered 4  placed 20  suggested 0 (0 packs)  4 expired, 1 earlier delivery unordered, 11:00 overfull
+      Plum�rice      -  unknown      unknown    unknown
+
+      """
+    expect aoi.get("{path}&limit=1").contains("For more items, add after=")
+    expect add_clerk("ren", add_store("Kanda")).get(path).status() == 404
+  })
+}
+
 // ## From the records to the reports
 // The proofs start from a list of days, and end with rows and totals. This checks the code on each
 // side of them: that the right days are saved and loaded, in order, and that the answer is sent.
@@ -1595,6 +1617,7 @@ fn set_up_store(name: Str) -> Customer {
     _ = clerk.get("{list}after={clerk.get("{list}limit=1").text_at("next")}")
   }
 
+  _ = clerk.get("/stores/{store}/order-sheet.txt?day=2027-02-02")
   Customer {
     people: [clerk],
     staff: [admin()],

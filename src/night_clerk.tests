@@ -51,7 +51,10 @@ fn Night.recorded(self, from: Int, until: Int) -> List<Truck> {
 
 fn Night.ordered(self, from: Int, until: Int) -> List<Truck> {
   @orders
-    .map(order => Truck { hour: @begins(order.day) + order.hour - @schedule[0], units: order.units })
+    .map(order => Truck {
+      hour: @begins(order.day) + order.hour - @schedule[0],
+      units: order.units,
+    })
     .filter(truck => from <= truck.hour < until)
 }
 
@@ -165,7 +168,12 @@ pub fn Night.entry(self, weeks: [Demand]) -> Entry? {
     found = weeks.map(week => @run(plan, week).found[due - start].ceil_div(100))
     (hour, on_shelf) = (@schedule[number], found.max() else panic("there's a replay"))
     if not recorded.is_empty() {
-      rows.push(Row { hour, status: :delivered, units: recorded.sum(truck => truck.units), on_shelf })
+      rows.push(Row {
+        hour,
+        status: :delivered,
+        units: recorded.sum(truck => truck.units),
+        on_shelf,
+      })
     } else if not ordered.is_empty() {
       units = ordered.sum(truck => truck.units)
       overfull = units > 0 and on_shelf + units > @terms.shelf_capacity

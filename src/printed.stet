@@ -1,7 +1,14 @@
-// An item's table as plain text, for a clerk to read or print.
+// The table and the order sheet as plain text, for a clerk to read or print.
+import time
 import unicode
+import ./calendar { Schedule }
 import ./figures { Estimated, Figures }
+import ./order_sheet { Entry, Row }
 import ./weekly { Line }
+
+fn clock_time(hour: time.Hour) -> Text { "{hour.zero_pad(2)}:00" }
+
+// ## An item's table
 
 const headings: List<Text> = [
   "weekday", "delivery", "days", "delivered", "sold", "discarded", "missed", "loss yen", "order",
@@ -38,7 +45,7 @@ fn cells(line: Line) -> List<Text> {
   totals = line.figures
   [
     copy line.weekday.name,
-    "{line.hour.zero_pad(2)}:00",
+    clock_time(line.hour),
     "{totals.days}",
     per_day(Estimated(totals.delivered), totals.days),
     per_day(Estimated(totals.sold), totals.days),
@@ -71,4 +78,44 @@ fn marked(figure: Str, totals: Figures) -> Text {
   rough = if totals.rough_days > 0 { "~" } else { "" }
   partial = if totals.unestimated_days > 0 { "+" } else { "" }
   "{rough}{figure}{partial}"
+}
+
+// ## The order sheet
+
+// Each line is an item's name and its entry.
+pub fn sheet_lines(schedule: Schedule, lines: [(Text, Entry)]) -> Text {
+  var heading: List<Text> = ["item", "stock"]
+  heading.append(schedule.map(hour => clock_time(hour)))
+  heading.push("warnings")
+  rows = [heading] + lines.map(((name, entry)) => sheet_cells(name, entry))
+  unicode.format_table(rows, [:left, :right])
+}
+
+fn sheet_cells(name: Str, entry: Entry) -> List<Text> {
+  var line: List<Text> = [name, if entry.stock is some(units) { "{units}" } else { "-" }]
+  line.append(entry.rows.map(row => delivery_cell(row)))
+  found = warnings(entry)
+  if not found.is_empty() { line.push(found.join(", ")) }
+  line
+}
+
+fn delivery_cell(row: Row) -> Text {
+  var cell = "{row.status.name}"
+  if row.units is some(units) { cell.add(" {units}") }
+  if row.packs is some(packs) { cell.add(" ({packs.with_noun("pack", "packs")})") }
+  cell
+}
+
+fn warnings(entry: Entry) -> List<Text> {
+  var found = List<Text>()
+  if entry.expired is some(units) and units > 0 { found.push("{units} expired") }
+  if entry.unordered is some(count) and count > 0 {
+    found.push("{count.with_noun("earlier delivery", "earlier deliveries")} unordered")
+  }
+
+  for row in entry.rows {
+    if row.overfull == true { found.push("{clock_time(row.hour)} overfull") }
+  }
+
+  found
 }

@@ -24,6 +24,7 @@ pub fn add_routes(edit router: http.Router<Login>) {
     group.query("GET /stores/:store/table", show_table)
     group.query("GET /stores/:store/table.txt", print_table)
     group.query("GET /stores/:store/order-sheet", show_order_sheet)
+    group.query("GET /stores/:store/order-sheet.txt", print_order_sheet)
   })
 }
 
@@ -79,8 +80,12 @@ fn print_table(at: AtStore, edit tx: Tx, query: TableQuery, paging: Paging) -> h
     text.add("\n{printed.item_table(item.name, item.open_days, item.rows)}")
   }
 
-  if shown.next is some(next) {
-    text.add("\nFor more items, add after={next} to the query.\n")
+  text_page(text, shown.next)
+}
+
+fn text_page(take text: Text, next: Str?) -> http.Response {
+  if next is some(cursor) {
+    text.add("\nFor more items, add after={cursor} to the query.\n")
   }
 
   http.text(200, text)
@@ -119,4 +124,14 @@ fn show_order_sheet(at: AtStore, edit tx: Tx, query: SheetQuery, paging: Paging)
   }
 
   OrderSheet { day, from: period.from, to: period.to, items: listed, next: page.next }
+}
+
+fn print_order_sheet(at: AtStore, edit tx: Tx, query: SheetQuery, paging: Paging) -> http.Response {
+  shown = show_order_sheet(at, edit tx, query, paging)
+  entries = shown.items.map(item => (item.name, item.entry.value))
+  lines = printed.sheet_lines(at.store.delivery_hours, entries)
+  text_page(
+    "Orders for {shown.day}, by the demand of {shown.from} to {shown.to}\n\n{lines}",
+    shown.next,
+  )
 }
