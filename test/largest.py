@@ -48,6 +48,16 @@ insert into sheet
   where store_id = 1 and id > 0
 """
 
+# Every delivery for two weeks on each side of 13 April has an order. That day's sheet starts a week
+# early, and has to search for each of its six suggestions.
+ORDERS = """
+insert into placed_order
+  select 1, id, date '2026-04-13' + n, hour, 1
+  from item, generate_series(-14, 14) n, generate_series(0, 20, 4) hour
+  where store_id = 1 and id > 0 and n <> 0;
+update item set shelf_life_hours = 4 where store_id = 1 and id > 0
+"""
+
 # Every other day is bare, and the rest sell out in each hour, so there's no pattern.
 HALF_BARE = """
 insert into sheet
@@ -88,6 +98,14 @@ with running() as server:
     weeks = [[row["suggested"] for row in item["rows"]] for item in table["items"]]
     assert [sum(order["units"] for order in week) for week in weeks] == [999] * 100
     assert all(order["on_shelf"] + order["units"] <= 999 for week in weeks for order in week)
+
+    # The old item comes first, and has no start.
+    subprocess.run(psql, input=ORDERS.encode(), check=True)
+    query = "day=2026-04-13&from=2026-01-05&to=2026-04-06"
+    sheet = timed("order sheet", "GET", f"/stores/1/order-sheet?{query}")
+    assert [[row["units"] for row in item["rows"]] for item in sheet["items"][1:]] == [[640] * 6] * 99
+    text = timed("order sheet's text", "GET", f"/stores/1/order-sheet.txt?{query}")
+    assert text.count("suggested 640") == 6 * 99
 
     subprocess.run(psql, input=HALF_BARE.encode(), check=True)
     period = "from=2024-07-01&to=2024-09-30"
