@@ -13,10 +13,11 @@ import ./stock { hours_in_week }
 
 pub const days_before = 14
 const days_after = 7
+const days_in_book = days_before + 1 + days_after
 const days_to_find_start = 7
 
 pub const order_day_begins = days_before * hours_in_day
-pub const hours_in_book = (days_before + 1 + days_after) * hours_in_day
+pub const hours_in_book = days_in_book * hours_in_day
 
 fn hour_of(order_day: Day, day: Day, slot: Slot) -> Int {
   order_day_begins + time.days_between(order_day, day) * hours_in_day + slot
@@ -24,6 +25,12 @@ fn hour_of(order_day: Day, day: Day, slot: Slot) -> Int {
 
 // A delivery's hours, from when it's due until the next one is.
 pub data Span { from: Int, until: Int } where 0 <= from < until <= hours_in_book
+
+pub spec fn are_in_order(deliveries: [Span]) -> Bool {
+  every at, span in deliveries {
+    every earlier in 0..at { deliveries[earlier].until <= span.from }
+  }
+}
 
 // ## The start
 
@@ -66,9 +73,25 @@ pub type Book {
   pub readonly recorded: [Units; hours_in_book],
   pub readonly ordered: [Units?; hours_in_book],
 }
+  claim are_in_order(@deliveries)
+
+pub spec fn Span.is_delivery(self, schedule: Schedule, day_number: Int, at: Int) -> Bool {
+  require 0 <= at < schedule.size
+
+  next = if at + 1 < schedule.size { schedule[at + 1] } else { schedule[0] + 24 }
+  @from == day_number * 24 + schedule[at] - schedule[0] and @until - @from == next - schedule[at]
+}
+
+pub spec fn lists_day(deliveries: [Span], schedule: Schedule, day_number: Int) -> Bool {
+  every at in 0..schedule.size {
+    any span in deliveries { span.is_delivery(schedule, day_number, at) }
+  }
+}
 
 // Records and orders outside the book's hours are left out.
 pub fn Book.new(schedule: Schedule, day: Day, records: [Record], orders: [PlacedOrder]) -> Book {
+  claim every number in 0..days_in_book { lists_day(result.deliveries, schedule, number) }
+
   var recorded: [Units; hours_in_book] = [0; hours_in_book]
   for record in records {
     for slot, entry in record.sheet.hours {
@@ -84,13 +107,21 @@ pub fn Book.new(schedule: Schedule, day: Day, records: [Record], orders: [Placed
   }
 
   var deliveries = List<Span>()
-  for number in 0..hours_in_book / hours_in_day { deliveries.append(spans(schedule, number)) }
+  for number in 0..days_in_book {
+    invariant are_in_order(deliveries) and every span in deliveries { span.until <= number * 24 }
+    invariant every done in 0..number { lists_day(deliveries, schedule, done) }
+
+    deliveries.append(spans(schedule, number))
+  }
 
   Book { deliveries, recorded, ordered }
 }
 
 // The deliveries of one of the book's days.
 pub fn spans(schedule: Schedule, number: Int) -> List<Span> {
+  claim result.size == schedule.size and are_in_order(result)
+  claim every at, span in result { span.is_delivery(schedule, number, at) }
+
   begins = number * hours_in_day
   calendar.windows(schedule)
     .map(window => Span { from: begins + window.from, until: begins + window.until })
@@ -105,6 +136,10 @@ pub type Source = delivered(Int) | placed(Int) | unordered
 
 // A delivery only has several orders if the store's hours have moved.
 pub fn Book.source(self, span: Span) -> Source {
+  claim (result is :delivered(_)) == any hour in span.from..span.until { @recorded[hour] > 0 }
+  claim (result is :unordered)
+    == every hour in span.from..span.until { @recorded[hour] == 0 and @ordered[hour] is none }
+
   delivered = @recorded[span.from..span.until].sum(units => Int(units))
   if delivered > 0 { return :delivered(delivered) }
 
@@ -136,15 +171,65 @@ pub const hours_followed = hours_in_book + hours_in_week
 // the hour when it's due, which is when they come unless the store's hours have moved.
 pub data Supply { arriving: [Int; hours_followed], promised: [Int; hours_followed] }
 
+// What comes in one of a delivery's hours. It's what was recorded or what was ordered, and never
+// both.
+spec fn Book.comes(self, start: Start, span: Span, hour: Int) -> Int {
+  require span.from <= hour < span.until
+
+  if any other in span.from..span.until { @recorded[other] > 0 } { return @recorded[hour] }
+  if hour < start.hour { return 0 }
+  overdue = if hour == start.hour {
+    @ordered[span.from..hour].sum(order => order else 0)
+  } else {
+    0
+  }
+
+  overdue + (@ordered[hour] else 0)
+}
+
+spec fn Book.promises(self, start: Start, span: Span) -> Int {
+  if start.hour < span.until and @source(span) is :placed(units) { units } else { 0 }
+}
+
 pub fn Book.supply(self, start: Start) -> Supply {
+  claim every span in @deliveries {
+    every hour in span.from..span.until { result.arriving[hour] == @comes(start, span, hour) }
+  }
+
+  claim every span in @deliveries { result.promised[span.from] == @promises(start, span) }
+
   var arriving = [0; hours_followed], promised = [0; hours_followed]
   for hour, units in @recorded { arriving[hour] = units }
 
-  for span in @deliveries {
+  for done, span in @deliveries {
+    invariant every at, other in @deliveries {
+      every hour in other.from..other.until {
+        arriving[hour] == if at < done { @comes(start, other, hour) } else { @recorded[hour] }
+      }
+    }
+
+    invariant every at, other in @deliveries {
+      promised[other.from] == if at < done { @promises(start, other) } else { 0 }
+    }
+
     if span.until <= start.hour { continue }
     :placed(units) = @source(span) else continue
     promised[span.from] = units
-    for hour in span.from..span.until { arriving[max(hour, start.hour)] += @ordered[hour] else 0 }
+    spec before = arriving
+    for hour in span.from..span.until {
+      invariant every other in 0..hours_followed {
+        arriving[other] - before[other]
+          == if other == start.hour and span.from <= other {
+            @ordered[span.from..min(hour, other + 1)].sum(order => order else 0)
+          } else if max(span.from, start.hour) <= other < hour {
+            @ordered[other] else 0
+          } else {
+            0
+          }
+      }
+
+      arriving[max(hour, start.hour)] += @ordered[hour] else 0
+    }
   }
 
   Supply { arriving, promised }
