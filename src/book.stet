@@ -69,11 +69,13 @@ pub fn Start.find(day: Day, through: Slot?, records: [Record]) -> Start? {
 pub data PlacedOrder is Row { day: Day, hour: time.Hour, units: Units }
 
 pub type Book {
+  pub readonly schedule: Schedule,
   pub readonly deliveries: List<Span>,
   pub readonly recorded: [Units; hours_in_book],
   pub readonly ordered: [Units?; hours_in_book],
 }
   claim are_in_order(@deliveries)
+  claim every number in 0..days_in_book { lists_day(@deliveries, @schedule, number) }
 
 pub spec fn Span.is_delivery(self, schedule: Schedule, day_number: Int, at: Int) -> Bool {
   require 0 <= at < schedule.size
@@ -82,7 +84,7 @@ pub spec fn Span.is_delivery(self, schedule: Schedule, day_number: Int, at: Int)
   @from == day_number * 24 + schedule[at] - schedule[0] and @until - @from == next - schedule[at]
 }
 
-pub spec fn lists_day(deliveries: [Span], schedule: Schedule, day_number: Int) -> Bool {
+spec fn lists_day(deliveries: [Span], schedule: Schedule, day_number: Int) -> Bool {
   every at in 0..schedule.size {
     any span in deliveries { span.is_delivery(schedule, day_number, at) }
   }
@@ -90,7 +92,7 @@ pub spec fn lists_day(deliveries: [Span], schedule: Schedule, day_number: Int) -
 
 // Records and orders outside the book's hours are left out.
 pub fn Book.new(schedule: Schedule, day: Day, records: [Record], orders: [PlacedOrder]) -> Book {
-  claim every number in 0..days_in_book { lists_day(result.deliveries, schedule, number) }
+  claim result.schedule == schedule
 
   var recorded: [Units; hours_in_book] = [0; hours_in_book]
   for record in records {
@@ -114,11 +116,11 @@ pub fn Book.new(schedule: Schedule, day: Day, records: [Record], orders: [Placed
     deliveries.append(spans(schedule, number))
   }
 
-  Book { deliveries, recorded, ordered }
+  Book { schedule, deliveries, recorded, ordered }
 }
 
 // The deliveries of one of the book's days.
-pub fn spans(schedule: Schedule, number: Int) -> List<Span> {
+fn spans(schedule: Schedule, number: Int) -> List<Span> {
   claim result.size == schedule.size and are_in_order(result)
   claim every at, span in result { span.is_delivery(schedule, number, at) }
 
@@ -127,9 +129,36 @@ pub fn spans(schedule: Schedule, number: Int) -> List<Span> {
     .map(window => Span { from: begins + window.from, until: begins + window.until })
 }
 
+pub fn Book.order_day(self) -> List<Span> {
+  claim result.size == @schedule.size and are_in_order(result)
+  claim every at, span in result {
+    span.is_delivery(@schedule, days_before, at) and @deliveries.has(span)
+  }
+
+  spans(@schedule, days_before)
+}
+
 pub fn Book.with_order(take self, span: Span, units: Units) -> Book {
+  claim if (old self).source(span) == :unordered { result.source(span) == :placed(units) }
+  claim every other: Span {
+    if other.until <= span.from or span.until <= other.from {
+      result.source(other) == (old self).source(other)
+    }
+  }
+
   @ordered[span.from] = units
   self
+}
+
+// It's the same as `before`, except for orders for any of these deliveries that were unordered.
+pub spec fn Book.adds_only_to(self, before: Book, deliveries: [Span]) -> Bool {
+  @schedule == before.schedule
+    and @deliveries == before.deliveries
+    and @recorded == before.recorded
+    and every hour in 0..hours_in_book {
+      @ordered[hour] == before.ordered[hour]
+        or any span in deliveries { span.from == hour and before.source(span) == :unordered }
+    }
 }
 
 pub type Source = delivered(Int) | placed(Int) | unordered
@@ -198,6 +227,16 @@ pub fn Book.supply(self, start: Start) -> Supply {
 
   claim every span in @deliveries { result.promised[span.from] == @promises(start, span) }
 
+  // Nothing else comes, or is promised.
+  claim every hour in 0..hours_followed {
+    result.arriving[hour] == (@recorded.get(hour) else 0)
+      or any span in @deliveries { span.from <= hour < span.until }
+  }
+
+  claim every hour in 0..hours_followed {
+    result.promised[hour] == 0 or any span in @deliveries { span.from == hour }
+  }
+
   var arriving = [0; hours_followed], promised = [0; hours_followed]
   for hour, units in @recorded { arriving[hour] = units }
 
@@ -233,4 +272,24 @@ pub fn Book.supply(self, start: Start) -> Supply {
   }
 
   Supply { arriving, promised }
+}
+
+pub proof fn no_packs_bring_nothing(booked: Book, start: Start, span: Span) {
+  require booked.deliveries.has(span), booked.source(span) == :unordered
+  claim booked.with_order(span, 0).supply(start) == booked.supply(start)
+
+  ordered = booked.with_order(span, 0)
+  prove every other in booked.deliveries {
+    other == span or other.until <= span.from or span.until <= other.from
+  }
+
+  prove every other in booked.deliveries {
+    ordered.promises(start, other) == booked.promises(start, other)
+  }
+
+  prove every other in booked.deliveries {
+    every hour in other.from..other.until {
+      ordered.comes(start, other, hour) == booked.comes(start, other, hour)
+    }
+  }
 }

@@ -15,6 +15,14 @@ pub data Forecast { terms: Terms, start: Start, first_hour: WeekHour, weeks: Lis
 
 // Returns none if no day's demand is known.
 pub fn Forecast.of(terms: Terms, day: Day, start: Start, days: [Assessed]) -> Forecast? {
+  claim (result is none) == every past in days { not past.guides_orders() }
+  claim if result is some(ahead) {
+    demand.are_replays(ahead.weeks, days)
+      and (ahead.first_hour + book.order_day_begins) % 168 == (day.weekday() - 1) * 24
+      and ahead.terms == terms
+      and ahead.start == start
+  }
+
   weeks = orders.past_weeks((try Past.of(days)).demands)
   first_hour = ((day.weekday() - 1) * hours_in_day - book.order_day_begins).floor_mod(hours_in_week)
   Forecast { terms, start, first_hour, weeks }
@@ -24,12 +32,74 @@ fn Forecast.wanted(self, week: Demand, hour: Int) -> Int {
   week[(@first_hour + hour) % hours_in_week]
 }
 
+// ## What happens on the shelf
+
+// The units that came before an hour, and are still good in it.
+spec fn Forecast.good(self, supply: Supply, hour: Int) -> Int {
+  require 0 <= hour <= hours_followed
+
+  supply.arriving[max(hour + 1 - @terms.shelf_life_hours, 0)..hour].sum()
+}
+
+spec fn Forecast.held(self, supply: Supply, week: Demand, hour: Int) -> Int {
+  if not (@start.hour < hour <= hours_followed) {
+    return min(@start.stock, @good(supply, @start.hour)) * 100
+  }
+
+  on_offer = @held(supply, week, hour - 1) + supply.arriving[hour - 1] * 100
+  min(max(on_offer - week[(@first_hour + hour - 1) % 168], 0), @good(supply, hour) * 100)
+}
+
+pub spec fn Forecast.is_most_held(self, supply: Supply, hour: Int, units: Int) -> Bool {
+  units >= 0
+    and (every week in @weeks { @held(supply, week, hour) <= units * 100 })
+    and (units == 0 or any week in @weeks { @held(supply, week, hour) > (units - 1) * 100 })
+}
+
+// In every replay, whatever comes either fits, or came before and filled the shelf at least as far.
+pub spec fn Forecast.leaves_room(self, supply: Supply, before: Supply) -> Bool {
+  every week in @weeks {
+    every hour in @start.hour..hours_followed { @has_room(supply, before, week, hour) }
+  }
+}
+
+spec fn Forecast.has_room(self, supply: Supply, before: Supply, week: Demand, hour: Int) -> Bool {
+  needs = max(supply.arriving[hour], supply.promised[hour])
+  needed = max(before.arriving[hour], before.promised[hour])
+  level = @held(supply, week, hour) + needs * 100
+  needs == 0
+    or level <= @terms.shelf_capacity * 100
+    or (needed != 0 and level <= @held(before, week, hour) + needed * 100)
+}
+
+pub proof fn new_order_fits(
+  ahead: Forecast,
+  supply: Supply,
+  before: Supply,
+  hour: Int,
+  on_shelf: Int,
+) {
+  require ahead.start.hour <= hour < hours_followed, ahead.is_most_held(supply, hour, on_shelf)
+  require before.arriving[hour] == 0, before.promised[hour] == 0
+  claim if ahead.leaves_room(supply, before)
+      and 0 < supply.promised[hour] <= ahead.terms.shelf_capacity {
+    on_shelf + supply.promised[hour] <= ahead.terms.shelf_capacity
+  }
+}
+
+// ## Following it
+
 // Returns what's on the shelf before each hour's deliveries, from the start on.
 fn Forecast.follow(self, supply: Supply, week: Demand) -> [Int; hours_followed + 1] {
+  claim every hour in 0..=hours_followed { result[hour] == @held(supply, week, hour) }
+
   life = @terms.shelf_life_hours
   var good = supply.arriving[max(@start.hour + 1 - life, 0)..@start.hour].sum()
   var held = [min(@start.stock, good) * hundredths; hours_followed + 1]
   for hour in @start.hour..hours_followed {
+    invariant good == @good(supply, hour)
+    invariant every done in 0..=hour { held[done] == @held(supply, week, done) }
+
     good += supply.arriving[hour]
     if hour + 1 >= life { good -= supply.arriving[hour + 1 - life] }
     unsold = max(held[hour] + supply.arriving[hour] * hundredths - @wanted(week, hour), 0)
@@ -41,6 +111,8 @@ fn Forecast.follow(self, supply: Supply, week: Demand) -> [Int; hours_followed +
 
 // The most that any replay has before an hour's deliveries, rounded up to whole units.
 pub fn Forecast.on_shelf(self, supply: Supply, hour: Int) -> Int {
+  claim @is_most_held(supply, hour, result)
+
   var most = 0
   for week in @weeks { most = max(most, @follow(supply, week)[hour]) }
 
@@ -56,6 +128,8 @@ fn Forecast.excess(self, supply: Supply, hour: Int, held: Int) -> Int {
 }
 
 fn Forecast.overfills_more(self, supply: Supply, than: Supply) -> Bool {
+  claim result == not @leaves_room(supply, than)
+
   for week in @weeks {
     (held, was_held) = (@follow(supply, week), @follow(than, week))
     for hour in @start.hour..hours_followed {
@@ -85,6 +159,13 @@ fn Forecast.loss(self, supply: Supply, span: Span) -> Int {
 // A pack never sells better than the one before it, or fits where that one didn't. So the packs
 // that are worth adding all come before those that aren't.
 fn Forecast.best_packs(self, booked: Book, span: Span) -> Int {
+  claim result >= 0 and result * @terms.pack_size <= @terms.shelf_capacity
+  claim result == 0
+    or @leaves_room(
+      booked.with_order(span, result * @terms.pack_size).supply(@start),
+      booked.supply(@start),
+    )
+
   before = booked.supply(@start)
   orders.count_passing(@terms.shelf_capacity / @terms.pack_size, packs => {
     tried = booked.with_order(span, packs * @terms.pack_size).supply(@start)
@@ -94,12 +175,36 @@ fn Forecast.best_packs(self, booked: Book, span: Span) -> Int {
   })
 }
 
+pub spec fn Forecast.is_filled(self, filled: Book, booked: Book, span: Span) -> Bool {
+  if booked.source(span) != :unordered { return filled.source(span) == booked.source(span) }
+  filled.ordered[span.from] is some(units)
+    and filled.source(span) == :placed(units)
+    and units % @terms.pack_size == 0
+    and units <= @terms.shelf_capacity
+}
+
 // Returns the book as it would be if each of these deliveries in turn got the best order, unless it
 // already has an order or a record.
 pub fn Forecast.fill(self, booked: Book, spans: [Span]) -> Book {
+  proved require book.are_in_order(spans) and every span in spans { booked.deliveries.has(span) }
+  claim @leaves_room(result.supply(@start), booked.supply(@start))
+  claim result.adds_only_to(booked, spans)
+  claim every span in spans { @is_filled(result, booked, span) }
+
   var filled = copy booked
-  for span in spans {
+  for done, span in spans {
+    invariant @leaves_room(filled.supply(@start), booked.supply(@start))
+    invariant filled.adds_only_to(booked, spans)
+    invariant every at, other in spans {
+      if at < done {
+        @is_filled(filled, booked, other)
+      } else {
+        filled.source(other) == booked.source(other)
+      }
+    }
+
     if booked.source(span) == :unordered {
+      proof book.no_packs_bring_nothing(filled, @start, span)
       filled = filled.with_order(span, @best_packs(filled, span) * @terms.pack_size)
     }
   }

@@ -2,8 +2,8 @@
 // deliveries.
 import json { Json }
 import time
-import ./book { Book, Source, Start }
-import ./calendar { Day, Schedule }
+import ./book { Book, Source, Span, Start }
+import ./calendar { Day }
 import ./figures { Assessed }
 import ./forecast { Forecast }
 import ./orders { Terms }
@@ -25,19 +25,22 @@ pub data Entry { stock: Int?, expired: Int?, unordered: Int?, rows: List<Row> }
 pub Row is Json { writes_null = true }
 pub Entry is Json { writes_null = true }
 
-pub fn entry(
-  terms: Terms,
-  schedule: Schedule,
-  day: Day,
-  booked: Book,
-  start: Start?,
-  days: [Assessed],
-) -> Entry {
-  spans = book.spans(schedule, book.days_before)
-  rows = if start is some(known) and Forecast.of(terms, day, known, days) is some(ahead) {
-    suggested_rows(ahead, schedule, booked)
+pub fn entry(terms: Terms, day: Day, booked: Book, start: Start?, days: [Assessed]) -> Entry {
+  claim result.rows.map(shown => shown.hour) == booked.schedule
+  claim if start is some(known) and Forecast.of(terms, day, known, days) is some(ahead) {
+    result.rows == suggested_rows(ahead, booked)
   } else {
-    List.filled_by(spans.size, at => row(terms, schedule[at], booked.source(spans[at]), none))
+    every shown in result.rows { shown.status != :suggested and shown.on_shelf is none }
+  }
+
+  rows = if start is some(known) and Forecast.of(terms, day, known, days) is some(ahead) {
+    suggested_rows(ahead, booked)
+  } else {
+    spans = booked.order_day()
+    List.filled_by(
+      spans.size,
+      at => row(terms, booked.schedule[at], booked.source(spans[at]), none),
+    )
   }
 
   Entry {
@@ -48,20 +51,103 @@ pub fn entry(
   }
 }
 
+spec fn Row.fits(self, terms: Terms) -> Bool {
+  @packs is some(packs)
+    and @units is some(units)
+    and @on_shelf is some(on_shelf)
+    and packs >= 0
+    and units == packs * terms.pack_size
+    and (packs == 0 or on_shelf + units <= terms.shelf_capacity)
+}
+
+// It has the source's units, and is overfull just if they're a placed order's and don't fit.
+spec fn Row.shows(self, source: Source, terms: Terms) -> Bool {
+  @on_shelf is some(on_shelf) and (@packs is none) == (@status != :suggested) and match source {
+    :delivered(units) => @status == :delivered and @units == units and @overfull == false
+    :placed(units) => (@status is :placed | :suggested)
+      and @units == units
+      and @overfull
+        == (@status == :placed and units != 0 and on_shelf + units > terms.shelf_capacity)
+    :unordered => false
+  }
+}
+
+// `placed` is `booked` with an order for each suggested row, at its hour, and no other change.
+spec fn are_placed(rows: [Row], booked: Book, placed: Book) -> Bool {
+  spans = booked.order_day()
+  rows.size == spans.size and placed.adds_only_to(booked, spans) and every at, shown in rows {
+    if shown.status == :suggested { placed.ordered[spans[at].from] == shown.units }
+  }
+}
+
 // These are the rows that there would be once the suggestions were placed, except for their status.
-fn suggested_rows(ahead: Forecast, schedule: Schedule, booked: Book) -> List<Row> {
-  spans = book.spans(schedule, book.days_before)
+fn suggested_rows(ahead: Forecast, booked: Book) -> List<Row> {
+  claim result.map(shown => shown.hour) == booked.schedule
+  claim every at, span in booked.order_day() {
+    (result[at].status == :suggested) == (booked.source(span) == :unordered)
+  }
+
+  claim every shown in result {
+    if shown.status == :suggested { shown.fits(ahead.terms) }
+  }
+
+  // Once the suggestions are placed, `on_shelf` is true, and everything else still has its room.
+  spec placed = ahead.fill(booked, booked.order_day())
+  claim are_placed(result, booked, placed)
+  claim every at, span in booked.order_day() { result[at].shows(placed.source(span), ahead.terms) }
+  claim ahead.leaves_room(placed.supply(ahead.start), booked.supply(ahead.start))
+  claim every at, span in booked.order_day() {
+    result[at].on_shelf is some(units)
+      and ahead.is_most_held(placed.supply(ahead.start), span.from, units)
+  }
+
+  spans = booked.order_day()
   filled = ahead.fill(booked, spans)
-  supply = filled.supply(ahead.start)
-  List.filled_by(spans.size, at => {
-    (hour, source) = (schedule[at], filled.source(spans[at]))
-    on_shelf = ahead.on_shelf(supply, spans[at].from)
-    if booked.source(spans[at]) == :unordered and source is :placed(units) {
-      Row { hour, status: :suggested, packs: units / ahead.terms.pack_size, units, on_shelf }
-    } else {
-      row(ahead.terms, hour, source, on_shelf)
-    }
-  })
+  List.filled_by(
+    spans.size,
+    at => filled_row(ahead, booked, filled, booked.schedule[at], spans[at]),
+  )
+}
+
+fn filled_row(ahead: Forecast, booked: Book, filled: Book, hour: time.Hour, span: Span) -> Row {
+  proved require booked.deliveries.has(span) and filled.deliveries.has(span)
+  proved require span.from >= ahead.start.hour and ahead.is_filled(filled, booked, span)
+  claim result.hour == hour and (result.status == :suggested) == (booked.source(span) == :unordered)
+  claim result.on_shelf is some(units)
+    and ahead.is_most_held(filled.supply(ahead.start), span.from, units)
+  claim result.shows(filled.source(span), ahead.terms)
+  claim if result.status == :suggested { result.units == filled.ordered[span.from] }
+  claim if result.status == :suggested
+      and ahead.leaves_room(filled.supply(ahead.start), booked.supply(ahead.start)) {
+    result.fits(ahead.terms)
+  }
+
+  (source, on_shelf) = (filled.source(span), ahead.on_shelf(filled.supply(ahead.start), span.from))
+  if booked.source(span) == :unordered and source is :placed(units) {
+    spec (supply, before) = (filled.supply(ahead.start), booked.supply(ahead.start))
+    prove supply.promised[span.from] == units
+    proof forecast.new_order_fits(ahead, supply, before, span.from, on_shelf)
+    Row { hour, status: :suggested, packs: units / ahead.terms.pack_size, units, on_shelf }
+  } else {
+    row(ahead.terms, hour, source, on_shelf)
+  }
+}
+
+pub proof fn placing_changes_only_the_status(ahead: Forecast, booked: Book, placed: Book) {
+  require are_placed(suggested_rows(ahead, booked), booked, placed)
+  claim every at, was in suggested_rows(ahead, booked) {
+    suggested_rows(ahead, placed)[at]
+      == if was.status == :suggested {
+        Row { ..was, status: :placed, packs: none, overfull: false }
+      } else {
+        was
+      }
+  }
+
+  prove placed.ordered == ahead.fill(booked, booked.order_day()).ordered
+  prove placed == ahead.fill(booked, booked.order_day())
+  prove ahead.fill(placed, placed.order_day()) == placed
+  prove placed.order_day() == booked.order_day()
 }
 
 fn row(terms: Terms, hour: time.Hour, source: Source, on_shelf: Int?) -> Row {

@@ -36,7 +36,7 @@ fn draw_records(edit rng: random.Rng, number: Int) -> List<Record> {
   records
 }
 
-const schedules: List<Schedule> = [[6], [6, 11, 17], [0, 1, 23], [2, 5, 9, 13, 18, 22]]
+const schedules: List<calendar.Schedule> = [[6], [6, 11, 17], [0, 1, 23], [2, 5, 9, 13, 18, 22]]
 
 // Some orders are from before the store's hours or the item's packs changed.
 fn draw_night(edit rng: random.Rng) -> Night {
@@ -72,7 +72,7 @@ fn days_of(night: Night) -> List<Assessed> {
 fn entry_for(night: Night) -> Entry {
   booked = Book(night.schedule, night.day, night.records, night.orders)
   start = Start.find(night.day, night.through, night.records)
-  entry(night.terms, night.schedule, night.day, booked, start, days_of(night))
+  entry(night.terms, night.day, booked, start, days_of(night))
 }
 
 test "it agrees with following each delivery's units and trying every order" (seed: u64) {

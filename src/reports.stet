@@ -119,7 +119,7 @@ fn show_order_sheet(at: AtStore, edit tx: Tx, query: SheetQuery, paging: Paging)
     booked = Book(schedule, day, nearby, placed.around(at, edit tx, item, day, book.days_before))
     start = Start.find(day, through, nearby)
     days = figures.assess(ledger.history(at, edit tx, item, period), period)
-    entry = order_sheet.entry(item.terms(), schedule, day, booked, start, days)
+    entry = order_sheet.entry(item.terms(), day, booked, start, days)
     listed.push(SheetItem { id: item.id, name: item.name, entry: format.Flat(entry) })
   }
 
