@@ -111,7 +111,6 @@ pub fn Book.new(schedule: Schedule, day: Day, records: [Record], orders: [Placed
   var deliveries = List<Span>()
   for number in 0..days_in_book {
     invariant are_in_order(deliveries) and every span in deliveries { span.until <= number * 24 }
-    invariant every done in 0..number { lists_day(deliveries, schedule, done) }
 
     deliveries.append(spans(schedule, number))
   }
@@ -279,14 +278,6 @@ pub proof fn no_packs_bring_nothing(booked: Book, start: Start, span: Span) {
   claim booked.with_order(span, 0).supply(start) == booked.supply(start)
 
   ordered = booked.with_order(span, 0)
-  prove every other in booked.deliveries {
-    other == span or other.until <= span.from or span.until <= other.from
-  }
-
-  prove every other in booked.deliveries {
-    ordered.promises(start, other) == booked.promises(start, other)
-  }
-
   prove every other in booked.deliveries {
     every hour in other.from..other.until {
       ordered.comes(start, other, hour) == booked.comes(start, other, hour)

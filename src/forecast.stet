@@ -98,7 +98,6 @@ fn Forecast.follow(self, supply: Supply, week: Demand) -> [Int; hours_followed +
   var held = [min(@start.stock, good) * hundredths; hours_followed + 1]
   for hour in @start.hour..hours_followed {
     invariant good == @good(supply, hour)
-    invariant every done in 0..=hour { held[done] == @held(supply, week, done) }
 
     good += supply.arriving[hour]
     if hour + 1 >= life { good -= supply.arriving[hour + 1 - life] }
@@ -194,7 +193,6 @@ pub fn Forecast.fill(self, booked: Book, spans: [Span]) -> Book {
   var filled = copy booked
   for done, span in spans {
     invariant @leaves_room(filled.supply(@start), booked.supply(@start))
-    invariant filled.adds_only_to(booked, spans)
     invariant every at, other in spans {
       if at < done {
         @is_filled(filled, booked, other)

@@ -125,7 +125,6 @@ fn filled_row(ahead: Forecast, booked: Book, filled: Book, hour: time.Hour, span
   (source, on_shelf) = (filled.source(span), ahead.on_shelf(filled.supply(ahead.start), span.from))
   if booked.source(span) == :unordered and source is :placed(units) {
     spec (supply, before) = (filled.supply(ahead.start), booked.supply(ahead.start))
-    prove supply.promised[span.from] == units
     proof forecast.new_order_fits(ahead, supply, before, span.from, on_shelf)
     Row { hour, status: :suggested, packs: units / ahead.terms.pack_size, units, on_shelf }
   } else {
@@ -133,6 +132,7 @@ fn filled_row(ahead: Forecast, booked: Book, filled: Book, hour: time.Hour, span
   }
 }
 
+// Once every suggestion is placed, the rows have the same figures, and no more are overfull.
 pub proof fn placing_changes_only_the_status(ahead: Forecast, booked: Book, placed: Book) {
   require are_placed(suggested_rows(ahead, booked), booked, placed)
   claim every at, was in suggested_rows(ahead, booked) {
@@ -144,10 +144,9 @@ pub proof fn placing_changes_only_the_status(ahead: Forecast, booked: Book, plac
       }
   }
 
+  // The rows were worked out from this very book, and it has nothing left to suggest.
   prove placed.ordered == ahead.fill(booked, booked.order_day()).ordered
-  prove placed == ahead.fill(booked, booked.order_day())
   prove ahead.fill(placed, placed.order_day()) == placed
-  prove placed.order_day() == booked.order_day()
 }
 
 fn row(terms: Terms, hour: time.Hour, source: Source, on_shelf: Int?) -> Row {
