@@ -1364,6 +1364,27 @@ test "the sheet prints a line for each item, with its warnings" {
   })
 }
 
+test "the night's ordering in README.md" {
+  with_salmon((aoi, salmon) => {
+    record_stocked_day(aoi, salmon, november(2))
+    record_sellout(aoi, salmon, november(9))
+    _ = enter(aoi, salmon, november(10), """
+      \{"hour":6,"delivered":4},\{"hour":7,"sold":4},\{"hour":11,"delivered":12},\{"hour":12,"sold":6}
+      """)
+
+    path = "/stores/1/order-sheet.txt?day=2026-11-11&through=22"
+    expect aoi.get(path).body.ends_with("""
+      item    stock  06:00                  11:00                   17:00                  warnings
+      Salmon      6  suggested 0 (0 packs)  suggested 16 (4 packs)  suggested 0 (0 packs)  1 earlier delivery unordered
+
+      """)
+
+    _ = put_order(aoi, 10, 17, 0)
+    place_day(aoi, 11, [0, 4, 0])
+    expect aoi.get(path).body.ends_with("Salmon      6  placed 0  placed 16  placed 0\n")
+  })
+}
+
 // ## From the records to the reports
 // The proofs start from a list of days, and end with rows and totals. This checks the code on each
 // side of them: that the right days are saved and loaded, in order, and that the answer is sent.
