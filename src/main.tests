@@ -1385,6 +1385,94 @@ test "the night's ordering in README.md" {
   })
 }
 
+// ## Trucks that come early
+
+const usual_sales: Str = `{"hour":7,"sold":4},{"hour":12,"sold":8},{"hour":18,"sold":6}`
+
+// Each truck is an hour and its units.
+fn receive_tuesday(clerk: TestClient, trucks: [(Int, Int)]) {
+  for (hour, units) in trucks {
+    enter_tuesday(clerk, "\{\"hour\":{hour},\"delivered\":{units}}")
+  }
+}
+
+fn record_usual_tuesday(clerk: TestClient, last_truck: Int) {
+  receive_tuesday(clerk, [(6, 4), (11, 8), (last_truck, 8)])
+  enter_tuesday(clerk, usual_sales)
+}
+
+fn tuesday_night(clerk: TestClient) -> Text { summary(sheet_for(clerk, 4, "through=22&{only(2)}")) }
+
+fn tuesday_rows(clerk: TestClient) -> Text { rows(sheet_for(clerk, 3, only(2))) }
+
+test "a truck in the hour before it's due counts as one that's on time, ordered or not" {
+  with_a_monday(aoi => {
+    if each(true, false) { place_day(aoi, 3, usual_packs) }
+    record_usual_tuesday(aoi, last_truck: each(16, 17))
+    expect tuesday_night(aoi) == "2 0 0: 4 (2), 8 (2), 4 (2)"
+  })
+}
+
+test "an early truck is in its own row's units and `on_shelf`, and not the row's before it" {
+  with_a_monday(aoi => {
+    place_day(aoi, 3, usual_packs)
+    receive_tuesday(aoi, [(10, 8)])
+    expect tuesday_rows(aoi) == "4 (0) placed, 8 (8) delivered, 8 (0) placed"
+    enter_tuesday(aoi, `{"hour":6,"delivered":4},{"hour":7,"sold":4}`)
+    expect tuesday_rows(aoi) == "4 (0) delivered, 8 (8) delivered, 8 (0) placed"
+  })
+}
+
+test "a day's first truck is early in the last hour of the day before" {
+  with_a_monday(aoi => {
+    place_day(aoi, 3, usual_packs)
+    _ = put_order(aoi, 4, 6, 1)
+    record_usual_tuesday(aoi, last_truck: 17)
+    receive_tuesday(aoi, [(5, 4)])
+    expect close(aoi, first_item, november(3), 6).status() == 200
+    expect summary(sheet_for(aoi, 4, only(2))) == "6 0 0: 4 (6) delivered, 8 (2), 4 (2)"
+  })
+}
+
+test "a truck that's two hours early is counted twice, until its order is replaced with none" {
+  with_a_monday(aoi => {
+    place_day(aoi, 3, usual_packs)
+    record_usual_tuesday(aoi, last_truck: 15)
+    expect tuesday_night(aoi) == "2 0 0: 0 (10), 4 (6), 4 (2)"
+    _ = put_order(aoi, 3, 17, 0)
+    expect tuesday_night(aoi) == "2 0 0: 4 (2), 8 (2), 4 (2)"
+  })
+}
+
+test "a truck that's on time isn't taken for one that's due in the next hour" {
+  with_a_monday(aoi => {
+    expect admin().put("/stores/1", store_body("Ueno", "[6,11,12]")).status() == 200
+    for at, hour in [6, 11, 12] { _ = put_order(aoi, 3, hour, usual_packs[at]) }
+    receive_tuesday(aoi, [(6, 4), (11, 8)])
+    enter_tuesday(aoi, `{"hour":7,"sold":4}`)
+    expect tuesday_rows(aoi) == "4 (0) delivered, 8 (0) delivered, 8 (8) placed"
+  })
+}
+
+test "a delivery's early units and the rest of it add up" {
+  with_a_monday(aoi => {
+    place_day(aoi, 3, usual_packs)
+    receive_tuesday(aoi, [(6, 4), (11, 8), (16, 4), (17, 4)])
+    enter_tuesday(aoi, usual_sales)
+    expect tuesday_rows(aoi) == "4 (0) delivered, 8 (0) delivered, 8 (4) delivered"
+  })
+}
+
+test "an early truck's life runs from the hour recorded" {
+  with_a_monday(aoi => {
+    (last_truck, expired) = each((16, 2), (17, 0))
+    change_terms(aoi, life: 7)
+    place_day(aoi, 3, usual_packs)
+    record_usual_tuesday(aoi, last_truck)
+    expect tuesday_night(aoi).starts_with("2 {expired} 0:")
+  })
+}
+
 // ## From the records to the reports
 // The proofs start from a list of days, and end with rows and totals. This checks the code on each
 // side of them: that the right days are saved and loaded, in order, and that the answer is sent.
