@@ -76,12 +76,30 @@ pub type Book {
 }
   claim are_in_order(@deliveries)
   claim every number in 0..days_in_book { lists_day(@deliveries, @schedule, number) }
+  claim every span in @deliveries { span.is_between_deliveries(@schedule) }
 
 pub spec fn Span.is_delivery(self, schedule: Schedule, day_number: Int, at: Int) -> Bool {
   require 0 <= at < schedule.size
 
   next = if at + 1 < schedule.size { schedule[at + 1] } else { schedule[0] + 24 }
   @from == day_number * 24 + schedule[at] - schedule[0] and @until - @from == next - schedule[at]
+}
+
+spec fn is_due(schedule: Schedule, hour: Int) -> Bool {
+  any due in schedule { due == (schedule[0] + hour) % 24 }
+}
+
+spec fn Span.is_between_deliveries(self, schedule: Schedule) -> Bool {
+  every hour in @from..=@until { is_due(schedule, hour) == (hour == @from or hour == @until) }
+}
+
+proof fn none_is_due_between(schedule: Schedule, day_number: Int, at: Int, span: Span) {
+  require 0 <= at < schedule.size, span.is_delivery(schedule, day_number, at)
+  claim span.is_between_deliveries(schedule)
+
+  prove every later in 0..schedule.size {
+    every earlier in 0..later { schedule[earlier] < schedule[later] }
+  }
 }
 
 spec fn lists_day(deliveries: [Span], schedule: Schedule, day_number: Int) -> Bool {
@@ -111,8 +129,14 @@ pub fn Book.new(schedule: Schedule, day: Day, records: [Record], orders: [Placed
   var deliveries = List<Span>()
   for number in 0..days_in_book {
     invariant are_in_order(deliveries) and every span in deliveries { span.until <= number * 24 }
+    invariant every span in deliveries { span.is_between_deliveries(schedule) }
 
-    deliveries.append(spans(schedule, number))
+    listed = spans(schedule, number)
+    prove every at, span in listed { span.is_between_deliveries(schedule) } by {
+      none_is_due_between(schedule, number, at, span)
+    }
+
+    deliveries.append(listed)
   }
 
   Book { schedule, deliveries, recorded, ordered }
@@ -160,13 +184,54 @@ pub spec fn Book.adds_only_to(self, before: Book, deliveries: [Span]) -> Bool {
     }
 }
 
+// Whether the units that are recorded in an hour are this delivery's. Those in the hour just before
+// a delivery is due are that one's, unless another is due in it.
+spec fn Book.owns(self, span: Span, hour: Int) -> Bool {
+  if is_due(@schedule, hour + 1) and not is_due(@schedule, hour) { return span.from == hour + 1 }
+  span.from <= hour < span.until
+}
+
+spec fn Book.has_come(self, span: Span) -> Bool {
+  any hour in 0..hours_in_book { @owns(span, hour) and @recorded[hour] > 0 }
+}
+
+// The book's last hour is left out, since it can be the next day's first delivery's.
+pub proof fn one_delivery_owns(booked: Book, hour: Int) {
+  require 0 <= hour < hours_in_book - 1
+  claim any span in booked.deliveries { booked.owns(span, hour) }
+  claim every at, span in booked.deliveries {
+    every earlier in 0..at {
+      not (booked.owns(booked.deliveries[earlier], hour) and booked.owns(span, hour))
+    }
+  }
+
+  some_delivery_has(booked, hour)
+  some_delivery_has(booked, hour + 1)
+}
+
+proof fn some_delivery_has(booked: Book, hour: Int) {
+  require 0 <= hour < hours_in_book
+  claim any span in booked.deliveries { span.from <= hour < span.until }
+
+  (schedule, number) = (booked.schedule, hour / 24)
+  at = schedule.find_last_where(due => due - schedule[0] <= hour % 24) else 0
+  prove lists_day(booked.deliveries, schedule, number)
+  prove any span in booked.deliveries { span.is_delivery(schedule, number, at) }
+}
+
 pub type Source = delivered(Int) | placed(Int) | unordered
 
 // A delivery only has several orders if the store's hours have moved.
 pub fn Book.source(self, span: Span) -> Source {
-  claim (result is :delivered(_)) == any hour in span.from..span.until { @recorded[hour] > 0 }
-  claim (result is :unordered)
-    == every hour in span.from..span.until { @recorded[hour] == 0 and @ordered[hour] is none }
+  claim if @deliveries.has(span) { (result is :delivered(_)) == @has_come(span) }
+  claim if @deliveries.has(span) and result is :delivered(units) {
+    units
+      == range_list(0, hours_in_book).sum(hour => if @owns(span, hour) { @recorded[hour] } else { 0 })
+  }
+
+  claim if result is not :delivered(_) {
+    (result is :unordered) == every hour in span.from..span.until { @ordered[hour] is none }
+  }
 
   delivered = @recorded[span.from..span.until].sum(units => Int(units))
   if delivered > 0 { return :delivered(delivered) }
@@ -199,20 +264,19 @@ pub const hours_followed = hours_in_book + hours_in_week
 // the hour when it's due, which is when they come unless the store's hours have moved.
 pub data Supply { arriving: [Int; hours_followed], promised: [Int; hours_followed] }
 
-// What comes in one of a delivery's hours. It's what was recorded or what was ordered, and never
-// both.
+// What comes in one of a delivery's hours. Recorded units come in their hour, whichever delivery's
+// they are. An order only comes if none of its own delivery's units are recorded.
 spec fn Book.comes(self, start: Start, span: Span, hour: Int) -> Int {
   require span.from <= hour < span.until
 
-  if any other in span.from..span.until { @recorded[other] > 0 } { return @recorded[hour] }
-  if hour < start.hour { return 0 }
+  if @has_come(span) or hour < start.hour { return @recorded[hour] }
   overdue = if hour == start.hour {
     @ordered[span.from..hour].sum(order => order else 0)
   } else {
     0
   }
 
-  overdue + (@ordered[hour] else 0)
+  @recorded[hour] + overdue + (@ordered[hour] else 0)
 }
 
 spec fn Book.promises(self, start: Start, span: Span) -> Int {

@@ -63,12 +63,21 @@ fn Night.due(self, number: Int) -> Int {
   24 * number.floor_div(@schedule.size) + @schedule[number.floor_mod(@schedule.size)] - @schedule[0]
 }
 
+// A truck in the hour before a delivery is due is that one's, unless another is due in that hour.
+fn Night.trucks_for(self, number: Int) -> List<Truck> {
+  @recorded(@due(number - 1), @due(number + 1)).filter(truck => {
+    var owner = if truck.hour < @due(number) { number - 1 } else { number }
+    if truck.hour + 1 == @due(owner + 1) and truck.hour != @due(owner) { owner += 1 }
+    owner == number
+  })
+}
+
 // ## One replay
 // Amounts are in hundredths of a unit.
 
 data Batch { expires: Int, left: Int }
 
-// `needs` has the room that each truck needs when it comes, and each placed row when it's due.
+// `needs` has the room that each hour's trucks need together, and each placed row when it's due.
 data Plan { start: Int, shelf: List<Batch> = [], trucks: List<Truck> = [], needs: List<Truck> = [] }
 
 // `found` and `missed` have each hour from the start.
@@ -110,16 +119,19 @@ fn Night.plan(self, start: Int, remaining: Int) -> Plan {
 
   for number in -7 * @schedule.size..8 * @schedule.size {
     (due, next) = (@due(number), @due(number + 1))
-    if not @recorded(due, next).is_empty() {
-      plan.trucks.append(@recorded(max(due, start), next))
-    } else if next > start {
+    plan.trucks.append(@recorded(max(due, start), next))
+    if @trucks_for(number).is_empty() and next > start {
       ordered = @ordered(due, next)
       plan.trucks.append(ordered.map(truck => Truck { ..truck, hour: max(truck.hour, start) }))
       plan.needs.push(Truck { hour: due, units: ordered.sum(truck => truck.units) })
     }
   }
 
-  plan.needs.extend(plan.trucks)
+  for truck in plan.trucks {
+    together = plan.trucks.filter(other => other.hour == truck.hour)
+    plan.needs.push(Truck { hour: truck.hour, units: together.sum(other => other.units) })
+  }
+
   plan
 }
 
@@ -159,7 +171,7 @@ pub fn Night.entry(self, weeks: [Demand]) -> Entry? {
   var plan = @plan(start, remaining), rows = List<Row>(), unordered = 0
   for number in -7 * @schedule.size..@schedule.size {
     (due, next) = (@due(number), @due(number + 1))
-    (recorded, ordered) = (@recorded(due, next), @ordered(due, next))
+    (recorded, ordered) = (@trucks_for(number), @ordered(due, next))
     if number < 0 {
       if next > start and recorded.is_empty() and ordered.is_empty() { unordered += 1 }
       continue

@@ -100,3 +100,69 @@ test "placing the suggestions in turn changes nothing but their status" (seed: u
     expect entry_for(night) == expected
   }
 }
+
+// A delivery as it really went. `came` is its truck's hour, from the first delivery of day 0.
+data Trip { order: PlacedOrder, came: Int?, units: Int }
+
+// Each delivery from day -2 to day 1 has an order. Its truck may not have come yet, or have come
+// at any hour that's within README.md's limit.
+fn draw_trips(edit rng: random.Rng, schedule: calendar.Schedule) -> List<Trip> {
+  dues = [-3, -2, -1, 0, 1, 2].flat_map(day => schedule.map(hour => 24 * day + hour - schedule[0]))
+  var trips = List<Trip>()
+  for at in schedule.size..dues.size - schedule.size {
+    due = dues[at]
+    is_early = dues[at - 1] != due - 1 and rng.chance(0.5)
+    came = if is_early { due - 1 } else { rng.between(due, max(due, dues[at + 1] - 2)) }
+    (day, hour) = (samples.day_at(due.floor_div(24)), schedule[at % schedule.size])
+    trips.push(Trip {
+      order: PlacedOrder { day, hour, units: rng.between(1, 9) },
+      came: if rng.chance(0.7) { some(came) } else { none },
+      units: rng.between(1, 9),
+    })
+  }
+
+  trips
+}
+
+// Nothing is sold after the first day, which is the only usable one.
+fn record_trips(trips: [Trip]) -> List<Record> {
+  var records: List<Record> = [samples.closed_day(-4, 9, [2, 0, 3])], left = 0
+  for number in -3..=1 {
+    var hours = sheet.blank_hours
+    for trip in trips {
+      if trip.came is some(hour) and hour.floor_div(24) == number {
+        hours[hour.floor_mod(24)].delivered += trip.units
+      }
+    }
+
+    (day, figured) = (samples.day_at(number), sheet.Sheet(left, hours))
+    left = figured.remaining()
+    records.push(Record { day, price: 150, cost: 100, is_closed: false, sheet: figured })
+  }
+
+  records
+}
+
+test "each truck is counted once, in its own row and in place of its own order" (seed: u64) {
+  var rng = random.new(seed)
+  var night = Night { ..draw_night(edit rng), day: samples.day_at(0) }
+  trips = draw_trips(edit rng, night.schedule)
+  night.records = record_trips(trips)
+  night.orders = trips.map(trip => trip.order)
+  shown = entry_for(night)
+
+  expect shown.rows.map(shown_row => (shown_row.status, shown_row.units))
+    == trips.filter(trip => trip.order.day == night.day).map(trip => match trip.came {
+      some(_) => (Status.delivered, some(trip.units))
+      none => (Status.placed, some(trip.order.units))
+    })
+
+  // The first record's units aren't a trip's.
+  booked = Book(night.schedule, night.day, night.records[1..], night.orders)
+  expect booked.supply(Start { hour: 0, stock: 0 }).arriving.sum()
+    == trips.sum(trip => if trip.came is none { trip.order.units } else { trip.units })
+
+  // Once a truck has come, it makes no difference whether it was ordered.
+  night.orders = trips.filter(trip => trip.came is none).map(trip => trip.order)
+  expect entry_for(night) == shown
+}
