@@ -1,8 +1,7 @@
 # Notes
 
 ## Open questions
-- **Which delivery does an order belong to once the store's hours have moved?** For now it still comes at its own hour, and belongs to the delivery whose hours include that one. That delivery's row adds up its orders, and units recorded in those hours stand in for them all. The row is `overfull` by what's on the shelf at the row's hour, so suggestions leave room then too. To move an order, withdraw it at its old hour and place it again.
-- **Whose is a truck that comes after the next delivery is due?** For now its units are that next delivery's, and stand in for that one's order, since a record doesn't name its truck. If the sheet starts before the late truck's own hours are over, its order is still expected too, until the clerk withdraws it.
+None.
 
 ## Rules that must always hold
 1. Delivered units equal those sold, discarded and remaining, and a shelf never holds less than nothing.
@@ -16,8 +15,9 @@
 9. A day with nothing on the shelf always shows missed sales, if the item was on that shelf on any closed day within four weeks of it.
 10. The order sheet's suggestions are whole packs that fit the shelf in every replay, and never take room that a placed order needs.
 11. Placing just what the order sheet suggests changes none of its units or `on_shelf` figures, and makes nothing overfull.
-12. An order and its recorded delivery are never both counted.
+12. An order and its recorded delivery are never both counted, also when the truck comes in the hour before it's due.
 13. Placed orders change no day's record, table or comparison.
+14. On the order sheet, each recorded unit belongs to exactly one delivery, and reaches the shelf once.
 
 ## Other rules
 - Stores are open all 24 hours, and an hour with no entry is one in which nothing happened.
@@ -48,6 +48,8 @@
 - Replayed weeks may come in any order, so the table's orders have to fit even if one week's quiet Sunday is followed by another's quiet Monday, or the slowest week comes for ever.
 - What a week gives up to fit is counted in packs, and not in yen.
 - An order can be placed for any day that isn't closed, past or future. It can be withdrawn even if its day is closed, or its hour is no longer a delivery's.
+- After a store's hours move, an order still comes at its own hour, and belongs to the delivery whose hours include that one. That delivery's row adds up its orders, and its recorded units stand in for them all. The row is `overfull` by what's on the shelf at the row's hour, so suggestions leave room then too. To move an order, withdraw it at its old hour and place it again.
+- Only records go to the next delivery in the hour before it's due, and orders don't. So if a delivery moves one hour later, a truck at the old hour doesn't stand in for an order that was left there.
 - `through` is an hour on the clock, so with a first delivery at 6, `through=5` is the whole day. It's taken at the clerk's word, even if that hour hasn't ended.
 - An overdue order's life runs from the sheet's start. Every unit has the item's current shelf life.
 - Whether a suggestion makes a later delivery overfill the shelf, or overfill it further, is judged in each replay by itself. An order for no packs needs no room.

@@ -195,6 +195,17 @@ spec fn Book.has_come(self, span: Span) -> Bool {
   any hour in 0..hours_in_book { @owns(span, hour) and @recorded[hour] > 0 }
 }
 
+proof fn owned_units_add_up(booked: Book, span: Span, from: Int, until: Int, hours: Int) {
+  require 0 <= from <= until <= hours_in_book, 0 <= hours <= hours_in_book
+  claim if every hour in 0..hours { booked.owns(span, hour) == (from <= hour < until) } {
+    range_list(0, hours)
+        .sum(hour => if booked.owns(span, hour) { booked.recorded[hour] } else { 0 })
+      == booked.recorded[min(from, hours)..min(until, hours)].sum(units => Int(units))
+  }
+
+  if hours > 0 { owned_units_add_up(booked, span, from, until, hours - 1) }
+}
+
 // The book's last hour is left out, since it can be the next day's first delivery's.
 pub proof fn one_delivery_owns(booked: Book, hour: Int) {
   require 0 <= hour < hours_in_book - 1
@@ -219,21 +230,30 @@ proof fn some_delivery_has(booked: Book, hour: Int) {
   prove any span in booked.deliveries { span.is_delivery(schedule, number, at) }
 }
 
+// The first hour whose recorded units belong to the delivery that's due at `due`.
+fn Book.earliest(self, due: Int) -> Int {
+  if due == 0 { return 0 }
+  before = calendar.clock_hour(@schedule, (due - 1) % hours_in_day)
+  if @schedule.has(before) { due } else { due - 1 }
+}
+
 pub type Source = delivered(Int) | placed(Int) | unordered
 
 // A delivery only has several orders if the store's hours have moved.
 pub fn Book.source(self, span: Span) -> Source {
   claim if @deliveries.has(span) { (result is :delivered(_)) == @has_come(span) }
   claim if @deliveries.has(span) and result is :delivered(units) {
-    units
-      == range_list(0, hours_in_book).sum(hour => if @owns(span, hour) { @recorded[hour] } else { 0 })
+    units == range_list(0, hours_in_book)
+      .sum(hour => if @owns(span, hour) { @recorded[hour] } else { 0 })
   }
 
   claim if result is not :delivered(_) {
     (result is :unordered) == every hour in span.from..span.until { @ordered[hour] is none }
   }
 
-  delivered = @recorded[span.from..span.until].sum(units => Int(units))
+  (from, until) = (@earliest(span.from), @earliest(span.until))
+  proof owned_units_add_up(self, span, from, until, hours_in_book)
+  delivered = @recorded[from..until].sum(units => Int(units))
   if delivered > 0 { return :delivered(delivered) }
 
   orders = @ordered[span.from..span.until]

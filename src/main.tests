@@ -1195,7 +1195,7 @@ test "a recorded delivery comes in place of its order, and sales after the start
     place_day(aoi, 3, [3, 4, 0])
     expect rows(sheet_for(aoi, 3)) == "12 (0) placed, 16 (8) placed overfull, 0 (16) placed"
 
-    enter_tuesday(aoi, `{"hour":6,"delivered":5,"sold":5},{"hour":10,"delivered":3}`)
+    enter_tuesday(aoi, `{"hour":6,"delivered":5,"sold":5},{"hour":9,"delivered":3}`)
     expect rows(sheet_for(aoi, 3)) == "8 (0) delivered, 16 (4) placed, 0 (12) placed"
   })
 }
@@ -1346,7 +1346,7 @@ test "the sheet prints a line for each item, with its warnings" {
   with_a_monday(aoi => {
     _ = add_item(aoi, 1, "Plum\nrice")
     change_terms(aoi, life: 18)
-    enter_tuesday(aoi, `{"hour":6,"delivered":8},{"hour":16,"delivered":8},{"hour":7,"sold":4}`)
+    enter_tuesday(aoi, `{"hour":6,"delivered":8},{"hour":15,"delivered":8},{"hour":7,"sold":4}`)
     _ = enter(aoi, first_item, november(4), `{"hour":6,"delivered":4}`)
     _ = put_order(aoi, 4, 11, 5)
 
