@@ -1444,6 +1444,28 @@ test "a truck that's two hours early is counted twice, until its order is replac
   })
 }
 
+test "a late truck in the hour before the next is taken for it, and put right in README.md's way" {
+  with_a_monday(aoi => {
+    place_day(aoi, 3, usual_packs)
+    receive_tuesday(aoi, [(6, 4), (16, 8)])
+    expect tuesday_rows(aoi) == "4 (0) delivered, 8 (0) placed, 8 (8) delivered"
+    _ = put_order(aoi, 3, 11, 0)
+    receive_tuesday(aoi, [(17, 8)])
+    expect tuesday_rows(aoi) == "4 (0) delivered, 0 (0) placed, 16 (8) delivered"
+  })
+}
+
+test "an order that's left in the hour before a moved delivery is expected until it's withdrawn" {
+  with_a_monday(aoi => {
+    place_day(aoi, 3, [1, 0, 2])
+    expect admin().put("/stores/1", store_body("Ueno", "[6,11,18]")).status() == 200
+    receive_tuesday(aoi, [(17, 8)])
+    expect tuesday_rows(aoi) == "4 (0) placed, 8 (0) placed, 8 (16) delivered"
+    withdraw(aoi, 3, 17)
+    expect tuesday_rows(aoi) == "4 (0) placed, 0 (0) placed, 8 (8) delivered"
+  })
+}
+
 test "a truck that's on time isn't taken for one that's due in the next hour" {
   with_a_monday(aoi => {
     expect admin().put("/stores/1", store_body("Ueno", "[6,11,12]")).status() == 200
