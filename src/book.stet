@@ -89,6 +89,7 @@ spec fn is_due(schedule: Schedule, hour: Int) -> Bool {
   any due in schedule { due == (schedule[0] + hour) % 24 }
 }
 
+// A delivery is due at each of its ends, and none in between.
 spec fn Span.is_between_deliveries(self, schedule: Schedule) -> Bool {
   every hour in @from..=@until { is_due(schedule, hour) == (hour == @from or hour == @until) }
 }
@@ -96,10 +97,6 @@ spec fn Span.is_between_deliveries(self, schedule: Schedule) -> Bool {
 proof fn none_is_due_between(schedule: Schedule, day_number: Int, at: Int, span: Span) {
   require 0 <= at < schedule.size, span.is_delivery(schedule, day_number, at)
   claim span.is_between_deliveries(schedule)
-
-  prove every later in 0..schedule.size {
-    every earlier in 0..later { schedule[earlier] < schedule[later] }
-  }
 }
 
 spec fn lists_day(deliveries: [Span], schedule: Schedule, day_number: Int) -> Bool {
@@ -129,7 +126,6 @@ pub fn Book.new(schedule: Schedule, day: Day, records: [Record], orders: [Placed
   var deliveries = List<Span>()
   for number in 0..days_in_book {
     invariant are_in_order(deliveries) and every span in deliveries { span.until <= number * 24 }
-    invariant every span in deliveries { span.is_between_deliveries(schedule) }
 
     listed = spans(schedule, number)
     prove every at, span in listed { span.is_between_deliveries(schedule) } by {
@@ -195,6 +191,7 @@ spec fn Book.has_come(self, span: Span) -> Bool {
   any hour in 0..hours_in_book { @owns(span, hour) and @recorded[hour] > 0 }
 }
 
+// If a delivery owns just one run of hours, its units are that run's.
 proof fn owned_units_add_up(booked: Book, span: Span, from: Int, until: Int, hours: Int) {
   require 0 <= from <= until <= hours_in_book, 0 <= hours <= hours_in_book
   claim if every hour in 0..hours { booked.owns(span, hour) == (from <= hour < until) } {
@@ -224,13 +221,11 @@ proof fn some_delivery_has(booked: Book, hour: Int) {
   require 0 <= hour < hours_in_book
   claim any span in booked.deliveries { span.from <= hour < span.until }
 
-  (schedule, number) = (booked.schedule, hour / 24)
-  at = schedule.find_last_where(due => due - schedule[0] <= hour % 24) else 0
-  prove lists_day(booked.deliveries, schedule, number)
-  prove any span in booked.deliveries { span.is_delivery(schedule, number, at) }
+  prove lists_day(booked.deliveries, booked.schedule, hour / 24)
 }
 
-// The first hour whose recorded units belong to the delivery that's due at `due`.
+// The first hour whose recorded units belong to the delivery that's due at `due`. It's the hour
+// before, unless another is due then or it's outside the book.
 fn Book.earliest(self, due: Int) -> Int {
   if due == 0 { return 0 }
   before = calendar.clock_hour(@schedule, (due - 1) % hours_in_day)

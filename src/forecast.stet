@@ -192,6 +192,7 @@ pub fn Forecast.fill(self, booked: Book, spans: [Span]) -> Book {
 
   var filled = copy booked
   for done, span in spans {
+    // Each order leaves room for all that was there before it, and so they all do together.
     invariant @leaves_room(filled.supply(@start), booked.supply(@start))
     invariant every at, other in spans {
       if at < done {
