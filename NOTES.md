@@ -1,7 +1,7 @@
 # Notes
 
 ## Open questions
-None.
+- **Should `min_display` ever win over the shelf's room?** Its ticket says to raise a suggestion to the fewest packs that reach it. Those packs may not fit the shelf, or may take room that a later order needs, which rules 4, 10 and 11 forbid. With packs of 4, an empty shelf for 10 and a `min_display` of 10, they'd be 12 units. The rules win, so the suggestion is raised only as far as there's room, here to 8. The sheet gives no warning that it's short.
 
 ## Rules that must always hold
 1. Delivered units equal those sold, discarded and remaining, and a shelf never holds less than nothing.
@@ -18,6 +18,8 @@ None.
 12. An order and its recorded delivery are never both counted, also when the truck comes in the hour before it's due.
 13. Placed orders change no day's record, table or comparison.
 14. On the order sheet, each recorded unit belongs to exactly one delivery, and reaches the shelf once.
+15. An item with a `min_display` of 0 has no suggestion raised: its order sheet has just the packs that lose least.
+16. `min_display` changes no day's record, table or comparison.
 
 ## Other rules
 - Stores are open all 24 hours, and an hour with no entry is one in which nothing happened.
@@ -54,6 +56,9 @@ None.
 - An overdue order's life runs from the sheet's start. Every unit has the item's current shelf life.
 - Whether a suggestion makes a later delivery overfill the shelf, or overfill it further, is judged in each replay by itself. An order for no packs needs no room.
 - A suggestion counts later orders, but not later suggestions. So placing a later one first can change an earlier one that isn't placed yet.
+- An item's `min_display` is a whole number of units from 0 to its `shelf_capacity`, and a request that would leave it outside that gets 400. If it's left out or null, a new item gets 0 and a changed one keeps what it had. Items from before it existed have 0.
+- If a suggestion's `on_shelf` and units come to less than the item's current `min_display`, it's raised to the fewest packs that reach it, even at a loss, or else to the most that have room. Later rows count the raised order. No other kind of row is raised.
+- A raise leaves room for later placed orders and recorded deliveries, as any suggestion does, but not for later suggestions.
 - On the order sheet, `packs` is null unless the row is `suggested`, and `overfull` is false unless it's `placed`. With no start, `stock`, `expired` and `unordered` are null. With no start or no usable day, so is every `on_shelf`, and `overfull` where it depends on that.
 - A store ranks by the loss that's known. Its open days stay out of the ranking.
 - In the comparison, `days` counts each item's days. A store that sold nothing is first if it lost money or had an empty shelf, and otherwise last. A loss too many times the sales to show as a percent is null, and ranks first too.
