@@ -105,5 +105,13 @@ pub Migrations is db.Schema {
           foreign key (store_id, item_id) references item (store_id, id))
         """,
     ),
+    db.step(
+      "add_item_min_display",
+      """
+        alter table item
+          add column min_display int not null default 0,
+          add constraint the_display_fits check (min_display between 0 and shelf_capacity)
+        """,
+    ),
   ]
 }

@@ -9,7 +9,7 @@ import server/row_ids { Id }
 import server/verbs { Verbs }
 import ./access { AtStore, Items, Login }
 import ./orders { Count, ShelfLife, Terms }
-import ./sheet { Price }
+import ./sheet { Price, Units }
 import ./stores { Name, Paging }
 
 pub fn add_routes(edit router: http.Router<Login>) {
@@ -29,6 +29,7 @@ data ItemDetails is Json, Row {
   pack_size: Count,
   shelf_capacity: Count,
   shelf_life_hours: ShelfLife,
+  min_display: Units? = none,
 }
 
 fn ItemDetails.check(self) {
@@ -39,6 +40,17 @@ fn ItemDetails.check(self) {
   if @pack_size > @shelf_capacity { fail error.bad_request("One pack has to fit the shelf.") }
 }
 
+// The item's `min_display` once these details are saved. One that it keeps has to fit the shelf
+// too.
+fn ItemDetails.min_display_or(self, kept: Units) -> Units {
+  units = @min_display else kept
+  if units > @shelf_capacity {
+    fail error.bad_request("A min_display of {units} doesn't fit the shelf.")
+  }
+
+  units
+}
+
 pub data Item is Json, Row {
   id: Id<Items>,
   name: Text,
@@ -47,6 +59,7 @@ pub data Item is Json, Row {
   pack_size: Count,
   shelf_capacity: Count,
   shelf_life_hours: ShelfLife,
+  min_display: Units,
 }
 
 pub fn Item.terms(self) -> Terms {
@@ -67,6 +80,7 @@ pub fn lock(at: AtStore, edit tx: Tx, id: Int) -> Locked {
 
 fn add_item(at: AtStore, edit tx: Tx, new: ItemDetails) -> Created<Item> {
   new.check()
+  min_display = new.min_display_or(0)
   access.lock_store(at, edit tx)
   items = access.items(at)
   if row.required(tx.one<Int>("select count(*) from {items}")) >= max_items_per_store {
@@ -75,9 +89,10 @@ fn add_item(at: AtStore, edit tx: Tx, new: ItemDetails) -> Created<Item> {
 
   Created(
     tx.execute_one<Item>("""
-      insert into {items} (store_id, name, price, cost, pack_size, shelf_capacity, shelf_life_hours)
+      insert into {items}
+        (store_id, name, price, cost, pack_size, shelf_capacity, shelf_life_hours, min_display)
       values ({at.store.id}, {new.name}, {new.price}, {new.cost}, {new.pack_size},
-        {new.shelf_capacity}, {new.shelf_life_hours})
+        {new.shelf_capacity}, {new.shelf_life_hours}, {min_display})
       on conflict (store_id, name) do nothing returning *
       """)
       else fail error.conflict("Another item has that name.", code: "name_taken")
@@ -93,8 +108,9 @@ fn show_item(at: AtStore, edit tx: Tx, item: Int) -> Item { find(at, edit tx, it
 fn change_item(at: AtStore, edit tx: Tx, item: Int, new: ItemDetails) -> Item {
   new.check()
   before = lock(at, edit tx, item).item
-  ItemDetails { name, price, cost, pack_size, shelf_capacity, shelf_life_hours } = new
-  after = Item { id: before.id, name, price, cost, pack_size, shelf_capacity, shelf_life_hours }
+  ItemDetails { name, price, cost, pack_size, shelf_capacity, shelf_life_hours, .. } = new
+  (id, min_display) = (before.id, new.min_display_or(before.min_display))
+  after = Item { id, name, price, cost, pack_size, shelf_capacity, shelf_life_hours, min_display }
   tx.save(access.items(at), before, after)
   after
 }

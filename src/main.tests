@@ -1495,6 +1495,85 @@ test "an early truck's life runs from the hour recorded" {
   })
 }
 
+// ## Keeping a few on display
+
+// Adds a `min_display` to an item's body. `units` is any JSON.
+fn displaying(units: Str, body: Str) -> Text { "{body.trim_suffix("}")},\"min_display\":{units}}" }
+
+fn salmon_body(shelf: Int = 20, price: Int = 150, life: Int = 24) -> Text {
+  item_body("Salmon", price, shelf_capacity: shelf, shelf_life_hours: life)
+}
+
+test "a new item's `min_display` is 0 unless it's given, and each item route shows it" {
+  with_server(() => {
+    aoi = add_clerk("aoi", add_store("Ueno"))
+    (body, units) = each(
+      (salmon_body(), 0),
+      (displaying("null", salmon_body()), 0),
+      (displaying("20", salmon_body()), 20),
+    )
+
+    expect aoi.post("/stores/1/items", body).int_at("min_display") == units
+    expect aoi.get(first_item).int_at("min_display") == units
+    expect aoi.get("/stores/1/items").int_at("items.0.min_display") == units
+  })
+}
+
+test "`min_display` is a whole number from 0 to the shelf's capacity" {
+  with_salmon((aoi, salmon) => {
+    before = aoi.get("/stores/1/items").body
+    for units in ["-1", "2.5", "21", "1000", `"4"`] {
+      body = displaying(units, item_body("Plum", shelf_capacity: 20))
+      expect aoi.post("/stores/1/items", body).status() == 400
+      expect aoi.put(salmon, body).status() == 400
+    }
+
+    expect aoi.get("/stores/1/items").body == before
+  })
+}
+
+test "a changed item keeps its `min_display` unless it's given, and the shelf has to hold it" {
+  with_server(() => {
+    aoi = add_clerk("aoi", add_store("Ueno"))
+    _ = aoi.post("/stores/1/items", displaying("10", salmon_body()))
+    expect aoi.put(first_item, displaying("null", salmon_body())).int_at("min_display") == 10
+    repriced = aoi.put(first_item, salmon_body(price: 160))
+    expect repriced.int_at("price") == 160 and repriced.int_at("min_display") == 10
+
+    expect aoi.put(first_item, salmon_body(shelf: 8)).status() == 400
+    expect aoi.get(first_item).body == repriced.body
+
+    cleared = aoi.put(first_item, displaying("0", salmon_body(shelf: each(20, 8))))
+    expect cleared.int_at("min_display") == 0 and aoi.get(first_item).body == cleared.body
+  })
+}
+
+test "a `min_display` that races another change isn't lost, and never outgrows the shelf" {
+  with_salmon((aoi, salmon) => {
+    shelf = each(20, 8)
+    bodies = [displaying("10", salmon_body()), salmon_body(shelf)]
+    statuses =
+      simulate(only: [], () => tasks.map_index(2, i => aoi.put(salmon, bodies[i]).status()))
+
+    // The small shelf is either refused, or saved first and then replaced.
+    expect statuses == [200, 200] or (shelf == 8 and statuses == [200, 400])
+    saved = aoi.get(salmon)
+    expect saved.int_at("min_display") == 10 and saved.int_at("shelf_capacity") == 20
+  })
+}
+
+const an_old_item: Sql = """
+  insert into store (name, delivery_hours) values ('Ueno', array[6]);
+  insert into item (store_id, name, price, cost, pack_size, shelf_capacity, shelf_life_hours)
+  values (1, 'Salmon', 150, 100, 4, 20, 24)
+  """
+
+test "an item that was saved before there was a `min_display` has 0" {
+  test_db.run(main, database.Migrations.steps[..9], inserts: [an_old_item], () => {
+    expect admin().get(first_item).int_at("min_display") == 0
+  })
+}
+
 // ## From the records to the reports
 // The proofs start from a list of days, and end with rows and totals. This checks the code on each
 // side of them: that the right days are saved and loaded, in order, and that the answer is sent.
