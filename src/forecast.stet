@@ -1,6 +1,6 @@
 // Follows an item's shelf from the order sheet's start through each replayed week, and chooses the
-// orders that lose least. As in stock.stet, the shelf always has the newest of what came, so one
-// number describes it, in hundredths of a unit.
+// orders that lose least, or more to keep a few on display. As in stock.stet, the shelf always has
+// the newest of what came, so one number describes it, in hundredths of a unit.
 import ./book { Book, Span, Start, Supply, hours_followed }
 import ./calendar { Day }
 import ./demand { Past }
@@ -174,6 +174,19 @@ fn Forecast.best_packs(self, booked: Book, span: Span) -> Int {
   })
 }
 
+// Raises `best` to the fewest packs that bring the shelf to `min_display`. If those have no room,
+// it stops at the most that have, since no suggestion may overfill the shelf (NOTES.md).
+fn Forecast.raised_packs(self, booked: Book, span: Span, best: Int) -> Int {
+  Terms { pack_size, shelf_capacity, min_display, .. } = @terms
+  if best * pack_size >= min_display { return best }
+
+  before = booked.supply(@start)
+  wanted = (min_display - @on_shelf(before, span.from)).ceil_div(pack_size)
+  best + orders.count_passing(min(wanted, shelf_capacity / pack_size) - best, more => {
+    not @overfills_more(booked.with_order(span, (best + more) * pack_size).supply(@start), before)
+  })
+}
+
 pub spec fn Forecast.is_filled(self, filled: Book, booked: Book, span: Span) -> Bool {
   if booked.source(span) != :unordered { return filled.source(span) == booked.source(span) }
   filled.ordered[span.from] is some(units)
@@ -182,7 +195,7 @@ pub spec fn Forecast.is_filled(self, filled: Book, booked: Book, span: Span) -> 
     and units <= @terms.shelf_capacity
 }
 
-// Returns the book as it would be if each of these deliveries in turn got the best order, unless it
+// Returns the book as it would be if each of these deliveries in turn got its suggestion, unless it
 // already has an order or a record.
 pub fn Forecast.fill(self, booked: Book, spans: [Span]) -> Book {
   proved require book.are_in_order(spans) and every span in spans { booked.deliveries.has(span) }
@@ -204,7 +217,8 @@ pub fn Forecast.fill(self, booked: Book, spans: [Span]) -> Book {
 
     if booked.source(span) == :unordered {
       proof book.no_packs_bring_nothing(filled, @start, span)
-      filled = filled.with_order(span, @best_packs(filled, span) * @terms.pack_size)
+      packs = @raised_packs(filled, span, @best_packs(filled, span))
+      filled = filled.with_order(span, packs * @terms.pack_size)
     }
   }
 

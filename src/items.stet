@@ -63,8 +63,8 @@ pub data Item is Json, Row {
 }
 
 pub fn Item.terms(self) -> Terms {
-  Item { price, cost, pack_size, shelf_capacity, shelf_life_hours, .. } = self
-  Terms { price, cost, pack_size, shelf_capacity, shelf_life_hours }
+  Item { price, cost, pack_size, shelf_capacity, shelf_life_hours, min_display, .. } = self
+  Terms { price, cost, pack_size, shelf_capacity, shelf_life_hours, min_display }
 }
 
 pub fn find(at: AtStore, edit tx: Tx, id: Int) -> Item {

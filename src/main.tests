@@ -1574,6 +1574,101 @@ test "an item that was saved before there was a `min_display` has 0" {
   })
 }
 
+fn set_display(clerk: TestClient, units: Int, shelf: Int = 20, life: Int = 24) {
+  expect clerk.put(first_item, displaying("{units}", salmon_body(shelf, 150, life))).status() == 200
+}
+
+// The rows for the 3rd, once the item has this `min_display`.
+fn rows_displaying(clerk: TestClient, units: Int, shelf: Int = 20, life: Int = 24) -> Text {
+  set_display(clerk, units, shelf, life)
+  rows(sheet_for(clerk, 3))
+}
+
+test "a suggestion is raised to the fewest packs that reach `min_display`, and later rows count it" {
+  with_a_monday(aoi => {
+    expect rows(sheet_for(aoi, 3)) == from_empty
+    expect rows_displaying(aoi, 4) == from_empty
+    for units in [5, 8] { expect rows_displaying(aoi, units) == "8 (0), 4 (4), 8 (0)" }
+    expect rows_displaying(aoi, 10) == "12 (0), 4 (8), 8 (4)"
+    expect rows_displaying(aoi, 0) == from_empty
+  })
+}
+
+test "a raised row looks like any other" {
+  with_a_monday(aoi => {
+    set_display(aoi, 10)
+    expect sheet_for(aoi, 3).json_at("items.0.rows.0")
+      == `{"hour":6,"status":"suggested","packs":3,"units":12,"on_shelf":0,"overfull":false}`
+    expect aoi.get("/stores/1/order-sheet.txt?day=2026-11-03").body.ends_with(
+      "Salmon      0  suggested 12 (3 packs)  suggested 4 (1 pack)  suggested 8 (2 packs)\n"
+    )
+  })
+}
+
+test "`min_display` changes no day's record, table or comparison" {
+  with_a_monday(aoi => {
+    paths: List<Text> = [
+      "{first_item}/days/2026-11-02",
+      "/stores/1/table?to=2026-11-03",
+      "/stores/1/table.txt?to=2026-11-03",
+      "/comparison?to=2026-11-03",
+    ]
+
+    before = paths.map(path => admin().get(path).body)
+    set_display(aoi, each(10, 20))
+    expect paths.map(path => admin().get(path).body) == before
+  })
+}
+
+test "a slow seller is kept on display, though that loses money" {
+  with_salmon((aoi, salmon) => {
+    slow_day = `{"hour":6,"delivered":4},{"hour":12,"sold":1},{"hour":5,"discarded":3}`
+    _ = enter(aoi, salmon, november(2), slow_day)
+    expect close(aoi, salmon, november(2), 0).status() == 200
+    expect rows_displaying(aoi, 0) == "0 (0), 0 (0), 0 (0)"
+    expect rows_displaying(aoi, 3) == "4 (0), 0 (4), 0 (3)"
+    expect rows_displaying(aoi, 4) == "4 (0), 0 (4), 4 (3)"
+  })
+}
+
+test "units that have expired aren't on display" {
+  with_a_monday(aoi => {
+    expect rows_displaying(aoi, 0, life: 5) == "4 (0), 8 (0), 4 (0)"
+    expect rows_displaying(aoi, 10, life: 5) == "12 (0), 12 (0), 12 (0)"
+  })
+}
+
+test "a row that's delivered, placed or unknown is never raised" {
+  with_a_monday(aoi => {
+    set_display(aoi, 10)
+    expect rows(sheet_for(aoi, 10))
+      == "null (null) unknown, null (null) unknown, null (null) unknown"
+
+    receive_tuesday(aoi, [(6, 4)])
+    _ = put_order(aoi, 3, 11, 0)
+    expect rows(sheet_for(aoi, 3)) == "4 (0) delivered, 0 (0) placed, 12 (0)"
+  })
+}
+
+test "a raise stops at the most packs that fit the shelf" {
+  with_a_monday(aoi => {
+    expect rows_displaying(aoi, 0, shelf: 10) == from_empty
+    expect rows_displaying(aoi, 10, shelf: 10) == "8 (0), 4 (4), 8 (0)"
+  })
+}
+
+test "a raise stops at the most packs that leave room for a later order or recorded delivery" {
+  with_a_monday(aoi => {
+    status = each("placed", "delivered")
+    if status == "placed" { _ = put_order(aoi, 3, 11, 4) } else { receive_tuesday(aoi, [(11, 16)]) }
+    expect rows_displaying(aoi, 0) == "4 (0), 16 (0) {status}, 0 (8)"
+    expect rows_displaying(aoi, 10) == "8 (0), 16 (4) {status}, 0 (12)"
+
+    // Units that will have expired by then take none of its room.
+    expect rows_displaying(aoi, 10, life: 5) == "12 (0), 16 (0) {status}, 12 (0)"
+  })
+}
+
 // ## From the records to the reports
 // The proofs start from a list of days, and end with rows and totals. This checks the code on each
 // side of them: that the right days are saved and loaded, in order, and that the answer is sent.

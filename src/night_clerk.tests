@@ -155,14 +155,20 @@ fn Night.loss(self, plan: Plan, weeks: [Demand], truck: Truck, next: Int) -> Int
   lost
 }
 
-fn Night.best_packs(self, plan: Plan, weeks: [Demand], number: Int, on_shelf: Int) -> Int {
+fn Night.suggested_packs(self, plan: Plan, weeks: [Demand], number: Int, on_shelf: Int) -> Int {
   var choices = List<(Int, Int)>()
   for packs in 0..=max(@terms.shelf_capacity - on_shelf, 0) / @terms.pack_size {
     truck = Truck { hour: @due(number), units: packs * @terms.pack_size }
     if @loss(plan, weeks, truck, @due(number + 1)) is some(lost) { choices.push((lost, packs)) }
   }
 
-  (choices.min() else panic("ordering nothing takes no room")).1
+  var chosen = (choices.min() else panic("ordering nothing takes no room")).1
+  for (_, packs) in choices {
+    is_short = on_shelf + chosen * @terms.pack_size < @terms.min_display
+    if is_short and packs > chosen { chosen = packs }
+  }
+
+  chosen
 }
 
 // Returns none if there's no start.
@@ -191,7 +197,7 @@ pub fn Night.entry(self, weeks: [Demand]) -> Entry? {
       overfull = units > 0 and on_shelf + units > @terms.shelf_capacity
       rows.push(Row { hour, status: :placed, units, on_shelf, overfull })
     } else {
-      packs = @best_packs(plan, weeks, number, on_shelf)
+      packs = @suggested_packs(plan, weeks, number, on_shelf)
       units = packs * @terms.pack_size
       plan.trucks.push(Truck { hour: due, units })
       rows.push(Row { hour, status: :suggested, packs, units, on_shelf })

@@ -41,7 +41,7 @@ const schedules: List<calendar.Schedule> = [[6], [6, 11, 17], [0, 1, 23], [2, 5,
 // Some orders are from before the store's hours or the item's packs changed.
 fn draw_night(edit rng: random.Rng) -> Night {
   (number, schedule) = (rng.below(7), schedules[rng.below(schedules.size)])
-  terms = Terms {
+  var terms = Terms {
     price: 150,
     cost: 30 * rng.between(0, 5),
     pack_size: rng.between(1, 5),
@@ -62,6 +62,7 @@ fn draw_night(edit rng: random.Rng) -> Night {
   rng.shuffle(edit placed)
   through = if rng.chance(0.6) { some(rng.below(24)) } else { none }
   records = draw_records(edit rng, number)
+  if rng.chance(0.5) { terms.min_display = rng.between(1, terms.shelf_capacity) }
   Night { terms, schedule, day: samples.day_at(number), through, records, orders: placed }
 }
 
@@ -98,6 +99,23 @@ test "placing the suggestions in turn changes nothing but their status" (seed: u
     night.orders.push(PlacedOrder { day: night.day, hour: was.hour, units })
     expected.rows[at] = Row { ..was, status: :placed, packs: none, overfull: false }
     expect entry_for(night) == expected
+  }
+}
+
+test "`min_display` overfills nothing, and changes only the units that are suggested" (seed: u64) {
+  var rng = random.new(seed)
+  var night = draw_night(edit rng)
+  night.terms.min_display = 0
+  plain = entry_for(night)
+  night.terms.min_display = rng.between(1, night.terms.shelf_capacity)
+  for at, raised in entry_for(night).rows {
+    was = plain.rows[at]
+    expect raised.status == was.status and raised.overfull == was.overfull
+    if raised.status != :suggested {
+      expect raised.units == was.units
+    } else if raised.units is some(units) and units > 0 {
+      expect raised.on_shelf is some(on_shelf) and on_shelf + units <= night.terms.shelf_capacity
+    }
   }
 }
 

@@ -6,7 +6,7 @@
 import json { Json }
 import ./calendar { Window }
 import ./missed { Hourly, hundredths }
-import ./sheet { Price, hours_in_day, max_units }
+import ./sheet { Price, Units, hours_in_day, max_units }
 import ./stock { Delivery, Demand, WeekHour, hours_in_week }
 
 pub const days_in_week = 7
@@ -20,6 +20,7 @@ pub data Terms {
   pack_size: Count,
   shelf_capacity: Count,
   shelf_life_hours: ShelfLife,
+  min_display: Units = 0,  // Only the order sheet uses this.
 }
 
 // `on_shelf` is the most that earlier orders can have left on the shelf, when this one comes.

@@ -166,7 +166,7 @@ fn Shop.arrivals(self, packs: [Int]) -> List<clerk.Arrival> {
 }
 
 fn Shop.item(self) -> clerk.Item {
-  Terms { price, cost, pack_size, shelf_capacity, shelf_life_hours } = @terms
+  Terms { price, cost, pack_size, shelf_capacity, shelf_life_hours, min_display: _ } = @terms
   clerk.Item {
     margin: price - cost,
     cost,
