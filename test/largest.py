@@ -58,6 +58,9 @@ insert into placed_order
 update item set shelf_life_hours = 4 where store_id = 1 and id > 0
 """
 
+# Each of those suggestions then takes a second search, to raise it.
+FULL_DISPLAY = "update item set min_display = 999 where store_id = 1"
+
 # Every other day is bare, and the rest sell out in each hour, so there's no pattern.
 HALF_BARE = """
 insert into sheet
@@ -106,6 +109,14 @@ with running() as server:
     assert [[row["units"] for row in item["rows"]] for item in sheet["items"][1:]] == [[640] * 6] * 99
     text = timed("order sheet's text", "GET", f"/stores/1/order-sheet.txt?{query}")
     assert text.count("suggested 640") == 6 * 99
+
+    subprocess.run(psql, input=FULL_DISPLAY.encode(), check=True)
+    sheet = timed("raised order sheet", "GET", f"/stores/1/order-sheet?{query}")
+    assert [[row["units"] for row in item["rows"]] for item in sheet["items"][1:]] == [[999] * 6] * 99
+    text = timed("raised order sheet's text", "GET", f"/stores/1/order-sheet.txt?{query}")
+    assert text.count("suggested 999") == 6 * 99
+    items = timed("items", "GET", "/stores/1/items")["items"]
+    assert [item["min_display"] for item in items] == [999] * 100
 
     subprocess.run(psql, input=HALF_BARE.encode(), check=True)
     period = "from=2024-07-01&to=2024-09-30"
