@@ -174,9 +174,24 @@ fn Forecast.best_packs(self, booked: Book, span: Span) -> Int {
   })
 }
 
+spec fn Forecast.can_take(self, booked: Book, span: Span, packs: Int) -> Bool {
+  units = packs * @terms.pack_size
+  0 <= units <= @terms.shelf_capacity
+    and @leaves_room(booked.with_order(span, units).supply(@start), booked.supply(@start))
+}
+
 // Raises `best` to the fewest packs that bring the shelf to `min_display`. If those have no room,
 // it stops at the most that have, since no suggestion may overfill the shelf (NOTES.md).
 fn Forecast.raised_packs(self, booked: Book, span: Span, best: Int) -> Int {
+  proved require best >= 0
+  claim result == best or (result > best and @can_take(booked, span, result))
+  claim if @terms.min_display == 0 { result == best }
+
+  // No pack is added that the display doesn't need, and it's only left short for lack of room.
+  spec shown = @on_shelf(booked.supply(@start), span.from) + result * @terms.pack_size
+  claim result == best or shown - @terms.pack_size < @terms.min_display
+  claim shown >= @terms.min_display or not @can_take(booked, span, result + 1)
+
   Terms { pack_size, shelf_capacity, min_display, .. } = @terms
   if best * pack_size >= min_display { return best }
 

@@ -294,9 +294,14 @@ fn last_pack_earns(terms: Terms, hours: [WeekHour], weeks: [Demand], packs: [Int
 // tries 1 first, as there are usually none.
 pub fn count_passing(limit: Int, passes: fn(Count) -> Bool) -> Int {
   claim result == 0 or 1 <= result <= limit
+  claim result == 0 or passes(result)
+  claim result >= limit or not passes(result + 1)
 
   var passed = 0, failed = limit + 1, next = 1
   while passed < next < failed {
+    invariant passed < next < failed or failed <= passed + 1
+    invariant failed > limit or (passed < failed <= max_units and not passes(failed))
+
     if passes(next) { passed = next } else { failed = next }
     next = (passed + failed) / 2
   }
