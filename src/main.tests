@@ -1379,6 +1379,14 @@ test "the night's ordering in README.md" {
 
       """)
 
+    set_display(aoi, 8, shelf: 40)
+    expect aoi.get(path).body.ends_with("""
+      item    stock  06:00                 11:00                   17:00                 warnings
+      Salmon      6  suggested 4 (1 pack)  suggested 12 (3 packs)  suggested 4 (1 pack)  1 earlier delivery unordered
+
+      """)
+
+    set_display(aoi, 0, shelf: 40)
     _ = put_order(aoi, 10, 17, 0)
     place_day(aoi, 11, [0, 4, 0])
     expect aoi.get(path).body.ends_with("Salmon      6  placed 0  placed 16  placed 0\n")
