@@ -339,6 +339,7 @@ fn top_up(terms: Terms, hours: [WeekHour], weeks: [Demand], trimmed: [Order]) ->
 
     // Each number that passes is higher than the last, so `week` ends up with the most.
     _ = count_passing(room, more => {
+      // Whether or not a try passes, `week` still fits and has lost no pack.
       invariant never_understates(week, terms, hours, weeks) and all_fit(week, terms)
       invariant every delivery, order in week { order.packs >= trimmed[delivery].packs }
 
