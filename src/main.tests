@@ -1677,6 +1677,104 @@ test "a raise stops at the most packs that leave room for a later order or recor
   })
 }
 
+// ## An early truck at an empty shelf
+
+// Store 1 has deliveries at 6 and 12, and a week with no sellout. On the 9th, `morning` units come
+// at 6, the noon truck comes in hour `truck`, and `sold` are sold in hour 11.
+fn record_noon_truck(truck: Int, morning: Int = 2, sold: Int = 0) {
+  _ = add_rice_ball("Ueno", "[6,12]")
+  change_terms(admin(), pack: 2, shelf: 40)
+  record_days(first_item, first_week, """
+    \{"hour":6,"delivered":12},\{"hour":7,"sold":2},\{"hour":11,"sold":8},
+    \{"hour":12,"delivered":12,"sold":8},\{"hour":18,"sold":4},\{"hour":5,"discarded":2}
+    """)
+
+  _ = enter(admin(), first_item, november(9), """
+    \{"hour":6,"delivered":{morning}},\{"hour":{truck},"delivered":12}
+    """)
+
+  record_days(first_item, ["11-09"], """
+    \{"hour":7,"sold":2},\{"hour":11,"sold":{sold}},\{"hour":12,"sold":8},\{"hour":18,"sold":2},
+    \{"hour":5,"discarded":{morning - sold}}
+    """)
+}
+
+const first_week: [Str; 7] = ["11-02", "11-03", "11-04", "11-05", "11-06", "11-07", "11-08"]
+
+fn shelf_at_eleven() -> Text {
+  admin().get("{first_item}/days/{november(9)}").text_at("hours.5.shelf")
+}
+
+fn empty_hours_on(date: Str) -> Int {
+  report("/comparison", date, date).int_at("stores.0.figures.empty_hours")
+}
+
+test "an hour that began empty is still empty when the next truck comes early in it" {
+  with_server(() => {
+    record_noon_truck(each(11, 12))
+    expect shelf_at_eleven() == "empty"
+    expect missed_on("11-09")[0] == "7.97" and empty_hours_on("11-09") == 4
+    shown = report("/stores/1/table", "11-09", "11-09")
+    expect [0, 1].map(row => shown.int_at("items.0.rows.{row}.suggested.units")) == [10, 10]
+  })
+}
+
+test "a truck that's two hours early stocks its own hour" {
+  with_server(() => {
+    record_noon_truck(10)
+    expect missed_on("11-09")[0] == "0.54" and empty_hours_on("11-09") == 2
+  })
+}
+
+test "an early truck's hour is judged by what it began with, and by its sales" {
+  with_server(() => {
+    (morning, sold, shelf, units) = each(
+      (2, 1, "empty", "6.97"),
+      (4, 1, "stocked", "0.00"),
+      (4, 2, "ran_out", "5.48"),
+      (4, 3, "ran_out", "4.70"),
+    )
+
+    record_noon_truck(11, morning, sold)
+    expect shelf_at_eleven() == shelf and missed_on("11-09")[0] == units
+  })
+}
+
+test "a truck is early by the store's current hours" {
+  with_server(() => {
+    record_noon_truck(11)
+    expect admin().put("/stores/1", store_body("Ueno", "[6,11,12]")).status() == 200
+    expect shelf_at_eleven() == "stocked" and missed_on("11-09")[0] == "0.55"
+  })
+}
+
+// Store 1's `loss_percent` and Tuesday's order from the 2nd to the 9th, and its sheet for the 10th.
+fn after_a_bare_tuesday() -> List<Text> {
+  [
+    report("/comparison", "11-02", "11-09").json_at("stores.0.loss_percent"),
+    report("/stores/1/table", "11-02", "11-09").json_at("items.0.rows.1.suggested.units"),
+    rows(sheet_for(admin(), 10)),
+  ]
+}
+
+test "a day is still bare when the next day's truck comes early in its last hour" {
+  with_server(() => {
+    item = add_rice_ball("Ueno")
+    record_days(item, ["11-02"], usual_day())
+    receive_tuesday(admin(), [(5, 20)])
+    expect close(admin(), item, november(3), 20).status() == 200
+    record_days(
+      item,
+      ["11-04"],
+      `{"hour":7,"sold":9},{"hour":12,"sold":9},{"hour":23,"discarded":2}`,
+    )
+    record_days(item, ["11-05", "11-06", "11-07", "11-08", "11-09"], usual_day())
+
+    expect missed_on("11-03") == ["18.00", "1", "0"] and empty_hours_on("11-03") == 24
+    expect after_a_bare_tuesday() == ["23.28", "18", "18 (0)"]
+  })
+}
+
 // ## From the records to the reports
 // The proofs start from a list of days, and end with rows and totals. This checks the code on each
 // side of them: that the right days are saved and loaded, in order, and that the answer is sent.
