@@ -1775,6 +1775,64 @@ test "a day is still bare when the next day's truck comes early in its last hour
   })
 }
 
+const days_drawn = 4
+
+// The hours of some days running, whose trucks are all on time and may bring too little.
+fn draw_hours(edit rng: random.Rng, schedule: [Int]) -> List<sheet.Hour> {
+  var hours = List<sheet.Hour>(), left = 0
+  for at in 0..24 * days_drawn {
+    is_due = schedule.has((schedule[0] + at) % 24)
+    delivered = if is_due and rng.chance(0.8) { rng.below(60 / schedule.size) } else { 0 }
+    sold = min(rng.below(3), left + delivered)
+    discarded = if rng.chance(0.03) { left + delivered - sold } else { 0 }
+    left += delivered - sold - discarded
+    hours.push(sheet.Hour { delivered, sold, discarded })
+  }
+
+  hours
+}
+
+// Records the hours in a new store. Returns all that's then said of its shelf and its demand.
+fn demand_shown(name: Str, schedule: List<Int>, hours: [sheet.Hour]) -> List<Text> {
+  item = add_rice_ball(name, json.encode(schedule))
+  var shown = List<Text>()
+  for day in 0..days_drawn {
+    entries = List.filled_by(24, slot => entry_for(schedule[0] + slot, hours[24 * day + slot]))
+    left = enter(admin(), item, november(2 + day), entries.join(",")).int_at("remaining")
+    closed = close(admin(), item, november(2 + day), left)
+    for slot in 0..24 { shown.push(closed.text_at("hours.{slot}.shelf")) }
+  }
+
+  store = item.split('/').get(2) else panic("an item's path has its store")
+  weekly_table = report("/stores/{store}/table", "11-02", "11-08")
+  for row in 0..7 * schedule.size {
+    for field in ["figures.missed", "figures.empty_hours", "figures.sellout_days", "suggested"] {
+      shown.push(weekly_table.json_at("items.0.rows.{row}.{field}"))
+    }
+  }
+
+  shown.push(admin().get("/comparison?to=2026-11-08&store={store}").json_at("stores.0.figures"))
+  shown
+}
+
+test "trucks that come just before they're due hide no empty shelf, and no demand" (seed: u64) {
+  set_time_limit(5m)
+  with_server(() => {
+    var rng = random.new(seed)
+    schedules: List<List<Int>> = [[6], [6, 11, 17], [0, 1, 23], [5, 7, 8, 22]]
+    schedule = schedules[rng.below(schedules.size)]
+    on_time = draw_hours(edit rng, schedule)
+    var early = copy on_time
+    for at in 1..early.size {
+      if not schedule.has((schedule[0] + at - 1) % 24) and rng.chance(0.5) {
+        early[at - 1].delivered += replace(edit early[at].delivered, 0)
+      }
+    }
+
+    expect demand_shown("Early", schedule, early) == demand_shown("On time", schedule, on_time)
+  })
+}
+
 // ## From the records to the reports
 // The proofs start from a list of days, and end with rows and totals. This checks the code on each
 // side of them: that the right days are saved and loaded, in order, and that the answer is sent.
@@ -1808,21 +1866,19 @@ fn draw_day(edit rng: random.Rng, number: Int) -> Record {
   }
 }
 
-fn send_day(clerk: TestClient, item: Str, record: Record) {
-  var entries = List<Text>()
-  for slot, hour in record.sheet.hours {
-    entries.push(
-      json.object()
-        .put("hour", (6 + slot) % 24)
-        .put("delivered", hour.delivered)
-        .put("sold", hour.sold)
-        .put("discounted", hour.discounted)
-        .put("discount_yen", hour.discount_yen)
-        .put("discarded", hour.discarded)
-        .finish()
-    )
-  }
+fn entry_for(clock: Int, hour: sheet.Hour) -> Text {
+  json.object()
+    .put("hour", clock % 24)
+    .put("delivered", hour.delivered)
+    .put("sold", hour.sold)
+    .put("discounted", hour.discounted)
+    .put("discount_yen", hour.discount_yen)
+    .put("discarded", hour.discarded)
+    .finish()
+}
 
+fn send_day(clerk: TestClient, item: Str, record: Record) {
+  entries = List.filled_by(24, slot => entry_for(6 + slot, record.sheet.hours[slot]))
   body = "\{\"price\":{record.price},\"cost\":{record.cost},\"hours\":[{entries.join(",")}]}"
   expect clerk.patch("{item}/days/{record.day}", body).status() == 200
   if record.is_closed { expect close(clerk, item, "{record.day}", 0).status() == 200 }
