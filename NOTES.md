@@ -5,7 +5,7 @@
 
 ## Rules that must always hold
 1. Delivered units equal those sold, discarded and remaining, and a shelf never holds less than nothing.
-2. An hour with an empty shelf is never treated as an hour without demand.
+2. An hour with an empty shelf is never treated as an hour without demand, even if an early truck is recorded in it.
 3. A day with a sellout never shapes the hourly pattern.
 4. Suggested orders are whole packs that fit the shelf, on Monday as on any other day, however many weeks they're followed.
 5. A day that's only partly recorded never counts as a slow day.
@@ -34,7 +34,7 @@
 - Nothing is deleted. An item drops out of the table and the comparison when it has no day in the period, but stays on the order sheet. Leave a day open if the item wasn't meant to be on sale for all of it.
 - Reports use only days that were closed with a matching count. The order sheet also reads open days, for their deliveries and the stock at `through`, but never for demand.
 - A discounted sale is demand, and the yen given up counts as a loss. A store that marks down every evening is therefore told to keep ordering for those buyers.
-- A day has a sellout if any hour began with nothing to sell, or sold all that it had.
+- A day has a sellout if any hour is `empty` or `ran_out`, even one in which an early truck came.
 - A similar day is one of the same item in the same store, within four weeks. Public holidays and weather aren't known.
 - A pattern comes from two or more days of the same weekday, or else two or more of the same kind (Monday to Friday, or the weekend), or else any day. They may be outside the report's period, so a day's estimate doesn't depend on the period, but can change as the next four weeks are closed.
 - If an item sells out every day, no day may shape a pattern, so its selling rate is spread evenly over the empty hours, and the figure is marked as rough.

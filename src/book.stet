@@ -2,7 +2,7 @@
 // and which deliveries have been recorded or ordered.
 import sql { Row }
 import time
-import ./calendar { Day, Schedule }
+import ./calendar { Day, Schedule, is_due }
 import ./record { Record }
 import ./sheet { Slot, Stock, Units, hours_in_day }
 import ./stock { hours_in_week }
@@ -83,10 +83,6 @@ pub spec fn Span.is_delivery(self, schedule: Schedule, day_number: Int, at: Int)
 
   next = if at + 1 < schedule.size { schedule[at + 1] } else { schedule[0] + 24 }
   @from == day_number * 24 + schedule[at] - schedule[0] and @until - @from == next - schedule[at]
-}
-
-spec fn is_due(schedule: Schedule, hour: Int) -> Bool {
-  any due in schedule { due == (schedule[0] + hour) % 24 }
 }
 
 // A delivery is due at each of its ends, and none in between.
@@ -227,9 +223,7 @@ proof fn some_delivery_has(booked: Book, hour: Int) {
 // The first hour whose recorded units belong to the delivery that's due at `due`. It's the hour
 // before, unless another is due then or it's outside the book.
 fn Book.earliest(self, due: Int) -> Int {
-  if due == 0 { return 0 }
-  before = calendar.clock_hour(@schedule, (due - 1) % hours_in_day)
-  if @schedule.has(before) { due } else { due - 1 }
+  if due > 0 and calendar.is_early(@schedule, (due - 1) % hours_in_day) { due - 1 } else { due }
 }
 
 pub type Source = delivered(Int) | placed(Int) | unordered

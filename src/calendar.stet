@@ -2,7 +2,7 @@
 // belong to the evening's delivery.
 import json { Json }
 import time { Date }
-import ./sheet { Slot, hours_in_day }
+import ./sheet { EarlyHours, Slot, hours_in_day }
 
 pub const max_deliveries = 6
 
@@ -27,6 +27,28 @@ pub fn slot_of(schedule: Schedule, hour: time.Hour) -> Slot {
   claim clock_hour(schedule, result) == hour
 
   (hour - schedule[0]).floor_mod(hours_in_day)
+}
+
+// `hour` is counted from any day's first delivery.
+pub spec fn is_due(schedule: Schedule, hour: Int) -> Bool {
+  any due in schedule { due == (schedule[0] + hour) % 24 }
+}
+
+// Whether a delivery is due just after this hour, and none in it.
+pub fn is_early(schedule: Schedule, slot: Slot) -> Bool {
+  claim result == (is_due(schedule, slot + 1) and not is_due(schedule, slot))
+
+  hour = clock_hour(schedule, slot)
+  schedule.has((hour + 1) % hours_in_day) and not schedule.has(hour)
+}
+
+pub fn early_hours(schedule: Schedule) -> EarlyHours {
+  claim every slot in 0..hours_in_day { result[slot] == is_early(schedule, slot) }
+
+  var early = [false; hours_in_day]
+  for slot in 0..hours_in_day { early[slot] = is_early(schedule, slot) }
+
+  early
 }
 
 pub fn has_begun(schedule: Schedule, day: Day, slot: Slot, now: Moment) -> Bool {

@@ -162,7 +162,7 @@ fn Changes.applied_to(self, before: Record, schedule: Schedule, now: Moment) -> 
     }
   }
 
-  balanced = Sheet(before.sheet.opening(), hours) catch e {
+  balanced = Sheet(before.sheet.opening(), hours, before.sheet.early) catch e {
     fail error.conflict(
       "More is sold and discarded by hour {calendar.clock_hour(schedule, e.slot)} than there was.",
       code: "overdrawn",

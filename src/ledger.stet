@@ -23,7 +23,8 @@ data SheetRow is Row {
   discarded: [Units; hours_in_day],
 }
 
-fn SheetRow.record(self) -> Record {
+// Its shelf is judged by the store's current hours.
+fn SheetRow.record(self, at: AtStore) -> Record {
   var hours = blank_hours
   for slot in 0..hours_in_day {
     hours[slot] = Hour {
@@ -35,7 +36,8 @@ fn SheetRow.record(self) -> Record {
     }
   }
 
-  balanced = Sheet(@opening, hours) catch _ { panic("only sheets that balance are saved") }
+  early = calendar.early_hours(at.store.delivery_hours)
+  balanced = Sheet(@opening, hours, early) catch _ { panic("only sheets that balance are saved") }
   Record { day: @day, price: @price, cost: @cost, is_closed: @is_closed, sheet: balanced }
 }
 
@@ -44,7 +46,8 @@ fn sheets_of(at: AtStore, item: Item) -> sql.Rows<access.Sheets> {
 }
 
 pub fn find(at: AtStore, edit tx: Tx, item: Item, day: Day) -> Record? {
-  tx.one<SheetRow>("select * from {sheets_of(at, item)} where day = {day}").map(row => row.record())
+  tx.one<SheetRow>("select * from {sheets_of(at, item)} where day = {day}")
+    .map(row => row.record(at))
 }
 
 // The day can't change before the transaction ends, so it's safe to save over.
@@ -61,7 +64,11 @@ pub fn find_or_blank(at: AtStore, edit tx: Tx, locked: Locked, day: Day) -> Reco
     "select remaining from {sheets_of(at, item)} where day < {day} order by day desc limit 1"
   )
 
-  blank = Sheet(last_left else 0, blank_hours) catch _ { panic("a blank sheet takes nothing") }
+  early = calendar.early_hours(at.store.delivery_hours)
+  blank = Sheet(last_left else 0, blank_hours, early) catch _ {
+    panic("a blank sheet takes nothing")
+  }
+
   Record { day, price: item.price, cost: item.cost, is_closed: false, sheet: blank }
 }
 
@@ -109,7 +116,7 @@ fn carry_forward(at: AtStore, edit tx: Tx, item: Item, day: Day, change: Int) {
       )
     }
 
-    if row.record().sheet.stock.any(units => units + change < 0) {
+    if row.record(at).sheet.stock.any(units => units + change < 0) {
       fail error.conflict(
         "That leaves too few units for {row.day.year}-{row.day.month}-{row.day.day}.",
         code: "later_day_overdrawn",
@@ -144,5 +151,5 @@ pub fn history(
     where day between {period.from}::date - {reach}::int and {period.to}::date + {reach}::int
     order by day
     """)
-    .map(row => row.record())
+    .map(row => row.record(at))
 }

@@ -1862,7 +1862,7 @@ fn draw_day(edit rng: random.Rng, number: Int) -> Record {
     price,
     cost: rng.between(50, 100),
     is_closed: rng.chance(0.85),
-    sheet: sheet.Sheet(0, hours),
+    sheet: sheet.Sheet(0, hours, calendar.early_hours([6, 11, 17])),
   }
 }
 

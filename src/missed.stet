@@ -36,8 +36,10 @@ pub fn estimate(record: Record, stocked_days: StockedDays, history: [Record]) ->
         makes_up(record.sheet, slot, found.missed[slot], scaled_usual(record.sheet, usual, slot))
       }
     } else if record.sheet.was_bare() {
-      found.basis == :nearby_rate and every slot in 0..hours_in_day {
-        is_even_share(found.missed[slot], on_sale_near(record.day, history))
+      found.basis == :nearby_rate and any share: Int {
+        is_even_share(share, on_sale_near(record.day, history)) and every slot in 0..hours_in_day {
+          makes_up(record.sheet, slot, found.missed[slot], share)
+        }
       }
     } else {
       found.basis == :own_rate and every slot in 0..hours_in_day {
@@ -57,7 +59,8 @@ pub fn estimate(record: Record, stocked_days: StockedDays, history: [Record]) ->
   claim if stocked_days.pattern_for(record.day) is some(usual) and kept_pace(record.sheet, usual) {
     result is some(found) and every slot in 0..hours_in_day {
       if record.sheet.shelf(slot) == :empty {
-        found.missed[slot] * usual.days >= usual.sold[slot] * hundredths
+        (found.missed[slot] + record.sheet.hours[slot].sold * hundredths) * usual.days
+          >= usual.sold[slot] * hundredths
       }
     }
   }
@@ -88,10 +91,12 @@ pub spec fn is_fair(day: Sheet, missed: Hourly) -> Bool {
   }
 }
 
-// An empty hour missed all of its demand, and one that ran out missed at least what it didn't sell.
+// An empty hour missed all the demand that no early truck met, and one that ran out missed at least
+// what it didn't sell.
 spec fn makes_up(day: Sheet, slot: Slot, missed: Int, demand: Int) -> Bool {
-  if day.on_offer(slot) == 0 { return missed == max(demand, 1) }
-  day.hours[slot].sold < day.on_offer(slot) or missed >= demand - day.hours[slot].sold * 100
+  unmet = demand - day.hours[slot].sold * 100
+  if day.on_offer(slot) == 0 { return missed == max(unmet, 1) }
+  day.hours[slot].sold < day.on_offer(slot) or missed >= unmet
 }
 
 // What the day sold in those of its first hours that had stock to spare, and what's usual in them.
@@ -116,11 +121,13 @@ spec fn scaled_usual(day: Sheet, usual: Pattern, slot: Slot) -> Int {
   (usual.sold[slot] * 100 * seen).ceil_div(usual.days * expected)
 }
 
-// The day's sales are spread over just the hours that had something to sell.
+// The average sales of just the hours that had something to sell.
 spec fn selling_rate(day: Sheet) -> Int {
   hours_on_sale = range_list(0, hours_in_day).count(slot => day.on_offer(slot) != 0)
   if hours_on_sale == 0 { return 0 }
-  (day.hours.sum(hour => hour.sold) * 100).ceil_div(hours_on_sale)
+  sold = range_list(0, hours_in_day)
+    .sum(slot => if day.on_offer(slot) != 0 { day.hours[slot].sold } else { 0 })
+  (sold * 100).ceil_div(hours_on_sale)
 }
 
 // The closed days within four weeks that weren't bare.
@@ -132,12 +139,10 @@ spec fn on_sale_near(day: Day, history: [Record]) -> [Record] {
   )
 }
 
-// `share` is the fewest hundredths an hour that cover what these days sold, and is at least one.
+// `share` is the fewest hundredths an hour that cover what these days sold.
 spec fn is_even_share(share: Int, days: [Record]) -> Bool {
   sold = days.sum(day => day.sheet.hours.sum(hour => hour.sold))
-  share >= 1
-    and share * 24 * days.size >= sold * 100
-    and (share == 1 or (share - 1) * 24 * days.size < sold * 100)
+  (share - 1) * 24 * days.size < sold * 100 <= share * 24 * days.size
 }
 
 spec fn Basis.is_named_for(self, likeness: Likeness) -> Bool {
@@ -171,7 +176,7 @@ fn shortfall(day: Sheet, demand: Hourly) -> Hourly {
       :ran_out => turned_away(demand[slot], day.hours[slot].sold)
 
       // A few similar days with no sale in this hour don't show that nobody ever comes.
-      :empty => max(demand[slot], 1)
+      :empty => max(demand[slot] - day.hours[slot].sold * hundredths, 1)
     }
   }
 
@@ -226,25 +231,27 @@ fn scaled_average(units: Int, days: Int, seen: Int, expected: Int) -> Int {
   (units * hundredths * seen).ceil_div(days * expected)
 }
 
-// The day's sales for each hour in which it had anything to sell, or none if it never did.
+// The average sales of the day's hours that weren't empty, or none if they all were.
 fn own_rate(day: Sheet) -> Int? {
   claim (result is none) == day.was_bare()
   claim if result is some(rate) { rate == selling_rate(day) }
 
-  var hours_on_sale = 0
+  var hours_on_sale = 0, sold = 0
   for slot in 0..hours_in_day {
-    if day.shelf(slot) != :empty { hours_on_sale += 1 }
+    if day.shelf(slot) == :empty { continue }
+    hours_on_sale += 1
+    sold += day.hours[slot].sold
   }
 
   if hours_on_sale == 0 { return none }
-  (day.hours.sum(hour => hour.sold) * hundredths).ceil_div(hours_on_sale)
+  (sold * hundredths).ceil_div(hours_on_sale)
 }
 
 // The average sales in an hour of the closed days near this one that had any stock, or none if
 // there are no such days. They may have sold out, so they give no shape to the day.
 fn nearby_rate(day: Day, history: [Record]) -> Int? {
   claim (result is none) == (on_sale_near(day, history).size == 0)
-  claim if result is some(rate) { is_even_share(max(rate, 1), on_sale_near(day, history)) }
+  claim if result is some(rate) { is_even_share(rate, on_sale_near(day, history)) }
 
   nearby = history.filter(
     other => other.is_closed

@@ -53,6 +53,24 @@ test "a bare day with no pattern goes by the closed days within four weeks that 
     == Estimate { basis: :nearby_rate, missed: [53; 24] }
 }
 
+// The next day's truck comes in this one's last hour, and `sold` of its units sell at once.
+fn with_early_truck(record: Record, sold: Units) -> Record {
+  var hours = record.sheet.hours
+  hours[23] = sheet.Hour { delivered: 20, sold }
+  samples.closed_hours(0, hours)
+}
+
+test "an early truck's sales come off what its empty hour missed, and stay out of the day's rate" {
+  (sold, last_hour) = each((0, 200), (1, 100), (2, 1), (9, 1))
+  found = estimated(with_early_truck(closed_day(0, 6, [3, 2, 1]), sold), [])
+  expect found.basis == :own_rate and found.missed[22..] == [200, last_hour]
+}
+
+test "an early truck's sales are still among those that a bare day goes by" {
+  nearby = with_early_truck(closed_day(0, 15, [15]), sold: 9)
+  expect estimated(closed_day(2, 0, []), [nearby]).missed == [100; 24]
+}
+
 type Sales = List<u8> where 1 <= it.size <= 3
 
 test "adding a day that sold out changes no other day's estimate" (

@@ -8,7 +8,7 @@ import ./sheet
 
 // Days on both sides of day `number`, past each end of the book. Some are missing and some open,
 // trucks come at any hour, and stock is left to expire. The first is always usable.
-fn draw_records(edit rng: random.Rng, number: Int) -> List<Record> {
+fn draw_records(edit rng: random.Rng, number: Int, schedule: calendar.Schedule) -> List<Record> {
   var records: List<Record> = [samples.closed_day(number - 18, 9, [2, 0, 3])], left = 0
   (trucks, customers) = (0.3 * rng.float(), rng.float())
   for offset in -17..=9 {
@@ -29,7 +29,7 @@ fn draw_records(edit rng: random.Rng, number: Int) -> List<Record> {
       price: 150,
       cost: 100,
       is_closed,
-      sheet: sheet.Sheet(opening, hours),
+      sheet: sheet.Sheet(opening, hours, calendar.early_hours(schedule)),
     })
   }
 
@@ -61,7 +61,7 @@ fn draw_night(edit rng: random.Rng) -> Night {
 
   rng.shuffle(edit placed)
   through = if rng.chance(0.6) { some(rng.below(24)) } else { none }
-  records = draw_records(edit rng, number)
+  records = draw_records(edit rng, number, schedule)
   if rng.chance(0.5) { terms.min_display = rng.between(1, terms.shelf_capacity) }
   Night { terms, schedule, day: samples.day_at(number), through, records, orders: placed }
 }
@@ -143,7 +143,7 @@ fn draw_trips(edit rng: random.Rng, schedule: calendar.Schedule) -> List<Trip> {
 }
 
 // Nothing is sold after the first day, which is the only usable one.
-fn record_trips(trips: [Trip]) -> List<Record> {
+fn record_trips(trips: [Trip], schedule: calendar.Schedule) -> List<Record> {
   var records: List<Record> = [samples.closed_day(-4, 9, [2, 0, 3])], left = 0
   for number in -3..=1 {
     var hours = sheet.blank_hours
@@ -153,7 +153,8 @@ fn record_trips(trips: [Trip]) -> List<Record> {
       }
     }
 
-    (day, figured) = (samples.day_at(number), sheet.Sheet(left, hours))
+    (day, figured) =
+      (samples.day_at(number), sheet.Sheet(left, hours, calendar.early_hours(schedule)))
     left = figured.remaining()
     records.push(Record { day, price: 150, cost: 100, is_closed: false, sheet: figured })
   }
@@ -165,7 +166,7 @@ test "each truck is counted once, in its own row and in place of its own order" 
   var rng = random.new(seed)
   var night = Night { ..draw_night(edit rng), day: samples.day_at(0) }
   trips = draw_trips(edit rng, night.schedule)
-  night.records = record_trips(trips)
+  night.records = record_trips(trips, night.schedule)
   night.orders = trips.map(trip => trip.order)
   shown = entry_for(night)
 

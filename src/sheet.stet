@@ -1,5 +1,7 @@
 // One item's record for one day: what came, what went, and so what was on the shelf in each hour.
-// Within an hour the delivery comes first, then the sales, and the discards last.
+// Within an hour the delivery comes first, then the sales, and the discards last. But a truck in
+// the hour before it's due may have come in its last minutes, so that hour's shelf is judged
+// without it.
 import json { Json }
 
 pub const hours_in_day = 24
@@ -28,6 +30,9 @@ pub type Hours = [Hour; hours_in_day]
 
 pub const blank_hours: Hours = [Hour {}; hours_in_day]
 
+// For each hour, whether a truck that comes in it is early for the next hour's delivery.
+pub type EarlyHours = [Bool; hours_in_day]
+
 // Whether a customer could have bought one more. Only a `stocked` hour's sales show its demand.
 pub type Shelf = stocked | ran_out | empty
 pub Shelf is Json
@@ -44,12 +49,19 @@ pub spec fn stock_after(opening: Int, done: [Hour]) -> Int {
 }
 
 // `stock` has the units on the shelf before each hour, and then after the last.
-pub type Sheet { pub readonly hours: Hours, pub readonly stock: [Stock; hours_in_day + 1] }
+pub type Sheet {
+  pub readonly hours: Hours,
+  pub readonly stock: [Stock; hours_in_day + 1],
+  pub readonly early: EarlyHours,
+}
   // At every hour, what was there and delivered equals what's sold, discarded and remaining.
   claim every done in 0..=hours_in_day { @stock[done] == stock_after(@stock[0], @hours[..done]) }
 
-pub fn Sheet.new(opening: Stock, hours: Hours) -> Sheet {
-  claim if succeeds { result.hours == hours and result.stock[0] == opening }
+pub fn Sheet.new(opening: Stock, hours: Hours, early: EarlyHours) -> Sheet {
+  claim if succeeds {
+    result.hours == hours and result.stock[0] == opening and result.early == early
+  }
+
   claim succeeds == every done in 0..=hours_in_day { stock_after(opening, hours[..done]) >= 0 }
 
   var stock: [Stock; hours_in_day + 1] = [opening; hours_in_day + 1]
@@ -61,7 +73,7 @@ pub fn Sheet.new(opening: Stock, hours: Hours) -> Sheet {
     stock[slot + 1] = left
   }
 
-  Sheet { hours, stock }
+  Sheet { hours, stock, early }
 }
 
 pub fn Sheet.opening(self) -> Stock { @stock[0] }
@@ -73,17 +85,18 @@ pub fn Sheet.remaining(self) -> Stock {
   @stock[hours_in_day]
 }
 
-// The units that customers could buy in an hour.
+// The units that customers could buy from the start of an hour. It can sell more than that, from an
+// early truck.
 pub spec fn Sheet.on_offer(self, slot: Slot) -> Int {
-  stock_after(@stock[0], @hours[..slot]) + @hours[slot].delivered
+  stock_after(@stock[0], @hours[..slot]) + if @early[slot] { 0 } else { @hours[slot].delivered }
 }
 
 pub fn Sheet.shelf(self, slot: Slot) -> Shelf {
   claim (result == :empty) == (@on_offer(slot) == 0)
   claim (result == :stocked) == (@hours[slot].sold < @on_offer(slot))
 
-  offered = @stock[slot] + @hours[slot].delivered
-  if offered == 0 { :empty } else if @hours[slot].sold == offered { :ran_out } else { :stocked }
+  offered = if @early[slot] { @stock[slot] } else { @stock[slot] + @hours[slot].delivered }
+  if offered == 0 { :empty } else if @hours[slot].sold >= offered { :ran_out } else { :stocked }
 }
 
 pub spec fn Sheet.had_spare(self, slot: Slot) -> Bool { @hours[slot].sold < @on_offer(slot) }

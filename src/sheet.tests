@@ -4,8 +4,11 @@ fn hours_with(entries: [(Slot, Hour)]) -> Hours {
   hours
 }
 
+// No truck is early.
+fn sheet_of(opening: Stock, hours: Hours) -> Sheet { Sheet(opening, hours, [false; hours_in_day]) }
+
 test "a shelf runs out, and is empty until the next delivery" {
-  sheet = Sheet(2, hours_with([
+  sheet = sheet_of(2, hours_with([
     (0, Hour { delivered: 4, sold: 3 }),
     (1, Hour { sold: 3 }),
     (3, Hour { delivered: 6, sold: 1 }),
@@ -18,16 +21,18 @@ test "a shelf runs out, and is empty until the next delivery" {
 
 test "clearing the shelf just before a delivery isn't a sellout, but an hour earlier is" {
   cleared = Hour { discarded: 5 }
-  expect not Sheet(5, hours_with([(4, cleared), (5, Hour { delivered: 6 })])).has_sellout()
-  expect Sheet(5, hours_with([(3, cleared), (5, Hour { delivered: 6 })])).shelf(4) == :empty
+  expect not sheet_of(5, hours_with([(4, cleared), (5, Hour { delivered: 6 })])).has_sellout()
+  expect sheet_of(5, hours_with([(3, cleared), (5, Hour { delivered: 6 })])).shelf(4) == :empty
 }
 
 test "a later delivery doesn't cover an earlier sale" {
   hours = hours_with([(2, Hour { sold: 3 }), (3, Hour { delivered: 9 })])
-  expect Sheet(2, hours) fails Overdrawn { slot: 2 }
-  expect Sheet(3, hours).remaining() == 9
+  expect sheet_of(2, hours) fails Overdrawn { slot: 2 }
+  expect sheet_of(3, hours).remaining() == 9
 }
 
 test "a unit can't be both sold and discarded" {
-  expect Sheet(1, hours_with([(23, Hour { sold: 1, discarded: 1 })])) fails Overdrawn { slot: 23 }
+  expect sheet_of(1, hours_with([(23, Hour { sold: 1, discarded: 1 })])) fails Overdrawn {
+    slot: 23,
+  }
 }
