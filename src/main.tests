@@ -1833,6 +1833,48 @@ test "trucks that come just before they're due hide no empty shelf, and no deman
   })
 }
 
+// ## Leftovers on a day without food
+
+// Tuesday the 3rd gets no truck, and Monday's last two units are discarded in its hour `cleared`.
+fn record_leftovers(cleared: Int) {
+  item = add_rice_ball("Ueno")
+  _ = enter(admin(), item, november(2), `{"hour":7,"delivered":20,"sold":9},{"hour":12,"sold":9}`)
+  expect close(admin(), item, november(2), 2).status() == 200
+  record_days(item, ["11-03"], "\{\"hour\":{cleared},\"discarded\":2}")
+  record_days(item, ["11-04", "11-05", "11-06", "11-07", "11-08", "11-09"], usual_day())
+}
+
+test "a day is bare though leftovers were discarded in its first hour" {
+  with_server(() => {
+    record_leftovers(cleared: 6)
+    expect missed_on("11-03") == ["17.25", "1", "0"] and empty_hours_on("11-03") == 23
+    expect after_a_bare_tuesday() == ["21.70", "18", "18 (0)"]
+  })
+}
+
+test "a day with 18 empty hours is bare" {
+  with_server(() => {
+    record_leftovers(cleared: 11)
+    expect missed_on("11-03")[0] == "13.50" and after_a_bare_tuesday()[1..] == ["18", "18 (0)"]
+  })
+}
+
+test "a day with 17 empty hours goes by its own rate" {
+  with_server(() => {
+    record_leftovers(cleared: 12)
+    expect missed_on("11-03")[0] == "0.17"
+  })
+}
+
+test "a day that had stock for an hour and sold none is unestimated, if it's the only one" {
+  with_server(() => {
+    record_days(add_rice_ball("Ueno"), ["11-02"], `{"hour":6,"delivered":2,"discarded":2}`)
+    expect missed_on("11-02") == ["0.00", "0", "1"]
+    expect report("/stores/1/table", "11-02", "11-02").json_at("items.0.rows.0.suggested") == "null"
+    expect rows(sheet_for(admin(), 3)) == "null (null) unknown"
+  })
+}
+
 // ## From the records to the reports
 // The proofs start from a list of days, and end with rows and totals. This checks the code on each
 // side of them: that the right days are saved and loaded, in order, and that the answer is sent.
