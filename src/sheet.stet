@@ -101,8 +101,10 @@ pub fn Sheet.shelf(self, slot: Slot) -> Shelf {
 
 pub spec fn Sheet.had_spare(self, slot: Slot) -> Bool { @hours[slot].sold < @on_offer(slot) }
 
+// It was empty for at least 18 hours, and sold nothing in the others.
 pub spec fn Sheet.was_bare(self) -> Bool {
-  every slot in 0..hours_in_day { @on_offer(slot) == 0 }
+  range_list(0, hours_in_day).count(slot => @on_offer(slot) == 0) >= 18
+    and every slot in 0..hours_in_day { @on_offer(slot) == 0 or @hours[slot].sold == 0 }
 }
 
 pub spec fn Sheet.always_had_stock(self) -> Bool {

@@ -2,6 +2,7 @@ import random
 import ./clerk
 import ./record { Record }
 import ./samples { closed_day, day_at }
+import ./sheet
 
 const singles = Terms {
   price: 150,
@@ -52,6 +53,46 @@ test "closing the gaps between sellouts as bare days changes no suggestion" (see
   with_gaps = lines_of(history.filter(record => record.sheet.has_any_stock()))
   expect lines_of(history).map(line => (line.suggested, line.suggested_from))
     == with_gaps.map(line => (line.suggested, line.suggested_from))
+}
+
+// A day on which a few units sit unsold for up to six hours in all. Its last hour may sell an early
+// truck's.
+fn draw_foodless_day(edit rng: random.Rng, number: Int) -> Record {
+  var hours = sheet.blank_hours
+  for _ in 0..rng.between(0, 6) {
+    hours[rng.below(23)] = sheet.Hour { delivered: 2, discarded: 2 }
+  }
+
+  if rng.chance(0.3) { hours[23] = sheet.Hour { delivered: 1, sold: 1 } }
+  samples.closed_hours(number, hours)
+}
+
+test "days without food miss the others' sales and change no order, whatever sat unsold" (
+  seed: u64,
+) {
+  var rng = random.new(seed), history = List<Record>(), with_food = List<Record>()
+  sold = 24 * rng.between(2, 4)
+  for number in 0..rng.between(2, 28) {
+    if number == 0 or rng.chance(0.4) {
+      record = closed_day(number, sold, [0, 0, 0, sold])
+      with_food.push(record)
+      history.push(record)
+    } else {
+      history.push(draw_foodless_day(edit rng, number))
+    }
+  }
+
+  expect lines_of(history).map(line => line.suggested)
+    == lines_of(with_food).map(line => line.suggested)
+
+  for day in figures.assess(history, calendar.Period { from: day_at(0), to: day_at(27) }) {
+    if with_food.has(day.record) { continue }
+    found = day.estimate else panic("the first day had food")
+    for slot, hour in day.record.sheet.hours {
+      expect found.missed[slot] + 100 * hour.sold
+        == if hour.discarded > 0 { 0 } else { 100 * sold / 24 }
+    }
+  }
 }
 
 // ## Following the table through the weeks that it was made from
