@@ -1,6 +1,7 @@
 # Notes
 
 ## Open questions
+- **Should a few unsold leftovers be enough to estimate a nearby empty day?** Say that an item has two days: one with 2 delivered and discarded in hour 6, and one with nothing. Both are bare, so both are unestimated, as the ticket on leftovers says. An earlier one asked that an empty day always show missed sales if the item was on the shelf at all within four weeks, which here would be 0.24. Rule 9 takes the later ticket to replace that.
 - **Should `min_display` ever win over the shelf's room?** Its ticket says to raise a suggestion to the fewest packs that reach it. Those packs may not fit the shelf, or may take room that a later order needs, which rules 4, 10 and 11 forbid. With packs of 4, an empty shelf for 10 and a `min_display` of 10, they'd be 12 units. The rules win, so the suggestion is raised only as far as there's room, here to 8. The sheet gives no warning that it's short.
 
 ## Rules that must always hold
@@ -12,7 +13,7 @@
 6. What one clerk records is never lost to another's entry for a different hour or column, and is never counted twice.
 7. A clerk never sees or changes another store's records.
 8. The table never says that the shelf will be emptier than its own orders leave it.
-9. A day with nothing on the shelf always shows missed sales, if the item was on that shelf on any closed day within four weeks of it.
+9. Every empty hour of a closed day shows missed sales, if any of the item's closed days within four weeks of it wasn't bare.
 10. The order sheet's suggestions are whole packs that fit the shelf in every replay, and never take room that a placed order needs.
 11. Placing just what the order sheet suggests changes none of its units or `on_shelf` figures, and makes nothing overfull.
 12. An order and its recorded delivery are never both counted, also when the truck comes in the hour before it's due.
@@ -39,7 +40,7 @@
 - A pattern comes from two or more days of the same weekday, or else two or more of the same kind (Monday to Friday, or the weekend), or else any day. They may be outside the report's period, so a day's estimate doesn't depend on the period, but can change as the next four weeks are closed.
 - If an item sells out every day, no day may shape a pattern, so its selling rate is spread evenly over the empty hours, and the figure is marked as rough.
 - An empty hour misses at least 0.01 of a unit.
-- `rough_days` counts the days that were estimated with no pattern, from their own rate or from the nearby days' sales.
+- `rough_days` counts the days that were estimated with no pattern, from their own rate or from the nearby days' sales. A row of the table counts a day as rough or unestimated only if it had a sellout in that row's hours.
 - Every closed day is usable for suggestions, except a bare one that has no pattern. An item with no usable day in the period gets no suggestion.
 - The text table rounds its averages to the nearest hundredth. So a row that missed a few hundredths over many days can print 0.00, where the JSON has its total.
 - A row of the table has what happened from its delivery until the next, so a discard appears where it was made, and not under the delivery that brought it.

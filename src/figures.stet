@@ -24,13 +24,12 @@ pub fn assess(history: [Record], period: Period) -> List<Assessed> {
     day.estimate == missed.estimate(day.record, StockedDays.among(history), history)
   }
 
-  // Every empty hour shows missed sales, if the item was on the shelf on any closed day within four
-  // weeks.
+  // Every empty hour shows missed sales, if any closed day within four weeks wasn't bare.
   claim every day in result {
     if any other in history {
       other.is_closed
         and -28 <= time.days_between(day.record.day, other.day) <= 28
-        and any slot in 0..hours_in_day { other.sheet.on_offer(slot) > 0 }
+        and not other.sheet.was_bare()
     } {
       day.estimate is some(found) and every slot in 0..hours_in_day {
         if day.record.sheet.on_offer(slot) == 0 { found.missed[slot] > 0 }
@@ -129,7 +128,8 @@ pub spec fn Figures.grew_by(self, before: Figures, days: [Assessed], window: Win
     and @rough_days - before.rough_days == days.count(
       day => day.sold_out(window) and day.estimate?.basis is some(:own_rate | :nearby_rate)
     )
-    and @unestimated_days - before.unestimated_days == days.count(day => day.estimate is none)
+    and @unestimated_days - before.unestimated_days
+      == days.count(day => day.sold_out(window) and day.estimate is none)
     and @empty_hours - before.empty_hours == days.sum(day => day.empty_hours(window))
     and @delivered - before.delivered == days.sum(day => day.total(window, hour => hour.delivered))
     and @sold - before.sold == days.sum(day => day.total(window, hour => hour.sold))
@@ -218,7 +218,7 @@ fn Figures.add_day(edit self, day: Assessed, window: Window) {
   }
 
   // Hours with stock to spare missed nothing.
-  prove if not has_sellout { day.missed(window) == 0 and day.estimate is not none }
+  prove if not has_sellout { day.missed(window) == 0 and day.empty_hours(window) == 0 }
   proof empty_hours_are_missed(day, window.from, window.until)
   @days += 1
   if has_sellout { @add_sellout(day, window) }

@@ -57,3 +57,24 @@ test "a day that can't be estimated is counted as such" {
   expect total([closed_day(0, 0, [])])
     == Figures { days: 1, sellout_days: 1, unestimated_days: 1, empty_hours: 24 }
 }
+
+// Two units sit unsold through its first five hours.
+fn day_of_leftovers(number: Int) -> Record {
+  var hours = sheet.blank_hours
+  hours[0].delivered = 2
+  hours[4].discarded = 2
+  samples.closed_hours(number, hours)
+}
+
+test "a bare day's leftovers give no estimate to another" {
+  figures = total([day_of_leftovers(0), closed_day(1, 0, [])])
+  expect (figures.unestimated_days, figures.empty_hours, figures.missed) == (2, 43, 0)
+}
+
+test "a bare day is rough or unestimated only in the windows that had an empty hour" {
+  history = [day_of_leftovers(0), closed_day(each(7, 29), 24, [24])]
+  expect total(history, Window { from: 0, until: 5 })
+    == Figures { days: 1, delivered: 2, discarded: 2, waste_yen: 200, loss_yen: 200 }
+  late = total(history, Window { from: 5, until: 24 })
+  expect late.rough_days + late.unestimated_days == 1
+}

@@ -17,8 +17,8 @@ pub Basis is Json
 
 pub data Estimate { basis: Basis, missed: Hourly }
 
-// Returns none if there's nothing to go on: no pattern, and no stock on this day or on any closed
-// one near it in `history`. That isn't a zero.
+// Returns none if there's nothing to go on: there's no pattern, and this day and all the closed
+// ones near it in `history` were bare. That isn't a zero.
 pub fn estimate(record: Record, stocked_days: StockedDays, history: [Record]) -> Estimate? {
   claim if result is some(found) { is_fair(record.sheet, found.missed) }
   claim (result is none)
@@ -74,7 +74,8 @@ pub fn estimate(record: Record, stocked_days: StockedDays, history: [Record]) ->
     return Estimate { basis: basis_of(usual.likeness), missed }
   }
 
-  if own_rate(record.sheet) is some(rate) {
+  if not record.sheet.is_bare() {
+    rate = own_rate(record.sheet)
     return Estimate { basis: :own_rate, missed: shortfall(record.sheet, [rate; hours_in_day]) }
   }
 
@@ -231,10 +232,10 @@ fn scaled_average(units: Int, days: Int, seen: Int, expected: Int) -> Int {
   (units * hundredths * seen).ceil_div(days * expected)
 }
 
-// The average sales of the day's hours that weren't empty, or none if they all were.
-fn own_rate(day: Sheet) -> Int? {
-  claim (result is none) == day.was_bare()
-  claim if result is some(rate) { rate == selling_rate(day) }
+// The average sales of the day's hours that weren't empty.
+fn own_rate(day: Sheet) -> Int {
+  proved require not day.was_bare()
+  claim result == selling_rate(day)
 
   var hours_on_sale = 0, sold = 0
   for slot in 0..hours_in_day {
@@ -243,11 +244,10 @@ fn own_rate(day: Sheet) -> Int? {
     sold += day.hours[slot].sold
   }
 
-  if hours_on_sale == 0 { return none }
   (sold * hundredths).ceil_div(hours_on_sale)
 }
 
-// The average sales in an hour of the closed days near this one that had any stock, or none if
+// The average sales in an hour of the closed days near this one that weren't bare, or none if
 // there are no such days. They may have sold out, so they give no shape to the day.
 fn nearby_rate(day: Day, history: [Record]) -> Int? {
   claim (result is none) == (on_sale_near(day, history).size == 0)
@@ -256,7 +256,7 @@ fn nearby_rate(day: Day, history: [Record]) -> Int? {
   nearby = history.filter(
     other => other.is_closed
       and pattern.is_similar(day, other.day, :any_day)
-      and other.sheet.has_any_stock()
+      and not other.sheet.is_bare()
   )
 
   prove nearby == on_sale_near(day, history)

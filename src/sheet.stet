@@ -111,14 +111,17 @@ pub spec fn Sheet.always_had_stock(self) -> Bool {
   every slot in 0..hours_in_day { @hours[slot].sold < @on_offer(slot) }
 }
 
-pub fn Sheet.has_any_stock(self) -> Bool {
-  claim result == not @was_bare()
+const empty_hours_in_bare_day = 18
 
+pub fn Sheet.is_bare(self) -> Bool {
+  claim result == @was_bare()
+
+  var empty_hours = 0
   for slot in 0..hours_in_day {
-    if @shelf(slot) != :empty { return true }
+    if @shelf(slot) == :empty { empty_hours += 1 } else if @hours[slot].sold > 0 { return false }
   }
 
-  false
+  empty_hours >= empty_hours_in_bare_day
 }
 
 pub fn Sheet.has_sellout(self) -> Bool {

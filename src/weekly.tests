@@ -50,7 +50,7 @@ test "closing the gaps between sellouts as bare days changes no suggestion" (see
     history.push(closed_day(number, sold, [0, 0, 0, sold]))
   }
 
-  with_gaps = lines_of(history.filter(record => record.sheet.has_any_stock()))
+  with_gaps = lines_of(history.filter(record => not record.sheet.is_bare()))
   expect lines_of(history).map(line => (line.suggested, line.suggested_from))
     == with_gaps.map(line => (line.suggested, line.suggested_from))
 }
