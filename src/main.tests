@@ -1875,6 +1875,56 @@ test "a day that had stock for an hour and sold none is unestimated, if it's the
   })
 }
 
+// ## `through`, after another open day
+
+const usual_trucks: Str =
+  `{"hour":6,"delivered":4},{"hour":11,"delivered":8},{"hour":17,"delivered":8}`
+
+fn record_usual_wednesday(clerk: TestClient) {
+  expect enter(clerk, first_item, november(4), "{usual_trucks},{usual_sales}").status() == 200
+}
+
+test "`through` is ignored until an earlier, half-recorded day is closed" {
+  with_a_monday(aoi => {
+    enter_tuesday(aoi, usual_trucks + `,{"hour":7,"sold":4}`)
+    record_usual_wednesday(aoi)
+    for (query, is_ignored) in [("through=22", true), ("", false)] {
+      expect summary(sheet_for(aoi, 5, query)) == "0 0 0: 0 (4), 8 (0), 8 (0)"
+      expect_through_ignored(aoi, 5, query, is_ignored)
+    }
+
+    enter_tuesday(aoi, usual_sales + `,{"hour":5,"discarded":2}`)
+    expect close(aoi, first_item, november(3), 0).status() == 200
+    expect summary(sheet_for(aoi, 5, "through=22")) == "2 0 0: 4 (2), 12 (2), 4 (4)"
+    expect_through_ignored(aoi, 5, "through=22", false)
+  })
+}
+
+fn expect_through_ignored(clerk: TestClient, date: Int, query: Str, is_ignored: Bool) {
+  expect sheet_for(clerk, date, query).json_at("items.0.through_ignored") == "{is_ignored}"
+  text = clerk.get("/stores/1/order-sheet.txt?day={november(date)}&{query}")
+  expect text.contains("through ignored: close earlier days") == is_ignored
+}
+
+test "an earlier day with no record doesn't stop `through`" {
+  with_a_monday(aoi => {
+    record_usual_wednesday(aoi)
+    expect summary(sheet_for(aoi, 5, "through=22")) == "2 0 0: 4 (2), 8 (2), 4 (2)"
+    expect_through_ignored(aoi, 5, "through=22", false)
+  })
+}
+
+test "an open day stops `through` only if it's among the seven before the sheet's" {
+  with_a_monday(aoi => {
+    (date, stock, is_ignored) = each((10, "null", true), (11, "12", false))
+    enter_tuesday(aoi, slow_tuesday)
+    expect_through_ignored(aoi, date, "through=22", false)
+    _ = enter(aoi, first_item, november(date - 1), "")
+    expect sheet_for(aoi, date, "through=22").json_at("items.0.stock") == stock
+    expect_through_ignored(aoi, date, "through=22", is_ignored)
+  })
+}
+
 // ## From the records to the reports
 // The proofs start from a list of days, and end with rows and totals. This checks the code on each
 // side of them: that the right days are saved and loaded, in order, and that the answer is sent.
