@@ -119,6 +119,29 @@ test "`min_display` overfills nothing, and changes only the units that are sugge
   }
 }
 
+test "sales that haven't been entered on the week's earlier open days change nothing" (seed: u64) {
+  var rng = random.new(seed)
+  var night = draw_night(edit rng)
+  days_open = rng.between(2, 7)
+  for edit record in night.records {
+    if time.days_between(record.day, night.day) <= days_open { record.is_closed = false }
+  }
+
+  // What isn't entered stays in the stock of every later day.
+  var half_recorded = copy night, unentered = 0
+  for edit record in half_recorded.records {
+    opening = record.sheet.opening() + unentered
+    var hours = copy record.sheet.hours
+    if 2 <= time.days_between(record.day, night.day) <= days_open {
+      for slot in rng.below(24)..24 { unentered += replace(edit hours[slot].sold, 0) }
+    }
+
+    record.sheet = sheet.Sheet(opening, hours, record.sheet.early)
+  }
+
+  expect entry_for(half_recorded) == entry_for(night)
+}
+
 // A delivery as it really went. `came` is its truck's hour, from the first delivery of day 0.
 data Trip { order: PlacedOrder, came: Int?, units: Int }
 
