@@ -53,7 +53,7 @@
 - An order can be placed for any day that isn't closed, past or future. It can be withdrawn even if its day is closed, or its hour is no longer a delivery's.
 - After a store's hours move, an order still comes at its own hour, and belongs to the delivery whose hours include that one. That delivery's row adds up its orders, and its recorded units stand in for them all. The row is `overfull` by what's on the shelf at the row's hour, so suggestions leave room then too. To move an order, withdraw it at its old hour and place it again.
 - Only records go to the next delivery in the hour before it's due, and orders don't. So if a delivery moves one hour later, a truck at the old hour doesn't stand in for an order that was left there.
-- `through` is an hour on the clock, so with a first delivery at 6, `through=5` is the whole day. It's taken at the clerk's word, even if that hour hasn't ended.
+- `through` is an hour on the clock, so with a first delivery at 6, `through=5` is the whole day. It's taken at the clerk's word, even if that hour hasn't ended. If the day before is closed or has no record, `through` does nothing, and `through_ignored` is false.
 - An overdue order's life runs from the sheet's start. Every unit has the item's current shelf life.
 - Whether a suggestion makes a later delivery overfill the shelf, or overfill it further, is judged in each replay by itself. An order for no packs needs no room.
 - A suggestion counts later orders, but not later suggestions. So placing a later one first can change an earlier one that isn't placed yet.

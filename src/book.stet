@@ -37,9 +37,20 @@ pub spec fn are_in_order(deliveries: [Span]) -> Bool {
 // `stock` is what was on the shelf as `hour` began.
 pub data Start { hour: Int, stock: Stock } where 0 <= hour <= order_day_begins
 
+// `through` vouches only for the day before. If that day opened with the stock of another open one,
+// whose sales may not all be entered, its own stock can't be trusted.
+pub fn ignores_through(day: Day, through: Slot?, records: [Record]) -> Bool {
+  if through is none { return false }
+  recent = records
+    .filter(record => 1 <= time.days_between(record.day, day) <= days_to_find_start)
+    .sorted_by(record => time.days_between(record.day, day))
+  [last, previous, ..] = recent else return false
+  time.days_between(last.day, day) == 1 and not last.is_closed and not previous.is_closed
+}
+
 // `through` is the last hour of the day before that's known to be fully recorded.
 pub fn Start.find(day: Day, through: Slot?, records: [Record]) -> Start? {
-  if through is some(slot) {
+  if through is some(slot) and not ignores_through(day, through, records) {
     for record in records {
       if time.days_between(record.day, day) == 1 and not record.is_closed {
         return Start {

@@ -1227,7 +1227,8 @@ test "the sheet suggests each delivery's packs, if the item has a start and a us
   with_a_monday(aoi => {
     expect sheet_for(aoi, 3).json_at("items.0")
       == [
-        `{"id":1,"name":"Salmon","stock":0,"expired":0,"unordered":0,"rows":[`,
+        `{"id":1,"name":"Salmon","stock":0,"expired":0,"unordered":0,"through_ignored":false,`,
+        `"rows":[`,
         `{"hour":6,"status":"suggested","packs":1,"units":4,"on_shelf":0,"overfull":false},`,
         `{"hour":11,"status":"suggested","packs":2,"units":8,"on_shelf":0,"overfull":false},`,
         `{"hour":17,"status":"suggested","packs":2,"units":8,"on_shelf":0,"overfull":false}]}`,

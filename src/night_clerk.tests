@@ -22,6 +22,13 @@ data Truck { hour: Int, units: Int }
 
 fn Night.begins(self, day: Day) -> Int { 24 * time.days_between(@day, day) }
 
+pub fn Night.is_through_ignored(self) -> Bool {
+  at = @records.find_where(record => @begins(record.day) == -24 and not record.is_closed)
+    else return false
+  previous = @records.get(at - 1) else return false
+  @through is not none and not previous.is_closed and @begins(previous.day) >= -7 * 24
+}
+
 // Returns the hour and the stock.
 fn Night.start(self) -> (Int, Int)? {
   var latest: (Int, Int)? = none
@@ -29,7 +36,7 @@ fn Night.start(self) -> (Int, Int)? {
     begins = @begins(record.day)
     if record.is_closed and -7 * 24 <= begins < 0 {
       latest = (begins + 24, record.sheet.remaining())
-    } else if begins == -24 and @through is some(slot) {
+    } else if begins == -24 and @through is some(slot) and not @is_through_ignored() {
       latest = (begins + slot + 1, record.sheet.stock[slot + 1])
     }
   }
@@ -205,5 +212,5 @@ pub fn Night.entry(self, weeks: [Demand]) -> Entry? {
   }
 
   expired = remaining - plan.shelf.sum(batch => batch.left) / 100
-  Entry { stock: remaining, expired, unordered, rows }
+  Entry { stock: remaining, expired, unordered, through_ignored: @is_through_ignored(), rows }
 }

@@ -20,12 +20,25 @@ pub data Row {
   overfull: Bool? = false,
 }
 
-pub data Entry { stock: Int?, expired: Int?, unordered: Int?, rows: List<Row> }
+pub data Entry {
+  stock: Int?,
+  expired: Int?,
+  unordered: Int?,
+  through_ignored: Bool,
+  rows: List<Row>,
+}
 
 pub Row is Json { writes_null = true }
 pub Entry is Json { writes_null = true }
 
-pub fn entry(terms: Terms, day: Day, booked: Book, start: Start?, days: [Assessed]) -> Entry {
+pub fn entry(
+  terms: Terms,
+  day: Day,
+  booked: Book,
+  start: Start?,
+  through_ignored: Bool,
+  days: [Assessed],
+) -> Entry {
   claim result.rows.map(shown => shown.hour) == booked.schedule
   claim if start is some(known) and Forecast.of(terms, day, known, days) is some(ahead) {
     result.rows == suggested_rows(ahead, booked)
@@ -47,6 +60,7 @@ pub fn entry(terms: Terms, day: Day, booked: Book, start: Start?, days: [Assesse
     stock: start.map(known => known.stock),
     expired: start.map(known => booked.count_expired(known, terms.shelf_life_hours)),
     unordered: start.map(known => booked.count_unordered(known)),
+    through_ignored,
     rows,
   }
 }

@@ -73,7 +73,8 @@ fn days_of(night: Night) -> List<Assessed> {
 fn entry_for(night: Night) -> Entry {
   booked = Book(night.schedule, night.day, night.records, night.orders)
   start = Start.find(night.day, night.through, night.records)
-  entry(night.terms, night.day, booked, start, days_of(night))
+  through_ignored = book.ignores_through(night.day, night.through, night.records)
+  entry(night.terms, night.day, booked, start, through_ignored, days_of(night))
 }
 
 test "it agrees with following each delivery's units and trying every order" (seed: u64) {
@@ -81,6 +82,7 @@ test "it agrees with following each delivery's units and trying every order" (se
   night = draw_night(edit rng)
   past = Past.of(days_of(night)) else panic("the first day is usable")
   shown = entry_for(night)
+  expect shown.through_ignored == night.is_through_ignored()
   if night.entry(orders.past_weeks(past.demands)) is some(expected) {
     expect shown == expected
   } else {

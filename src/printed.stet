@@ -108,6 +108,7 @@ fn delivery_cell(row: Row) -> Text {
 
 fn warnings(entry: Entry) -> List<Text> {
   var found = List<Text>()
+  if entry.through_ignored { found.push("through ignored: close earlier days") }
   if entry.expired is some(units) and units > 0 { found.push("{units} expired") }
   if entry.unordered is some(count) and count > 0 {
     found.push("{count.with_noun("earlier delivery", "earlier deliveries")} unordered")

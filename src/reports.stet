@@ -118,8 +118,9 @@ fn show_order_sheet(at: AtStore, edit tx: Tx, query: SheetQuery, paging: Paging)
     nearby = ledger.history(at, edit tx, item, Period { from: day, to: day }, book.days_before)
     booked = Book(schedule, day, nearby, placed.around(at, edit tx, item, day, book.days_before))
     start = Start.find(day, through, nearby)
+    through_ignored = book.ignores_through(day, through, nearby)
     days = figures.assess(ledger.history(at, edit tx, item, period), period)
-    entry = order_sheet.entry(item.terms(), day, booked, start, days)
+    entry = order_sheet.entry(item.terms(), day, booked, start, through_ignored, days)
     listed.push(SheetItem { id: item.id, name: item.name, entry: format.Flat(entry) })
   }
 
