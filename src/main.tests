@@ -1926,6 +1926,45 @@ test "an open day stops `through` only if it's among the seven before the sheet'
   })
 }
 
+// ## Orders whose delivery has moved
+
+fn move_deliveries(hours: Str) {
+  expect admin().put("/stores/1", store_body("Ueno", hours)).status() == 200
+}
+
+test "an order follows its delivery to the nearest hour, or the later of two, until it's withdrawn" {
+  with_a_monday(aoi => {
+    place_day(aoi, 3, usual_packs)
+    receive_tuesday(aoi, [(6, 4), (11, 8)])
+    hour = each(18, 23)
+    move_deliveries("[6,11,{hour}]")
+    withdraw(aoi, 3, hour)  // It's still saved at 17.
+    expect tuesday_rows(aoi) == "4 (0) delivered, 8 (0) delivered, 8 (0) placed"
+    withdraw(aoi, 3, 17)
+    expect sheet_for(aoi, 3).text_at("items.0.rows.2.status") == "suggested"
+  })
+}
+
+test "a moved delivery's truck stands in for the order at its old hour" {
+  with_a_monday(aoi => {
+    place_day(aoi, 3, [3, 0, 2])
+    move_deliveries("[6,11,18]")
+    receive_tuesday(aoi, [(6, 12), (17, 8)])
+    expect tuesday_rows(aoi) == "12 (0) delivered, 0 (8) placed, 8 (8) delivered"
+    expect rows(sheet_for(aoi, 4)) == "4 (2), 8 (2), 4 (2)"
+  })
+}
+
+test "a delivery's orders add up, even to more than any one order can be" {
+  with_a_monday(aoi => {
+    change_terms(aoi, pack: 1, shelf: 999)
+    place_day(aoi, 3, [0, 999, 999])
+    move_deliveries("[6,14]")
+    expect put_order(aoi, 3, 14, 999).status() == 200
+    expect tuesday_rows(aoi) == "0 (0) placed, 2997 (0) placed overfull"
+  })
+}
+
 // ## From the records to the reports
 // The proofs start from a list of days, and end with rows and totals. This checks the code on each
 // side of them: that the right days are saved and loaded, in order, and that the answer is sent.
