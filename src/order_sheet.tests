@@ -147,8 +147,16 @@ test "sales that haven't been entered on the week's earlier open days change not
 // A delivery as it really went. `came` is its truck's hour, from the first delivery of day 0.
 data Trip { order: PlacedOrder, came: Int?, units: Int }
 
-// Each delivery from day -2 to day 1 has an order. Its truck may not have come yet, or have come
-// at any hour that's within README.md's limit.
+// An hour that a delivery may have moved from. It's up to halfway to the day's deliveries on each
+// side.
+fn draw_old_hour(edit rng: random.Rng, schedule: calendar.Schedule, at: Int) -> Int {
+  first = if at == 0 { schedule[0] } else { (schedule[at - 1] + schedule[at] + 1) / 2 }
+  last = if schedule.get(at + 1) is some(next) { (schedule[at] + next - 1) / 2 } else { 23 }
+  rng.between(first, last)
+}
+
+// Each delivery from day -2 to day 1 has an order, which may be at an old hour. Its truck may not
+// have come yet, or have come at any hour that's within README.md's limit.
 fn draw_trips(edit rng: random.Rng, schedule: calendar.Schedule) -> List<Trip> {
   dues = [-3, -2, -1, 0, 1, 2].flat_map(day => schedule.map(hour => 24 * day + hour - schedule[0]))
   var trips = List<Trip>()
@@ -156,7 +164,13 @@ fn draw_trips(edit rng: random.Rng, schedule: calendar.Schedule) -> List<Trip> {
     due = dues[at]
     is_early = dues[at - 1] != due - 1 and rng.chance(0.5)
     came = if is_early { due - 1 } else { rng.between(due, max(due, dues[at + 1] - 2)) }
-    (day, hour) = (samples.day_at(due.floor_div(24)), schedule[at % schedule.size])
+    (day, number) = (samples.day_at(due.floor_div(24)), at % schedule.size)
+    hour = if rng.chance(0.3) {
+      draw_old_hour(edit rng, schedule, number)
+    } else {
+      schedule[number]
+    }
+
     trips.push(Trip {
       order: PlacedOrder { day, hour, units: rng.between(1, 9) },
       came: if rng.chance(0.7) { some(came) } else { none },
