@@ -16,7 +16,7 @@
 9. Every empty hour of a closed day shows missed sales, if any of the item's closed days within four weeks of it wasn't bare.
 10. The order sheet's suggestions are whole packs that fit the shelf in every replay, and never take room that a placed order needs.
 11. Placing just what the order sheet suggests changes none of its units or `on_shelf` figures, and makes nothing overfull.
-12. An order and its recorded delivery are never both counted, also when the truck comes in the hour before it's due.
+12. Each placed order belongs to exactly one delivery, and is never counted along with that delivery's recorded units, also when the truck comes in the hour before it's due.
 13. Placed orders change no day's record, table or comparison.
 14. On the order sheet, each recorded unit belongs to exactly one delivery, and reaches the shelf once.
 15. An item with a `min_display` of 0 has no suggestion raised: its order sheet has just the packs that lose least.
@@ -51,8 +51,6 @@
 - Replayed weeks may come in any order, so the table's orders have to fit even if one week's quiet Sunday is followed by another's quiet Monday, or the slowest week comes for ever.
 - What a week gives up to fit is counted in packs, and not in yen.
 - An order can be placed for any day that isn't closed, past or future. It can be withdrawn even if its day is closed, or its hour is no longer a delivery's.
-- After a store's hours move, an order still comes at its own hour, and belongs to the delivery whose hours include that one. That delivery's row adds up its orders, and its recorded units stand in for them all. The row is `overfull` by what's on the shelf at the row's hour, so suggestions leave room then too. To move an order, withdraw it at its old hour and place it again.
-- Only records go to the next delivery in the hour before it's due, and orders don't. So if a delivery moves one hour later, a truck at the old hour doesn't stand in for an order that was left there.
 - `through` is an hour on the clock, so with a first delivery at 6, `through=5` is the whole day. It's taken at the clerk's word, even if that hour hasn't ended. If the day before is closed or has no record, `through` does nothing, and `through_ignored` is false.
 - An overdue order's life runs from the sheet's start. Every unit has the item's current shelf life.
 - Whether a suggestion makes a later delivery overfill the shelf, or overfill it further, is judged in each replay by itself. An order for no packs needs no room.

@@ -4,7 +4,7 @@ import sql { Row }
 import time
 import ./calendar { Day, Schedule, is_due }
 import ./record { Record }
-import ./sheet { Slot, Stock, Units, hours_in_day }
+import ./sheet { Slot, Stock, Units, hours_in_day, max_units }
 import ./stock { hours_in_week }
 
 // ## Hours
@@ -79,11 +79,23 @@ pub fn Start.find(day: Day, through: Slot?, records: [Record]) -> Start? {
 
 pub data PlacedOrder is Row { day: Day, hour: time.Hour, units: Units }
 
+// When the order's delivery is due. That's the nearest of its day, since the store's hours may have
+// moved after it was placed.
+fn PlacedOrder.due(self, schedule: Schedule, order_day: Day) -> Int {
+  claim calendar.is_nearest(schedule, @hour, schedule[0] + result - hour_of(order_day, @day, 0))
+
+  hour_of(order_day, @day, calendar.slot_of(schedule, calendar.nearest_delivery(schedule, @hour)))
+}
+
+// An item has at most one order for each hour of a day.
+pub type OrderTotal = Int where 0 <= it <= hours_in_day * max_units
+
+// `ordered` has the total of each delivery's orders, at the hour when it's due.
 pub type Book {
   pub readonly schedule: Schedule,
   pub readonly deliveries: List<Span>,
   pub readonly recorded: [Units; hours_in_book],
-  pub readonly ordered: [Units?; hours_in_book],
+  pub readonly ordered: [OrderTotal?; hours_in_book],
 }
   claim are_in_order(@deliveries)
   claim every number in 0..days_in_book { lists_day(@deliveries, @schedule, number) }
@@ -112,9 +124,25 @@ spec fn lists_day(deliveries: [Span], schedule: Schedule, day_number: Int) -> Bo
   }
 }
 
+spec fn is_total(
+  units: OrderTotal?,
+  orders: [PlacedOrder],
+  schedule: Schedule,
+  day: Day,
+  hour: Int,
+) -> Bool {
+  own = orders.filter(order => order.due(schedule, day) == hour)
+  (units is none) == (own.size == 0) and (units else 0) == own.sum(order => order.units)
+}
+
 // Records and orders outside the book's hours are left out.
 pub fn Book.new(schedule: Schedule, day: Day, records: [Record], orders: [PlacedOrder]) -> Book {
   claim result.schedule == schedule
+
+  // Each order is counted for its own delivery, and for no other.
+  claim every hour in 0..hours_in_book {
+    is_total(result.ordered[hour], orders, schedule, day, hour)
+  }
 
   var recorded: [Units; hours_in_book] = [0; hours_in_book]
   for record in records {
@@ -124,10 +152,14 @@ pub fn Book.new(schedule: Schedule, day: Day, records: [Record], orders: [Placed
     }
   }
 
-  var ordered: [Units?; hours_in_book] = [none; hours_in_book]
-  for order in orders {
-    hour = hour_of(day, order.day, calendar.slot_of(schedule, order.hour))
-    if 0 <= hour < hours_in_book { ordered[hour] = order.units }
+  var ordered: [OrderTotal?; hours_in_book] = [none; hours_in_book]
+  for done, order in orders {
+    invariant every other in 0..hours_in_book {
+      is_total(ordered[other], orders[..done], schedule, day, other)
+    }
+
+    hour = order.due(schedule, day)
+    if 0 <= hour < hours_in_book { ordered[hour] = (ordered[hour] else 0) + order.units }
   }
 
   var deliveries = List<Span>()
@@ -239,7 +271,6 @@ fn Book.earliest(self, due: Int) -> Int {
 
 pub type Source = delivered(Int) | placed(Int) | unordered
 
-// A delivery only has several orders if the store's hours have moved.
 pub fn Book.source(self, span: Span) -> Source {
   claim if @deliveries.has(span) { (result is :delivered(_)) == @has_come(span) }
   claim if @deliveries.has(span) and result is :delivered(units) {
@@ -248,7 +279,11 @@ pub fn Book.source(self, span: Span) -> Source {
   }
 
   claim if result is not :delivered(_) {
-    (result is :unordered) == every hour in span.from..span.until { @ordered[hour] is none }
+    if result is :placed(units) {
+      @ordered[span.from] == units
+    } else {
+      @ordered[span.from] is none
+    }
   }
 
   (from, until) = (@earliest(span.from), @earliest(span.until))
@@ -256,9 +291,7 @@ pub fn Book.source(self, span: Span) -> Source {
   delivered = @recorded[from..until].sum(units => Int(units))
   if delivered > 0 { return :delivered(delivered) }
 
-  orders = @ordered[span.from..span.until]
-  if orders.all(order => order is none) { return :unordered }
-  :placed(orders.sum(order => Int(order else 0)))
+  if @ordered[span.from] is some(units) { :placed(units) } else { :unordered }
 }
 
 pub fn Book.count_unordered(self, start: Start) -> Int {
@@ -280,47 +313,30 @@ pub fn Book.count_expired(self, start: Start, life: Int) -> Int {
 // By then, the book's last delivery has expired.
 pub const hours_followed = hours_in_book + hours_in_week
 
-// `arriving` has the units that come in each hour. `promised` has each delivery's ordered units at
-// the hour when it's due, which is when they come unless the store's hours have moved.
-pub data Supply { arriving: [Int; hours_followed], promised: [Int; hours_followed] }
+// The units that come in each hour.
+pub type Supply = [Int; hours_followed]
 
 // What comes in one of a delivery's hours. Recorded units come in their hour, whichever delivery's
-// they are. An order only comes if none of its own delivery's units are recorded.
+// they are. An order comes when it's due or at the start, unless its delivery has recorded units.
 spec fn Book.comes(self, start: Start, span: Span, hour: Int) -> Int {
   require span.from <= hour < span.until
 
-  if @has_come(span) or hour < start.hour { return @recorded[hour] }
-  overdue = if hour == start.hour {
-    @ordered[span.from..hour].sum(order => order else 0)
-  } else {
-    0
-  }
-
-  @recorded[hour] + overdue + (@ordered[hour] else 0)
-}
-
-spec fn Book.promises(self, start: Start, span: Span) -> Int {
-  if start.hour < span.until and @source(span) is :placed(units) { units } else { 0 }
+  is_expected = hour == max(span.from, start.hour) and not @has_come(span)
+  @recorded[hour] + if is_expected { @ordered[span.from] else 0 } else { 0 }
 }
 
 pub fn Book.supply(self, start: Start) -> Supply {
   claim every span in @deliveries {
-    every hour in span.from..span.until { result.arriving[hour] == @comes(start, span, hour) }
+    every hour in span.from..span.until { result[hour] == @comes(start, span, hour) }
   }
 
-  claim every span in @deliveries { result.promised[span.from] == @promises(start, span) }
-
-  // Nothing else comes, or is promised.
+  // Nothing else comes.
   claim every hour in 0..hours_followed {
-    result.arriving[hour] == (@recorded.get(hour) else 0)
+    result[hour] == (@recorded.get(hour) else 0)
       or any span in @deliveries { span.from <= hour < span.until }
   }
 
-  claim every hour in 0..hours_followed {
-    result.promised[hour] == 0 or any span in @deliveries { span.from == hour }
-  }
-
-  var arriving = [0; hours_followed], promised = [0; hours_followed]
+  var arriving = [0; hours_followed]
   for hour, units in @recorded { arriving[hour] = units }
 
   for done, span in @deliveries {
@@ -330,31 +346,12 @@ pub fn Book.supply(self, start: Start) -> Supply {
       }
     }
 
-    invariant every at, other in @deliveries {
-      promised[other.from] == if at < done { @promises(start, other) } else { 0 }
-    }
-
     if span.until <= start.hour { continue }
     :placed(units) = @source(span) else continue
-    promised[span.from] = units
-    spec before = arriving
-    for hour in span.from..span.until {
-      invariant every other in 0..hours_followed {
-        arriving[other] - before[other]
-          == if other == start.hour and span.from <= other {
-            @ordered[span.from..min(hour, other + 1)].sum(order => order else 0)
-          } else if max(span.from, start.hour) <= other < hour {
-            @ordered[other] else 0
-          } else {
-            0
-          }
-      }
-
-      arriving[max(hour, start.hour)] += @ordered[hour] else 0
-    }
+    arriving[max(span.from, start.hour)] += units
   }
 
-  Supply { arriving, promised }
+  arriving
 }
 
 pub proof fn no_packs_bring_nothing(booked: Book, start: Start, span: Span) {

@@ -51,6 +51,27 @@ pub fn early_hours(schedule: Schedule) -> EarlyHours {
   early
 }
 
+// No delivery is nearer to the hour than the one at `due`, and none that's as near is later.
+pub spec fn is_nearest(schedule: [time.Hour], hour: Int, due: Int) -> Bool {
+  (any other in schedule { other == due }) and every other in schedule {
+    (gap, other_gap) = ((due - hour).abs(), (other - hour).abs())
+    gap < other_gap or (gap == other_gap and due >= other)
+  }
+}
+
+pub fn nearest_delivery(schedule: Schedule, hour: time.Hour) -> time.Hour {
+  claim every due in 0..hours_in_day { is_nearest(schedule, hour, due) == (due == result) }
+
+  var nearest = schedule[0]
+  for done, due in schedule {
+    invariant is_nearest(schedule[..max(done, 1)], hour, nearest)
+
+    if (due - hour).abs() <= (nearest - hour).abs() { nearest = due }
+  }
+
+  nearest
+}
+
 pub fn has_begun(schedule: Schedule, day: Day, slot: Slot, now: Moment) -> Bool {
   day.start_of_day() + 1h * (schedule[0] + slot) - ahead_of_utc <= now
 }

@@ -38,7 +38,7 @@ fn Forecast.wanted(self, week: Demand, hour: Int) -> Int {
 spec fn Forecast.good(self, supply: Supply, hour: Int) -> Int {
   require 0 <= hour <= hours_followed
 
-  supply.arriving[max(hour + 1 - @terms.shelf_life_hours, 0)..hour].sum()
+  supply[max(hour + 1 - @terms.shelf_life_hours, 0)..hour].sum()
 }
 
 spec fn Forecast.held(self, supply: Supply, week: Demand, hour: Int) -> Int {
@@ -46,7 +46,7 @@ spec fn Forecast.held(self, supply: Supply, week: Demand, hour: Int) -> Int {
     return min(@start.stock, @good(supply, @start.hour)) * 100
   }
 
-  on_offer = @held(supply, week, hour - 1) + supply.arriving[hour - 1] * 100
+  on_offer = @held(supply, week, hour - 1) + supply[hour - 1] * 100
   min(max(on_offer - week[(@first_hour + hour - 1) % 168], 0), @good(supply, hour) * 100)
 }
 
@@ -64,8 +64,7 @@ pub spec fn Forecast.leaves_room(self, supply: Supply, before: Supply) -> Bool {
 }
 
 spec fn Forecast.has_room(self, supply: Supply, before: Supply, week: Demand, hour: Int) -> Bool {
-  needs = max(supply.arriving[hour], supply.promised[hour])
-  needed = max(before.arriving[hour], before.promised[hour])
+  (needs, needed) = (supply[hour], before[hour])
   level = @held(supply, week, hour) + needs * 100
   needs == 0
     or level <= @terms.shelf_capacity * 100
@@ -80,10 +79,9 @@ pub proof fn new_order_fits(
   on_shelf: Int,
 ) {
   require ahead.start.hour <= hour < hours_followed, ahead.is_most_held(supply, hour, on_shelf)
-  require before.arriving[hour] == 0, before.promised[hour] == 0
-  claim if ahead.leaves_room(supply, before)
-      and 0 < supply.promised[hour] <= ahead.terms.shelf_capacity {
-    on_shelf + supply.promised[hour] <= ahead.terms.shelf_capacity
+  require before[hour] == 0
+  claim if ahead.leaves_room(supply, before) and 0 < supply[hour] <= ahead.terms.shelf_capacity {
+    on_shelf + supply[hour] <= ahead.terms.shelf_capacity
   }
 }
 
@@ -94,14 +92,14 @@ fn Forecast.follow(self, supply: Supply, week: Demand) -> [Int; hours_followed +
   claim every hour in 0..=hours_followed { result[hour] == @held(supply, week, hour) }
 
   life = @terms.shelf_life_hours
-  var good = supply.arriving[max(@start.hour + 1 - life, 0)..@start.hour].sum()
+  var good = supply[max(@start.hour + 1 - life, 0)..@start.hour].sum()
   var held = [min(@start.stock, good) * hundredths; hours_followed + 1]
   for hour in @start.hour..hours_followed {
     invariant good == @good(supply, hour)
 
-    good += supply.arriving[hour]
-    if hour + 1 >= life { good -= supply.arriving[hour + 1 - life] }
-    unsold = max(held[hour] + supply.arriving[hour] * hundredths - @wanted(week, hour), 0)
+    good += supply[hour]
+    if hour + 1 >= life { good -= supply[hour + 1 - life] }
+    unsold = max(held[hour] + supply[hour] * hundredths - @wanted(week, hour), 0)
     held[hour + 1] = min(unsold, good * hundredths)
   }
 
@@ -122,7 +120,7 @@ pub fn Forecast.on_shelf(self, supply: Supply, hour: Int) -> Int {
 
 // How far what's coming in an hour would overfill a shelf that has `held`.
 fn Forecast.excess(self, supply: Supply, hour: Int, held: Int) -> Int {
-  needed = max(supply.arriving[hour], supply.promised[hour])
+  needed = supply[hour]
   if needed == 0 { 0 } else { max(held + (needed - @terms.shelf_capacity) * hundredths, 0) }
 }
 
@@ -146,7 +144,7 @@ fn Forecast.loss(self, supply: Supply, span: Span) -> Int {
   for week in @weeks {
     held = @follow(supply, week)
     for hour in span.from..hours_followed {
-      spare = held[hour] + supply.arriving[hour] * hundredths - @wanted(week, hour)
+      spare = held[hour] + supply[hour] * hundredths - @wanted(week, hour)
       expired += max(spare, 0) - held[hour + 1]
       if hour < span.until { unserved += max(-spare, 0) }
     }

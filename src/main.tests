@@ -1200,13 +1200,13 @@ test "a recorded delivery comes in place of its order, and sales after the start
   })
 }
 
-test "an order keeps its hour when the store's deliveries move" {
+test "orders come at their nearest delivery's hour when the store's deliveries move" {
   with_a_monday(aoi => {
     place_day(aoi, 3, [0, 3, 2])
     expect admin().put("/stores/1", store_body("Ueno", "[6,15]")).status() == 200
 
-    // The twelve still come at 11, too late for the four who come at 7.
-    expect rows(sheet_for(aoi, 3)) == "12 (0) placed, 8 (4) placed"
+    // The twelve from 11 and the eight from 17 both come at 15.
+    expect rows(sheet_for(aoi, 3)) == "0 (0) placed, 20 (0) placed"
   })
 }
 
@@ -1464,12 +1464,12 @@ test "a late truck in the hour before the next is taken for it, and put right in
   })
 }
 
-test "an order that's left in the hour before a moved delivery is expected until it's withdrawn" {
+test "an order that's left in the hour before a moved delivery needn't be withdrawn" {
   with_a_monday(aoi => {
     place_day(aoi, 3, [1, 0, 2])
     expect admin().put("/stores/1", store_body("Ueno", "[6,11,18]")).status() == 200
     receive_tuesday(aoi, [(17, 8)])
-    expect tuesday_rows(aoi) == "4 (0) placed, 8 (0) placed, 8 (16) delivered"
+    expect tuesday_rows(aoi) == "4 (0) placed, 0 (0) placed, 8 (8) delivered"
     withdraw(aoi, 3, 17)
     expect tuesday_rows(aoi) == "4 (0) placed, 0 (0) placed, 8 (8) delivered"
   })

@@ -56,10 +56,21 @@ fn Night.recorded(self, from: Int, until: Int) -> List<Truck> {
   trucks
 }
 
+// Looks outward from the hour for a delivery, on the later side first.
+fn Night.nearest_to(self, hour: Int) -> Int {
+  for gap in 0..24 {
+    for tried in [hour + gap, hour - gap] {
+      if @schedule.any(due => due == tried) { return tried }
+    }
+  }
+
+  panic("a store has a delivery")
+}
+
 fn Night.ordered(self, from: Int, until: Int) -> List<Truck> {
   @orders
     .map(order => Truck {
-      hour: @begins(order.day) + order.hour - @schedule[0],
+      hour: @begins(order.day) + @nearest_to(order.hour) - @schedule[0],
       units: order.units,
     })
     .filter(truck => from <= truck.hour < until)
@@ -84,7 +95,7 @@ fn Night.trucks_for(self, number: Int) -> List<Truck> {
 
 data Batch { expires: Int, left: Int }
 
-// `needs` has the room that each hour's trucks need together, and each placed row when it's due.
+// `needs` has the room that each hour's trucks need together.
 data Plan { start: Int, shelf: List<Batch> = [], trucks: List<Truck> = [], needs: List<Truck> = [] }
 
 // `found` and `missed` have each hour from the start.
@@ -130,7 +141,6 @@ fn Night.plan(self, start: Int, remaining: Int) -> Plan {
     if @trucks_for(number).is_empty() and next > start {
       ordered = @ordered(due, next)
       plan.trucks.append(ordered.map(truck => Truck { ..truck, hour: max(truck.hour, start) }))
-      plan.needs.push(Truck { hour: due, units: ordered.sum(truck => truck.units) })
     }
   }
 

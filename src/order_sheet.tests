@@ -217,7 +217,7 @@ test "each truck is counted once, in its own row and in place of its own order" 
 
   // The first record's units aren't a trip's.
   booked = Book(night.schedule, night.day, night.records[1..], night.orders)
-  expect booked.supply(Start { hour: 0, stock: 0 }).arriving.sum()
+  expect booked.supply(Start { hour: 0, stock: 0 }).sum()
     == trips.sum(trip => if trip.came is none { trip.order.units } else { trip.units })
 
   // Once a truck has come, it makes no difference whether it was ordered.
