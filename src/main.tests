@@ -1965,6 +1965,54 @@ test "a delivery's orders add up, even to more than any one order can be" {
   })
 }
 
+// ## A slow seller in large packs
+
+// Runs a scene with a clerk whose item comes in packs of 10, and has had a week of such days.
+fn with_a_slow_week(entries: Str, scene: fn(TestClient)) {
+  with_salmon((aoi, salmon) => {
+    change_terms(aoi, pack: 10)
+    record_days(salmon, first_week, entries)
+    scene(aoi)
+  })
+}
+
+const eight_a_day: Str = """
+  \{"hour":6,"delivered":9},\{"hour":7,"sold":3},\{"hour":12,"sold":3},\{"hour":18,"sold":2},
+  \{"hour":5,"discarded":1}
+  """
+
+test "a pack that pays over the whole day is suggested, and placing it changes no figure" {
+  with_a_slow_week(eight_a_day, aoi => {
+    expect rows(sheet_for(aoi, 9)) == "10 (0), 0 (7), 0 (4)"
+    place_day(aoi, 9, [1, 0, 0])
+    expect rows(sheet_for(aoi, 9)) == "10 (0) placed, 0 (7) placed, 0 (4) placed"
+  })
+}
+
+test "a single pack needs a row with no order, and has to leave room for what's coming" {
+  with_a_slow_week(eight_a_day, aoi => {
+    _ = put_order(aoi, 9, 6, 0)
+    expect rows(sheet_for(aoi, 9)) == "0 (0) placed, 10 (0), 0 (7)"
+    _ = put_order(aoi, 10, 6, 2)
+    expect rows(sheet_for(aoi, 9)) == "0 (0) placed, 0 (0), 0 (0)"
+  })
+}
+
+test "a single pack that gains nothing isn't suggested" {
+  with_a_slow_week(eight_a_day, aoi => {
+    change_terms(aoi, pack: 12)
+    expect rows(sheet_for(aoi, 9)) == "0 (0), 0 (0), 0 (0)"
+  })
+}
+
+test "a single pack doesn't come before the delivery whose hours need it" {
+  lunch_only = `{"hour":6,"delivered":5},{"hour":12,"sold":4},{"hour":5,"discarded":1}`
+  with_a_slow_week(lunch_only, aoi => {
+    change_terms(aoi, pack: 10, life: 48)
+    expect rows(sheet_for(aoi, 9)) == "0 (0), 10 (0), 0 (6)"
+  })
+}
+
 // ## From the records to the reports
 // The proofs start from a list of days, and end with rows and totals. This checks the code on each
 // side of them: that the right days are saved and loaded, in order, and that the answer is sent.
