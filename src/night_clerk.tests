@@ -188,9 +188,40 @@ fn Night.suggested_packs(self, plan: Plan, weeks: [Demand], number: Int, on_shel
   chosen
 }
 
+// The row that gets a single pack, given the rows that there'd be without one.
+fn Night.single_pack_row(self, plan: Plan, weeks: [Demand], rows: [Row]) -> Int? {
+  if rows.any(row => row.units != 0) { return none }
+  var choices = List<(Int, Int)>()
+  for number, row in rows {
+    (truck, next) = (Truck { hour: @due(number), units: @terms.pack_size }, @due(number + 1))
+    fits = row.on_shelf is some(units) and units + truck.units <= @terms.shelf_capacity
+    if row.status != :suggested or not fits or @loss(plan, weeks, truck, next) is none { continue }
+
+    tried = Plan { ..copy plan, trucks: plan.trucks + [truck] }
+    var gain = 0, is_needed = false
+    for week in weeks {
+      (before, after) = (@run(plan, week), @run(tried, week))
+      gain += (before.missed.sum() - after.missed.sum()) * @terms.price
+      gain -= truck.units * 100 * @terms.cost
+      if before.missed[truck.hour - plan.start..next - plan.start].sum() > 0 { is_needed = true }
+    }
+
+    if is_needed and gain > 0 { choices.push((-gain, number)) }
+  }
+
+  (try choices.min()).1
+}
+
 // Returns none if there's no start.
 pub fn Night.entry(self, weeks: [Demand]) -> Entry? {
   (start, remaining) = try @start()
+  usual = @entry_with(weeks, start, remaining, (plan, number, on_shelf) => @suggested_packs(plan, weeks, number, on_shelf))
+  chosen = @single_pack_row(@plan(start, remaining), weeks, usual.rows) else return usual
+  @entry_with(weeks, start, remaining, (_, number, _) => if number == chosen { 1 } else { 0 })
+}
+
+// `suggest` gives a row's packs, from the plan so far, the row's number and its `on_shelf`.
+fn Night.entry_with(self, weeks: [Demand], start: Int, remaining: Int, suggest: fn(Plan, Int, Int) -> Int) -> Entry {
   var plan = @plan(start, remaining), rows = List<Row>(), unordered = 0
   for number in -7 * @schedule.size..@schedule.size {
     (due, next) = (@due(number), @due(number + 1))
@@ -214,7 +245,7 @@ pub fn Night.entry(self, weeks: [Demand]) -> Entry? {
       overfull = units > 0 and on_shelf + units > @terms.shelf_capacity
       rows.push(Row { hour, status: :placed, units, on_shelf, overfull })
     } else {
-      packs = @suggested_packs(plan, weeks, number, on_shelf)
+      packs = suggest(plan, number, on_shelf)
       units = packs * @terms.pack_size
       plan.trucks.push(Truck { hour: due, units })
       rows.push(Row { hour, status: :suggested, packs, units, on_shelf })

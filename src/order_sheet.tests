@@ -79,7 +79,10 @@ fn entry_for(night: Night) -> Entry {
 
 test "it agrees with following each delivery's units and trying every order" (seed: u64) {
   var rng = random.new(seed)
-  night = draw_night(edit rng)
+  expect_as_modeled(draw_night(edit rng))
+}
+
+fn expect_as_modeled(night: Night) {
   past = Past.of(days_of(night)) else panic("the first day is usable")
   shown = entry_for(night)
   expect shown.through_ignored == night.is_through_ignored()
@@ -92,7 +95,10 @@ test "it agrees with following each delivery's units and trying every order" (se
 
 test "placing the suggestions in turn changes nothing but their status" (seed: u64) {
   var rng = random.new(seed)
-  var night = draw_night(edit rng)
+  expect_same_once_placed(draw_night(edit rng))
+}
+
+fn expect_same_once_placed(take night: Night) {
   var expected = entry_for(night)
   for at in 0..expected.rows.size {
     was = expected.rows[at]
@@ -102,6 +108,38 @@ test "placing the suggestions in turn changes nothing but their status" (seed: u
     expected.rows[at] = Row { ..was, status: :placed, packs: none, overfull: false }
     expect entry_for(night) == expected
   }
+}
+
+// An item that sells about a pack a day or less, and has few units on order.
+fn draw_slow_seller(edit rng: random.Rng) -> Night {
+  var night = draw_night(edit rng)
+  (number, customers) = (time.days_between(samples.day_at(0), night.day), 0.1 + 0.4 * rng.float())
+  night.records.clear()
+  for offset in -rng.between(1, 21)..0 {
+    sales = List.filled_by(24, _ => if rng.chance(customers) { 1 } else { 0 })
+    night.records.push(samples.closed_day(number + offset, sales.sum() + 1, sales))
+  }
+
+  night.orders.retain(_ => rng.chance(0.2))
+  night.terms = Terms {
+    price: 150,
+    cost: 25 * rng.between(2, 5),
+    pack_size: rng.between(8, 14),
+    shelf_capacity: rng.between(14, 24),
+    shelf_life_hours: rng.between(16, 48),
+    min_display: if rng.chance(0.1) { 2 } else { 0 },
+  }
+
+  night
+}
+
+test "a slow seller gets the pack that gains most, if any does, and placing it changes nothing" (
+  seed: u64,
+) {
+  var rng = random.new(seed)
+  night = draw_slow_seller(edit rng)
+  expect_as_modeled(night)
+  expect_same_once_placed(night)
 }
 
 test "`min_display` overfills nothing, and changes only the units that are suggested" (seed: u64) {
