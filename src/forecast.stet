@@ -1,6 +1,7 @@
 // Follows an item's shelf from the order sheet's start through each replayed week, and chooses the
-// orders that lose least, or more to keep a few on display. As in stock.stet, the shelf always has
-// the newest of what came, so one number describes it, in hundredths of a unit.
+// orders that lose least, or more to keep a few on display or a slow seller on sale. As in
+// stock.stet, the shelf always has the newest of what came, so one number describes it, in
+// hundredths of a unit.
 import ./book { Book, Span, Start, Supply, hours_followed }
 import ./calendar { Day }
 import ./demand { Past }
@@ -208,9 +209,9 @@ pub spec fn Forecast.is_filled(self, filled: Book, booked: Book, span: Span) -> 
     and units <= @terms.shelf_capacity
 }
 
-// Returns the book as it would be if each of these deliveries in turn got its suggestion, unless it
-// already has an order or a record.
-pub fn Forecast.fill(self, booked: Book, spans: [Span]) -> Book {
+// Gives each of these deliveries in turn the packs for its own hours, unless it already has an
+// order or a record.
+fn Forecast.fill_in_turn(self, booked: Book, spans: [Span]) -> Book {
   proved require book.are_in_order(spans) and every span in spans { booked.deliveries.has(span) }
   claim @leaves_room(result.supply(@start), booked.supply(@start))
   claim result.adds_only_to(booked, spans)
@@ -236,4 +237,64 @@ pub fn Forecast.fill(self, booked: Book, spans: [Span]) -> Book {
   }
 
   filled
+}
+
+// ## A single pack
+// A slow seller's pack can pay over its life, though no one delivery's hours are worth it.
+
+// The sales that all the replays together miss in these hours, in hundredths.
+fn Forecast.missed(self, supply: Supply, from: Int, until: Int) -> Int {
+  var total = 0
+  for week in @weeks {
+    held = @follow(supply, week)
+    for hour in from..until {
+      total += max(@wanted(week, hour) - held[hour] - supply[hour] * hundredths, 0)
+    }
+  }
+
+  total
+}
+
+// The sales that one pack would ever add, less its cost. It's for all the replays together, in
+// hundredths of a yen. Returns none if the pack has no room, or the span's hours don't need it.
+fn Forecast.pack_gain(self, booked: Book, span: Span) -> Int? {
+  claim if result is not none { @can_take(booked, span, 1) }
+
+  Terms { price, cost, pack_size, shelf_capacity, .. } = @terms
+  before = booked.supply(@start)
+  if pack_size > shelf_capacity or @missed(before, span.from, span.until) == 0 { return none }
+  tried = booked.with_order(span, pack_size).supply(@start)
+  if @overfills_more(tried, before) { return none }
+
+  added = @missed(before, span.from, hours_followed) - @missed(tried, span.from, hours_followed)
+  added * price - @weeks.size * pack_size * hundredths * cost
+}
+
+// The earliest of these deliveries at which one pack gains most, or none if it gains at none.
+fn Forecast.best_for_one_pack(self, booked: Book, spans: [Span]) -> Span? {
+  claim if result is some(span) { spans.has(span) and @can_take(booked, span, 1) }
+
+  var best: Span? = none, most = 0
+  for span in spans {
+    if @pack_gain(booked, span) is some(gain) and gain > most { (best, most) = (span, gain) }
+  }
+
+  best
+}
+
+// ## The day's suggestions
+
+// Returns the book as it would be if each of these deliveries got its suggestion, unless it already
+// has an order or a record.
+pub fn Forecast.fill(self, booked: Book, spans: [Span]) -> Book {
+  proved require book.are_in_order(spans) and every span in spans { booked.deliveries.has(span) }
+  claim @leaves_room(result.supply(@start), booked.supply(@start))
+  claim result.adds_only_to(booked, spans)
+  claim every span in spans { @is_filled(result, booked, span) }
+
+  filled = @fill_in_turn(booked, spans)
+  if spans.any(span => filled.source(span) != :placed(0)) { return filled }
+  suggested = spans.filter(span => booked.source(span) == :unordered)
+  best = @best_for_one_pack(filled, suggested) else return filled
+  filled.with_order(best, @terms.pack_size)
 }

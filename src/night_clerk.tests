@@ -215,13 +215,24 @@ fn Night.single_pack_row(self, plan: Plan, weeks: [Demand], rows: [Row]) -> Int?
 // Returns none if there's no start.
 pub fn Night.entry(self, weeks: [Demand]) -> Entry? {
   (start, remaining) = try @start()
-  usual = @entry_with(weeks, start, remaining, (plan, number, on_shelf) => @suggested_packs(plan, weeks, number, on_shelf))
+  usual = @entry_with(
+    weeks,
+    start,
+    remaining,
+    (plan, number, on_shelf) => @suggested_packs(plan, weeks, number, on_shelf),
+  )
   chosen = @single_pack_row(@plan(start, remaining), weeks, usual.rows) else return usual
   @entry_with(weeks, start, remaining, (_, number, _) => if number == chosen { 1 } else { 0 })
 }
 
 // `suggest` gives a row's packs, from the plan so far, the row's number and its `on_shelf`.
-fn Night.entry_with(self, weeks: [Demand], start: Int, remaining: Int, suggest: fn(Plan, Int, Int) -> Int) -> Entry {
+fn Night.entry_with(
+  self,
+  weeks: [Demand],
+  start: Int,
+  remaining: Int,
+  suggest: fn(Plan, Int, Int) -> Int,
+) -> Entry {
   var plan = @plan(start, remaining), rows = List<Row>(), unordered = 0
   for number in -7 * @schedule.size..@schedule.size {
     (due, next) = (@due(number), @due(number + 1))
