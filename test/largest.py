@@ -61,6 +61,21 @@ update item set shelf_life_hours = 4 where store_id = 1 and id > 0
 # Each of those suggestions then takes a second search, to raise it.
 FULL_DISPLAY = "update item set min_display = 999 where store_id = 1"
 
+# No delivery's own hours are worth one of these packs, so a single pack is tried at all six.
+LARGE_PACKS = """
+update item set min_display = 0, pack_size = 999, cost = 86000, shelf_life_hours = 6
+where store_id = 1 and id > 0
+"""
+
+# Every hour of those four weeks has the largest order, as if the deliveries had kept moving.
+MOVED_ORDERS = """
+delete from placed_order;
+insert into placed_order
+  select 1, id, date '2026-04-13' + n, hour, 999
+  from item, generate_series(-14, 14) n, generate_series(0, 23) hour
+  where store_id = 1 and id > 0
+"""
+
 # Every other day is bare, and the rest sell out in each hour, so there's no pattern.
 HALF_BARE = """
 insert into sheet
@@ -117,6 +132,17 @@ with running() as server:
     assert text.count("suggested 999") == 6 * 99
     items = timed("items", "GET", "/stores/1/items")["items"]
     assert [item["min_display"] for item in items] == [999] * 100
+
+    # In the week that sells nothing, the day before's last unit leaves no room at midnight.
+    subprocess.run(psql, input=LARGE_PACKS.encode(), check=True)
+    sheet = timed("order sheet of single packs", "GET", f"/stores/1/order-sheet?{query}")
+    packs = [[row["packs"] for row in item["rows"]] for item in sheet["items"][1:]]
+    assert packs == [[0, 1, 0, 0, 0, 0]] * 99
+
+    subprocess.run(psql, input=MOVED_ORDERS.encode(), check=True)
+    sheet = timed("order sheet of moved orders", "GET", f"/stores/1/order-sheet?{query}&through=22")
+    units = [[row["units"] for row in item["rows"]] for item in sheet["items"][1:]]
+    assert units == [[999 * orders for orders in (2, 4, 4, 4, 4, 6)]] * 99
 
     subprocess.run(psql, input=HALF_BARE.encode(), check=True)
     period = "from=2024-07-01&to=2024-09-30"
