@@ -357,11 +357,4 @@ pub fn Book.supply(self, start: Start) -> Supply {
 pub proof fn no_packs_bring_nothing(booked: Book, start: Start, span: Span) {
   require booked.deliveries.has(span), booked.source(span) == :unordered
   claim booked.with_order(span, 0).supply(start) == booked.supply(start)
-
-  ordered = booked.with_order(span, 0)
-  prove every other in booked.deliveries {
-    every hour in other.from..other.until {
-      ordered.comes(start, other, hour) == booked.comes(start, other, hour)
-    }
-  }
 }

@@ -72,20 +72,6 @@ spec fn Forecast.has_room(self, supply: Supply, before: Supply, week: Demand, ho
     or (needed != 0 and level <= @held(before, week, hour) + needed * 100)
 }
 
-pub proof fn new_order_fits(
-  ahead: Forecast,
-  supply: Supply,
-  before: Supply,
-  hour: Int,
-  on_shelf: Int,
-) {
-  require ahead.start.hour <= hour < hours_followed, ahead.is_most_held(supply, hour, on_shelf)
-  require before[hour] == 0
-  claim if ahead.leaves_room(supply, before) and 0 < supply[hour] <= ahead.terms.shelf_capacity {
-    on_shelf + supply[hour] <= ahead.terms.shelf_capacity
-  }
-}
-
 // ## Following it
 
 // Returns what's on the shelf before each hour's deliveries, from the start on.

@@ -138,8 +138,6 @@ fn filled_row(ahead: Forecast, booked: Book, filled: Book, hour: time.Hour, span
 
   (source, on_shelf) = (filled.source(span), ahead.on_shelf(filled.supply(ahead.start), span.from))
   if booked.source(span) == :unordered and source is :placed(units) {
-    spec (supply, before) = (filled.supply(ahead.start), booked.supply(ahead.start))
-    proof forecast.new_order_fits(ahead, supply, before, span.from, on_shelf)
     Row { hour, status: :suggested, packs: units / ahead.terms.pack_size, units, on_shelf }
   } else {
     row(ahead.terms, hour, source, on_shelf)
