@@ -2,7 +2,6 @@
 
 ## Open questions
 - **Should a few unsold leftovers be enough to estimate a nearby empty day?** Say that an item has two days: one with 2 delivered and discarded in hour 6, and one with nothing. Both are bare, so both are unestimated, as the ticket on leftovers says. An earlier one asked that an empty day always show missed sales if the item was on the shelf at all within four weeks, which here would be 0.24. Rule 9 takes the later ticket to replace that.
-- **Should `min_display` ever win over the shelf's room?** Its ticket says to raise a suggestion to the fewest packs that reach it. Those packs may not fit the shelf, or may take room that a later order needs, which rules 4, 10 and 11 forbid. With packs of 4, an empty shelf for 10 and a `min_display` of 10, they'd be 12 units. The rules win, so the suggestion is raised only as far as there's room, here to 8. The sheet gives no warning that it's short.
 
 ## Rules that must always hold
 1. Delivered units equal those sold, discarded and remaining, and a shelf never holds less than nothing.
@@ -14,12 +13,12 @@
 7. A clerk never sees or changes another store's records.
 8. The table never says that the shelf will be emptier than its own orders leave it.
 9. Every empty hour of a closed day shows missed sales, if any of the item's closed days within four weeks of it wasn't bare.
-10. The order sheet's suggestions are whole packs that fit the shelf in every replay, and never take room that a placed order needs.
+10. The order sheet's suggestions are whole packs that fit the shelf in every replay, and never take room that a placed order or a recorded delivery needs.
 11. Placing just what the order sheet suggests changes none of its units or `on_shelf` figures, and makes nothing overfull.
 12. Each placed order belongs to exactly one delivery, and is never counted along with that delivery's recorded units, also when the truck comes in the hour before it's due.
 13. Placed orders change no day's record, table or comparison.
 14. On the order sheet, each recorded unit belongs to exactly one delivery, and reaches the shelf once.
-15. An item with a `min_display` of 0 has no suggestion raised: its order sheet has just the packs that lose least.
+15. An item with a `min_display` of 0 has no suggestion raised: its order sheet has just the packs that lose least, or else a single pack that gains.
 16. `min_display` changes no day's record, table or comparison.
 
 ## Other rules
@@ -56,7 +55,7 @@
 - Whether a suggestion makes a later delivery overfill the shelf, or overfill it further, is judged in each replay by itself. An order for no packs needs no room.
 - A suggestion counts later orders, but not later suggestions. So placing a later one first can change an earlier one that isn't placed yet.
 - An item's `min_display` is a whole number of units from 0 to its `shelf_capacity`, and a request that would leave it outside that gets 400. If it's left out or null, a new item gets 0 and a changed one keeps what it had. Items from before it existed have 0.
-- If a suggestion's `on_shelf` and units come to less than the item's current `min_display`, it's raised to the fewest packs that reach it, even at a loss, or else to the most that have room. Later rows count the raised order. No other kind of row is raised.
+- If a suggestion's `on_shelf` and units come to less than the item's current `min_display`, it's raised to the fewest packs that reach it, even at a loss, or else to the most that have room. It never wins over the shelf's room or a later order's, and a row that's left short has no warning. Later rows count the raised order. No other kind of row is raised.
 - A raise leaves room for later placed orders and recorded deliveries, as any suggestion does, but not for later suggestions.
 - On the order sheet, `packs` is null unless the row is `suggested`, and `overfull` is false unless it's `placed`. With no start, `stock`, `expired` and `unordered` are null. With no start or no usable day, so is every `on_shelf`, and `overfull` where it depends on that.
 - A store ranks by the loss that's known. Its open days stay out of the ranking.
