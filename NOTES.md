@@ -1,25 +1,17 @@
 # Notes
 
-## Open questions
-- **Should a few unsold leftovers be enough to estimate a nearby empty day?** Say that an item has two days: one with 2 delivered and discarded in hour 6, and one with nothing. Both are bare, so both are unestimated, as the ticket on leftovers says. An earlier one asked that an empty day always show missed sales if the item was on the shelf at all within four weeks, which here would be 0.24. Rule 9 takes the later ticket to replace that.
-
 ## Rules that must always hold
 1. Delivered units equal those sold, discarded and remaining, and a shelf never holds less than nothing.
-2. An hour with an empty shelf is never treated as an hour without demand, even if an early truck is recorded in it.
+2. An hour with an empty shelf is never treated as an hour without demand, even if an early truck is recorded in it. On a closed day it shows missed sales, if any of the item's closed days within four weeks of it wasn't bare.
 3. A day with a sellout never shapes the hourly pattern.
-4. Suggested orders are whole packs that fit the shelf, on Monday as on any other day, however many weeks they're followed.
-5. A day that's only partly recorded never counts as a slow day.
-6. What one clerk records is never lost to another's entry for a different hour or column, and is never counted twice.
-7. A clerk never sees or changes another store's records.
-8. The table never says that the shelf will be emptier than its own orders leave it.
-9. Every empty hour of a closed day shows missed sales, if any of the item's closed days within four weeks of it wasn't bare.
-10. The order sheet's suggestions are whole packs that fit the shelf in every replay, and never take room that a placed order or a recorded delivery needs.
-11. Placing just what the order sheet suggests changes none of its units or `on_shelf` figures, and makes nothing overfull.
-12. Each placed order belongs to exactly one delivery, and is never counted along with that delivery's recorded units, also when the truck comes in the hour before it's due.
-13. Placed orders change no day's record, table or comparison.
-14. On the order sheet, each recorded unit belongs to exactly one delivery, and reaches the shelf once.
-15. An item with a `min_display` of 0 has no suggestion raised: its order sheet has just the packs that lose least, or else a single pack that gains.
-16. `min_display` changes no day's record, table or comparison.
+4. A day that's only partly recorded never counts as a slow day.
+5. Suggested orders are whole packs that fit the shelf. The table's fit on Monday as on any other day, however many weeks they're followed. The order sheet's fit in every replay, and never take room that a placed order or a recorded delivery needs.
+6. The table never says that the shelf will be emptier than its own orders leave it.
+7. Placing just what the order sheet suggests changes none of its units or `on_shelf` figures, and makes nothing overfull.
+8. The order sheet counts nothing twice. Each placed order and each recorded unit belongs to exactly one delivery, and a recorded unit reaches the shelf once. An order is never counted along with its delivery's recorded units, even when the truck comes in the hour before it's due.
+9. Neither placed orders nor `min_display` change any day's record, the table or the comparison.
+10. What one clerk records is never lost to another's entry for a different hour or column, and is never counted twice.
+11. A clerk never sees or changes another store's records.
 
 ## Other rules
 - Stores are open all 24 hours, and an hour with no entry is one in which nothing happened.
@@ -41,6 +33,7 @@
 - An empty hour misses at least 0.01 of a unit.
 - `rough_days` counts the days that were estimated with no pattern, from their own rate or from the nearby days' sales. A row of the table counts a day as rough or unestimated only if it had a sellout in that row's hours.
 - Every closed day is usable for suggestions, except a bare one that has no pattern. An item with no usable day in the period gets no suggestion.
+- A bare day's unsold leftovers give no estimate to another day. So if an item has just two days, one with 2 units delivered and discarded in its first hour and one with nothing, both are unestimated.
 - The text table rounds its averages to the nearest hundredth. So a row that missed a few hundredths over many days can print 0.00, where the JSON has its total.
 - A row of the table has what happened from its delivery until the next, so a discard appears where it was made, and not under the delivery that brought it.
 - A weekday with no usable day is ordered for by the average of its kind of day, or else of all days. `suggested_from` says which.
