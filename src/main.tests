@@ -36,8 +36,18 @@ fn admin() -> TestClient { with_token("admin", admin_token) }
 
 // ## Stores
 
-fn store_body(name: Str, hours: Str = "[6,11,17]") -> Text {
-  "\{\"name\":{json.quote(name)},\"delivery_hours\":{hours}}"
+const usual_deliveries = [6, 11, 17]
+
+fn store_body(name: Str, deliveries: [Int] = usual_deliveries) -> Text {
+  json.object().put("name", name).put("delivery_hours", deliveries).finish()
+}
+
+fn add_store(name: Str, deliveries: [Int] = usual_deliveries) -> Int {
+  admin().post("/stores", store_body(name, deliveries)).int_at("id")
+}
+
+fn move_deliveries(deliveries: [Int]) {
+  expect admin().put("/stores/1", store_body("Ueno", deliveries)).status() == 200
 }
 
 test "a manager adds a store, once for each name" {
@@ -53,19 +63,18 @@ test "a manager adds a store, once for each name" {
 test "a store needs a name, and delivery hours in order" {
   with_server(() => {
     expect admin().post("/stores", store_body(" ")).status() == 400
-    for hours in ["[]", "[11,6]", "[6,6]", "[24]", "[-1]", "[1,2,3,4,5,6,7]"] {
+    refused: List<List<Int>> = [[], [11, 6], [6, 6], [24], [-1], [1, 2, 3, 4, 5, 6, 7]]
+    for hours in refused {
       expect admin().post("/stores", store_body("Ueno", hours)).status() == 400
     }
   })
 }
 
-fn add_store(name: Str) -> Int { admin().post("/stores", store_body(name)).int_at("id") }
-
 test "later deliveries can move, but not the one that starts the day" {
   with_server(() => {
     (store, _) = (add_store("Ueno"), add_store("Kanda"))
-    expect admin().put("/stores/{store}", store_body("Ueno East", "[6,15]")).status() == 200
-    expect admin().put("/stores/{store}", store_body("Ueno", "[7,15]")).text_at("code")
+    expect admin().put("/stores/{store}", store_body("Ueno East", [6, 15])).status() == 200
+    expect admin().put("/stores/{store}", store_body("Ueno", [7, 15])).text_at("code")
       == "day_is_fixed"
     expect admin().put("/stores/{store}", store_body("Kanda")).status() == 409
     expect admin().get("/stores/{store}").body
@@ -659,7 +668,7 @@ data Steady {
 
 // Records a week with no sellout, in a new store.
 fn record_steady_week(item: Steady) {
-  _ = admin().post("/stores", store_body("Ueno", json.encode(item.deliveries)))
+  _ = add_store("Ueno", item.deliveries)
   _ = admin().post("/stores/1/items", item_body("Salmon", 150, item.pack, item.shelf, item.life))
   sales = item.sales.map(((hour, sold)) => "\{\"hour\":{hour},\"sold\":{sold}}").join(",")
   delivery = "\{\"hour\":6,\"delivered\":{item.sales.sum(sale => sale.1) + 1}}"
@@ -740,7 +749,7 @@ test "a week that already fits keeps its orders" {
 
 test "a holiday week cuts a long-lived item's orders, until it's kept out in README.md's ways" {
   with_server(() => {
-    _ = admin().post("/stores", store_body("Ueno", "[6]"))
+    _ = add_store("Ueno", [6])
     _ = admin().post(
       "/stores/1/items",
       item_body("Salmon", pack_size: 4, shelf_capacity: 12, shelf_life_hours: 72),
@@ -835,8 +844,8 @@ test "a store that had an empty shelf and sold nothing ranks above one that sold
 // This rice ball keeps for 18 hours. Its shelf is empty every night, so it has no pattern.
 
 // Returns its path in a new store.
-fn add_rice_ball(store_name: Str, deliveries: Str = "[6]") -> Text {
-  store = admin().post("/stores", store_body(store_name, deliveries)).int_at("id")
+fn add_rice_ball(store_name: Str, deliveries: [Int] = [6]) -> Text {
+  store = add_store(store_name, deliveries)
   body = item_body("Salmon", pack_size: 2, shelf_life_hours: 18)
   "/stores/{store}/items/{admin().post("/stores/{store}/items", body).int_at("id")}"
 }
@@ -917,7 +926,7 @@ test "a bare day misses the average of days outside the period, and gives no sug
 
 test "a bare day's missed sales are spread evenly over its deliveries' hours, and marked as rough" {
   with_server(() => {
-    item = add_rice_ball("Ueno", "[6,11,17]")
+    item = add_rice_ball("Ueno", [6, 11, 17])
     record_days(item, ["11-02"], bare_day)
     record_days(
       item,
@@ -1063,7 +1072,7 @@ test "an order can be withdrawn after its day has closed and its delivery has mo
   with_a_monday(aoi => {
     place_day(aoi, 3, usual_packs)
     expect close(aoi, first_item, november(3), 0).status() == 200
-    expect admin().put("/stores/1", store_body("Ueno", "[6,15]")).status() == 200
+    move_deliveries([6, 15])
     withdraw(aoi, 3, 11)
     expect saved_units() == [4, 8]
   })
@@ -1203,7 +1212,7 @@ test "a recorded delivery comes in place of its order, and sales after the start
 test "orders come at their nearest delivery's hour when the store's deliveries move" {
   with_a_monday(aoi => {
     place_day(aoi, 3, [0, 3, 2])
-    expect admin().put("/stores/1", store_body("Ueno", "[6,15]")).status() == 200
+    move_deliveries([6, 15])
 
     // The twelve from 11 and the eight from 17 both come at 15.
     expect rows(sheet_for(aoi, 3)) == "0 (0) placed, 20 (0) placed"
@@ -1338,7 +1347,7 @@ test "a suggestion doesn't make the row of an order overfull after its delivery 
     change_terms(aoi, pack: 10)
     _ = put_order(aoi, 3, 17, 2)
     expect rows(sheet_for(aoi, 3)) == "10 (0), 0 (6), 20 (0) placed"
-    expect admin().put("/stores/1", store_body("Ueno", "[6,11]")).status() == 200
+    move_deliveries([6, 11])
     expect rows(sheet_for(aoi, 3)) == "0 (0), 20 (0) placed"
   })
 }
@@ -1467,7 +1476,7 @@ test "a late truck in the hour before the next is taken for it, and put right in
 test "an order that's left in the hour before a moved delivery needn't be withdrawn" {
   with_a_monday(aoi => {
     place_day(aoi, 3, [1, 0, 2])
-    expect admin().put("/stores/1", store_body("Ueno", "[6,11,18]")).status() == 200
+    move_deliveries([6, 11, 18])
     receive_tuesday(aoi, [(17, 8)])
     expect tuesday_rows(aoi) == "4 (0) placed, 0 (0) placed, 8 (8) delivered"
     withdraw(aoi, 3, 17)
@@ -1477,7 +1486,7 @@ test "an order that's left in the hour before a moved delivery needn't be withdr
 
 test "a truck that's on time isn't taken for one that's due in the next hour" {
   with_a_monday(aoi => {
-    expect admin().put("/stores/1", store_body("Ueno", "[6,11,12]")).status() == 200
+    move_deliveries([6, 11, 12])
     for at, hour in [6, 11, 12] { _ = put_order(aoi, 3, hour, usual_packs[at]) }
     receive_tuesday(aoi, [(6, 4), (11, 8)])
     enter_tuesday(aoi, `{"hour":7,"sold":4}`)
@@ -1683,7 +1692,7 @@ test "a raise stops at the most packs that leave room for a later order or recor
 // Store 1 has deliveries at 6 and 12, and a week with no sellout. On the 9th, `morning` units come
 // at 6, the noon truck comes in hour `truck`, and `sold` are sold in hour 11.
 fn record_noon_truck(truck: Int, morning: Int = 2, sold: Int = 0) {
-  _ = add_rice_ball("Ueno", "[6,12]")
+  _ = add_rice_ball("Ueno", [6, 12])
   change_terms(admin(), pack: 2, shelf: 40)
   record_days(first_item, first_week, """
     \{"hour":6,"delivered":12},\{"hour":7,"sold":2},\{"hour":11,"sold":8},
@@ -1744,7 +1753,7 @@ test "an early truck's hour is judged by what it began with, and by its sales" {
 test "a truck is early by the store's current hours" {
   with_server(() => {
     record_noon_truck(11)
-    expect admin().put("/stores/1", store_body("Ueno", "[6,11,12]")).status() == 200
+    move_deliveries([6, 11, 12])
     expect shelf_at_eleven() == "stocked" and missed_on("11-09")[0] == "0.55"
   })
 }
@@ -1795,7 +1804,7 @@ fn draw_hours(edit rng: random.Rng, schedule: [Int]) -> List<sheet.Hour> {
 
 // Records the hours in a new store. Returns all that's then said of its shelf and its demand.
 fn demand_shown(name: Str, schedule: List<Int>, hours: [sheet.Hour]) -> List<Text> {
-  item = add_rice_ball(name, json.encode(schedule))
+  item = add_rice_ball(name, schedule)
   var shown = List<Text>()
   for day in 0..days_drawn {
     entries = List.filled_by(24, slot => entry_for(schedule[0] + slot, hours[24 * day + slot]))
@@ -1928,16 +1937,12 @@ test "an open day stops `through` only if it's among the seven before the sheet'
 
 // ## Orders whose delivery has moved
 
-fn move_deliveries(hours: Str) {
-  expect admin().put("/stores/1", store_body("Ueno", hours)).status() == 200
-}
-
 test "an order follows its delivery to the nearest hour, or the later of two, until it's withdrawn" {
   with_a_monday(aoi => {
     place_day(aoi, 3, usual_packs)
     receive_tuesday(aoi, [(6, 4), (11, 8)])
     hour = each(18, 23)
-    move_deliveries("[6,11,{hour}]")
+    move_deliveries([6, 11, hour])
     withdraw(aoi, 3, hour)  // It's still saved at 17.
     expect tuesday_rows(aoi) == "4 (0) delivered, 8 (0) delivered, 8 (0) placed"
     withdraw(aoi, 3, 17)
@@ -1948,7 +1953,7 @@ test "an order follows its delivery to the nearest hour, or the later of two, un
 test "a moved delivery's truck stands in for the order at its old hour" {
   with_a_monday(aoi => {
     place_day(aoi, 3, [3, 0, 2])
-    move_deliveries("[6,11,18]")
+    move_deliveries([6, 11, 18])
     receive_tuesday(aoi, [(6, 12), (17, 8)])
     expect tuesday_rows(aoi) == "12 (0) delivered, 0 (8) placed, 8 (8) delivered"
     expect rows(sheet_for(aoi, 4)) == "4 (2), 8 (2), 4 (2)"
@@ -1959,7 +1964,7 @@ test "a delivery's orders add up, even to more than any one order can be" {
   with_a_monday(aoi => {
     change_terms(aoi, pack: 1, shelf: 999)
     place_day(aoi, 3, [0, 999, 999])
-    move_deliveries("[6,14]")
+    move_deliveries([6, 14])
     expect put_order(aoi, 3, 14, 999).status() == 200
     expect tuesday_rows(aoi) == "0 (0) placed, 2997 (0) placed overfull"
   })
