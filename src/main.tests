@@ -175,7 +175,7 @@ test "a clerk adds and changes their store's items" {
   with_server(() => {
     (ueno, kanda) = (add_store("Ueno"), add_store("Kanda"))
     aoi = add_clerk("aoi", ueno)
-    (salmon, _) = (add_item(aoi, ueno, "Salmon"), add_item(admin(), kanda, "Salmon"))
+    _ = (add_item(aoi, ueno, "Salmon"), add_item(admin(), kanda, "Salmon"))
     expect aoi.post("/stores/{ueno}/items", item_body("Salmon")).text_at("code") == "name_taken"
     expect aoi.put(salmon, item_body("Salmon", price: 160)).status() == 200
     expect aoi.get(salmon).int_at("price") == 160
@@ -186,7 +186,7 @@ test "a clerk adds and changes their store's items" {
 
 test "an item's pack fits its shelf, and its price covers its cost" {
   with_server(() => {
-    salmon = add_item(admin(), add_store("Ueno"), "Salmon")
+    _ = add_item(admin(), add_store("Ueno"), "Salmon")
     for body in [
       item_body("Plum", price: 99),
       item_body("Plum", price: 100_001),
@@ -216,11 +216,14 @@ test "a store's items have a quota" {
 
 // ## Recording
 
-// Runs a scene with a clerk of store 1, and the path of its only item.
-fn with_salmon(scene: fn(TestClient, Str)) {
+const salmon: Str = "/stores/1/items/1"
+
+// Runs a scene with a clerk of store 1, whose only item is `salmon`.
+fn with_salmon(scene: fn(TestClient)) {
   with_server(() => {
     aoi = add_clerk("aoi", add_store("Ueno"))
-    scene(aoi, add_item(aoi, 1, "Salmon"))
+    expect add_item(aoi, 1, "Salmon") == salmon
+    scene(aoi)
   })
 }
 
@@ -229,7 +232,7 @@ fn enter(clerk: TestClient, item: Str, day: Str, entries: Str) -> Reply {
 }
 
 test "a day shows its totals, and when the shelf was empty" {
-  with_salmon((aoi, salmon) => {
+  with_salmon(aoi => {
     _ = enter(
       aoi,
       salmon,
@@ -250,7 +253,7 @@ test "a day shows its totals, and when the shelf was empty" {
 }
 
 test "a refused request saves none of its entries" {
-  with_salmon((aoi, salmon) => {
+  with_salmon(aoi => {
     before = enter(aoi, salmon, "2027-03-01", `{"hour":6,"delivered":4,"sold":1}`)
     expect before.int_at("hours.size") == 13
     for (entry, code) in [
@@ -279,7 +282,7 @@ test "a refused request saves none of its entries" {
 }
 
 test "a correction carries on to later days, unless it leaves one short" {
-  with_salmon((aoi, salmon) => {
+  with_salmon(aoi => {
     _ = enter(aoi, salmon, "2027-02-01", `{"hour":6,"delivered":8}`)
     _ = enter(aoi, salmon, "2027-02-04", "")
     _ = enter(aoi, salmon, "2027-02-05", `{"hour":6,"sold":5},{"hour":11,"delivered":4}`)
@@ -292,7 +295,7 @@ test "a correction carries on to later days, unless it leaves one short" {
 }
 
 test "a correction leaves earlier days and other items alone" {
-  with_salmon((aoi, salmon) => {
+  with_salmon(aoi => {
     plum = add_item(aoi, 1, "Plum")
     for item in [copy salmon, copy plum] {
       for day in ["2027-02-01", "2027-02-03"] {
@@ -308,7 +311,7 @@ test "a correction leaves earlier days and other items alone" {
 }
 
 test "a day keeps its prices when the item's change, until they're corrected" {
-  with_salmon((aoi, salmon) => {
+  with_salmon(aoi => {
     _ = enter(aoi, salmon, "2027-02-01", "")
     _ = aoi.put(salmon, item_body("Salmon", price: 180))
     expect enter(aoi, salmon, "2027-02-01", "").int_at("price") == 150
@@ -328,7 +331,7 @@ fn close(clerk: TestClient, item: Str, day: Str, remaining: Int) -> Reply {
 }
 
 test "a day closes only when its count agrees, and then can't change until it's reopened" {
-  with_salmon((aoi, salmon) => {
+  with_salmon(aoi => {
     _ = enter(aoi, salmon, "2027-02-01", `{"hour":6,"delivered":8,"sold":5}`)
     expect close(aoi, salmon, "2027-02-01", 2).text_at("code") == "count_differs"
     expect close(aoi, salmon, "2027-02-01", 3).json_at("is_closed") == "true"
@@ -339,7 +342,7 @@ test "a day closes only when its count agrees, and then can't change until it's 
 }
 
 test "an earlier day can be corrected only in ways that keep a later count true" {
-  with_salmon((aoi, salmon) => {
+  with_salmon(aoi => {
     _ = enter(aoi, salmon, "2027-02-01", `{"hour":6,"delivered":8,"sold":5}`)
     expect close(aoi, salmon, "2027-02-02", 3).status() == 200
     expect enter(aoi, salmon, "2027-02-01", `{"hour":6,"sold":4}`).text_at("code")
@@ -349,7 +352,7 @@ test "an earlier day can be corrected only in ways that keep a later count true"
 }
 
 test "today can be closed from five tomorrow morning" {
-  with_salmon((aoi, salmon) => {
+  with_salmon(aoi => {
     wait(10h + 55m)
     expect close(aoi, salmon, "2027-03-01", 0).text_at("code") == "too_early"
     wait(5m)
@@ -360,7 +363,7 @@ test "today can be closed from five tomorrow morning" {
 // ## The ledger under stress
 
 test "clerks who record at once lose nothing, and can't both take the last unit" {
-  with_salmon((aoi, salmon) => {
+  with_salmon(aoi => {
     clerks = [aoi, add_clerk("ren", 1), add_clerk("mio", 1)]
     delivered = tasks.map_index(3, i => {
       enter(clerks[i], salmon, "2027-02-01", "\{\"hour\":{6 + i},\"delivered\":1}").status()
@@ -377,7 +380,7 @@ test "clerks who record at once lose nothing, and can't both take the last unit"
 }
 
 test "an entry that races a count is never closed out of it, on its day or a later one" {
-  with_salmon((aoi, salmon) => {
+  with_salmon(aoi => {
     (ren, counted_day) = (add_clerk("ren", 1), each("2027-02-01", "2027-02-02"))
     _ = enter(aoi, salmon, "2027-02-01", `{"hour":6,"delivered":8}`)
     statuses = simulate(only: [], () => tasks.map_index(2, i => if i == 0 {
@@ -394,7 +397,7 @@ test "an entry that races a count is never closed out of it, on its day or a lat
 }
 
 test "clerks who fill in one hour's columns at once keep each other's" {
-  with_salmon((aoi, salmon) => {
+  with_salmon(aoi => {
     _ = enter(aoi, salmon, "2027-02-01", `{"hour":6,"delivered":8}`)
     entries = [`{"hour":7,"delivered":4}`, `{"hour":7,"sold":2}`, `{"hour":7,"discarded":1}`]
     statuses = simulate(only: [], () => {
@@ -409,7 +412,7 @@ test "clerks who fill in one hour's columns at once keep each other's" {
 
 test "an entry that's retried after any fault counts once, on its day and the next" {
   set_time_limit(5m)
-  with_salmon((aoi, salmon) => {
+  with_salmon(aoi => {
     _ = enter(aoi, salmon, "2027-02-02", "")
     _ = simulate(() => enter(aoi, salmon, "2027-02-01", `{"hour":6,"delivered":8}`))
     expect becomes_true(5m, () => {
@@ -421,7 +424,7 @@ test "an entry that's retried after any fault counts once, on its day and the ne
 }
 
 test "the database itself refuses sheets that don't balance or don't join up" {
-  with_salmon((aoi, salmon) => {
+  with_salmon(aoi => {
     _ = enter(aoi, salmon, "2027-02-01", `{"hour":6,"delivered":8}`)
     _ = enter(aoi, salmon, "2027-02-02", "")
     with db.Pool = db.new_pool(), db.Db = test_db.of_scene() {
@@ -447,7 +450,7 @@ fn insert_sheet(day: Str, opening: Int, delivered: Int) {
 }
 
 test "the database itself refuses a new sheet that doesn't join the days on each side" {
-  with_salmon((aoi, salmon) => {
+  with_salmon(aoi => {
     _ = enter(aoi, salmon, "2027-02-02", `{"hour":6,"delivered":8}`)
     _ = enter(aoi, salmon, "2027-02-04", "")
     with db.Pool = db.new_pool(), db.Db = test_db.of_scene() {
@@ -486,7 +489,7 @@ fn Model.is_sound(self) -> Bool {
 
 test "the server agrees with a plain run of stock changes" (actions: Actions) {
   set_time_limit(5m)
-  with_salmon((aoi, salmon) => {
+  with_salmon(aoi => {
     var model = Model {}
     for action in actions {
       var next = copy model
@@ -542,7 +545,7 @@ fn record_sellout(clerk: TestClient, item: Str, day: Str) {
 }
 
 test "the table has waste, missed sales and an order for each weekday and delivery" {
-  with_salmon((aoi, salmon) => {
+  with_salmon(aoi => {
     for day in ["2027-02-01", "2027-02-08"] { record_stocked_day(aoi, salmon, day) }
     record_sellout(aoi, salmon, "2027-02-15")
     _ = enter(aoi, salmon, "2027-02-22", `{"hour":6,"delivered":20}`)
@@ -569,7 +572,7 @@ test "the table has waste, missed sales and an order for each weekday and delive
 }
 
 test "a day's missed sales are the same whatever period it's shown in" {
-  with_salmon((aoi, salmon) => {
+  with_salmon(aoi => {
     record_stocked_day(aoi, salmon, "2027-01-04")
     record_sellout(aoi, salmon, "2027-02-01")
     record_sellout(aoi, add_item(aoi, 1, "Plum"), "2027-01-04")
@@ -584,7 +587,7 @@ test "a day's missed sales are the same whatever period it's shown in" {
 }
 
 test "the table can be narrowed and paged, and leaves out items with nothing recorded" {
-  with_salmon((aoi, _) => {
+  with_salmon(aoi => {
     for name in ["Plum", "Tuna"] { record_sellout(aoi, add_item(aoi, 1, name), "2027-02-02") }
     first = aoi.get("/stores/1/table?weekday=tuesday&limit=1")
     expect (first.text_at("items.0.name"), first.int_at("items.0.rows.size")) == ("Plum", 3)
@@ -596,7 +599,7 @@ test "the table can be narrowed and paged, and leaves out items with nothing rec
 }
 
 test "a period runs forward, for 92 days at most" {
-  with_salmon((aoi, _) => {
+  with_salmon(aoi => {
     for query in [
       "from=2027-01-01&to=2027-04-02", "to=2999-12-31", "from=2000-01-01&to=2000-01-01",
     ] {
@@ -612,7 +615,7 @@ test "a period runs forward, for 92 days at most" {
 }
 
 test "the table prints as text, and marks figures that are rough or incomplete" {
-  with_salmon((aoi, salmon) => {
+  with_salmon(aoi => {
     record_sellout(aoi, salmon, "2027-02-01")
     _ = close(aoi, salmon, "2027-02-08", 0)
     _ = enter(aoi, salmon, "2027-02-09", "")
@@ -643,7 +646,7 @@ test "the table prints as text, and marks figures that are rough or incomplete" 
 }
 
 test "the example in README.md" {
-  with_salmon((aoi, salmon) => {
+  with_salmon(aoi => {
     record_stocked_day(aoi, salmon, "2026-11-02")
     record_sellout(aoi, salmon, "2026-11-09")
     expect aoi.get("/stores/1/table.txt?to=2026-11-15&weekday=monday").body.ends_with("""
@@ -673,9 +676,9 @@ fn record_steady_week(item: Steady) {
   sales = item.sales.map(((hour, sold)) => "\{\"hour\":{hour},\"sold\":{sold}}").join(",")
   delivery = "\{\"hour\":6,\"delivered\":{item.sales.sum(sale => sale.1) + 1}}"
   for date in 2..=8 {
-    (path, day) = ("/stores/1/items/1", "2026-11-0{date}")
-    _ = enter(admin(), path, day, [delivery, sales, `{"hour":5,"discarded":1}`].join(","))
-    expect close(admin(), path, day, 0).status() == 200
+    day = "2026-11-0{date}"
+    _ = enter(admin(), salmon, day, [delivery, sales, `{"hour":5,"discarded":1}`].join(","))
+    expect close(admin(), salmon, day, 0).status() == 200
   }
 }
 
@@ -754,21 +757,20 @@ test "a holiday week cuts a long-lived item's orders, until it's kept out in REA
       "/stores/1/items",
       item_body("Salmon", pack_size: 4, shelf_capacity: 12, shelf_life_hours: 72),
     )
-    item = "/stores/1/items/1"
     for number in 0..28 {
       (day, sold) = ("{samples.day_at(number)}", if 7 <= number < 14 { 0 } else { 8 })
-      _ = enter(admin(), item, day, """
+      _ = enter(admin(), salmon, day, """
         \{"hour":6,"delivered":9},\{"hour":12,"sold":{sold}},\{"hour":5,"discarded":{9 - sold}}
         """)
 
-      expect close(admin(), item, day, 0).status() == 200
+      expect close(admin(), salmon, day, 0).status() == 200
     }
 
     expect units_a_week(from: "2027-02-01") == 24
     expect units_a_week(from: "2027-02-15") == 56
 
     for number in 7..14 {
-      _ = admin().delete("{item}/days/{samples.day_at(number)}/count")
+      _ = admin().delete("{salmon}/days/{samples.day_at(number)}/count")
     }
 
     expect units_a_week(from: "2027-02-01") == 56
@@ -784,7 +786,7 @@ fn units_a_week(from: Str) -> Int {
 // ## The manager's comparison
 
 test "stores are compared with the worst first, and only by managers" {
-  with_salmon((aoi, salmon) => {
+  with_salmon(aoi => {
     record_stocked_day(aoi, salmon, "2027-02-01")
     record_sellout(aoi, salmon, "2027-02-08")
     _ = enter(aoi, salmon, "2027-02-09", "")
@@ -817,7 +819,7 @@ test "stores are compared with the worst first, and only by managers" {
 }
 
 test "a store whose shelves were empty all period isn't ranked with the best" {
-  with_salmon((aoi, salmon) => {
+  with_salmon(aoi => {
     record_stocked_day(aoi, salmon, "2027-02-01")
     _ = close(admin(), add_item(admin(), add_store("Bare"), "Plum"), "2027-02-01", 0)
     expect admin().get("/comparison").text_at("stores.0.name") == "Bare"
@@ -826,7 +828,7 @@ test "a store whose shelves were empty all period isn't ranked with the best" {
 
 // Whatever is or isn't known of what it lost in yen, it turned every customer away.
 test "a store that had an empty shelf and sold nothing ranks above one that sold" {
-  with_salmon((aoi, salmon) => {
+  with_salmon(aoi => {
     _ = enter(aoi, salmon, "2027-02-01", `{"hour":6,"delivered":999,"sold":1,"discarded":998}`)
     expect close(aoi, salmon, "2027-02-01", 0).status() == 200
 
@@ -998,24 +1000,22 @@ test "a bare day that has a pattern isn't rough, and gives a suggestion" {
 
 fn november(date: Int) -> Text { "2026-11-{date.zero_pad(2)}" }
 
-const first_item: Str = "/stores/1/items/1"
-
 fn record_monday(clerk: TestClient, date: Int, morning: Int) {
-  _ = enter(clerk, first_item, november(date), """
+  _ = enter(clerk, salmon, november(date), """
     \{"hour":6,"delivered":{morning + 4}},\{"hour":7,"sold":{morning}},\{"hour":11,"delivered":12},
     \{"hour":12,"sold":8},\{"hour":18,"sold":6},\{"hour":5,"discarded":2}
     """)
 
-  expect close(clerk, first_item, november(date), 0).status() == 200
+  expect close(clerk, salmon, november(date), 0).status() == 200
 }
 
 fn change_terms(clerk: TestClient, pack: Int = 4, shelf: Int = 20, life: Int = 24) {
-  expect clerk.put(first_item, item_body("Salmon", 150, pack, shelf, life)).status() == 200
+  expect clerk.put(salmon, item_body("Salmon", 150, pack, shelf, life)).status() == 200
 }
 
 // Runs a scene with a clerk whose only item has a shelf for 20, and one closed day, the 2nd.
 fn with_a_monday(scene: fn(TestClient)) {
-  with_salmon((aoi, _) => {
+  with_salmon(aoi => {
     change_terms(aoi)
     record_monday(aoi, 2, morning: 4)
     scene(aoi)
@@ -1023,11 +1023,11 @@ fn with_a_monday(scene: fn(TestClient)) {
 }
 
 fn put_order(clerk: TestClient, date: Int, hour: Int, packs: Int) -> Reply {
-  clerk.put("{first_item}/orders/{november(date)}/{hour}", "\{\"packs\":{packs}}")
+  clerk.put("{salmon}/orders/{november(date)}/{hour}", "\{\"packs\":{packs}}")
 }
 
 fn withdraw(clerk: TestClient, date: Int, hour: Int) {
-  expect clerk.delete("{first_item}/orders/{november(date)}/{hour}").status() == 204
+  expect clerk.delete("{salmon}/orders/{november(date)}/{hour}").status() == 204
 }
 
 fn place_day(clerk: TestClient, date: Int, packs: [Int; 3]) {
@@ -1063,7 +1063,7 @@ test "an order needs a delivery's hour, packs that fit the shelf, and a day that
     expect refused.status() == 409 and refused.text_at("code") == "day_closed"
     expect saved_units().is_empty()
 
-    _ = aoi.delete("{first_item}/days/2026-11-02/count")
+    _ = aoi.delete("{salmon}/days/2026-11-02/count")
     expect put_order(aoi, 2, 6, 1).status() == 200
   })
 }
@@ -1071,7 +1071,7 @@ test "an order needs a delivery's hour, packs that fit the shelf, and a day that
 test "an order can be withdrawn after its day has closed and its delivery has moved" {
   with_a_monday(aoi => {
     place_day(aoi, 3, usual_packs)
-    expect close(aoi, first_item, november(3), 0).status() == 200
+    expect close(aoi, salmon, november(3), 0).status() == 200
     move_deliveries([6, 15])
     withdraw(aoi, 3, 11)
     expect saved_units() == [4, 8]
@@ -1081,7 +1081,7 @@ test "an order can be withdrawn after its day has closed and its delivery has mo
 test "orders change no day's record, table or comparison" {
   with_a_monday(aoi => {
     paths: List<Text> = [
-      "{first_item}/days/2026-11-02",
+      "{salmon}/days/2026-11-02",
       "/stores/1/table?to=2026-11-03",
       "/comparison?to=2026-11-03",
     ]
@@ -1089,7 +1089,7 @@ test "orders change no day's record, table or comparison" {
     before = paths.map(path => admin().get(path).body)
     for _ in 0..2 { place_day(aoi, 3, usual_packs) }
     expect paths.map(path => admin().get(path).body) == before
-    expect aoi.get("{first_item}/days/2026-11-03").status() == 404
+    expect aoi.get("{salmon}/days/2026-11-03").status() == 404
   })
 }
 
@@ -1118,7 +1118,7 @@ fn counts(shown: Reply) -> Text {
 }
 
 fn enter_tuesday(clerk: TestClient, entries: Str) {
-  expect enter(clerk, first_item, november(3), entries).status() == 200
+  expect enter(clerk, salmon, november(3), entries).status() == 200
 }
 
 const slow_tuesday: Str = """
@@ -1132,7 +1132,7 @@ test "an item starts at its latest closed day among the seven before" {
       == ["null null null", "0 0 0", "0 0 3", "0 0 18", "null null null"]
 
     enter_tuesday(aoi, slow_tuesday)
-    expect close(aoi, first_item, november(3), 12).status() == 200
+    expect close(aoi, salmon, november(3), 12).status() == 200
     expect [3, 4, 10].map(date => counts(sheet_for(aoi, date))) == ["0 0 0", "12 0 0", "12 0 18"]
   })
 }
@@ -1146,7 +1146,7 @@ test "`through` moves the start only if the day before has an open record" {
       == ["8 0 2", "7 0 1", "7 0 1", "5 5 0"]
     expect counts(sheet_for(aoi, 5, "through=15")) == "0 0 5"
 
-    expect close(aoi, first_item, november(3), 5).status() == 200
+    expect close(aoi, salmon, november(3), 5).status() == 200
     expect counts(sheet_for(aoi, 4, "through=15")) == "5 5 0"
   })
 }
@@ -1155,7 +1155,7 @@ test "stock that keeps for a week is dated by deliveries from two weeks before t
   with_a_monday(aoi => {
     change_terms(aoi, life: 168)
     enter_tuesday(aoi, `{"hour":6,"delivered":3},{"hour":7,"delivered":5}`)
-    expect close(aoi, first_item, november(9), 8).status() == 200
+    expect close(aoi, salmon, november(9), 8).status() == 200
     expect counts(sheet_for(aoi, 16)) == "8 3 18"
   })
 }
@@ -1279,7 +1279,7 @@ test "expired stock neither sells nor takes room" {
   with_a_monday(aoi => {
     change_terms(aoi, life: 18)
     enter_tuesday(aoi, `{"hour":6,"delivered":8},{"hour":17,"delivered":8},{"hour":7,"sold":4}`)
-    expect close(aoi, first_item, november(3), 12).status() == 200
+    expect close(aoi, salmon, november(3), 12).status() == 200
     expect summary(sheet_for(aoi, 4, only(2))) == "12 4 0: 0 (8), 8 (0), 8 (0)"
   })
 }
@@ -1315,7 +1315,7 @@ test "a late truck's order comes at the start, until its delivery is recorded" {
 test "the sheet orders for what a day missed too" {
   with_a_monday(aoi => {
     enter_tuesday(aoi, `{"hour":6,"delivered":4},{"hour":7,"sold":4}`)
-    expect close(aoi, first_item, november(3), 0).status() == 200
+    expect close(aoi, salmon, november(3), 0).status() == 200
     expect rows(sheet_for(aoi, 4, only(3))) == "8 (0), 8 (3), 4 (3)"
   })
 }
@@ -1357,7 +1357,7 @@ test "the sheet prints a line for each item, with its warnings" {
     _ = add_item(aoi, 1, "Plum\nrice")
     change_terms(aoi, life: 18)
     enter_tuesday(aoi, `{"hour":6,"delivered":8},{"hour":15,"delivered":8},{"hour":7,"sold":4}`)
-    _ = enter(aoi, first_item, november(4), `{"hour":6,"delivered":4}`)
+    _ = enter(aoi, salmon, november(4), `{"hour":6,"delivered":4}`)
     _ = put_order(aoi, 4, 11, 5)
 
     path = "/stores/1/order-sheet.txt?day=2026-11-04&through=23"
@@ -1375,7 +1375,7 @@ test "the sheet prints a line for each item, with its warnings" {
 }
 
 test "the night's ordering in README.md" {
-  with_salmon((aoi, salmon) => {
+  with_salmon(aoi => {
     record_stocked_day(aoi, salmon, november(2))
     record_sellout(aoi, salmon, november(9))
     _ = enter(aoi, salmon, november(10), """
@@ -1447,7 +1447,7 @@ test "a day's first truck is early in the last hour of the day before" {
     _ = put_order(aoi, 4, 6, 1)
     record_usual_tuesday(aoi, last_truck: 17)
     receive_tuesday(aoi, [(5, 4)])
-    expect close(aoi, first_item, november(3), 6).status() == 200
+    expect close(aoi, salmon, november(3), 6).status() == 200
     expect summary(sheet_for(aoi, 4, only(2))) == "6 0 0: 4 (6) delivered, 8 (2), 4 (2)"
   })
 }
@@ -1532,13 +1532,13 @@ test "a new item's `min_display` is 0 unless it's given, and each item route sho
     )
 
     expect aoi.post("/stores/1/items", body).int_at("min_display") == units
-    expect aoi.get(first_item).int_at("min_display") == units
+    expect aoi.get(salmon).int_at("min_display") == units
     expect aoi.get("/stores/1/items").int_at("items.0.min_display") == units
   })
 }
 
 test "`min_display` is a whole number from 0 to the shelf's capacity" {
-  with_salmon((aoi, salmon) => {
+  with_salmon(aoi => {
     before = aoi.get("/stores/1/items").body
     for units in ["-1", "2.5", "21", "1000", `"4"`] {
       body = displaying(units, item_body("Plum", shelf_capacity: 20))
@@ -1554,20 +1554,20 @@ test "a changed item keeps its `min_display` unless it's given, and the shelf ha
   with_server(() => {
     aoi = add_clerk("aoi", add_store("Ueno"))
     _ = aoi.post("/stores/1/items", displaying("10", salmon_body()))
-    expect aoi.put(first_item, displaying("null", salmon_body())).int_at("min_display") == 10
-    repriced = aoi.put(first_item, salmon_body(price: 160))
+    expect aoi.put(salmon, displaying("null", salmon_body())).int_at("min_display") == 10
+    repriced = aoi.put(salmon, salmon_body(price: 160))
     expect repriced.int_at("price") == 160 and repriced.int_at("min_display") == 10
 
-    expect aoi.put(first_item, salmon_body(shelf: 8)).status() == 400
-    expect aoi.get(first_item).body == repriced.body
+    expect aoi.put(salmon, salmon_body(shelf: 8)).status() == 400
+    expect aoi.get(salmon).body == repriced.body
 
-    cleared = aoi.put(first_item, displaying("0", salmon_body(shelf: each(20, 8))))
-    expect cleared.int_at("min_display") == 0 and aoi.get(first_item).body == cleared.body
+    cleared = aoi.put(salmon, displaying("0", salmon_body(shelf: each(20, 8))))
+    expect cleared.int_at("min_display") == 0 and aoi.get(salmon).body == cleared.body
   })
 }
 
 test "a `min_display` that races another change isn't lost, and never outgrows the shelf" {
-  with_salmon((aoi, salmon) => {
+  with_salmon(aoi => {
     shelf = each(20, 8)
     bodies = [displaying("10", salmon_body()), salmon_body(shelf)]
     statuses =
@@ -1588,12 +1588,12 @@ const an_old_item: Sql = """
 
 test "an item that was saved before there was a `min_display` has 0" {
   test_db.run(main, database.Migrations.steps[..9], inserts: [an_old_item], () => {
-    expect admin().get(first_item).int_at("min_display") == 0
+    expect admin().get(salmon).int_at("min_display") == 0
   })
 }
 
 fn set_display(clerk: TestClient, units: Int, shelf: Int = 20, life: Int = 24) {
-  expect clerk.put(first_item, displaying("{units}", salmon_body(shelf, 150, life))).status() == 200
+  expect clerk.put(salmon, displaying("{units}", salmon_body(shelf, 150, life))).status() == 200
 }
 
 // The rows for the 3rd, once the item has this `min_display`.
@@ -1626,7 +1626,7 @@ test "a raised row looks like any other" {
 test "`min_display` changes no day's record, table or comparison" {
   with_a_monday(aoi => {
     paths: List<Text> = [
-      "{first_item}/days/2026-11-02",
+      "{salmon}/days/2026-11-02",
       "/stores/1/table?to=2026-11-03",
       "/stores/1/table.txt?to=2026-11-03",
       "/comparison?to=2026-11-03",
@@ -1639,7 +1639,7 @@ test "`min_display` changes no day's record, table or comparison" {
 }
 
 test "a slow seller is kept on display, though that loses money" {
-  with_salmon((aoi, salmon) => {
+  with_salmon(aoi => {
     slow_day = `{"hour":6,"delivered":4},{"hour":12,"sold":1},{"hour":5,"discarded":3}`
     _ = enter(aoi, salmon, november(2), slow_day)
     expect close(aoi, salmon, november(2), 0).status() == 200
@@ -1694,16 +1694,16 @@ test "a raise stops at the most packs that leave room for a later order or recor
 fn record_noon_truck(truck: Int, morning: Int = 2, sold: Int = 0) {
   _ = add_rice_ball("Ueno", [6, 12])
   change_terms(admin(), pack: 2, shelf: 40)
-  record_days(first_item, first_week, """
+  record_days(salmon, first_week, """
     \{"hour":6,"delivered":12},\{"hour":7,"sold":2},\{"hour":11,"sold":8},
     \{"hour":12,"delivered":12,"sold":8},\{"hour":18,"sold":4},\{"hour":5,"discarded":2}
     """)
 
-  _ = enter(admin(), first_item, november(9), """
+  _ = enter(admin(), salmon, november(9), """
     \{"hour":6,"delivered":{morning}},\{"hour":{truck},"delivered":12}
     """)
 
-  record_days(first_item, ["11-09"], """
+  record_days(salmon, ["11-09"], """
     \{"hour":7,"sold":2},\{"hour":11,"sold":{sold}},\{"hour":12,"sold":8},\{"hour":18,"sold":2},
     \{"hour":5,"discarded":{morning - sold}}
     """)
@@ -1712,7 +1712,7 @@ fn record_noon_truck(truck: Int, morning: Int = 2, sold: Int = 0) {
 const first_week: [Str; 7] = ["11-02", "11-03", "11-04", "11-05", "11-06", "11-07", "11-08"]
 
 fn shelf_at_eleven() -> Text {
-  admin().get("{first_item}/days/{november(9)}").text_at("hours.5.shelf")
+  admin().get("{salmon}/days/{november(9)}").text_at("hours.5.shelf")
 }
 
 fn empty_hours_on(date: Str) -> Int {
@@ -1891,7 +1891,7 @@ const usual_trucks: Str =
   `{"hour":6,"delivered":4},{"hour":11,"delivered":8},{"hour":17,"delivered":8}`
 
 fn record_usual_wednesday(clerk: TestClient) {
-  expect enter(clerk, first_item, november(4), "{usual_trucks},{usual_sales}").status() == 200
+  expect enter(clerk, salmon, november(4), "{usual_trucks},{usual_sales}").status() == 200
 }
 
 test "`through` is ignored until an earlier, half-recorded day is closed" {
@@ -1904,7 +1904,7 @@ test "`through` is ignored until an earlier, half-recorded day is closed" {
     }
 
     enter_tuesday(aoi, usual_sales + `,{"hour":5,"discarded":2}`)
-    expect close(aoi, first_item, november(3), 0).status() == 200
+    expect close(aoi, salmon, november(3), 0).status() == 200
     expect summary(sheet_for(aoi, 5, "through=22")) == "2 0 0: 4 (2), 12 (2), 4 (4)"
     expect_through_ignored(aoi, 5, "through=22", false)
   })
@@ -1929,7 +1929,7 @@ test "an open day stops `through` only if it's among the seven before the sheet'
     (date, stock, is_ignored) = each((10, "null", true), (11, "12", false))
     enter_tuesday(aoi, slow_tuesday)
     expect_through_ignored(aoi, date, "through=22", false)
-    _ = enter(aoi, first_item, november(date - 1), "")
+    _ = enter(aoi, salmon, november(date - 1), "")
     expect sheet_for(aoi, date, "through=22").json_at("items.0.stock") == stock
     expect_through_ignored(aoi, date, "through=22", is_ignored)
   })
@@ -1974,7 +1974,7 @@ test "a delivery's orders add up, even to more than any one order can be" {
 
 // Runs a scene with a clerk whose item comes in packs of 10, and has had a week of such days.
 fn with_a_slow_week(entries: Str, scene: fn(TestClient)) {
-  with_salmon((aoi, salmon) => {
+  with_salmon(aoi => {
     change_terms(aoi, pack: 10)
     record_days(salmon, first_week, entries)
     scene(aoi)
@@ -2071,7 +2071,7 @@ fn send_day(clerk: TestClient, item: Str, record: Record) {
 
 test "both reports are those of the days that were recorded, in whatever order" (seed: u64) {
   set_time_limit(5m)
-  with_salmon((aoi, salmon) => {
+  with_salmon(aoi => {
     var rng = random.new(seed), totals = figures.Figures {}, open_days = 0
     (from, to) = (samples.day_at(-21), samples.day_at(-1))
     period = calendar.Period { from, to }
@@ -2121,7 +2121,7 @@ test "both reports are those of the days that were recorded, in whatever order" 
 
 // A day has no text in it, so the search below can't tell whose it is.
 test "a clerk can't reach another store's days or orders by either store's path" {
-  with_salmon((aoi, salmon) => {
+  with_salmon(aoi => {
     record_sellout(aoi, salmon, "2027-02-01")
     ren = add_clerk("ren", add_store("Kanda"))
     for path in [copy salmon, "/stores/2/items/1"] {
@@ -2184,7 +2184,7 @@ fn probe_as(ren: TestClient) -> List<Text> {
 test "nothing that a clerk is sent depends on another store's items or days" {
   var worlds = List<List<Text>>()
   for has_secrets in [false, true] {
-    with_salmon((aoi, salmon) => {
+    with_salmon(aoi => {
       ren = add_clerk("ren", add_store("Kanda"))
       record_sellout(ren, add_item(ren, 2, "Salmon"), "2027-02-08")
       if has_secrets {
@@ -2223,7 +2223,7 @@ fn every_write() -> List<(Text, Text, Text)> {
 
 test "a write that's still arriving is refused if its token is revoked or replaced, and only then" {
   set_time_limit(5m)
-  with_salmon((aoi, salmon) => {
+  with_salmon(aoi => {
     record_sellout(aoi, salmon, "2027-02-01")
     ken = add_manager("ken")
     (method, path, body) = every_write()[each(0..every_write().size)]
