@@ -149,35 +149,41 @@ test "a clerk sees only their own store" {
 
 // ## Items
 
+// `min_display` is any JSON, and is left out if it's none.
 fn item_body(
-  name: Str,
+  name: Str = "Salmon",
   price: Int = 150,
-  pack_size: Int = 4,
-  shelf_capacity: Int = 40,
-  shelf_life_hours: Int = 24,
+  pack: Int = 4,
+  shelf: Int = 20,
+  life: Int = 24,
+  min_display: Str? = none,
 ) -> Text {
-  json.object()
+  body = json.object()
     .put("name", name)
     .put("price", price)
     .put("cost", 100)
-    .put("pack_size", pack_size)
-    .put("shelf_capacity", shelf_capacity)
-    .put("shelf_life_hours", shelf_life_hours)
-    .finish()
+    .put("pack_size", pack)
+    .put("shelf_capacity", shelf)
+    .put("shelf_life_hours", life)
+  if min_display is some(units) { body.raw("min_display", units).finish() } else { body.finish() }
 }
 
 // Returns the item's path.
-fn add_item(client: TestClient, store: Int, name: Str) -> Text {
-  "/stores/{store}/items/{client.post("/stores/{store}/items", item_body(name)).int_at("id")}"
+fn add_item(client: TestClient, store: Int, body: Str) -> Text {
+  "/stores/{store}/items/{client.post("/stores/{store}/items", body).int_at("id")}"
+}
+
+fn change_item(client: TestClient, item: Str, body: Str) {
+  expect client.put(item, body).status() == 200
 }
 
 test "a clerk adds and changes their store's items" {
   with_server(() => {
     (ueno, kanda) = (add_store("Ueno"), add_store("Kanda"))
     aoi = add_clerk("aoi", ueno)
-    _ = (add_item(aoi, ueno, "Salmon"), add_item(admin(), kanda, "Salmon"))
-    expect aoi.post("/stores/{ueno}/items", item_body("Salmon")).text_at("code") == "name_taken"
-    expect aoi.put(salmon, item_body("Salmon", price: 160)).status() == 200
+    _ = (add_item(aoi, ueno, item_body()), add_item(admin(), kanda, item_body()))
+    expect aoi.post("/stores/{ueno}/items", item_body()).text_at("code") == "name_taken"
+    expect aoi.put(salmon, item_body(price: 160)).status() == 200
     expect aoi.get(salmon).int_at("price") == 160
     expect aoi.get("/stores/{ueno}/items").int_at("items.size") == 1
     expect aoi.get("/stores/{ueno}/items/2").status() == 404
@@ -186,12 +192,12 @@ test "a clerk adds and changes their store's items" {
 
 test "an item's pack fits its shelf, and its price covers its cost" {
   with_server(() => {
-    _ = add_item(admin(), add_store("Ueno"), "Salmon")
+    _ = add_item(admin(), add_store("Ueno"), item_body())
     for body in [
       item_body("Plum", price: 99),
       item_body("Plum", price: 100_001),
-      item_body("Plum", pack_size: 0),
-      item_body("Plum", pack_size: 41),
+      item_body("Plum", pack: 0),
+      item_body("Plum", pack: 41, shelf: 40),
     ] {
       expect admin().post("/stores/1/items", body).status() == 400
       expect admin().put(salmon, body).status() == 400
@@ -219,10 +225,14 @@ test "a store's items have a quota" {
 const salmon: Str = "/stores/1/items/1"
 
 // Runs a scene with a clerk of store 1, whose only item is `salmon`.
-fn with_salmon(scene: fn(TestClient)) {
+fn with_salmon(
+  deliveries: [Int] = usual_deliveries,
+  body: Str = item_body(),
+  scene: fn(TestClient),
+) {
   with_server(() => {
-    aoi = add_clerk("aoi", add_store("Ueno"))
-    expect add_item(aoi, 1, "Salmon") == salmon
+    aoi = add_clerk("aoi", add_store("Ueno", deliveries))
+    expect add_item(aoi, 1, body) == salmon
     scene(aoi)
   })
 }
@@ -296,7 +306,7 @@ test "a correction carries on to later days, unless it leaves one short" {
 
 test "a correction leaves earlier days and other items alone" {
   with_salmon(aoi => {
-    plum = add_item(aoi, 1, "Plum")
+    plum = add_item(aoi, 1, item_body("Plum"))
     for item in [copy salmon, copy plum] {
       for day in ["2027-02-01", "2027-02-03"] {
         _ = enter(aoi, item, day, `{"hour":6,"delivered":2}`)
@@ -313,7 +323,7 @@ test "a correction leaves earlier days and other items alone" {
 test "a day keeps its prices when the item's change, until they're corrected" {
   with_salmon(aoi => {
     _ = enter(aoi, salmon, "2027-02-01", "")
-    _ = aoi.put(salmon, item_body("Salmon", price: 180))
+    change_item(aoi, salmon, item_body(price: 180))
     expect enter(aoi, salmon, "2027-02-01", "").int_at("price") == 150
     expect enter(aoi, salmon, "2027-02-02", "").int_at("price") == 180
     expect aoi.patch("{salmon}/days/2027-02-01", `{"price":140}`).int_at("price") == 140
@@ -545,7 +555,7 @@ fn record_sellout(clerk: TestClient, item: Str, day: Str) {
 }
 
 test "the table has waste, missed sales and an order for each weekday and delivery" {
-  with_salmon(aoi => {
+  with_salmon(body: item_body(shelf: 40), aoi => {
     for day in ["2027-02-01", "2027-02-08"] { record_stocked_day(aoi, salmon, day) }
     record_sellout(aoi, salmon, "2027-02-15")
     _ = enter(aoi, salmon, "2027-02-22", `{"hour":6,"delivered":20}`)
@@ -575,7 +585,7 @@ test "a day's missed sales are the same whatever period it's shown in" {
   with_salmon(aoi => {
     record_stocked_day(aoi, salmon, "2027-01-04")
     record_sellout(aoi, salmon, "2027-02-01")
-    record_sellout(aoi, add_item(aoi, 1, "Plum"), "2027-01-04")
+    record_sellout(aoi, add_item(aoi, 1, item_body("Plum")), "2027-01-04")
     record_stocked_day(aoi, "/stores/1/items/2", "2027-02-01")
     for query in [
       "item=1&from=2027-02-01&to=2027-02-01", "item=2&from=2027-01-04&to=2027-01-04",
@@ -588,7 +598,10 @@ test "a day's missed sales are the same whatever period it's shown in" {
 
 test "the table can be narrowed and paged, and leaves out items with nothing recorded" {
   with_salmon(aoi => {
-    for name in ["Plum", "Tuna"] { record_sellout(aoi, add_item(aoi, 1, name), "2027-02-02") }
+    for name in ["Plum", "Tuna"] {
+      record_sellout(aoi, add_item(aoi, 1, item_body(name)), "2027-02-02")
+    }
+
     first = aoi.get("/stores/1/table?weekday=tuesday&limit=1")
     expect (first.text_at("items.0.name"), first.int_at("items.0.rows.size")) == ("Plum", 3)
     expect first.text_at("items.0.rows.0.weekday") == "tuesday"
@@ -615,7 +628,7 @@ test "a period runs forward, for 92 days at most" {
 }
 
 test "the table prints as text, and marks figures that are rough or incomplete" {
-  with_salmon(aoi => {
+  with_salmon(body: item_body(shelf: 40), aoi => {
     record_sellout(aoi, salmon, "2027-02-01")
     _ = close(aoi, salmon, "2027-02-08", 0)
     _ = enter(aoi, salmon, "2027-02-09", "")
@@ -646,7 +659,7 @@ test "the table prints as text, and marks figures that are rough or incomplete" 
 }
 
 test "the example in README.md" {
-  with_salmon(aoi => {
+  with_salmon(body: item_body(shelf: 40), aoi => {
     record_stocked_day(aoi, salmon, "2026-11-02")
     record_sellout(aoi, salmon, "2026-11-09")
     expect aoi.get("/stores/1/table.txt?to=2026-11-15&weekday=monday").body.ends_with("""
@@ -671,8 +684,8 @@ data Steady {
 
 // Records a week with no sellout, in a new store.
 fn record_steady_week(item: Steady) {
-  _ = add_store("Ueno", item.deliveries)
-  _ = admin().post("/stores/1/items", item_body("Salmon", 150, item.pack, item.shelf, item.life))
+  body = item_body(pack: item.pack, shelf: item.shelf, life: item.life)
+  _ = add_item(admin(), add_store("Ueno", item.deliveries), body)
   sales = item.sales.map(((hour, sold)) => "\{\"hour\":{hour},\"sold\":{sold}}").join(",")
   delivery = "\{\"hour\":6,\"delivered\":{item.sales.sum(sale => sale.1) + 1}}"
   for date in 2..=8 {
@@ -751,12 +764,7 @@ test "a week that already fits keeps its orders" {
 }
 
 test "a holiday week cuts a long-lived item's orders, until it's kept out in README.md's ways" {
-  with_server(() => {
-    _ = add_store("Ueno", [6])
-    _ = admin().post(
-      "/stores/1/items",
-      item_body("Salmon", pack_size: 4, shelf_capacity: 12, shelf_life_hours: 72),
-    )
+  with_salmon([6], item_body(shelf: 12, life: 72), _ => {
     for number in 0..28 {
       (day, sold) = ("{samples.day_at(number)}", if 7 <= number < 14 { 0 } else { 8 })
       _ = enter(admin(), salmon, day, """
@@ -793,10 +801,10 @@ test "stores are compared with the worst first, and only by managers" {
 
     (_, kanda, meguro) = (add_store("Closed"), add_store("Kanda"), add_store("Meguro"))
     for name in ["Plum", "Tuna"] {
-      record_stocked_day(admin(), add_item(admin(), kanda, name), "2027-02-01")
+      record_stocked_day(admin(), add_item(admin(), kanda, item_body(name)), "2027-02-01")
     }
 
-    unsold = add_item(admin(), meguro, "Plum")
+    unsold = add_item(admin(), meguro, item_body("Plum"))
     _ = enter(admin(), unsold, "2027-02-01", `{"hour":6,"delivered":4},{"hour":5,"discarded":4}`)
     _ = close(admin(), unsold, "2027-02-01", 0)
 
@@ -821,7 +829,7 @@ test "stores are compared with the worst first, and only by managers" {
 test "a store whose shelves were empty all period isn't ranked with the best" {
   with_salmon(aoi => {
     record_stocked_day(aoi, salmon, "2027-02-01")
-    _ = close(admin(), add_item(admin(), add_store("Bare"), "Plum"), "2027-02-01", 0)
+    _ = close(admin(), add_item(admin(), add_store("Bare"), item_body("Plum")), "2027-02-01", 0)
     expect admin().get("/comparison").text_at("stores.0.name") == "Bare"
   })
 }
@@ -832,9 +840,9 @@ test "a store that had an empty shelf and sold nothing ranks above one that sold
     _ = enter(aoi, salmon, "2027-02-01", `{"hour":6,"delivered":999,"sold":1,"discarded":998}`)
     expect close(aoi, salmon, "2027-02-01", 0).status() == 200
 
-    plum = add_item(admin(), add_store("Bare"), "Plum")
+    plum = add_item(admin(), add_store("Bare"), item_body("Plum"))
     (price, has_pattern, came_late) = (each(100, 150), each(false, true), each(0, 4))
-    _ = admin().put(plum, item_body("Plum", price))
+    change_item(admin(), plum, item_body("Plum", price))
     if has_pattern { record_stocked_day(admin(), plum, "2027-01-25") }
     _ = enter(admin(), plum, "2027-02-01", "\{\"hour\":5,\"delivered\":{came_late}}")
     expect close(admin(), plum, "2027-02-01", came_late).status() == 200
@@ -843,14 +851,9 @@ test "a store that had an empty shelf and sold nothing ranks above one that sold
 }
 
 // ## Bare days
-// This rice ball keeps for 18 hours. Its shelf is empty every night, so it has no pattern.
 
-// Returns its path in a new store.
-fn add_rice_ball(store_name: Str, deliveries: [Int] = [6]) -> Text {
-  store = add_store(store_name, deliveries)
-  body = item_body("Salmon", pack_size: 2, shelf_life_hours: 18)
-  "/stores/{store}/items/{admin().post("/stores/{store}/items", body).int_at("id")}"
-}
+// It keeps for 18 hours. Its shelf is empty every night, so it has no pattern.
+const rice_ball: Text = item_body(pack: 2, shelf: 40, life: 18)
 
 // Eighteen sell, and the rest are discarded at night.
 fn usual_day(delivered: Int = 20) -> Text {
@@ -876,7 +879,8 @@ fn report(path: Str, from: Str, to: Str) -> Reply {
 
 test "a store that's bare three days in four ranks worse than one that's stocked" {
   with_server(() => {
-    (a, b, c) = (add_rice_ball("A"), add_rice_ball("B"), add_rice_ball("C"))
+    [a, b, c] = ["A", "B", "C"].map(name => add_item(admin(), add_store(name, [6]), rice_ball))
+      else panic("there are three")
     record_days(a, ["11-02"], usual_day())
     record_days(a, ["11-03", "11-04", "11-05"], bare_day)
     record_days(b, ["11-02", "11-03", "11-04", "11-05"], usual_day(delivered: 21))
@@ -909,11 +913,10 @@ fn missed_on(date: Str) -> List<Text> {
 }
 
 test "a bare day misses the average of days outside the period, and gives no suggestion" {
-  with_server(() => {
-    item = add_rice_ball("Ueno")
-    record_days(item, ["11-02"], usual_day())
-    record_days(item, ["11-03"], `{"hour":6,"delivered":6},{"hour":7,"sold":6}`)
-    record_days(item, ["11-04"], bare_day)
+  with_salmon([6], rice_ball, _ => {
+    record_days(salmon, ["11-02"], usual_day())
+    record_days(salmon, ["11-03"], `{"hour":6,"delivered":6},{"hour":7,"sold":6}`)
+    record_days(salmon, ["11-04"], bare_day)
 
     shown = report("/stores/1/table", "11-04", "11-04")
     expect shown.json_at("items.0.rows.2.figures.missed") == "12.00"
@@ -927,11 +930,10 @@ test "a bare day misses the average of days outside the period, and gives no sug
 }
 
 test "a bare day's missed sales are spread evenly over its deliveries' hours, and marked as rough" {
-  with_server(() => {
-    item = add_rice_ball("Ueno", [6, 11, 17])
-    record_days(item, ["11-02"], bare_day)
+  with_salmon([6, 11, 17], rice_ball, _ => {
+    record_days(salmon, ["11-02"], bare_day)
     record_days(
-      item,
+      salmon,
       ["11-03"],
       `{"hour":6,"delivered":12},{"hour":12,"sold":10},{"hour":23,"discarded":2}`,
     )
@@ -946,46 +948,42 @@ test "a bare day's missed sales are spread evenly over its deliveries' hours, an
 }
 
 test "a bare day is unestimated once the item has been off the shelf for over four weeks" {
-  with_server(() => {
-    item = add_rice_ball("Ueno")
-    record_days(item, ["11-02"], usual_day())
-    record_days(item, ["11-30", "12-01"], bare_day)
+  with_salmon([6], rice_ball, _ => {
+    record_days(salmon, ["11-02"], usual_day())
+    record_days(salmon, ["11-30", "12-01"], bare_day)
     expect missed_on("11-30") == ["18.00", "1", "0"]
     expect missed_on("12-01") == ["0.00", "0", "1"]
   })
 }
 
 test "a bare day is only estimated from another once that's closed" {
-  with_server(() => {
-    item = add_rice_ball("Ueno")
-    _ = enter(admin(), item, "2026-11-02", usual_day())
-    record_days(item, ["11-03"], bare_day)
+  with_salmon([6], rice_ball, _ => {
+    _ = enter(admin(), salmon, "2026-11-02", usual_day())
+    record_days(salmon, ["11-03"], bare_day)
     expect missed_on("11-03") == ["0.00", "0", "1"]
 
-    _ = close(admin(), item, "2026-11-02", 0)
+    _ = close(admin(), salmon, "2026-11-02", 0)
     expect missed_on("11-03") == ["18.00", "1", "0"]
   })
 }
 
 test "a bare day misses something even if the days near it sold nothing" {
-  with_server(() => {
-    item = add_rice_ball("Ueno")
-    record_days(item, ["11-02"], `{"hour":6,"delivered":2},{"hour":23,"discarded":2}`)
-    record_days(item, ["11-03"], bare_day)
+  with_salmon([6], rice_ball, _ => {
+    record_days(salmon, ["11-02"], `{"hour":6,"delivered":2},{"hour":23,"discarded":2}`)
+    record_days(salmon, ["11-03"], bare_day)
     expect missed_on("11-03") == ["0.24", "1", "0"]
   })
 }
 
 test "a bare day that has a pattern isn't rough, and gives a suggestion" {
-  with_server(() => {
-    item = add_rice_ball("Ueno")
-    record_days(item, ["11-02"], usual_day())
+  with_salmon([6], rice_ball, _ => {
+    record_days(salmon, ["11-02"], usual_day())
     record_days(
-      item,
+      salmon,
       ["11-03"],
       `{"hour":6,"delivered":12},{"hour":12,"sold":10},{"hour":5,"discarded":2}`,
     )
-    record_days(item, ["11-04"], bare_day)
+    record_days(salmon, ["11-04"], bare_day)
     expect missed_on("11-04") == ["10.23", "0", "0"]
 
     shown = report("/stores/1/table", "11-04", "11-04")
@@ -1009,14 +1007,9 @@ fn record_monday(clerk: TestClient, date: Int, morning: Int) {
   expect close(clerk, salmon, november(date), 0).status() == 200
 }
 
-fn change_terms(clerk: TestClient, pack: Int = 4, shelf: Int = 20, life: Int = 24) {
-  expect clerk.put(salmon, item_body("Salmon", 150, pack, shelf, life)).status() == 200
-}
-
-// Runs a scene with a clerk whose only item has a shelf for 20, and one closed day, the 2nd.
+// Runs a scene with a clerk whose only item has one closed day, the 2nd.
 fn with_a_monday(scene: fn(TestClient)) {
   with_salmon(aoi => {
-    change_terms(aoi)
     record_monday(aoi, 2, morning: 4)
     scene(aoi)
   })
@@ -1046,7 +1039,10 @@ fn saved_units() -> List<Int> {
 
 test "an order is placed, replaced and withdrawn, and leaves the others alone" {
   with_a_monday(aoi => {
-    _ = aoi.put("{add_item(aoi, 1, "Plum")}/orders/2026-11-03/11", `{"packs":10}`)
+    _ = aoi.put(
+      "{add_item(aoi, 1, item_body("Plum", shelf: 40))}/orders/2026-11-03/11",
+      `{"packs":10}`,
+    )
     place_day(aoi, 3, usual_packs)
     expect put_order(aoi, 4, 11, 5).body == `{"day":"2026-11-04","hour":11,"packs":5,"units":20}`
     expect put_order(aoi, 3, 17, 0).status() == 200
@@ -1153,7 +1149,7 @@ test "`through` moves the start only if the day before has an open record" {
 
 test "stock that keeps for a week is dated by deliveries from two weeks before the sheet's day" {
   with_a_monday(aoi => {
-    change_terms(aoi, life: 168)
+    change_item(aoi, salmon, item_body(life: 168))
     enter_tuesday(aoi, `{"hour":6,"delivered":3},{"hour":7,"delivered":5}`)
     expect close(aoi, salmon, november(9), 8).status() == 200
     expect counts(sheet_for(aoi, 16)) == "8 3 18"
@@ -1174,7 +1170,7 @@ test "the sheet needs a day, an hour of the clock and a period that runs forward
 
 test "the sheet can be narrowed and paged, and has items with nothing recorded" {
   with_a_monday(aoi => {
-    _ = aoi.put("{add_item(aoi, 1, "Plum")}/orders/2026-11-03/6", `{"packs":1}`)
+    _ = aoi.put("{add_item(aoi, 1, item_body("Plum"))}/orders/2026-11-03/6", `{"packs":1}`)
     first = sheet_for(aoi, 4, "limit=1")
     expect first.int_at("items.size") == 1 and counts(first) == "0 0 3"
     for query in ["after={first.text_at("next")}", "item=2"] {
@@ -1223,7 +1219,7 @@ test "with no start or no usable day, the rows have only what's known without a 
   with_a_monday(aoi => {
     (date, query) = each((10, ""), (3, "to=2026-11-01"))
     place_day(aoi, date, [0, 1, 5])
-    change_terms(aoi, shelf: 19)
+    change_item(aoi, salmon, item_body(shelf: 19))
     shown = sheet_for(aoi, date, query)
     expect rows(shown) == "0 (null) placed, 4 (null) placed, 20 (null) placed overfull"
     expect [0, 1].map(at => shown.json_at("items.0.rows.{at}.overfull")) == ["false", "null"]
@@ -1277,7 +1273,7 @@ test "after a slow day the sheet orders less, and placing that changes no figure
 
 test "expired stock neither sells nor takes room" {
   with_a_monday(aoi => {
-    change_terms(aoi, life: 18)
+    change_item(aoi, salmon, item_body(life: 18))
     enter_tuesday(aoi, `{"hour":6,"delivered":8},{"hour":17,"delivered":8},{"hour":7,"sold":4}`)
     expect close(aoi, salmon, november(3), 12).status() == 200
     expect summary(sheet_for(aoi, 4, only(2))) == "12 4 0: 0 (8), 8 (0), 8 (0)"
@@ -1286,7 +1282,7 @@ test "expired stock neither sells nor takes room" {
 
 test "a suggestion leaves room for a later order, whose units outlast a change of pack size" {
   with_a_monday(aoi => {
-    change_terms(aoi, life: 72)
+    change_item(aoi, salmon, item_body(life: 72))
     expect rows(sheet_for(aoi, 3)) == from_empty
     _ = put_order(aoi, 4, 6, 5)
     expect rows(sheet_for(aoi, 3)) == "4 (0), 8 (0), 4 (0)"
@@ -1294,7 +1290,7 @@ test "a suggestion leaves room for a later order, whose units outlast a change o
     withdraw(aoi, 4, 6)
     _ = (put_order(aoi, 3, 6, 3), put_order(aoi, 3, 11, 4))
     for pack in [4, 2] {
-      change_terms(aoi, pack, life: 72)
+      change_item(aoi, salmon, item_body(pack: pack, life: 72))
       expect rows(sheet_for(aoi, 3)) == "12 (0) placed, 16 (8) placed overfull, 0 (16)"
     }
   })
@@ -1324,14 +1320,14 @@ test "a suggestion loses least over all the replays" {
   with_a_monday(aoi => {
     record_monday(aoi, 9, morning: 8)
     expect rows(sheet_for(aoi, 16)) == "8 (0), 8 (4), 8 (4)"
-    change_terms(aoi, life: 5)
+    change_item(aoi, salmon, item_body(life: 5))
     expect rows(sheet_for(aoi, 16)) == "4 (0), 8 (0), 4 (0)"
   })
 }
 
 test "orders count up to seven days after the sheet's day" {
   with_a_monday(aoi => {
-    change_terms(aoi, shelf: 200, life: 168)
+    change_item(aoi, salmon, item_body(shelf: 200, life: 168))
 
     // This lasts just until the 10th, so what the 3rd leaves over is still there then.
     _ = put_order(aoi, 4, 6, 27)
@@ -1344,7 +1340,7 @@ test "orders count up to seven days after the sheet's day" {
 
 test "a suggestion doesn't make the row of an order overfull after its delivery has moved" {
   with_a_monday(aoi => {
-    change_terms(aoi, pack: 10)
+    change_item(aoi, salmon, item_body(pack: 10))
     _ = put_order(aoi, 3, 17, 2)
     expect rows(sheet_for(aoi, 3)) == "10 (0), 0 (6), 20 (0) placed"
     move_deliveries([6, 11])
@@ -1354,8 +1350,8 @@ test "a suggestion doesn't make the row of an order overfull after its delivery 
 
 test "the sheet prints a line for each item, with its warnings" {
   with_a_monday(aoi => {
-    _ = add_item(aoi, 1, "Plum\nrice")
-    change_terms(aoi, life: 18)
+    _ = add_item(aoi, 1, item_body("Plum\nrice"))
+    change_item(aoi, salmon, item_body(life: 18))
     enter_tuesday(aoi, `{"hour":6,"delivered":8},{"hour":15,"delivered":8},{"hour":7,"sold":4}`)
     _ = enter(aoi, salmon, november(4), `{"hour":6,"delivered":4}`)
     _ = put_order(aoi, 4, 11, 5)
@@ -1375,7 +1371,7 @@ test "the sheet prints a line for each item, with its warnings" {
 }
 
 test "the night's ordering in README.md" {
-  with_salmon(aoi => {
+  with_salmon(body: item_body(shelf: 40), aoi => {
     record_stocked_day(aoi, salmon, november(2))
     record_sellout(aoi, salmon, november(9))
     _ = enter(aoi, salmon, november(10), """
@@ -1389,14 +1385,14 @@ test "the night's ordering in README.md" {
 
       """)
 
-    set_display(aoi, 8, shelf: 40)
+    change_item(aoi, salmon, item_body(shelf: 40, min_display: "8"))
     expect aoi.get(path).body.ends_with("""
       item    stock  06:00                 11:00                   17:00                 warnings
       Salmon      6  suggested 4 (1 pack)  suggested 12 (3 packs)  suggested 4 (1 pack)  1 earlier delivery unordered
 
       """)
 
-    set_display(aoi, 0, shelf: 40)
+    change_item(aoi, salmon, item_body(shelf: 40, min_display: "0"))
     _ = put_order(aoi, 10, 17, 0)
     place_day(aoi, 11, [0, 4, 0])
     expect aoi.get(path).body.ends_with("Salmon      6  placed 0  placed 16  placed 0\n")
@@ -1506,7 +1502,7 @@ test "a delivery's early units and the rest of it add up" {
 test "an early truck's life runs from the hour recorded" {
   with_a_monday(aoi => {
     (last_truck, expired) = each((16, 2), (17, 0))
-    change_terms(aoi, life: 7)
+    change_item(aoi, salmon, item_body(life: 7))
     place_day(aoi, 3, usual_packs)
     record_usual_tuesday(aoi, last_truck)
     expect tuesday_night(aoi).starts_with("2 {expired} 0:")
@@ -1515,20 +1511,13 @@ test "an early truck's life runs from the hour recorded" {
 
 // ## Keeping a few on display
 
-// Adds a `min_display` to an item's body. `units` is any JSON.
-fn displaying(units: Str, body: Str) -> Text { "{body.trim_suffix("}")},\"min_display\":{units}}" }
-
-fn salmon_body(shelf: Int = 20, price: Int = 150, life: Int = 24) -> Text {
-  item_body("Salmon", price, shelf_capacity: shelf, shelf_life_hours: life)
-}
-
 test "a new item's `min_display` is 0 unless it's given, and each item route shows it" {
   with_server(() => {
     aoi = add_clerk("aoi", add_store("Ueno"))
     (body, units) = each(
-      (salmon_body(), 0),
-      (displaying("null", salmon_body()), 0),
-      (displaying("20", salmon_body()), 20),
+      (item_body(), 0),
+      (item_body(min_display: "null"), 0),
+      (item_body(min_display: "20"), 20),
     )
 
     expect aoi.post("/stores/1/items", body).int_at("min_display") == units
@@ -1538,10 +1527,10 @@ test "a new item's `min_display` is 0 unless it's given, and each item route sho
 }
 
 test "`min_display` is a whole number from 0 to the shelf's capacity" {
-  with_salmon(aoi => {
+  with_salmon(body: item_body(shelf: 40), aoi => {
     before = aoi.get("/stores/1/items").body
     for units in ["-1", "2.5", "21", "1000", `"4"`] {
-      body = displaying(units, item_body("Plum", shelf_capacity: 20))
+      body = item_body("Plum", min_display: units)
       expect aoi.post("/stores/1/items", body).status() == 400
       expect aoi.put(salmon, body).status() == 400
     }
@@ -1551,25 +1540,23 @@ test "`min_display` is a whole number from 0 to the shelf's capacity" {
 }
 
 test "a changed item keeps its `min_display` unless it's given, and the shelf has to hold it" {
-  with_server(() => {
-    aoi = add_clerk("aoi", add_store("Ueno"))
-    _ = aoi.post("/stores/1/items", displaying("10", salmon_body()))
-    expect aoi.put(salmon, displaying("null", salmon_body())).int_at("min_display") == 10
-    repriced = aoi.put(salmon, salmon_body(price: 160))
+  with_salmon(body: item_body(min_display: "10"), aoi => {
+    expect aoi.put(salmon, item_body(min_display: "null")).int_at("min_display") == 10
+    repriced = aoi.put(salmon, item_body(price: 160))
     expect repriced.int_at("price") == 160 and repriced.int_at("min_display") == 10
 
-    expect aoi.put(salmon, salmon_body(shelf: 8)).status() == 400
+    expect aoi.put(salmon, item_body(shelf: 8)).status() == 400
     expect aoi.get(salmon).body == repriced.body
 
-    cleared = aoi.put(salmon, displaying("0", salmon_body(shelf: each(20, 8))))
+    cleared = aoi.put(salmon, item_body(shelf: each(20, 8), min_display: "0"))
     expect cleared.int_at("min_display") == 0 and aoi.get(salmon).body == cleared.body
   })
 }
 
 test "a `min_display` that races another change isn't lost, and never outgrows the shelf" {
-  with_salmon(aoi => {
+  with_salmon(body: item_body(shelf: 40), aoi => {
     shelf = each(20, 8)
-    bodies = [displaying("10", salmon_body()), salmon_body(shelf)]
+    bodies = [item_body(min_display: "10"), item_body(shelf: shelf)]
     statuses =
       simulate(only: [], () => tasks.map_index(2, i => aoi.put(salmon, bodies[i]).status()))
 
@@ -1592,29 +1579,28 @@ test "an item that was saved before there was a `min_display` has 0" {
   })
 }
 
-fn set_display(clerk: TestClient, units: Int, shelf: Int = 20, life: Int = 24) {
-  expect clerk.put(salmon, displaying("{units}", salmon_body(shelf, 150, life))).status() == 200
-}
-
-// The rows for the 3rd, once the item has this `min_display`.
-fn rows_displaying(clerk: TestClient, units: Int, shelf: Int = 20, life: Int = 24) -> Text {
-  set_display(clerk, units, shelf, life)
+// The rows for the 3rd, once the item has been changed to this.
+fn rows_with(clerk: TestClient, body: Str) -> Text {
+  change_item(clerk, salmon, body)
   rows(sheet_for(clerk, 3))
 }
 
 test "a suggestion is raised to the fewest packs that reach `min_display`, and later rows count it" {
   with_a_monday(aoi => {
     expect rows(sheet_for(aoi, 3)) == from_empty
-    expect rows_displaying(aoi, 4) == from_empty
-    for units in [5, 8] { expect rows_displaying(aoi, units) == "8 (0), 4 (4), 8 (0)" }
-    expect rows_displaying(aoi, 10) == "12 (0), 4 (8), 8 (4)"
-    expect rows_displaying(aoi, 0) == from_empty
+    expect rows_with(aoi, item_body(min_display: "4")) == from_empty
+    for units in [5, 8] {
+      expect rows_with(aoi, item_body(min_display: "{units}")) == "8 (0), 4 (4), 8 (0)"
+    }
+
+    expect rows_with(aoi, item_body(min_display: "10")) == "12 (0), 4 (8), 8 (4)"
+    expect rows_with(aoi, item_body(min_display: "0")) == from_empty
   })
 }
 
 test "a raised row looks like any other" {
   with_a_monday(aoi => {
-    set_display(aoi, 10)
+    change_item(aoi, salmon, item_body(min_display: "10"))
     expect sheet_for(aoi, 3).json_at("items.0.rows.0")
       == `{"hour":6,"status":"suggested","packs":3,"units":12,"on_shelf":0,"overfull":false}`
     expect aoi.get("/stores/1/order-sheet.txt?day=2026-11-03").body.ends_with(
@@ -1633,7 +1619,7 @@ test "`min_display` changes no day's record, table or comparison" {
     ]
 
     before = paths.map(path => admin().get(path).body)
-    set_display(aoi, each(10, 20))
+    change_item(aoi, salmon, item_body(min_display: each("10", "20")))
     expect paths.map(path => admin().get(path).body) == before
   })
 }
@@ -1643,22 +1629,22 @@ test "a slow seller is kept on display, though that loses money" {
     slow_day = `{"hour":6,"delivered":4},{"hour":12,"sold":1},{"hour":5,"discarded":3}`
     _ = enter(aoi, salmon, november(2), slow_day)
     expect close(aoi, salmon, november(2), 0).status() == 200
-    expect rows_displaying(aoi, 0) == "0 (0), 0 (0), 0 (0)"
-    expect rows_displaying(aoi, 3) == "4 (0), 0 (4), 0 (3)"
-    expect rows_displaying(aoi, 4) == "4 (0), 0 (4), 4 (3)"
+    expect rows_with(aoi, item_body(min_display: "0")) == "0 (0), 0 (0), 0 (0)"
+    expect rows_with(aoi, item_body(min_display: "3")) == "4 (0), 0 (4), 0 (3)"
+    expect rows_with(aoi, item_body(min_display: "4")) == "4 (0), 0 (4), 4 (3)"
   })
 }
 
 test "units that have expired aren't on display" {
   with_a_monday(aoi => {
-    expect rows_displaying(aoi, 0, life: 5) == "4 (0), 8 (0), 4 (0)"
-    expect rows_displaying(aoi, 10, life: 5) == "12 (0), 12 (0), 12 (0)"
+    expect rows_with(aoi, item_body(life: 5, min_display: "0")) == "4 (0), 8 (0), 4 (0)"
+    expect rows_with(aoi, item_body(life: 5, min_display: "10")) == "12 (0), 12 (0), 12 (0)"
   })
 }
 
 test "a row that's delivered, placed or unknown is never raised" {
   with_a_monday(aoi => {
-    set_display(aoi, 10)
+    change_item(aoi, salmon, item_body(min_display: "10"))
     expect rows(sheet_for(aoi, 10))
       == "null (null) unknown, null (null) unknown, null (null) unknown"
 
@@ -1670,8 +1656,8 @@ test "a row that's delivered, placed or unknown is never raised" {
 
 test "a raise stops at the most packs that fit the shelf" {
   with_a_monday(aoi => {
-    expect rows_displaying(aoi, 0, shelf: 10) == from_empty
-    expect rows_displaying(aoi, 10, shelf: 10) == "8 (0), 4 (4), 8 (0)"
+    expect rows_with(aoi, item_body(shelf: 10, min_display: "0")) == from_empty
+    expect rows_with(aoi, item_body(shelf: 10, min_display: "10")) == "8 (0), 4 (4), 8 (0)"
   })
 }
 
@@ -1679,11 +1665,12 @@ test "a raise stops at the most packs that leave room for a later order or recor
   with_a_monday(aoi => {
     status = each("placed", "delivered")
     if status == "placed" { _ = put_order(aoi, 3, 11, 4) } else { receive_tuesday(aoi, [(11, 16)]) }
-    expect rows_displaying(aoi, 0) == "4 (0), 16 (0) {status}, 0 (8)"
-    expect rows_displaying(aoi, 10) == "8 (0), 16 (4) {status}, 0 (12)"
+    expect rows_with(aoi, item_body(min_display: "0")) == "4 (0), 16 (0) {status}, 0 (8)"
+    expect rows_with(aoi, item_body(min_display: "10")) == "8 (0), 16 (4) {status}, 0 (12)"
 
     // Units that will have expired by then take none of its room.
-    expect rows_displaying(aoi, 10, life: 5) == "12 (0), 16 (0) {status}, 12 (0)"
+    expect rows_with(aoi, item_body(life: 5, min_display: "10"))
+      == "12 (0), 16 (0) {status}, 12 (0)"
   })
 }
 
@@ -1692,8 +1679,7 @@ test "a raise stops at the most packs that leave room for a later order or recor
 // Store 1 has deliveries at 6 and 12, and a week with no sellout. On the 9th, `morning` units come
 // at 6, the noon truck comes in hour `truck`, and `sold` are sold in hour 11.
 fn record_noon_truck(truck: Int, morning: Int = 2, sold: Int = 0) {
-  _ = add_rice_ball("Ueno", [6, 12])
-  change_terms(admin(), pack: 2, shelf: 40)
+  _ = add_item(admin(), add_store("Ueno", [6, 12]), item_body(pack: 2, shelf: 40))
   record_days(salmon, first_week, """
     \{"hour":6,"delivered":12},\{"hour":7,"sold":2},\{"hour":11,"sold":8},
     \{"hour":12,"delivered":12,"sold":8},\{"hour":18,"sold":4},\{"hour":5,"discarded":2}
@@ -1768,17 +1754,16 @@ fn after_a_bare_tuesday() -> List<Text> {
 }
 
 test "a day is still bare when the next day's truck comes early in its last hour" {
-  with_server(() => {
-    item = add_rice_ball("Ueno")
-    record_days(item, ["11-02"], usual_day())
+  with_salmon([6], rice_ball, _ => {
+    record_days(salmon, ["11-02"], usual_day())
     receive_tuesday(admin(), [(5, 20)])
-    expect close(admin(), item, november(3), 20).status() == 200
+    expect close(admin(), salmon, november(3), 20).status() == 200
     record_days(
-      item,
+      salmon,
       ["11-04"],
       `{"hour":7,"sold":9},{"hour":12,"sold":9},{"hour":23,"discarded":2}`,
     )
-    record_days(item, ["11-05", "11-06", "11-07", "11-08", "11-09"], usual_day())
+    record_days(salmon, ["11-05", "11-06", "11-07", "11-08", "11-09"], usual_day())
 
     expect missed_on("11-03") == ["18.00", "1", "0"] and empty_hours_on("11-03") == 24
     expect after_a_bare_tuesday() == ["23.28", "18", "18 (0)"]
@@ -1804,7 +1789,8 @@ fn draw_hours(edit rng: random.Rng, schedule: [Int]) -> List<sheet.Hour> {
 
 // Records the hours in a new store. Returns all that's then said of its shelf and its demand.
 fn demand_shown(name: Str, schedule: List<Int>, hours: [sheet.Hour]) -> List<Text> {
-  item = add_rice_ball(name, schedule)
+  store = add_store(name, schedule)
+  item = add_item(admin(), store, rice_ball)
   var shown = List<Text>()
   for day in 0..days_drawn {
     entries = List.filled_by(24, slot => entry_for(schedule[0] + slot, hours[24 * day + slot]))
@@ -1813,7 +1799,6 @@ fn demand_shown(name: Str, schedule: List<Int>, hours: [sheet.Hour]) -> List<Tex
     for slot in 0..24 { shown.push(closed.text_at("hours.{slot}.shelf")) }
   }
 
-  store = item.split('/').get(2) else panic("an item's path has its store")
   weekly_table = report("/stores/{store}/table", "11-02", "11-08")
   for row in 0..7 * schedule.size {
     for field in ["figures.missed", "figures.empty_hours", "figures.sellout_days", "suggested"] {
@@ -1847,15 +1832,14 @@ test "trucks that come just before they're due hide no empty shelf, and no deman
 
 // Tuesday the 3rd gets no truck, and Monday's last two units are discarded in its hour `cleared`.
 fn record_leftovers(cleared: Int) {
-  item = add_rice_ball("Ueno")
-  _ = enter(admin(), item, november(2), `{"hour":7,"delivered":20,"sold":9},{"hour":12,"sold":9}`)
-  expect close(admin(), item, november(2), 2).status() == 200
-  record_days(item, ["11-03"], "\{\"hour\":{cleared},\"discarded\":2}")
-  record_days(item, ["11-04", "11-05", "11-06", "11-07", "11-08", "11-09"], usual_day())
+  _ = enter(admin(), salmon, november(2), `{"hour":7,"delivered":20,"sold":9},{"hour":12,"sold":9}`)
+  expect close(admin(), salmon, november(2), 2).status() == 200
+  record_days(salmon, ["11-03"], "\{\"hour\":{cleared},\"discarded\":2}")
+  record_days(salmon, ["11-04", "11-05", "11-06", "11-07", "11-08", "11-09"], usual_day())
 }
 
 test "a day is bare though leftovers were discarded in its first hour" {
-  with_server(() => {
+  with_salmon([6], rice_ball, _ => {
     record_leftovers(cleared: 6)
     expect missed_on("11-03") == ["17.25", "1", "0"] and empty_hours_on("11-03") == 23
     expect after_a_bare_tuesday() == ["21.70", "18", "18 (0)"]
@@ -1863,22 +1847,22 @@ test "a day is bare though leftovers were discarded in its first hour" {
 }
 
 test "a day with 18 empty hours is bare" {
-  with_server(() => {
+  with_salmon([6], rice_ball, _ => {
     record_leftovers(cleared: 11)
     expect missed_on("11-03")[0] == "13.50" and after_a_bare_tuesday()[1..] == ["18", "18 (0)"]
   })
 }
 
 test "a day with 17 empty hours goes by its own rate" {
-  with_server(() => {
+  with_salmon([6], rice_ball, _ => {
     record_leftovers(cleared: 12)
     expect missed_on("11-03")[0] == "0.17"
   })
 }
 
 test "a day that had stock for an hour and sold none is unestimated, if it's the only one" {
-  with_server(() => {
-    record_days(add_rice_ball("Ueno"), ["11-02"], `{"hour":6,"delivered":2,"discarded":2}`)
+  with_salmon([6], rice_ball, _ => {
+    record_days(salmon, ["11-02"], `{"hour":6,"delivered":2,"discarded":2}`)
     expect missed_on("11-02") == ["0.00", "0", "1"]
     expect report("/stores/1/table", "11-02", "11-02").json_at("items.0.rows.0.suggested") == "null"
     expect rows(sheet_for(admin(), 3)) == "null (null) unknown"
@@ -1962,7 +1946,7 @@ test "a moved delivery's truck stands in for the order at its old hour" {
 
 test "a delivery's orders add up, even to more than any one order can be" {
   with_a_monday(aoi => {
-    change_terms(aoi, pack: 1, shelf: 999)
+    change_item(aoi, salmon, item_body(pack: 1, shelf: 999))
     place_day(aoi, 3, [0, 999, 999])
     move_deliveries([6, 14])
     expect put_order(aoi, 3, 14, 999).status() == 200
@@ -1974,8 +1958,7 @@ test "a delivery's orders add up, even to more than any one order can be" {
 
 // Runs a scene with a clerk whose item comes in packs of 10, and has had a week of such days.
 fn with_a_slow_week(entries: Str, scene: fn(TestClient)) {
-  with_salmon(aoi => {
-    change_terms(aoi, pack: 10)
+  with_salmon(body: item_body(pack: 10), aoi => {
     record_days(salmon, first_week, entries)
     scene(aoi)
   })
@@ -2005,7 +1988,7 @@ test "a single pack needs a row with no order, and has to leave room for what's 
 
 test "a single pack that gains nothing isn't suggested" {
   with_a_slow_week(eight_a_day, aoi => {
-    change_terms(aoi, pack: 12)
+    change_item(aoi, salmon, item_body(pack: 12))
     expect rows(sheet_for(aoi, 9)) == "0 (0), 0 (0), 0 (0)"
   })
 }
@@ -2013,7 +1996,7 @@ test "a single pack that gains nothing isn't suggested" {
 test "a single pack doesn't come before the delivery whose hours need it" {
   lunch_only = `{"hour":6,"delivered":5},{"hour":12,"sold":4},{"hour":5,"discarded":1}`
   with_a_slow_week(lunch_only, aoi => {
-    change_terms(aoi, pack: 10, life: 48)
+    change_item(aoi, salmon, item_body(pack: 10, life: 48))
     expect rows(sheet_for(aoi, 9)) == "0 (0), 10 (0), 0 (6)"
   })
 }
@@ -2075,7 +2058,7 @@ test "both reports are those of the days that were recorded, in whatever order" 
     var rng = random.new(seed), totals = figures.Figures {}, open_days = 0
     (from, to) = (samples.day_at(-21), samples.day_at(-1))
     period = calendar.Period { from, to }
-    for at, item in [copy salmon, add_item(aoi, 1, "Plum")] {
+    for at, item in [copy salmon, add_item(aoi, 1, item_body("Plum"))] {
       terms = orders.Terms {
         price: rng.between(100, 300),
         cost: 100,
@@ -2084,16 +2067,9 @@ test "both reports are those of the days that were recorded, in whatever order" 
         shelf_life_hours: rng.between(4, 48),
       }
 
-      _ = aoi.put(
-        item,
-        item_body(
-          "Item {at}",
-          terms.price,
-          terms.pack_size,
-          terms.shelf_capacity,
-          terms.shelf_life_hours,
-        ),
-      )
+      orders.Terms { price, pack_size, shelf_capacity, shelf_life_hours, .. } = terms
+      body = item_body("Item {at}", price, pack_size, shelf_capacity, shelf_life_hours)
+      change_item(aoi, item, body)
 
       // Three Mondays and two Tuesdays pair up differently if they're out of order. The other days
       // are at the edges of the period, and of its reach.
@@ -2186,9 +2162,13 @@ test "nothing that a clerk is sent depends on another store's items or days" {
   for has_secrets in [false, true] {
     with_salmon(aoi => {
       ren = add_clerk("ren", add_store("Kanda"))
-      record_sellout(ren, add_item(ren, 2, "Salmon"), "2027-02-08")
+      record_sellout(ren, add_item(ren, 2, item_body()), "2027-02-08")
       if has_secrets {
-        for item in [copy salmon, add_item(aoi, 1, "Plum"), add_item(aoi, 1, "Tuna")] {
+        for item in [
+          copy salmon,
+          add_item(aoi, 1, item_body("Plum")),
+          add_item(aoi, 1, item_body("Tuna")),
+        ] {
           record_stocked_day(aoi, item, "2027-02-01")
           expect enter(aoi, item, "2027-02-09", `{"hour":6,"delivered":4}`).status() == 200
           expect aoi.put("{item}/orders/2027-02-09/11", `{"packs":1}`).status() == 200
@@ -2258,7 +2238,7 @@ fn set_up_store(name: Str) -> Customer {
   clerk = add_clerk(name, store)
   _ = admin().post("/accounts", json.object().put("name", "boss").put("role", "manager").finish())
   for food in ["salmon", "plum"] {
-    item = add_item(clerk, store, "{name}'s {food}")
+    item = add_item(clerk, store, item_body("{name}'s {food}"))
     record_stocked_day(clerk, item, "2027-02-01")
     _ = enter(clerk, item, "2027-02-02", `{"hour":6,"delivered":4}`)
     _ = clerk.put("{item}/orders/2027-02-02/11", `{"packs":1}`)
