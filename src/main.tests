@@ -5,6 +5,7 @@ import keys { FakeKeys }
 import random
 import sql
 import tasks
+import time
 import server/access_test { Customer }
 import server/db { Schema }
 import server/scenarios { Reply, TestClient, anonymous, as_user, becomes_true, wait }
@@ -235,6 +236,12 @@ fn with_salmon(
     expect add_item(aoi, 1, body) == salmon
     scene(aoi)
   })
+}
+
+// Lists `count` days running.
+fn days_from(first: Str, count: Int) -> List<Text> {
+  date = time.Date.parse(first) else panic("that's a date")
+  List.filled_by(count, at => "{date.plus_days(at) else panic("that's a date")}")
 }
 
 fn enter(clerk: TestClient, item: Str, day: Str, entries: Str) -> Reply {
@@ -688,8 +695,7 @@ fn record_steady_week(item: Steady) {
   _ = add_item(admin(), add_store("Ueno", item.deliveries), body)
   sales = item.sales.map(((hour, sold)) => "\{\"hour\":{hour},\"sold\":{sold}}").join(",")
   delivery = "\{\"hour\":6,\"delivered\":{item.sales.sum(sale => sale.1) + 1}}"
-  for date in 2..=8 {
-    day = "2026-11-0{date}"
+  for day in days_from("2026-11-02", 7) {
     _ = enter(admin(), salmon, day, [delivery, sales, `{"hour":5,"discarded":1}`].join(","))
     expect close(admin(), salmon, day, 0).status() == 200
   }
@@ -765,8 +771,9 @@ test "a week that already fits keeps its orders" {
 
 test "a holiday week cuts a long-lived item's orders, until it's kept out in README.md's ways" {
   with_salmon([6], item_body(shelf: 12, life: 72), _ => {
-    for number in 0..28 {
-      (day, sold) = ("{samples.day_at(number)}", if 7 <= number < 14 { 0 } else { 8 })
+    holidays = days_from("2027-02-08", 7)
+    for day in days_from("2027-02-01", 28) {
+      sold = if holidays.has(day) { 0 } else { 8 }
       _ = enter(admin(), salmon, day, """
         \{"hour":6,"delivered":9},\{"hour":12,"sold":{sold}},\{"hour":5,"discarded":{9 - sold}}
         """)
@@ -777,9 +784,7 @@ test "a holiday week cuts a long-lived item's orders, until it's kept out in REA
     expect units_a_week(from: "2027-02-01") == 24
     expect units_a_week(from: "2027-02-15") == 56
 
-    for number in 7..14 {
-      _ = admin().delete("{salmon}/days/{samples.day_at(number)}/count")
-    }
+    for day in holidays { _ = admin().delete("{salmon}/days/{day}/count") }
 
     expect units_a_week(from: "2027-02-01") == 56
     expect admin().get("/comparison").int_at("stores.0.open_days") == 7
@@ -865,28 +870,25 @@ fn usual_day(delivered: Int = 20) -> Text {
 
 const bare_day: Str = ""
 
-// Each date is a month and a day in 2026.
-fn record_days(item: Str, dates: [Str], entries: Str) {
-  for date in dates {
-    expect enter(admin(), item, "2026-{date}", entries).status() == 200
-    expect close(admin(), item, "2026-{date}", 0).status() == 200
+fn record_days(item: Str, days: [Text], entries: Str) {
+  for day in days {
+    expect enter(admin(), item, day, entries).status() == 200
+    expect close(admin(), item, day, 0).status() == 200
   }
 }
 
-fn report(path: Str, from: Str, to: Str) -> Reply {
-  admin().get("{path}?from=2026-{from}&to=2026-{to}")
-}
+fn report(path: Str, from: Str, to: Str) -> Reply { admin().get("{path}?from={from}&to={to}") }
 
 test "a store that's bare three days in four ranks worse than one that's stocked" {
   with_server(() => {
     [a, b, c] = ["A", "B", "C"].map(name => add_item(admin(), add_store(name, [6]), rice_ball))
       else panic("there are three")
-    record_days(a, ["11-02"], usual_day())
-    record_days(a, ["11-03", "11-04", "11-05"], bare_day)
-    record_days(b, ["11-02", "11-03", "11-04", "11-05"], usual_day(delivered: 21))
-    record_days(c, ["11-02", "11-03", "11-04", "11-05"], bare_day)
+    record_days(a, ["2026-11-02"], usual_day())
+    record_days(a, days_from("2026-11-03", 3), bare_day)
+    record_days(b, days_from("2026-11-02", 4), usual_day(delivered: 21))
+    record_days(c, days_from("2026-11-02", 4), bare_day)
 
-    compared = report("/comparison", "11-02", "11-05")
+    compared = report("/comparison", "2026-11-02", "2026-11-05")
     expect [0, 1, 2].map(at => compared.text_at("stores.{at}.name")) == ["C", "A", "B"]
     expect [0, 1, 2].map(at => compared.json_at("stores.{at}.loss_percent"))
       == ["null", "118.52", "22.22"]
@@ -895,7 +897,7 @@ test "a store that's bare three days in four ranks worse than one that's stocked
     ) == ["60.00", "3200.00", "78", "4", "0"]
     expect compared.int_at("stores.0.figures.unestimated_days") == 4
 
-    shown = report("/stores/1/table", "11-02", "11-05")
+    shown = report("/stores/1/table", "2026-11-02", "2026-11-05")
     for row in 0..7 {
       expect shown.int_at("items.0.rows.{row}.suggested.units") == 18
     }
@@ -905,8 +907,8 @@ test "a store that's bare three days in four ranks worse than one that's stocked
 }
 
 // What store 1 missed on one day, and its rough and unestimated days.
-fn missed_on(date: Str) -> List<Text> {
-  compared = report("/comparison", date, date)
+fn missed_on(day: Str) -> List<Text> {
+  compared = report("/comparison", day, day)
   ["missed", "rough_days", "unestimated_days"].map(
     name => compared.json_at("stores.0.figures.{name}")
   )
@@ -914,32 +916,32 @@ fn missed_on(date: Str) -> List<Text> {
 
 test "a bare day misses the average of days outside the period, and gives no suggestion" {
   with_salmon([6], rice_ball, _ => {
-    record_days(salmon, ["11-02"], usual_day())
-    record_days(salmon, ["11-03"], `{"hour":6,"delivered":6},{"hour":7,"sold":6}`)
-    record_days(salmon, ["11-04"], bare_day)
+    record_days(salmon, ["2026-11-02"], usual_day())
+    record_days(salmon, ["2026-11-03"], `{"hour":6,"delivered":6},{"hour":7,"sold":6}`)
+    record_days(salmon, ["2026-11-04"], bare_day)
 
-    shown = report("/stores/1/table", "11-04", "11-04")
+    shown = report("/stores/1/table", "2026-11-04", "2026-11-04")
     expect shown.json_at("items.0.rows.2.figures.missed") == "12.00"
     expect shown.json_at("items.0.rows.2.figures.loss_yen") == "600.00"
     for row in 0..7 {
       expect shown.json_at("items.0.rows.{row}.suggested") == "null"
     }
 
-    expect ["11-02", "11-03", "11-04"].map(date => missed_on(date)[0]) == ["6.00", "66.64", "12.00"]
+    expect days_from("2026-11-02", 3).map(day => missed_on(day)[0]) == ["6.00", "66.64", "12.00"]
   })
 }
 
 test "a bare day's missed sales are spread evenly over its deliveries' hours, and marked as rough" {
   with_salmon([6, 11, 17], rice_ball, _ => {
-    record_days(salmon, ["11-02"], bare_day)
+    record_days(salmon, ["2026-11-02"], bare_day)
     record_days(
       salmon,
-      ["11-03"],
+      ["2026-11-03"],
       `{"hour":6,"delivered":12},{"hour":12,"sold":10},{"hour":23,"discarded":2}`,
     )
 
-    shown = report("/stores/1/table", "11-02", "11-02")
-    text = report("/stores/1/table.txt", "11-02", "11-02").body
+    shown = report("/stores/1/table", "2026-11-02", "2026-11-02")
+    text = report("/stores/1/table.txt", "2026-11-02", "2026-11-02").body
     for row, units in ["2.10", "2.52", "5.46"] {
       expect shown.json_at("items.0.rows.{row}.figures.missed") == units
       expect text.contains(" ~{units} ")
@@ -949,44 +951,44 @@ test "a bare day's missed sales are spread evenly over its deliveries' hours, an
 
 test "a bare day is unestimated once the item has been off the shelf for over four weeks" {
   with_salmon([6], rice_ball, _ => {
-    record_days(salmon, ["11-02"], usual_day())
-    record_days(salmon, ["11-30", "12-01"], bare_day)
-    expect missed_on("11-30") == ["18.00", "1", "0"]
-    expect missed_on("12-01") == ["0.00", "0", "1"]
+    record_days(salmon, ["2026-11-02"], usual_day())
+    record_days(salmon, ["2026-11-30", "2026-12-01"], bare_day)
+    expect missed_on("2026-11-30") == ["18.00", "1", "0"]
+    expect missed_on("2026-12-01") == ["0.00", "0", "1"]
   })
 }
 
 test "a bare day is only estimated from another once that's closed" {
   with_salmon([6], rice_ball, _ => {
     _ = enter(admin(), salmon, "2026-11-02", usual_day())
-    record_days(salmon, ["11-03"], bare_day)
-    expect missed_on("11-03") == ["0.00", "0", "1"]
+    record_days(salmon, ["2026-11-03"], bare_day)
+    expect missed_on("2026-11-03") == ["0.00", "0", "1"]
 
     _ = close(admin(), salmon, "2026-11-02", 0)
-    expect missed_on("11-03") == ["18.00", "1", "0"]
+    expect missed_on("2026-11-03") == ["18.00", "1", "0"]
   })
 }
 
 test "a bare day misses something even if the days near it sold nothing" {
   with_salmon([6], rice_ball, _ => {
-    record_days(salmon, ["11-02"], `{"hour":6,"delivered":2},{"hour":23,"discarded":2}`)
-    record_days(salmon, ["11-03"], bare_day)
-    expect missed_on("11-03") == ["0.24", "1", "0"]
+    record_days(salmon, ["2026-11-02"], `{"hour":6,"delivered":2},{"hour":23,"discarded":2}`)
+    record_days(salmon, ["2026-11-03"], bare_day)
+    expect missed_on("2026-11-03") == ["0.24", "1", "0"]
   })
 }
 
 test "a bare day that has a pattern isn't rough, and gives a suggestion" {
   with_salmon([6], rice_ball, _ => {
-    record_days(salmon, ["11-02"], usual_day())
+    record_days(salmon, ["2026-11-02"], usual_day())
     record_days(
       salmon,
-      ["11-03"],
+      ["2026-11-03"],
       `{"hour":6,"delivered":12},{"hour":12,"sold":10},{"hour":5,"discarded":2}`,
     )
-    record_days(salmon, ["11-04"], bare_day)
-    expect missed_on("11-04") == ["10.23", "0", "0"]
+    record_days(salmon, ["2026-11-04"], bare_day)
+    expect missed_on("2026-11-04") == ["10.23", "0", "0"]
 
-    shown = report("/stores/1/table", "11-04", "11-04")
+    shown = report("/stores/1/table", "2026-11-04", "2026-11-04")
     for row in 0..7 {
       expect shown.int_at("items.0.rows.{row}.suggested.units") == 10
     }
@@ -994,38 +996,35 @@ test "a bare day that has a pattern isn't rough, and gives a suggestion" {
 }
 
 // ## Placed orders
-// A date here is a day of November 2026.
 
-fn november(date: Int) -> Text { "2026-11-{date.zero_pad(2)}" }
-
-fn record_monday(clerk: TestClient, date: Int, morning: Int) {
-  _ = enter(clerk, salmon, november(date), """
+fn record_monday(clerk: TestClient, day: Str, morning: Int) {
+  _ = enter(clerk, salmon, day, """
     \{"hour":6,"delivered":{morning + 4}},\{"hour":7,"sold":{morning}},\{"hour":11,"delivered":12},
     \{"hour":12,"sold":8},\{"hour":18,"sold":6},\{"hour":5,"discarded":2}
     """)
 
-  expect close(clerk, salmon, november(date), 0).status() == 200
+  expect close(clerk, salmon, day, 0).status() == 200
 }
 
 // Runs a scene with a clerk whose only item has one closed day, the 2nd.
 fn with_a_monday(scene: fn(TestClient)) {
   with_salmon(aoi => {
-    record_monday(aoi, 2, morning: 4)
+    record_monday(aoi, "2026-11-02", morning: 4)
     scene(aoi)
   })
 }
 
-fn put_order(clerk: TestClient, date: Int, hour: Int, packs: Int) -> Reply {
-  clerk.put("{salmon}/orders/{november(date)}/{hour}", "\{\"packs\":{packs}}")
+fn put_order(clerk: TestClient, day: Str, hour: Int, packs: Int) -> Reply {
+  clerk.put("{salmon}/orders/{day}/{hour}", "\{\"packs\":{packs}}")
 }
 
-fn withdraw(clerk: TestClient, date: Int, hour: Int) {
-  expect clerk.delete("{salmon}/orders/{november(date)}/{hour}").status() == 204
+fn withdraw(clerk: TestClient, day: Str, hour: Int) {
+  expect clerk.delete("{salmon}/orders/{day}/{hour}").status() == 204
 }
 
-fn place_day(clerk: TestClient, date: Int, packs: [Int; 3]) {
+fn place_day(clerk: TestClient, day: Str, packs: [Int; 3]) {
   for at, hour in [6, 11, 17] {
-    expect put_order(clerk, date, hour, packs[at]).status() == 200
+    expect put_order(clerk, day, hour, packs[at]).status() == 200
   }
 }
 
@@ -1043,33 +1042,37 @@ test "an order is placed, replaced and withdrawn, and leaves the others alone" {
       "{add_item(aoi, 1, item_body("Plum", shelf: 40))}/orders/2026-11-03/11",
       `{"packs":10}`,
     )
-    place_day(aoi, 3, usual_packs)
-    expect put_order(aoi, 4, 11, 5).body == `{"day":"2026-11-04","hour":11,"packs":5,"units":20}`
-    expect put_order(aoi, 3, 17, 0).status() == 200
-    for _ in 0..2 { withdraw(aoi, 3, 11) }
+    place_day(aoi, "2026-11-03", usual_packs)
+    expect put_order(aoi, "2026-11-04", 11, 5).body
+      == `{"day":"2026-11-04","hour":11,"packs":5,"units":20}`
+    expect put_order(aoi, "2026-11-03", 17, 0).status() == 200
+    for _ in 0..2 { withdraw(aoi, "2026-11-03", 11) }
     expect saved_units() == [4, 0, 20, 40]
   })
 }
 
 test "an order needs a delivery's hour, packs that fit the shelf, and a day that isn't closed" {
   with_a_monday(aoi => {
-    for hour in [7, 24, -1] { expect put_order(aoi, 3, hour, 1).status() == 400 }
-    for packs in [6, -1, Int.max_value()] { expect put_order(aoi, 3, 6, packs).status() == 400 }
-    refused = put_order(aoi, 2, 6, 1)
+    for hour in [7, 24, -1] { expect put_order(aoi, "2026-11-03", hour, 1).status() == 400 }
+    for packs in [6, -1, Int.max_value()] {
+      expect put_order(aoi, "2026-11-03", 6, packs).status() == 400
+    }
+
+    refused = put_order(aoi, "2026-11-02", 6, 1)
     expect refused.status() == 409 and refused.text_at("code") == "day_closed"
     expect saved_units().is_empty()
 
     _ = aoi.delete("{salmon}/days/2026-11-02/count")
-    expect put_order(aoi, 2, 6, 1).status() == 200
+    expect put_order(aoi, "2026-11-02", 6, 1).status() == 200
   })
 }
 
 test "an order can be withdrawn after its day has closed and its delivery has moved" {
   with_a_monday(aoi => {
-    place_day(aoi, 3, usual_packs)
-    expect close(aoi, salmon, november(3), 0).status() == 200
+    place_day(aoi, "2026-11-03", usual_packs)
+    expect close(aoi, salmon, "2026-11-03", 0).status() == 200
     move_deliveries([6, 15])
-    withdraw(aoi, 3, 11)
+    withdraw(aoi, "2026-11-03", 11)
     expect saved_units() == [4, 8]
   })
 }
@@ -1083,7 +1086,7 @@ test "orders change no day's record, table or comparison" {
     ]
 
     before = paths.map(path => admin().get(path).body)
-    for _ in 0..2 { place_day(aoi, 3, usual_packs) }
+    for _ in 0..2 { place_day(aoi, "2026-11-03", usual_packs) }
     expect paths.map(path => admin().get(path).body) == before
     expect aoi.get("{salmon}/days/2026-11-03").status() == 404
   })
@@ -1092,7 +1095,7 @@ test "orders change no day's record, table or comparison" {
 test "clerks who order at once leave one order for each delivery" {
   with_a_monday(aoi => {
     statuses = simulate(only: [], () => {
-      tasks.map_index(3, i => put_order(aoi, 3, [6, 6, 11][i], i + 1).status())
+      tasks.map_index(3, i => put_order(aoi, "2026-11-03", [6, 6, 11][i], i + 1).status())
     })
 
     expect statuses == [200, 200, 200]
@@ -1102,11 +1105,11 @@ test "clerks who order at once leave one order for each delivery" {
 
 // ## The order sheet
 
-fn sheet_for(clerk: TestClient, date: Int, query: Str = "") -> Reply {
-  clerk.get("/stores/1/order-sheet?day={november(date)}&{query}")
+fn sheet_for(clerk: TestClient, day: Str, query: Str = "") -> Reply {
+  clerk.get("/stores/1/order-sheet?day={day}&{query}")
 }
 
-fn only(date: Int) -> Text { "from={november(date)}&to={november(date)}" }
+fn only(day: Str) -> Text { "from={day}&to={day}" }
 
 // The first item's `stock`, `expired` and `unordered`.
 fn counts(shown: Reply) -> Text {
@@ -1114,7 +1117,7 @@ fn counts(shown: Reply) -> Text {
 }
 
 fn enter_tuesday(clerk: TestClient, entries: Str) {
-  expect enter(clerk, salmon, november(3), entries).status() == 200
+  expect enter(clerk, salmon, "2026-11-03", entries).status() == 200
 }
 
 const slow_tuesday: Str = """
@@ -1124,26 +1127,28 @@ const slow_tuesday: Str = """
 
 test "an item starts at its latest closed day among the seven before" {
   with_a_monday(aoi => {
-    expect [2, 3, 4, 9, 10].map(date => counts(sheet_for(aoi, date)))
-      == ["null null null", "0 0 0", "0 0 3", "0 0 18", "null null null"]
+    expect ["2026-11-02", "2026-11-03", "2026-11-04", "2026-11-09", "2026-11-10"].map(
+      day => counts(sheet_for(aoi, day))
+    ) == ["null null null", "0 0 0", "0 0 3", "0 0 18", "null null null"]
 
     enter_tuesday(aoi, slow_tuesday)
-    expect close(aoi, salmon, november(3), 12).status() == 200
-    expect [3, 4, 10].map(date => counts(sheet_for(aoi, date))) == ["0 0 0", "12 0 0", "12 0 18"]
+    expect close(aoi, salmon, "2026-11-03", 12).status() == 200
+    expect ["2026-11-03", "2026-11-04", "2026-11-10"].map(day => counts(sheet_for(aoi, day)))
+      == ["0 0 0", "12 0 0", "12 0 18"]
   })
 }
 
 test "`through` moves the start only if the day before has an open record" {
   with_a_monday(aoi => {
-    expect counts(sheet_for(aoi, 4, "through=22")) == "0 0 3"
+    expect counts(sheet_for(aoi, "2026-11-04", "through=22")) == "0 0 3"
 
     enter_tuesday(aoi, `{"hour":6,"delivered":8},{"hour":16,"sold":1},{"hour":5,"sold":2}`)
-    expect [15, 16, 4, 5].map(hour => counts(sheet_for(aoi, 4, "through={hour}")))
+    expect [15, 16, 4, 5].map(hour => counts(sheet_for(aoi, "2026-11-04", "through={hour}")))
       == ["8 0 2", "7 0 1", "7 0 1", "5 5 0"]
-    expect counts(sheet_for(aoi, 5, "through=15")) == "0 0 5"
+    expect counts(sheet_for(aoi, "2026-11-05", "through=15")) == "0 0 5"
 
-    expect close(aoi, salmon, november(3), 5).status() == 200
-    expect counts(sheet_for(aoi, 4, "through=15")) == "5 5 0"
+    expect close(aoi, salmon, "2026-11-03", 5).status() == 200
+    expect counts(sheet_for(aoi, "2026-11-04", "through=15")) == "5 5 0"
   })
 }
 
@@ -1151,18 +1156,18 @@ test "stock that keeps for a week is dated by deliveries from two weeks before t
   with_a_monday(aoi => {
     change_item(aoi, salmon, item_body(life: 168))
     enter_tuesday(aoi, `{"hour":6,"delivered":3},{"hour":7,"delivered":5}`)
-    expect close(aoi, salmon, november(9), 8).status() == 200
-    expect counts(sheet_for(aoi, 16)) == "8 3 18"
+    expect close(aoi, salmon, "2026-11-09", 8).status() == 200
+    expect counts(sheet_for(aoi, "2026-11-16")) == "8 3 18"
   })
 }
 
 test "the sheet needs a day, an hour of the clock and a period that runs forward" {
   with_a_monday(aoi => {
-    shown = sheet_for(aoi, 3)
+    shown = sheet_for(aoi, "2026-11-03")
     expect (shown.text_at("from"), shown.text_at("to")) == ("2026-10-06", "2026-11-02")
     expect aoi.get("/stores/1/order-sheet").status() == 400
-    expect sheet_for(aoi, 3, "through=24").status() == 400
-    expect sheet_for(aoi, 3, "from=2026-11-03").status() == 400
+    expect sheet_for(aoi, "2026-11-03", "through=24").status() == 400
+    expect sheet_for(aoi, "2026-11-03", "from=2026-11-03").status() == 400
     expect aoi.get("/stores/1/order-sheet?day=2000-01-01").status() == 400
     expect aoi.get("/stores/1/order-sheet?day=2999-12-31").status() == 200
   })
@@ -1171,10 +1176,10 @@ test "the sheet needs a day, an hour of the clock and a period that runs forward
 test "the sheet can be narrowed and paged, and has items with nothing recorded" {
   with_a_monday(aoi => {
     _ = aoi.put("{add_item(aoi, 1, item_body("Plum"))}/orders/2026-11-03/6", `{"packs":1}`)
-    first = sheet_for(aoi, 4, "limit=1")
+    first = sheet_for(aoi, "2026-11-04", "limit=1")
     expect first.int_at("items.size") == 1 and counts(first) == "0 0 3"
     for query in ["after={first.text_at("next")}", "item=2"] {
-      plum = sheet_for(aoi, 3, query)
+      plum = sheet_for(aoi, "2026-11-03", query)
       expect plum.text_at("items.0.name") == "Plum"
       expect [0, 1].map(at => plum.text_at("items.0.rows.{at}.status")) == ["placed", "unknown"]
     }
@@ -1197,30 +1202,31 @@ fn rows(shown: Reply) -> Text {
 
 test "a recorded delivery comes in place of its order, and sales after the start are ignored" {
   with_a_monday(aoi => {
-    place_day(aoi, 3, [3, 4, 0])
-    expect rows(sheet_for(aoi, 3)) == "12 (0) placed, 16 (8) placed overfull, 0 (16) placed"
+    place_day(aoi, "2026-11-03", [3, 4, 0])
+    expect rows(sheet_for(aoi, "2026-11-03"))
+      == "12 (0) placed, 16 (8) placed overfull, 0 (16) placed"
 
     enter_tuesday(aoi, `{"hour":6,"delivered":5,"sold":5},{"hour":9,"delivered":3}`)
-    expect rows(sheet_for(aoi, 3)) == "8 (0) delivered, 16 (4) placed, 0 (12) placed"
+    expect rows(sheet_for(aoi, "2026-11-03")) == "8 (0) delivered, 16 (4) placed, 0 (12) placed"
   })
 }
 
 test "orders come at their nearest delivery's hour when the store's deliveries move" {
   with_a_monday(aoi => {
-    place_day(aoi, 3, [0, 3, 2])
+    place_day(aoi, "2026-11-03", [0, 3, 2])
     move_deliveries([6, 15])
 
     // The twelve from 11 and the eight from 17 both come at 15.
-    expect rows(sheet_for(aoi, 3)) == "0 (0) placed, 20 (0) placed"
+    expect rows(sheet_for(aoi, "2026-11-03")) == "0 (0) placed, 20 (0) placed"
   })
 }
 
 test "with no start or no usable day, the rows have only what's known without a replay" {
   with_a_monday(aoi => {
-    (date, query) = each((10, ""), (3, "to=2026-11-01"))
-    place_day(aoi, date, [0, 1, 5])
+    (day, query) = each(("2026-11-10", ""), ("2026-11-03", "to=2026-11-01"))
+    place_day(aoi, day, [0, 1, 5])
     change_item(aoi, salmon, item_body(shelf: 19))
-    shown = sheet_for(aoi, date, query)
+    shown = sheet_for(aoi, day, query)
     expect rows(shown) == "0 (null) placed, 4 (null) placed, 20 (null) placed overfull"
     expect [0, 1].map(at => shown.json_at("items.0.rows.{at}.overfull")) == ["false", "null"]
   })
@@ -1230,7 +1236,7 @@ const from_empty: Str = "4 (0), 8 (0), 8 (0)"
 
 test "the sheet suggests each delivery's packs, if the item has a start and a usable day" {
   with_a_monday(aoi => {
-    expect sheet_for(aoi, 3).json_at("items.0")
+    expect sheet_for(aoi, "2026-11-03").json_at("items.0")
       == [
         `{"id":1,"name":"Salmon","stock":0,"expired":0,"unordered":0,"through_ignored":false,`,
         `"rows":[`,
@@ -1238,11 +1244,11 @@ test "the sheet suggests each delivery's packs, if the item has a start and a us
         `{"hour":11,"status":"suggested","packs":2,"units":8,"on_shelf":0,"overfull":false},`,
         `{"hour":17,"status":"suggested","packs":2,"units":8,"on_shelf":0,"overfull":false}]}`,
       ].join("")
-    expect rows(sheet_for(aoi, 9)) == from_empty
+    expect rows(sheet_for(aoi, "2026-11-09")) == from_empty
 
     unknown = "null (null) unknown, null (null) unknown, null (null) unknown"
-    expect rows(sheet_for(aoi, 10)) == unknown
-    expect summary(sheet_for(aoi, 3, only(1))) == "0 0 0: {unknown}"
+    expect rows(sheet_for(aoi, "2026-11-10")) == unknown
+    expect summary(sheet_for(aoi, "2026-11-03", only("2026-11-01"))) == "0 0 0: {unknown}"
   })
 }
 
@@ -1250,24 +1256,25 @@ fn summary(shown: Reply) -> Text { "{counts(shown)}: {rows(shown)}" }
 
 test "suggestions allow for the day before's orders, as they're placed, replaced and withdrawn" {
   with_a_monday(aoi => {
-    expect summary(sheet_for(aoi, 4)) == "0 0 3: {from_empty}"
-    for _ in 0..2 { place_day(aoi, 3, usual_packs) }
-    expect summary(sheet_for(aoi, 4)) == "0 0 0: 4 (2), 8 (2), 4 (2)"
-    _ = put_order(aoi, 3, 17, 0)
-    expect summary(sheet_for(aoi, 4)) == "0 0 0: {from_empty}"
-    withdraw(aoi, 3, 17)
-    expect summary(sheet_for(aoi, 4)) == "0 0 1: {from_empty}"
+    expect summary(sheet_for(aoi, "2026-11-04")) == "0 0 3: {from_empty}"
+    for _ in 0..2 { place_day(aoi, "2026-11-03", usual_packs) }
+    expect summary(sheet_for(aoi, "2026-11-04")) == "0 0 0: 4 (2), 8 (2), 4 (2)"
+    _ = put_order(aoi, "2026-11-03", 17, 0)
+    expect summary(sheet_for(aoi, "2026-11-04")) == "0 0 0: {from_empty}"
+    withdraw(aoi, "2026-11-03", 17)
+    expect summary(sheet_for(aoi, "2026-11-04")) == "0 0 1: {from_empty}"
   })
 }
 
 test "after a slow day the sheet orders less, and placing that changes no figure" {
   with_a_monday(aoi => {
-    place_day(aoi, 3, usual_packs)
+    place_day(aoi, "2026-11-03", usual_packs)
     enter_tuesday(aoi, slow_tuesday)
-    expect summary(sheet_for(aoi, 4, "through=22")) == "12 0 0: 0 (12), 0 (8), 8 (0)"
-    expect summary(sheet_for(aoi, 4)) == "0 0 0: 4 (2), 8 (2), 4 (2)"
-    place_day(aoi, 4, [0, 0, 2])
-    expect rows(sheet_for(aoi, 4, "through=22")) == "0 (12) placed, 0 (8) placed, 8 (0) placed"
+    expect summary(sheet_for(aoi, "2026-11-04", "through=22")) == "12 0 0: 0 (12), 0 (8), 8 (0)"
+    expect summary(sheet_for(aoi, "2026-11-04")) == "0 0 0: 4 (2), 8 (2), 4 (2)"
+    place_day(aoi, "2026-11-04", [0, 0, 2])
+    expect rows(sheet_for(aoi, "2026-11-04", "through=22"))
+      == "0 (12) placed, 0 (8) placed, 8 (0) placed"
   })
 }
 
@@ -1275,53 +1282,54 @@ test "expired stock neither sells nor takes room" {
   with_a_monday(aoi => {
     change_item(aoi, salmon, item_body(life: 18))
     enter_tuesday(aoi, `{"hour":6,"delivered":8},{"hour":17,"delivered":8},{"hour":7,"sold":4}`)
-    expect close(aoi, salmon, november(3), 12).status() == 200
-    expect summary(sheet_for(aoi, 4, only(2))) == "12 4 0: 0 (8), 8 (0), 8 (0)"
+    expect close(aoi, salmon, "2026-11-03", 12).status() == 200
+    expect summary(sheet_for(aoi, "2026-11-04", only("2026-11-02")))
+      == "12 4 0: 0 (8), 8 (0), 8 (0)"
   })
 }
 
 test "a suggestion leaves room for a later order, whose units outlast a change of pack size" {
   with_a_monday(aoi => {
     change_item(aoi, salmon, item_body(life: 72))
-    expect rows(sheet_for(aoi, 3)) == from_empty
-    _ = put_order(aoi, 4, 6, 5)
-    expect rows(sheet_for(aoi, 3)) == "4 (0), 8 (0), 4 (0)"
+    expect rows(sheet_for(aoi, "2026-11-03")) == from_empty
+    _ = put_order(aoi, "2026-11-04", 6, 5)
+    expect rows(sheet_for(aoi, "2026-11-03")) == "4 (0), 8 (0), 4 (0)"
 
-    withdraw(aoi, 4, 6)
-    _ = (put_order(aoi, 3, 6, 3), put_order(aoi, 3, 11, 4))
+    withdraw(aoi, "2026-11-04", 6)
+    _ = (put_order(aoi, "2026-11-03", 6, 3), put_order(aoi, "2026-11-03", 11, 4))
     for pack in [4, 2] {
       change_item(aoi, salmon, item_body(pack: pack, life: 72))
-      expect rows(sheet_for(aoi, 3)) == "12 (0) placed, 16 (8) placed overfull, 0 (16)"
+      expect rows(sheet_for(aoi, "2026-11-03")) == "12 (0) placed, 16 (8) placed overfull, 0 (16)"
     }
   })
 }
 
 test "a late truck's order comes at the start, until its delivery is recorded" {
   with_a_monday(aoi => {
-    place_day(aoi, 3, usual_packs)
+    place_day(aoi, "2026-11-03", usual_packs)
     enter_tuesday(aoi, `{"hour":6,"delivered":4},{"hour":7,"sold":4}`)
     enter_tuesday(aoi, `{"hour":11,"delivered":8},{"hour":12,"sold":8}`)
-    expect summary(sheet_for(aoi, 4, "through=18")) == "0 0 0: 0 (8), 4 (4), 8 (0)"
-    expect summary(sheet_for(aoi, 4, "through=5")) == "0 0 0: {from_empty}"
+    expect summary(sheet_for(aoi, "2026-11-04", "through=18")) == "0 0 0: 0 (8), 4 (4), 8 (0)"
+    expect summary(sheet_for(aoi, "2026-11-04", "through=5")) == "0 0 0: {from_empty}"
     enter_tuesday(aoi, `{"hour":19,"delivered":4}`)
-    expect summary(sheet_for(aoi, 4, "through=19")) == "4 0 0: 0 (4), 8 (0), 8 (0)"
+    expect summary(sheet_for(aoi, "2026-11-04", "through=19")) == "4 0 0: 0 (4), 8 (0), 8 (0)"
   })
 }
 
 test "the sheet orders for what a day missed too" {
   with_a_monday(aoi => {
     enter_tuesday(aoi, `{"hour":6,"delivered":4},{"hour":7,"sold":4}`)
-    expect close(aoi, salmon, november(3), 0).status() == 200
-    expect rows(sheet_for(aoi, 4, only(3))) == "8 (0), 8 (3), 4 (3)"
+    expect close(aoi, salmon, "2026-11-03", 0).status() == 200
+    expect rows(sheet_for(aoi, "2026-11-04", only("2026-11-03"))) == "8 (0), 8 (3), 4 (3)"
   })
 }
 
 test "a suggestion loses least over all the replays" {
   with_a_monday(aoi => {
-    record_monday(aoi, 9, morning: 8)
-    expect rows(sheet_for(aoi, 16)) == "8 (0), 8 (4), 8 (4)"
+    record_monday(aoi, "2026-11-09", morning: 8)
+    expect rows(sheet_for(aoi, "2026-11-16")) == "8 (0), 8 (4), 8 (4)"
     change_item(aoi, salmon, item_body(life: 5))
-    expect rows(sheet_for(aoi, 16)) == "4 (0), 8 (0), 4 (0)"
+    expect rows(sheet_for(aoi, "2026-11-16")) == "4 (0), 8 (0), 4 (0)"
   })
 }
 
@@ -1330,21 +1338,21 @@ test "orders count up to seven days after the sheet's day" {
     change_item(aoi, salmon, item_body(shelf: 200, life: 168))
 
     // This lasts just until the 10th, so what the 3rd leaves over is still there then.
-    _ = put_order(aoi, 4, 6, 27)
-    _ = put_order(aoi, 10, 6, 50)
-    expect rows(sheet_for(aoi, 3)) == "4 (0), 8 (0), 4 (0)"
-    _ = (put_order(aoi, 10, 6, 5), put_order(aoi, 11, 6, 50))
-    expect rows(sheet_for(aoi, 3)) == from_empty
+    _ = put_order(aoi, "2026-11-04", 6, 27)
+    _ = put_order(aoi, "2026-11-10", 6, 50)
+    expect rows(sheet_for(aoi, "2026-11-03")) == "4 (0), 8 (0), 4 (0)"
+    _ = (put_order(aoi, "2026-11-10", 6, 5), put_order(aoi, "2026-11-11", 6, 50))
+    expect rows(sheet_for(aoi, "2026-11-03")) == from_empty
   })
 }
 
 test "a suggestion doesn't make the row of an order overfull after its delivery has moved" {
   with_a_monday(aoi => {
     change_item(aoi, salmon, item_body(pack: 10))
-    _ = put_order(aoi, 3, 17, 2)
-    expect rows(sheet_for(aoi, 3)) == "10 (0), 0 (6), 20 (0) placed"
+    _ = put_order(aoi, "2026-11-03", 17, 2)
+    expect rows(sheet_for(aoi, "2026-11-03")) == "10 (0), 0 (6), 20 (0) placed"
     move_deliveries([6, 11])
-    expect rows(sheet_for(aoi, 3)) == "0 (0), 20 (0) placed"
+    expect rows(sheet_for(aoi, "2026-11-03")) == "0 (0), 20 (0) placed"
   })
 }
 
@@ -1353,8 +1361,8 @@ test "the sheet prints a line for each item, with its warnings" {
     _ = add_item(aoi, 1, item_body("Plum\nrice"))
     change_item(aoi, salmon, item_body(life: 18))
     enter_tuesday(aoi, `{"hour":6,"delivered":8},{"hour":15,"delivered":8},{"hour":7,"sold":4}`)
-    _ = enter(aoi, salmon, november(4), `{"hour":6,"delivered":4}`)
-    _ = put_order(aoi, 4, 11, 5)
+    _ = enter(aoi, salmon, "2026-11-04", `{"hour":6,"delivered":4}`)
+    _ = put_order(aoi, "2026-11-04", 11, 5)
 
     path = "/stores/1/order-sheet.txt?day=2026-11-04&through=23"
     expect aoi.get(path).body == """
@@ -1372,11 +1380,16 @@ test "the sheet prints a line for each item, with its warnings" {
 
 test "the night's ordering in README.md" {
   with_salmon(body: item_body(shelf: 40), aoi => {
-    record_stocked_day(aoi, salmon, november(2))
-    record_sellout(aoi, salmon, november(9))
-    _ = enter(aoi, salmon, november(10), """
-      \{"hour":6,"delivered":4},\{"hour":7,"sold":4},\{"hour":11,"delivered":12},\{"hour":12,"sold":6}
-      """)
+    record_stocked_day(aoi, salmon, "2026-11-02")
+    record_sellout(aoi, salmon, "2026-11-09")
+    _ = enter(
+      aoi,
+      salmon,
+      "2026-11-10",
+      """
+        \{"hour":6,"delivered":4},\{"hour":7,"sold":4},\{"hour":11,"delivered":12},\{"hour":12,"sold":6}
+        """,
+    )
 
     path = "/stores/1/order-sheet.txt?day=2026-11-11&through=22"
     expect aoi.get(path).body.ends_with("""
@@ -1393,8 +1406,8 @@ test "the night's ordering in README.md" {
       """)
 
     change_item(aoi, salmon, item_body(shelf: 40, min_display: "0"))
-    _ = put_order(aoi, 10, 17, 0)
-    place_day(aoi, 11, [0, 4, 0])
+    _ = put_order(aoi, "2026-11-10", 17, 0)
+    place_day(aoi, "2026-11-11", [0, 4, 0])
     expect aoi.get(path).body.ends_with("Salmon      6  placed 0  placed 16  placed 0\n")
   })
 }
@@ -1415,13 +1428,17 @@ fn record_usual_tuesday(clerk: TestClient, last_truck: Int) {
   enter_tuesday(clerk, usual_sales)
 }
 
-fn tuesday_night(clerk: TestClient) -> Text { summary(sheet_for(clerk, 4, "through=22&{only(2)}")) }
+fn tuesday_night(clerk: TestClient) -> Text {
+  summary(sheet_for(clerk, "2026-11-04", "through=22&{only("2026-11-02")}"))
+}
 
-fn tuesday_rows(clerk: TestClient) -> Text { rows(sheet_for(clerk, 3, only(2))) }
+fn tuesday_rows(clerk: TestClient) -> Text {
+  rows(sheet_for(clerk, "2026-11-03", only("2026-11-02")))
+}
 
 test "a truck in the hour before it's due counts as one that's on time, ordered or not" {
   with_a_monday(aoi => {
-    if each(true, false) { place_day(aoi, 3, usual_packs) }
+    if each(true, false) { place_day(aoi, "2026-11-03", usual_packs) }
     record_usual_tuesday(aoi, last_truck: each(16, 17))
     expect tuesday_night(aoi) == "2 0 0: 4 (2), 8 (2), 4 (2)"
   })
@@ -1429,7 +1446,7 @@ test "a truck in the hour before it's due counts as one that's on time, ordered 
 
 test "an early truck is in its own row's units and `on_shelf`, and not the row's before it" {
   with_a_monday(aoi => {
-    place_day(aoi, 3, usual_packs)
+    place_day(aoi, "2026-11-03", usual_packs)
     receive_tuesday(aoi, [(10, 8)])
     expect tuesday_rows(aoi) == "4 (0) placed, 8 (8) delivered, 8 (0) placed"
     enter_tuesday(aoi, `{"hour":6,"delivered":4},{"hour":7,"sold":4}`)
@@ -1439,31 +1456,32 @@ test "an early truck is in its own row's units and `on_shelf`, and not the row's
 
 test "a day's first truck is early in the last hour of the day before" {
   with_a_monday(aoi => {
-    place_day(aoi, 3, usual_packs)
-    _ = put_order(aoi, 4, 6, 1)
+    place_day(aoi, "2026-11-03", usual_packs)
+    _ = put_order(aoi, "2026-11-04", 6, 1)
     record_usual_tuesday(aoi, last_truck: 17)
     receive_tuesday(aoi, [(5, 4)])
-    expect close(aoi, salmon, november(3), 6).status() == 200
-    expect summary(sheet_for(aoi, 4, only(2))) == "6 0 0: 4 (6) delivered, 8 (2), 4 (2)"
+    expect close(aoi, salmon, "2026-11-03", 6).status() == 200
+    expect summary(sheet_for(aoi, "2026-11-04", only("2026-11-02")))
+      == "6 0 0: 4 (6) delivered, 8 (2), 4 (2)"
   })
 }
 
 test "a truck that's two hours early is counted twice, until its order is replaced with none" {
   with_a_monday(aoi => {
-    place_day(aoi, 3, usual_packs)
+    place_day(aoi, "2026-11-03", usual_packs)
     record_usual_tuesday(aoi, last_truck: 15)
     expect tuesday_night(aoi) == "2 0 0: 0 (10), 4 (6), 4 (2)"
-    _ = put_order(aoi, 3, 17, 0)
+    _ = put_order(aoi, "2026-11-03", 17, 0)
     expect tuesday_night(aoi) == "2 0 0: 4 (2), 8 (2), 4 (2)"
   })
 }
 
 test "a late truck in the hour before the next is taken for it, and put right in README.md's way" {
   with_a_monday(aoi => {
-    place_day(aoi, 3, usual_packs)
+    place_day(aoi, "2026-11-03", usual_packs)
     receive_tuesday(aoi, [(6, 4), (16, 8)])
     expect tuesday_rows(aoi) == "4 (0) delivered, 8 (0) placed, 8 (8) delivered"
-    _ = put_order(aoi, 3, 11, 0)
+    _ = put_order(aoi, "2026-11-03", 11, 0)
     receive_tuesday(aoi, [(17, 8)])
     expect tuesday_rows(aoi) == "4 (0) delivered, 0 (0) placed, 16 (8) delivered"
   })
@@ -1471,11 +1489,11 @@ test "a late truck in the hour before the next is taken for it, and put right in
 
 test "an order that's left in the hour before a moved delivery needn't be withdrawn" {
   with_a_monday(aoi => {
-    place_day(aoi, 3, [1, 0, 2])
+    place_day(aoi, "2026-11-03", [1, 0, 2])
     move_deliveries([6, 11, 18])
     receive_tuesday(aoi, [(17, 8)])
     expect tuesday_rows(aoi) == "4 (0) placed, 0 (0) placed, 8 (8) delivered"
-    withdraw(aoi, 3, 17)
+    withdraw(aoi, "2026-11-03", 17)
     expect tuesday_rows(aoi) == "4 (0) placed, 0 (0) placed, 8 (8) delivered"
   })
 }
@@ -1483,7 +1501,7 @@ test "an order that's left in the hour before a moved delivery needn't be withdr
 test "a truck that's on time isn't taken for one that's due in the next hour" {
   with_a_monday(aoi => {
     move_deliveries([6, 11, 12])
-    for at, hour in [6, 11, 12] { _ = put_order(aoi, 3, hour, usual_packs[at]) }
+    for at, hour in [6, 11, 12] { _ = put_order(aoi, "2026-11-03", hour, usual_packs[at]) }
     receive_tuesday(aoi, [(6, 4), (11, 8)])
     enter_tuesday(aoi, `{"hour":7,"sold":4}`)
     expect tuesday_rows(aoi) == "4 (0) delivered, 8 (0) delivered, 8 (8) placed"
@@ -1492,7 +1510,7 @@ test "a truck that's on time isn't taken for one that's due in the next hour" {
 
 test "a delivery's early units and the rest of it add up" {
   with_a_monday(aoi => {
-    place_day(aoi, 3, usual_packs)
+    place_day(aoi, "2026-11-03", usual_packs)
     receive_tuesday(aoi, [(6, 4), (11, 8), (16, 4), (17, 4)])
     enter_tuesday(aoi, usual_sales)
     expect tuesday_rows(aoi) == "4 (0) delivered, 8 (0) delivered, 8 (4) delivered"
@@ -1503,7 +1521,7 @@ test "an early truck's life runs from the hour recorded" {
   with_a_monday(aoi => {
     (last_truck, expired) = each((16, 2), (17, 0))
     change_item(aoi, salmon, item_body(life: 7))
-    place_day(aoi, 3, usual_packs)
+    place_day(aoi, "2026-11-03", usual_packs)
     record_usual_tuesday(aoi, last_truck)
     expect tuesday_night(aoi).starts_with("2 {expired} 0:")
   })
@@ -1582,12 +1600,12 @@ test "an item that was saved before there was a `min_display` has 0" {
 // The rows for the 3rd, once the item has been changed to this.
 fn rows_with(clerk: TestClient, body: Str) -> Text {
   change_item(clerk, salmon, body)
-  rows(sheet_for(clerk, 3))
+  rows(sheet_for(clerk, "2026-11-03"))
 }
 
 test "a suggestion is raised to the fewest packs that reach `min_display`, and later rows count it" {
   with_a_monday(aoi => {
-    expect rows(sheet_for(aoi, 3)) == from_empty
+    expect rows(sheet_for(aoi, "2026-11-03")) == from_empty
     expect rows_with(aoi, item_body(min_display: "4")) == from_empty
     for units in [5, 8] {
       expect rows_with(aoi, item_body(min_display: "{units}")) == "8 (0), 4 (4), 8 (0)"
@@ -1601,7 +1619,7 @@ test "a suggestion is raised to the fewest packs that reach `min_display`, and l
 test "a raised row looks like any other" {
   with_a_monday(aoi => {
     change_item(aoi, salmon, item_body(min_display: "10"))
-    expect sheet_for(aoi, 3).json_at("items.0.rows.0")
+    expect sheet_for(aoi, "2026-11-03").json_at("items.0.rows.0")
       == `{"hour":6,"status":"suggested","packs":3,"units":12,"on_shelf":0,"overfull":false}`
     expect aoi.get("/stores/1/order-sheet.txt?day=2026-11-03").body.ends_with(
       "Salmon      0  suggested 12 (3 packs)  suggested 4 (1 pack)  suggested 8 (2 packs)\n"
@@ -1627,8 +1645,8 @@ test "`min_display` changes no day's record, table or comparison" {
 test "a slow seller is kept on display, though that loses money" {
   with_salmon(aoi => {
     slow_day = `{"hour":6,"delivered":4},{"hour":12,"sold":1},{"hour":5,"discarded":3}`
-    _ = enter(aoi, salmon, november(2), slow_day)
-    expect close(aoi, salmon, november(2), 0).status() == 200
+    _ = enter(aoi, salmon, "2026-11-02", slow_day)
+    expect close(aoi, salmon, "2026-11-02", 0).status() == 200
     expect rows_with(aoi, item_body(min_display: "0")) == "0 (0), 0 (0), 0 (0)"
     expect rows_with(aoi, item_body(min_display: "3")) == "4 (0), 0 (4), 0 (3)"
     expect rows_with(aoi, item_body(min_display: "4")) == "4 (0), 0 (4), 4 (3)"
@@ -1645,12 +1663,12 @@ test "units that have expired aren't on display" {
 test "a row that's delivered, placed or unknown is never raised" {
   with_a_monday(aoi => {
     change_item(aoi, salmon, item_body(min_display: "10"))
-    expect rows(sheet_for(aoi, 10))
+    expect rows(sheet_for(aoi, "2026-11-10"))
       == "null (null) unknown, null (null) unknown, null (null) unknown"
 
     receive_tuesday(aoi, [(6, 4)])
-    _ = put_order(aoi, 3, 11, 0)
-    expect rows(sheet_for(aoi, 3)) == "4 (0) delivered, 0 (0) placed, 12 (0)"
+    _ = put_order(aoi, "2026-11-03", 11, 0)
+    expect rows(sheet_for(aoi, "2026-11-03")) == "4 (0) delivered, 0 (0) placed, 12 (0)"
   })
 }
 
@@ -1664,7 +1682,12 @@ test "a raise stops at the most packs that fit the shelf" {
 test "a raise stops at the most packs that leave room for a later order or recorded delivery" {
   with_a_monday(aoi => {
     status = each("placed", "delivered")
-    if status == "placed" { _ = put_order(aoi, 3, 11, 4) } else { receive_tuesday(aoi, [(11, 16)]) }
+    if status == "placed" {
+      _ = put_order(aoi, "2026-11-03", 11, 4)
+    } else {
+      receive_tuesday(aoi, [(11, 16)])
+    }
+
     expect rows_with(aoi, item_body(min_display: "0")) == "4 (0), 16 (0) {status}, 0 (8)"
     expect rows_with(aoi, item_body(min_display: "10")) == "8 (0), 16 (4) {status}, 0 (12)"
 
@@ -1680,37 +1703,40 @@ test "a raise stops at the most packs that leave room for a later order or recor
 // at 6, the noon truck comes in hour `truck`, and `sold` are sold in hour 11.
 fn record_noon_truck(truck: Int, morning: Int = 2, sold: Int = 0) {
   _ = add_item(admin(), add_store("Ueno", [6, 12]), item_body(pack: 2, shelf: 40))
-  record_days(salmon, first_week, """
+  record_days(salmon, days_from("2026-11-02", 7), """
     \{"hour":6,"delivered":12},\{"hour":7,"sold":2},\{"hour":11,"sold":8},
     \{"hour":12,"delivered":12,"sold":8},\{"hour":18,"sold":4},\{"hour":5,"discarded":2}
     """)
 
-  _ = enter(admin(), salmon, november(9), """
-    \{"hour":6,"delivered":{morning}},\{"hour":{truck},"delivered":12}
-    """)
+  _ = enter(
+    admin(),
+    salmon,
+    "2026-11-09",
+    """
+      \{"hour":6,"delivered":{morning}},\{"hour":{truck},"delivered":12}
+      """,
+  )
 
-  record_days(salmon, ["11-09"], """
+  record_days(salmon, ["2026-11-09"], """
     \{"hour":7,"sold":2},\{"hour":11,"sold":{sold}},\{"hour":12,"sold":8},\{"hour":18,"sold":2},
     \{"hour":5,"discarded":{morning - sold}}
     """)
 }
 
-const first_week: [Str; 7] = ["11-02", "11-03", "11-04", "11-05", "11-06", "11-07", "11-08"]
-
 fn shelf_at_eleven() -> Text {
-  admin().get("{salmon}/days/{november(9)}").text_at("hours.5.shelf")
+  admin().get("{salmon}/days/2026-11-09").text_at("hours.5.shelf")
 }
 
-fn empty_hours_on(date: Str) -> Int {
-  report("/comparison", date, date).int_at("stores.0.figures.empty_hours")
+fn empty_hours_on(day: Str) -> Int {
+  report("/comparison", day, day).int_at("stores.0.figures.empty_hours")
 }
 
 test "an hour that began empty is still empty when the next truck comes early in it" {
   with_server(() => {
     record_noon_truck(each(11, 12))
     expect shelf_at_eleven() == "empty"
-    expect missed_on("11-09")[0] == "7.97" and empty_hours_on("11-09") == 4
-    shown = report("/stores/1/table", "11-09", "11-09")
+    expect missed_on("2026-11-09")[0] == "7.97" and empty_hours_on("2026-11-09") == 4
+    shown = report("/stores/1/table", "2026-11-09", "2026-11-09")
     expect [0, 1].map(row => shown.int_at("items.0.rows.{row}.suggested.units")) == [10, 10]
   })
 }
@@ -1718,7 +1744,7 @@ test "an hour that began empty is still empty when the next truck comes early in
 test "a truck that's two hours early stocks its own hour" {
   with_server(() => {
     record_noon_truck(10)
-    expect missed_on("11-09")[0] == "0.54" and empty_hours_on("11-09") == 2
+    expect missed_on("2026-11-09")[0] == "0.54" and empty_hours_on("2026-11-09") == 2
   })
 }
 
@@ -1732,7 +1758,7 @@ test "an early truck's hour is judged by what it began with, and by its sales" {
     )
 
     record_noon_truck(11, morning, sold)
-    expect shelf_at_eleven() == shelf and missed_on("11-09")[0] == units
+    expect shelf_at_eleven() == shelf and missed_on("2026-11-09")[0] == units
   })
 }
 
@@ -1740,32 +1766,32 @@ test "a truck is early by the store's current hours" {
   with_server(() => {
     record_noon_truck(11)
     move_deliveries([6, 11, 12])
-    expect shelf_at_eleven() == "stocked" and missed_on("11-09")[0] == "0.55"
+    expect shelf_at_eleven() == "stocked" and missed_on("2026-11-09")[0] == "0.55"
   })
 }
 
 // Store 1's `loss_percent` and Tuesday's order from the 2nd to the 9th, and its sheet for the 10th.
 fn after_a_bare_tuesday() -> List<Text> {
   [
-    report("/comparison", "11-02", "11-09").json_at("stores.0.loss_percent"),
-    report("/stores/1/table", "11-02", "11-09").json_at("items.0.rows.1.suggested.units"),
-    rows(sheet_for(admin(), 10)),
+    report("/comparison", "2026-11-02", "2026-11-09").json_at("stores.0.loss_percent"),
+    report("/stores/1/table", "2026-11-02", "2026-11-09").json_at("items.0.rows.1.suggested.units"),
+    rows(sheet_for(admin(), "2026-11-10")),
   ]
 }
 
 test "a day is still bare when the next day's truck comes early in its last hour" {
   with_salmon([6], rice_ball, _ => {
-    record_days(salmon, ["11-02"], usual_day())
+    record_days(salmon, ["2026-11-02"], usual_day())
     receive_tuesday(admin(), [(5, 20)])
-    expect close(admin(), salmon, november(3), 20).status() == 200
+    expect close(admin(), salmon, "2026-11-03", 20).status() == 200
     record_days(
       salmon,
-      ["11-04"],
+      ["2026-11-04"],
       `{"hour":7,"sold":9},{"hour":12,"sold":9},{"hour":23,"discarded":2}`,
     )
-    record_days(salmon, ["11-05", "11-06", "11-07", "11-08", "11-09"], usual_day())
+    record_days(salmon, days_from("2026-11-05", 5), usual_day())
 
-    expect missed_on("11-03") == ["18.00", "1", "0"] and empty_hours_on("11-03") == 24
+    expect missed_on("2026-11-03") == ["18.00", "1", "0"] and empty_hours_on("2026-11-03") == 24
     expect after_a_bare_tuesday() == ["23.28", "18", "18 (0)"]
   })
 }
@@ -1792,14 +1818,14 @@ fn demand_shown(name: Str, schedule: List<Int>, hours: [sheet.Hour]) -> List<Tex
   store = add_store(name, schedule)
   item = add_item(admin(), store, rice_ball)
   var shown = List<Text>()
-  for day in 0..days_drawn {
-    entries = List.filled_by(24, slot => entry_for(schedule[0] + slot, hours[24 * day + slot]))
-    left = enter(admin(), item, november(2 + day), entries.join(",")).int_at("remaining")
-    closed = close(admin(), item, november(2 + day), left)
+  for at, day in days_from("2026-11-02", days_drawn) {
+    entries = List.filled_by(24, slot => entry_for(schedule[0] + slot, hours[24 * at + slot]))
+    left = enter(admin(), item, day, entries.join(",")).int_at("remaining")
+    closed = close(admin(), item, day, left)
     for slot in 0..24 { shown.push(closed.text_at("hours.{slot}.shelf")) }
   }
 
-  weekly_table = report("/stores/{store}/table", "11-02", "11-08")
+  weekly_table = report("/stores/{store}/table", "2026-11-02", "2026-11-08")
   for row in 0..7 * schedule.size {
     for field in ["figures.missed", "figures.empty_hours", "figures.sellout_days", "suggested"] {
       shown.push(weekly_table.json_at("items.0.rows.{row}.{field}"))
@@ -1832,16 +1858,21 @@ test "trucks that come just before they're due hide no empty shelf, and no deman
 
 // Tuesday the 3rd gets no truck, and Monday's last two units are discarded in its hour `cleared`.
 fn record_leftovers(cleared: Int) {
-  _ = enter(admin(), salmon, november(2), `{"hour":7,"delivered":20,"sold":9},{"hour":12,"sold":9}`)
-  expect close(admin(), salmon, november(2), 2).status() == 200
-  record_days(salmon, ["11-03"], "\{\"hour\":{cleared},\"discarded\":2}")
-  record_days(salmon, ["11-04", "11-05", "11-06", "11-07", "11-08", "11-09"], usual_day())
+  _ = enter(
+    admin(),
+    salmon,
+    "2026-11-02",
+    `{"hour":7,"delivered":20,"sold":9},{"hour":12,"sold":9}`,
+  )
+  expect close(admin(), salmon, "2026-11-02", 2).status() == 200
+  record_days(salmon, ["2026-11-03"], "\{\"hour\":{cleared},\"discarded\":2}")
+  record_days(salmon, days_from("2026-11-04", 6), usual_day())
 }
 
 test "a day is bare though leftovers were discarded in its first hour" {
   with_salmon([6], rice_ball, _ => {
     record_leftovers(cleared: 6)
-    expect missed_on("11-03") == ["17.25", "1", "0"] and empty_hours_on("11-03") == 23
+    expect missed_on("2026-11-03") == ["17.25", "1", "0"] and empty_hours_on("2026-11-03") == 23
     expect after_a_bare_tuesday() == ["21.70", "18", "18 (0)"]
   })
 }
@@ -1849,23 +1880,24 @@ test "a day is bare though leftovers were discarded in its first hour" {
 test "a day with 18 empty hours is bare" {
   with_salmon([6], rice_ball, _ => {
     record_leftovers(cleared: 11)
-    expect missed_on("11-03")[0] == "13.50" and after_a_bare_tuesday()[1..] == ["18", "18 (0)"]
+    expect missed_on("2026-11-03")[0] == "13.50" and after_a_bare_tuesday()[1..] == ["18", "18 (0)"]
   })
 }
 
 test "a day with 17 empty hours goes by its own rate" {
   with_salmon([6], rice_ball, _ => {
     record_leftovers(cleared: 12)
-    expect missed_on("11-03")[0] == "0.17"
+    expect missed_on("2026-11-03")[0] == "0.17"
   })
 }
 
 test "a day that had stock for an hour and sold none is unestimated, if it's the only one" {
   with_salmon([6], rice_ball, _ => {
-    record_days(salmon, ["11-02"], `{"hour":6,"delivered":2,"discarded":2}`)
-    expect missed_on("11-02") == ["0.00", "0", "1"]
-    expect report("/stores/1/table", "11-02", "11-02").json_at("items.0.rows.0.suggested") == "null"
-    expect rows(sheet_for(admin(), 3)) == "null (null) unknown"
+    record_days(salmon, ["2026-11-02"], `{"hour":6,"delivered":2,"discarded":2}`)
+    expect missed_on("2026-11-02") == ["0.00", "0", "1"]
+    expect report("/stores/1/table", "2026-11-02", "2026-11-02").json_at("items.0.rows.0.suggested")
+      == "null"
+    expect rows(sheet_for(admin(), "2026-11-03")) == "null (null) unknown"
   })
 }
 
@@ -1875,7 +1907,7 @@ const usual_trucks: Str =
   `{"hour":6,"delivered":4},{"hour":11,"delivered":8},{"hour":17,"delivered":8}`
 
 fn record_usual_wednesday(clerk: TestClient) {
-  expect enter(clerk, salmon, november(4), "{usual_trucks},{usual_sales}").status() == 200
+  expect enter(clerk, salmon, "2026-11-04", "{usual_trucks},{usual_sales}").status() == 200
 }
 
 test "`through` is ignored until an earlier, half-recorded day is closed" {
@@ -1883,39 +1915,40 @@ test "`through` is ignored until an earlier, half-recorded day is closed" {
     enter_tuesday(aoi, usual_trucks + `,{"hour":7,"sold":4}`)
     record_usual_wednesday(aoi)
     for (query, is_ignored) in [("through=22", true), ("", false)] {
-      expect summary(sheet_for(aoi, 5, query)) == "0 0 0: 0 (4), 8 (0), 8 (0)"
-      expect_through_ignored(aoi, 5, query, is_ignored)
+      expect summary(sheet_for(aoi, "2026-11-05", query)) == "0 0 0: 0 (4), 8 (0), 8 (0)"
+      expect_through_ignored(aoi, "2026-11-05", query, is_ignored)
     }
 
     enter_tuesday(aoi, usual_sales + `,{"hour":5,"discarded":2}`)
-    expect close(aoi, salmon, november(3), 0).status() == 200
-    expect summary(sheet_for(aoi, 5, "through=22")) == "2 0 0: 4 (2), 12 (2), 4 (4)"
-    expect_through_ignored(aoi, 5, "through=22", false)
+    expect close(aoi, salmon, "2026-11-03", 0).status() == 200
+    expect summary(sheet_for(aoi, "2026-11-05", "through=22")) == "2 0 0: 4 (2), 12 (2), 4 (4)"
+    expect_through_ignored(aoi, "2026-11-05", "through=22", false)
   })
 }
 
-fn expect_through_ignored(clerk: TestClient, date: Int, query: Str, is_ignored: Bool) {
-  expect sheet_for(clerk, date, query).json_at("items.0.through_ignored") == "{is_ignored}"
-  text = clerk.get("/stores/1/order-sheet.txt?day={november(date)}&{query}")
+fn expect_through_ignored(clerk: TestClient, day: Str, query: Str, is_ignored: Bool) {
+  expect sheet_for(clerk, day, query).json_at("items.0.through_ignored") == "{is_ignored}"
+  text = clerk.get("/stores/1/order-sheet.txt?day={day}&{query}")
   expect text.contains("through ignored: close earlier days") == is_ignored
 }
 
 test "an earlier day with no record doesn't stop `through`" {
   with_a_monday(aoi => {
     record_usual_wednesday(aoi)
-    expect summary(sheet_for(aoi, 5, "through=22")) == "2 0 0: 4 (2), 8 (2), 4 (2)"
-    expect_through_ignored(aoi, 5, "through=22", false)
+    expect summary(sheet_for(aoi, "2026-11-05", "through=22")) == "2 0 0: 4 (2), 8 (2), 4 (2)"
+    expect_through_ignored(aoi, "2026-11-05", "through=22", false)
   })
 }
 
 test "an open day stops `through` only if it's among the seven before the sheet's" {
   with_a_monday(aoi => {
-    (date, stock, is_ignored) = each((10, "null", true), (11, "12", false))
+    (day_before, day, stock, is_ignored) =
+      each(("2026-11-09", "2026-11-10", "null", true), ("2026-11-10", "2026-11-11", "12", false))
     enter_tuesday(aoi, slow_tuesday)
-    expect_through_ignored(aoi, date, "through=22", false)
-    _ = enter(aoi, salmon, november(date - 1), "")
-    expect sheet_for(aoi, date, "through=22").json_at("items.0.stock") == stock
-    expect_through_ignored(aoi, date, "through=22", is_ignored)
+    expect_through_ignored(aoi, day, "through=22", false)
+    _ = enter(aoi, salmon, day_before, "")
+    expect sheet_for(aoi, day, "through=22").json_at("items.0.stock") == stock
+    expect_through_ignored(aoi, day, "through=22", is_ignored)
   })
 }
 
@@ -1923,33 +1956,33 @@ test "an open day stops `through` only if it's among the seven before the sheet'
 
 test "an order follows its delivery to the nearest hour, or the later of two, until it's withdrawn" {
   with_a_monday(aoi => {
-    place_day(aoi, 3, usual_packs)
+    place_day(aoi, "2026-11-03", usual_packs)
     receive_tuesday(aoi, [(6, 4), (11, 8)])
     hour = each(18, 23)
     move_deliveries([6, 11, hour])
-    withdraw(aoi, 3, hour)  // It's still saved at 17.
+    withdraw(aoi, "2026-11-03", hour)  // It's still saved at 17.
     expect tuesday_rows(aoi) == "4 (0) delivered, 8 (0) delivered, 8 (0) placed"
-    withdraw(aoi, 3, 17)
-    expect sheet_for(aoi, 3).text_at("items.0.rows.2.status") == "suggested"
+    withdraw(aoi, "2026-11-03", 17)
+    expect sheet_for(aoi, "2026-11-03").text_at("items.0.rows.2.status") == "suggested"
   })
 }
 
 test "a moved delivery's truck stands in for the order at its old hour" {
   with_a_monday(aoi => {
-    place_day(aoi, 3, [3, 0, 2])
+    place_day(aoi, "2026-11-03", [3, 0, 2])
     move_deliveries([6, 11, 18])
     receive_tuesday(aoi, [(6, 12), (17, 8)])
     expect tuesday_rows(aoi) == "12 (0) delivered, 0 (8) placed, 8 (8) delivered"
-    expect rows(sheet_for(aoi, 4)) == "4 (2), 8 (2), 4 (2)"
+    expect rows(sheet_for(aoi, "2026-11-04")) == "4 (2), 8 (2), 4 (2)"
   })
 }
 
 test "a delivery's orders add up, even to more than any one order can be" {
   with_a_monday(aoi => {
     change_item(aoi, salmon, item_body(pack: 1, shelf: 999))
-    place_day(aoi, 3, [0, 999, 999])
+    place_day(aoi, "2026-11-03", [0, 999, 999])
     move_deliveries([6, 14])
-    expect put_order(aoi, 3, 14, 999).status() == 200
+    expect put_order(aoi, "2026-11-03", 14, 999).status() == 200
     expect tuesday_rows(aoi) == "0 (0) placed, 2997 (0) placed overfull"
   })
 }
@@ -1959,7 +1992,7 @@ test "a delivery's orders add up, even to more than any one order can be" {
 // Runs a scene with a clerk whose item comes in packs of 10, and has had a week of such days.
 fn with_a_slow_week(entries: Str, scene: fn(TestClient)) {
   with_salmon(body: item_body(pack: 10), aoi => {
-    record_days(salmon, first_week, entries)
+    record_days(salmon, days_from("2026-11-02", 7), entries)
     scene(aoi)
   })
 }
@@ -1971,25 +2004,25 @@ const eight_a_day: Str = """
 
 test "a pack that pays over the whole day is suggested, and placing it changes no figure" {
   with_a_slow_week(eight_a_day, aoi => {
-    expect rows(sheet_for(aoi, 9)) == "10 (0), 0 (7), 0 (4)"
-    place_day(aoi, 9, [1, 0, 0])
-    expect rows(sheet_for(aoi, 9)) == "10 (0) placed, 0 (7) placed, 0 (4) placed"
+    expect rows(sheet_for(aoi, "2026-11-09")) == "10 (0), 0 (7), 0 (4)"
+    place_day(aoi, "2026-11-09", [1, 0, 0])
+    expect rows(sheet_for(aoi, "2026-11-09")) == "10 (0) placed, 0 (7) placed, 0 (4) placed"
   })
 }
 
 test "a single pack needs a row with no order, and has to leave room for what's coming" {
   with_a_slow_week(eight_a_day, aoi => {
-    _ = put_order(aoi, 9, 6, 0)
-    expect rows(sheet_for(aoi, 9)) == "0 (0) placed, 10 (0), 0 (7)"
-    _ = put_order(aoi, 10, 6, 2)
-    expect rows(sheet_for(aoi, 9)) == "0 (0) placed, 0 (0), 0 (0)"
+    _ = put_order(aoi, "2026-11-09", 6, 0)
+    expect rows(sheet_for(aoi, "2026-11-09")) == "0 (0) placed, 10 (0), 0 (7)"
+    _ = put_order(aoi, "2026-11-10", 6, 2)
+    expect rows(sheet_for(aoi, "2026-11-09")) == "0 (0) placed, 0 (0), 0 (0)"
   })
 }
 
 test "a single pack that gains nothing isn't suggested" {
   with_a_slow_week(eight_a_day, aoi => {
     change_item(aoi, salmon, item_body(pack: 12))
-    expect rows(sheet_for(aoi, 9)) == "0 (0), 0 (0), 0 (0)"
+    expect rows(sheet_for(aoi, "2026-11-09")) == "0 (0), 0 (0), 0 (0)"
   })
 }
 
@@ -1997,7 +2030,7 @@ test "a single pack doesn't come before the delivery whose hours need it" {
   lunch_only = `{"hour":6,"delivered":5},{"hour":12,"sold":4},{"hour":5,"discarded":1}`
   with_a_slow_week(lunch_only, aoi => {
     change_item(aoi, salmon, item_body(pack: 10, life: 48))
-    expect rows(sheet_for(aoi, 9)) == "0 (0), 10 (0), 0 (6)"
+    expect rows(sheet_for(aoi, "2026-11-09")) == "0 (0), 10 (0), 0 (6)"
   })
 }
 
