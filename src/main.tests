@@ -248,16 +248,28 @@ fn enter(clerk: TestClient, item: Str, day: Str, entries: Str) -> Reply {
   clerk.patch("{item}/days/{day}", "\{\"hours\":[{entries}]}")
 }
 
+fn close(clerk: TestClient, item: Str, day: Str, remaining: Int) -> Reply {
+  clerk.put("{item}/days/{day}/count", json.object().put("remaining", remaining).finish())
+}
+
+// `enter` and `close` are for a test that looks at the reply. These two set a day up.
+fn record_open_day(clerk: TestClient, item: Str, day: Str, entries: Str) {
+  expect enter(clerk, item, day, entries).status() == 200
+}
+
+// Records a day, and closes it with a count of `left`.
+fn record_day(clerk: TestClient, item: Str, day: Str, entries: Str, left: Int = 0) {
+  record_open_day(clerk, item, day, entries)
+  expect close(clerk, item, day, left).status() == 200
+}
+
 test "a day shows its totals, and when the shelf was empty" {
   with_salmon(aoi => {
-    _ = enter(
-      aoi,
-      salmon,
-      "2027-02-01",
-      `{"hour":6,"delivered":8,"sold":8},{"hour":11,"delivered":8}`,
-    )
-    _ = enter(aoi, salmon, "2027-02-01", `{"hour":2,"sold":3,"discounted":2,"discount_yen":60}`)
-    _ = enter(aoi, salmon, "2027-02-01", `{"hour":2,"discarded":4}`)
+    entries = `{"hour":6,"delivered":8,"sold":8},{"hour":11,"delivered":8}`
+    record_open_day(aoi, salmon, "2027-02-01", entries)
+    marked_down = `{"hour":2,"sold":3,"discounted":2,"discount_yen":60}`
+    record_open_day(aoi, salmon, "2027-02-01", marked_down)
+    record_open_day(aoi, salmon, "2027-02-01", `{"hour":2,"discarded":4}`)
     day = aoi.get("{salmon}/days/2027-02-01")
     expect ["delivered", "sold", "discarded", "remaining"].map(name => day.int_at(name))
       == [16, 11, 4, 1]
@@ -300,9 +312,9 @@ test "a refused request saves none of its entries" {
 
 test "a correction carries on to later days, unless it leaves one short" {
   with_salmon(aoi => {
-    _ = enter(aoi, salmon, "2027-02-01", `{"hour":6,"delivered":8}`)
-    _ = enter(aoi, salmon, "2027-02-04", "")
-    _ = enter(aoi, salmon, "2027-02-05", `{"hour":6,"sold":5},{"hour":11,"delivered":4}`)
+    record_open_day(aoi, salmon, "2027-02-01", `{"hour":6,"delivered":8}`)
+    record_open_day(aoi, salmon, "2027-02-04", "")
+    record_open_day(aoi, salmon, "2027-02-05", `{"hour":6,"sold":5},{"hour":11,"delivered":4}`)
     expect enter(aoi, salmon, "2027-02-03", `{"hour":9,"sold":4}`).text_at("code")
       == "later_day_overdrawn"
     expect enter(aoi, salmon, "2027-02-03", `{"hour":9,"sold":3}`).int_at("opening") == 8
@@ -316,7 +328,7 @@ test "a correction leaves earlier days and other items alone" {
     plum = add_item(aoi, 1, item_body("Plum"))
     for item in [copy salmon, copy plum] {
       for day in ["2027-02-01", "2027-02-03"] {
-        _ = enter(aoi, item, day, `{"hour":6,"delivered":2}`)
+        record_open_day(aoi, item, day, `{"hour":6,"delivered":2}`)
       }
     }
 
@@ -329,7 +341,7 @@ test "a correction leaves earlier days and other items alone" {
 
 test "a day keeps its prices when the item's change, until they're corrected" {
   with_salmon(aoi => {
-    _ = enter(aoi, salmon, "2027-02-01", "")
+    record_open_day(aoi, salmon, "2027-02-01", "")
     change_item(aoi, salmon, item_body(price: 180))
     expect enter(aoi, salmon, "2027-02-01", "").int_at("price") == 150
     expect enter(aoi, salmon, "2027-02-02", "").int_at("price") == 180
@@ -343,13 +355,9 @@ test "a day keeps its prices when the item's change, until they're corrected" {
 
 // ## Closing
 
-fn close(clerk: TestClient, item: Str, day: Str, remaining: Int) -> Reply {
-  clerk.put("{item}/days/{day}/count", json.object().put("remaining", remaining).finish())
-}
-
 test "a day closes only when its count agrees, and then can't change until it's reopened" {
   with_salmon(aoi => {
-    _ = enter(aoi, salmon, "2027-02-01", `{"hour":6,"delivered":8,"sold":5}`)
+    record_open_day(aoi, salmon, "2027-02-01", `{"hour":6,"delivered":8,"sold":5}`)
     expect close(aoi, salmon, "2027-02-01", 2).text_at("code") == "count_differs"
     expect close(aoi, salmon, "2027-02-01", 3).json_at("is_closed") == "true"
     expect enter(aoi, salmon, "2027-02-01", `{"hour":7,"sold":1}`).text_at("code") == "day_closed"
@@ -360,7 +368,7 @@ test "a day closes only when its count agrees, and then can't change until it's 
 
 test "an earlier day can be corrected only in ways that keep a later count true" {
   with_salmon(aoi => {
-    _ = enter(aoi, salmon, "2027-02-01", `{"hour":6,"delivered":8,"sold":5}`)
+    record_open_day(aoi, salmon, "2027-02-01", `{"hour":6,"delivered":8,"sold":5}`)
     expect close(aoi, salmon, "2027-02-02", 3).status() == 200
     expect enter(aoi, salmon, "2027-02-01", `{"hour":6,"sold":4}`).text_at("code")
       == "later_day_closed"
@@ -399,7 +407,7 @@ test "clerks who record at once lose nothing, and can't both take the last unit"
 test "an entry that races a count is never closed out of it, on its day or a later one" {
   with_salmon(aoi => {
     (ren, counted_day) = (add_clerk("ren", 1), each("2027-02-01", "2027-02-02"))
-    _ = enter(aoi, salmon, "2027-02-01", `{"hour":6,"delivered":8}`)
+    record_open_day(aoi, salmon, "2027-02-01", `{"hour":6,"delivered":8}`)
     statuses = simulate(only: [], () => tasks.map_index(2, i => if i == 0 {
       enter(aoi, salmon, "2027-02-01", `{"hour":7,"sold":3}`).status()
     } else {
@@ -415,7 +423,7 @@ test "an entry that races a count is never closed out of it, on its day or a lat
 
 test "clerks who fill in one hour's columns at once keep each other's" {
   with_salmon(aoi => {
-    _ = enter(aoi, salmon, "2027-02-01", `{"hour":6,"delivered":8}`)
+    record_open_day(aoi, salmon, "2027-02-01", `{"hour":6,"delivered":8}`)
     entries = [`{"hour":7,"delivered":4}`, `{"hour":7,"sold":2}`, `{"hour":7,"discarded":1}`]
     statuses = simulate(only: [], () => {
       tasks.map_index(3, i => enter(aoi, salmon, "2027-02-01", entries[i]).status())
@@ -430,7 +438,7 @@ test "clerks who fill in one hour's columns at once keep each other's" {
 test "an entry that's retried after any fault counts once, on its day and the next" {
   set_time_limit(5m)
   with_salmon(aoi => {
-    _ = enter(aoi, salmon, "2027-02-02", "")
+    record_open_day(aoi, salmon, "2027-02-02", "")
     _ = simulate(() => enter(aoi, salmon, "2027-02-01", `{"hour":6,"delivered":8}`))
     expect becomes_true(5m, () => {
       enter(aoi, salmon, "2027-02-01", `{"hour":6,"delivered":8}`).end is :status(200)
@@ -442,8 +450,8 @@ test "an entry that's retried after any fault counts once, on its day and the ne
 
 test "the database itself refuses sheets that don't balance or don't join up" {
   with_salmon(aoi => {
-    _ = enter(aoi, salmon, "2027-02-01", `{"hour":6,"delivered":8}`)
-    _ = enter(aoi, salmon, "2027-02-02", "")
+    record_open_day(aoi, salmon, "2027-02-01", `{"hour":6,"delivered":8}`)
+    record_open_day(aoi, salmon, "2027-02-02", "")
     with db.Pool = db.new_pool(), db.Db = test_db.of_scene() {
       expect db.execute("update sheet set sold[1] = 1") fails _
       expect db.execute(
@@ -468,8 +476,8 @@ fn insert_sheet(day: Str, opening: Int, delivered: Int) {
 
 test "the database itself refuses a new sheet that doesn't join the days on each side" {
   with_salmon(aoi => {
-    _ = enter(aoi, salmon, "2027-02-02", `{"hour":6,"delivered":8}`)
-    _ = enter(aoi, salmon, "2027-02-04", "")
+    record_open_day(aoi, salmon, "2027-02-02", `{"hour":6,"delivered":8}`)
+    record_open_day(aoi, salmon, "2027-02-04", "")
     with db.Pool = db.new_pool(), db.Db = test_db.of_scene() {
       expect insert_sheet("2027-02-05", 7, 0) fails _
       expect insert_sheet("2027-02-03", 8, 1) fails _
@@ -546,26 +554,19 @@ test "the server agrees with a plain run of stock changes" (actions: Actions) {
 // ## The clerk's table
 
 // Twelve sell at noon, with two of them marked down, and four are discarded at night.
-fn record_stocked_day(clerk: TestClient, item: Str, day: Str) {
-  _ = enter(clerk, item, day, """
-    \{"hour":6,"delivered":20},\{"hour":7,"sold":4},
-    \{"hour":12,"sold":12,"discounted":2,"discount_yen":50},\{"hour":5,"discarded":4}
-    """)
-
-  expect close(clerk, item, day, 0).status() == 200
-}
+const stocked_day: Str = """
+  \{"hour":6,"delivered":20},\{"hour":7,"sold":4},
+  \{"hour":12,"sold":12,"discounted":2,"discount_yen":50},\{"hour":5,"discarded":4}
+  """
 
 // It's as busy in the morning, but has only four left at noon.
-fn record_sellout(clerk: TestClient, item: Str, day: Str) {
-  _ = enter(clerk, item, day, `{"hour":6,"delivered":8},{"hour":7,"sold":4},{"hour":12,"sold":4}`)
-  expect close(clerk, item, day, 0).status() == 200
-}
+const sellout_day: Str = `{"hour":6,"delivered":8},{"hour":7,"sold":4},{"hour":12,"sold":4}`
 
 test "the table has waste, missed sales and an order for each weekday and delivery" {
   with_salmon(body: item_body(shelf: 40), aoi => {
-    for day in ["2027-02-01", "2027-02-08"] { record_stocked_day(aoi, salmon, day) }
-    record_sellout(aoi, salmon, "2027-02-15")
-    _ = enter(aoi, salmon, "2027-02-22", `{"hour":6,"delivered":20}`)
+    for day in ["2027-02-01", "2027-02-08"] { record_day(aoi, salmon, day, stocked_day) }
+    record_day(aoi, salmon, "2027-02-15", sellout_day)
+    record_open_day(aoi, salmon, "2027-02-22", `{"hour":6,"delivered":20}`)
 
     shown = aoi.get("/stores/1/table")
     expect (shown.text_at("from"), shown.text_at("to")) == ("2027-02-01", "2027-02-28")
@@ -590,10 +591,10 @@ test "the table has waste, missed sales and an order for each weekday and delive
 
 test "a day's missed sales are the same whatever period it's shown in" {
   with_salmon(aoi => {
-    record_stocked_day(aoi, salmon, "2027-01-04")
-    record_sellout(aoi, salmon, "2027-02-01")
-    record_sellout(aoi, add_item(aoi, 1, item_body("Plum")), "2027-01-04")
-    record_stocked_day(aoi, "/stores/1/items/2", "2027-02-01")
+    record_day(aoi, salmon, "2027-01-04", stocked_day)
+    record_day(aoi, salmon, "2027-02-01", sellout_day)
+    record_day(aoi, add_item(aoi, 1, item_body("Plum")), "2027-01-04", sellout_day)
+    record_day(aoi, "/stores/1/items/2", "2027-02-01", stocked_day)
     for query in [
       "item=1&from=2027-02-01&to=2027-02-01", "item=2&from=2027-01-04&to=2027-01-04",
       "item=1&from=2027-01-01",
@@ -606,7 +607,7 @@ test "a day's missed sales are the same whatever period it's shown in" {
 test "the table can be narrowed and paged, and leaves out items with nothing recorded" {
   with_salmon(aoi => {
     for name in ["Plum", "Tuna"] {
-      record_sellout(aoi, add_item(aoi, 1, item_body(name)), "2027-02-02")
+      record_day(aoi, add_item(aoi, 1, item_body(name)), "2027-02-02", sellout_day)
     }
 
     first = aoi.get("/stores/1/table?weekday=tuesday&limit=1")
@@ -636,9 +637,9 @@ test "a period runs forward, for 92 days at most" {
 
 test "the table prints as text, and marks figures that are rough or incomplete" {
   with_salmon(body: item_body(shelf: 40), aoi => {
-    record_sellout(aoi, salmon, "2027-02-01")
-    _ = close(aoi, salmon, "2027-02-08", 0)
-    _ = enter(aoi, salmon, "2027-02-09", "")
+    record_day(aoi, salmon, "2027-02-01", sellout_day)
+    record_day(aoi, salmon, "2027-02-08", bare_day)
+    record_open_day(aoi, salmon, "2027-02-09", "")
     expect aoi.get("/stores/1/table.txt?weekday=monday").body == """
       2027-02-01 to 2027-02-28
       Figures are averages for one day, from each delivery until the next.
@@ -653,7 +654,7 @@ test "the table prints as text, and marks figures that are rough or incomplete" 
       """
 
     // This bare day is five weeks from any that had stock.
-    _ = close(aoi, salmon, "2026-12-28", 0)
+    record_day(aoi, salmon, "2026-12-28", bare_day)
     shown = aoi.get("/stores/1/table.txt?weekday=monday&from=2026-12-28&to=2027-02-01")
     expect shown.body.ends_with("""
       weekday  delivery  days  delivered  sold  discarded   missed  loss yen  order
@@ -667,8 +668,8 @@ test "the table prints as text, and marks figures that are rough or incomplete" 
 
 test "the example in README.md" {
   with_salmon(body: item_body(shelf: 40), aoi => {
-    record_stocked_day(aoi, salmon, "2026-11-02")
-    record_sellout(aoi, salmon, "2026-11-09")
+    record_day(aoi, salmon, "2026-11-02", stocked_day)
+    record_day(aoi, salmon, "2026-11-09", sellout_day)
     expect aoi.get("/stores/1/table.txt?to=2026-11-15&weekday=monday").body.ends_with("""
       monday      06:00     2      14.00  4.00       0.00    0.00         0  4 (1 pack)
       monday      11:00     2       0.00  8.00       0.00    4.23       237  12 (3 packs)
@@ -696,8 +697,7 @@ fn record_steady_week(item: Steady) {
   sales = item.sales.map(((hour, sold)) => "\{\"hour\":{hour},\"sold\":{sold}}").join(",")
   delivery = "\{\"hour\":6,\"delivered\":{item.sales.sum(sale => sale.1) + 1}}"
   for day in days_from("2026-11-02", 7) {
-    _ = enter(admin(), salmon, day, [delivery, sales, `{"hour":5,"discarded":1}`].join(","))
-    expect close(admin(), salmon, day, 0).status() == 200
+    record_day(admin(), salmon, day, [delivery, sales, `{"hour":5,"discarded":1}`].join(","))
   }
 }
 
@@ -770,15 +770,13 @@ test "a week that already fits keeps its orders" {
 }
 
 test "a holiday week cuts a long-lived item's orders, until it's kept out in README.md's ways" {
-  with_salmon([6], item_body(shelf: 12, life: 72), _ => {
+  with_salmon([6], item_body(shelf: 12, life: 72), aoi => {
     holidays = days_from("2027-02-08", 7)
     for day in days_from("2027-02-01", 28) {
       sold = if holidays.has(day) { 0 } else { 8 }
-      _ = enter(admin(), salmon, day, """
+      record_day(aoi, salmon, day, """
         \{"hour":6,"delivered":9},\{"hour":12,"sold":{sold}},\{"hour":5,"discarded":{9 - sold}}
         """)
-
-      expect close(admin(), salmon, day, 0).status() == 200
     }
 
     expect units_a_week(from: "2027-02-01") == 24
@@ -800,18 +798,17 @@ fn units_a_week(from: Str) -> Int {
 
 test "stores are compared with the worst first, and only by managers" {
   with_salmon(aoi => {
-    record_stocked_day(aoi, salmon, "2027-02-01")
-    record_sellout(aoi, salmon, "2027-02-08")
-    _ = enter(aoi, salmon, "2027-02-09", "")
+    record_day(aoi, salmon, "2027-02-01", stocked_day)
+    record_day(aoi, salmon, "2027-02-08", sellout_day)
+    record_open_day(aoi, salmon, "2027-02-09", "")
 
     (_, kanda, meguro) = (add_store("Closed"), add_store("Kanda"), add_store("Meguro"))
     for name in ["Plum", "Tuna"] {
-      record_stocked_day(admin(), add_item(admin(), kanda, item_body(name)), "2027-02-01")
+      record_day(admin(), add_item(admin(), kanda, item_body(name)), "2027-02-01", stocked_day)
     }
 
     unsold = add_item(admin(), meguro, item_body("Plum"))
-    _ = enter(admin(), unsold, "2027-02-01", `{"hour":6,"delivered":4},{"hour":5,"discarded":4}`)
-    _ = close(admin(), unsold, "2027-02-01", 0)
+    record_day(admin(), unsold, "2027-02-01", `{"hour":6,"delivered":4},{"hour":5,"discarded":4}`)
 
     shown = admin().get("/comparison")
     expect [0, 1, 2, 3].map(at => shown.text_at("stores.{at}.name"))
@@ -833,8 +830,9 @@ test "stores are compared with the worst first, and only by managers" {
 
 test "a store whose shelves were empty all period isn't ranked with the best" {
   with_salmon(aoi => {
-    record_stocked_day(aoi, salmon, "2027-02-01")
-    _ = close(admin(), add_item(admin(), add_store("Bare"), item_body("Plum")), "2027-02-01", 0)
+    record_day(aoi, salmon, "2027-02-01", stocked_day)
+    plum = add_item(admin(), add_store("Bare"), item_body("Plum"))
+    record_day(admin(), plum, "2027-02-01", bare_day)
     expect admin().get("/comparison").text_at("stores.0.name") == "Bare"
   })
 }
@@ -842,15 +840,13 @@ test "a store whose shelves were empty all period isn't ranked with the best" {
 // Whatever is or isn't known of what it lost in yen, it turned every customer away.
 test "a store that had an empty shelf and sold nothing ranks above one that sold" {
   with_salmon(aoi => {
-    _ = enter(aoi, salmon, "2027-02-01", `{"hour":6,"delivered":999,"sold":1,"discarded":998}`)
-    expect close(aoi, salmon, "2027-02-01", 0).status() == 200
+    record_day(aoi, salmon, "2027-02-01", `{"hour":6,"delivered":999,"sold":1,"discarded":998}`)
 
     plum = add_item(admin(), add_store("Bare"), item_body("Plum"))
     (price, has_pattern, came_late) = (each(100, 150), each(false, true), each(0, 4))
     change_item(admin(), plum, item_body("Plum", price))
-    if has_pattern { record_stocked_day(admin(), plum, "2027-01-25") }
-    _ = enter(admin(), plum, "2027-02-01", "\{\"hour\":5,\"delivered\":{came_late}}")
-    expect close(admin(), plum, "2027-02-01", came_late).status() == 200
+    if has_pattern { record_day(admin(), plum, "2027-01-25", stocked_day) }
+    record_day(admin(), plum, "2027-02-01", trucks([(5, came_late)]), left: came_late)
     expect admin().get("/comparison").text_at("stores.0.name") == "Bare"
   })
 }
@@ -861,7 +857,7 @@ test "a store that had an empty shelf and sold nothing ranks above one that sold
 const rice_ball: Text = item_body(pack: 2, shelf: 40, life: 18)
 
 // Eighteen sell, and the rest are discarded at night.
-fn usual_day(delivered: Int = 20) -> Text {
+fn rice_ball_day(delivered: Int = 20) -> Text {
   """
     \{"hour":6,"delivered":{delivered}},\{"hour":7,"sold":9},\{"hour":12,"sold":9},
     \{"hour":23,"discarded":{delivered - 18}}
@@ -870,23 +866,19 @@ fn usual_day(delivered: Int = 20) -> Text {
 
 const bare_day: Str = ""
 
-fn record_days(item: Str, days: [Text], entries: Str) {
-  for day in days {
-    expect enter(admin(), item, day, entries).status() == 200
-    expect close(admin(), item, day, 0).status() == 200
-  }
-}
-
 fn report(path: Str, from: Str, to: Str) -> Reply { admin().get("{path}?from={from}&to={to}") }
 
 test "a store that's bare three days in four ranks worse than one that's stocked" {
   with_server(() => {
     [a, b, c] = ["A", "B", "C"].map(name => add_item(admin(), add_store(name, [6]), rice_ball))
       else panic("there are three")
-    record_days(a, ["2026-11-02"], usual_day())
-    record_days(a, days_from("2026-11-03", 3), bare_day)
-    record_days(b, days_from("2026-11-02", 4), usual_day(delivered: 21))
-    record_days(c, days_from("2026-11-02", 4), bare_day)
+    record_day(admin(), a, "2026-11-02", rice_ball_day())
+    for day in days_from("2026-11-03", 3) { record_day(admin(), a, day, bare_day) }
+    for day in days_from("2026-11-02", 4) {
+      record_day(admin(), b, day, rice_ball_day(delivered: 21))
+    }
+
+    for day in days_from("2026-11-02", 4) { record_day(admin(), c, day, bare_day) }
 
     compared = report("/comparison", "2026-11-02", "2026-11-05")
     expect [0, 1, 2].map(at => compared.text_at("stores.{at}.name")) == ["C", "A", "B"]
@@ -915,10 +907,10 @@ fn missed_on(day: Str) -> List<Text> {
 }
 
 test "a bare day misses the average of days outside the period, and gives no suggestion" {
-  with_salmon([6], rice_ball, _ => {
-    record_days(salmon, ["2026-11-02"], usual_day())
-    record_days(salmon, ["2026-11-03"], `{"hour":6,"delivered":6},{"hour":7,"sold":6}`)
-    record_days(salmon, ["2026-11-04"], bare_day)
+  with_salmon([6], rice_ball, aoi => {
+    record_day(aoi, salmon, "2026-11-02", rice_ball_day())
+    record_day(aoi, salmon, "2026-11-03", `{"hour":6,"delivered":6},{"hour":7,"sold":6}`)
+    record_day(aoi, salmon, "2026-11-04", bare_day)
 
     shown = report("/stores/1/table", "2026-11-04", "2026-11-04")
     expect shown.json_at("items.0.rows.2.figures.missed") == "12.00"
@@ -932,13 +924,10 @@ test "a bare day misses the average of days outside the period, and gives no sug
 }
 
 test "a bare day's missed sales are spread evenly over its deliveries' hours, and marked as rough" {
-  with_salmon([6, 11, 17], rice_ball, _ => {
-    record_days(salmon, ["2026-11-02"], bare_day)
-    record_days(
-      salmon,
-      ["2026-11-03"],
-      `{"hour":6,"delivered":12},{"hour":12,"sold":10},{"hour":23,"discarded":2}`,
-    )
+  with_salmon([6, 11, 17], rice_ball, aoi => {
+    record_day(aoi, salmon, "2026-11-02", bare_day)
+    entries = `{"hour":6,"delivered":12},{"hour":12,"sold":10},{"hour":23,"discarded":2}`
+    record_day(aoi, salmon, "2026-11-03", entries)
 
     shown = report("/stores/1/table", "2026-11-02", "2026-11-02")
     text = report("/stores/1/table.txt", "2026-11-02", "2026-11-02").body
@@ -950,42 +939,39 @@ test "a bare day's missed sales are spread evenly over its deliveries' hours, an
 }
 
 test "a bare day is unestimated once the item has been off the shelf for over four weeks" {
-  with_salmon([6], rice_ball, _ => {
-    record_days(salmon, ["2026-11-02"], usual_day())
-    record_days(salmon, ["2026-11-30", "2026-12-01"], bare_day)
+  with_salmon([6], rice_ball, aoi => {
+    record_day(aoi, salmon, "2026-11-02", rice_ball_day())
+    for day in ["2026-11-30", "2026-12-01"] { record_day(aoi, salmon, day, bare_day) }
     expect missed_on("2026-11-30") == ["18.00", "1", "0"]
     expect missed_on("2026-12-01") == ["0.00", "0", "1"]
   })
 }
 
 test "a bare day is only estimated from another once that's closed" {
-  with_salmon([6], rice_ball, _ => {
-    _ = enter(admin(), salmon, "2026-11-02", usual_day())
-    record_days(salmon, ["2026-11-03"], bare_day)
+  with_salmon([6], rice_ball, aoi => {
+    record_open_day(aoi, salmon, "2026-11-02", rice_ball_day())
+    record_day(aoi, salmon, "2026-11-03", bare_day)
     expect missed_on("2026-11-03") == ["0.00", "0", "1"]
 
-    _ = close(admin(), salmon, "2026-11-02", 0)
+    expect close(aoi, salmon, "2026-11-02", 0).status() == 200
     expect missed_on("2026-11-03") == ["18.00", "1", "0"]
   })
 }
 
 test "a bare day misses something even if the days near it sold nothing" {
-  with_salmon([6], rice_ball, _ => {
-    record_days(salmon, ["2026-11-02"], `{"hour":6,"delivered":2},{"hour":23,"discarded":2}`)
-    record_days(salmon, ["2026-11-03"], bare_day)
+  with_salmon([6], rice_ball, aoi => {
+    record_day(aoi, salmon, "2026-11-02", `{"hour":6,"delivered":2},{"hour":23,"discarded":2}`)
+    record_day(aoi, salmon, "2026-11-03", bare_day)
     expect missed_on("2026-11-03") == ["0.24", "1", "0"]
   })
 }
 
 test "a bare day that has a pattern isn't rough, and gives a suggestion" {
-  with_salmon([6], rice_ball, _ => {
-    record_days(salmon, ["2026-11-02"], usual_day())
-    record_days(
-      salmon,
-      ["2026-11-03"],
-      `{"hour":6,"delivered":12},{"hour":12,"sold":10},{"hour":5,"discarded":2}`,
-    )
-    record_days(salmon, ["2026-11-04"], bare_day)
+  with_salmon([6], rice_ball, aoi => {
+    record_day(aoi, salmon, "2026-11-02", rice_ball_day())
+    entries = `{"hour":6,"delivered":12},{"hour":12,"sold":10},{"hour":5,"discarded":2}`
+    record_day(aoi, salmon, "2026-11-03", entries)
+    record_day(aoi, salmon, "2026-11-04", bare_day)
     expect missed_on("2026-11-04") == ["10.23", "0", "0"]
 
     shown = report("/stores/1/table", "2026-11-04", "2026-11-04")
@@ -997,19 +983,18 @@ test "a bare day that has a pattern isn't rough, and gives a suggestion" {
 
 // ## Placed orders
 
-fn record_monday(clerk: TestClient, day: Str, morning: Int) {
-  _ = enter(clerk, salmon, day, """
+// It never sells out, and two are discarded at night.
+fn usual_day(morning: Int = 4) -> Text {
+  """
     \{"hour":6,"delivered":{morning + 4}},\{"hour":7,"sold":{morning}},\{"hour":11,"delivered":12},
     \{"hour":12,"sold":8},\{"hour":18,"sold":6},\{"hour":5,"discarded":2}
-    """)
-
-  expect close(clerk, salmon, day, 0).status() == 200
+    """
 }
 
 // Runs a scene with a clerk whose only item has one closed day, the 2nd.
 fn with_a_monday(scene: fn(TestClient)) {
   with_salmon(aoi => {
-    record_monday(aoi, "2026-11-02", morning: 4)
+    record_day(aoi, salmon, "2026-11-02", usual_day())
     scene(aoi)
   })
 }
@@ -1116,10 +1101,6 @@ fn counts(shown: Reply) -> Text {
   ["stock", "expired", "unordered"].map(name => shown.json_at("items.0.{name}")).join(" ")
 }
 
-fn enter_tuesday(clerk: TestClient, entries: Str) {
-  expect enter(clerk, salmon, "2026-11-03", entries).status() == 200
-}
-
 const slow_tuesday: Str = """
   \{"hour":6,"delivered":4},\{"hour":11,"delivered":8},\{"hour":17,"delivered":8},
   \{"hour":7,"sold":4},\{"hour":12,"sold":2},\{"hour":18,"sold":2}
@@ -1131,8 +1112,7 @@ test "an item starts at its latest closed day among the seven before" {
       day => counts(sheet_for(aoi, day))
     ) == ["null null null", "0 0 0", "0 0 3", "0 0 18", "null null null"]
 
-    enter_tuesday(aoi, slow_tuesday)
-    expect close(aoi, salmon, "2026-11-03", 12).status() == 200
+    record_day(aoi, salmon, "2026-11-03", slow_tuesday, left: 12)
     expect ["2026-11-03", "2026-11-04", "2026-11-10"].map(day => counts(sheet_for(aoi, day)))
       == ["0 0 0", "12 0 0", "12 0 18"]
   })
@@ -1142,7 +1122,8 @@ test "`through` moves the start only if the day before has an open record" {
   with_a_monday(aoi => {
     expect counts(sheet_for(aoi, "2026-11-04", "through=22")) == "0 0 3"
 
-    enter_tuesday(aoi, `{"hour":6,"delivered":8},{"hour":16,"sold":1},{"hour":5,"sold":2}`)
+    entries = `{"hour":6,"delivered":8},{"hour":16,"sold":1},{"hour":5,"sold":2}`
+    record_open_day(aoi, salmon, "2026-11-03", entries)
     expect [15, 16, 4, 5].map(hour => counts(sheet_for(aoi, "2026-11-04", "through={hour}")))
       == ["8 0 2", "7 0 1", "7 0 1", "5 5 0"]
     expect counts(sheet_for(aoi, "2026-11-05", "through=15")) == "0 0 5"
@@ -1155,8 +1136,8 @@ test "`through` moves the start only if the day before has an open record" {
 test "stock that keeps for a week is dated by deliveries from two weeks before the sheet's day" {
   with_a_monday(aoi => {
     change_item(aoi, salmon, item_body(life: 168))
-    enter_tuesday(aoi, `{"hour":6,"delivered":3},{"hour":7,"delivered":5}`)
-    expect close(aoi, salmon, "2026-11-09", 8).status() == 200
+    record_open_day(aoi, salmon, "2026-11-03", trucks([(6, 3), (7, 5)]))
+    record_day(aoi, salmon, "2026-11-09", "", left: 8)
     expect counts(sheet_for(aoi, "2026-11-16")) == "8 3 18"
   })
 }
@@ -1206,7 +1187,8 @@ test "a recorded delivery comes in place of its order, and sales after the start
     expect rows(sheet_for(aoi, "2026-11-03"))
       == "12 (0) placed, 16 (8) placed overfull, 0 (16) placed"
 
-    enter_tuesday(aoi, `{"hour":6,"delivered":5,"sold":5},{"hour":9,"delivered":3}`)
+    entries = `{"hour":6,"delivered":5,"sold":5},{"hour":9,"delivered":3}`
+    record_open_day(aoi, salmon, "2026-11-03", entries)
     expect rows(sheet_for(aoi, "2026-11-03")) == "8 (0) delivered, 16 (4) placed, 0 (12) placed"
   })
 }
@@ -1269,7 +1251,7 @@ test "suggestions allow for the day before's orders, as they're placed, replaced
 test "after a slow day the sheet orders less, and placing that changes no figure" {
   with_a_monday(aoi => {
     place_day(aoi, "2026-11-03", usual_packs)
-    enter_tuesday(aoi, slow_tuesday)
+    record_open_day(aoi, salmon, "2026-11-03", slow_tuesday)
     expect summary(sheet_for(aoi, "2026-11-04", "through=22")) == "12 0 0: 0 (12), 0 (8), 8 (0)"
     expect summary(sheet_for(aoi, "2026-11-04")) == "0 0 0: 4 (2), 8 (2), 4 (2)"
     place_day(aoi, "2026-11-04", [0, 0, 2])
@@ -1281,8 +1263,8 @@ test "after a slow day the sheet orders less, and placing that changes no figure
 test "expired stock neither sells nor takes room" {
   with_a_monday(aoi => {
     change_item(aoi, salmon, item_body(life: 18))
-    enter_tuesday(aoi, `{"hour":6,"delivered":8},{"hour":17,"delivered":8},{"hour":7,"sold":4}`)
-    expect close(aoi, salmon, "2026-11-03", 12).status() == 200
+    entries = `{"hour":6,"delivered":8},{"hour":17,"delivered":8},{"hour":7,"sold":4}`
+    record_day(aoi, salmon, "2026-11-03", entries, left: 12)
     expect summary(sheet_for(aoi, "2026-11-04", only("2026-11-02")))
       == "12 4 0: 0 (8), 8 (0), 8 (0)"
   })
@@ -1307,26 +1289,25 @@ test "a suggestion leaves room for a later order, whose units outlast a change o
 test "a late truck's order comes at the start, until its delivery is recorded" {
   with_a_monday(aoi => {
     place_day(aoi, "2026-11-03", usual_packs)
-    enter_tuesday(aoi, `{"hour":6,"delivered":4},{"hour":7,"sold":4}`)
-    enter_tuesday(aoi, `{"hour":11,"delivered":8},{"hour":12,"sold":8}`)
+    record_open_day(aoi, salmon, "2026-11-03", `{"hour":6,"delivered":4},{"hour":7,"sold":4}`)
+    record_open_day(aoi, salmon, "2026-11-03", `{"hour":11,"delivered":8},{"hour":12,"sold":8}`)
     expect summary(sheet_for(aoi, "2026-11-04", "through=18")) == "0 0 0: 0 (8), 4 (4), 8 (0)"
     expect summary(sheet_for(aoi, "2026-11-04", "through=5")) == "0 0 0: {from_empty}"
-    enter_tuesday(aoi, `{"hour":19,"delivered":4}`)
+    record_open_day(aoi, salmon, "2026-11-03", `{"hour":19,"delivered":4}`)
     expect summary(sheet_for(aoi, "2026-11-04", "through=19")) == "4 0 0: 0 (4), 8 (0), 8 (0)"
   })
 }
 
 test "the sheet orders for what a day missed too" {
   with_a_monday(aoi => {
-    enter_tuesday(aoi, `{"hour":6,"delivered":4},{"hour":7,"sold":4}`)
-    expect close(aoi, salmon, "2026-11-03", 0).status() == 200
+    record_day(aoi, salmon, "2026-11-03", `{"hour":6,"delivered":4},{"hour":7,"sold":4}`)
     expect rows(sheet_for(aoi, "2026-11-04", only("2026-11-03"))) == "8 (0), 8 (3), 4 (3)"
   })
 }
 
 test "a suggestion loses least over all the replays" {
   with_a_monday(aoi => {
-    record_monday(aoi, "2026-11-09", morning: 8)
+    record_day(aoi, salmon, "2026-11-09", usual_day(morning: 8))
     expect rows(sheet_for(aoi, "2026-11-16")) == "8 (0), 8 (4), 8 (4)"
     change_item(aoi, salmon, item_body(life: 5))
     expect rows(sheet_for(aoi, "2026-11-16")) == "4 (0), 8 (0), 4 (0)"
@@ -1360,8 +1341,9 @@ test "the sheet prints a line for each item, with its warnings" {
   with_a_monday(aoi => {
     _ = add_item(aoi, 1, item_body("Plum\nrice"))
     change_item(aoi, salmon, item_body(life: 18))
-    enter_tuesday(aoi, `{"hour":6,"delivered":8},{"hour":15,"delivered":8},{"hour":7,"sold":4}`)
-    _ = enter(aoi, salmon, "2026-11-04", `{"hour":6,"delivered":4}`)
+    entries = `{"hour":6,"delivered":8},{"hour":15,"delivered":8},{"hour":7,"sold":4}`
+    record_open_day(aoi, salmon, "2026-11-03", entries)
+    record_open_day(aoi, salmon, "2026-11-04", `{"hour":6,"delivered":4}`)
     _ = put_order(aoi, "2026-11-04", 11, 5)
 
     path = "/stores/1/order-sheet.txt?day=2026-11-04&through=23"
@@ -1380,16 +1362,13 @@ test "the sheet prints a line for each item, with its warnings" {
 
 test "the night's ordering in README.md" {
   with_salmon(body: item_body(shelf: 40), aoi => {
-    record_stocked_day(aoi, salmon, "2026-11-02")
-    record_sellout(aoi, salmon, "2026-11-09")
-    _ = enter(
-      aoi,
-      salmon,
-      "2026-11-10",
+    record_day(aoi, salmon, "2026-11-02", stocked_day)
+    record_day(aoi, salmon, "2026-11-09", sellout_day)
+    entries = """
+      \{"hour":6,"delivered":4},\{"hour":7,"sold":4},\{"hour":11,"delivered":12},\{"hour":12,"sold":6}
       """
-        \{"hour":6,"delivered":4},\{"hour":7,"sold":4},\{"hour":11,"delivered":12},\{"hour":12,"sold":6}
-        """,
-    )
+
+    record_open_day(aoi, salmon, "2026-11-10", entries)
 
     path = "/stores/1/order-sheet.txt?day=2026-11-11&through=22"
     expect aoi.get(path).body.ends_with("""
@@ -1417,15 +1396,13 @@ test "the night's ordering in README.md" {
 const usual_sales: Str = `{"hour":7,"sold":4},{"hour":12,"sold":8},{"hour":18,"sold":6}`
 
 // Each truck is an hour and its units.
-fn receive_tuesday(clerk: TestClient, trucks: [(Int, Int)]) {
-  for (hour, units) in trucks {
-    enter_tuesday(clerk, "\{\"hour\":{hour},\"delivered\":{units}}")
-  }
+fn trucks(arrivals: [(Int, Int)]) -> Text {
+  arrivals.map(((hour, units)) => "\{\"hour\":{hour},\"delivered\":{units}}").join(",")
 }
 
-fn record_usual_tuesday(clerk: TestClient, last_truck: Int) {
-  receive_tuesday(clerk, [(6, 4), (11, 8), (last_truck, 8)])
-  enter_tuesday(clerk, usual_sales)
+// The trucks bring `usual_packs`, the sales are as usual, and nothing is discarded.
+fn day_as_ordered(last_truck: Int = 17) -> Text {
+  "{trucks([(6, 4), (11, 8), (last_truck, 8)])},{usual_sales}"
 }
 
 fn tuesday_night(clerk: TestClient) -> Text {
@@ -1439,7 +1416,7 @@ fn tuesday_rows(clerk: TestClient) -> Text {
 test "a truck in the hour before it's due counts as one that's on time, ordered or not" {
   with_a_monday(aoi => {
     if each(true, false) { place_day(aoi, "2026-11-03", usual_packs) }
-    record_usual_tuesday(aoi, last_truck: each(16, 17))
+    record_open_day(aoi, salmon, "2026-11-03", day_as_ordered(last_truck: each(16, 17)))
     expect tuesday_night(aoi) == "2 0 0: 4 (2), 8 (2), 4 (2)"
   })
 }
@@ -1447,9 +1424,9 @@ test "a truck in the hour before it's due counts as one that's on time, ordered 
 test "an early truck is in its own row's units and `on_shelf`, and not the row's before it" {
   with_a_monday(aoi => {
     place_day(aoi, "2026-11-03", usual_packs)
-    receive_tuesday(aoi, [(10, 8)])
+    record_open_day(aoi, salmon, "2026-11-03", trucks([(10, 8)]))
     expect tuesday_rows(aoi) == "4 (0) placed, 8 (8) delivered, 8 (0) placed"
-    enter_tuesday(aoi, `{"hour":6,"delivered":4},{"hour":7,"sold":4}`)
+    record_open_day(aoi, salmon, "2026-11-03", `{"hour":6,"delivered":4},{"hour":7,"sold":4}`)
     expect tuesday_rows(aoi) == "4 (0) delivered, 8 (8) delivered, 8 (0) placed"
   })
 }
@@ -1458,9 +1435,7 @@ test "a day's first truck is early in the last hour of the day before" {
   with_a_monday(aoi => {
     place_day(aoi, "2026-11-03", usual_packs)
     _ = put_order(aoi, "2026-11-04", 6, 1)
-    record_usual_tuesday(aoi, last_truck: 17)
-    receive_tuesday(aoi, [(5, 4)])
-    expect close(aoi, salmon, "2026-11-03", 6).status() == 200
+    record_day(aoi, salmon, "2026-11-03", "{day_as_ordered()},{trucks([(5, 4)])}", left: 6)
     expect summary(sheet_for(aoi, "2026-11-04", only("2026-11-02")))
       == "6 0 0: 4 (6) delivered, 8 (2), 4 (2)"
   })
@@ -1469,7 +1444,7 @@ test "a day's first truck is early in the last hour of the day before" {
 test "a truck that's two hours early is counted twice, until its order is replaced with none" {
   with_a_monday(aoi => {
     place_day(aoi, "2026-11-03", usual_packs)
-    record_usual_tuesday(aoi, last_truck: 15)
+    record_open_day(aoi, salmon, "2026-11-03", day_as_ordered(last_truck: 15))
     expect tuesday_night(aoi) == "2 0 0: 0 (10), 4 (6), 4 (2)"
     _ = put_order(aoi, "2026-11-03", 17, 0)
     expect tuesday_night(aoi) == "2 0 0: 4 (2), 8 (2), 4 (2)"
@@ -1479,10 +1454,10 @@ test "a truck that's two hours early is counted twice, until its order is replac
 test "a late truck in the hour before the next is taken for it, and put right in README.md's way" {
   with_a_monday(aoi => {
     place_day(aoi, "2026-11-03", usual_packs)
-    receive_tuesday(aoi, [(6, 4), (16, 8)])
+    record_open_day(aoi, salmon, "2026-11-03", trucks([(6, 4), (16, 8)]))
     expect tuesday_rows(aoi) == "4 (0) delivered, 8 (0) placed, 8 (8) delivered"
     _ = put_order(aoi, "2026-11-03", 11, 0)
-    receive_tuesday(aoi, [(17, 8)])
+    record_open_day(aoi, salmon, "2026-11-03", trucks([(17, 8)]))
     expect tuesday_rows(aoi) == "4 (0) delivered, 0 (0) placed, 16 (8) delivered"
   })
 }
@@ -1491,7 +1466,7 @@ test "an order that's left in the hour before a moved delivery needn't be withdr
   with_a_monday(aoi => {
     place_day(aoi, "2026-11-03", [1, 0, 2])
     move_deliveries([6, 11, 18])
-    receive_tuesday(aoi, [(17, 8)])
+    record_open_day(aoi, salmon, "2026-11-03", trucks([(17, 8)]))
     expect tuesday_rows(aoi) == "4 (0) placed, 0 (0) placed, 8 (8) delivered"
     withdraw(aoi, "2026-11-03", 17)
     expect tuesday_rows(aoi) == "4 (0) placed, 0 (0) placed, 8 (8) delivered"
@@ -1502,8 +1477,7 @@ test "a truck that's on time isn't taken for one that's due in the next hour" {
   with_a_monday(aoi => {
     move_deliveries([6, 11, 12])
     for at, hour in [6, 11, 12] { _ = put_order(aoi, "2026-11-03", hour, usual_packs[at]) }
-    receive_tuesday(aoi, [(6, 4), (11, 8)])
-    enter_tuesday(aoi, `{"hour":7,"sold":4}`)
+    record_open_day(aoi, salmon, "2026-11-03", trucks([(6, 4), (11, 8)]) + `,{"hour":7,"sold":4}`)
     expect tuesday_rows(aoi) == "4 (0) delivered, 8 (0) delivered, 8 (8) placed"
   })
 }
@@ -1511,8 +1485,8 @@ test "a truck that's on time isn't taken for one that's due in the next hour" {
 test "a delivery's early units and the rest of it add up" {
   with_a_monday(aoi => {
     place_day(aoi, "2026-11-03", usual_packs)
-    receive_tuesday(aoi, [(6, 4), (11, 8), (16, 4), (17, 4)])
-    enter_tuesday(aoi, usual_sales)
+    entries = "{trucks([(6, 4), (11, 8), (16, 4), (17, 4)])},{usual_sales}"
+    record_open_day(aoi, salmon, "2026-11-03", entries)
     expect tuesday_rows(aoi) == "4 (0) delivered, 8 (0) delivered, 8 (4) delivered"
   })
 }
@@ -1522,7 +1496,7 @@ test "an early truck's life runs from the hour recorded" {
     (last_truck, expired) = each((16, 2), (17, 0))
     change_item(aoi, salmon, item_body(life: 7))
     place_day(aoi, "2026-11-03", usual_packs)
-    record_usual_tuesday(aoi, last_truck)
+    record_open_day(aoi, salmon, "2026-11-03", day_as_ordered(last_truck))
     expect tuesday_night(aoi).starts_with("2 {expired} 0:")
   })
 }
@@ -1645,8 +1619,7 @@ test "`min_display` changes no day's record, table or comparison" {
 test "a slow seller is kept on display, though that loses money" {
   with_salmon(aoi => {
     slow_day = `{"hour":6,"delivered":4},{"hour":12,"sold":1},{"hour":5,"discarded":3}`
-    _ = enter(aoi, salmon, "2026-11-02", slow_day)
-    expect close(aoi, salmon, "2026-11-02", 0).status() == 200
+    record_day(aoi, salmon, "2026-11-02", slow_day)
     expect rows_with(aoi, item_body(min_display: "0")) == "0 (0), 0 (0), 0 (0)"
     expect rows_with(aoi, item_body(min_display: "3")) == "4 (0), 0 (4), 0 (3)"
     expect rows_with(aoi, item_body(min_display: "4")) == "4 (0), 0 (4), 4 (3)"
@@ -1666,7 +1639,7 @@ test "a row that's delivered, placed or unknown is never raised" {
     expect rows(sheet_for(aoi, "2026-11-10"))
       == "null (null) unknown, null (null) unknown, null (null) unknown"
 
-    receive_tuesday(aoi, [(6, 4)])
+    record_open_day(aoi, salmon, "2026-11-03", trucks([(6, 4)]))
     _ = put_order(aoi, "2026-11-03", 11, 0)
     expect rows(sheet_for(aoi, "2026-11-03")) == "4 (0) delivered, 0 (0) placed, 12 (0)"
   })
@@ -1685,7 +1658,7 @@ test "a raise stops at the most packs that leave room for a later order or recor
     if status == "placed" {
       _ = put_order(aoi, "2026-11-03", 11, 4)
     } else {
-      receive_tuesday(aoi, [(11, 16)])
+      record_open_day(aoi, salmon, "2026-11-03", trucks([(11, 16)]))
     }
 
     expect rows_with(aoi, item_body(min_display: "0")) == "4 (0), 16 (0) {status}, 0 (8)"
@@ -1699,28 +1672,25 @@ test "a raise stops at the most packs that leave room for a later order or recor
 
 // ## An early truck at an empty shelf
 
-// Store 1 has deliveries at 6 and 12, and a week with no sellout. On the 9th, `morning` units come
-// at 6, the noon truck comes in hour `truck`, and `sold` are sold in hour 11.
-fn record_noon_truck(truck: Int, morning: Int = 2, sold: Int = 0) {
-  _ = add_item(admin(), add_store("Ueno", [6, 12]), item_body(pack: 2, shelf: 40))
-  record_days(salmon, days_from("2026-11-02", 7), """
+// Runs a scene in a store that has deliveries at 6 and 12, and a week with no sellout. On the 9th,
+// `morning` units come at 6, the noon truck comes in hour `truck`, and `sold` are sold in hour 11.
+fn with_noon_truck(truck: Int, morning: Int = 2, sold: Int = 0, scene: fn()) {
+  usual = """
     \{"hour":6,"delivered":12},\{"hour":7,"sold":2},\{"hour":11,"sold":8},
     \{"hour":12,"delivered":12,"sold":8},\{"hour":18,"sold":4},\{"hour":5,"discarded":2}
-    """)
-
-  _ = enter(
-    admin(),
-    salmon,
-    "2026-11-09",
     """
-      \{"hour":6,"delivered":{morning}},\{"hour":{truck},"delivered":12}
-      """,
-  )
 
-  record_days(salmon, ["2026-11-09"], """
+  sales = """
     \{"hour":7,"sold":2},\{"hour":11,"sold":{sold}},\{"hour":12,"sold":8},\{"hour":18,"sold":2},
     \{"hour":5,"discarded":{morning - sold}}
-    """)
+    """
+
+  with_salmon([6, 12], item_body(pack: 2, shelf: 40), aoi => {
+    for day in days_from("2026-11-02", 7) { record_day(aoi, salmon, day, usual) }
+    record_open_day(aoi, salmon, "2026-11-09", trucks([(6, morning), (truck, 12)]))
+    record_day(aoi, salmon, "2026-11-09", sales)
+    scene()
+  })
 }
 
 fn shelf_at_eleven() -> Text {
@@ -1732,8 +1702,7 @@ fn empty_hours_on(day: Str) -> Int {
 }
 
 test "an hour that began empty is still empty when the next truck comes early in it" {
-  with_server(() => {
-    record_noon_truck(each(11, 12))
+  with_noon_truck(each(11, 12), () => {
     expect shelf_at_eleven() == "empty"
     expect missed_on("2026-11-09")[0] == "7.97" and empty_hours_on("2026-11-09") == 4
     shown = report("/stores/1/table", "2026-11-09", "2026-11-09")
@@ -1742,29 +1711,26 @@ test "an hour that began empty is still empty when the next truck comes early in
 }
 
 test "a truck that's two hours early stocks its own hour" {
-  with_server(() => {
-    record_noon_truck(10)
+  with_noon_truck(10, () => {
     expect missed_on("2026-11-09")[0] == "0.54" and empty_hours_on("2026-11-09") == 2
   })
 }
 
 test "an early truck's hour is judged by what it began with, and by its sales" {
-  with_server(() => {
-    (morning, sold, shelf, units) = each(
-      (2, 1, "empty", "6.97"),
-      (4, 1, "stocked", "0.00"),
-      (4, 2, "ran_out", "5.48"),
-      (4, 3, "ran_out", "4.70"),
-    )
+  (morning, sold, shelf, units) = each(
+    (2, 1, "empty", "6.97"),
+    (4, 1, "stocked", "0.00"),
+    (4, 2, "ran_out", "5.48"),
+    (4, 3, "ran_out", "4.70"),
+  )
 
-    record_noon_truck(11, morning, sold)
+  with_noon_truck(11, morning, sold, () => {
     expect shelf_at_eleven() == shelf and missed_on("2026-11-09")[0] == units
   })
 }
 
 test "a truck is early by the store's current hours" {
-  with_server(() => {
-    record_noon_truck(11)
+  with_noon_truck(11, () => {
     move_deliveries([6, 11, 12])
     expect shelf_at_eleven() == "stocked" and missed_on("2026-11-09")[0] == "0.55"
   })
@@ -1780,16 +1746,12 @@ fn after_a_bare_tuesday() -> List<Text> {
 }
 
 test "a day is still bare when the next day's truck comes early in its last hour" {
-  with_salmon([6], rice_ball, _ => {
-    record_days(salmon, ["2026-11-02"], usual_day())
-    receive_tuesday(admin(), [(5, 20)])
-    expect close(admin(), salmon, "2026-11-03", 20).status() == 200
-    record_days(
-      salmon,
-      ["2026-11-04"],
-      `{"hour":7,"sold":9},{"hour":12,"sold":9},{"hour":23,"discarded":2}`,
-    )
-    record_days(salmon, days_from("2026-11-05", 5), usual_day())
+  with_salmon([6], rice_ball, aoi => {
+    record_day(aoi, salmon, "2026-11-02", rice_ball_day())
+    record_day(aoi, salmon, "2026-11-03", trucks([(5, 20)]), left: 20)
+    entries = `{"hour":7,"sold":9},{"hour":12,"sold":9},{"hour":23,"discarded":2}`
+    record_day(aoi, salmon, "2026-11-04", entries)
+    for day in days_from("2026-11-05", 5) { record_day(aoi, salmon, day, rice_ball_day()) }
 
     expect missed_on("2026-11-03") == ["18.00", "1", "0"] and empty_hours_on("2026-11-03") == 24
     expect after_a_bare_tuesday() == ["23.28", "18", "18 (0)"]
@@ -1856,44 +1818,38 @@ test "trucks that come just before they're due hide no empty shelf, and no deman
 
 // ## Leftovers on a day without food
 
-// Tuesday the 3rd gets no truck, and Monday's last two units are discarded in its hour `cleared`.
-fn record_leftovers(cleared: Int) {
-  _ = enter(
-    admin(),
-    salmon,
-    "2026-11-02",
-    `{"hour":7,"delivered":20,"sold":9},{"hour":12,"sold":9}`,
-  )
-  expect close(admin(), salmon, "2026-11-02", 2).status() == 200
-  record_days(salmon, ["2026-11-03"], "\{\"hour\":{cleared},\"discarded\":2}")
-  record_days(salmon, days_from("2026-11-04", 6), usual_day())
+// Runs a scene in which Tuesday the 3rd gets no truck, and Monday's last two units are discarded in
+// its hour `cleared`.
+fn with_leftovers(cleared: Int, scene: fn()) {
+  with_salmon([6], rice_ball, aoi => {
+    monday = `{"hour":7,"delivered":20,"sold":9},{"hour":12,"sold":9}`
+    record_day(aoi, salmon, "2026-11-02", monday, left: 2)
+    record_day(aoi, salmon, "2026-11-03", "\{\"hour\":{cleared},\"discarded\":2}")
+    for day in days_from("2026-11-04", 6) { record_day(aoi, salmon, day, rice_ball_day()) }
+    scene()
+  })
 }
 
 test "a day is bare though leftovers were discarded in its first hour" {
-  with_salmon([6], rice_ball, _ => {
-    record_leftovers(cleared: 6)
+  with_leftovers(cleared: 6, () => {
     expect missed_on("2026-11-03") == ["17.25", "1", "0"] and empty_hours_on("2026-11-03") == 23
     expect after_a_bare_tuesday() == ["21.70", "18", "18 (0)"]
   })
 }
 
 test "a day with 18 empty hours is bare" {
-  with_salmon([6], rice_ball, _ => {
-    record_leftovers(cleared: 11)
+  with_leftovers(cleared: 11, () => {
     expect missed_on("2026-11-03")[0] == "13.50" and after_a_bare_tuesday()[1..] == ["18", "18 (0)"]
   })
 }
 
 test "a day with 17 empty hours goes by its own rate" {
-  with_salmon([6], rice_ball, _ => {
-    record_leftovers(cleared: 12)
-    expect missed_on("2026-11-03")[0] == "0.17"
-  })
+  with_leftovers(cleared: 12, () => { expect missed_on("2026-11-03")[0] == "0.17" })
 }
 
 test "a day that had stock for an hour and sold none is unestimated, if it's the only one" {
-  with_salmon([6], rice_ball, _ => {
-    record_days(salmon, ["2026-11-02"], `{"hour":6,"delivered":2,"discarded":2}`)
+  with_salmon([6], rice_ball, aoi => {
+    record_day(aoi, salmon, "2026-11-02", `{"hour":6,"delivered":2,"discarded":2}`)
     expect missed_on("2026-11-02") == ["0.00", "0", "1"]
     expect report("/stores/1/table", "2026-11-02", "2026-11-02").json_at("items.0.rows.0.suggested")
       == "null"
@@ -1903,24 +1859,17 @@ test "a day that had stock for an hour and sold none is unestimated, if it's the
 
 // ## `through`, after another open day
 
-const usual_trucks: Str =
-  `{"hour":6,"delivered":4},{"hour":11,"delivered":8},{"hour":17,"delivered":8}`
-
-fn record_usual_wednesday(clerk: TestClient) {
-  expect enter(clerk, salmon, "2026-11-04", "{usual_trucks},{usual_sales}").status() == 200
-}
-
 test "`through` is ignored until an earlier, half-recorded day is closed" {
   with_a_monday(aoi => {
-    enter_tuesday(aoi, usual_trucks + `,{"hour":7,"sold":4}`)
-    record_usual_wednesday(aoi)
+    entries = trucks([(6, 4), (11, 8), (17, 8)]) + `,{"hour":7,"sold":4}`
+    record_open_day(aoi, salmon, "2026-11-03", entries)
+    record_open_day(aoi, salmon, "2026-11-04", day_as_ordered())
     for (query, is_ignored) in [("through=22", true), ("", false)] {
       expect summary(sheet_for(aoi, "2026-11-05", query)) == "0 0 0: 0 (4), 8 (0), 8 (0)"
       expect_through_ignored(aoi, "2026-11-05", query, is_ignored)
     }
 
-    enter_tuesday(aoi, usual_sales + `,{"hour":5,"discarded":2}`)
-    expect close(aoi, salmon, "2026-11-03", 0).status() == 200
+    record_day(aoi, salmon, "2026-11-03", usual_sales + `,{"hour":5,"discarded":2}`)
     expect summary(sheet_for(aoi, "2026-11-05", "through=22")) == "2 0 0: 4 (2), 12 (2), 4 (4)"
     expect_through_ignored(aoi, "2026-11-05", "through=22", false)
   })
@@ -1934,7 +1883,7 @@ fn expect_through_ignored(clerk: TestClient, day: Str, query: Str, is_ignored: B
 
 test "an earlier day with no record doesn't stop `through`" {
   with_a_monday(aoi => {
-    record_usual_wednesday(aoi)
+    record_open_day(aoi, salmon, "2026-11-04", day_as_ordered())
     expect summary(sheet_for(aoi, "2026-11-05", "through=22")) == "2 0 0: 4 (2), 8 (2), 4 (2)"
     expect_through_ignored(aoi, "2026-11-05", "through=22", false)
   })
@@ -1944,9 +1893,9 @@ test "an open day stops `through` only if it's among the seven before the sheet'
   with_a_monday(aoi => {
     (day_before, day, stock, is_ignored) =
       each(("2026-11-09", "2026-11-10", "null", true), ("2026-11-10", "2026-11-11", "12", false))
-    enter_tuesday(aoi, slow_tuesday)
+    record_open_day(aoi, salmon, "2026-11-03", slow_tuesday)
     expect_through_ignored(aoi, day, "through=22", false)
-    _ = enter(aoi, salmon, day_before, "")
+    record_open_day(aoi, salmon, day_before, "")
     expect sheet_for(aoi, day, "through=22").json_at("items.0.stock") == stock
     expect_through_ignored(aoi, day, "through=22", is_ignored)
   })
@@ -1957,7 +1906,7 @@ test "an open day stops `through` only if it's among the seven before the sheet'
 test "an order follows its delivery to the nearest hour, or the later of two, until it's withdrawn" {
   with_a_monday(aoi => {
     place_day(aoi, "2026-11-03", usual_packs)
-    receive_tuesday(aoi, [(6, 4), (11, 8)])
+    record_open_day(aoi, salmon, "2026-11-03", trucks([(6, 4), (11, 8)]))
     hour = each(18, 23)
     move_deliveries([6, 11, hour])
     withdraw(aoi, "2026-11-03", hour)  // It's still saved at 17.
@@ -1971,7 +1920,7 @@ test "a moved delivery's truck stands in for the order at its old hour" {
   with_a_monday(aoi => {
     place_day(aoi, "2026-11-03", [3, 0, 2])
     move_deliveries([6, 11, 18])
-    receive_tuesday(aoi, [(6, 12), (17, 8)])
+    record_open_day(aoi, salmon, "2026-11-03", trucks([(6, 12), (17, 8)]))
     expect tuesday_rows(aoi) == "12 (0) delivered, 0 (8) placed, 8 (8) delivered"
     expect rows(sheet_for(aoi, "2026-11-04")) == "4 (2), 8 (2), 4 (2)"
   })
@@ -1992,7 +1941,7 @@ test "a delivery's orders add up, even to more than any one order can be" {
 // Runs a scene with a clerk whose item comes in packs of 10, and has had a week of such days.
 fn with_a_slow_week(entries: Str, scene: fn(TestClient)) {
   with_salmon(body: item_body(pack: 10), aoi => {
-    record_days(salmon, days_from("2026-11-02", 7), entries)
+    for day in days_from("2026-11-02", 7) { record_day(aoi, salmon, day, entries) }
     scene(aoi)
   })
 }
@@ -2131,7 +2080,7 @@ test "both reports are those of the days that were recorded, in whatever order" 
 // A day has no text in it, so the search below can't tell whose it is.
 test "a clerk can't reach another store's days or orders by either store's path" {
   with_salmon(aoi => {
-    record_sellout(aoi, salmon, "2027-02-01")
+    record_day(aoi, salmon, "2027-02-01", sellout_day)
     ren = add_clerk("ren", add_store("Kanda"))
     for path in [copy salmon, "/stores/2/items/1"] {
       expect ren.get("{path}/days/2027-02-01").status() == 404
@@ -2195,15 +2144,15 @@ test "nothing that a clerk is sent depends on another store's items or days" {
   for has_secrets in [false, true] {
     with_salmon(aoi => {
       ren = add_clerk("ren", add_store("Kanda"))
-      record_sellout(ren, add_item(ren, 2, item_body()), "2027-02-08")
+      record_day(ren, add_item(ren, 2, item_body()), "2027-02-08", sellout_day)
       if has_secrets {
         for item in [
           copy salmon,
           add_item(aoi, 1, item_body("Plum")),
           add_item(aoi, 1, item_body("Tuna")),
         ] {
-          record_stocked_day(aoi, item, "2027-02-01")
-          expect enter(aoi, item, "2027-02-09", `{"hour":6,"delivered":4}`).status() == 200
+          record_day(aoi, item, "2027-02-01", stocked_day)
+          record_open_day(aoi, item, "2027-02-09", `{"hour":6,"delivered":4}`)
           expect aoi.put("{item}/orders/2027-02-09/11", `{"packs":1}`).status() == 200
         }
       }
@@ -2237,7 +2186,7 @@ fn every_write() -> List<(Text, Text, Text)> {
 test "a write that's still arriving is refused if its token is revoked or replaced, and only then" {
   set_time_limit(5m)
   with_salmon(aoi => {
-    record_sellout(aoi, salmon, "2027-02-01")
+    record_day(aoi, salmon, "2027-02-01", sellout_day)
     ken = add_manager("ken")
     (method, path, body) = every_write()[each(0..every_write().size)]
     meanwhile = each("DELETE", "POST", "GET")
@@ -2272,8 +2221,8 @@ fn set_up_store(name: Str) -> Customer {
   _ = admin().post("/accounts", json.object().put("name", "boss").put("role", "manager").finish())
   for food in ["salmon", "plum"] {
     item = add_item(clerk, store, item_body("{name}'s {food}"))
-    record_stocked_day(clerk, item, "2027-02-01")
-    _ = enter(clerk, item, "2027-02-02", `{"hour":6,"delivered":4}`)
+    record_day(clerk, item, "2027-02-01", stocked_day)
+    record_open_day(clerk, item, "2027-02-02", `{"hour":6,"delivered":4}`)
     _ = clerk.put("{item}/orders/2027-02-02/11", `{"packs":1}`)
   }
 
