@@ -999,18 +999,20 @@ fn with_a_monday(scene: fn(TestClient)) {
   })
 }
 
-fn put_order(clerk: TestClient, day: Str, hour: Int, packs: Int) -> Reply {
-  clerk.put("{salmon}/orders/{day}/{hour}", "\{\"packs\":{packs}}")
+fn put_order(clerk: TestClient, item: Str, day: Str, hour: Int, packs: Int) -> Reply {
+  clerk.put("{item}/orders/{day}/{hour}", "\{\"packs\":{packs}}")
 }
 
-fn withdraw(clerk: TestClient, day: Str, hour: Int) {
-  expect clerk.delete("{salmon}/orders/{day}/{hour}").status() == 204
+fn place(clerk: TestClient, item: Str, day: Str, hour: Int, packs: Int) {
+  expect put_order(clerk, item, day, hour, packs).status() == 200
 }
 
-fn place_day(clerk: TestClient, day: Str, packs: [Int; 3]) {
-  for at, hour in [6, 11, 17] {
-    expect put_order(clerk, day, hour, packs[at]).status() == 200
-  }
+fn withdraw(clerk: TestClient, item: Str, day: Str, hour: Int) {
+  expect clerk.delete("{item}/orders/{day}/{hour}").status() == 204
+}
+
+fn place_day(clerk: TestClient, item: Str, day: Str, packs: [Int; 3]) {
+  for at, hour in usual_deliveries { place(clerk, item, day, hour, packs[at]) }
 }
 
 const usual_packs = [1, 2, 2]
@@ -1023,41 +1025,41 @@ fn saved_units() -> List<Int> {
 
 test "an order is placed, replaced and withdrawn, and leaves the others alone" {
   with_a_monday(aoi => {
-    _ = aoi.put(
-      "{add_item(aoi, 1, item_body("Plum", shelf: 40))}/orders/2026-11-03/11",
-      `{"packs":10}`,
-    )
-    place_day(aoi, "2026-11-03", usual_packs)
-    expect put_order(aoi, "2026-11-04", 11, 5).body
+    place(aoi, add_item(aoi, 1, item_body("Plum", shelf: 40)), "2026-11-03", 11, 10)
+    place_day(aoi, salmon, "2026-11-03", usual_packs)
+    expect put_order(aoi, salmon, "2026-11-04", 11, 5).body
       == `{"day":"2026-11-04","hour":11,"packs":5,"units":20}`
-    expect put_order(aoi, "2026-11-03", 17, 0).status() == 200
-    for _ in 0..2 { withdraw(aoi, "2026-11-03", 11) }
+    expect put_order(aoi, salmon, "2026-11-03", 17, 0).status() == 200
+    for _ in 0..2 { withdraw(aoi, salmon, "2026-11-03", 11) }
     expect saved_units() == [4, 0, 20, 40]
   })
 }
 
 test "an order needs a delivery's hour, packs that fit the shelf, and a day that isn't closed" {
   with_a_monday(aoi => {
-    for hour in [7, 24, -1] { expect put_order(aoi, "2026-11-03", hour, 1).status() == 400 }
-    for packs in [6, -1, Int.max_value()] {
-      expect put_order(aoi, "2026-11-03", 6, packs).status() == 400
+    for hour in [7, 24, -1] {
+      expect put_order(aoi, salmon, "2026-11-03", hour, 1).status() == 400
     }
 
-    refused = put_order(aoi, "2026-11-02", 6, 1)
+    for packs in [6, -1, Int.max_value()] {
+      expect put_order(aoi, salmon, "2026-11-03", 6, packs).status() == 400
+    }
+
+    refused = put_order(aoi, salmon, "2026-11-02", 6, 1)
     expect refused.status() == 409 and refused.text_at("code") == "day_closed"
     expect saved_units().is_empty()
 
     _ = aoi.delete("{salmon}/days/2026-11-02/count")
-    expect put_order(aoi, "2026-11-02", 6, 1).status() == 200
+    expect put_order(aoi, salmon, "2026-11-02", 6, 1).status() == 200
   })
 }
 
 test "an order can be withdrawn after its day has closed and its delivery has moved" {
   with_a_monday(aoi => {
-    place_day(aoi, "2026-11-03", usual_packs)
+    place_day(aoi, salmon, "2026-11-03", usual_packs)
     expect close(aoi, salmon, "2026-11-03", 0).status() == 200
     move_deliveries([6, 15])
-    withdraw(aoi, "2026-11-03", 11)
+    withdraw(aoi, salmon, "2026-11-03", 11)
     expect saved_units() == [4, 8]
   })
 }
@@ -1071,7 +1073,7 @@ test "orders change no day's record, table or comparison" {
     ]
 
     before = paths.map(path => admin().get(path).body)
-    for _ in 0..2 { place_day(aoi, "2026-11-03", usual_packs) }
+    for _ in 0..2 { place_day(aoi, salmon, "2026-11-03", usual_packs) }
     expect paths.map(path => admin().get(path).body) == before
     expect aoi.get("{salmon}/days/2026-11-03").status() == 404
   })
@@ -1080,7 +1082,7 @@ test "orders change no day's record, table or comparison" {
 test "clerks who order at once leave one order for each delivery" {
   with_a_monday(aoi => {
     statuses = simulate(only: [], () => {
-      tasks.map_index(3, i => put_order(aoi, "2026-11-03", [6, 6, 11][i], i + 1).status())
+      tasks.map_index(3, i => put_order(aoi, salmon, "2026-11-03", [6, 6, 11][i], i + 1).status())
     })
 
     expect statuses == [200, 200, 200]
@@ -1156,7 +1158,7 @@ test "the sheet needs a day, an hour of the clock and a period that runs forward
 
 test "the sheet can be narrowed and paged, and has items with nothing recorded" {
   with_a_monday(aoi => {
-    _ = aoi.put("{add_item(aoi, 1, item_body("Plum"))}/orders/2026-11-03/6", `{"packs":1}`)
+    place(aoi, add_item(aoi, 1, item_body("Plum")), "2026-11-03", 6, 1)
     first = sheet_for(aoi, "2026-11-04", "limit=1")
     expect first.int_at("items.size") == 1 and counts(first) == "0 0 3"
     for query in ["after={first.text_at("next")}", "item=2"] {
@@ -1183,7 +1185,7 @@ fn rows(shown: Reply) -> Text {
 
 test "a recorded delivery comes in place of its order, and sales after the start are ignored" {
   with_a_monday(aoi => {
-    place_day(aoi, "2026-11-03", [3, 4, 0])
+    place_day(aoi, salmon, "2026-11-03", [3, 4, 0])
     expect rows(sheet_for(aoi, "2026-11-03"))
       == "12 (0) placed, 16 (8) placed overfull, 0 (16) placed"
 
@@ -1195,7 +1197,7 @@ test "a recorded delivery comes in place of its order, and sales after the start
 
 test "orders come at their nearest delivery's hour when the store's deliveries move" {
   with_a_monday(aoi => {
-    place_day(aoi, "2026-11-03", [0, 3, 2])
+    place_day(aoi, salmon, "2026-11-03", [0, 3, 2])
     move_deliveries([6, 15])
 
     // The twelve from 11 and the eight from 17 both come at 15.
@@ -1206,7 +1208,7 @@ test "orders come at their nearest delivery's hour when the store's deliveries m
 test "with no start or no usable day, the rows have only what's known without a replay" {
   with_a_monday(aoi => {
     (day, query) = each(("2026-11-10", ""), ("2026-11-03", "to=2026-11-01"))
-    place_day(aoi, day, [0, 1, 5])
+    place_day(aoi, salmon, day, [0, 1, 5])
     change_item(aoi, salmon, item_body(shelf: 19))
     shown = sheet_for(aoi, day, query)
     expect rows(shown) == "0 (null) placed, 4 (null) placed, 20 (null) placed overfull"
@@ -1239,22 +1241,22 @@ fn summary(shown: Reply) -> Text { "{counts(shown)}: {rows(shown)}" }
 test "suggestions allow for the day before's orders, as they're placed, replaced and withdrawn" {
   with_a_monday(aoi => {
     expect summary(sheet_for(aoi, "2026-11-04")) == "0 0 3: {from_empty}"
-    for _ in 0..2 { place_day(aoi, "2026-11-03", usual_packs) }
+    for _ in 0..2 { place_day(aoi, salmon, "2026-11-03", usual_packs) }
     expect summary(sheet_for(aoi, "2026-11-04")) == "0 0 0: 4 (2), 8 (2), 4 (2)"
-    _ = put_order(aoi, "2026-11-03", 17, 0)
+    place(aoi, salmon, "2026-11-03", 17, 0)
     expect summary(sheet_for(aoi, "2026-11-04")) == "0 0 0: {from_empty}"
-    withdraw(aoi, "2026-11-03", 17)
+    withdraw(aoi, salmon, "2026-11-03", 17)
     expect summary(sheet_for(aoi, "2026-11-04")) == "0 0 1: {from_empty}"
   })
 }
 
 test "after a slow day the sheet orders less, and placing that changes no figure" {
   with_a_monday(aoi => {
-    place_day(aoi, "2026-11-03", usual_packs)
+    place_day(aoi, salmon, "2026-11-03", usual_packs)
     record_open_day(aoi, salmon, "2026-11-03", slow_tuesday)
     expect summary(sheet_for(aoi, "2026-11-04", "through=22")) == "12 0 0: 0 (12), 0 (8), 8 (0)"
     expect summary(sheet_for(aoi, "2026-11-04")) == "0 0 0: 4 (2), 8 (2), 4 (2)"
-    place_day(aoi, "2026-11-04", [0, 0, 2])
+    place_day(aoi, salmon, "2026-11-04", [0, 0, 2])
     expect rows(sheet_for(aoi, "2026-11-04", "through=22"))
       == "0 (12) placed, 0 (8) placed, 8 (0) placed"
   })
@@ -1274,11 +1276,12 @@ test "a suggestion leaves room for a later order, whose units outlast a change o
   with_a_monday(aoi => {
     change_item(aoi, salmon, item_body(life: 72))
     expect rows(sheet_for(aoi, "2026-11-03")) == from_empty
-    _ = put_order(aoi, "2026-11-04", 6, 5)
+    place(aoi, salmon, "2026-11-04", 6, 5)
     expect rows(sheet_for(aoi, "2026-11-03")) == "4 (0), 8 (0), 4 (0)"
 
-    withdraw(aoi, "2026-11-04", 6)
-    _ = (put_order(aoi, "2026-11-03", 6, 3), put_order(aoi, "2026-11-03", 11, 4))
+    withdraw(aoi, salmon, "2026-11-04", 6)
+    place(aoi, salmon, "2026-11-03", 6, 3)
+    place(aoi, salmon, "2026-11-03", 11, 4)
     for pack in [4, 2] {
       change_item(aoi, salmon, item_body(pack: pack, life: 72))
       expect rows(sheet_for(aoi, "2026-11-03")) == "12 (0) placed, 16 (8) placed overfull, 0 (16)"
@@ -1288,7 +1291,7 @@ test "a suggestion leaves room for a later order, whose units outlast a change o
 
 test "a late truck's order comes at the start, until its delivery is recorded" {
   with_a_monday(aoi => {
-    place_day(aoi, "2026-11-03", usual_packs)
+    place_day(aoi, salmon, "2026-11-03", usual_packs)
     record_open_day(aoi, salmon, "2026-11-03", `{"hour":6,"delivered":4},{"hour":7,"sold":4}`)
     record_open_day(aoi, salmon, "2026-11-03", `{"hour":11,"delivered":8},{"hour":12,"sold":8}`)
     expect summary(sheet_for(aoi, "2026-11-04", "through=18")) == "0 0 0: 0 (8), 4 (4), 8 (0)"
@@ -1319,10 +1322,11 @@ test "orders count up to seven days after the sheet's day" {
     change_item(aoi, salmon, item_body(shelf: 200, life: 168))
 
     // This lasts just until the 10th, so what the 3rd leaves over is still there then.
-    _ = put_order(aoi, "2026-11-04", 6, 27)
-    _ = put_order(aoi, "2026-11-10", 6, 50)
+    place(aoi, salmon, "2026-11-04", 6, 27)
+    place(aoi, salmon, "2026-11-10", 6, 50)
     expect rows(sheet_for(aoi, "2026-11-03")) == "4 (0), 8 (0), 4 (0)"
-    _ = (put_order(aoi, "2026-11-10", 6, 5), put_order(aoi, "2026-11-11", 6, 50))
+    place(aoi, salmon, "2026-11-10", 6, 5)
+    place(aoi, salmon, "2026-11-11", 6, 50)
     expect rows(sheet_for(aoi, "2026-11-03")) == from_empty
   })
 }
@@ -1330,7 +1334,7 @@ test "orders count up to seven days after the sheet's day" {
 test "a suggestion doesn't make the row of an order overfull after its delivery has moved" {
   with_a_monday(aoi => {
     change_item(aoi, salmon, item_body(pack: 10))
-    _ = put_order(aoi, "2026-11-03", 17, 2)
+    place(aoi, salmon, "2026-11-03", 17, 2)
     expect rows(sheet_for(aoi, "2026-11-03")) == "10 (0), 0 (6), 20 (0) placed"
     move_deliveries([6, 11])
     expect rows(sheet_for(aoi, "2026-11-03")) == "0 (0), 20 (0) placed"
@@ -1344,7 +1348,7 @@ test "the sheet prints a line for each item, with its warnings" {
     entries = `{"hour":6,"delivered":8},{"hour":15,"delivered":8},{"hour":7,"sold":4}`
     record_open_day(aoi, salmon, "2026-11-03", entries)
     record_open_day(aoi, salmon, "2026-11-04", `{"hour":6,"delivered":4}`)
-    _ = put_order(aoi, "2026-11-04", 11, 5)
+    place(aoi, salmon, "2026-11-04", 11, 5)
 
     path = "/stores/1/order-sheet.txt?day=2026-11-04&through=23"
     expect aoi.get(path).body == """
@@ -1385,8 +1389,8 @@ test "the night's ordering in README.md" {
       """)
 
     change_item(aoi, salmon, item_body(shelf: 40, min_display: "0"))
-    _ = put_order(aoi, "2026-11-10", 17, 0)
-    place_day(aoi, "2026-11-11", [0, 4, 0])
+    place(aoi, salmon, "2026-11-10", 17, 0)
+    place_day(aoi, salmon, "2026-11-11", [0, 4, 0])
     expect aoi.get(path).body.ends_with("Salmon      6  placed 0  placed 16  placed 0\n")
   })
 }
@@ -1415,7 +1419,7 @@ fn tuesday_rows(clerk: TestClient) -> Text {
 
 test "a truck in the hour before it's due counts as one that's on time, ordered or not" {
   with_a_monday(aoi => {
-    if each(true, false) { place_day(aoi, "2026-11-03", usual_packs) }
+    if each(true, false) { place_day(aoi, salmon, "2026-11-03", usual_packs) }
     record_open_day(aoi, salmon, "2026-11-03", day_as_ordered(last_truck: each(16, 17)))
     expect tuesday_night(aoi) == "2 0 0: 4 (2), 8 (2), 4 (2)"
   })
@@ -1423,7 +1427,7 @@ test "a truck in the hour before it's due counts as one that's on time, ordered 
 
 test "an early truck is in its own row's units and `on_shelf`, and not the row's before it" {
   with_a_monday(aoi => {
-    place_day(aoi, "2026-11-03", usual_packs)
+    place_day(aoi, salmon, "2026-11-03", usual_packs)
     record_open_day(aoi, salmon, "2026-11-03", trucks([(10, 8)]))
     expect tuesday_rows(aoi) == "4 (0) placed, 8 (8) delivered, 8 (0) placed"
     record_open_day(aoi, salmon, "2026-11-03", `{"hour":6,"delivered":4},{"hour":7,"sold":4}`)
@@ -1433,8 +1437,8 @@ test "an early truck is in its own row's units and `on_shelf`, and not the row's
 
 test "a day's first truck is early in the last hour of the day before" {
   with_a_monday(aoi => {
-    place_day(aoi, "2026-11-03", usual_packs)
-    _ = put_order(aoi, "2026-11-04", 6, 1)
+    place_day(aoi, salmon, "2026-11-03", usual_packs)
+    place(aoi, salmon, "2026-11-04", 6, 1)
     record_day(aoi, salmon, "2026-11-03", "{day_as_ordered()},{trucks([(5, 4)])}", left: 6)
     expect summary(sheet_for(aoi, "2026-11-04", only("2026-11-02")))
       == "6 0 0: 4 (6) delivered, 8 (2), 4 (2)"
@@ -1443,20 +1447,20 @@ test "a day's first truck is early in the last hour of the day before" {
 
 test "a truck that's two hours early is counted twice, until its order is replaced with none" {
   with_a_monday(aoi => {
-    place_day(aoi, "2026-11-03", usual_packs)
+    place_day(aoi, salmon, "2026-11-03", usual_packs)
     record_open_day(aoi, salmon, "2026-11-03", day_as_ordered(last_truck: 15))
     expect tuesday_night(aoi) == "2 0 0: 0 (10), 4 (6), 4 (2)"
-    _ = put_order(aoi, "2026-11-03", 17, 0)
+    place(aoi, salmon, "2026-11-03", 17, 0)
     expect tuesday_night(aoi) == "2 0 0: 4 (2), 8 (2), 4 (2)"
   })
 }
 
 test "a late truck in the hour before the next is taken for it, and put right in README.md's way" {
   with_a_monday(aoi => {
-    place_day(aoi, "2026-11-03", usual_packs)
+    place_day(aoi, salmon, "2026-11-03", usual_packs)
     record_open_day(aoi, salmon, "2026-11-03", trucks([(6, 4), (16, 8)]))
     expect tuesday_rows(aoi) == "4 (0) delivered, 8 (0) placed, 8 (8) delivered"
-    _ = put_order(aoi, "2026-11-03", 11, 0)
+    place(aoi, salmon, "2026-11-03", 11, 0)
     record_open_day(aoi, salmon, "2026-11-03", trucks([(17, 8)]))
     expect tuesday_rows(aoi) == "4 (0) delivered, 0 (0) placed, 16 (8) delivered"
   })
@@ -1464,11 +1468,11 @@ test "a late truck in the hour before the next is taken for it, and put right in
 
 test "an order that's left in the hour before a moved delivery needn't be withdrawn" {
   with_a_monday(aoi => {
-    place_day(aoi, "2026-11-03", [1, 0, 2])
+    place_day(aoi, salmon, "2026-11-03", [1, 0, 2])
     move_deliveries([6, 11, 18])
     record_open_day(aoi, salmon, "2026-11-03", trucks([(17, 8)]))
     expect tuesday_rows(aoi) == "4 (0) placed, 0 (0) placed, 8 (8) delivered"
-    withdraw(aoi, "2026-11-03", 17)
+    withdraw(aoi, salmon, "2026-11-03", 17)
     expect tuesday_rows(aoi) == "4 (0) placed, 0 (0) placed, 8 (8) delivered"
   })
 }
@@ -1476,7 +1480,7 @@ test "an order that's left in the hour before a moved delivery needn't be withdr
 test "a truck that's on time isn't taken for one that's due in the next hour" {
   with_a_monday(aoi => {
     move_deliveries([6, 11, 12])
-    for at, hour in [6, 11, 12] { _ = put_order(aoi, "2026-11-03", hour, usual_packs[at]) }
+    for at, hour in [6, 11, 12] { place(aoi, salmon, "2026-11-03", hour, usual_packs[at]) }
     record_open_day(aoi, salmon, "2026-11-03", trucks([(6, 4), (11, 8)]) + `,{"hour":7,"sold":4}`)
     expect tuesday_rows(aoi) == "4 (0) delivered, 8 (0) delivered, 8 (8) placed"
   })
@@ -1484,7 +1488,7 @@ test "a truck that's on time isn't taken for one that's due in the next hour" {
 
 test "a delivery's early units and the rest of it add up" {
   with_a_monday(aoi => {
-    place_day(aoi, "2026-11-03", usual_packs)
+    place_day(aoi, salmon, "2026-11-03", usual_packs)
     entries = "{trucks([(6, 4), (11, 8), (16, 4), (17, 4)])},{usual_sales}"
     record_open_day(aoi, salmon, "2026-11-03", entries)
     expect tuesday_rows(aoi) == "4 (0) delivered, 8 (0) delivered, 8 (4) delivered"
@@ -1495,7 +1499,7 @@ test "an early truck's life runs from the hour recorded" {
   with_a_monday(aoi => {
     (last_truck, expired) = each((16, 2), (17, 0))
     change_item(aoi, salmon, item_body(life: 7))
-    place_day(aoi, "2026-11-03", usual_packs)
+    place_day(aoi, salmon, "2026-11-03", usual_packs)
     record_open_day(aoi, salmon, "2026-11-03", day_as_ordered(last_truck))
     expect tuesday_night(aoi).starts_with("2 {expired} 0:")
   })
@@ -1640,7 +1644,7 @@ test "a row that's delivered, placed or unknown is never raised" {
       == "null (null) unknown, null (null) unknown, null (null) unknown"
 
     record_open_day(aoi, salmon, "2026-11-03", trucks([(6, 4)]))
-    _ = put_order(aoi, "2026-11-03", 11, 0)
+    place(aoi, salmon, "2026-11-03", 11, 0)
     expect rows(sheet_for(aoi, "2026-11-03")) == "4 (0) delivered, 0 (0) placed, 12 (0)"
   })
 }
@@ -1656,7 +1660,7 @@ test "a raise stops at the most packs that leave room for a later order or recor
   with_a_monday(aoi => {
     status = each("placed", "delivered")
     if status == "placed" {
-      _ = put_order(aoi, "2026-11-03", 11, 4)
+      place(aoi, salmon, "2026-11-03", 11, 4)
     } else {
       record_open_day(aoi, salmon, "2026-11-03", trucks([(11, 16)]))
     }
@@ -1905,20 +1909,20 @@ test "an open day stops `through` only if it's among the seven before the sheet'
 
 test "an order follows its delivery to the nearest hour, or the later of two, until it's withdrawn" {
   with_a_monday(aoi => {
-    place_day(aoi, "2026-11-03", usual_packs)
+    place_day(aoi, salmon, "2026-11-03", usual_packs)
     record_open_day(aoi, salmon, "2026-11-03", trucks([(6, 4), (11, 8)]))
     hour = each(18, 23)
     move_deliveries([6, 11, hour])
-    withdraw(aoi, "2026-11-03", hour)  // It's still saved at 17.
+    withdraw(aoi, salmon, "2026-11-03", hour)  // It's still saved at 17.
     expect tuesday_rows(aoi) == "4 (0) delivered, 8 (0) delivered, 8 (0) placed"
-    withdraw(aoi, "2026-11-03", 17)
+    withdraw(aoi, salmon, "2026-11-03", 17)
     expect sheet_for(aoi, "2026-11-03").text_at("items.0.rows.2.status") == "suggested"
   })
 }
 
 test "a moved delivery's truck stands in for the order at its old hour" {
   with_a_monday(aoi => {
-    place_day(aoi, "2026-11-03", [3, 0, 2])
+    place_day(aoi, salmon, "2026-11-03", [3, 0, 2])
     move_deliveries([6, 11, 18])
     record_open_day(aoi, salmon, "2026-11-03", trucks([(6, 12), (17, 8)]))
     expect tuesday_rows(aoi) == "12 (0) delivered, 0 (8) placed, 8 (8) delivered"
@@ -1929,9 +1933,9 @@ test "a moved delivery's truck stands in for the order at its old hour" {
 test "a delivery's orders add up, even to more than any one order can be" {
   with_a_monday(aoi => {
     change_item(aoi, salmon, item_body(pack: 1, shelf: 999))
-    place_day(aoi, "2026-11-03", [0, 999, 999])
+    place_day(aoi, salmon, "2026-11-03", [0, 999, 999])
     move_deliveries([6, 14])
-    expect put_order(aoi, "2026-11-03", 14, 999).status() == 200
+    expect put_order(aoi, salmon, "2026-11-03", 14, 999).status() == 200
     expect tuesday_rows(aoi) == "0 (0) placed, 2997 (0) placed overfull"
   })
 }
@@ -1954,16 +1958,16 @@ const eight_a_day: Str = """
 test "a pack that pays over the whole day is suggested, and placing it changes no figure" {
   with_a_slow_week(eight_a_day, aoi => {
     expect rows(sheet_for(aoi, "2026-11-09")) == "10 (0), 0 (7), 0 (4)"
-    place_day(aoi, "2026-11-09", [1, 0, 0])
+    place_day(aoi, salmon, "2026-11-09", [1, 0, 0])
     expect rows(sheet_for(aoi, "2026-11-09")) == "10 (0) placed, 0 (7) placed, 0 (4) placed"
   })
 }
 
 test "a single pack needs a row with no order, and has to leave room for what's coming" {
   with_a_slow_week(eight_a_day, aoi => {
-    _ = put_order(aoi, "2026-11-09", 6, 0)
+    place(aoi, salmon, "2026-11-09", 6, 0)
     expect rows(sheet_for(aoi, "2026-11-09")) == "0 (0) placed, 10 (0), 0 (7)"
-    _ = put_order(aoi, "2026-11-10", 6, 2)
+    place(aoi, salmon, "2026-11-10", 6, 2)
     expect rows(sheet_for(aoi, "2026-11-09")) == "0 (0) placed, 0 (0), 0 (0)"
   })
 }
@@ -2087,7 +2091,7 @@ test "a clerk can't reach another store's days or orders by either store's path"
       expect enter(ren, path, "2027-02-02", "").status() == 404
       expect close(ren, path, "2027-02-02", 0).status() == 404
       expect ren.delete("{path}/days/2027-02-01/count").status() == 404
-      expect ren.put("{path}/orders/2027-02-02/6", `{"packs":1}`).status() == 404
+      expect put_order(ren, path, "2027-02-02", 6, 1).status() == 404
       expect ren.delete("{path}/orders/2027-02-02/6").status() == 404
     }
 
@@ -2113,7 +2117,7 @@ fn probe_as(ren: TestClient) -> List<Text> {
       for day in ["2027-02-01", "2027-02-09"] {
         replies.append([
           ren.get("{item}/days/{day}"),
-          ren.put("{item}/orders/{day}/6", `{"packs":1}`),
+          put_order(ren, item, day, 6, 1),
           ren.delete("{item}/orders/{day}/6"),
           ren.delete("{item}/days/{day}/count"),
           close(ren, item, day, 4),
@@ -2153,7 +2157,7 @@ test "nothing that a clerk is sent depends on another store's items or days" {
         ] {
           record_day(aoi, item, "2027-02-01", stocked_day)
           record_open_day(aoi, item, "2027-02-09", `{"hour":6,"delivered":4}`)
-          expect aoi.put("{item}/orders/2027-02-09/11", `{"packs":1}`).status() == 200
+          place(aoi, item, "2027-02-09", 11, 1)
         }
       }
 
@@ -2223,7 +2227,7 @@ fn set_up_store(name: Str) -> Customer {
     item = add_item(clerk, store, item_body("{name}'s {food}"))
     record_day(clerk, item, "2027-02-01", stocked_day)
     record_open_day(clerk, item, "2027-02-02", `{"hour":6,"delivered":4}`)
-    _ = clerk.put("{item}/orders/2027-02-02/11", `{"packs":1}`)
+    place(clerk, item, "2027-02-02", 11, 1)
   }
 
   for rest in ["items?", "table?", "order-sheet?day=2027-02-02&"] {
