@@ -5,7 +5,6 @@ import keys { FakeKeys }
 import random
 import sql
 import tasks
-import time
 import server/access_test { Customer }
 import server/db { Schema }
 import server/scenarios { Reply, TestClient, anonymous, as_user, becomes_true, wait }
@@ -14,42 +13,42 @@ import ./clerk as model
 import ./record { Record }
 import ./samples
 import ./sheet
+import ./scenes/reading {
+  counts, empty_hours_on, from_empty, missed_on, only, report, rows, sheet_for, summary,
+  tuesday_rows,
+}
+import ./scenes/setup {
+  add_clerk, add_item, add_manager, add_store, admin, bare_day, change_item, close, day_as_ordered,
+  days_from, enter, hour_entry, item_body, move_deliveries, place, place_day, put_order, record_day,
+  record_open_day, rice_ball, rice_ball_day, salmon, sellout_day, slow_tuesday, stocked_day,
+  store_body, trucks, usual_day, usual_packs, usual_sales, with_a_monday, with_salmon, with_token,
+  withdraw,
+}
 import ./figures
 import ./calendar
 import ./orders
 import ./weekly
 
 with scenarios
+with Keys, KeyChecks = fake_keys()
 
-const admin_token: Str = "the admin's token for tests"
+pub const admin_token: Str = "the admin's token for tests"
 
 // The test database accepts any client, so its password is empty.
-with Keys, KeyChecks =
+pub fn fake_keys() -> FakeKeys {
   FakeKeys.with_keys([("DATABASE_URL", "".bytes), ("ADMIN_TOKEN", admin_token.bytes)])
-
-fn with_server(scene: fn()) { test_db.run(main, database.Migrations.steps, scene) }
-
-fn with_token(name: Str, token: Str) -> TestClient {
-  as_user(name).with_header("authorization", "Bearer {token}")
 }
 
-fn admin() -> TestClient { with_token("admin", admin_token) }
+// The database starts with `migrations` applied, and then has the rows of `inserts`.
+pub fn with_server(
+  migrations: [db.Step] = database.Migrations.steps,
+  inserts: [Sql] = [],
+  scene: fn(),
+) {
+  test_db.run(main, migrations, inserts: inserts, scene)
+}
 
 // ## Stores
-
-const usual_deliveries = [6, 11, 17]
-
-fn store_body(name: Str, deliveries: [Int] = usual_deliveries) -> Text {
-  json.object().put("name", name).put("delivery_hours", deliveries).finish()
-}
-
-fn add_store(name: Str, deliveries: [Int] = usual_deliveries) -> Int {
-  admin().post("/stores", store_body(name, deliveries)).int_at("id")
-}
-
-fn move_deliveries(deliveries: [Int]) {
-  expect admin().put("/stores/1", store_body("Ueno", deliveries)).status() == 200
-}
 
 test "a manager adds a store, once for each name" {
   with_server(() => {
@@ -85,12 +84,6 @@ test "later deliveries can move, but not the one that starts the day" {
 
 // ## Accounts
 
-fn add_clerk(name: Str, store: Int) -> TestClient {
-  body = json.object().put("name", name).put("role", "clerk").put("store_id", store).finish()
-  id = admin().post("/accounts", body).int_at("id")
-  with_token(name, admin().post("/accounts/{id}/token", "").text_at("token"))
-}
-
 test "only managers hand out tokens, and a token ends when it's replaced or revoked" {
   with_server(() => {
     store = add_store("Ueno")
@@ -103,12 +96,6 @@ test "only managers hand out tokens, and a token ends when it's replaced or revo
     expect admin().get("/accounts").json_at("items.1")
       == `{"id":2,"name":"aoi","role":"clerk","store_id":1}`
   })
-}
-
-fn add_manager(name: Str) -> TestClient {
-  body = json.object().put("name", name).put("role", "manager").finish()
-  id = admin().post("/accounts", body).int_at("id")
-  with_token(name, admin().post("/accounts/{id}/token", "").text_at("token"))
 }
 
 test "a manager who's been revoked can't finish a slow request for a new token" {
@@ -150,34 +137,6 @@ test "a clerk sees only their own store" {
 
 // ## Items
 
-// `min_display` is any JSON, and is left out if it's none.
-fn item_body(
-  name: Str = "Salmon",
-  price: Int = 150,
-  pack: Int = 4,
-  shelf: Int = 20,
-  life: Int = 24,
-  min_display: Str? = none,
-) -> Text {
-  body = json.object()
-    .put("name", name)
-    .put("price", price)
-    .put("cost", 100)
-    .put("pack_size", pack)
-    .put("shelf_capacity", shelf)
-    .put("shelf_life_hours", life)
-  if min_display is some(units) { body.raw("min_display", units).finish() } else { body.finish() }
-}
-
-// Returns the item's path.
-fn add_item(client: TestClient, store: Int, body: Str) -> Text {
-  "/stores/{store}/items/{client.post("/stores/{store}/items", body).int_at("id")}"
-}
-
-fn change_item(client: TestClient, item: Str, body: Str) {
-  expect client.put(item, body).status() == 200
-}
-
 test "a clerk adds and changes their store's items" {
   with_server(() => {
     (ueno, kanda) = (add_store("Ueno"), add_store("Kanda"))
@@ -213,7 +172,7 @@ const a_full_store: Sql = """
   """
 
 test "a store's items have a quota" {
-  test_db.run(main, database.Migrations.steps, inserts: [a_full_store], () => {
+  with_server(inserts: [a_full_store], () => {
     statuses =
       tasks.map_index(2, i => admin().post("/stores/1/items", item_body("New {i}")).status())
     expect statuses.sorted() == [201, 409]
@@ -222,46 +181,6 @@ test "a store's items have a quota" {
 }
 
 // ## Recording
-
-const salmon: Str = "/stores/1/items/1"
-
-// Runs a scene with a clerk of store 1, whose only item is `salmon`.
-fn with_salmon(
-  deliveries: [Int] = usual_deliveries,
-  body: Str = item_body(),
-  scene: fn(TestClient),
-) {
-  with_server(() => {
-    aoi = add_clerk("aoi", add_store("Ueno", deliveries))
-    expect add_item(aoi, 1, body) == salmon
-    scene(aoi)
-  })
-}
-
-// Lists `count` days running.
-fn days_from(first: Str, count: Int) -> List<Text> {
-  date = time.Date.parse(first) else panic("that's a date")
-  List.filled_by(count, at => "{date.plus_days(at) else panic("that's a date")}")
-}
-
-fn enter(clerk: TestClient, item: Str, day: Str, entries: Str) -> Reply {
-  clerk.patch("{item}/days/{day}", "\{\"hours\":[{entries}]}")
-}
-
-fn close(clerk: TestClient, item: Str, day: Str, remaining: Int) -> Reply {
-  clerk.put("{item}/days/{day}/count", json.object().put("remaining", remaining).finish())
-}
-
-// `enter` and `close` are for a test that looks at the reply. These two set a day up.
-fn record_open_day(clerk: TestClient, item: Str, day: Str, entries: Str) {
-  expect enter(clerk, item, day, entries).status() == 200
-}
-
-// Records a day, and closes it with a count of `left`.
-fn record_day(clerk: TestClient, item: Str, day: Str, entries: Str, left: Int = 0) {
-  record_open_day(clerk, item, day, entries)
-  expect close(clerk, item, day, left).status() == 200
-}
 
 test "a day shows its totals, and when the shelf was empty" {
   with_salmon(aoi => {
@@ -552,15 +471,6 @@ test "the server agrees with a plain run of stock changes" (actions: Actions) {
 }
 
 // ## The clerk's table
-
-// Twelve sell at noon, with two of them marked down, and four are discarded at night.
-const stocked_day: Str = """
-  \{"hour":6,"delivered":20},\{"hour":7,"sold":4},
-  \{"hour":12,"sold":12,"discounted":2,"discount_yen":50},\{"hour":5,"discarded":4}
-  """
-
-// It's as busy in the morning, but has only four left at noon.
-const sellout_day: Str = `{"hour":6,"delivered":8},{"hour":7,"sold":4},{"hour":12,"sold":4}`
 
 test "the table has waste, missed sales and an order for each weekday and delivery" {
   with_salmon(body: item_body(shelf: 40), aoi => {
@@ -853,21 +763,6 @@ test "a store that had an empty shelf and sold nothing ranks above one that sold
 
 // ## Bare days
 
-// It keeps for 18 hours. Its shelf is empty every night, so it has no pattern.
-const rice_ball: Text = item_body(pack: 2, shelf: 40, life: 18)
-
-// Eighteen sell, and the rest are discarded at night.
-fn rice_ball_day(delivered: Int = 20) -> Text {
-  """
-    \{"hour":6,"delivered":{delivered}},\{"hour":7,"sold":9},\{"hour":12,"sold":9},
-    \{"hour":23,"discarded":{delivered - 18}}
-    """
-}
-
-const bare_day: Str = ""
-
-fn report(path: Str, from: Str, to: Str) -> Reply { admin().get("{path}?from={from}&to={to}") }
-
 test "a store that's bare three days in four ranks worse than one that's stocked" {
   with_server(() => {
     [a, b, c] = ["A", "B", "C"].map(name => add_item(admin(), add_store(name, [6]), rice_ball))
@@ -896,14 +791,6 @@ test "a store that's bare three days in four ranks worse than one that's stocked
 
     expect shown.text_at("items.0.rows.1.suggested_from") == "same_kind_of_day"
   })
-}
-
-// What store 1 missed on one day, and its rough and unestimated days.
-fn missed_on(day: Str) -> List<Text> {
-  compared = report("/comparison", day, day)
-  ["missed", "rough_days", "unestimated_days"].map(
-    name => compared.json_at("stores.0.figures.{name}")
-  )
 }
 
 test "a bare day misses the average of days outside the period, and gives no suggestion" {
@@ -983,40 +870,6 @@ test "a bare day that has a pattern isn't rough, and gives a suggestion" {
 
 // ## Placed orders
 
-// It never sells out, and two are discarded at night.
-fn usual_day(morning: Int = 4) -> Text {
-  """
-    \{"hour":6,"delivered":{morning + 4}},\{"hour":7,"sold":{morning}},\{"hour":11,"delivered":12},
-    \{"hour":12,"sold":8},\{"hour":18,"sold":6},\{"hour":5,"discarded":2}
-    """
-}
-
-// Runs a scene with a clerk whose only item has one closed day, the 2nd.
-fn with_a_monday(scene: fn(TestClient)) {
-  with_salmon(aoi => {
-    record_day(aoi, salmon, "2026-11-02", usual_day())
-    scene(aoi)
-  })
-}
-
-fn put_order(clerk: TestClient, item: Str, day: Str, hour: Int, packs: Int) -> Reply {
-  clerk.put("{item}/orders/{day}/{hour}", "\{\"packs\":{packs}}")
-}
-
-fn place(clerk: TestClient, item: Str, day: Str, hour: Int, packs: Int) {
-  expect put_order(clerk, item, day, hour, packs).status() == 200
-}
-
-fn withdraw(clerk: TestClient, item: Str, day: Str, hour: Int) {
-  expect clerk.delete("{item}/orders/{day}/{hour}").status() == 204
-}
-
-fn place_day(clerk: TestClient, item: Str, day: Str, packs: [Int; 3]) {
-  for at, hour in usual_deliveries { place(clerk, item, day, hour, packs[at]) }
-}
-
-const usual_packs = [1, 2, 2]
-
 fn saved_units() -> List<Int> {
   with db.Pool = db.new_pool(), db.Db = test_db.of_scene() {
     db.all<Int>("select units from placed_order order by item_id, day, hour")
@@ -1092,22 +945,6 @@ test "clerks who order at once leave one order for each delivery" {
 
 // ## The order sheet
 
-fn sheet_for(clerk: TestClient, day: Str, query: Str = "") -> Reply {
-  clerk.get("/stores/1/order-sheet?day={day}&{query}")
-}
-
-fn only(day: Str) -> Text { "from={day}&to={day}" }
-
-// The first item's `stock`, `expired` and `unordered`.
-fn counts(shown: Reply) -> Text {
-  ["stock", "expired", "unordered"].map(name => shown.json_at("items.0.{name}")).join(" ")
-}
-
-const slow_tuesday: Str = """
-  \{"hour":6,"delivered":4},\{"hour":11,"delivered":8},\{"hour":17,"delivered":8},
-  \{"hour":7,"sold":4},\{"hour":12,"sold":2},\{"hour":18,"sold":2}
-  """
-
 test "an item starts at its latest closed day among the seven before" {
   with_a_monday(aoi => {
     expect ["2026-11-02", "2026-11-03", "2026-11-04", "2026-11-09", "2026-11-10"].map(
@@ -1169,20 +1006,6 @@ test "the sheet can be narrowed and paged, and has items with nothing recorded" 
   })
 }
 
-// The first item's rows, as units with `on_shelf` in brackets, and any status but `suggested`.
-fn rows(shown: Reply) -> Text {
-  List
-    .filled_by(shown.int_at("items.0.rows.size"), at => {
-      row = "items.0.rows.{at}"
-      var text = "{shown.json_at("{row}.units")} ({shown.json_at("{row}.on_shelf")})"
-      status = shown.text_at("{row}.status")
-      if status != "suggested" { text.add(" {status}") }
-      if shown.json_at("{row}.overfull") == "true" { text.add(" overfull") }
-      text
-    })
-    .join(", ")
-}
-
 test "a recorded delivery comes in place of its order, and sales after the start are ignored" {
   with_a_monday(aoi => {
     place_day(aoi, salmon, "2026-11-03", [3, 4, 0])
@@ -1216,8 +1039,6 @@ test "with no start or no usable day, the rows have only what's known without a 
   })
 }
 
-const from_empty: Str = "4 (0), 8 (0), 8 (0)"
-
 test "the sheet suggests each delivery's packs, if the item has a start and a usable day" {
   with_a_monday(aoi => {
     expect sheet_for(aoi, "2026-11-03").json_at("items.0")
@@ -1235,8 +1056,6 @@ test "the sheet suggests each delivery's packs, if the item has a start and a us
     expect summary(sheet_for(aoi, "2026-11-03", only("2026-11-01"))) == "0 0 0: {unknown}"
   })
 }
-
-fn summary(shown: Reply) -> Text { "{counts(shown)}: {rows(shown)}" }
 
 test "suggestions allow for the day before's orders, as they're placed, replaced and withdrawn" {
   with_a_monday(aoi => {
@@ -1397,24 +1216,8 @@ test "the night's ordering in README.md" {
 
 // ## Trucks that come early
 
-const usual_sales: Str = `{"hour":7,"sold":4},{"hour":12,"sold":8},{"hour":18,"sold":6}`
-
-// Each truck is an hour and its units.
-fn trucks(arrivals: [(Int, Int)]) -> Text {
-  arrivals.map(((hour, units)) => "\{\"hour\":{hour},\"delivered\":{units}}").join(",")
-}
-
-// The trucks bring `usual_packs`, the sales are as usual, and nothing is discarded.
-fn day_as_ordered(last_truck: Int = 17) -> Text {
-  "{trucks([(6, 4), (11, 8), (last_truck, 8)])},{usual_sales}"
-}
-
 fn tuesday_night(clerk: TestClient) -> Text {
   summary(sheet_for(clerk, "2026-11-04", "through=22&{only("2026-11-02")}"))
-}
-
-fn tuesday_rows(clerk: TestClient) -> Text {
-  rows(sheet_for(clerk, "2026-11-03", only("2026-11-02")))
 }
 
 test "a truck in the hour before it's due counts as one that's on time, ordered or not" {
@@ -1570,7 +1373,7 @@ const an_old_item: Sql = """
   """
 
 test "an item that was saved before there was a `min_display` has 0" {
-  test_db.run(main, database.Migrations.steps[..9], inserts: [an_old_item], () => {
+  with_server(database.Migrations.steps[..9], inserts: [an_old_item], () => {
     expect admin().get(salmon).int_at("min_display") == 0
   })
 }
@@ -1701,10 +1504,6 @@ fn shelf_at_eleven() -> Text {
   admin().get("{salmon}/days/2026-11-09").text_at("hours.5.shelf")
 }
 
-fn empty_hours_on(day: Str) -> Int {
-  report("/comparison", day, day).int_at("stores.0.figures.empty_hours")
-}
-
 test "an hour that began empty is still empty when the next truck comes early in it" {
   with_noon_truck(each(11, 12), () => {
     expect shelf_at_eleven() == "empty"
@@ -1785,7 +1584,7 @@ fn demand_shown(name: Str, schedule: List<Int>, hours: [sheet.Hour]) -> List<Tex
   item = add_item(admin(), store, rice_ball)
   var shown = List<Text>()
   for at, day in days_from("2026-11-02", days_drawn) {
-    entries = List.filled_by(24, slot => entry_for(schedule[0] + slot, hours[24 * at + slot]))
+    entries = List.filled_by(24, slot => hour_entry(schedule[0] + slot, hours[24 * at + slot]))
     left = enter(admin(), item, day, entries.join(",")).int_at("remaining")
     closed = close(admin(), item, day, left)
     for slot in 0..24 { shown.push(closed.text_at("hours.{slot}.shelf")) }
@@ -2020,19 +1819,8 @@ fn draw_day(edit rng: random.Rng, number: Int) -> Record {
   }
 }
 
-fn entry_for(clock: Int, hour: sheet.Hour) -> Text {
-  json.object()
-    .put("hour", clock % 24)
-    .put("delivered", hour.delivered)
-    .put("sold", hour.sold)
-    .put("discounted", hour.discounted)
-    .put("discount_yen", hour.discount_yen)
-    .put("discarded", hour.discarded)
-    .finish()
-}
-
 fn send_day(clerk: TestClient, item: Str, record: Record) {
-  entries = List.filled_by(24, slot => entry_for(6 + slot, record.sheet.hours[slot]))
+  entries = List.filled_by(24, slot => hour_entry(6 + slot, record.sheet.hours[slot]))
   body = "\{\"price\":{record.price},\"cost\":{record.cost},\"hours\":[{entries.join(",")}]}"
   expect clerk.patch("{item}/days/{record.day}", body).status() == 200
   if record.is_closed { expect close(clerk, item, "{record.day}", 0).status() == 200 }
@@ -2246,5 +2034,5 @@ fn set_up_store(name: Str) -> Customer {
 // This finds each route by itself, and fails if a clerk can see or change another store's data.
 test "each route keeps stores apart" {
   set_time_limit(5m)
-  access_test.run(with_server, set_up_store)
+  access_test.run(scene => with_server(scene), set_up_store)
 }
