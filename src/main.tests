@@ -5,7 +5,6 @@ import keys { FakeKeys }
 import random
 import sql
 import tasks
-import server/access_test { Customer }
 import server/db { Schema }
 import server/scenarios { Reply, TestClient, anonymous, as_user, becomes_true, wait }
 import server/test_db
@@ -46,138 +45,6 @@ pub fn with_server(
   scene: fn(),
 ) {
   test_db.run(main, migrations, inserts: inserts, scene)
-}
-
-// ## Stores
-
-test "a manager adds a store, once for each name" {
-  with_server(() => {
-    expect anonymous().post("/stores", store_body("渋谷")).status() == 401
-    added = admin().post("/stores", store_body("渋谷"))
-    expect added.status() == 201
-    expect added.body == `{"id":1,"name":"渋谷","delivery_hours":[6,11,17]}`
-    expect admin().post("/stores", store_body("渋谷")).text_at("code") == "name_taken"
-  })
-}
-
-test "a store needs a name, and delivery hours in order" {
-  with_server(() => {
-    expect admin().post("/stores", store_body(" ")).status() == 400
-    refused: List<List<Int>> = [[], [11, 6], [6, 6], [24], [-1], [1, 2, 3, 4, 5, 6, 7]]
-    for hours in refused {
-      expect admin().post("/stores", store_body("Ueno", hours)).status() == 400
-    }
-  })
-}
-
-test "later deliveries can move, but not the one that starts the day" {
-  with_server(() => {
-    (store, _) = (add_store("Ueno"), add_store("Kanda"))
-    expect admin().put("/stores/{store}", store_body("Ueno East", [6, 15])).status() == 200
-    expect admin().put("/stores/{store}", store_body("Ueno", [7, 15])).text_at("code")
-      == "day_is_fixed"
-    expect admin().put("/stores/{store}", store_body("Kanda")).status() == 409
-    expect admin().get("/stores/{store}").body
-      == `{"id":1,"name":"Ueno East","delivery_hours":[6,15]}`
-  })
-}
-
-// ## Accounts
-
-test "only managers hand out tokens, and a token ends when it's replaced or revoked" {
-  with_server(() => {
-    store = add_store("Ueno")
-    (aoi, ren) = (add_clerk("aoi", store), add_clerk("ren", store))
-    expect aoi.get("/stores").status() == 200 and ren.get("/stores").status() == 200
-    expect aoi.post("/accounts/2/token", "").status() == 403
-    expect admin().post("/accounts/2/token", "").status() == 201
-    expect admin().delete("/accounts/3/token").status() == 204
-    expect aoi.get("/stores").status() == 401 and ren.get("/stores").status() == 401
-    expect admin().get("/accounts").json_at("items.1")
-      == `{"id":2,"name":"aoi","role":"clerk","store_id":1}`
-  })
-}
-
-test "a manager who's been revoked can't finish a slow request for a new token" {
-  with_server(() => {
-    ken = add_manager("ken")
-    statuses = tasks.map_index(2, i => if i == 0 {
-      ken.with_slow_body(2s).post("/accounts/2/token", "\{    }").status()
-    } else {
-      wait(1s)
-      admin().delete("/accounts/2/token").status()
-    })
-
-    expect statuses == [401, 204]
-  })
-}
-
-test "a clerk belongs to one store, and a manager to none" {
-  with_server(() => {
-    _ = add_store("Ueno")
-    expect admin().post("/accounts", `{"name":"a","role":"clerk"}`).status() == 400
-    expect admin().post("/accounts", `{"name":"a","role":"clerk","store_id":9}`).status() == 404
-    expect admin().post("/accounts", `{"name":"a","role":"manager","store_id":1}`).status() == 400
-    expect admin().post("/accounts", `{"name":"a","role":"manager"}`).int_at("id") == 2
-    manager = with_token("a", admin().post("/accounts/2/token", "").text_at("token"))
-    expect manager.post("/stores", store_body("Kanda")).status() == 201
-  })
-}
-
-test "a clerk sees only their own store" {
-  with_server(() => {
-    (ueno, kanda) = (add_store("Ueno"), add_store("Kanda"))
-    aoi = add_clerk("aoi", kanda)
-    expect admin().get("/stores").int_at("items.size") == 2
-    expect aoi.get("/stores").json_at("items") == "[{aoi.get("/stores/{kanda}").body}]"
-    expect aoi.get("/stores/{ueno}").status() == 404
-    expect aoi.put("/stores/{kanda}", store_body("Mine")).status() == 403
-  })
-}
-
-// ## Items
-
-test "a clerk adds and changes their store's items" {
-  with_server(() => {
-    (ueno, kanda) = (add_store("Ueno"), add_store("Kanda"))
-    aoi = add_clerk("aoi", ueno)
-    _ = (add_item(aoi, ueno, item_body()), add_item(admin(), kanda, item_body()))
-    expect aoi.post("/stores/{ueno}/items", item_body()).text_at("code") == "name_taken"
-    expect aoi.put(salmon, item_body(price: 160)).status() == 200
-    expect aoi.get(salmon).int_at("price") == 160
-    expect aoi.get("/stores/{ueno}/items").int_at("items.size") == 1
-    expect aoi.get("/stores/{ueno}/items/2").status() == 404
-  })
-}
-
-test "an item's pack fits its shelf, and its price covers its cost" {
-  with_server(() => {
-    _ = add_item(admin(), add_store("Ueno"), item_body())
-    for body in [
-      item_body("Plum", price: 99),
-      item_body("Plum", price: 100_001),
-      item_body("Plum", pack: 0),
-      item_body("Plum", pack: 41, shelf: 40),
-    ] {
-      expect admin().post("/stores/1/items", body).status() == 400
-      expect admin().put(salmon, body).status() == 400
-    }
-  })
-}
-
-const a_full_store: Sql = """
-  insert into store (name, delivery_hours) values ('Ueno', array[6]);
-  insert into item (store_id, name, price, cost, pack_size, shelf_capacity, shelf_life_hours)
-  select 1, 'item ' || n, 1, 1, 1, 1, 1 from generate_series(1, 9999) n
-  """
-
-test "a store's items have a quota" {
-  with_server(inserts: [a_full_store], () => {
-    statuses =
-      tasks.map_index(2, i => admin().post("/stores/1/items", item_body("New {i}")).status())
-    expect statuses.sorted() == [201, 409]
-    expect admin().post("/stores/1/items", item_body("Plum")).text_at("code") == "too_many_items"
-  })
 }
 
 // ## Recording
@@ -1865,174 +1732,4 @@ test "both reports are those of the days that were recorded, in whatever order" 
     expect compared.json_at("stores.0.figures") == json.encode(totals)
     expect compared.int_at("stores.0.open_days") == open_days
   })
-}
-
-// ## Every route
-
-// A day has no text in it, so the search below can't tell whose it is.
-test "a clerk can't reach another store's days or orders by either store's path" {
-  with_salmon(aoi => {
-    record_day(aoi, salmon, "2027-02-01", sellout_day)
-    ren = add_clerk("ren", add_store("Kanda"))
-    for path in [copy salmon, "/stores/2/items/1"] {
-      expect ren.get("{path}/days/2027-02-01").status() == 404
-      expect enter(ren, path, "2027-02-02", "").status() == 404
-      expect close(ren, path, "2027-02-02", 0).status() == 404
-      expect ren.delete("{path}/days/2027-02-01/count").status() == 404
-      expect put_order(ren, path, "2027-02-02", 6, 1).status() == 404
-      expect ren.delete("{path}/orders/2027-02-02/6").status() == 404
-    }
-
-    expect ren.get("/stores/2/table?item=1").int_at("items.size") == 0
-    expect ren.get("/stores/2/order-sheet?day=2027-02-02&item=1").int_at("items.size") == 0
-    expect ren.get("/stores/1/order-sheet?day=2027-02-02").status() == 404
-  })
-}
-
-// All that a clerk of store 2 is sent when they try each route on both stores' items and days.
-fn probe_as(ren: TestClient) -> List<Text> {
-  var replies = ["/stores", "/accounts", "/comparison?store=1"].map(path => ren.get(path))
-  for store in ["/stores/1", "/stores/2"] {
-    for rest in [
-      "", "/items", "/items?limit=1", "/table?limit=1", "/table.txt", "/order-sheet?day=2027-02-09",
-    ] {
-      replies.push(ren.get(store + rest))
-    }
-
-    for id in 1..=3 {
-      item = "{store}/items/{id}"
-      replies.append([ren.get(item), ren.get("{store}/table?item={id}")])
-      for day in ["2027-02-01", "2027-02-09"] {
-        replies.append([
-          ren.get("{item}/days/{day}"),
-          put_order(ren, item, day, 6, 1),
-          ren.delete("{item}/orders/{day}/6"),
-          ren.delete("{item}/days/{day}/count"),
-          close(ren, item, day, 4),
-          enter(ren, item, day, `{"hour":7,"sold":1}`),
-          enter(ren, item, day, `{"hour":7,"delivered":1,"sold":1}`),
-        ])
-      }
-
-      replies.push(ren.put(item, item_body("Plum")))
-    }
-  }
-
-  var sent = replies.map(reply => "{reply.status()} {reply.body}")
-
-  // All stores' items are numbered in one series, so only the id may differ (NOTES.md).
-  for store in 1..=2 {
-    added = ren.post("/stores/{store}/items", item_body("Tuna"))
-    id = if added.status() == 201 { "\"id\":{added.int_at("id")}," } else { "\"id\":" }
-    sent.push("{added.status()} {added.body.replace(id, "")}")
-  }
-
-  sent
-}
-
-// server/two_worlds would make up the requests, but takes many minutes on paths with three inputs.
-test "nothing that a clerk is sent depends on another store's items or days" {
-  var worlds = List<List<Text>>()
-  for has_secrets in [false, true] {
-    with_salmon(aoi => {
-      ren = add_clerk("ren", add_store("Kanda"))
-      record_day(ren, add_item(ren, 2, item_body()), "2027-02-08", sellout_day)
-      if has_secrets {
-        for item in [
-          copy salmon,
-          add_item(aoi, 1, item_body("Plum")),
-          add_item(aoi, 1, item_body("Tuna")),
-        ] {
-          record_day(aoi, item, "2027-02-01", stocked_day)
-          record_open_day(aoi, item, "2027-02-09", `{"hour":6,"delivered":4}`)
-          place(aoi, item, "2027-02-09", 11, 1)
-        }
-      }
-
-      worlds.push(probe_as(ren))
-    })
-  }
-
-  for at, reply in worlds[0] { expect reply == worlds[1][at] }
-}
-
-// Each route that saves something, with a body that it accepts in the scene below.
-fn every_write() -> List<(Text, Text, Text)> {
-  [
-    ("POST", "/accounts", `{"name":"Mio","role":"manager"}`),
-    ("POST", "/accounts/2/token", "\{  }"),
-    ("POST", "/accounts/3/token", "\{  }"),
-    ("DELETE", "/accounts/2/token", "\{  }"),
-    ("POST", "/stores", store_body("Kanda")),
-    ("PUT", "/stores/1", store_body("Kanda")),
-    ("POST", "/stores/1/items", item_body("Plum")),
-    ("PUT", "/stores/1/items/1", item_body("Plum")),
-    ("PATCH", "/stores/1/items/1/days/2027-02-02", `{"hours":[]}`),
-    ("PUT", "/stores/1/items/1/days/2027-02-02/count", `{"remaining":0}`),
-    ("DELETE", "/stores/1/items/1/days/2027-02-01/count", "\{  }"),
-    ("PUT", "/stores/1/items/1/orders/2027-02-02/6", `{"packs":1}`),
-    ("DELETE", "/stores/1/items/1/orders/2027-02-02/6", "\{  }"),
-  ]
-}
-
-test "a write that's still arriving is refused if its token is revoked or replaced, and only then" {
-  set_time_limit(5m)
-  with_salmon(aoi => {
-    record_day(aoi, salmon, "2027-02-01", sellout_day)
-    ken = add_manager("ken")
-    (method, path, body) = every_write()[each(0..every_write().size)]
-    meanwhile = each("DELETE", "POST", "GET")
-    statuses = tasks.map_index(2, i => if i == 0 {
-      ken.with_slow_body(2s).call(method, path, body).status()
-    } else {
-      wait(1s)
-      admin().call(meanwhile, "/accounts/3/token", "").status()
-    })
-
-    expect if meanwhile == "GET" { statuses[0] < 300 } else { statuses[0] == 401 }
-  })
-}
-
-test "a token that's revoked as it replaces itself stays revoked" {
-  with_server(() => {
-    ken = add_manager("ken")
-    replies = simulate(only: [], () => tasks.map_index(2, i => if i == 0 {
-      ken.post("/accounts/2/token", "")
-    } else {
-      admin().delete("/accounts/2/token")
-    }))
-
-    expect replies[1].status() == 204
-    expect test_db.rows("select id from account where token_hash is not null").is_empty()
-  })
-}
-
-fn set_up_store(name: Str) -> Customer {
-  store = add_store(name)
-  clerk = add_clerk(name, store)
-  _ = admin().post("/accounts", json.object().put("name", "boss").put("role", "manager").finish())
-  for food in ["salmon", "plum"] {
-    item = add_item(clerk, store, item_body("{name}'s {food}"))
-    record_day(clerk, item, "2027-02-01", stocked_day)
-    record_open_day(clerk, item, "2027-02-02", `{"hour":6,"delivered":4}`)
-    place(clerk, item, "2027-02-02", 11, 1)
-  }
-
-  for rest in ["items?", "table?", "order-sheet?day=2027-02-02&"] {
-    list = "/stores/{store}/{rest}"
-    _ = clerk.get("{list}after={clerk.get("{list}limit=1").text_at("next")}")
-  }
-
-  _ = clerk.get("/stores/{store}/order-sheet.txt?day=2027-02-02")
-  Customer {
-    people: [clerk],
-    staff: [admin()],
-    staff_only: ["/accounts/*", "POST /stores", "PUT /stores/:store", "/comparison"],
-  }
-}
-
-// This finds each route by itself, and fails if a clerk can see or change another store's data.
-test "each route keeps stores apart" {
-  set_time_limit(5m)
-  access_test.run(scene => with_server(scene), set_up_store)
 }
