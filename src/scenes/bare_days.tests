@@ -180,3 +180,26 @@ test "a day that had stock for an hour and sold none is unestimated, if it's the
     expect rows(sheet_for(admin(), "2026-11-03")) == "null (null) unknown"
   })
 }
+
+test "one sale in its only hour with stock keeps a day from being bare" {
+  with_salmon([6], rice_ball, aoi => {
+    (entries, missed, order) = each(
+      (`{"hour":6,"delivered":2,"sold":1,"discarded":1}`, "23.00", some(18)),
+      (`{"hour":6,"delivered":2,"discarded":2}`, "17.25", none),
+    )
+
+    record_day(aoi, salmon, "2026-11-02", rice_ball_day())
+    record_day(aoi, salmon, "2026-11-03", entries)
+    expect missed_on("2026-11-03") == [missed, "1", "0"] and empty_hours_on("2026-11-03") == 23
+
+    shown = report("/stores/1/table", "2026-11-03", "2026-11-03")
+    for row in 0..7 {
+      suggested = "items.0.rows.{row}.suggested"
+      if order is some(units) {
+        expect shown.int_at("{suggested}.units") == units
+      } else {
+        expect shown.json_at(suggested) == "null"
+      }
+    }
+  })
+}

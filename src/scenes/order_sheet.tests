@@ -4,8 +4,9 @@ import server/scenarios
 import ../main { fake_keys }
 import ./reading { counts, from_empty, only, rows, sheet_for, summary }
 import ./setup {
-  add_clerk, add_item, add_store, change_item, item_body, place, place_day, record_day,
-  record_open_day, salmon, slow_tuesday, usual_day, usual_packs, with_a_monday, withdraw,
+  add_clerk, add_item, add_store, change_item, days_from, item_body, place, place_day, record_day,
+  record_open_day, salmon, slow_tuesday, trucks, usual_day, usual_packs, usual_sales, with_a_monday,
+  with_salmon, withdraw,
 }
 
 with scenarios
@@ -58,6 +59,23 @@ test "the sheet prints a line for each item, with its warnings" {
       """
     expect aoi.get("{path}&limit=1").contains("For more items, add after=")
     expect add_clerk("ren", add_store("Kanda")).get(path).status() == 404
+  })
+}
+
+test "an item's warnings are printed together, and the table counts the days that aren't closed" {
+  with_salmon(body: item_body(life: 18), aoi => {
+    record_day(aoi, salmon, "2026-11-02", "{trucks([(6, 8), (11, 12)])},{usual_sales}", left: 2)
+    for day in days_from("2026-11-03", 2) { record_open_day(aoi, salmon, day, trucks([(6, 4)])) }
+    place(aoi, salmon, "2026-11-05", 6, 5)
+    place(aoi, salmon, "2026-11-05", 11, 2)
+
+    text = aoi.get("/stores/1/order-sheet.txt?day=2026-11-05&through=22").body
+    expect text.contains("\nSalmon      2  ")
+      and text.ends_with(
+        "  through ignored: close earlier days, 2 expired, 4 earlier deliveries unordered, 11:00 overfull\n"
+      )
+    expect aoi.get("/stores/1/table.txt?to=2026-11-04").body
+      .contains("\nSalmon (2 days not closed, and left out)\n")
   })
 }
 

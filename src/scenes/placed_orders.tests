@@ -8,7 +8,7 @@ import ../main { fake_keys }
 import ./reading { rows, sheet_for, tuesday_rows }
 import ./setup {
   add_item, admin, change_item, close, item_body, move_deliveries, place, place_day, put_order,
-  record_open_day, salmon, trucks, usual_packs, with_a_monday, withdraw,
+  record_open_day, salmon, trucks, usual_packs, with_a_monday, with_salmon, withdraw,
 }
 
 with scenarios
@@ -150,5 +150,30 @@ test "an order that's left in the hour before a moved delivery needn't be withdr
     expect tuesday_rows(aoi) == "4 (0) placed, 0 (0) placed, 8 (8) delivered"
     withdraw(aoi, salmon, "2026-11-03", 17)
     expect tuesday_rows(aoi) == "4 (0) placed, 0 (0) placed, 8 (8) delivered"
+  })
+}
+
+test "a moved order can go to a delivery that didn't move, and an order there adds to it" {
+  with_a_monday(aoi => {
+    place(aoi, salmon, "2026-11-03", 11, 2)
+    move_deliveries([6, 17, 20])
+    expect rows(sheet_for(aoi, "2026-11-03")) == "8 (0) placed, 8 (0), 0 (2)"
+    place(aoi, salmon, "2026-11-03", 6, 0)
+    expect rows(sheet_for(aoi, "2026-11-03")) == "8 (0) placed, 8 (0), 0 (2)"
+    place(aoi, salmon, "2026-11-03", 6, 1)
+    expect rows(sheet_for(aoi, "2026-11-03")) == "12 (0) placed, 8 (0), 0 (2)"
+  })
+}
+
+test "with no record, moved orders are only known to be overfull if they outgrow the whole shelf" {
+  with_salmon(aoi => {
+    (packs, row, overfull) =
+      each((3, "24 (null) placed overfull", "true"), (2, "20 (null) placed", "null"))
+    place(aoi, salmon, "2026-11-03", 11, 3)
+    place(aoi, salmon, "2026-11-03", 17, packs)
+    move_deliveries([6, 14])
+    shown = sheet_for(aoi, "2026-11-03")
+    expect rows(shown) == "null (null) unknown, {row}"
+    expect shown.json_at("items.0.rows.1.overfull") == overfull
   })
 }

@@ -4,7 +4,8 @@ import server/scenarios { TestClient }
 import ../main { fake_keys }
 import ./reading { rows, sheet_for }
 import ./setup {
-  change_item, days_from, item_body, place, place_day, record_day, salmon, with_salmon,
+  change_item, days_from, item_body, place, place_day, record_day, record_open_day, salmon, trucks,
+  with_salmon,
 }
 
 with scenarios
@@ -52,5 +53,12 @@ test "a single pack doesn't come before the delivery whose hours need it" {
   with_a_slow_week(lunch_only, aoi => {
     change_item(aoi, salmon, item_body(pack: 10, life: 48))
     expect rows(sheet_for(aoi, "2026-11-09")) == "0 (0), 10 (0), 0 (6)"
+  })
+}
+
+test "one delivered unit rules the single pack out" {
+  with_a_slow_week(eight_a_day, aoi => {
+    record_open_day(aoi, salmon, "2026-11-09", trucks([(6, 1)]))
+    expect rows(sheet_for(aoi, "2026-11-09")) == "1 (0) delivered, 0 (0), 0 (0)"
   })
 }

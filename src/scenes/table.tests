@@ -3,6 +3,7 @@ import keys
 import server/scenarios
 import ../clerk as model
 import ../main { fake_keys, with_server }
+import ./reading { empty_hours_on, missed_on, report }
 import ./setup {
   add_item, add_store, admin, bare_day, days_from, item_body, record_day, record_open_day, salmon,
   sellout_day, stocked_day, with_salmon,
@@ -50,6 +51,25 @@ test "a day's missed sales are the same whatever period it's shown in" {
     ] {
       expect aoi.get("/stores/1/table?{query}").json_at("items.0.rows.1.figures.missed") == "8.46"
     }
+  })
+}
+
+test "a stolen last unit shows a sellout in its own hour, and hides it at the closing count" {
+  with_salmon([6], item_body(pack: 2, shelf: 40), aoi => {
+    usual = """
+      \{"hour":6,"delivered":22},\{"hour":7,"sold":4},\{"hour":12,"sold":8},\{"hour":18,"sold":8},
+      \{"hour":5,"discarded":2}
+      """
+
+    for day in days_from("2026-11-02", 7) { record_day(aoi, salmon, day, usual) }
+    sales = `{"hour":6,"delivered":12},{"hour":7,"sold":4},{"hour":12,"sold":7}`
+    record_open_day(aoi, salmon, "2026-11-09", sales)
+    (hour, missed, empty_hours, units) = each((12, "7.69", 17, 18), (5, "0.00", 0, 10))
+    record_day(aoi, salmon, "2026-11-09", "\{\"hour\":{hour},\"discarded\":1}")
+
+    expect missed_on("2026-11-09")[0] == missed and empty_hours_on("2026-11-09") == empty_hours
+    shown = report("/stores/1/table", "2026-11-09", "2026-11-09")
+    expect shown.int_at("items.0.rows.0.suggested.units") == units
   })
 }
 
