@@ -7,7 +7,7 @@ limits src/main.stet
 
   // One file says which rows a statement can reach.
   only src/access may use server/tables
-  only src/ledger may use src/access.sheets
+  only src/ledger may use src/access.records
   nobody may use db.unchecked
 
   // The library's callers were only checked when the request began. Those in src/access are

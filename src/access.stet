@@ -152,15 +152,16 @@ pub fn items(at: AtStore) -> sql.Writable<Items, sql.Everyone> {
   Items.rows().restrict_to("store_id = {at.store.id}")
 }
 
-pub type Sheets {}
+// The database calls a day's record a sheet. In the code, that word is only for the order sheet.
+pub type Records {}
 
-Sheets is tables.Shared {
+Records is tables.Shared {
   name = "sheet"
   fixed = ["store_id", "item_id", "day"]
 }
 
-pub fn sheets(at: AtStore) -> sql.Writable<Sheets, sql.Everyone> {
-  Sheets.rows().restrict_to("store_id = {at.store.id}")
+pub fn records(at: AtStore) -> sql.Writable<Records, sql.Everyone> {
+  Records.rows().restrict_to("store_id = {at.store.id}")
 }
 
 pub type PlacedOrders {}

@@ -4,7 +4,7 @@ import sql { Row }
 import time
 import ./calendar { Day, Schedule, is_due }
 import ./record { Record }
-import ./sheet { Slot, Stock, Units, hours_in_day, max_units }
+import ./tally { Slot, Stock, Units, hours_in_day, max_units }
 import ./stock { hours_in_week }
 
 // ## Hours
@@ -55,7 +55,7 @@ pub fn Start.find(day: Day, through: Slot?, records: [Record]) -> Start? {
       if time.days_between(record.day, day) == 1 and not record.is_closed {
         return Start {
           hour: hour_of(day, record.day, slot) + 1,
-          stock: record.sheet.stock[slot + 1],
+          stock: record.tally.stock[slot + 1],
         }
       }
     }
@@ -66,7 +66,7 @@ pub fn Start.find(day: Day, through: Slot?, records: [Record]) -> Start? {
       if time.days_between(record.day, day) == ago and record.is_closed {
         return Start {
           hour: hour_of(day, record.day, 0) + hours_in_day,
-          stock: record.sheet.remaining(),
+          stock: record.tally.remaining(),
         }
       }
     }
@@ -146,7 +146,7 @@ pub fn Book.new(schedule: Schedule, day: Day, records: [Record], orders: [Placed
 
   var recorded: [Units; hours_in_book] = [0; hours_in_book]
   for record in records {
-    for slot, entry in record.sheet.hours {
+    for slot, entry in record.tally.hours {
       hour = hour_of(day, record.day, slot)
       if 0 <= hour < hours_in_book { recorded[hour] = entry.delivered }
     }

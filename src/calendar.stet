@@ -2,7 +2,7 @@
 // belong to the evening's delivery.
 import json { Json }
 import time { Date }
-import ./sheet { EarlyHours, Slot, hours_in_day }
+import ./tally { EarlyHours, Slot, hours_in_day }
 
 pub const max_deliveries = 6
 

@@ -3,7 +3,8 @@ import server/db
 import server/db_rules
 import server/idempotency_sql
 
-// A sheet opens with what the one before it left, and leaves what the one after it opens with.
+// A row of `sheet` is one item's record for one day. It opens with what the one before it left, and
+// leaves what the one after it opens with.
 const stock_carries_over: Literal = """
   new.opening = coalesce(
     (select remaining from sheet where item_id = new.item_id and day < new.day

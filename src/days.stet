@@ -10,7 +10,7 @@ import ./calendar { Day, Schedule }
 import ./items
 import ./ledger
 import ./record { Record }
-import ./sheet { Discount, Hour, Hours, Price, Sheet, Shelf, Stock, Units, hours_in_day }
+import ./tally { Discount, Hour, Hours, Price, Tally, Shelf, Stock, Units, hours_in_day }
 
 // An entry sets an hour's totals and doesn't add to them, so a repeat needs no key.
 pub fn add_routes(edit router: http.Router<Login>) {
@@ -48,7 +48,7 @@ data DayView is Json {
 
 // Hours that haven't begun are left out, since nothing is known of their shelf.
 fn view(schedule: Schedule, record: Record) -> DayView {
-  (balanced, now) = (record.sheet, Clock.now())
+  (balanced, now) = (record.tally, Clock.now())
   var hours = List<HourView>()
   for slot, hour in balanced.hours {
     if not calendar.has_begun(schedule, record.day, slot, now) { break }
@@ -127,13 +127,13 @@ spec fn turned(entries: [Entry], schedule: Schedule, was: Hours, now: Hours) -> 
 
 fn Changes.applied_to(self, before: Record, schedule: Schedule, now: Moment) -> Record {
   claim if succeeds {
-    turned(@hours, schedule, before.sheet.hours, result.sheet.hours)
+    turned(@hours, schedule, before.tally.hours, result.tally.hours)
   }
 
   claim if succeeds {
     result.day == before.day
       and result.is_closed == before.is_closed
-      and result.sheet.opening() == before.sheet.opening()
+      and result.tally.opening() == before.tally.opening()
   }
 
   (price, cost) = (@price else before.price, @cost else before.cost)
@@ -141,9 +141,9 @@ fn Changes.applied_to(self, before: Record, schedule: Schedule, now: Moment) -> 
     fail error.bad_request("The cost can't be more than the price.")
   }
 
-  var hours = before.sheet.hours, listed = Set<Int>()
+  var hours = before.tally.hours, listed = Set<Int>()
   for done, entry in @hours {
-    invariant turned(@hours[..done], schedule, before.sheet.hours, hours)
+    invariant turned(@hours[..done], schedule, before.tally.hours, hours)
     invariant every earlier in @hours[..done] { listed.has(earlier.hour) }
 
     if listed.has(entry.hour) { fail error.bad_request("Hour {entry.hour} is listed twice.") }
@@ -162,14 +162,14 @@ fn Changes.applied_to(self, before: Record, schedule: Schedule, now: Moment) -> 
     }
   }
 
-  balanced = Sheet(before.sheet.opening(), hours, before.sheet.early) catch e {
+  balanced = Tally(before.tally.opening(), hours, before.tally.early) catch e {
     fail error.conflict(
       "More is sold and discarded by hour {calendar.clock_hour(schedule, e.slot)} than there was.",
       code: "overdrawn",
     )
   }
 
-  Record { ..before, price, cost, sheet: balanced }
+  Record { ..before, price, cost, tally: balanced }
 }
 
 fn too_early() -> error.Error { error.conflict("That hour hasn't begun.", code: "too_early") }
@@ -177,7 +177,7 @@ fn too_early() -> error.Error { error.conflict("That hour hasn't begun.", code: 
 fn record_day(at: AtStore, edit tx: Tx, item: Int, day: Day, changes: Changes) -> DayView {
   claim before ledger.save(_, _, _, was, saved) {
     not saved.is_closed
-      and turned(changes.hours, at.store.delivery_hours, was.sheet.hours, saved.sheet.hours)
+      and turned(changes.hours, at.store.delivery_hours, was.tally.hours, saved.tally.hours)
   }
 
   claim if succeeds { ledger.save returned _ }
@@ -196,14 +196,14 @@ fn record_day(at: AtStore, edit tx: Tx, item: Int, day: Day, changes: Changes) -
 
 // ## Closing
 // An hour with no sales looks just like one whose sales haven't been entered. So reports only use a
-// day once a clerk has counted the shelf, and the count agrees with the sheet.
+// day once a clerk has counted the shelf, and the count agrees with the tally.
 
 data ShelfCount is Json { remaining: Stock }
 
 fn close_day(at: AtStore, edit tx: Tx, item: Int, day: Day, count: ShelfCount) -> DayView {
   claim before ledger.save(_, _, _, _, saved) {
     saved.is_closed
-      and saved.sheet.remaining() == count.remaining
+      and saved.tally.remaining() == count.remaining
       and any calendar.has_begun(_, begun_day, slot, _) returned has_begun {
         has_begun and begun_day == day and slot == 23
       }
@@ -217,9 +217,9 @@ fn close_day(at: AtStore, edit tx: Tx, item: Int, day: Day, count: ShelfCount) -
   }
 
   before = ledger.find_or_blank(at, edit tx, locked, day)
-  if count.remaining != before.sheet.remaining() {
+  if count.remaining != before.tally.remaining() {
     fail error.conflict(
-      "The records leave {before.sheet.remaining()} units, and {count.remaining} were counted.",
+      "The records leave {before.tally.remaining()} units, and {count.remaining} were counted.",
       code: "count_differs",
     )
   }

@@ -5,7 +5,7 @@ import ./figures { Assessed }
 import ./missed { Hourly }
 import ./orders { days_in_week }
 import ./pattern { Likeness }
-import ./sheet { Slot, hours_in_day }
+import ./tally { Slot, hours_in_day }
 import ./stock { Demand }
 
 // ## What's replayed
@@ -81,7 +81,7 @@ pub proof fn every_day_is_replayed(weeks: [Demand], days: [Assessed], day: Asses
   claim any week in weeks {
     every slot in 0..hours_in_day {
       wanted = week[(day.record.day.weekday() - 1) * 24 + slot]
-      wanted == day.wanted(slot) and (wanted > 0 or day.record.sheet.on_offer(slot) > 0)
+      wanted == day.wanted(slot) and (wanted > 0 or day.record.tally.on_offer(slot) > 0)
     }
   }
 
@@ -178,7 +178,7 @@ pub proof fn averages_keep_empty_hours(
   require 0 <= turn < count
   require source_for(days, weekday) != :same_weekday
   require any day in usable(days, weekday, source_for(days, weekday)) {
-    day.record.sheet.on_offer(slot) == 0
+    day.record.tally.on_offer(slot) == 0
   }
 
   claim replayed(days, count, turn, weekday, slot) > 0
@@ -189,12 +189,12 @@ pub proof fn averages_keep_empty_hours(
 
 proof fn someone_wanted(days: [Assessed], slot: Slot) {
   require every day in days { day.guides_orders() }
-  require any day in days { day.record.sheet.on_offer(slot) == 0 }
+  require any day in days { day.record.tally.on_offer(slot) == 0 }
   claim days.sum(day => day.wanted(slot)) > 0
 
   // Nobody wants less than nothing, so one day's demand is enough.
   prove every day in days {
-    day.wanted(slot) >= if day.record.sheet.on_offer(slot) == 0 { 1 } else { 0 }
+    day.wanted(slot) >= if day.record.tally.on_offer(slot) == 0 { 1 } else { 0 }
   }
 }
 

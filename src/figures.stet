@@ -5,15 +5,15 @@ import ./calendar { Period, Window }
 import ./missed { Estimate, Hourly, hundredths }
 import ./pattern { StockedDays }
 import ./record { Record }
-import ./sheet { Hour, Slot, hours_in_day }
+import ./tally { Hour, Slot, hours_in_day }
 
 // A closed day, and what it missed if that's known.
 pub type Assessed { pub readonly record: Record, pub readonly estimate: Estimate? }
   claim @record.is_closed
   claim if @estimate is some(found) {
-    missed.is_fair(@record.sheet, found.missed)
+    missed.is_fair(@record.tally, found.missed)
   } else {
-    @record.sheet.was_bare()
+    @record.tally.was_bare()
   }
 
 // `history` has one item's days in the period, and those around it that may be similar to them.
@@ -29,10 +29,10 @@ pub fn assess(history: [Record], period: Period) -> List<Assessed> {
     if any other in history {
       other.is_closed
         and -28 <= time.days_between(day.record.day, other.day) <= 28
-        and not other.sheet.was_bare()
+        and not other.tally.was_bare()
     } {
       day.estimate is some(found) and every slot in 0..hours_in_day {
-        if day.record.sheet.on_offer(slot) == 0 { found.missed[slot] > 0 }
+        if day.record.tally.on_offer(slot) == 0 { found.missed[slot] > 0 }
       }
     }
   }
@@ -40,7 +40,7 @@ pub fn assess(history: [Record], period: Period) -> List<Assessed> {
   // The days that are left out of suggestions are just the bare ones that have no pattern.
   claim every day in result {
     day.guides_orders()
-      == (not day.record.sheet.was_bare()
+      == (not day.record.tally.was_bare()
         or StockedDays.among(history).closest(day.record.day) is not none)
   }
 
@@ -59,7 +59,7 @@ pub fn count_open(history: [Record], period: Period) -> Int {
 
 // What customers wanted in an hour, in hundredths, whether or not they got it.
 pub spec fn Assessed.wanted(self, slot: Slot) -> Int {
-  @record.sheet.hours[slot].sold * 100
+  @record.tally.hours[slot].sold * 100
     + if @estimate is some(found) { found.missed[slot] } else { 0 }
 }
 
@@ -76,7 +76,7 @@ pub fn Assessed.demand(self) -> Hourly? {
 
   if not @guides_orders() { return none }
   var wanted = (try @estimate).missed
-  for slot in 0..hours_in_day { wanted[slot] += @record.sheet.hours[slot].sold * hundredths }
+  for slot in 0..hours_in_day { wanted[slot] += @record.tally.hours[slot].sold * hundredths }
   wanted
 }
 
@@ -106,15 +106,15 @@ pub data Figures is Json {
 // ## What the totals have to be
 
 spec fn Assessed.total(self, window: Window, column: fn(Hour) -> Int) -> Int {
-  @record.sheet.hours[window.from..window.until].sum(column)
+  @record.tally.hours[window.from..window.until].sum(column)
 }
 
 spec fn Assessed.sold_out(self, window: Window) -> Bool {
-  any slot in window.from..window.until { not @record.sheet.had_spare(slot) }
+  any slot in window.from..window.until { not @record.tally.had_spare(slot) }
 }
 
 spec fn Assessed.empty_hours(self, window: Window) -> Int {
-  range_list(window.from, window.until).count(slot => @record.sheet.on_offer(slot) == 0)
+  range_list(window.from, window.until).count(slot => @record.tally.on_offer(slot) == 0)
 }
 
 spec fn Assessed.missed(self, window: Window) -> Int {
@@ -159,7 +159,7 @@ pub spec fn Figures.owns_up(self, window: Window) -> Bool {
 
 proof fn empty_hours_are_missed(day: Assessed, from: Int, until: Int) {
   require 0 <= from <= until <= hours_in_day
-  claim range_list(from, until).count(slot => day.record.sheet.on_offer(slot) == 0)
+  claim range_list(from, until).count(slot => day.record.tally.on_offer(slot) == 0)
     <= if day.estimate is some(found) { found.missed[from..until].sum() } else { until - from }
 
   if from < until { empty_hours_are_missed(day, from, until - 1) }
@@ -188,7 +188,7 @@ fn Figures.add_day(edit self, day: Assessed, window: Window) {
   claim @grew_by(old self, [day], window)
   claim if (old self).owns_up(window) { @owns_up(window) }
 
-  Record { price, cost, sheet: balanced, .. } = day.record
+  Record { price, cost, tally: balanced, .. } = day.record
   var has_sellout = false
   for slot in window.from..window.until {
     spec done = balanced.hours[window.from..slot]

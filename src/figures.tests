@@ -60,7 +60,7 @@ test "a day that can't be estimated is counted as such" {
 
 // Two units sit unsold through its first five hours.
 fn day_of_leftovers(number: Int) -> Record {
-  var hours = sheet.blank_hours
+  var hours = tally.blank_hours
   hours[0].delivered = 2
   hours[4].discarded = 2
   samples.closed_hours(number, hours)

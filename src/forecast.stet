@@ -8,7 +8,7 @@ import ./demand { Past }
 import ./figures { Assessed }
 import ./missed { hundredths }
 import ./orders { Terms }
-import ./sheet { hours_in_day }
+import ./tally { hours_in_day }
 import ./stock { Demand, WeekHour, hours_in_week }
 
 // Hours are the book's. Its first is `first_hour` in each of the weeks.

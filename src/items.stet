@@ -9,7 +9,7 @@ import server/row_ids { Id }
 import server/verbs { Verbs }
 import ./access { AtStore, Items, Login }
 import ./orders { Count, ShelfLife, Terms }
-import ./sheet { Price, Units }
+import ./tally { Price, Units }
 import ./stores { Name, Paging }
 
 pub fn add_routes(edit router: http.Router<Login>) {

@@ -1,4 +1,4 @@
-// Loads and saves sheets. An item's sheets form a chain, in which each opens with what the one
+// Loads and saves records. An item's records form a chain, in which each opens with what the one
 // before it left.
 import error
 import sql { Row }
@@ -8,9 +8,9 @@ import ./calendar { Day, Period }
 import ./items { Item, Locked }
 import ./pattern { reach_in_days }
 import ./record { Record }
-import ./sheet { Discount, Hour, Overdrawn, Price, Sheet, Stock, Units, blank_hours, hours_in_day }
+import ./tally { Discount, Hour, Overdrawn, Price, Tally, Stock, Units, blank_hours, hours_in_day }
 
-data SheetRow is Row {
+data RecordRow is Row {
   day: Day,
   price: Price,
   cost: Price,
@@ -24,7 +24,7 @@ data SheetRow is Row {
 }
 
 // Its shelf is judged by the store's current hours.
-fn SheetRow.record(self, at: AtStore) -> Record {
+fn RecordRow.record(self, at: AtStore) -> Record {
   var hours = blank_hours
   for slot in 0..hours_in_day {
     hours[slot] = Hour {
@@ -37,16 +37,16 @@ fn SheetRow.record(self, at: AtStore) -> Record {
   }
 
   early = calendar.early_hours(at.store.delivery_hours)
-  balanced = Sheet(@opening, hours, early) catch _ { panic("only sheets that balance are saved") }
-  Record { day: @day, price: @price, cost: @cost, is_closed: @is_closed, sheet: balanced }
+  balanced = Tally(@opening, hours, early) catch _ { panic("only tallies that balance are saved") }
+  Record { day: @day, price: @price, cost: @cost, is_closed: @is_closed, tally: balanced }
 }
 
-fn sheets_of(at: AtStore, item: Item) -> sql.Rows<access.Sheets> {
-  access.sheets(at).read_only().where("item_id = {item.id}")
+fn records_of(at: AtStore, item: Item) -> sql.Rows<access.Records> {
+  access.records(at).read_only().where("item_id = {item.id}")
 }
 
 pub fn find(at: AtStore, edit tx: Tx, item: Item, day: Day) -> Record? {
-  tx.one<SheetRow>("select * from {sheets_of(at, item)} where day = {day}")
+  tx.one<RecordRow>("select * from {records_of(at, item)} where day = {day}")
     .map(row => row.record(at))
 }
 
@@ -55,27 +55,27 @@ pub fn find_locked(at: AtStore, edit tx: Tx, locked: Locked, day: Day) -> Record
   find(at, edit tx, locked.item, day)
 }
 
-// A day that has no sheet yet starts with the stock that was last left, and the item's prices.
+// A day that has no record yet starts with the stock that was last left, and the item's prices.
 pub fn find_or_blank(at: AtStore, edit tx: Tx, locked: Locked, day: Day) -> Record {
   item = locked.item
   if find_locked(at, edit tx, locked, day) is some(found) { return found }
 
   last_left = tx.one<Stock>(
-    "select remaining from {sheets_of(at, item)} where day < {day} order by day desc limit 1"
+    "select remaining from {records_of(at, item)} where day < {day} order by day desc limit 1"
   )
 
   early = calendar.early_hours(at.store.delivery_hours)
-  blank = Sheet(last_left else 0, blank_hours, early) catch _ {
-    panic("a blank sheet takes nothing")
+  blank = Tally(last_left else 0, blank_hours, early) catch _ {
+    panic("a blank tally takes nothing")
   }
 
-  Record { day, price: item.price, cost: item.cost, is_closed: false, sheet: blank }
+  Record { day, price: item.price, cost: item.cost, is_closed: false, tally: blank }
 }
 
 // Saves a day, and passes any change in what it leaves on to the days after it. It fails if
 // one of those would be left short, or has been closed with a count.
 pub fn save(at: AtStore, edit tx: Tx, locked: Locked, before: Record, after: Record) {
-  proved require after.day == before.day and after.sheet.opening() == before.sheet.opening()
+  proved require after.day == before.day and after.tally.opening() == before.tally.opening()
 
   // A day's figures only change while it's open, and it stays open when they do.
   proved require if before.is_closed or after.is_closed {
@@ -83,21 +83,21 @@ pub fn save(at: AtStore, edit tx: Tx, locked: Locked, before: Record, after: Rec
   }
 
   item = locked.item
-  change = after.sheet.remaining() - before.sheet.remaining()
+  change = after.tally.remaining() - before.tally.remaining()
   if change != 0 { carry_forward(at, edit tx, item, after.day, change) }
 
-  hours = after.sheet.hours
+  hours = after.tally.hours
   tx.execute("""
-    insert into {access.sheets(at)} (store_id, item_id, day, price, cost, is_closed, opening,
+    insert into {access.records(at)} (store_id, item_id, day, price, cost, is_closed, opening,
       delivered, sold, discounted, discount_yen, discarded, remaining)
     values ({at.store.id}, {item.id}, {after.day}, {after.price}, {after.cost}, {after.is_closed},
-      {after.sheet.opening()},
+      {after.tally.opening()},
       {hours.map(hour => hour.delivered)}::int[],
       {hours.map(hour => hour.sold)}::int[],
       {hours.map(hour => hour.discounted)}::int[],
       {hours.map(hour => hour.discount_yen)}::int[],
       {hours.map(hour => hour.discarded)}::int[],
-      {after.sheet.remaining()})
+      {after.tally.remaining()})
     on conflict (item_id, day) do update set price = excluded.price, cost = excluded.cost,
       is_closed = excluded.is_closed, delivered = excluded.delivered, sold = excluded.sold,
       discounted = excluded.discounted, discount_yen = excluded.discount_yen,
@@ -106,8 +106,8 @@ pub fn save(at: AtStore, edit tx: Tx, locked: Locked, before: Record, after: Rec
 }
 
 fn carry_forward(at: AtStore, edit tx: Tx, item: Item, day: Day, change: Int) {
-  for row in tx.all<SheetRow>(
-    "select * from {sheets_of(at, item)} where day > {day} order by day"
+  for row in tx.all<RecordRow>(
+    "select * from {records_of(at, item)} where day > {day} order by day"
   ) {
     if row.is_closed {
       fail error.conflict(
@@ -116,7 +116,7 @@ fn carry_forward(at: AtStore, edit tx: Tx, item: Item, day: Day, change: Int) {
       )
     }
 
-    if row.record(at).sheet.stock.any(units => units + change < 0) {
+    if row.record(at).tally.stock.any(units => units + change < 0) {
       fail error.conflict(
         "That leaves too few units for {row.day.year}-{row.day.month}-{row.day.day}.",
         code: "later_day_overdrawn",
@@ -125,15 +125,15 @@ fn carry_forward(at: AtStore, edit tx: Tx, item: Item, day: Day, change: Int) {
   }
 
   tx.execute("""
-    update {access.sheets(at)} set opening = opening + {change}, remaining = remaining + {change}
+    update {access.records(at)} set opening = opening + {change}, remaining = remaining + {change}
     where item_id = {item.id} and day > {day}
     """)
 }
 
-// The items that have a sheet in the period, so that those no longer sold drop out of reports.
+// The items that have a record in the period, so that those no longer sold drop out of reports.
 pub fn items_recorded_in(at: AtStore, period: Period) -> sql.Rows<access.Items> {
   access.items(at).read_only().where("""
-    id in (select item_id from {access.sheets(at)} where sheet.day between {period.from} and {period.to})
+    id in (select item_id from {access.records(at)} where sheet.day between {period.from} and {period.to})
     """)
 }
 
@@ -146,8 +146,8 @@ pub fn history(
   period: Period,
   reach: Int = reach_in_days,
 ) -> List<Record> {
-  tx.all<SheetRow>("""
-    select * from {sheets_of(at, item)}
+  tx.all<RecordRow>("""
+    select * from {records_of(at, item)}
     where day between {period.from}::date - {reach}::int and {period.to}::date + {reach}::int
     order by day
     """)

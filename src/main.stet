@@ -55,8 +55,8 @@ fn main() {
   // Check the settings first, since a migration can't be undone.
   http_config.validate(host)
 
-  // Clerks often write to the same sheets, so writes wait for a lock instead of being retried: the
-  // item's for a sheet, and the store's for a new item.
+  // Clerks often write to the same records, so writes wait for a lock instead of being retried: the
+  // item's for a record, and the store's for a new item.
   var opened = db.open_from_settings(db.all_read_committed())
   opened.migrate<database.Migrations>()
 

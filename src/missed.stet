@@ -4,7 +4,7 @@ import time
 import ./calendar { Day }
 import ./pattern { Likeness, Pattern, StockedDays }
 import ./record { Record }
-import ./sheet { Sheet, Slot, Units, hours_in_day }
+import ./tally { Tally, Slot, Units, hours_in_day }
 
 // Estimates are counted in hundredths of a unit, so that a quiet night still adds up.
 pub const hundredths = 100
@@ -20,30 +20,30 @@ pub data Estimate { basis: Basis, missed: Hourly }
 // Returns none if there's nothing to go on: there's no pattern, and this day and all the closed
 // ones near it in `history` were bare. That isn't a zero.
 pub fn estimate(record: Record, stocked_days: StockedDays, history: [Record]) -> Estimate? {
-  claim if result is some(found) { is_fair(record.sheet, found.missed) }
+  claim if result is some(found) { is_fair(record.tally, found.missed) }
   claim (result is none)
     == (stocked_days.closest(record.day) is none
-      and record.sheet.was_bare()
+      and record.tally.was_bare()
       and on_sale_near(record.day, history).size == 0)
 
   // It rests on the closest pattern. With no pattern, it rests on the day's own rate, or on that of
   // the nearby days if it was bare.
   claim if result is some(found) {
-    if record.sheet.always_had_stock() {
+    if record.tally.always_had_stock() {
       found.basis == :no_sellout
     } else if stocked_days.pattern_for(record.day) is some(usual) {
       found.basis.is_named_for(usual.likeness) and every slot in 0..hours_in_day {
-        makes_up(record.sheet, slot, found.missed[slot], scaled_usual(record.sheet, usual, slot))
+        makes_up(record.tally, slot, found.missed[slot], scaled_usual(record.tally, usual, slot))
       }
-    } else if record.sheet.was_bare() {
+    } else if record.tally.was_bare() {
       found.basis == :nearby_rate and any share: Int {
         is_even_share(share, on_sale_near(record.day, history)) and every slot in 0..hours_in_day {
-          makes_up(record.sheet, slot, found.missed[slot], share)
+          makes_up(record.tally, slot, found.missed[slot], share)
         }
       }
     } else {
       found.basis == :own_rate and every slot in 0..hours_in_day {
-        makes_up(record.sheet, slot, found.missed[slot], selling_rate(record.sheet))
+        makes_up(record.tally, slot, found.missed[slot], selling_rate(record.tally))
       }
     }
   }
@@ -52,39 +52,39 @@ pub fn estimate(record: Record, stocked_days: StockedDays, history: [Record]) ->
   // else.
   claim if result is some(found) {
     (found.basis == :nearby_rate)
-      == (record.sheet.was_bare() and stocked_days.closest(record.day) is none)
+      == (record.tally.was_bare() and stocked_days.closest(record.day) is none)
   }
 
   // An empty shelf never makes a day look slow.
-  claim if stocked_days.pattern_for(record.day) is some(usual) and kept_pace(record.sheet, usual) {
+  claim if stocked_days.pattern_for(record.day) is some(usual) and kept_pace(record.tally, usual) {
     result is some(found) and every slot in 0..hours_in_day {
-      if record.sheet.shelf(slot) == :empty {
-        (found.missed[slot] + record.sheet.hours[slot].sold * hundredths) * usual.days
+      if record.tally.shelf(slot) == :empty {
+        (found.missed[slot] + record.tally.hours[slot].sold * hundredths) * usual.days
           >= usual.sold[slot] * hundredths
       }
     }
   }
 
-  if not record.sheet.has_sellout() {
+  if not record.tally.has_sellout() {
     return Estimate { basis: :no_sellout, missed: [0; hours_in_day] }
   }
 
   if stocked_days.pattern_for(record.day) is some(usual) {
-    missed = shortfall(record.sheet, demand_by_pattern(record.sheet, usual))
+    missed = shortfall(record.tally, demand_by_pattern(record.tally, usual))
     return Estimate { basis: basis_of(usual.likeness), missed }
   }
 
-  if not record.sheet.is_bare() {
-    rate = own_rate(record.sheet)
-    return Estimate { basis: :own_rate, missed: shortfall(record.sheet, [rate; hours_in_day]) }
+  if not record.tally.is_bare() {
+    rate = own_rate(record.tally)
+    return Estimate { basis: :own_rate, missed: shortfall(record.tally, [rate; hours_in_day]) }
   }
 
   rate = try nearby_rate(record.day, history)
-  Estimate { basis: :nearby_rate, missed: shortfall(record.sheet, [rate; hours_in_day]) }
+  Estimate { basis: :nearby_rate, missed: shortfall(record.tally, [rate; hours_in_day]) }
 }
 
 // Every hour with an empty shelf missed something, and no hour with stock to spare did.
-pub spec fn is_fair(day: Sheet, missed: Hourly) -> Bool {
+pub spec fn is_fair(day: Tally, missed: Hourly) -> Bool {
   every slot in 0..hours_in_day {
     missed[slot] >= 0
       and (if day.on_offer(slot) == 0 { missed[slot] > 0 })
@@ -94,20 +94,20 @@ pub spec fn is_fair(day: Sheet, missed: Hourly) -> Bool {
 
 // An empty hour missed all the demand that no early truck met, and one that ran out missed at least
 // what it didn't sell.
-spec fn makes_up(day: Sheet, slot: Slot, missed: Int, demand: Int) -> Bool {
+spec fn makes_up(day: Tally, slot: Slot, missed: Int, demand: Int) -> Bool {
   unmet = demand - day.hours[slot].sold * 100
   if day.on_offer(slot) == 0 { return missed == max(unmet, 1) }
   day.hours[slot].sold < day.on_offer(slot) or missed >= unmet
 }
 
 // What the day sold in those of its first hours that had stock to spare, and what's usual in them.
-spec fn sold_in_stock(day: Sheet, hours: Int) -> Int {
+spec fn sold_in_stock(day: Tally, hours: Int) -> Int {
   require 0 <= hours <= hours_in_day
 
   range_list(0, hours).sum(slot => if day.had_spare(slot) { day.hours[slot].sold } else { 0 })
 }
 
-spec fn usual_in_stock(day: Sheet, usual: Pattern, hours: Int) -> Int {
+spec fn usual_in_stock(day: Tally, usual: Pattern, hours: Int) -> Int {
   require 0 <= hours <= hours_in_day
   claim result >= 0
 
@@ -116,14 +116,14 @@ spec fn usual_in_stock(day: Sheet, usual: Pattern, hours: Int) -> Int {
 
 // An hour's usual sales, scaled by how the day went while it had stock. No other hour can make the
 // day look slow.
-spec fn scaled_usual(day: Sheet, usual: Pattern, slot: Slot) -> Int {
+spec fn scaled_usual(day: Tally, usual: Pattern, slot: Slot) -> Int {
   seen = usual.sold.sum() + 4 * usual.days * sold_in_stock(day, hours_in_day)
   expected = usual.sold.sum() + 4 * usual_in_stock(day, usual, hours_in_day)
   (usual.sold[slot] * 100 * seen).ceil_div(usual.days * expected)
 }
 
 // The average sales of just the hours that had something to sell.
-spec fn selling_rate(day: Sheet) -> Int {
+spec fn selling_rate(day: Tally) -> Int {
   hours_on_sale = range_list(0, hours_in_day).count(slot => day.on_offer(slot) != 0)
   if hours_on_sale == 0 { return 0 }
   sold = range_list(0, hours_in_day)
@@ -136,13 +136,13 @@ spec fn on_sale_near(day: Day, history: [Record]) -> [Record] {
   history.filter(
     other => other.is_closed
       and -28 <= time.days_between(day, other.day) <= 28
-      and not other.sheet.was_bare()
+      and not other.tally.was_bare()
   )
 }
 
 // `share` is the fewest hundredths an hour that cover what these days sold.
 spec fn is_even_share(share: Int, days: [Record]) -> Bool {
-  sold = days.sum(day => day.sheet.hours.sum(hour => hour.sold))
+  sold = days.sum(day => day.tally.hours.sum(hour => hour.sold))
   (share - 1) * 24 * days.size < sold * 100 <= share * 24 * days.size
 }
 
@@ -153,7 +153,7 @@ spec fn Basis.is_named_for(self, likeness: Likeness) -> Bool {
 }
 
 // The day sold at least as much as usual in each hour that had stock.
-pub spec fn kept_pace(day: Sheet, usual: Pattern) -> Bool {
+pub spec fn kept_pace(day: Tally, usual: Pattern) -> Bool {
   every slot in 0..hours_in_day {
     if day.shelf(slot) == :stocked { day.hours[slot].sold * usual.days >= usual.sold[slot] }
   }
@@ -166,7 +166,7 @@ table basis_of(likeness: Likeness) -> Basis {
 }
 
 // The part of each hour's expected demand that the shelf couldn't meet.
-fn shortfall(day: Sheet, demand: Hourly) -> Hourly {
+fn shortfall(day: Tally, demand: Hourly) -> Hourly {
   claim is_fair(day, result)
   claim every slot in 0..hours_in_day { makes_up(day, slot, result[slot], demand[slot]) }
 
@@ -196,7 +196,7 @@ fn turned_away(demand: Int, sold: Units) -> Int {
 }
 
 // The usual demand in each hour, scaled by how busy this day was while it had stock.
-fn demand_by_pattern(day: Sheet, usual: Pattern) -> Hourly {
+fn demand_by_pattern(day: Tally, usual: Pattern) -> Hourly {
   claim every slot in 0..hours_in_day { result[slot] == scaled_usual(day, usual, slot) }
   claim if kept_pace(day, usual) {
     every slot in 0..hours_in_day { result[slot] * usual.days >= usual.sold[slot] * hundredths }
@@ -233,7 +233,7 @@ fn scaled_average(units: Int, days: Int, seen: Int, expected: Int) -> Int {
 }
 
 // The average sales of the day's hours that weren't empty.
-fn own_rate(day: Sheet) -> Int {
+fn own_rate(day: Tally) -> Int {
   proved require not day.was_bare()
   claim result == selling_rate(day)
 
@@ -256,11 +256,11 @@ fn nearby_rate(day: Day, history: [Record]) -> Int? {
   nearby = history.filter(
     other => other.is_closed
       and pattern.is_similar(day, other.day, :any_day)
-      and not other.sheet.is_bare()
+      and not other.tally.is_bare()
   )
 
   prove nearby == on_sale_near(day, history)
   if nearby.is_empty() { return none }
-  sold = nearby.sum(other => other.sheet.hours.sum(hour => hour.sold))
+  sold = nearby.sum(other => other.tally.hours.sum(hour => hour.sold))
   (sold * hundredths).ceil_div(nearby.size * hours_in_day)
 }

@@ -55,8 +55,8 @@ test "a bare day with no pattern goes by the closed days within four weeks that 
 
 // The next day's truck comes in this one's last hour, and `sold` of its units sell at once.
 fn with_early_truck(record: Record, sold: Units) -> Record {
-  var hours = record.sheet.hours
-  hours[23] = sheet.Hour { delivered: 20, sold }
+  var hours = record.tally.hours
+  hours[23] = tally.Hour { delivered: 20, sold }
   samples.closed_hours(0, hours)
 }
 

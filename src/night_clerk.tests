@@ -35,9 +35,9 @@ fn Night.start(self) -> (Int, Int)? {
   for record in @records {
     begins = @begins(record.day)
     if record.is_closed and -7 * 24 <= begins < 0 {
-      latest = (begins + 24, record.sheet.remaining())
+      latest = (begins + 24, record.tally.remaining())
     } else if begins == -24 and @through is some(slot) and not @is_through_ignored() {
-      latest = (begins + slot + 1, record.sheet.stock[slot + 1])
+      latest = (begins + slot + 1, record.tally.stock[slot + 1])
     }
   }
 
@@ -47,7 +47,7 @@ fn Night.start(self) -> (Int, Int)? {
 fn Night.recorded(self, from: Int, until: Int) -> List<Truck> {
   var trucks = List<Truck>()
   for record in @records {
-    for slot, entry in record.sheet.hours {
+    for slot, entry in record.tally.hours {
       truck = Truck { hour: @begins(record.day) + slot, units: entry.delivered }
       if truck.units > 0 and from <= truck.hour < until { trucks.push(truck) }
     }

@@ -4,7 +4,7 @@ import ./demand { Past }
 import ./night_clerk { Night }
 import ./record { Record }
 import ./samples
-import ./sheet
+import ./tally
 
 // Days on both sides of day `number`, past each end of the book. Some are missing and some open,
 // trucks come at any hour, and stock is left to expire. The first is always usable.
@@ -14,13 +14,13 @@ fn draw_records(edit rng: random.Rng, number: Int, schedule: calendar.Schedule) 
   for offset in -17..=9 {
     if not rng.chance(if offset < 0 { 0.8 } else { 0.15 }) { continue }
     opening = left
-    var hours = sheet.blank_hours
+    var hours = tally.blank_hours
     for slot in 0..24 {
       delivered = if rng.chance(trucks) { rng.below(12) } else { 0 }
       sold = if rng.chance(customers) { min(rng.below(4), left + delivered) } else { 0 }
       discarded = if rng.chance(0.02) { left + delivered - sold } else { 0 }
       left += delivered - sold - discarded
-      hours[slot] = sheet.Hour { delivered, sold, discarded }
+      hours[slot] = tally.Hour { delivered, sold, discarded }
     }
 
     (day, is_closed) = (samples.day_at(number + offset), rng.chance(0.5))
@@ -29,7 +29,7 @@ fn draw_records(edit rng: random.Rng, number: Int, schedule: calendar.Schedule) 
       price: 150,
       cost: 100,
       is_closed,
-      sheet: sheet.Sheet(opening, hours, calendar.early_hours(schedule)),
+      tally: tally.Tally(opening, hours, calendar.early_hours(schedule)),
     })
   }
 
@@ -170,13 +170,13 @@ test "sales that haven't been entered on the week's earlier open days change not
   // What isn't entered stays in the stock of every later day.
   var half_recorded = copy night, unentered = 0
   for edit record in half_recorded.records {
-    opening = record.sheet.opening() + unentered
-    var hours = copy record.sheet.hours
+    opening = record.tally.opening() + unentered
+    var hours = copy record.tally.hours
     if 2 <= time.days_between(record.day, night.day) <= days_open {
       for slot in rng.below(24)..24 { unentered += replace(edit hours[slot].sold, 0) }
     }
 
-    record.sheet = sheet.Sheet(opening, hours, record.sheet.early)
+    record.tally = tally.Tally(opening, hours, record.tally.early)
   }
 
   expect entry_for(half_recorded) == entry_for(night)
@@ -223,7 +223,7 @@ fn draw_trips(edit rng: random.Rng, schedule: calendar.Schedule) -> List<Trip> {
 fn record_trips(trips: [Trip], schedule: calendar.Schedule) -> List<Record> {
   var records: List<Record> = [samples.closed_day(-4, 9, [2, 0, 3])], left = 0
   for number in -3..=1 {
-    var hours = sheet.blank_hours
+    var hours = tally.blank_hours
     for trip in trips {
       if trip.came is some(hour) and hour.floor_div(24) == number {
         hours[hour.floor_mod(24)].delivered += trip.units
@@ -231,9 +231,9 @@ fn record_trips(trips: [Trip], schedule: calendar.Schedule) -> List<Record> {
     }
 
     (day, figured) =
-      (samples.day_at(number), sheet.Sheet(left, hours, calendar.early_hours(schedule)))
+      (samples.day_at(number), tally.Tally(left, hours, calendar.early_hours(schedule)))
     left = figured.remaining()
-    records.push(Record { day, price: 150, cost: 100, is_closed: false, sheet: figured })
+    records.push(Record { day, price: 150, cost: 100, is_closed: false, tally: figured })
   }
 
   records

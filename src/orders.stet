@@ -6,7 +6,7 @@
 import json { Json }
 import ./calendar { Window }
 import ./missed { Hourly, hundredths }
-import ./sheet { Price, Units, hours_in_day, max_units }
+import ./tally { Price, Units, hours_in_day, max_units }
 import ./stock { Delivery, Demand, WeekHour, hours_in_week }
 
 pub const days_in_week = 7

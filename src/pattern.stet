@@ -3,7 +3,7 @@ import json { Json }
 import time
 import ./calendar { Day }
 import ./record { Record }
-import ./sheet { hours_in_day }
+import ./tally { hours_in_day }
 
 // How far before or after a day another can be, and still be similar.
 pub const reach_in_days = 28
@@ -50,14 +50,14 @@ pub fn calendar_matches(weekday: Int, other: Int, likeness: Likeness) -> Bool {
 // The only source of a Pattern.
 pub type StockedDays { pub readonly records: List<Record> }
   // No day with a sellout is among them, and nor is one that may be incomplete.
-  claim every record in @records { record.is_closed and record.sheet.always_had_stock() }
+  claim every record in @records { record.is_closed and record.tally.always_had_stock() }
 
 pub fn StockedDays.among(history: [Record]) -> StockedDays {
   claim result.records
-    == history.filter(record => record.is_closed and record.sheet.always_had_stock())
+    == history.filter(record => record.is_closed and record.tally.always_had_stock())
 
   StockedDays {
-    records: history.filter(record => record.is_closed and not record.sheet.has_sellout()),
+    records: history.filter(record => record.is_closed and not record.tally.has_sellout()),
   }
 }
 
@@ -77,7 +77,7 @@ spec fn StockedDays.like(self, day: Day, likeness: Likeness) -> [Record] {
 spec fn StockedDays.suffice(self, day: Day, likeness: Likeness) -> Bool {
   similar = @like(day, likeness)
   (similar.size >= 2 or likeness == :any_day) and any record in similar {
-    any slot in 0..hours_in_day { record.sheet.hours[slot].sold > 0 }
+    any slot in 0..hours_in_day { record.tally.hours[slot].sold > 0 }
   }
 }
 
@@ -93,18 +93,18 @@ pub spec fn StockedDays.closest(self, day: Day) -> Likeness? {
 pub spec fn StockedDays.give(self, day: Day, pattern: Pattern) -> Bool {
   similar = @like(day, pattern.likeness)
   pattern.days == similar.size and every slot in 0..hours_in_day {
-    pattern.sold[slot] == similar.sum(record => record.sheet.hours[slot].sold)
+    pattern.sold[slot] == similar.sum(record => record.tally.hours[slot].sold)
   }
 }
 
 proof fn some_day_sold(days: [Record], sold: [Int]) {
   require sold.size == hours_in_day
   require every slot in 0..hours_in_day {
-    sold[slot] == days.sum(record => record.sheet.hours[slot].sold)
+    sold[slot] == days.sum(record => record.tally.hours[slot].sold)
   }
 
   claim (sold.sum() >= 1) == any record in days {
-    any slot in 0..hours_in_day { record.sheet.hours[slot].sold > 0 }
+    any slot in 0..hours_in_day { record.tally.hours[slot].sold > 0 }
   }
 
   prove every slot in 0..hours_in_day { sold[slot] >= 0 }
@@ -119,7 +119,7 @@ fn StockedDays.pattern_by(self, day: Day, likeness: Likeness) -> Pattern? {
   days = similar.size
   var sold = [0; hours_in_day]
   for slot in 0..hours_in_day {
-    sold[slot] = similar.sum(record => record.sheet.hours[slot].sold)
+    sold[slot] = similar.sum(record => record.tally.hours[slot].sold)
   }
 
   proof some_day_sold(similar, sold)
@@ -134,7 +134,7 @@ pub fn StockedDays.pattern_for(self, day: Day) -> Pattern? {
   // One day in reach that had stock and sold something is always enough.
   claim (result is not none) == any record in @records {
     -28 <= time.days_between(day, record.day) <= 28
-      and any slot in 0..hours_in_day { record.sheet.hours[slot].sold > 0 }
+      and any slot in 0..hours_in_day { record.tally.hours[slot].sold > 0 }
   }
 
   @pattern_by(day, :same_weekday)

@@ -10,7 +10,7 @@ import ./book { PlacedOrder }
 import ./calendar { Day }
 import ./items { Item }
 import ./ledger
-import ./sheet { Units }
+import ./tally { Units }
 
 // An order replaces the one before it, so a repeat needs no key.
 pub fn add_routes(edit router: http.Router<Login>) {

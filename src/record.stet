@@ -1,5 +1,5 @@
 import ./calendar { Day }
-import ./sheet { Price, Sheet }
+import ./tally { Price, Tally }
 
-// An item's sheet, with its day and that day's prices. Only a closed one is known to be complete.
-pub data Record { day: Day, price: Price, cost: Price, is_closed: Bool, sheet: Sheet }
+// An item's tally, with its day and that day's prices. Only a closed one is known to be complete.
+pub data Record { day: Day, price: Price, cost: Price, is_closed: Bool, tally: Tally }

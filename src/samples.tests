@@ -2,7 +2,7 @@
 import time { Date }
 import ./calendar { Day }
 import ./record { Record }
-import ./sheet { Hour, Hours, Sheet, Units, blank_hours }
+import ./tally { Hour, Hours, Tally, Units, blank_hours }
 
 // A day counted from Monday 2027-02-01, which is day 0.
 pub fn day_at(number: Int) -> Day {
@@ -21,6 +21,6 @@ pub fn closed_day(number: Int, delivered: Units, sales: [Int]) -> Record {
 
 // The same for any hours. The store's only delivery is due in the first, so the last is early.
 pub fn closed_hours(number: Int, hours: Hours) -> Record {
-  balanced = Sheet(0, hours, calendar.early_hours([6]))
-  Record { day: day_at(number), price: 150, cost: 100, is_closed: true, sheet: balanced }
+  balanced = Tally(0, hours, calendar.early_hours([6]))
+  Record { day: day_at(number), price: 150, cost: 100, is_closed: true, tally: balanced }
 }

@@ -4,7 +4,7 @@
 part proofs/stock
 
 import ./missed { hundredths }
-import ./sheet { Units, hours_in_day }
+import ./tally { Units, hours_in_day }
 
 pub const hours_in_week = 7 * hours_in_day
 

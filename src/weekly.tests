@@ -2,7 +2,7 @@ import random
 import ./clerk
 import ./record { Record }
 import ./samples { closed_day, day_at }
-import ./sheet
+import ./tally
 
 const singles = Terms {
   price: 150,
@@ -50,7 +50,7 @@ test "closing the gaps between sellouts as bare days changes no suggestion" (see
     history.push(closed_day(number, sold, [0, 0, 0, sold]))
   }
 
-  with_gaps = lines_of(history.filter(record => not record.sheet.is_bare()))
+  with_gaps = lines_of(history.filter(record => not record.tally.is_bare()))
   expect lines_of(history).map(line => (line.suggested, line.suggested_from))
     == with_gaps.map(line => (line.suggested, line.suggested_from))
 }
@@ -58,12 +58,12 @@ test "closing the gaps between sellouts as bare days changes no suggestion" (see
 // A day on which a few units sit unsold for up to six hours in all. Its last hour may sell an early
 // truck's.
 fn draw_foodless_day(edit rng: random.Rng, number: Int) -> Record {
-  var hours = sheet.blank_hours
+  var hours = tally.blank_hours
   for _ in 0..rng.between(0, 6) {
-    hours[rng.below(23)] = sheet.Hour { delivered: 2, discarded: 2 }
+    hours[rng.below(23)] = tally.Hour { delivered: 2, discarded: 2 }
   }
 
-  if rng.chance(0.3) { hours[23] = sheet.Hour { delivered: 1, sold: 1 } }
+  if rng.chance(0.3) { hours[23] = tally.Hour { delivered: 1, sold: 1 } }
   samples.closed_hours(number, hours)
 }
 
@@ -88,7 +88,7 @@ test "days without food miss the others' sales and change no order, whatever sat
   for day in figures.assess(history, calendar.Period { from: day_at(0), to: day_at(27) }) {
     if with_food.has(day.record) { continue }
     found = day.estimate else panic("the first day had food")
-    for slot, hour in day.record.sheet.hours {
+    for slot, hour in day.record.tally.hours {
       expect found.missed[slot] + 100 * hour.sold
         == if hour.discarded > 0 { 0 } else { 100 * sold / 24 }
     }
@@ -104,7 +104,7 @@ fn follow_through(history: [Record], terms: Terms, schedule: Schedule) {
   var weeks = List.filled(5, List.filled(168, 999_00))
   for day in days {
     number = time.days_between(day_at(0), day.record.day)
-    for slot, hour in day.record.sheet.hours {
+    for slot, hour in day.record.tally.hours {
       weeks[number / 7][number % 7 * 24 + slot] = hour.sold * 100
     }
   }

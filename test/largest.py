@@ -14,7 +14,7 @@ STORES = int(sys.argv[1]) if len(sys.argv) > 1 else 3
 PERIOD = "from=2025-07-01&to=2025-09-30"
 
 # Every fourth day has stock throughout, and the others sell out in their second half. The last
-# item has an open sheet for each day of 25 years.
+# item has an open record for each day of 25 years.
 FILL = f"""
 insert into store (name, delivery_hours)
   select 'store ' || n, array[0, 4, 8, 12, 16, 20] from generate_series(1, {STORES}) n;

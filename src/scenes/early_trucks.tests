@@ -3,7 +3,7 @@ import keys
 import random
 import server/scenarios { TestClient }
 import ../main { fake_keys, with_server }
-import ../sheet
+import ../tally
 import ./reading {
   empty_hours_on, from_empty, missed_on, only, report, sheet_for, summary, tuesday_rows,
 }
@@ -176,22 +176,22 @@ test "a truck is early by the store's current hours" {
 const days_drawn = 4
 
 // The hours of some days running, whose trucks are all on time and may bring too little.
-fn draw_hours(edit rng: random.Rng, schedule: [Int]) -> List<sheet.Hour> {
-  var hours = List<sheet.Hour>(), left = 0
+fn draw_hours(edit rng: random.Rng, schedule: [Int]) -> List<tally.Hour> {
+  var hours = List<tally.Hour>(), left = 0
   for at in 0..24 * days_drawn {
     is_due = schedule.has((schedule[0] + at) % 24)
     delivered = if is_due and rng.chance(0.8) { rng.below(60 / schedule.size) } else { 0 }
     sold = min(rng.below(3), left + delivered)
     discarded = if rng.chance(0.03) { left + delivered - sold } else { 0 }
     left += delivered - sold - discarded
-    hours.push(sheet.Hour { delivered, sold, discarded })
+    hours.push(tally.Hour { delivered, sold, discarded })
   }
 
   hours
 }
 
 // Records the hours in a new store. Returns all that's then said of its shelf and its demand.
-fn demand_shown(name: Str, schedule: List<Int>, hours: [sheet.Hour]) -> List<Text> {
+fn demand_shown(name: Str, schedule: List<Int>, hours: [tally.Hour]) -> List<Text> {
   store = add_store(name, schedule)
   item = add_item(admin(), store, rice_ball)
   var shown = List<Text>()

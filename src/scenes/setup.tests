@@ -3,7 +3,7 @@ import json
 import time
 import server/scenarios { Reply, TestClient, as_user }
 import ../main { admin_token, with_server }
-import ../sheet { Hour }
+import ../tally { Hour }
 
 // ## Callers
 

@@ -10,7 +10,7 @@ import ../main { fake_keys }
 import ../orders
 import ../record { Record }
 import ../samples
-import ../sheet
+import ../tally
 import ../weekly
 import ./setup { add_item, admin, change_item, close, hour_entry, item_body, salmon, with_salmon }
 
@@ -19,7 +19,7 @@ with Keys, keys.KeyChecks = fake_keys()
 
 // A day that starts and ends with an empty shelf. Some sell out, and some never have any stock.
 fn draw_day(edit rng: random.Rng, number: Int) -> Record {
-  var hours = sheet.blank_hours, left = 0
+  var hours = tally.blank_hours, left = 0
   (price, has_plenty, is_bare) = (rng.between(100, 200), rng.chance(0.5), rng.chance(0.1))
   for slot in 0..24 {
     if is_bare { break }
@@ -28,7 +28,7 @@ fn draw_day(edit rng: random.Rng, number: Int) -> Record {
     discounted = rng.between(0, sold)
     left += delivered - sold
     discarded = if slot == 23 { left } else { 0 }
-    hours[slot] = sheet.Hour {
+    hours[slot] = tally.Hour {
       delivered,
       sold,
       discounted,
@@ -42,12 +42,12 @@ fn draw_day(edit rng: random.Rng, number: Int) -> Record {
     price,
     cost: rng.between(50, 100),
     is_closed: rng.chance(0.85),
-    sheet: sheet.Sheet(0, hours, calendar.early_hours([6, 11, 17])),
+    tally: tally.Tally(0, hours, calendar.early_hours([6, 11, 17])),
   }
 }
 
 fn send_day(clerk: TestClient, item: Str, record: Record) {
-  entries = List.filled_by(24, slot => hour_entry(6 + slot, record.sheet.hours[slot]))
+  entries = List.filled_by(24, slot => hour_entry(6 + slot, record.tally.hours[slot]))
   body = "\{\"price\":{record.price},\"cost\":{record.cost},\"hours\":[{entries.join(",")}]}"
   expect clerk.patch("{item}/days/{record.day}", body).status() == 200
   if record.is_closed { expect close(clerk, item, "{record.day}", 0).status() == 200 }

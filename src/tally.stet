@@ -1,4 +1,4 @@
-// One item's record for one day: what came, what went, and so what was on the shelf in each hour.
+// One item's tally for one day: what came, what went, and so what was on the shelf in each hour.
 // Within an hour the delivery comes first, then the sales, and the discards last. But a truck in
 // the hour before it's due may have come in its last minutes, so that hour's shelf is judged
 // without it.
@@ -49,7 +49,7 @@ pub spec fn stock_after(opening: Int, done: [Hour]) -> Int {
 }
 
 // `stock` has the units on the shelf before each hour, and then after the last.
-pub type Sheet {
+pub type Tally {
   pub readonly hours: Hours,
   pub readonly stock: [Stock; hours_in_day + 1],
   pub readonly early: EarlyHours,
@@ -57,7 +57,7 @@ pub type Sheet {
   // At every hour, what was there and delivered equals what's sold, discarded and remaining.
   claim every done in 0..=hours_in_day { @stock[done] == stock_after(@stock[0], @hours[..done]) }
 
-pub fn Sheet.new(opening: Stock, hours: Hours, early: EarlyHours) -> Sheet {
+pub fn Tally.new(opening: Stock, hours: Hours, early: EarlyHours) -> Tally {
   claim if succeeds {
     result.hours == hours and result.stock[0] == opening and result.early == early
   }
@@ -73,12 +73,12 @@ pub fn Sheet.new(opening: Stock, hours: Hours, early: EarlyHours) -> Sheet {
     stock[slot + 1] = left
   }
 
-  Sheet { hours, stock, early }
+  Tally { hours, stock, early }
 }
 
-pub fn Sheet.opening(self) -> Stock { @stock[0] }
+pub fn Tally.opening(self) -> Stock { @stock[0] }
 
-pub fn Sheet.remaining(self) -> Stock {
+pub fn Tally.remaining(self) -> Stock {
   claim @opening() + @hours.sum(hour => hour.delivered)
     == @hours.sum(hour => hour.sold) + @hours.sum(hour => hour.discarded) + result
 
@@ -87,11 +87,11 @@ pub fn Sheet.remaining(self) -> Stock {
 
 // The units that customers could buy from the start of an hour. It can sell more than that, from an
 // early truck.
-pub spec fn Sheet.on_offer(self, slot: Slot) -> Int {
+pub spec fn Tally.on_offer(self, slot: Slot) -> Int {
   stock_after(@stock[0], @hours[..slot]) + if @early[slot] { 0 } else { @hours[slot].delivered }
 }
 
-pub fn Sheet.shelf(self, slot: Slot) -> Shelf {
+pub fn Tally.shelf(self, slot: Slot) -> Shelf {
   claim (result == :empty) == (@on_offer(slot) == 0)
   claim (result == :stocked) == (@hours[slot].sold < @on_offer(slot))
 
@@ -99,21 +99,21 @@ pub fn Sheet.shelf(self, slot: Slot) -> Shelf {
   if offered == 0 { :empty } else if @hours[slot].sold >= offered { :ran_out } else { :stocked }
 }
 
-pub spec fn Sheet.had_spare(self, slot: Slot) -> Bool { @hours[slot].sold < @on_offer(slot) }
+pub spec fn Tally.had_spare(self, slot: Slot) -> Bool { @hours[slot].sold < @on_offer(slot) }
 
 // It was empty for at least 18 hours, and sold nothing in the others.
-pub spec fn Sheet.was_bare(self) -> Bool {
+pub spec fn Tally.was_bare(self) -> Bool {
   range_list(0, hours_in_day).count(slot => @on_offer(slot) == 0) >= 18
     and every slot in 0..hours_in_day { @on_offer(slot) == 0 or @hours[slot].sold == 0 }
 }
 
-pub spec fn Sheet.always_had_stock(self) -> Bool {
+pub spec fn Tally.always_had_stock(self) -> Bool {
   every slot in 0..hours_in_day { @hours[slot].sold < @on_offer(slot) }
 }
 
 const empty_hours_in_bare_day = 18
 
-pub fn Sheet.is_bare(self) -> Bool {
+pub fn Tally.is_bare(self) -> Bool {
   claim result == @was_bare()
 
   var empty_hours = 0
@@ -124,7 +124,7 @@ pub fn Sheet.is_bare(self) -> Bool {
   empty_hours >= empty_hours_in_bare_day
 }
 
-pub fn Sheet.has_sellout(self) -> Bool {
+pub fn Tally.has_sellout(self) -> Bool {
   claim result == not @always_had_stock()
 
   for slot in 0..hours_in_day {
