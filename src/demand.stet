@@ -25,7 +25,7 @@ pub spec fn source_for(days: [Assessed], weekday: Int) -> Likeness {
 }
 
 // `count` weeks are just enough to hold each weekday's days, with the gaps between them.
-spec fn fill(days: [Assessed], count: Int) -> Bool {
+spec fn just_hold(days: [Assessed], count: Int) -> Bool {
   count >= 1
     and (every day in days {
       every other in days { weeks_to_hold(day, other) <= count }
@@ -65,7 +65,7 @@ spec fn are_turns(demands: [Hourly], days: [Assessed], count: Int, weekday: Int)
 }
 
 pub spec fn are_replays(weeks: [Demand], days: [Assessed]) -> Bool {
-  fill(days, weeks.size) and every turn, week in weeks {
+  just_hold(days, weeks.size) and every turn, week in weeks {
     every weekday in 0..days_in_week {
       every slot in 0..hours_in_day {
         week[weekday * 24 + slot] == replayed(days, weeks.size, turn, weekday, slot)
@@ -240,7 +240,7 @@ fn weeks_to_hold(day: Assessed, other: Assessed) -> Int {
 
 fn count_weeks(days: [Assessed]) -> Int {
   claim result >= 1
-  claim if any day in days { day.guides_orders() } { fill(days, result) }
+  claim if any day in days { day.guides_orders() } { just_hold(days, result) }
 
   var count = 1
   for day in days {

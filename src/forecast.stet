@@ -229,7 +229,7 @@ fn Forecast.fill_in_turn(self, booked: Book, spans: [Span]) -> Book {
 // A slow seller's pack can pay over its life, though no one delivery's hours are worth it.
 
 // The sales that all the replays together miss in these hours, in hundredths.
-fn Forecast.missed(self, supply: Supply, from: Int, until: Int) -> Int {
+fn Forecast.unserved(self, supply: Supply, from: Int, until: Int) -> Int {
   var total = 0
   for week in @weeks {
     held = @follow(supply, week)
@@ -248,11 +248,11 @@ fn Forecast.pack_gain(self, booked: Book, span: Span) -> Int? {
 
   Terms { price, cost, pack_size, shelf_capacity, .. } = @terms
   before = booked.supply(@start)
-  if pack_size > shelf_capacity or @missed(before, span.from, span.until) == 0 { return none }
+  if pack_size > shelf_capacity or @unserved(before, span.from, span.until) == 0 { return none }
   tried = booked.with_order(span, pack_size).supply(@start)
   if @overfills_more(tried, before) { return none }
 
-  added = @missed(before, span.from, hours_followed) - @missed(tried, span.from, hours_followed)
+  added = @unserved(before, span.from, hours_followed) - @unserved(tried, span.from, hours_followed)
   added * price - @weeks.size * pack_size * hundredths * cost
 }
 

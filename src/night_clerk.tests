@@ -3,7 +3,7 @@
 import time
 import ./book { PlacedOrder }
 import ./calendar { Day, Schedule }
-import ./order_sheet { Entry, Row }
+import ./order_sheet { Advice, Row }
 import ./orders { Terms }
 import ./record { Record }
 import ./stock { Demand }
@@ -213,26 +213,26 @@ fn Night.single_pack_row(self, plan: Plan, weeks: [Demand], rows: [Row]) -> Int?
 }
 
 // Returns none if there's no start.
-pub fn Night.entry(self, weeks: [Demand]) -> Entry? {
+pub fn Night.advice(self, weeks: [Demand]) -> Advice? {
   (start, remaining) = try @start()
-  usual = @entry_with(
+  usual = @advice_with(
     weeks,
     start,
     remaining,
     (plan, number, on_shelf) => @suggested_packs(plan, weeks, number, on_shelf),
   )
   chosen = @single_pack_row(@plan(start, remaining), weeks, usual.rows) else return usual
-  @entry_with(weeks, start, remaining, (_, number, _) => if number == chosen { 1 } else { 0 })
+  @advice_with(weeks, start, remaining, (_, number, _) => if number == chosen { 1 } else { 0 })
 }
 
 // `suggest` gives a row's packs, from the plan so far, the row's number and its `on_shelf`.
-fn Night.entry_with(
+fn Night.advice_with(
   self,
   weeks: [Demand],
   start: Int,
   remaining: Int,
   suggest: fn(Plan, Int, Int) -> Int,
-) -> Entry {
+) -> Advice {
   var plan = @plan(start, remaining), rows = List<Row>(), unordered = 0
   for number in -7 * @schedule.size..@schedule.size {
     (due, next) = (@due(number), @due(number + 1))
@@ -264,5 +264,5 @@ fn Night.entry_with(
   }
 
   expired = remaining - plan.shelf.sum(batch => batch.left) / 100
-  Entry { stock: remaining, expired, unordered, through_ignored: @is_through_ignored(), rows }
+  Advice { stock: remaining, expired, unordered, through_ignored: @is_through_ignored(), rows }
 }

@@ -20,7 +20,8 @@ pub data Row {
   overfull: Bool? = false,
 }
 
-pub data Entry {
+// What the order sheet says of one item.
+pub data Advice {
   stock: Int?,
   expired: Int?,
   unordered: Int?,
@@ -29,16 +30,16 @@ pub data Entry {
 }
 
 pub Row is Json { writes_null = true }
-pub Entry is Json { writes_null = true }
+pub Advice is Json { writes_null = true }
 
-pub fn entry(
+pub fn advise(
   terms: Terms,
   day: Day,
   booked: Book,
   start: Start?,
   through_ignored: Bool,
   days: [Assessed],
-) -> Entry {
+) -> Advice {
   claim result.rows.map(shown => shown.hour) == booked.schedule
   claim if start is some(known) and Forecast.of(terms, day, known, days) is some(ahead) {
     result.rows == suggested_rows(ahead, booked)
@@ -56,7 +57,7 @@ pub fn entry(
     )
   }
 
-  Entry {
+  Advice {
     stock: start.map(known => known.stock),
     expired: start.map(known => booked.count_expired(known, terms.shelf_life_hours)),
     unordered: start.map(known => booked.count_unordered(known)),

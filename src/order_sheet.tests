@@ -70,11 +70,11 @@ fn days_of(night: Night) -> List<Assessed> {
   figures.assess(night.records, calendar.Period { from: night.records[0].day, to: night.day })
 }
 
-fn entry_for(night: Night) -> Entry {
+fn advice_for(night: Night) -> Advice {
   booked = Book(night.schedule, night.day, night.records, night.orders)
   start = Start.find(night.day, night.through, night.records)
   through_ignored = book.ignores_through(night.day, night.through, night.records)
-  entry(night.terms, night.day, booked, start, through_ignored, days_of(night))
+  advise(night.terms, night.day, booked, start, through_ignored, days_of(night))
 }
 
 test "it agrees with following each delivery's units and trying every order" (seed: u64) {
@@ -84,9 +84,9 @@ test "it agrees with following each delivery's units and trying every order" (se
 
 fn expect_as_modeled(night: Night) {
   past = Past.of(days_of(night)) else panic("the first day is usable")
-  shown = entry_for(night)
+  shown = advice_for(night)
   expect shown.through_ignored == night.is_through_ignored()
-  if night.entry(orders.past_weeks(past.demands)) is some(expected) {
+  if night.advice(orders.past_weeks(past.demands)) is some(expected) {
     expect shown == expected
   } else {
     expect shown.stock is none and shown.rows.all(shown_row => shown_row.status != :suggested)
@@ -99,14 +99,14 @@ test "placing the suggestions in turn changes nothing but their status" (seed: u
 }
 
 fn expect_same_once_placed(take night: Night) {
-  var expected = entry_for(night)
+  var expected = advice_for(night)
   for at in 0..expected.rows.size {
     was = expected.rows[at]
     if was.status != :suggested { continue }
     units = was.units else panic("a suggestion has units")
     night.orders.push(PlacedOrder { day: night.day, hour: was.hour, units })
     expected.rows[at] = Row { ..was, status: :placed, packs: none, overfull: false }
-    expect entry_for(night) == expected
+    expect advice_for(night) == expected
   }
 }
 
@@ -146,9 +146,9 @@ test "`min_display` overfills nothing, and changes only the units that are sugge
   var rng = random.new(seed)
   var night = draw_night(edit rng)
   night.terms.min_display = 0
-  plain = entry_for(night)
+  plain = advice_for(night)
   night.terms.min_display = rng.between(1, night.terms.shelf_capacity)
-  for at, raised in entry_for(night).rows {
+  for at, raised in advice_for(night).rows {
     was = plain.rows[at]
     expect raised.status == was.status and raised.overfull == was.overfull
     if raised.status != :suggested {
@@ -179,7 +179,7 @@ test "sales that haven't been entered on the week's earlier open days change not
     record.tally = tally.Tally(opening, hours, record.tally.early)
   }
 
-  expect entry_for(half_recorded) == entry_for(night)
+  expect advice_for(half_recorded) == advice_for(night)
 }
 
 // A delivery as it really went. `came` is its truck's hour, from the first delivery of day 0.
@@ -245,7 +245,7 @@ test "each truck is counted once, in its own row and in place of its own order" 
   trips = draw_trips(edit rng, night.schedule)
   night.records = record_trips(trips, night.schedule)
   night.orders = trips.map(trip => trip.order)
-  shown = entry_for(night)
+  shown = advice_for(night)
 
   expect shown.rows.map(shown_row => (shown_row.status, shown_row.units))
     == trips.filter(trip => trip.order.day == night.day).map(trip => match trip.came {
@@ -260,5 +260,5 @@ test "each truck is counted once, in its own row and in place of its own order" 
 
   // Once a truck has come, it makes no difference whether it was ordered.
   night.orders = trips.filter(trip => trip.came is none).map(trip => trip.order)
-  expect entry_for(night) == shown
+  expect advice_for(night) == shown
 }

@@ -3,7 +3,7 @@ import time
 import unicode
 import ./calendar { Schedule }
 import ./figures { Estimated, Figures }
-import ./order_sheet { Entry, Row }
+import ./order_sheet { Advice, Row }
 import ./weekly { Line }
 
 fn clock_time(hour: time.Hour) -> Text { "{hour.zero_pad(2)}:00" }
@@ -82,19 +82,19 @@ fn marked(figure: Str, totals: Figures) -> Text {
 
 // ## The order sheet
 
-// Each line is an item's name and its entry.
-pub fn sheet_lines(schedule: Schedule, lines: [(Text, Entry)]) -> Text {
+// Each line is an item's name and its advice.
+pub fn order_sheet_lines(schedule: Schedule, lines: [(Text, Advice)]) -> Text {
   var heading: List<Text> = ["item", "stock"]
   heading.append(schedule.map(hour => clock_time(hour)))
   heading.push("warnings")
-  rows = [heading] + lines.map(((name, entry)) => sheet_cells(name, entry))
+  rows = [heading] + lines.map(((name, advice)) => order_sheet_cells(name, advice))
   unicode.format_table(rows, [:left, :right])
 }
 
-fn sheet_cells(name: Str, entry: Entry) -> List<Text> {
-  var line: List<Text> = [name, if entry.stock is some(units) { "{units}" } else { "-" }]
-  line.append(entry.rows.map(row => delivery_cell(row)))
-  found = warnings(entry)
+fn order_sheet_cells(name: Str, advice: Advice) -> List<Text> {
+  var line: List<Text> = [name, if advice.stock is some(units) { "{units}" } else { "-" }]
+  line.append(advice.rows.map(row => delivery_cell(row)))
+  found = warnings(advice)
   if not found.is_empty() { line.push(found.join(", ")) }
   line
 }
@@ -106,15 +106,15 @@ fn delivery_cell(row: Row) -> Text {
   cell
 }
 
-fn warnings(entry: Entry) -> List<Text> {
+fn warnings(advice: Advice) -> List<Text> {
   var found = List<Text>()
-  if entry.through_ignored { found.push("through ignored: close earlier days") }
-  if entry.expired is some(units) and units > 0 { found.push("{units} expired") }
-  if entry.unordered is some(count) and count > 0 {
+  if advice.through_ignored { found.push("through ignored: close earlier days") }
+  if advice.expired is some(units) and units > 0 { found.push("{units} expired") }
+  if advice.unordered is some(count) and count > 0 {
     found.push("{count.with_noun("earlier delivery", "earlier deliveries")} unordered")
   }
 
-  for row in entry.rows {
+  for row in advice.rows {
     if row.overfull == true { found.push("{clock_time(row.hour)} overfull") }
   }
 

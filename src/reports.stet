@@ -13,7 +13,7 @@ import ./calendar { Day, Period, Weekday, max_period_days }
 import ./figures
 import ./items { Item }
 import ./ledger
-import ./order_sheet { Entry }
+import ./order_sheet { Advice }
 import ./placed
 import ./printed
 import ./stores { Paging }
@@ -93,7 +93,7 @@ fn text_page(take text: Text, next: Str?) -> http.Response {
 
 // ## The order sheet
 
-data SheetQuery is http.Query {
+data OrderSheetQuery is http.Query {
   day: Day,
   through: time.Hour? = none,
   from: Day? = none,
@@ -101,10 +101,15 @@ data SheetQuery is http.Query {
   item: Int? = none,
 }
 
-data SheetItem { id: Id<Items>, name: Text, entry: format.Flat<Entry> }
-data OrderSheet is Json { day: Day, from: Day, to: Day, items: List<SheetItem>, next: Text? }
+data OrderSheetItem { id: Id<Items>, name: Text, advice: format.Flat<Advice> }
+data OrderSheet is Json { day: Day, from: Day, to: Day, items: List<OrderSheetItem>, next: Text? }
 
-fn show_order_sheet(at: AtStore, edit tx: Tx, query: SheetQuery, paging: Paging) -> OrderSheet {
+fn show_order_sheet(
+  at: AtStore,
+  edit tx: Tx,
+  query: OrderSheetQuery,
+  paging: Paging,
+) -> OrderSheet {
   (day, schedule) = (query.day, at.store.delivery_hours)
   day_before = day.plus_days(-1) else panic("there are dates before the year 2000")
   period = period_ending(query.from, query.to else day_before)
@@ -113,24 +118,29 @@ fn show_order_sheet(at: AtStore, edit tx: Tx, query: SheetQuery, paging: Paging)
   if query.item is some(id) { wanted = wanted.where("id = {id}") }
   page = tx.page<Item>(wanted, "id", paging.page())
 
-  var listed = List<SheetItem>()
+  var listed = List<OrderSheetItem>()
   for item in page.items {
     nearby = ledger.history(at, edit tx, item, Period { from: day, to: day }, book.days_before)
     booked = Book(schedule, day, nearby, placed.around(at, edit tx, item, day, book.days_before))
     start = Start.find(day, through, nearby)
     through_ignored = book.ignores_through(day, through, nearby)
     days = figures.assess(ledger.history(at, edit tx, item, period), period)
-    entry = order_sheet.entry(item.terms(), day, booked, start, through_ignored, days)
-    listed.push(SheetItem { id: item.id, name: item.name, entry: format.Flat(entry) })
+    advice = order_sheet.advise(item.terms(), day, booked, start, through_ignored, days)
+    listed.push(OrderSheetItem { id: item.id, name: item.name, advice: format.Flat(advice) })
   }
 
   OrderSheet { day, from: period.from, to: period.to, items: listed, next: page.next }
 }
 
-fn print_order_sheet(at: AtStore, edit tx: Tx, query: SheetQuery, paging: Paging) -> http.Response {
+fn print_order_sheet(
+  at: AtStore,
+  edit tx: Tx,
+  query: OrderSheetQuery,
+  paging: Paging,
+) -> http.Response {
   shown = show_order_sheet(at, edit tx, query, paging)
-  entries = shown.items.map(item => (item.name, item.entry.value))
-  lines = printed.sheet_lines(at.store.delivery_hours, entries)
+  advised = shown.items.map(item => (item.name, item.advice.value))
+  lines = printed.order_sheet_lines(at.store.delivery_hours, advised)
   text_page(
     "Orders for {shown.day}, by the demand of {shown.from} to {shown.to}\n\n{lines}",
     shown.next,

@@ -81,23 +81,23 @@ pub fn most_on_shelf(deliveries: [Delivery], life: Int, weeks: [Demand]) -> List
     result[at] >= 0 and never_holds_more(deliveries, life, weeks, delivery.hour, result[at])
   }
 
-  supply = Supply(deliveries, life)
+  cycle = Cycle(deliveries, life)
 
   // No week ends above this unless it began above it, so no mix of weeks does either.
   var fullest_monday = 0
   for demand in weeks {
-    fullest_monday = max(fullest_monday, supply.settles_at(demand))
+    fullest_monday = max(fullest_monday, cycle.settles_at(demand))
   }
 
   var most = List.filled(deliveries.size, 0)
   for done, demand in weeks {
     invariant every at, delivery in deliveries {
       most[at] >= 0 and every week in weeks[..done] {
-        supply.after(week, fullest_monday, delivery.hour) <= most[at] * hundredths
+        cycle.after(week, fullest_monday, delivery.hour) <= most[at] * hundredths
       }
     }
 
-    held = supply.follow(demand, fullest_monday)
+    held = cycle.follow(demand, fullest_monday)
     for at, delivery in deliveries {
       most[at] = max(most[at], held[delivery.hour].ceil_div(hundredths))
     }
@@ -106,7 +106,7 @@ pub fn most_on_shelf(deliveries: [Delivery], life: Int, weeks: [Demand]) -> List
   prove every at, delivery in deliveries {
     never_holds_more(deliveries, life, weeks, delivery.hour, most[at])
   } by {
-    bounds_every_run(supply, deliveries, life, weeks, fullest_monday, delivery.hour, most[at])
+    bounds_every_run(cycle, deliveries, life, weeks, fullest_monday, delivery.hour, most[at])
   }
 
   most
@@ -117,26 +117,26 @@ pub fn most_on_shelf(deliveries: [Delivery], life: Int, weeks: [Demand]) -> List
 pub fn sold_in_a_round(deliveries: [Delivery], life: Int, weeks: [Demand]) -> Int {
   require 1 <= life <= hours_in_week
 
-  supply = Supply(deliveries, life)
-  has_surplus = supply.arriving.sum() * weeks.size > weeks.sum(demand => demand.sum())
-  var opening = if has_surplus { supply.unexpired[hours_in_week - 1] } else { 0 }
-  for demand in weeks { opening = supply.follow(demand, opening)[hours_in_week] }
+  cycle = Cycle(deliveries, life)
+  has_surplus = cycle.arriving.sum() * weeks.size > weeks.sum(demand => demand.sum())
+  var opening = if has_surplus { cycle.unexpired[hours_in_week - 1] } else { 0 }
+  for demand in weeks { opening = cycle.follow(demand, opening)[hours_in_week] }
 
   var sold = 0
   for demand in weeks {
-    held = supply.follow(demand, opening)
-    for hour, wanted in demand { sold += min(held[hour] + supply.arriving[hour], wanted) }
+    held = cycle.follow(demand, opening)
+    for hour, wanted in demand { sold += min(held[hour] + cycle.arriving[hour], wanted) }
     opening = held[hours_in_week]
   }
 
   sold
 }
 
-// For each hour, what comes as it starts, and how much of all that has come is still good as it
-// ends.
-data Supply { arriving: [Int; hours_in_week], unexpired: [Int; hours_in_week] }
+// Deliveries that come round every week. For each hour, it has what comes as that starts, and how
+// much of all that has come is still good as it ends.
+data Cycle { arriving: [Int; hours_in_week], unexpired: [Int; hours_in_week] }
 
-fn Supply.new(deliveries: [Delivery], life: Int) -> Supply {
+fn Cycle.new(deliveries: [Delivery], life: Int) -> Cycle {
   require 1 <= life <= hours_in_week
   claim result.describes(deliveries, life)
 
@@ -155,11 +155,11 @@ fn Supply.new(deliveries: [Delivery], life: Int) -> Supply {
     }
   }
 
-  Supply { arriving, unexpired }
+  Cycle { arriving, unexpired }
 }
 
 // Returns what's on the shelf before each hour of a week, and then what the week leaves.
-fn Supply.follow(self, demand: Demand, opening: Int) -> [Int; hours_in_week + 1] {
+fn Cycle.follow(self, demand: Demand, opening: Int) -> [Int; hours_in_week + 1] {
   claim every hours in 0..=hours_in_week { result[hours] == @after(demand, opening, hours) }
 
   var held = [opening; hours_in_week + 1]
@@ -174,7 +174,7 @@ fn Supply.follow(self, demand: Demand, opening: Int) -> [Int; hours_in_week + 1]
 // What Monday finds in the end, if this week keeps coming. If more is delivered than is wanted, the
 // stock grows until expiry holds it back, and it's then as if nothing had been sold before this
 // week. Otherwise it never grows past what the first week leaves.
-fn Supply.settles_at(self, demand: Demand) -> Int {
+fn Cycle.settles_at(self, demand: Demand) -> Int {
   claim result <= @unexpired[hours_in_week - 1] and @stays_under(demand, result)
 
   proof settles(self, demand)
