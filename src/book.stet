@@ -4,8 +4,8 @@ import sql { Row }
 import time
 import ./calendar { Day, Schedule, is_due }
 import ./record { Record }
-import ./tally { Slot, Stock, Units, hours_in_day, max_units }
 import ./stock { hours_in_week }
+import ./tally { Slot, Stock, Units, hours_in_day, max_units }
 
 // ## Hours
 // They're counted from two weeks before the order's day. The start is at most a week before that

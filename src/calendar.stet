@@ -96,6 +96,8 @@ pub fn windows(schedule: Schedule) -> List<Window> {
 
 pub const whole_day = Window { from: 0, until: hours_in_day }
 
+pub const days_in_week = 7
+
 pub type Weekday = monday | tuesday | wednesday | thursday | friday | saturday | sunday
 pub Weekday is Json
 

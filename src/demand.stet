@@ -1,12 +1,12 @@
 // Turns an item's closed days into the demand that its orders are replayed against.
 import time
-import ./calendar { Day }
+import ./calendar { Day, days_in_week }
 import ./figures { Assessed }
 import ./missed { Hourly }
-import ./orders { days_in_week }
 import ./pattern { Likeness }
-import ./tally { Slot, hours_in_day }
 import ./stock { Demand }
+import ./suggested_week
+import ./tally { Slot, hours_in_day }
 
 // ## What's replayed
 // A weekday here is a number from 0, for Monday.
@@ -213,7 +213,7 @@ pub fn Past.of(days: [Assessed]) -> Past? {
     }
   }
 
-  claim if result is some(past) { are_replays(orders.past_weeks(past.demands), days) }
+  claim if result is some(past) { are_replays(suggested_week.past_weeks(past.demands), days) }
 
   count = count_weeks(days)
   var past = Past { demands: [[], [], [], [], [], [], []], sources: [] }

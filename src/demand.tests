@@ -1,10 +1,10 @@
+import ./calendar
 import ./record { Record }
 import ./samples { closed_day, day_at }
-import ./calendar
 
 fn weeks_of(history: [Record]) -> List<Demand> {
   days = figures.assess(history, calendar.Period { from: day_at(0), to: day_at(27) })
-  orders.past_weeks((Past.of(days) else panic("some day's demand is known")).demands)
+  suggested_week.past_weeks((Past.of(days) else panic("some day's demand is known")).demands)
 }
 
 test "an empty hour is replayed with what it missed, on its own weekday and in an average" {

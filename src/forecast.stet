@@ -7,9 +7,11 @@ import ./calendar { Day }
 import ./demand { Past }
 import ./figures { Assessed }
 import ./missed { hundredths }
-import ./orders { Terms }
-import ./tally { hours_in_day }
+import ./search
 import ./stock { Demand, WeekHour, hours_in_week }
+import ./suggested_week
+import ./tally { hours_in_day }
+import ./terms { Terms }
 
 // Hours are the book's. Its first is `first_hour` in each of the weeks.
 pub data Forecast { terms: Terms, start: Start, first_hour: WeekHour, weeks: List<Demand> }
@@ -24,7 +26,7 @@ pub fn Forecast.of(terms: Terms, day: Day, start: Start, days: [Assessed]) -> Fo
       and ahead.start == start
   }
 
-  weeks = orders.past_weeks((try Past.of(days)).demands)
+  weeks = suggested_week.past_weeks((try Past.of(days)).demands)
   first_hour = ((day.weekday() - 1) * hours_in_day - book.order_day_begins).floor_mod(hours_in_week)
   Forecast { terms, start, first_hour, weeks }
 }
@@ -151,7 +153,7 @@ fn Forecast.best_packs(self, booked: Book, span: Span) -> Int {
     )
 
   before = booked.supply(@start)
-  orders.count_passing(@terms.shelf_capacity / @terms.pack_size, packs => {
+  search.count_passing(@terms.shelf_capacity / @terms.pack_size, packs => {
     tried = booked.with_order(span, packs * @terms.pack_size).supply(@start)
     if @overfills_more(tried, before) { return false }
     one_fewer = booked.with_order(span, (packs - 1) * @terms.pack_size).supply(@start)
@@ -182,7 +184,7 @@ fn Forecast.raised_packs(self, booked: Book, span: Span, best: Int) -> Int {
 
   before = booked.supply(@start)
   wanted = (min_display - @on_shelf(before, span.from)).ceil_div(pack_size)
-  best + orders.count_passing(min(wanted, shelf_capacity / pack_size) - best, more => {
+  best + search.count_passing(min(wanted, shelf_capacity / pack_size) - best, more => {
     not @overfills_more(booked.with_order(span, (best + more) * pack_size).supply(@start), before)
   })
 }

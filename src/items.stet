@@ -8,9 +8,9 @@ import server/row
 import server/row_ids { Id }
 import server/verbs { Verbs }
 import ./access { AtStore, Items, Login }
-import ./orders { Count, ShelfLife, Terms }
-import ./tally { Price, Units }
 import ./stores { Name, Paging }
+import ./tally { Price, Units }
+import ./terms { Count, ShelfLife, Terms }
 
 pub fn add_routes(edit router: http.Router<Login>) {
   router.change("POST /stores/:store/items", add_item)

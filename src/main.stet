@@ -15,10 +15,10 @@ import ./comparison
 import ./database
 import ./days
 import ./items
+import ./ledger
 import ./placed
 import ./reports
 import ./stores
-import ./ledger
 
 // A day is only saved over what was read of it under its item's lock, in the same transaction. So
 // nobody else's entry can have come in between.

@@ -4,9 +4,9 @@ import time
 import ./book { PlacedOrder }
 import ./calendar { Day, Schedule }
 import ./order_sheet { Advice, Row }
-import ./orders { Terms }
 import ./record { Record }
 import ./stock { Demand }
+import ./terms { Terms }
 
 // `records` are in order, and `through` counts from its day's first delivery.
 pub data Night {

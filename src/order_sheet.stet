@@ -6,7 +6,8 @@ import ./book { Book, Source, Span, Start }
 import ./calendar { Day }
 import ./figures { Assessed }
 import ./forecast { Forecast }
-import ./orders { Terms }
+import ./suggested_week
+import ./terms { Terms }
 
 pub type Status = delivered | placed | suggested | unknown
 

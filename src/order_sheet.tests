@@ -5,6 +5,7 @@ import ./night_clerk { Night }
 import ./record { Record }
 import ./samples
 import ./tally
+import ./terms { Terms }
 
 // Days on both sides of day `number`, past each end of the book. Some are missing and some open,
 // trucks come at any hour, and stock is left to expire. The first is always usable.
@@ -86,7 +87,7 @@ fn expect_as_modeled(night: Night) {
   past = Past.of(days_of(night)) else panic("the first day is usable")
   shown = advice_for(night)
   expect shown.through_ignored == night.is_through_ignored()
-  if night.advice(orders.past_weeks(past.demands)) is some(expected) {
+  if night.advice(suggested_week.past_weeks(past.demands)) is some(expected) {
     expect shown == expected
   } else {
     expect shown.stock is none and shown.rows.all(shown_row => shown_row.status != :suggested)

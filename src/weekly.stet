@@ -4,12 +4,13 @@ part proofs/weekly
 
 import json { Json }
 import time
-import ./calendar { Schedule, Weekday, Window }
+import ./calendar { Schedule, Weekday, Window, days_in_week }
 import ./demand { Past }
 import ./figures { Assessed, Figures }
-import ./orders { Order, Terms, days_in_week }
 import ./pattern { Likeness }
 import ./stock { Delivery, Demand }
+import ./suggested_week { Order }
+import ./terms { Terms }
 
 // `figures` has what happened from this delivery until the next. There's no suggestion if no day's
 // demand is known, and otherwise `suggested_from` says which days it rests on.
@@ -86,7 +87,7 @@ pub fn lines(terms: Terms, schedule: Schedule, days: [Assessed]) -> List<Line> {
   }
 
   claim if Past.of(days) is some(past) {
-    every at, order in orders.suggest(terms, calendar.windows(schedule), past.demands) {
+    every at, order in suggested_week.suggest(terms, calendar.windows(schedule), past.demands) {
       result[at].suggested == order
     }
   }
@@ -101,8 +102,8 @@ pub fn lines(terms: Terms, schedule: Schedule, days: [Assessed]) -> List<Line> {
       schedule,
       days,
       week.orders,
-      orders.delivery_hours(windows),
-      orders.past_weeks(past.demands),
+      suggested_week.delivery_hours(windows),
+      suggested_week.past_weeks(past.demands),
     )
   }
 
@@ -114,14 +115,14 @@ data Plan { orders: List<Order>, sources: List<Likeness> }
 fn plan_week(terms: Terms, windows: [Window], days: [Assessed]) -> Plan? {
   claim if Past.of(days) is some(past) {
     result is some(plan)
-      and plan.orders == orders.suggest(terms, windows, past.demands)
+      and plan.orders == suggested_week.suggest(terms, windows, past.demands)
       and plan.sources == past.sources
   } else {
     result is none
   }
 
   past = try Past.of(days)
-  Plan { orders: orders.suggest(terms, windows, past.demands), sources: past.sources }
+  Plan { orders: suggested_week.suggest(terms, windows, past.demands), sources: past.sources }
 }
 
 fn lay_out(schedule: Schedule, windows: [Window], days: [Assessed], plan: Plan?) -> List<Line> {

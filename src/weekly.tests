@@ -3,6 +3,7 @@ import ./clerk
 import ./record { Record }
 import ./samples { closed_day, day_at }
 import ./tally
+import ./terms { Terms }
 
 const singles = Terms {
   price: 150,

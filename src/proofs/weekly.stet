@@ -1,6 +1,8 @@
 // Why what's proved of a week's orders holds of the rows that show them.
 part of weekly
 
+import ../terms { Terms }
+
 // The row has the labels and the order that belong at this place in the table.
 spec fn Line.is_row(self, number: Int, schedule: Schedule, plan: Plan?) -> Bool {
   @weekday.days_after_monday() == number / schedule.size
@@ -23,7 +25,8 @@ proof fn rows_can_be_followed(
   hours: [Int],
   weeks: [Demand],
 ) {
-  require demand.are_replays(weeks, days), orders.never_understates(week, terms, hours, weeks)
+  require demand.are_replays(weeks, days),
+    suggested_week.never_understates(week, terms, hours, weeks)
   require rows.size == week.size and every at, row in rows {
     row.suggested == week[at] and row.comes_at(schedule) == hours[at]
   }

@@ -7,10 +7,10 @@ import server/scenarios { TestClient }
 import ../calendar
 import ../figures
 import ../main { fake_keys }
-import ../orders
 import ../record { Record }
 import ../samples
 import ../tally
+import ../terms { Terms }
 import ../weekly
 import ./setup { add_item, admin, change_item, close, hour_entry, item_body, salmon, with_salmon }
 
@@ -60,7 +60,7 @@ test "both reports are those of the days that were recorded, in whatever order" 
     (from, to) = (samples.day_at(-21), samples.day_at(-1))
     period = calendar.Period { from, to }
     for at, item in [copy salmon, add_item(aoi, 1, item_body("Plum"))] {
-      terms = orders.Terms {
+      terms = Terms {
         price: rng.between(100, 300),
         cost: 100,
         pack_size: rng.between(1, 4),
@@ -68,7 +68,7 @@ test "both reports are those of the days that were recorded, in whatever order" 
         shelf_life_hours: rng.between(4, 48),
       }
 
-      orders.Terms { price, pack_size, shelf_capacity, shelf_life_hours, .. } = terms
+      Terms { price, pack_size, shelf_capacity, shelf_life_hours, .. } = terms
       body = item_body("Item {at}", price, pack_size, shelf_capacity, shelf_life_hours)
       change_item(aoi, item, body)
 

@@ -1,5 +1,6 @@
 import random
 import ./clerk
+import ./terms { Terms }
 
 const singles = Terms {
   price: 150,

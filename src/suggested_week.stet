@@ -4,24 +4,12 @@
 // draft is then followed week after week. It gives up the packs that lose money, is trimmed if it
 // could overfill the shelf, and gains any that would pay and fit.
 import json { Json }
-import ./calendar { Window }
+import ./calendar { Window, days_in_week }
 import ./missed { Hourly, hundredths }
-import ./tally { Price, Units, hours_in_day, max_units }
+import ./search
 import ./stock { Delivery, Demand, WeekHour, hours_in_week }
-
-pub const days_in_week = 7
-
-pub type Count = Int where 1 <= it <= max_units
-pub type ShelfLife = Int where 1 <= it <= days_in_week * hours_in_day
-
-pub data Terms {
-  price: Price,
-  cost: Price,
-  pack_size: Count,
-  shelf_capacity: Count,
-  shelf_life_hours: ShelfLife,
-  min_display: Units = 0,  // Only the order sheet uses this.
-}
+import ./tally { hours_in_day }
+import ./terms { Terms }
 
 // `on_shelf` is the most that earlier orders can have left on the shelf, when this one comes.
 pub data Order is Json { packs: Int, units: Int, on_shelf: Int }
@@ -132,7 +120,7 @@ fn Replay.deliver(edit self, units: Int, arrives: Int, expires: Int) {
   }
 }
 
-fn place_order(edit replays: List<Replay>, terms: Terms, day: Int, window: Window) -> Order {
+fn draft_order(edit replays: List<Replay>, terms: Terms, day: Int, window: Window) -> Order {
   claim result.fits(terms)
 
   (arrives, next_arrives) = (day * hours_in_day + window.from, day * hours_in_day + window.until)
@@ -154,7 +142,7 @@ fn draft(terms: Terms, windows: [Window], weeks: [Demand]) -> List<Int> {
   var replays = weeks.map(demand => Replay(demand)), packs = List<Int>()
   for day in 0..2 * days_in_week {
     for window in windows {
-      order = place_order(edit replays, terms, day, window)
+      order = draft_order(edit replays, terms, day, window)
       if day >= days_in_week { packs.push(order.packs) }
     }
   }
@@ -290,25 +278,6 @@ fn last_pack_earns(terms: Terms, hours: [WeekHour], weeks: [Demand], packs: [Int
   earnings(terms, hours, weeks, packs) - earnings(terms, hours, weeks, changed(packs, at, -1))
 }
 
-// Counts the numbers from 1 to `limit` that pass, given that those come before any that don't. It
-// tries 1 first, as there are usually none.
-pub fn count_passing(limit: Int, passes: fn(Count) -> Bool) -> Int {
-  claim result == 0 or 1 <= result <= limit
-  claim result == 0 or passes(result)
-  claim result >= limit or not passes(result + 1)
-
-  var passed = 0, failed = limit + 1, next = 1
-  while passed < next < failed {
-    invariant passed < next < failed or failed <= passed + 1
-    invariant failed > limit or (passed < failed <= max_units and not passes(failed))
-
-    if passes(next) { passed = next } else { failed = next }
-    next = (passed + failed) / 2
-  }
-
-  passed
-}
-
 // Takes off the packs that lose money, from the end of the week back.
 fn thin(terms: Terms, hours: [WeekHour], weeks: [Demand], drafted: [Int]) -> List<Int> {
   require every packs in drafted { packs >= 0 }
@@ -316,7 +285,7 @@ fn thin(terms: Terms, hours: [WeekHour], weeks: [Demand], drafted: [Int]) -> Lis
 
   var packs = copy drafted
   for at in reverse 0..packs.size {
-    losing = count_passing(packs[at], fewer => {
+    losing = search.count_passing(packs[at], fewer => {
       last_pack_earns(terms, hours, weeks, changed(packs, at, 1 - fewer), at) < 0
     })
 
@@ -338,7 +307,7 @@ fn top_up(terms: Terms, hours: [WeekHour], weeks: [Demand], trimmed: [Order]) ->
     room = (terms.shelf_capacity - week[at].on_shelf) / terms.pack_size - packs[at]
 
     // Each number that passes is higher than the last, so `week` ends up with the most.
-    _ = count_passing(room, more => {
+    _ = search.count_passing(room, more => {
       // Whether or not a try passes, `week` still fits and has lost no pack.
       invariant never_understates(week, terms, hours, weeks) and all_fit(week, terms)
       invariant every delivery, order in week { order.packs >= trimmed[delivery].packs }
