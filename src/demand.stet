@@ -4,8 +4,7 @@ import ./calendar { Day, days_in_week }
 import ./figures { Assessed }
 import ./missed { Hourly }
 import ./pattern { Likeness }
-import ./stock { Demand }
-import ./suggested_week
+import ./stock { Demand, hours_in_week }
 import ./tally { Slot, hours_in_day }
 
 // ## What's replayed
@@ -200,35 +199,55 @@ proof fn someone_wanted(days: [Assessed], slot: Slot) {
 
 // ## Working it out
 
-// For each weekday, its demand in each replayed week, and which days that comes from.
-pub data Past { demands: [List<Hourly>; days_in_week], sources: List<Likeness> }
+// The replayed weeks, and for each weekday from Monday, which days its demand comes from.
+pub data Past { weeks: List<Demand>, sources: List<Likeness> }
 
 // Returns none if no day's demand is known.
 pub fn Past.of(days: [Assessed]) -> Past? {
   claim (result is none) == every day in days { not day.guides_orders() }
   claim if result is some(past) {
-    past.sources.size == days_in_week and every weekday in 0..days_in_week {
-      past.sources[weekday] == source_for(days, weekday)
-        and past.demands[weekday].size == past.demands[0].size
-    }
+    past.sources.size == days_in_week
+      and every weekday in 0..days_in_week { past.sources[weekday] == source_for(days, weekday) }
   }
 
-  claim if result is some(past) { are_replays(suggested_week.past_weeks(past.demands), days) }
+  claim if result is some(past) { are_replays(past.weeks, days) }
 
   count = count_weeks(days)
-  var past = Past { demands: [[], [], [], [], [], [], []], sources: [] }
+  var by_weekday: [List<Hourly>; days_in_week] = [[], [], [], [], [], [], []]
+  var sources = List<Likeness>()
   for weekday in 0..days_in_week {
-    invariant past.sources.size == weekday and every done in 0..weekday {
-      past.sources[done] == source_for(days, done)
-        and are_turns(past.demands[done], days, count, done)
+    invariant sources.size == weekday and every done in 0..weekday {
+      sources[done] == source_for(days, done) and are_turns(by_weekday[done], days, count, done)
     }
 
     (likeness, demands) = try past_demand(days, count, weekday)
-    past.demands[weekday] = demands
-    past.sources.push(likeness)
+    by_weekday[weekday] = demands
+    sources.push(likeness)
   }
 
-  past
+  Past { weeks: joined_into_weeks(by_weekday), sources }
+}
+
+// Each week has one of each weekday's past days, taken in order.
+fn joined_into_weeks(by_weekday: [List<Hourly>; days_in_week]) -> List<Demand> {
+  require every days in by_weekday { days.size == by_weekday[0].size }
+  claim result.size == by_weekday[0].size
+  claim every number, week in result {
+    every weekday in 0..days_in_week {
+      every slot in 0..hours_in_day {
+        week[weekday * 24 + slot] == by_weekday[weekday][number][slot]
+      }
+    }
+  }
+
+  List.filled_by(by_weekday[0].size, week => {
+    var demand = [0; hours_in_week]
+    for weekday, days in by_weekday {
+      for slot, wanted in days[week] { demand[weekday * hours_in_day + slot] = wanted }
+    }
+
+    demand
+  })
 }
 
 // The weeks from one usable day to another of its weekday, counting both. It's 0 for other days.

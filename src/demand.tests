@@ -4,7 +4,7 @@ import ./samples { closed_day, day_at }
 
 fn weeks_of(history: [Record]) -> List<Demand> {
   days = figures.assess(history, calendar.Period { from: day_at(0), to: day_at(27) })
-  suggested_week.past_weeks((Past.of(days) else panic("some day's demand is known")).demands)
+  (Past.of(days) else panic("some day's demand is known")).weeks
 }
 
 test "an empty hour is replayed with what it missed, on its own weekday and in an average" {

@@ -9,7 +9,6 @@ import ./figures { Assessed }
 import ./missed { hundredths }
 import ./search
 import ./stock { Demand, WeekHour, hours_in_week }
-import ./suggested_week
 import ./tally { hours_in_day }
 import ./terms { Terms }
 
@@ -26,7 +25,7 @@ pub fn Forecast.of(terms: Terms, day: Day, start: Start, days: [Assessed]) -> Fo
       and ahead.start == start
   }
 
-  weeks = suggested_week.past_weeks((try Past.of(days)).demands)
+  weeks = (try Past.of(days)).weeks
   first_hour = ((day.weekday() - 1) * hours_in_day - book.order_day_begins).floor_mod(hours_in_week)
   Forecast { terms, start, first_hour, weeks }
 }

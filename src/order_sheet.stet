@@ -6,7 +6,6 @@ import ./book { Book, Source, Span, Start }
 import ./calendar { Day }
 import ./figures { Assessed }
 import ./forecast { Forecast }
-import ./suggested_week
 import ./terms { Terms }
 
 pub type Status = delivered | placed | suggested | unknown

@@ -87,7 +87,7 @@ fn expect_as_modeled(night: Night) {
   past = Past.of(days_of(night)) else panic("the first day is usable")
   shown = advice_for(night)
   expect shown.through_ignored == night.is_through_ignored()
-  if night.advice(suggested_week.past_weeks(past.demands)) is some(expected) {
+  if night.advice(past.weeks) is some(expected) {
     expect shown == expected
   } else {
     expect shown.stock is none and shown.rows.all(shown_row => shown_row.status != :suggested)

@@ -5,9 +5,9 @@
 // could overfill the shelf, and gains any that would pay and fit.
 import json { Json }
 import ./calendar { Window, days_in_week }
-import ./missed { Hourly, hundredths }
+import ./missed { hundredths }
 import ./search
-import ./stock { Delivery, Demand, WeekHour, hours_in_week }
+import ./stock { Delivery, Demand, WeekHour }
 import ./tally { hours_in_day }
 import ./terms { Terms }
 
@@ -326,26 +326,6 @@ fn top_up(terms: Terms, hours: [WeekHour], weeks: [Demand], trimmed: [Order]) ->
 
 // ## The suggestion
 
-// Each week has one of each weekday's past days, taken in order.
-pub fn past_weeks(past: [List<Hourly>; days_in_week]) -> List<Demand> {
-  require every days in past { days.size == past[0].size }
-  claim result.size == past[0].size
-  claim every number, week in result {
-    every weekday in 0..days_in_week {
-      every slot in 0..hours_in_day { week[weekday * 24 + slot] == past[weekday][number][slot] }
-    }
-  }
-
-  List.filled_by(past[0].size, week => {
-    var demand = [0; hours_in_week]
-    for weekday, days in past {
-      for slot, wanted in days[week] { demand[weekday * hours_in_day + slot] = wanted }
-    }
-
-    demand
-  })
-}
-
 pub fn delivery_hours(windows: [Window]) -> List<WeekHour> {
   claim result.size == days_in_week * windows.size
   claim every at, hour in result {
@@ -360,21 +340,19 @@ pub fn delivery_hours(windows: [Window]) -> List<WeekHour> {
   hours
 }
 
-// `past` has the hourly demand of past days, for each weekday from Monday. Returns an order for
-// each of Monday's deliveries, then each of Tuesday's, and so on.
-pub fn suggest(terms: Terms, windows: [Window], past: [List<Hourly>; days_in_week]) -> List<Order> {
-  require every days in past { days.size == past[0].size }
+// `weeks` are the replayed ones. Returns an order for each of Monday's deliveries, then each of
+// Tuesday's, and so on.
+pub fn suggest(terms: Terms, windows: [Window], weeks: [Demand]) -> List<Order> {
   claim every order in result { order.fits(terms) }
-  claim never_understates(result, terms, delivery_hours(windows), past_weeks(past))
+  claim never_understates(result, terms, delivery_hours(windows), weeks)
 
   // A thinned draft that fits keeps all of its packs.
-  spec thinned =
-    thin(terms, delivery_hours(windows), past_weeks(past), draft(terms, windows, past_weeks(past)))
-  claim if all_fit(repeated(terms, delivery_hours(windows), past_weeks(past), thinned), terms) {
+  spec thinned = thin(terms, delivery_hours(windows), weeks, draft(terms, windows, weeks))
+  claim if all_fit(repeated(terms, delivery_hours(windows), weeks, thinned), terms) {
     every at, order in result { order.packs >= thinned[at] }
   }
 
-  (hours, weeks) = (delivery_hours(windows), past_weeks(past))
+  hours = delivery_hours(windows)
   wanted = thin(terms, hours, weeks, draft(terms, windows, weeks))
   top_up(terms, hours, weeks, trim(terms, hours, weeks, wanted))
 }

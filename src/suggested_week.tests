@@ -1,5 +1,7 @@
 import random
 import ./clerk
+import ./missed { Hourly }
+import ./stock { hours_in_week }
 import ./terms { Terms }
 
 const singles = Terms {
@@ -20,8 +22,16 @@ fn rush(units: Int) -> Hourly {
   demand
 }
 
-fn every_weekday(days: List<Hourly>) -> [List<Hourly>; days_in_week] {
-  [days, days, days, days, days, days, days]
+// For each of these days, a week that has seven of it.
+fn every_weekday(days: List<Hourly>) -> List<Demand> {
+  days.map(day => week_of(hour => day[hour % 24]))
+}
+
+fn week_of(wanted: fn(Int) -> Int) -> Demand {
+  var week = [0; hours_in_week]
+  for hour in 0..hours_in_week { week[hour] = wanted(hour) }
+
+  week
 }
 
 fn units_for(terms: Terms, schedule: calendar.Schedule, days: List<Hourly>) -> List<Int> {
@@ -29,9 +39,8 @@ fn units_for(terms: Terms, schedule: calendar.Schedule, days: List<Hourly>) -> L
 }
 
 test "each delivery covers the demand until the next, on its own weekday" {
-  var past = every_weekday([steady(2)])
-  past[6] = [steady(3)]
-  units = suggest(singles, calendar.windows([6, 11, 17]), past).map(order => order.units)
+  week = week_of(hour => if hour / 24 == 6 { 300 } else { 200 })
+  units = suggest(singles, calendar.windows([6, 11, 17]), [week]).map(order => order.units)
   expect units.size == 21 and units[..3] == [10, 12, 26] and units[18..] == [15, 18, 39]
 }
 
@@ -142,18 +151,7 @@ fn draw_shop(edit rng: random.Rng) -> Shop {
   Shop { terms, windows, weeks }
 }
 
-fn Shop.past(self) -> [List<Hourly>; days_in_week] {
-  var past = every_weekday([])
-  for week in @weeks {
-    for day in 0..7 {
-      var demand = steady(0)
-      for slot in 0..24 { demand[slot] = week[day * 24 + slot] }
-      past[day].push(demand)
-    }
-  }
-
-  past
-}
+fn Shop.past(self) -> List<Demand> { @weeks.map(week => week_of(hour => week[hour])) }
 
 fn Shop.hour_of(self, delivery: Int) -> Int {
   delivery / @windows.size * 24 + @windows[delivery % @windows.size].from
@@ -208,8 +206,7 @@ test "the draft is what a clerk would choose by trying every order on every past
   var rng = random.new(seed)
   shop = draw_shop(edit rng)
   hours = List.filled_by(7 * shop.windows.size, at => shop.hour_of(at))
-  expect draft(shop.terms, shop.windows, past_weeks(shop.past()))
-    == clerk.draft(shop.item(), hours, shop.weeks)
+  expect draft(shop.terms, shop.windows, shop.past()) == clerk.draft(shop.item(), hours, shop.weeks)
 }
 
 // Every way to take `count` packs off the deliveries from `first` on.
@@ -241,7 +238,7 @@ fn trimmed_by_search(wanted: [Int], fits: fn([Int]) -> Bool) -> List<Int> {
 test "a draft gives up no more packs than it must, and the latest that will do" (seed: u64) {
   var rng = random.new(seed)
   shop = draw_shop(edit rng)
-  weeks = past_weeks(shop.past())
+  weeks = shop.past()
   wanted = draft(shop.terms, shop.windows, weeks)
   expect trim(shop.terms, delivery_hours(shop.windows), weeks, wanted).map(order => order.packs)
     == trimmed_by_search(wanted, packs => shop.has_room_for(packs))
@@ -254,14 +251,14 @@ test "a week that's far too large is trimmed by the same rule" (seed: u64) {
   shop = Shop { ..draw_shop(edit rng), windows: calendar.windows([6]) }
   most = shop.terms.shelf_capacity / shop.terms.pack_size
   wanted = List.filled_by(7, _ => rng.between(0, most))
-  week = trim(shop.terms, delivery_hours(shop.windows), past_weeks(shop.past()), wanted)
+  week = trim(shop.terms, delivery_hours(shop.windows), shop.past(), wanted)
   expect week.map(order => order.packs)
     == trimmed_by_search(wanted, packs => shop.has_room_for(packs))
 }
 
 test "a pack comes off the latest delivery that makes room, even if that isn't Sunday's" {
   terms = Terms { ..singles, pack_size: 6, shelf_capacity: 8, shelf_life_hours: 36 }
-  (hours, weeks) = (delivery_hours(calendar.windows([6])), past_weeks(every_weekday([rush(4)])))
+  (hours, weeks) = (delivery_hours(calendar.windows([6])), every_weekday([rush(4)]))
   expect trim(terms, hours, weeks, [1, 0, 1, 1, 0, 1, 1]).map(order => order.packs)
     == [1, 0, 1, 1, 0, 1, 0]
   expect trim(terms, hours, weeks, [1, 1, 1, 0, 0, 0, 1]).map(order => order.packs)
@@ -311,7 +308,7 @@ test "a draft gives up the packs that lose money, one at a time from the end of 
 ) {
   var rng = random.new(seed)
   shop = draw_any_shop(edit rng)
-  weeks = past_weeks(shop.past())
+  weeks = shop.past()
   drafted = draft(shop.terms, shop.windows, weeks)
   var packs = copy drafted
   for at in reverse 0..packs.size {
@@ -326,7 +323,7 @@ test "a draft gives up the packs that lose money, one at a time from the end of 
 test "a pack is only added if it lowers the week's loss" (seed: u64) {
   var rng = random.new(seed)
   shop = draw_any_shop(edit rng)
-  (hours, weeks) = (delivery_hours(shop.windows), past_weeks(shop.past()))
+  (hours, weeks) = (delivery_hours(shop.windows), shop.past())
   trimmed = trim(shop.terms, hours, weeks, draft(shop.terms, shop.windows, weeks))
   var packs = trimmed.map(order => order.packs)
   for at, order in top_up(shop.terms, hours, weeks, trimmed) {

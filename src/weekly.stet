@@ -87,7 +87,7 @@ pub fn lines(terms: Terms, schedule: Schedule, days: [Assessed]) -> List<Line> {
   }
 
   claim if Past.of(days) is some(past) {
-    every at, order in suggested_week.suggest(terms, calendar.windows(schedule), past.demands) {
+    every at, order in suggested_week.suggest(terms, calendar.windows(schedule), past.weeks) {
       result[at].suggested == order
     }
   }
@@ -103,7 +103,7 @@ pub fn lines(terms: Terms, schedule: Schedule, days: [Assessed]) -> List<Line> {
       days,
       week.orders,
       suggested_week.delivery_hours(windows),
-      suggested_week.past_weeks(past.demands),
+      past.weeks,
     )
   }
 
@@ -115,14 +115,14 @@ data Plan { orders: List<Order>, sources: List<Likeness> }
 fn plan_week(terms: Terms, windows: [Window], days: [Assessed]) -> Plan? {
   claim if Past.of(days) is some(past) {
     result is some(plan)
-      and plan.orders == suggested_week.suggest(terms, windows, past.demands)
+      and plan.orders == suggested_week.suggest(terms, windows, past.weeks)
       and plan.sources == past.sources
   } else {
     result is none
   }
 
   past = try Past.of(days)
-  Plan { orders: suggested_week.suggest(terms, windows, past.demands), sources: past.sources }
+  Plan { orders: suggested_week.suggest(terms, windows, past.weeks), sources: past.sources }
 }
 
 fn lay_out(schedule: Schedule, windows: [Window], days: [Assessed], plan: Plan?) -> List<Line> {
