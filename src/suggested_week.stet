@@ -152,20 +152,34 @@ fn draft(terms: Terms, windows: [Window], weeks: [Demand]) -> List<Int> {
 
 // ## Week after week
 
-fn deliveries_of(terms: Terms, hours: [WeekHour], packs: [Int]) -> List<Delivery> {
-  List.filled_by(packs.size, at => Delivery { hour: hours[at], units: packs[at] * terms.pack_size })
+// Tries packs for the week's deliveries, which come at `hours`, against the replayed `weeks`.
+data Planner { terms: Terms, hours: List<WeekHour>, weeks: [Demand] }
+
+fn Planner.new(terms: Terms, windows: [Window], weeks: [Demand]) -> Planner {
+  Planner { terms, hours: delivery_hours(windows), weeks }
+}
+
+spec fn Planner.never_understates(self, week: [Order]) -> Bool {
+  never_understates(week, @terms, @hours, @weeks)
+}
+
+fn Planner.deliveries_of(self, packs: [Int]) -> List<Delivery> {
+  List.filled_by(packs.size, at => Delivery {
+    hour: @hours[at],
+    units: packs[at] * @terms.pack_size,
+  })
 }
 
 // The orders for these packs, each with the most that it can find on the shelf.
-fn repeated(terms: Terms, hours: [WeekHour], weeks: [Demand], packs: [Int]) -> List<Order> {
-  require packs.size == hours.size
-  claim never_understates(result, terms, hours, weeks)
+fn Planner.repeated(self, packs: [Int]) -> List<Order> {
+  require packs.size == @hours.size
+  claim @never_understates(result)
   claim every at, order in result {
-    order.packs == packs[at] and (order.fits(terms) or order.overfills(terms))
+    order.packs == packs[at] and (order.fits(@terms) or order.overfills(@terms))
   }
 
-  deliveries = deliveries_of(terms, hours, packs)
-  on_shelf = stock.most_on_shelf(deliveries, terms.shelf_life_hours, weeks)
+  deliveries = @deliveries_of(packs)
+  on_shelf = stock.most_on_shelf(deliveries, @terms.shelf_life_hours, @weeks)
   List.filled_by(packs.size, at => Order {
     packs: packs[at],
     units: deliveries[at].units,
@@ -183,20 +197,14 @@ fn Order.overfills(self, terms: Terms) -> Bool {
 // It starts with the week's first packs, and moves those that don't fit to later deliveries. A pack
 // waits for those ahead of it to leave the shelf, and delaying them can't make that sooner. So no
 // move has to be undone, and if a pack is pushed past Sunday, there was no place for it.
-fn keep(
-  terms: Terms,
-  hours: [WeekHour],
-  weeks: [Demand],
-  wanted: [Int],
-  total: Int,
-) -> List<Order>? {
-  require wanted.size == hours.size, every packs in wanted { packs >= 0 }
+fn Planner.keep(self, wanted: [Int], total: Int) -> List<Order>? {
+  require wanted.size == @hours.size, every packs in wanted { packs >= 0 }
   claim if result is some(week) {
-    never_understates(week, terms, hours, weeks) and every order in week { order.fits(terms) }
+    @never_understates(week) and every order in week { order.fits(@terms) }
   }
 
   claim if result is some(week) { never_adds(week, wanted) }
-  claim if total == wanted.sum() and all_fit(repeated(terms, hours, weeks, wanted), terms) {
+  claim if total == wanted.sum() and all_fit(@repeated(wanted), @terms) {
     result is some(week) and week.map(order => order.packs) == wanted
   }
 
@@ -212,15 +220,15 @@ fn keep(
 
   while unplaced == 0 {
     invariant packs.size == wanted.size and every at, most in wanted { packs[at] <= most }
-    invariant if total == wanted.sum() and all_fit(repeated(terms, hours, weeks, wanted), terms) {
+    invariant if total == wanted.sum() and all_fit(@repeated(wanted), @terms) {
       packs == wanted and unplaced == 0
     }
 
-    week = repeated(terms, hours, weeks, packs)
-    if not week.any(order => order.overfills(terms)) { return week }
+    week = @repeated(packs)
+    if not week.any(order => order.overfills(@terms)) { return week }
     for at, order in week {
       // `on_shelf` still counts the packs that are being moved.
-      room = (terms.shelf_capacity - order.on_shelf).floor_div(terms.pack_size) + unplaced
+      room = (@terms.shelf_capacity - order.on_shelf).floor_div(@terms.pack_size) + unplaced
       packs[at] = min(min(order.packs + unplaced, wanted[at]), max(room, 0))
       unplaced += order.packs - packs[at]
     }
@@ -230,25 +238,19 @@ fn keep(
 }
 
 // Takes the fewest packs off the week that make it fit, as late in the week as they can be.
-fn trim(terms: Terms, hours: [WeekHour], weeks: [Demand], wanted: [Int]) -> List<Order> {
-  require wanted.size == hours.size, every packs in wanted { packs >= 0 }
-  claim never_understates(result, terms, hours, weeks)
-  claim every order in result { order.fits(terms) }
+fn Planner.trim(self, wanted: [Int]) -> List<Order> {
+  require wanted.size == @hours.size, every packs in wanted { packs >= 0 }
+  claim @never_understates(result)
+  claim every order in result { order.fits(@terms) }
   claim never_adds(result, wanted)
-  claim if all_fit(repeated(terms, hours, weeks, wanted), terms) {
-    result.map(order => order.packs) == wanted
-  }
+  claim if all_fit(@repeated(wanted), @terms) { result.map(order => order.packs) == wanted }
 
   // Taking a pack off a week that fits leaves one that fits, so this can search by halves. It tries
   // all the packs first, as most weeks need no trimming.
-  var best = repeated(terms, hours, weeks, List.filled(wanted.size, 0))
+  var best = @repeated(List.filled(wanted.size, 0))
   var kept = 0, total = wanted.sum(), too_many = total + 1
   while kept < total {
-    if keep(terms, hours, weeks, wanted, total) is some(week) {
-      (best, kept) = (week, total)
-    } else {
-      too_many = total
-    }
+    if @keep(wanted, total) is some(week) { (best, kept) = (week, total) } else { too_many = total }
 
     total = (kept + too_many) / 2
   }
@@ -263,9 +265,9 @@ fn trim(terms: Terms, hours: [WeekHour], weeks: [Demand], wanted: [Int]) -> List
 
 // Sales less costs over one round of the weeks, in hundredths of a yen. The more that is, the less
 // is lost.
-fn earnings(terms: Terms, hours: [WeekHour], weeks: [Demand], packs: [Int]) -> Int {
-  sold = stock.sold_in_a_round(deliveries_of(terms, hours, packs), terms.shelf_life_hours, weeks)
-  sold * terms.price - packs.sum() * terms.pack_size * hundredths * weeks.size * terms.cost
+fn Planner.earnings(self, packs: [Int]) -> Int {
+  sold = stock.sold_in_a_round(@deliveries_of(packs), @terms.shelf_life_hours, @weeks)
+  sold * @terms.price - packs.sum() * @terms.pack_size * hundredths * @weeks.size * @terms.cost
 }
 
 fn changed(packs: [Int], at: Int, by: Int) -> List<Int> {
@@ -274,19 +276,19 @@ fn changed(packs: [Int], at: Int, by: Int) -> List<Int> {
   other
 }
 
-fn last_pack_earns(terms: Terms, hours: [WeekHour], weeks: [Demand], packs: [Int], at: Int) -> Int {
-  earnings(terms, hours, weeks, packs) - earnings(terms, hours, weeks, changed(packs, at, -1))
+fn Planner.last_pack_earns(self, packs: [Int], at: Int) -> Int {
+  @earnings(packs) - @earnings(changed(packs, at, -1))
 }
 
 // Takes off the packs that lose money, from the end of the week back.
-fn thin(terms: Terms, hours: [WeekHour], weeks: [Demand], drafted: [Int]) -> List<Int> {
+fn Planner.thin(self, drafted: [Int]) -> List<Int> {
   require every packs in drafted { packs >= 0 }
   claim result.size == drafted.size and every at, packs in result { 0 <= packs <= drafted[at] }
 
   var packs = copy drafted
   for at in reverse 0..packs.size {
     losing = search.count_passing(packs[at], fewer => {
-      last_pack_earns(terms, hours, weeks, changed(packs, at, 1 - fewer), at) < 0
+      @last_pack_earns(changed(packs, at, 1 - fewer), at) < 0
     })
 
     packs[at] -= losing
@@ -296,29 +298,21 @@ fn thin(terms: Terms, hours: [WeekHour], weeks: [Demand], drafted: [Int]) -> Lis
 }
 
 // Adds the packs that would earn something and still fit, from the start of the week on.
-fn top_up(terms: Terms, hours: [WeekHour], weeks: [Demand], trimmed: [Order]) -> List<Order> {
-  proved require never_understates(trimmed, terms, hours, weeks) and all_fit(trimmed, terms)
-  claim never_understates(result, terms, hours, weeks) and all_fit(result, terms)
+fn Planner.top_up(self, trimmed: [Order]) -> List<Order> {
+  proved require @never_understates(trimmed) and all_fit(trimmed, @terms)
+  claim @never_understates(result) and all_fit(result, @terms)
   claim every at, order in result { order.packs >= trimmed[at].packs }
 
   var week = copy trimmed
   for at in 0..week.size {
     packs = week.map(order => order.packs)
-    room = (terms.shelf_capacity - week[at].on_shelf) / terms.pack_size - packs[at]
-
-    // Each number that passes is higher than the last, so `week` ends up with the most.
-    _ = search.count_passing(room, more => {
-      // Whether or not a try passes, `week` still fits and has lost no pack.
-      invariant never_understates(week, terms, hours, weeks) and all_fit(week, terms)
-      invariant every delivery, order in week { order.packs >= trimmed[delivery].packs }
-
+    room = (@terms.shelf_capacity - week[at].on_shelf) / @terms.pack_size - packs[at]
+    added = search.count_passing(room, more => {
       tried = changed(packs, at, more)
-      if last_pack_earns(terms, hours, weeks, tried, at) <= 0 { return false }
-      fuller = repeated(terms, hours, weeks, tried)
-      if fuller.any(order => order.overfills(terms)) { return false }
-      week = fuller
-      true
+      @last_pack_earns(tried, at) > 0 and not @repeated(tried).any(order => order.overfills(@terms))
     })
+
+    if added > 0 { week = @repeated(changed(packs, at, added)) }
   }
 
   week
@@ -347,12 +341,12 @@ pub fn suggest(terms: Terms, windows: [Window], weeks: [Demand]) -> List<Order> 
   claim never_understates(result, terms, delivery_hours(windows), weeks)
 
   // A thinned draft that fits keeps all of its packs.
-  spec thinned = thin(terms, delivery_hours(windows), weeks, draft(terms, windows, weeks))
-  claim if all_fit(repeated(terms, delivery_hours(windows), weeks, thinned), terms) {
+  spec thinned = Planner(terms, windows, weeks).thin(draft(terms, windows, weeks))
+  claim if all_fit(Planner(terms, windows, weeks).repeated(thinned), terms) {
     every at, order in result { order.packs >= thinned[at] }
   }
 
-  hours = delivery_hours(windows)
-  wanted = thin(terms, hours, weeks, draft(terms, windows, weeks))
-  top_up(terms, hours, weeks, trim(terms, hours, weeks, wanted))
+  planner = Planner(terms, windows, weeks)
+  wanted = planner.thin(draft(terms, windows, weeks))
+  planner.top_up(planner.trim(wanted))
 }

@@ -240,7 +240,7 @@ test "a draft gives up no more packs than it must, and the latest that will do" 
   shop = draw_shop(edit rng)
   weeks = shop.past()
   wanted = draft(shop.terms, shop.windows, weeks)
-  expect trim(shop.terms, delivery_hours(shop.windows), weeks, wanted).map(order => order.packs)
+  expect Planner(shop.terms, shop.windows, weeks).trim(wanted).map(order => order.packs)
     == trimmed_by_search(wanted, packs => shop.has_room_for(packs))
 }
 
@@ -251,18 +251,17 @@ test "a week that's far too large is trimmed by the same rule" (seed: u64) {
   shop = Shop { ..draw_shop(edit rng), windows: calendar.windows([6]) }
   most = shop.terms.shelf_capacity / shop.terms.pack_size
   wanted = List.filled_by(7, _ => rng.between(0, most))
-  week = trim(shop.terms, delivery_hours(shop.windows), shop.past(), wanted)
+  week = Planner(shop.terms, shop.windows, shop.past()).trim(wanted)
   expect week.map(order => order.packs)
     == trimmed_by_search(wanted, packs => shop.has_room_for(packs))
 }
 
 test "a pack comes off the latest delivery that makes room, even if that isn't Sunday's" {
   terms = Terms { ..singles, pack_size: 6, shelf_capacity: 8, shelf_life_hours: 36 }
-  (hours, weeks) = (delivery_hours(calendar.windows([6])), every_weekday([rush(4)]))
-  expect trim(terms, hours, weeks, [1, 0, 1, 1, 0, 1, 1]).map(order => order.packs)
-    == [1, 0, 1, 1, 0, 1, 0]
-  expect trim(terms, hours, weeks, [1, 1, 1, 0, 0, 0, 1]).map(order => order.packs)
-    == [1, 0, 1, 0, 0, 0, 1]
+  weeks = every_weekday([rush(4)])
+  planner = Planner(terms, calendar.windows([6]), weeks)
+  expect planner.trim([1, 0, 1, 1, 0, 1, 1]).map(order => order.packs) == [1, 0, 1, 1, 0, 1, 0]
+  expect planner.trim([1, 1, 1, 0, 0, 0, 1]).map(order => order.packs) == [1, 0, 1, 0, 0, 0, 1]
 }
 
 // ## What the whole week loses
@@ -317,16 +316,17 @@ test "a draft gives up the packs that lose money, one at a time from the end of 
     }
   }
 
-  expect thin(shop.terms, delivery_hours(shop.windows), weeks, drafted) == packs
+  expect Planner(shop.terms, shop.windows, weeks).thin(drafted) == packs
 }
 
 test "a pack is only added if it lowers the week's loss" (seed: u64) {
   var rng = random.new(seed)
   shop = draw_any_shop(edit rng)
-  (hours, weeks) = (delivery_hours(shop.windows), shop.past())
-  trimmed = trim(shop.terms, hours, weeks, draft(shop.terms, shop.windows, weeks))
+  weeks = shop.past()
+  planner = Planner(shop.terms, shop.windows, weeks)
+  trimmed = planner.trim(draft(shop.terms, shop.windows, weeks))
   var packs = trimmed.map(order => order.packs)
-  for at, order in top_up(shop.terms, hours, weeks, trimmed) {
+  for at, order in planner.top_up(trimmed) {
     while packs[at] < order.packs {
       expect shop.loses(changed(packs, at, 1)) < shop.loses(packs)
       packs[at] += 1
