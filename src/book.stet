@@ -37,42 +37,36 @@ pub spec fn are_in_order(deliveries: [Span]) -> Bool {
 // `stock` is what was on the shelf as `hour` began.
 pub data Start { hour: Int, stock: Stock } where 0 <= hour <= order_day_begins
 
-// `through` vouches only for the day before. If that day opened with the stock of another open one,
-// whose sales may not all be entered, its own stock can't be trusted.
-pub fn ignores_through(day: Day, through: Slot?, records: [Record]) -> Bool {
-  if through is none { return false }
-  recent = records
-    .filter(record => 1 <= time.days_between(record.day, day) <= days_to_find_start)
-    .sorted_by(record => time.days_between(record.day, day))
-  [last, previous, ..] = recent else return false
-  time.days_between(last.day, day) == 1 and not last.is_closed and not previous.is_closed
+// The end of one of a record's hours.
+fn Start.after(order_day: Day, record: Record, slot: Slot) -> Start {
+  Start { hour: hour_of(order_day, record.day, slot) + 1, stock: record.tally.stock[slot + 1] }
 }
 
+// There's no start if nothing recent says what was on the shelf.
+pub data StartChoice { start: Start?, through_ignored: Bool = false }
+
 // `through` is the last hour of the day before that's known to be fully recorded.
-pub fn Start.find(day: Day, through: Slot?, records: [Record]) -> Start? {
-  if through is some(slot) and not ignores_through(day, through, records) {
-    for record in records {
-      if time.days_between(record.day, day) == 1 and not record.is_closed {
-        return Start {
-          hour: hour_of(day, record.day, slot) + 1,
-          stock: record.tally.stock[slot + 1],
-        }
-      }
-    }
+pub fn choose_start(day: Day, through: Slot?, records: [Record]) -> StartChoice {
+  latest_first = records
+    .filter(record => 1 <= time.days_between(record.day, day) <= days_to_find_start)
+    .sorted_by(record => time.days_between(record.day, day))
+  last_count = latest_first
+    .first_where(record => record.is_closed)
+    .map(record => Start.after(day, record, hours_in_day - 1))
+
+  open_day_before = latest_first.first_where(
+    record => time.days_between(record.day, day) == 1 and not record.is_closed
+  )
+  (some(slot), some(day_before)) = (through, open_day_before)
+    else return StartChoice { start: last_count }
+
+  // `through` vouches only for the day before. If that day opened with the stock of another open
+  // one, whose sales may not all be entered, its own stock can't be trusted.
+  if latest_first.get(1) is some(previous) and not previous.is_closed {
+    return StartChoice { start: last_count, through_ignored: true }
   }
 
-  for ago in 1..=days_to_find_start {
-    for record in records {
-      if time.days_between(record.day, day) == ago and record.is_closed {
-        return Start {
-          hour: hour_of(day, record.day, 0) + hours_in_day,
-          stock: record.tally.remaining(),
-        }
-      }
-    }
-  }
-
-  none
+  StartChoice { start: Start.after(day, day_before, slot) }
 }
 
 // ## Deliveries

@@ -2,10 +2,12 @@
 // deliveries.
 import json { Json }
 import time
-import ./book { Book, Source, Span, Start }
-import ./calendar { Day }
-import ./figures { Assessed }
+import ./book { Book, PlacedOrder, Source, Span, StartChoice }
+import ./calendar { Day, Period, Schedule }
+import ./figures
 import ./forecast { Forecast }
+import ./record { Record }
+import ./tally { Slot }
 import ./terms { Terms }
 
 pub type Status = delivered | placed | suggested | unknown
@@ -32,35 +34,39 @@ pub data Advice {
 pub Row is Json { writes_null = true }
 pub Advice is Json { writes_null = true }
 
-pub fn advise(
-  terms: Terms,
-  day: Day,
-  booked: Book,
-  start: Start?,
-  through_ignored: Bool,
-  days: [Assessed],
-) -> Advice {
-  claim result.rows.map(shown => shown.hour) == booked.schedule
-  claim if start is some(known) and Forecast.of(terms, day, known, days) is some(ahead) {
-    result.rows == suggested_rows(ahead, booked)
+// What a store's sheet is asked for. `period` has the days whose demand is replayed.
+pub data Request { schedule: Schedule, day: Day, through: Slot?, period: Period }
+
+// What's known of one item. `nearby` and `orders` reach `book.days_before` days to each side of the
+// sheet's day, and `history` has the period's days and those that may be similar to them.
+pub data Known { terms: Terms, nearby: [Record], orders: [PlacedOrder], history: [Record] }
+
+pub fn advise(request: Request, item: Known) -> Advice {
+  claim result.rows.map(shown => shown.hour) == request.schedule
+  claim if book.choose_start(request.day, request.through, item.nearby).start is some(start)
+      and Forecast.of(item.terms, request.day, start, figures.assess(item.history, request.period))
+        is some(ahead) {
+    result.rows
+      == suggested_rows(ahead, Book(request.schedule, request.day, item.nearby, item.orders))
   } else {
     every shown in result.rows { shown.status != :suggested and shown.on_shelf is none }
   }
 
-  rows = if start is some(known) and Forecast.of(terms, day, known, days) is some(ahead) {
+  Request { schedule, day, through, period } = request
+  booked = Book(schedule, day, item.nearby, item.orders)
+  StartChoice { start, through_ignored } = book.choose_start(day, through, item.nearby)
+  days = figures.assess(item.history, period)
+  rows = if start is some(found) and Forecast.of(item.terms, day, found, days) is some(ahead) {
     suggested_rows(ahead, booked)
   } else {
     spans = booked.order_day()
-    List.filled_by(
-      spans.size,
-      at => row(terms, booked.schedule[at], booked.source(spans[at]), none),
-    )
+    List.filled_by(spans.size, at => row(item.terms, schedule[at], booked.source(spans[at]), none))
   }
 
   Advice {
-    stock: start.map(known => known.stock),
-    expired: start.map(known => booked.count_expired(known, terms.shelf_life_hours)),
-    unordered: start.map(known => booked.count_unordered(known)),
+    stock: start.map(found => found.stock),
+    expired: start.map(found => booked.count_expired(found, item.terms.shelf_life_hours)),
+    unordered: start.map(found => booked.count_unordered(found)),
     through_ignored,
     rows,
   }

@@ -1,5 +1,5 @@
 import random
-import ./book { PlacedOrder }
+import ./book { Start }
 import ./demand { Past }
 import ./night_clerk { Night }
 import ./record { Record }
@@ -67,15 +67,12 @@ fn draw_night(edit rng: random.Rng) -> Night {
   Night { terms, schedule, day: samples.day_at(number), through, records, orders: placed }
 }
 
-fn days_of(night: Night) -> List<Assessed> {
-  figures.assess(night.records, calendar.Period { from: night.records[0].day, to: night.day })
-}
+fn period_of(night: Night) -> Period { Period { from: night.records[0].day, to: night.day } }
 
 fn advice_for(night: Night) -> Advice {
-  booked = Book(night.schedule, night.day, night.records, night.orders)
-  start = Start.find(night.day, night.through, night.records)
-  through_ignored = book.ignores_through(night.day, night.through, night.records)
-  advise(night.terms, night.day, booked, start, through_ignored, days_of(night))
+  Night { terms, schedule, day, through, records, orders } = night
+  request = Request { schedule, day, through, period: period_of(night) }
+  advise(request, Known { terms, nearby: records, orders, history: records })
 }
 
 test "it agrees with following each delivery's units and trying every order" (seed: u64) {
@@ -84,7 +81,8 @@ test "it agrees with following each delivery's units and trying every order" (se
 }
 
 fn expect_as_modeled(night: Night) {
-  past = Past.of(days_of(night)) else panic("the first day is usable")
+  past =
+    Past.of(figures.assess(night.records, period_of(night))) else panic("the first day is usable")
   shown = advice_for(night)
   expect shown.through_ignored == night.is_through_ignored()
   if night.advice(past.weeks) is some(expected) {

@@ -8,12 +8,12 @@ import server/http
 import server/row_ids { Id }
 import server/verbs { Verbs }
 import ./access { AtStore, Items, Login }
-import ./book { Book, Start }
+import ./book
 import ./calendar { Day, Period, Weekday, max_period_days }
 import ./figures
 import ./items { Item }
 import ./ledger
-import ./order_sheet { Advice }
+import ./order_sheet { Advice, Known }
 import ./placed
 import ./printed
 import ./stores { Paging }
@@ -114,6 +114,7 @@ fn show_order_sheet(
   day_before = day.plus_days(-1) else panic("there are dates before the year 2000")
   period = period_ending(query.from, query.to else day_before)
   through = query.through.map(hour => calendar.slot_of(schedule, hour))
+  request = order_sheet.Request { schedule, day, through, period }
   var wanted = access.items(at).read_only()
   if query.item is some(id) { wanted = wanted.where("id = {id}") }
   page = tx.page<Item>(wanted, "id", paging.page())
@@ -121,11 +122,9 @@ fn show_order_sheet(
   var listed = List<OrderSheetItem>()
   for item in page.items {
     nearby = ledger.history(at, edit tx, item, Period { from: day, to: day }, book.days_before)
-    booked = Book(schedule, day, nearby, placed.around(at, edit tx, item, day, book.days_before))
-    start = Start.find(day, through, nearby)
-    through_ignored = book.ignores_through(day, through, nearby)
-    days = figures.assess(ledger.history(at, edit tx, item, period), period)
-    advice = order_sheet.advise(item.terms(), day, booked, start, through_ignored, days)
+    orders = placed.around(at, edit tx, item, day, book.days_before)
+    history = ledger.history(at, edit tx, item, period)
+    advice = order_sheet.advise(request, Known { terms: item.terms(), nearby, orders, history })
     listed.push(OrderSheetItem { id: item.id, name: item.name, advice: format.Flat(advice) })
   }
 
