@@ -125,19 +125,28 @@ fn Forecast.overfills_more(self, supply: Supply, than: Supply) -> Bool {
   false
 }
 
-// The cost of all that ever expires, and the margin that's missed in the span's hours. It's for all
-// the replays together, in hundredths of a yen.
-fn Forecast.loss(self, supply: Supply, span: Span) -> Int {
-  var expired = 0, unserved = 0
+// What all the replays lose together, in hundredths of a unit.
+pub data Losses { expired: Int = 0, unserved: Int = 0 }
+
+// All that ever expires from hour `from` on, and the demand that isn't met before `until`.
+pub fn Forecast.losses(self, supply: Supply, from: Int, until: Int) -> Losses {
+  var lost = Losses {}
   for week in @weeks {
     held = @follow(supply, week)
-    for hour in span.from..hours_followed {
+    for hour in from..hours_followed {
       spare = held[hour] + supply[hour] * hundredths - @wanted(week, hour)
-      expired += max(spare, 0) - held[hour + 1]
-      if hour < span.until { unserved += max(-spare, 0) }
+      lost.expired += max(spare, 0) - held[hour + 1]
+      if hour < until { lost.unserved += max(-spare, 0) }
     }
   }
 
+  lost
+}
+
+// The cost of all that ever expires, and the margin that's missed in the span's hours. It's for all
+// the replays together, in hundredths of a yen.
+fn Forecast.loss(self, supply: Supply, span: Span) -> Int {
+  Losses { expired, unserved } = @losses(supply, span.from, span.until)
   expired * @terms.cost + unserved * (@terms.price - @terms.cost)
 }
 
@@ -229,19 +238,6 @@ fn Forecast.fill_in_turn(self, booked: Book, spans: [Span]) -> Book {
 // ## A single pack
 // A slow seller's pack can pay over its life, though no one delivery's hours are worth it.
 
-// The sales that all the replays together miss in these hours, in hundredths.
-fn Forecast.unserved(self, supply: Supply, from: Int, until: Int) -> Int {
-  var total = 0
-  for week in @weeks {
-    held = @follow(supply, week)
-    for hour in from..until {
-      total += max(@wanted(week, hour) - held[hour] - supply[hour] * hundredths, 0)
-    }
-  }
-
-  total
-}
-
 // The sales that one pack would ever add, less its cost. It's for all the replays together, in
 // hundredths of a yen. Returns none if the pack has no room, or the span's hours don't need it.
 fn Forecast.pack_gain(self, booked: Book, span: Span) -> Int? {
@@ -249,11 +245,15 @@ fn Forecast.pack_gain(self, booked: Book, span: Span) -> Int? {
 
   Terms { price, cost, pack_size, shelf_capacity, .. } = @terms
   before = booked.supply(@start)
-  if pack_size > shelf_capacity or @unserved(before, span.from, span.until) == 0 { return none }
+  if pack_size > shelf_capacity or @losses(before, span.from, span.until).unserved == 0 {
+    return none
+  }
+
   tried = booked.with_order(span, pack_size).supply(@start)
   if @overfills_more(tried, before) { return none }
 
-  added = @unserved(before, span.from, hours_followed) - @unserved(tried, span.from, hours_followed)
+  added = @losses(before, span.from, hours_followed).unserved
+    - @losses(tried, span.from, hours_followed).unserved
   added * price - @weeks.size * pack_size * hundredths * cost
 }
 
