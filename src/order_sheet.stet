@@ -7,6 +7,7 @@ import ./calendar { Day, Period, Schedule }
 import ./figures
 import ./forecast { Forecast }
 import ./record { Record }
+import ./suggested_day
 import ./tally { Slot }
 import ./terms { Terms }
 
@@ -113,7 +114,7 @@ fn suggested_rows(ahead: Forecast, booked: Book) -> List<Row> {
   }
 
   // Once the suggestions are placed, `on_shelf` is true, and everything else still has its room.
-  spec placed = ahead.fill(booked, booked.order_day())
+  spec placed = suggested_day.fill(ahead, booked, booked.order_day())
   claim are_placed(result, booked, placed)
   claim every at, span in booked.order_day() { result[at].shows(placed.source(span), ahead.terms) }
   claim ahead.leaves_room(placed.supply(ahead.start), booked.supply(ahead.start))
@@ -123,7 +124,7 @@ fn suggested_rows(ahead: Forecast, booked: Book) -> List<Row> {
   }
 
   spans = booked.order_day()
-  filled = ahead.fill(booked, spans)
+  filled = suggested_day.fill(ahead, booked, spans)
   List.filled_by(
     spans.size,
     at => filled_row(ahead, booked, filled, booked.schedule[at], spans[at]),
@@ -132,7 +133,8 @@ fn suggested_rows(ahead: Forecast, booked: Book) -> List<Row> {
 
 fn filled_row(ahead: Forecast, booked: Book, filled: Book, hour: time.Hour, span: Span) -> Row {
   proved require booked.deliveries.has(span) and filled.deliveries.has(span)
-  proved require span.from >= ahead.start.hour and ahead.is_filled(filled, booked, span)
+  proved require span.from >= ahead.start.hour
+    and suggested_day.is_filled(filled, booked, span, ahead.terms)
   claim result.hour == hour and (result.status == :suggested) == (booked.source(span) == :unordered)
   claim result.on_shelf is some(units)
     and ahead.is_most_held(filled.supply(ahead.start), span.from, units)
@@ -164,8 +166,8 @@ pub proof fn placing_changes_only_the_status(ahead: Forecast, booked: Book, plac
   }
 
   // The rows were worked out from this very book, and it has nothing left to suggest.
-  prove placed.ordered == ahead.fill(booked, booked.order_day()).ordered
-  prove ahead.fill(placed, placed.order_day()) == placed
+  prove placed.ordered == suggested_day.fill(ahead, booked, booked.order_day()).ordered
+  prove suggested_day.fill(ahead, placed, placed.order_day()) == placed
 }
 
 fn row(terms: Terms, hour: time.Hour, source: Source, on_shelf: Int?) -> Row {
