@@ -114,6 +114,22 @@ pub spec fn Weekday.days_after_monday(self) -> Int {
   }
 }
 
+// `Date.weekday` is a number from 1. Other modules use this in its place.
+pub fn weekday_of(day: Day) -> Weekday {
+  claim result.days_after_monday() == day.weekday() - 1
+
+  Weekday.all[day.weekday() - 1]
+}
+
+pub fn Weekday.is_weekend(self) -> Bool { self is :saturday | :sunday }
+
+// When its day begins, in hours from Monday's first delivery.
+pub fn Weekday.first_hour(self) -> Int {
+  claim result == @days_after_monday() * 24
+
+  Int(self) * hours_in_day
+}
+
 // From the calendar week that has `since` to the one that has `to`. A week starts on Monday.
 pub fn weeks_between(since: Day, to: Day) -> Int {
   claim result * 7 == time.days_between(since, to) + since.weekday() - to.weekday()

@@ -17,6 +17,12 @@ test "each delivery's window lasts until the next" {
   expect windows([23]) == [Window { from: 0, until: 24 }]
 }
 
+test "a week runs from Monday, and its last two days are the weekend" {
+  week = List.filled_by(7, days => weekday_of(monday.plus_days(days) else panic("that's a date")))
+  expect week == [:monday, :tuesday, :wednesday, :thursday, :friday, :saturday, :sunday]
+  expect week.filter(weekday => weekday.is_weekend()) == [:saturday, :sunday]
+}
+
 test "yesterday ends at midnight in Japan" {
   expect yesterday(at("2027-03-02T23:59:59+09:00")) == monday
   expect yesterday(at("2027-03-02T00:00:00+09:00")) == monday

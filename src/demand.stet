@@ -1,6 +1,6 @@
 // Turns an item's closed days into the demand that its orders are replayed against.
 import time
-import ./calendar { Day, days_in_week }
+import ./calendar { Day, Weekday, days_in_week, weekday_of }
 import ./figures { Assessed }
 import ./missed { Hourly }
 import ./pattern { Likeness }
@@ -8,17 +8,15 @@ import ./stock { Demand, hours_in_week }
 import ./tally { Slot, hours_in_day }
 
 // ## What's replayed
-// A weekday here is a number from 0, for Monday.
 
 // The days that are like a weekday, and whose demand is known.
-spec fn usable(days: [Assessed], weekday: Int, likeness: Likeness) -> [Assessed] {
+spec fn usable(days: [Assessed], weekday: Weekday, likeness: Likeness) -> [Assessed] {
   days.filter(
-    day => day.guides_orders()
-      and pattern.weekdays_are_alike(weekday + 1, day.record.day.weekday(), likeness)
+    day => day.guides_orders() and pattern.weekdays_are_alike(weekday, day.weekday(), likeness)
   )
 }
 
-pub spec fn source_for(days: [Assessed], weekday: Int) -> Likeness {
+pub spec fn source_for(days: [Assessed], weekday: Weekday) -> Likeness {
   if usable(days, weekday, :same_weekday).size > 0 { return :same_weekday }
   if usable(days, weekday, :same_kind_of_day).size > 0 { :same_kind_of_day } else { :any_day }
 }
@@ -44,7 +42,7 @@ spec fn turn_of(day: Assessed, days: [Assessed], count: Int) -> Int {
 
 // A weekday that has no day in this week uses one of its others again. If it has none at all, an
 // average stands in for them.
-spec fn replayed(days: [Assessed], count: Int, turn: Int, weekday: Int, slot: Slot) -> Int {
+spec fn replayed(days: [Assessed], count: Int, turn: Int, weekday: Weekday, slot: Slot) -> Int {
   require 0 <= turn < count
 
   own = usable(days, weekday, :same_weekday)
@@ -57,17 +55,21 @@ spec fn replayed(days: [Assessed], count: Int, turn: Int, weekday: Int, slot: Sl
   similar.sum(day => day.wanted(slot)).ceil_div(max(similar.size, 1))
 }
 
-spec fn are_turns(demands: [Hourly], days: [Assessed], count: Int, weekday: Int) -> Bool {
+spec fn are_turns(demands: [Hourly], days: [Assessed], count: Int, weekday: Weekday) -> Bool {
   demands.size == count and every turn, demand in demands {
     every slot in 0..hours_in_day { demand[slot] == replayed(days, count, turn, weekday, slot) }
   }
 }
 
+spec fn demand_on(week: Demand, weekday: Weekday, slot: Slot) -> Int {
+  week[weekday.days_after_monday() * 24 + slot]
+}
+
 pub spec fn are_replays(weeks: [Demand], days: [Assessed]) -> Bool {
   just_hold(days, weeks.size) and every turn, week in weeks {
-    every weekday in 0..days_in_week {
+    every weekday: Weekday {
       every slot in 0..hours_in_day {
-        week[weekday * 24 + slot] == replayed(days, weeks.size, turn, weekday, slot)
+        demand_on(week, weekday, slot) == replayed(days, weeks.size, turn, weekday, slot)
       }
     }
   }
@@ -79,7 +81,7 @@ pub proof fn every_day_is_replayed(weeks: [Demand], days: [Assessed], day: Asses
   require days.has(day), day.guides_orders()
   claim any week in weeks {
     every slot in 0..hours_in_day {
-      wanted = week[(day.record.day.weekday() - 1) * 24 + slot]
+      wanted = demand_on(week, day.weekday(), slot)
       wanted == day.wanted(slot) and (wanted > 0 or day.record.tally.on_offer(slot) > 0)
     }
   }
@@ -91,11 +93,10 @@ proof fn comes_in_its_turn(weeks: [Demand], days: [Assessed], day: Assessed) {
   require are_replays(weeks, days), has_no_date_twice(days)
   require days.has(day), day.guides_orders()
   claim every slot in 0..hours_in_day {
-    weeks[turn_of(day, days, weeks.size)][(day.record.day.weekday() - 1) * 24 + slot]
-      == day.wanted(slot)
+    demand_on(weeks[turn_of(day, days, weeks.size)], day.weekday(), slot) == day.wanted(slot)
   }
 
-  (count, weekday) = (weeks.size, day.record.day.weekday() - 1)
+  (count, weekday) = (weeks.size, day.weekday())
   (own, turn) = (usable(days, weekday, :same_weekday), turn_of(day, days, count))
   if own.find_where(other => turn_of(other, days, count) == turn) is some(at) {
     prove days.has(own[at])
@@ -135,7 +136,8 @@ spec fn has_no_date_twice(days: [Assessed]) -> Bool {
 
 // They fall between the same Monday and Sunday.
 spec fn share_a_week(day: Day, other: Day) -> Bool {
-  time.days_between(day, other) == other.weekday() - day.weekday()
+  time.days_between(day, other)
+    == weekday_of(other).days_after_monday() - weekday_of(day).days_after_monday()
 }
 
 // The days of one calendar week are replayed together. So orders that fit the replayed weeks also
@@ -146,7 +148,7 @@ pub proof fn every_week_is_replayed(weeks: [Demand], days: [Assessed], day: Asse
     every other in days {
       if other.guides_orders() and share_a_week(day.record.day, other.record.day) {
         every slot in 0..hours_in_day {
-          week[(other.record.day.weekday() - 1) * 24 + slot] == other.wanted(slot)
+          demand_on(week, other.weekday(), slot) == other.wanted(slot)
         }
       }
     }
@@ -156,7 +158,7 @@ pub proof fn every_week_is_replayed(weeks: [Demand], days: [Assessed], day: Asse
   prove every other in days {
     if other.guides_orders() and share_a_week(day.record.day, other.record.day) {
       every slot in 0..hours_in_day {
-        weeks[turn][(other.record.day.weekday() - 1) * 24 + slot] == other.wanted(slot)
+        demand_on(weeks[turn], other.weekday(), slot) == other.wanted(slot)
       }
     }
   } by {
@@ -171,7 +173,7 @@ pub proof fn averages_keep_empty_hours(
   days: [Assessed],
   count: Int,
   turn: Int,
-  weekday: Int,
+  weekday: Weekday,
   slot: Slot,
 ) {
   require 0 <= turn < count
@@ -206,8 +208,9 @@ pub data Past { weeks: List<Demand>, sources: List<Likeness> }
 pub fn Past.of(days: [Assessed]) -> Past? {
   claim (result is none) == every day in days { not day.guides_orders() }
   claim if result is some(past) {
-    past.sources.size == days_in_week
-      and every weekday in 0..days_in_week { past.sources[weekday] == source_for(days, weekday) }
+    past.sources.size == days_in_week and every weekday: Weekday {
+      past.sources[weekday.days_after_monday()] == source_for(days, weekday)
+    }
   }
 
   claim if result is some(past) { are_replays(past.weeks, days) }
@@ -215,13 +218,13 @@ pub fn Past.of(days: [Assessed]) -> Past? {
   count = count_weeks(days)
   var by_weekday: [List<Hourly>; days_in_week] = [[], [], [], [], [], [], []]
   var sources = List<Likeness>()
-  for weekday in 0..days_in_week {
-    invariant sources.size == weekday and every done in 0..weekday {
-      sources[done] == source_for(days, done) and are_turns(by_weekday[done], days, count, done)
+  for done, weekday in Weekday.all {
+    invariant sources.size == done and every at, earlier in Weekday.all[..done] {
+      sources[at] == source_for(days, earlier) and are_turns(by_weekday[at], days, count, earlier)
     }
 
     (likeness, demands) = try past_demand(days, count, weekday)
-    by_weekday[weekday] = demands
+    by_weekday[Int(weekday)] = demands
     sources.push(likeness)
   }
 
@@ -233,17 +236,19 @@ fn joined_into_weeks(by_weekday: [List<Hourly>; days_in_week]) -> List<Demand> {
   require every days in by_weekday { days.size == by_weekday[0].size }
   claim result.size == by_weekday[0].size
   claim every number, week in result {
-    every weekday in 0..days_in_week {
+    every weekday: Weekday {
       every slot in 0..hours_in_day {
-        week[weekday * 24 + slot] == by_weekday[weekday][number][slot]
+        demand_on(week, weekday, slot) == by_weekday[weekday.days_after_monday()][number][slot]
       }
     }
   }
 
   List.filled_by(by_weekday[0].size, week => {
     var demand = [0; hours_in_week]
-    for weekday, days in by_weekday {
-      for slot, wanted in days[week] { demand[weekday * hours_in_day + slot] = wanted }
+    for weekday in Weekday.all {
+      for slot, wanted in by_weekday[Int(weekday)][week] {
+        demand[weekday.first_hour() + slot] = wanted
+      }
     }
 
     demand
@@ -253,7 +258,7 @@ fn joined_into_weeks(by_weekday: [List<Hourly>; days_in_week]) -> List<Demand> {
 // The weeks from one usable day to another of its weekday, counting both. It's 0 for other days.
 fn weeks_to_hold(day: Assessed, other: Assessed) -> Int {
   if not day.guides_orders() or not other.guides_orders() { return 0 }
-  if day.record.day.weekday() != other.record.day.weekday() { return 0 }
+  if day.weekday() != other.weekday() { return 0 }
   calendar.weeks_between(day.record.day, other.record.day) + 1
 }
 
@@ -271,7 +276,7 @@ fn count_weeks(days: [Assessed]) -> Int {
 
 // A weekday's demand in each of `count` weeks. If it has no days, the average of the most similar
 // ones stands in for them.
-fn past_demand(days: [Assessed], count: Int, weekday: Int) -> (Likeness, List<Hourly>)? {
+fn past_demand(days: [Assessed], count: Int, weekday: Weekday) -> (Likeness, List<Hourly>)? {
   require count >= 1
   claim (result is none) == every day in days { not day.guides_orders() }
   claim if result is some((likeness, demands)) {
@@ -289,12 +294,12 @@ fn past_demand(days: [Assessed], count: Int, weekday: Int) -> (Likeness, List<Ho
 }
 
 // Puts each of a weekday's own days in the week that it belongs to.
-fn dealt_out(days: [Assessed], count: Int, weekday: Int) -> List<Hourly> {
+fn dealt_out(days: [Assessed], count: Int, weekday: Weekday) -> List<Hourly> {
   require count >= 1
   proved require usable(days, weekday, :same_weekday).size > 0
   claim are_turns(result, days, count, weekday)
 
-  own = days.filter(day => day.guides_orders() and day.record.day.weekday() == weekday + 1)
+  own = days.filter(day => day.guides_orders() and day.weekday() == weekday)
   prove own == usable(days, weekday, :same_weekday)  // These are the days that `replayed` uses.
   turns =
     own.map(day => calendar.weeks_between(days[0].record.day, day.record.day).floor_mod(count))
@@ -319,7 +324,7 @@ fn dealt_out(days: [Assessed], count: Int, weekday: Int) -> List<Hourly> {
   demands
 }
 
-fn demands_like(days: [Assessed], weekday: Int, likeness: Likeness) -> List<Hourly> {
+fn demands_like(days: [Assessed], weekday: Weekday, likeness: Likeness) -> List<Hourly> {
   claim result.size == usable(days, weekday, likeness).size
   claim every at, day in usable(days, weekday, likeness) {
     every slot in 0..hours_in_day { result[at][slot] == day.wanted(slot) }
@@ -332,7 +337,7 @@ fn demands_like(days: [Assessed], weekday: Int, likeness: Likeness) -> List<Hour
       every slot in 0..hours_in_day { demands[at][slot] == earlier.wanted(slot) }
     }
 
-    if not pattern.calendar_matches(weekday + 1, day.record.day.weekday(), likeness) { continue }
+    if not pattern.weekdays_match(weekday, day.weekday(), likeness) { continue }
     if day.demand() is some(wanted) { demands.push(wanted) }
   }
 

@@ -1,7 +1,7 @@
 // Adds up waste and missed sales, in units and in yen.
 import json { Json }
 import time
-import ./calendar { Period, Window }
+import ./calendar { Period, Weekday, Window }
 import ./missed { Estimate, Hourly, hundredths }
 import ./pattern { StockedDays }
 import ./record { Record }
@@ -56,6 +56,8 @@ pub fn count_open(history: [Record], period: Period) -> Int {
 
   history.count(record => not record.is_closed and period.has(record.day))
 }
+
+pub fn Assessed.weekday(self) -> Weekday { calendar.weekday_of(@record.day) }
 
 // What customers wanted in an hour, in hundredths, whether or not they got it.
 pub spec fn Assessed.wanted(self, slot: Slot) -> Int {

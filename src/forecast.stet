@@ -2,12 +2,11 @@
 // stock.stet, the shelf always has the newest of what came, so one number describes it, in
 // hundredths of a unit.
 import ./book { Start, Supply, hours_followed }
-import ./calendar { Day }
+import ./calendar { Day, weekday_of }
 import ./demand { Past }
 import ./figures { Assessed }
 import ./missed { hundredths }
 import ./stock { Demand, WeekHour, hours_in_week }
-import ./tally { hours_in_day }
 import ./terms { Terms }
 
 // Hours are the book's. Its first is `first_hour` in each of the weeks.
@@ -18,13 +17,14 @@ pub fn Forecast.of(terms: Terms, day: Day, start: Start, days: [Assessed]) -> Fo
   claim (result is none) == every past in days { not past.guides_orders() }
   claim if result is some(ahead) {
     demand.are_replays(ahead.weeks, days)
-      and (ahead.first_hour + book.order_day_begins) % 168 == (day.weekday() - 1) * 24
+      and (ahead.first_hour + book.order_day_begins) % 168
+        == weekday_of(day).days_after_monday() * 24
       and ahead.terms == terms
       and ahead.start == start
   }
 
   weeks = (try Past.of(days)).weeks
-  first_hour = ((day.weekday() - 1) * hours_in_day - book.order_day_begins).floor_mod(hours_in_week)
+  first_hour = (weekday_of(day).first_hour() - book.order_day_begins).floor_mod(hours_in_week)
   Forecast { terms, start, first_hour, weeks }
 }
 

@@ -255,7 +255,7 @@ fn nearby_rate(day: Day, history: [Record]) -> Int? {
 
   nearby = history.filter(
     other => other.is_closed
-      and pattern.is_similar(day, other.day, :any_day)
+      and pattern.is_within_four_weeks(day, other.day)
       and not other.tally.is_bare()
   )
 

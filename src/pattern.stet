@@ -1,7 +1,7 @@
 // How an item's sales spread over a day, learned from similar days that never sold out.
 import json { Json }
 import time
-import ./calendar { Day }
+import ./calendar { Day, Weekday, weekday_of }
 import ./record { Record }
 import ./tally { hours_in_day }
 
@@ -18,31 +18,36 @@ pub table Likeness | least_days: Int {
 pub Likeness is Json
 
 // The rule for similar days, said apart from the code so that one slip can't change both.
-pub spec fn weekdays_are_alike(weekday: Int, other: Int, likeness: Likeness) -> Bool {
+pub spec fn weekdays_are_alike(weekday: Weekday, other: Weekday, likeness: Likeness) -> Bool {
+  later = max(weekday.days_after_monday(), other.days_after_monday())
+  earlier = min(weekday.days_after_monday(), other.days_after_monday())
   likeness == :any_day
     or weekday == other
-    or (likeness == :same_kind_of_day and (max(weekday, other) <= 5 or min(weekday, other) >= 6))
+    or (likeness == :same_kind_of_day and (later < 5 or earlier >= 5))
 }
 
 spec fn days_are_alike(day: Day, other: Day, likeness: Likeness) -> Bool {
   -28 <= time.days_between(day, other) <= 28
-    and weekdays_are_alike(day.weekday(), other.weekday(), likeness)
+    and weekdays_are_alike(weekday_of(day), weekday_of(other), likeness)
 }
 
-pub fn is_similar(day: Day, other: Day, likeness: Likeness) -> Bool {
+pub fn is_within_four_weeks(day: Day, other: Day) -> Bool {
+  time.days_between(day, other).abs() <= reach_in_days
+}
+
+fn is_similar(day: Day, other: Day, likeness: Likeness) -> Bool {
   claim result == days_are_alike(day, other, likeness)
 
-  time.days_between(day, other).abs() <= reach_in_days
-    and calendar_matches(day.weekday(), other.weekday(), likeness)
+  is_within_four_weeks(day, other) and weekdays_match(weekday_of(day), weekday_of(other), likeness)
 }
 
-// Takes weekdays, from 1 for Monday. The two kinds of day are working days and weekends.
-pub fn calendar_matches(weekday: Int, other: Int, likeness: Likeness) -> Bool {
+// The two kinds of day are working days and weekends.
+pub fn weekdays_match(weekday: Weekday, other: Weekday, likeness: Likeness) -> Bool {
   claim result == weekdays_are_alike(weekday, other, likeness)
 
   match likeness {
     :same_weekday => weekday == other
-    :same_kind_of_day => (weekday >= 6) == (other >= 6)
+    :same_kind_of_day => weekday.is_weekend() == other.is_weekend()
     :any_day => true
   }
 }

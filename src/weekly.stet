@@ -4,7 +4,7 @@ part proofs/weekly
 
 import json { Json }
 import time
-import ./calendar { Schedule, Weekday, Window, days_in_week }
+import ./calendar { Schedule, Weekday, Window }
 import ./demand { Past }
 import ./figures { Assessed, Figures }
 import ./pattern { Likeness }
@@ -36,7 +36,7 @@ spec fn Line.comes_at(self, schedule: Schedule) -> Int {
 spec fn Line.adds_up(self, windows: [Window], days: [Assessed]) -> Bool {
   opaque
 
-  own_days = days.filter(day => day.record.day.weekday() == @weekday.days_after_monday() + 1)
+  own_days = days.filter(day => day.weekday() == @weekday)
   windows.get(@delivery - 1) is some(window)
     and @figures.grew_by(Figures {}, own_days, window)
     and @figures.owns_up(window)
@@ -80,7 +80,7 @@ pub fn lines(terms: Terms, schedule: Schedule, days: [Assessed]) -> List<Line> {
     can_be_followed(result, terms, schedule, days) and every line in result {
       line.suggested is some(order)
         and order.fits(terms)
-        and line.suggested_from == demand.source_for(days, line.weekday.days_after_monday())
+        and line.suggested_from == demand.source_for(days, line.weekday)
     }
   } else {
     every line in result { line.suggested is none and line.suggested_from is none }
@@ -132,10 +132,10 @@ fn lay_out(schedule: Schedule, windows: [Window], days: [Assessed], plan: Plan?)
   claim every row in result { row.adds_up(windows, days) }
 
   var rows = List<Line>()
-  for weekday in 0..days_in_week {
-    invariant rows.size == weekday * schedule.size
+  for done, weekday in Weekday.all {
+    invariant rows.size == done * schedule.size
 
-    on_weekday = days.filter(day => day.record.day.weekday() == weekday + 1)
+    on_weekday = days.filter(day => day.weekday() == weekday)
     for at, window in windows {
       invariant every number, row in rows { row.is_row(number, schedule, plan) }
       invariant every row in rows { row.adds_up(windows, days) }
@@ -143,12 +143,12 @@ fn lay_out(schedule: Schedule, windows: [Window], days: [Assessed], plan: Plan?)
       var totals = Figures {}
       totals.add(on_weekday, window)
       rows.push(Line {
-        weekday: Weekday.all[weekday],
+        weekday,
         delivery: at + 1,
         hour: schedule[at],
         figures: totals,
-        suggested: plan.map(week => week.orders[weekday * windows.size + at]),
-        suggested_from: plan.map(week => week.sources[weekday]),
+        suggested: plan.map(week => week.orders[Int(weekday) * windows.size + at]),
+        suggested_from: plan.map(week => week.sources[Int(weekday)]),
       })
     }
   }
