@@ -109,7 +109,7 @@ fn Trial.least_losing(self) -> Int {
 // Raises `best` to the fewest packs that bring the shelf to `min_display`. If those have no room,
 // it stops at the most that have, since no suggestion may overfill the shelf (NOTES.md).
 fn Trial.raised_for_display(self, best: Int) -> Int {
-  proved require best >= 0
+  proved require 0 <= best <= @ahead.terms.shelf_capacity
   claim result == best or (result > best and @can_take(result))
   claim if @ahead.terms.min_display == 0 { result == best }
 
@@ -117,7 +117,9 @@ fn Trial.raised_for_display(self, best: Int) -> Int {
   spec shown =
     @ahead.on_shelf(@booked.supply(@ahead.start), @span.from) + result * @ahead.terms.pack_size
   claim result == best or shown - @ahead.terms.pack_size < @ahead.terms.min_display
-  claim shown >= @ahead.terms.min_display or not @can_take(result + 1)
+  claim if @order(result + 1) returns _ {
+    shown >= @ahead.terms.min_display or not @can_take(result + 1)
+  }
 
   Terms { pack_size, shelf_capacity, min_display, .. } = @ahead.terms
   if best * pack_size >= min_display { return best }
