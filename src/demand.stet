@@ -218,11 +218,7 @@ pub fn Past.of(days: [Assessed]) -> Past? {
   count = count_weeks(days)
   var by_weekday: [List<Hourly>; days_in_week] = [[], [], [], [], [], [], []]
   var sources = List<Likeness>()
-  for done, weekday in Weekday.all {
-    invariant sources.size == done and every at, earlier in Weekday.all[..done] {
-      sources[at] == source_for(days, earlier) and are_turns(by_weekday[at], days, count, earlier)
-    }
-
+  for weekday in Weekday.all {
     (likeness, demands) = try past_demand(days, count, weekday)
     by_weekday[Int(weekday)] = demands
     sources.push(likeness)

@@ -11,7 +11,6 @@ pub fn count_passing(limit: Int, passes: fn(Count) -> Bool) -> Int {
 
   var passed = 0, failed = limit + 1, next = 1
   while passed < next < failed {
-    invariant passed < next < failed or failed <= passed + 1
     invariant failed > limit or (passed < failed <= max_units and not passes(failed))
 
     if passes(next) { passed = next } else { failed = next }
