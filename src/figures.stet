@@ -57,7 +57,11 @@ pub fn count_open(history: [Record], period: Period) -> Int {
   history.count(record => not record.is_closed and period.has(record.day))
 }
 
-pub fn Assessed.weekday(self) -> Weekday { calendar.weekday_of(@record.day) }
+pub fn Assessed.weekday(self) -> Weekday {
+  claim result == calendar.weekday_of(@record.day)
+
+  calendar.weekday_of(@record.day)
+}
 
 // What customers wanted in an hour, in hundredths, whether or not they got it.
 pub spec fn Assessed.wanted(self, slot: Slot) -> Int {
