@@ -124,19 +124,20 @@ pub fn Forecast.overfills_more(self, supply: Supply, than: Supply) -> Bool {
 }
 
 // What all the replays lose together, in hundredths of a unit.
-pub data Losses { expired: Int = 0, unserved: Int = 0 }
+pub data Losses { expired: Int, unserved: Int }
 
 // All that ever expires from hour `from` on, and the demand that isn't met before `until`.
 pub fn Forecast.losses(self, supply: Supply, from: Int, until: Int) -> Losses {
-  var lost = Losses {}
+  require 0 <= from <= until <= hours_followed
+
+  var expired = 0, unserved = 0
   for week in @weeks {
     held = @follow(supply, week)
     for hour in from..hours_followed {
       spare = held[hour] + supply[hour] * hundredths - @wanted(week, hour)
-      lost.expired += max(spare, 0) - held[hour + 1]
-      if hour < until { lost.unserved += max(-spare, 0) }
+      if spare > 0 { expired += spare - held[hour + 1] } else if hour < until { unserved -= spare }
     }
   }
 
-  lost
+  Losses { expired, unserved }
 }

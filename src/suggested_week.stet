@@ -247,7 +247,7 @@ fn Planner.trim(self, wanted: [Int]) -> List<Order> {
 
   // Taking a pack off a week that fits leaves one that fits, so this can search by halves. It tries
   // all the packs first, as most weeks need no trimming.
-  var best = @repeated(List.filled(wanted.size, 0))
+  var best: List<Order>? = none
   var kept = 0, total = wanted.sum(), too_many = total + 1
   while kept < total {
     if @keep(wanted, total) is some(week) { (best, kept) = (week, total) } else { too_many = total }
@@ -255,7 +255,7 @@ fn Planner.trim(self, wanted: [Int]) -> List<Order> {
     total = (kept + too_many) / 2
   }
 
-  best
+  best else @repeated(List.filled(wanted.size, 0))
 }
 
 // ## What each pack is worth
