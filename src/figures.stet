@@ -58,7 +58,7 @@ pub fn count_open(history: [Record], period: Period) -> Int {
 }
 
 pub fn Assessed.weekday(self) -> Weekday {
-  claim result == calendar.weekday_of(@record.day)
+  claim result.days_after_monday() == @record.day.weekday() - 1
 
   calendar.weekday_of(@record.day)
 }
