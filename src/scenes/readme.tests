@@ -47,8 +47,12 @@ test "the night's ordering in README.md" {
 
       """)
 
-    change_item(aoi, salmon, item_body(shelf: 40, min_display: "0"))
     place(aoi, salmon, "2026-11-10", 17, 0)
+    place_day(aoi, salmon, "2026-11-11", [1, 3, 1])
+    expect aoi.get(path).body.ends_with("Salmon      6  placed 4  placed 12  placed 4\n")
+
+    // These are the orders that a clerk would have placed from the first sheet.
+    change_item(aoi, salmon, item_body(shelf: 40, min_display: "0"))
     place_day(aoi, salmon, "2026-11-11", [0, 4, 0])
     expect aoi.get(path).body.ends_with("Salmon      6  placed 0  placed 16  placed 0\n")
   })
